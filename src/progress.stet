@@ -1,0 +1,85 @@
+// Which blocks one caller has. This knows nothing of groups, so a move can't lose or repeat a
+// block.
+import bitset { BitSet }
+
+// Each block of the file is wanted, unconfirmed (sent, with no answer yet) or confirmed.
+pub type Progress {
+  pub readonly block_count: Size,
+  pub readonly unconfirmed: Set<Size> = Set(),
+  wanted: BitSet,
+}
+  claim every number in @unconfirmed { number < @block_count }
+  claim every number: Size {
+    if @wanted.has(number) { number < @block_count and not @unconfirmed.has(number) }
+  }
+
+  // Only the caller's word confirms a block, and nothing takes that back.
+  claim every method except [confirm] {
+    every block: Size { @is_confirmed(block) == (old self).is_confirmed(block) }
+  }
+
+pub spec fn Progress.is_confirmed(self, number: Size) -> Bool {
+  number < @block_count and not @wanted.has(number) and not @unconfirmed.has(number)
+}
+
+// `had` is the blocks that the caller had before it joined.
+pub fn Progress.new(block_count: Size, had: BitSet) -> Progress {
+  claim result.block_count == block_count
+  claim every number in 0..block_count { result.is_confirmed(number) == had.has(number) }
+
+  Progress { block_count, wanted: had.complement(block_count) }
+}
+
+pub fn Progress.wants(self, number: Size) -> Bool {
+  claim if result { not @is_confirmed(number) }
+
+  @wanted.has(number)
+}
+
+// Finds the first wanted block from `number` on, going round to the beginning of the file.
+pub fn Progress.next_wanted(self, number: Size) -> Size? {
+  claim if result is some(found) {
+    @wants(found)
+  } else {
+    every block: Size { not @wants(block) }
+  }
+
+  @wanted.first_from(number) else @wanted.first_from(0)
+}
+
+pub fn Progress.is_complete(self) -> Bool {
+  claim if result {
+    every number in 0..@block_count { @is_confirmed(number) }
+  }
+
+  @unconfirmed.is_empty() and @next_wanted(0) is none
+}
+
+pub fn Progress.mark_sent(edit self, number: Size) {
+  proved require @wants(number)
+  claim @unconfirmed.has(number)
+
+  @wanted.remove(number)
+  @unconfirmed.add(number)
+}
+
+// The caller answered for a block that it wasn't sent, or answered twice.
+pub data NotAwaited {}
+
+pub fn Progress.confirm(edit self, number: Size) fails NotAwaited {
+  claim succeeds == (old @unconfirmed).has(number)
+  claim every block in 0..@block_count {
+    @is_confirmed(block) == ((old self).is_confirmed(block) or (succeeds and block == number))
+  }
+
+  if not @unconfirmed.swap_remove(number) { fail NotAwaited {} }
+}
+
+// The block arrived damaged, so it's wanted again.
+pub fn Progress.reject(edit self, number: Size) fails NotAwaited {
+  claim succeeds == (old @unconfirmed).has(number)
+  claim if succeeds { @wants(number) }
+
+  if not @unconfirmed.swap_remove(number) { fail NotAwaited {} }
+  @wanted.add(number)
+}
