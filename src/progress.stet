@@ -36,15 +36,16 @@ pub fn Progress.wants(self, number: Size) -> Bool {
   @wanted.has(number)
 }
 
-// Finds the first wanted block from `number` on, going round to the beginning of the file.
-pub fn Progress.next_wanted(self, number: Size) -> Size? {
-  claim if result is some(found) {
-    @wants(found)
-  } else {
-    every block: Size { not @wants(block) }
+// Finds the first wanted block from `start` on that isn't in `skipped`, going round to the
+// beginning of the file.
+pub fn Progress.next_wanted(self, start: Size, skipped: Set<Size> = Set()) -> Size? {
+  for from in [start, 0] {
+    for number in @wanted.iter_from(from) {
+      if not skipped.has(number) { return number }
+    }
   }
 
-  @wanted.first_from(number) else @wanted.first_from(0)
+  none
 }
 
 pub fn Progress.is_complete(self) -> Bool {
@@ -52,7 +53,7 @@ pub fn Progress.is_complete(self) -> Bool {
     every number in 0..@block_count { @is_confirmed(number) }
   }
 
-  @unconfirmed.is_empty() and @next_wanted(0) is none
+  @unconfirmed.is_empty() and @wanted.first_from(0) is none
 }
 
 pub fn Progress.mark_sent(edit self, number: Size) {

@@ -31,6 +31,8 @@ test "matches a list with a stage for each block" (had: [Bool; 5], steps: List<S
 test "the search for a wanted block goes round the end of the file" {
   progress = Progress.new(5, BitSet.of([0, 3, 4]))
   expect progress.next_wanted(2) == 2 and progress.next_wanted(3) == 1
+  expect progress.next_wanted(2, Set.of([2])) == 1
+  expect progress.next_wanted(2, Set.of([1, 2])) is none
 }
 
 expect Progress.new(0, BitSet.new()).is_complete()

@@ -1,0 +1,26 @@
+// One caller's place in the carousel.
+import ./progress { NotAwaited, Progress }
+
+pub type CallerId = distinct Int
+
+// What a caller says about a block that it was sent.
+pub type Answer = ok(Size) | again(Size)
+
+pub type Caller { pub readonly progress: Progress, pub readonly group: Size }
+
+pub fn Caller.new(take progress: Progress, group: Size) -> Caller { Caller { progress, group } }
+
+pub fn Caller.owes_answer(self) -> Bool { not @progress.unconfirmed.is_empty() }
+
+pub fn Caller.mark_sent(edit self, number: Size) {
+  proved require @progress.wants(number)
+
+  @progress.mark_sent(number)
+}
+
+pub fn Caller.answer(edit self, answer: Answer) fails NotAwaited {
+  match answer {
+    :ok(number) => @progress.confirm(number)
+    :again(number) => @progress.reject(number)
+  }
+}

@@ -1,0 +1,157 @@
+// The reading positions that circle the file, and the group of callers at each. Nothing here waits
+// or uses a port.
+import bitset { BitSet }
+import ./buffer { Block, Buffer }
+import ./caller { Answer, Caller, CallerId }
+import ./progress { NotAwaited, Progress }
+
+pub type Count = Size where it >= 1
+
+pub data Limits {
+  max_positions: Count,
+  max_buffered: Count,     // blocks, for all the positions together
+  max_unconfirmed: Count,  // blocks, for each caller
+} where max_buffered / max_positions >= 2
+
+// A reading position. It's open while it has members, and `head` is where it reads next.
+type Group { buffer: Buffer, head: Size = 0 }
+
+pub type Carousel {
+  limits: Limits,
+  block_count: Size,
+  groups: List<Group>,
+  callers: Map<CallerId, Caller> = Map(),
+  next_id: Int = 0,
+  last_reader: Size = 0,  // the group that had the latest turn at the disk
+}
+  claim @groups.size == @limits.max_positions
+  claim every group in @groups {
+    group.buffer.capacity == @limits.max_buffered / @limits.max_positions
+  }
+
+  claim every id, caller in @callers { Int(id) < @next_id and caller.group < @groups.size }
+
+pub fn Carousel.new(limits: Limits, block_count: Size) -> Carousel {
+  group = Group { buffer: Buffer.new(limits.max_buffered / limits.max_positions) }
+  Carousel { limits, block_count, groups: List.filled(limits.max_positions, group) }
+}
+
+pub fn Carousel.caller(self, id: CallerId) -> read Caller { @callers.get(id) else has_left() }
+
+fn has_left() -> never { panic("a caller's id isn't used after it leaves") }
+
+fn Carousel.is_open(self, group: Size) -> Bool {
+  @callers.any((_, caller) => caller.group == group)
+}
+
+fn Carousel.close_if_empty(edit self, group: Size) {
+  require group < @groups.size
+
+  if not @is_open(group) { @groups[group].buffer.clear() }
+}
+
+// Adds a caller who already has the blocks in `had`.
+pub fn Carousel.join(edit self, had: BitSet) -> CallerId {
+  id = CallerId(@next_id)
+  if not @is_open(0) { @groups[0].head = 0 }
+  @next_id += 1
+  @callers[id] = Caller.new(Progress.new(@block_count, had), 0)
+  id
+}
+
+// This is safe to repeat.
+pub fn Carousel.leave(edit self, id: CallerId) {
+  caller = @callers.swap_remove(id) else return
+  @close_if_empty(caller.group)
+}
+
+fn Carousel.has_room(self, caller: Caller) -> Bool {
+  caller.progress.unconfirmed.size < @limits.max_unconfirmed
+}
+
+pub fn Carousel.has_block_for(self, id: CallerId) -> Bool {
+  caller = @caller(id)
+  @has_room(caller) and @groups[caller.group].buffer.has_block_for(caller.progress)
+}
+
+// Returns the next block to send to the caller, and counts it as sent.
+pub fn Carousel.next_block(edit self, id: CallerId) -> Block? {
+  claim if result is some(block) {
+    not (old self).caller(id).progress.is_confirmed(block.number)
+  }
+
+  if not @has_room(@caller(id)) { return none }
+  edit caller = @callers.get(id) else has_left()
+  block = try @groups[caller.group].buffer.oldest_for(caller.progress)
+  caller.mark_sent(block.number)
+  block
+}
+
+pub fn Carousel.answer(edit self, id: CallerId, answer: Answer) fails NotAwaited {
+  edit caller = @callers.get(id) else has_left()
+  caller.answer(answer)
+}
+
+// One turn at the disk, which reads `count` blocks in a row.
+pub data Run { group: Size, first: Size, count: Size }
+
+// Gives the disk to the next group in turn that can use it. Call `finish_read` before the next.
+pub fn Carousel.start_read(edit self) -> Run? {
+  for step in 1..=@groups.size {
+    group = (@last_reader + step) % @groups.size
+    run = @next_run(group) else continue
+    @groups[group].buffer.reserve(run.count)
+    @groups[group].head = (run.first + run.count) % @block_count
+    @last_reader = group
+    return run
+  }
+
+  none
+}
+
+pub fn Carousel.finish_read(edit self, run: Run, take blocks: List<Block>) {
+  if run.group >= @groups.size { panic("a run comes from start_read") }
+  @groups[run.group].buffer.fill(blocks)
+  @close_if_empty(run.group)
+}
+
+// The position passes over blocks that it has buffered, or that none of its members wants.
+fn Carousel.next_run(self, group: Size) -> Run? {
+  require group < @groups.size
+
+  if @is_pinned(group) { return none }
+  buffered = @groups[group].buffer.numbers()
+  first = try @next_wanted(group, buffered)
+  end = min(first + @groups[group].buffer.run_length(), @block_count)
+  var count: Size = 1
+  while first + count < end and @is_wanted(group, first + count, buffered) { count += 1 }
+  Run { group, first, count }
+}
+
+fn Carousel.is_pinned(self, group: Size) -> Bool {
+  require group < @groups.size
+
+  buffer = @groups[group].buffer
+  @callers.any((_, caller) => caller.group == group and buffer.is_pinned_by(caller.progress))
+}
+
+fn Carousel.is_wanted(self, group: Size, number: Size, buffered: Set<Size>) -> Bool {
+  not buffered.has(number)
+    and @callers.any((_, caller) => caller.group == group and caller.progress.wants(number))
+}
+
+fn Carousel.next_wanted(self, group: Size, buffered: Set<Size>) -> Size? {
+  require group < @groups.size
+
+  // This usual case saves a search for each member.
+  head = @groups[group].head
+  if @is_wanted(group, head, buffered) { return head }
+
+  wanted = @callers.filter_map((_, caller) => if caller.group == group {
+    caller.progress.next_wanted(head, buffered)
+  } else {
+    none
+  })
+
+  wanted.min_by(number => (number < head, number))
+}

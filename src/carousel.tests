@@ -1,0 +1,67 @@
+// Each position buffers four blocks, and reads two at a time.
+fn small_carousel(block_count: Size, max_positions: Count = 1) -> Carousel {
+  limits = Limits { max_positions, max_buffered: 4 * max_positions, max_unconfirmed: 2 }
+  Carousel.new(limits, block_count)
+}
+
+fn blocks_of(run: Run) -> List<Block> {
+  List.filled_by(run.count, i => Block { number: run.first + i, frame: Frozen.of(List<u8>()) })
+}
+
+// Gives the disk one turn, and returns the numbers that it read.
+fn Carousel.turn(edit self) -> List<Size> {
+  run = @start_read() else return []
+  @finish_read(run, blocks_of(run))
+  blocks_of(run).map(block => block.number)
+}
+
+// Has the caller take and confirm all that's buffered for it, and returns the numbers.
+fn Carousel.drain(edit self, id: CallerId) -> List<Size> {
+  var numbers = List<Size>()
+  while @next_block(id) is some(block) {
+    @answer(id, :ok(block.number))
+    numbers.push(block.number)
+  }
+
+  numbers
+}
+
+test "a newcomer starts in the middle, and collects the beginning on the next lap" {
+  var carousel = small_carousel(9)
+  ann = carousel.join(BitSet.new())
+  for _ in 0..3 { expect carousel.turn() == carousel.drain(ann) }
+
+  bob = carousel.join(BitSet.new())
+  expect carousel.drain(bob) == [2, 3, 4, 5]
+  expect carousel.turn() + carousel.turn() == [6, 7, 8]
+  expect carousel.drain(ann) == [6, 7, 8] and carousel.caller(ann).progress.is_complete()
+  expect carousel.drain(bob) == [6, 7, 8]
+  expect carousel.turn() == [0, 1] and carousel.drain(ann).is_empty()
+  expect carousel.drain(bob) == [0, 1] and carousel.caller(bob).progress.is_complete()
+  expect carousel.turn().is_empty()
+}
+
+test "blocks that nobody wants aren't read" {
+  var carousel = small_carousel(6)
+  _ = carousel.join(BitSet.of([0, 2, 3]))
+  expect carousel.turn() == [1]
+  expect carousel.turn() == [4, 5]
+}
+
+test "a block that's still buffered isn't read again" {
+  var carousel = small_carousel(2)
+  _ = carousel.join(BitSet.new())
+  expect carousel.turn() == [0, 1]
+  expect carousel.turn().is_empty()
+}
+
+test "a caller isn't sent more blocks than may be unconfirmed" {
+  var carousel = small_carousel(9)
+  ann = carousel.join(BitSet.new())
+  expect carousel.turn() + carousel.turn() + carousel.turn() == [0, 1, 2, 3]
+  expect carousel.next_block(ann)?.number == 0 and carousel.next_block(ann)?.number == 1
+  expect not carousel.has_block_for(ann) and carousel.next_block(ann) is none
+
+  carousel.answer(ann, :again(1))
+  expect carousel.next_block(ann)?.number == 1
+}
