@@ -1,4 +1,5 @@
 // What the server and its callers say to each other. README.md describes it.
+import crc
 import ./layout { Layout }
 
 // No line in either direction is longer than this.
@@ -12,11 +13,37 @@ pub fn Edition.line(self) -> Text {
 }
 
 // What a caller may say before it has joined.
-pub type Request = info
+pub type Request = info | join
 
 pub fn parse_request(line: [u8]) -> Request? {
   match (try line.utf8()).words().list() {
     ["info"] => :info
+    ["join"] => :join
     else => none
   }
 }
+
+// What a caller says about each block that it's sent.
+pub type Answer = ok(Size) | again(Size)
+
+pub fn parse_answer(line: [u8]) -> Answer? {
+  match (try line.utf8()).words().list() {
+    ["ok", number] => :ok(try parse_size(number))
+    ["again", number] => :again(try parse_size(number))
+    else => none
+  }
+}
+
+fn parse_size(digits: Str) -> Size? { Size.of(try digits.parse_digits(10)) }
+
+// This covers the number too, so that good bytes can't be put in the wrong place.
+pub fn checksum(number: Size, contents: [u8]) -> u32 {
+  crc.crc32(crc.crc32(0, u64(number).be_bytes()), contents)
+}
+
+pub fn block_frame(number: Size, contents: [u8]) -> List<u8> {
+  concat(["block {number} {contents.size} {checksum(number, contents).hex(8)}\n", contents])
+}
+
+// The checksum is from zlib.
+expect block_frame(1, "efgh") == "block 1 4 6fc24b76\nefgh"

@@ -1,10 +1,8 @@
 // One caller's place in the carousel.
+import /share/protocol { Answer }
 import ./progress { NotAwaited, Progress }
 
 pub type CallerId = distinct Int
-
-// What a caller says about a block that it was sent.
-pub type Answer = ok(Size) | again(Size)
 
 pub type Caller { pub readonly progress: Progress, pub readonly group: Size }
 

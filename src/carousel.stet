@@ -1,8 +1,9 @@
 // The reading positions that circle the file, and the group of callers at each. Nothing here waits
 // or uses a port.
 import bitset { BitSet }
+import /share/protocol { Answer }
 import ./buffer { Block, Buffer }
-import ./caller { Answer, Caller, CallerId }
+import ./caller { Caller, CallerId }
 import ./progress { NotAwaited, Progress }
 
 pub type Count = Size where it >= 1

@@ -1,15 +1,46 @@
-// The file that's served.
-import io
-import /share/layout { BlockSize, Layout }
-import /share/protocol { Edition }
+// The simulated disk. It reads a real file, but no faster than a disk with one arm would.
+import backoff
+import cores
+import tasks
+import /share/layout { BlockSize }
+import ./carousel { Count, Run }
+import ./dump { Dump }
+import ./hub { Hub, callers_changed }
 
-pub type Dump { pub readonly edition: Edition }
+// Looking for work visits every caller, so an idle disk does it at most this often.
+const look_interval = 1ms
 
-pub fn Dump.open(path: Path, block_size: BlockSize) -> Dump {
-  file = io.open(path)
-  stat = file.stat()
-  if stat.kind is not :file { fail file.error(:not_file) }
+pub data Disk { seek_time: Duration, bytes_per_second: Count }
 
-  file_size = Size.of(stat.size) else fail file.error(:too_large)
-  Dump { edition: Edition { layout: Layout { file_size, block_size }, version: "{stat.modified}" } }
+pub fn Disk.transfer_time(self, blocks: Size, block_size: BlockSize) -> Duration {
+  1s * blocks * block_size / @bytes_per_second
+}
+
+// Reads for each group in turn, until it's canceled. Fails if the file can't be read.
+pub fn Disk.serve_groups(self, dump: Dump) {
+  var arm: Size = 0  // the block that can be read without a seek
+  while not tasks.is_canceled() {
+    run = Hub.start_read() else {
+      wait_for_news()
+      continue
+    }
+
+    @read(dump, run, needs_seek: run.first != arm)
+    arm = run.first + run.count
+  }
+}
+
+fn wait_for_news() {
+  _ = tasks.sleep(look_interval)
+  _ = callers_changed.wait_until(forever, () => Hub.has_news())
+}
+
+fn Disk.read(self, dump: Dump, run: Run, needs_seek: Bool) {
+  transfer_time = @transfer_time(run.count, dump.edition.layout.block_size)
+  ends_at = Clock.monotonic() + transfer_time + if needs_seek { @seek_time } else { 0s }
+  blocks = backoff.retry_any_failure(
+    () => cores.without_blocking(() => dump.read_blocks(run.first, run.count))
+  )
+  _ = tasks.sleep(ends_at - Clock.monotonic())
+  Hub.finish_read(run, blocks)
 }

@@ -3,27 +3,55 @@ import net
 import tasks
 import server/listener
 import /share/layout { BlockSize }
-import ./disk { Dump }
+import ./carousel { Carousel, Count, Limits }
+import ./disk { Disk }
+import ./dump { Dump }
+import ./hub { Hub }
 import ./talk
+
+type Positions = Count where it <= 256
+type Delay = Duration where it >= 0s, "can't be negative"
 
 // Serves one large file to many callers, who share each read of the disk.
 data Options is cli.Cli {
   listen: net.Address,             // where callers connect
   file: cli.File,                  // the file to serve
   block_size: BlockSize = 65_536,  // bytes in a block
-}
+  max_positions: Positions = 4,    // reading positions that may be open at once
+  max_buffered: Count = 256,       // blocks that the positions may buffer between them
+  max_unconfirmed: Count = 16,     // blocks that a caller is sent ahead of its answers
+  seek_time: Delay = 8ms,          // how long the simulated disk takes to move its arm
+  disk_rate: Count = 150_000_000,  // bytes that the simulated disk reads in a second
+} where max_buffered / max_positions >= 2, "--max-buffered has to be at least twice --max-positions"
 
 // The exit code is 2 for a bad option, and 1 for any other failure.
 fn main() {
   options = cli.read<Options>("midway")
+  Options { max_positions, max_buffered, max_unconfirmed, .. } = options
+  limits = Limits { max_positions, max_buffered, max_unconfirmed }
+  disk = Disk { seek_time: options.seek_time, bytes_per_second: options.disk_rate }
   dump = Dump.open(options.file.path(), options.block_size)
-  has_listened = listener.serve(
-    options.listen.host,
-    options.listen.port,
-    talk.options(),
-    port => Console.line("listening on {options.listen.line_with_port(port)}"),
-    connection => talk.handle_connection(edit connection, dump.edition),
-    talk.send_goodbye,
-  )
-  if not has_listened { tasks.quit(1) }
+  layout = dump.edition.layout
+
+  with Hub = hub.new(Carousel.new(limits, layout.block_count())) {
+    has_listened = listener.serve(
+      options.listen.host,
+      options.listen.port,
+      talk.options(layout),
+      port => Console.line("listening on {options.listen.line_with_port(port)}"),
+      connection => talk.handle_connection(edit connection, dump.edition),
+      talk.send_goodbye,
+      background: () => run_disk(disk, dump),
+    )
+    if not has_listened { tasks.quit(1) }
+  }
+}
+
+// Nobody can finish without the whole file, so the server stops if any of it can't be read.
+fn run_disk(disk: Disk, dump: Dump) {
+  disk.serve_groups(dump) catch e {
+    if tasks.is_canceled() { return }
+    Log.line("stopping, because the file can't be served: {e}")
+    tasks.quit(1)
+  }
 }

@@ -1,5 +1,10 @@
 // These tests run the real main on a simulated network, disk and clock.
-import server/scenarios { checkpoint, run_command, send_sigterm, write_bytes }
+import io
+import tasks
+import server/scenarios {
+  checkpoint, close, main_host, run_command, send_sigterm, wait, write_bytes,
+}
+import /share/protocol
 
 with scenarios
 
@@ -40,5 +45,115 @@ test "a shutdown doesn't wait for an idle caller" {
     send_sigterm()
     expect since.exit_codes() == [0] and checkpoint().at - since.at < 1000
     expect send("ann", "") == "error stopping\n"
+  })
+}
+
+// The frames of these blocks of the alphabet.
+fn frames(numbers: [Size]) -> Text {
+  numbers.flat_map(n => protocol.block_frame(n, alphabet[4 * n..min(4 * n + 4, 26)])).utf8_lossy()
+}
+
+// The numbers of the blocks in a reply, whose contents can't look like a header.
+fn numbers_in(reply: Str) -> List<Size> {
+  reply.split_text("block ").filter_map(part => Size.of(try part.cut(' ').0.to_int()))
+}
+
+// Sends `opening`, and then confirms blocks of the alphabet until it's done. Returns their numbers.
+fn collect(connection: Str, opening: Str) -> List<Size> {
+  var numbers = List<Size>(), reply = send(connection, opening)
+  for _ in 0..50 {
+    arrived = numbers_in(reply)
+    numbers.extend(arrived)
+    if reply == "done\n" { return numbers }
+    expect reply == frames(arrived)
+    reply = send(connection, arrived.map(number => "ok {number}\n").join(""))
+  }
+
+  panic("the download didn't finish")
+}
+
+// One position, which reads a block at a time and keeps the last two.
+const narrow = "--max-positions 1 --max-buffered 2 --max-unconfirmed 1"
+
+test "a caller gets each block, and is done when it has confirmed them all" {
+  with_server(alphabet, "", () => {
+    expect send("ann", "join\n") == frames([0, 1, 2, 3, 4, 5, 6])
+    expect send("ann", "ok 6\nok 0\nok 1\r\nok 2\nok 3\nok 4\nok") == ""
+    reply = write_bytes("ann", " 5\n", 1s)
+    expect reply.bytes() == "done\n" and reply.is_closed()
+  })
+}
+
+test "an empty file is done at once" {
+  with_server("", "", () => { expect send("ann", "join\n") == "done\n" })
+}
+
+test "a newcomer starts in the middle, and carries on when the others have left" {
+  with_server(alphabet, narrow, () => {
+    expect send("ann", "join\n") + send("ann", "ok 0\n") + send("ann", "ok 1\n")
+      == frames([0, 1, 2])
+    expect send("bob", "join\n") == frames([3])
+    close("ann")
+    expect collect("bob", "ok 3\n") == [4, 5, 6, 0, 1, 2]
+  })
+}
+
+test "a damaged block is sent again, on the next lap if it has left the buffer" {
+  with_server(alphabet, narrow, () => {
+    expect send("ann", "join\n") == frames([0])
+    expect collect("ann", "again 0\n") == [1, 2, 3, 4, 5, 6, 0]
+  })
+}
+
+test "an answer has to be for a block that's awaiting one" {
+  with_server(alphabet, narrow, () => {
+    expect send("ann", "join\n") + send("ann", "ok 0\n") == frames([0, 1])
+    reply = write_bytes("ann", each("ok 0\n", "again 0\n", "ok 2\n", "ok 99999999999\n"), 1s)
+    expect reply.bytes() == "error not_awaited\n" and reply.is_closed()
+  })
+}
+
+test "a line that isn't an answer ends a download" {
+  with_server(alphabet, narrow, () => {
+    _ = send("ann", "join\n")
+    lines: List<Text> = ["join\n", "ok -1\n", "ok {"9".repeat(30)}\n", "x".repeat(300)]
+    reply = write_bytes("ann", each(lines), 1s)
+    expect reply.bytes() == "error bad_line\n" and reply.is_closed()
+  })
+}
+
+test "callers who download at once each get every block once" {
+  with_server(alphabet, narrow, () => {
+    downloads = simulate(only: [], () => tasks.map_index(3, i => collect("caller-{i}", "join\n")))
+    for numbers in downloads { expect numbers.sorted() == [0, 1, 2, 3, 4, 5, 6] }
+  })
+}
+
+test "a caller is dropped for a minute's silence, but only if it owes an answer" {
+  with_server("x".repeat(90), "--block-size 90 --disk-rate 1", () => {
+    expect write_bytes("ann", "join\n", 89s).bytes() == ""
+    expect write_bytes("ann", "", 2s).bytes().starts_with("block 0 90 ")
+    expect write_bytes("ann", "", 59s).bytes() == ""
+    expect write_bytes("ann", "", 2s).bytes() == "error silent\n"
+  })
+}
+
+test "a shutdown doesn't wait for a download, or for the disk" {
+  with_server(alphabet, each("", "--disk-rate 1"), () => {
+    _ = send("ann", "join\n")
+    since = checkpoint()
+    send_sigterm()
+    expect since.exit_codes() == [0] and checkpoint().at - since.at < 1000
+    expect send("ann", "") == "error stopping\n"
+  })
+}
+
+test "the server stops sooner than send part of a file that was rewritten" {
+  with_server(alphabet, narrow, () => {
+    since = checkpoint()
+    wait(1s)
+    main_host().run_function(() => io.open_to_write("dump").write_at(0, "ABCD"))
+    expect numbers_in(write_bytes("ann", "join\n", 5s).bytes().utf8_lossy()).is_empty()
+    expect since.exit_codes() == [1] and since.was_logged("the file can't be served")
   })
 }

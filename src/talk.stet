@@ -1,25 +1,79 @@
 // Handles one connection.
+import bitset { BitSet }
 import net
-import server/listener
+import server/listener { Connection, EndReason }
+import /share/layout { Layout }
 import /share/protocol { Edition, max_line_size }
+import ./hub { Hub, Seat, blocks_changed }
 
-pub fn options() -> listener.Options {
-  listener.Options { shutdown_timeout: 4s, files_per_connection: 0 }
+pub fn options(layout: Layout) -> listener.Options {
+  listener.Options {
+    shutdown_timeout: 4s,
+    files_per_connection: 0,
+    // Its own buffers, the block that it's writing, and a bit for each block of the file.
+    memory_per_connection: (128 << 10) + layout.block_size + layout.block_count() / 8,
+  }
 }
 
-pub fn handle_connection(edit connection: listener.Connection, edition: Edition) {
+pub fn handle_connection(edit connection: Connection, edition: Edition) {
   loop {
     connection.mark_idle()
     line = connection.read_line(max_line_size)
     request = protocol.parse_request(line) else return connection.send("error bad_line\n")
     match request {
       :info => connection.send(edition.line())
+      :join => return download(edit connection, Hub.join(BitSet.new()))
     }
   }
 }
 
+// How a caller can break the protocol during a download. It's told the case's name.
+type Mistake = bad_line | not_awaited
+
+fn download(edit connection: Connection, seat: Seat) fails EndReason {
+  loop {
+    if Hub.next_block(seat.id) is some(block) { connection.send(block.frame.value) }
+
+    // A shutdown comes between two blocks, and doesn't wait for the rest of a huge file.
+    connection.mark_idle()
+    if listener.is_draining() { fail :draining }
+
+    // A caller isn't blamed for its silence while it's the one that's waiting.
+    timeout = match Hub.standing(seat.id) {
+      :complete => return connection.send("done\n")
+      :owes_answer => connection.idle_timeout
+      :awaits_block => forever
+    }
+
+    match connection.wait_for_more_input_or(
+      blocks_changed,
+      timeout,
+      () => Hub.has_block_for(seat.id),
+    ) {
+      :input => take_answers(edit connection, seat) catch mistake {
+        return connection.send("error {mistake.name}\n")
+      }
+      :timed_out => fail :idle
+      :condition_met => {}
+    }
+  }
+}
+
+// Acts on each whole line that has arrived.
+fn take_answers(edit connection: Connection, seat: Seat) fails Mistake {
+  loop {
+    (line, rest) = connection.buffered().cut('\n')
+    if line.size > max_line_size { fail :bad_line }
+    if rest is none { return }
+
+    answer = protocol.parse_answer(line) else fail :bad_line
+    connection.skip(line.size + 1)
+    Hub.answer(seat.id, answer) catch _ { fail Mistake.not_awaited }
+  }
+}
+
 // The listener calls this whenever a connection ends, unless handle_connection returned normally.
-pub fn send_goodbye(socket: net.Conn, reason: listener.EndReason) {
+pub fn send_goodbye(socket: net.Conn, reason: EndReason) {
   word = match reason {
     :full => "full"
     :draining => "stopping"

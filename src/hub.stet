@@ -1,0 +1,84 @@
+// Shares the carousel between the connections and the disk's task, and wakes each when the other
+// has given it something to do.
+import bitset { BitSet }
+import tasks
+import ./buffer { Block }
+import ./caller { CallerId }
+import ./carousel { Carousel, Run }
+import ./progress { NotAwaited }
+import /share/protocol { Answer }
+
+pub const blocks_changed = tasks.Notify.new()
+pub const callers_changed = tasks.Notify.new()
+
+pub shared port Hub = State {
+  join,
+  leave,
+  has_block_for,
+  next_block,
+  answer,
+  standing,
+  has_news,
+  start_read,
+  finish_read,
+}
+
+// This is edited in place, and isn't a shared_state, which would copy a caller's set of wanted
+// blocks each time that it's sent one.
+pub type State {
+  carousel: Carousel,
+  is_changed: Bool = false,  // since the disk's task last looked
+}
+
+pub fn new(take carousel: Carousel) -> State { State { carousel } }
+
+// However a connection ends, its caller leaves.
+pub unique type Seat { pub readonly id: CallerId } cleanup Hub.leave(id)
+
+fn State.note_change(edit self) {
+  @is_changed = true
+  callers_changed.wake_all()
+}
+
+fn State.join(edit self, had: BitSet) -> Seat {
+  @note_change()
+  Seat { id: @carousel.join(had) }
+}
+
+fn State.leave(edit self, id: CallerId) {
+  @note_change()
+  @carousel.leave(id)
+}
+
+fn State.has_block_for(self, id: CallerId) -> Bool { @carousel.has_block_for(id) }
+
+fn State.next_block(edit self, id: CallerId) -> Block? {
+  block = try @carousel.next_block(id)
+  @note_change()
+  block
+}
+
+fn State.answer(edit self, id: CallerId, answer: Answer) fails NotAwaited {
+  @carousel.answer(id, answer)
+  @note_change()
+}
+
+pub type Standing = complete | owes_answer | awaits_block
+
+fn State.standing(self, id: CallerId) -> Standing {
+  caller = @carousel.caller(id)
+  if caller.owes_answer() { return :owes_answer }
+  if caller.progress.is_complete() { :complete } else { :awaits_block }
+}
+
+fn State.has_news(self) -> Bool { @is_changed }
+
+fn State.start_read(edit self) -> Run? {
+  @is_changed = false
+  @carousel.start_read()
+}
+
+fn State.finish_read(edit self, run: Run, take blocks: List<Block>) {
+  @carousel.finish_read(run, blocks)
+  blocks_changed.wake_all()
+}
