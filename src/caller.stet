@@ -4,9 +4,19 @@ import ./progress { NotAwaited, Progress }
 
 pub type CallerId = distinct Int
 
-pub type Caller { pub readonly progress: Progress, pub readonly group: Size }
+pub type Caller {
+  pub readonly progress: Progress,
+  pub readonly group: Size,
+
+  // Its group has stopped waiting for it. It takes what it can from the buffer, and collects the
+  // rest on a later lap.
+  pub is_straggler: Bool = false,
+}
 
 pub fn Caller.new(take progress: Progress, group: Size) -> Caller { Caller { progress, group } }
+
+// A group reads the blocks that these members want, and keeps them until they've been sent.
+pub fn Caller.keeps_up_with(self, group: Size) -> Bool { @group == group and not @is_straggler }
 
 pub fn Caller.owes_answer(self) -> Bool { not @progress.unconfirmed.is_empty() }
 

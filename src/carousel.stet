@@ -4,6 +4,7 @@ import bitset { BitSet }
 import /share/protocol { Answer }
 import ./buffer { Block, Buffer }
 import ./caller { Caller, CallerId }
+import ./patience { Lag, Patience }
 import ./progress { NotAwaited, Progress }
 
 pub type Count = Size where it >= 1
@@ -12,10 +13,11 @@ pub data Limits {
   max_positions: Count,
   max_buffered: Count,     // blocks, for all the positions together
   max_unconfirmed: Count,  // blocks, for each caller
+  max_lag: Lag,
 } where max_buffered / max_positions >= 2
 
 // A reading position. It's open while it has members, and `head` is where it reads next.
-type Group { buffer: Buffer, head: Size = 0 }
+type Group { buffer: Buffer, patience: Patience, head: Size = 0 }
 
 pub type Carousel {
   limits: Limits,
@@ -28,12 +30,17 @@ pub type Carousel {
   claim @groups.size == @limits.max_positions
   claim every group in @groups {
     group.buffer.capacity == @limits.max_buffered / @limits.max_positions
+      and group.patience.max_lag == @limits.max_lag
   }
 
   claim every id, caller in @callers { Int(id) < @next_id and caller.group < @groups.size }
 
 pub fn Carousel.new(limits: Limits, block_count: Size) -> Carousel {
-  group = Group { buffer: Buffer.new(limits.max_buffered / limits.max_positions) }
+  group = Group {
+    buffer: Buffer.new(limits.max_buffered / limits.max_positions),
+    patience: Patience.new(limits.max_lag),
+  }
+
   Carousel { limits, block_count, groups: List.filled(limits.max_positions, group) }
 }
 
@@ -93,6 +100,55 @@ pub fn Carousel.answer(edit self, id: CallerId, answer: Answer) fails NotAwaited
   caller.answer(answer)
 }
 
+// A caller is starved if it has answered for all that it was sent, and there's no more to send it.
+fn Group.starves(self, caller: Caller) -> Bool {
+  not caller.owes_answer()
+    and not @buffer.has_block_for(caller.progress)
+    and not caller.progress.is_complete()
+}
+
+// One member is starved, and the group can't read for it because another hasn't made room.
+fn Carousel.is_held_up(self, group: Size) -> Bool {
+  require group < @groups.size
+
+  @is_pinned(group)
+    and @callers.any((_, caller) => caller.group == group and @groups[group].starves(caller))
+}
+
+// Call this whenever a caller has done something, and at `next_deadline`.
+pub fn Carousel.enforce_lag(edit self, now: MonotonicTime) {
+  for _, edit caller in @callers {
+    if caller.is_straggler and @groups[caller.group].starves(caller) { caller.is_straggler = false }
+  }
+
+  for group in 0..@groups.size { @limit_wait(group, now) }
+}
+
+fn Carousel.limit_wait(edit self, group: Size, now: MonotonicTime) {
+  require group < @groups.size
+
+  if @is_held_up(group) {
+    if now < @groups[group].patience.hold(now) { return }
+    @leave_behind(group)
+  }
+
+  @groups[group].patience.release(now)
+}
+
+fn Carousel.leave_behind(edit self, group: Size) {
+  require group < @groups.size
+
+  for _, edit caller in @callers {
+    if caller.keeps_up_with(group) and @groups[group].buffer.is_pinned_by(caller.progress) {
+      caller.is_straggler = true
+    }
+  }
+}
+
+pub fn Carousel.next_deadline(self) -> MonotonicTime? {
+  @groups.filter_map(group => group.patience.deadline()).min()
+}
+
 // One turn at the disk, which reads `count` blocks in a row.
 pub data Run { group: Size, first: Size, count: Size }
 
@@ -133,12 +189,12 @@ fn Carousel.is_pinned(self, group: Size) -> Bool {
   require group < @groups.size
 
   buffer = @groups[group].buffer
-  @callers.any((_, caller) => caller.group == group and buffer.is_pinned_by(caller.progress))
+  @callers.any((_, caller) => caller.keeps_up_with(group) and buffer.is_pinned_by(caller.progress))
 }
 
 fn Carousel.is_wanted(self, group: Size, number: Size, buffered: Set<Size>) -> Bool {
   not buffered.has(number)
-    and @callers.any((_, caller) => caller.group == group and caller.progress.wants(number))
+    and @callers.any((_, caller) => caller.keeps_up_with(group) and caller.progress.wants(number))
 }
 
 fn Carousel.next_wanted(self, group: Size, buffered: Set<Size>) -> Size? {
@@ -148,7 +204,7 @@ fn Carousel.next_wanted(self, group: Size, buffered: Set<Size>) -> Size? {
   head = @groups[group].head
   if @is_wanted(group, head, buffered) { return head }
 
-  wanted = @callers.filter_map((_, caller) => if caller.group == group {
+  wanted = @callers.filter_map((_, caller) => if caller.keeps_up_with(group) {
     caller.progress.next_wanted(head, buffered)
   } else {
     none

@@ -1,6 +1,12 @@
 // Each position buffers four blocks, and reads two at a time.
 fn small_carousel(block_count: Size, max_positions: Count = 1) -> Carousel {
-  limits = Limits { max_positions, max_buffered: 4 * max_positions, max_unconfirmed: 2 }
+  limits = Limits {
+    max_positions,
+    max_buffered: 4 * max_positions,
+    max_unconfirmed: 2,
+    max_lag: 2s,
+  }
+
   Carousel.new(limits, block_count)
 }
 
@@ -64,4 +70,41 @@ test "a caller isn't sent more blocks than may be unconfirmed" {
 
   carousel.answer(ann, :again(1))
   expect carousel.next_block(ann)?.number == 1
+}
+
+test "a group waits for a stalled caller for the allowed lag, and only once" {
+  start = Clock.monotonic()
+  var carousel = small_carousel(10)
+  ann = carousel.join(BitSet.new())
+  bob = carousel.join(BitSet.new())
+  expect carousel.turn() + carousel.turn() == carousel.drain(ann)
+  expect carousel.next_block(bob)?.number == 0
+
+  carousel.enforce_lag(start)
+  carousel.enforce_lag(start + 2s - 1us)
+  expect carousel.turn().is_empty() and carousel.next_deadline() == start + 2s
+
+  for first in [4, 6, 8] {
+    carousel.enforce_lag(start + 2s)
+    expect carousel.turn() == [first, first + 1] and carousel.drain(ann) == [first, first + 1]
+  }
+
+  // When bob wakes, he takes what's buffered, and the group goes round again for the rest.
+  carousel.answer(bob, :ok(0))
+  expect carousel.drain(bob) == [6, 7, 8, 9]
+  carousel.enforce_lag(start + 1m)
+  expect carousel.turn() + carousel.turn() == [1, 2, 3, 4]
+}
+
+test "a stalled caller isn't left behind if nobody is waiting" {
+  start = Clock.monotonic()
+  var carousel = small_carousel(10)
+  callers = [carousel.join(BitSet.new()), carousel.join(BitSet.new())]
+  expect carousel.turn() + carousel.turn() == [0, 1, 2, 3]
+  for id in callers { _ = carousel.next_block(id) }
+
+  carousel.enforce_lag(start)
+  carousel.enforce_lag(start + 1h)
+  expect carousel.turn().is_empty() and carousel.next_deadline() is none
+  expect callers.all(id => not carousel.caller(id).is_straggler)
 }

@@ -20,7 +20,7 @@ pub fn Disk.transfer_time(self, blocks: Size, block_size: BlockSize) -> Duration
 pub fn Disk.serve_groups(self, dump: Dump) {
   var arm: Size = 0  // the block that can be read without a seek
   while not tasks.is_canceled() {
-    run = Hub.start_read() else {
+    run = Hub.start_read(Clock.monotonic()) else {
       wait_for_news()
       continue
     }
@@ -31,8 +31,9 @@ pub fn Disk.serve_groups(self, dump: Dump) {
 }
 
 fn wait_for_news() {
-  _ = tasks.sleep(look_interval)
-  _ = callers_changed.wait_until(forever, () => Hub.has_news())
+  deadline = Hub.next_deadline() else MonotonicTime.distant_future()
+  _ = tasks.sleep(min(look_interval, deadline - Clock.monotonic()))
+  _ = callers_changed.wait_until(deadline - Clock.monotonic(), () => Hub.has_news())
 }
 
 fn Disk.read(self, dump: Dump, run: Run, needs_seek: Bool) {

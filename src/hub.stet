@@ -19,6 +19,7 @@ pub shared port Hub = State {
   answer,
   standing,
   has_news,
+  next_deadline,
   start_read,
   finish_read,
 }
@@ -73,8 +74,11 @@ fn State.standing(self, id: CallerId) -> Standing {
 
 fn State.has_news(self) -> Bool { @is_changed }
 
-fn State.start_read(edit self) -> Run? {
+fn State.next_deadline(self) -> MonotonicTime? { @carousel.next_deadline() }
+
+fn State.start_read(edit self, now: MonotonicTime) -> Run? {
   @is_changed = false
+  @carousel.enforce_lag(now)
   @carousel.start_read()
 }
 

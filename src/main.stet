@@ -20,6 +20,7 @@ data Options is cli.Cli {
   max_positions: Positions = 4,    // reading positions that may be open at once
   max_buffered: Count = 256,       // blocks that the positions may buffer between them
   max_unconfirmed: Count = 16,     // blocks that a caller is sent ahead of its answers
+  max_lag: Delay = 2s,             // how long a group may wait for a slow caller
   seek_time: Delay = 8ms,          // how long the simulated disk takes to move its arm
   disk_rate: Count = 150_000_000,  // bytes that the simulated disk reads in a second
 } where max_buffered / max_positions >= 2, "--max-buffered has to be at least twice --max-positions"
@@ -27,8 +28,8 @@ data Options is cli.Cli {
 // The exit code is 2 for a bad option, and 1 for any other failure.
 fn main() {
   options = cli.read<Options>("midway")
-  Options { max_positions, max_buffered, max_unconfirmed, .. } = options
-  limits = Limits { max_positions, max_buffered, max_unconfirmed }
+  Options { max_positions, max_buffered, max_unconfirmed, max_lag, .. } = options
+  limits = Limits { max_positions, max_buffered, max_unconfirmed, max_lag }
   disk = Disk { seek_time: options.seek_time, bytes_per_second: options.disk_rate }
   dump = Dump.open(options.file.path(), options.block_size)
   layout = dump.edition.layout

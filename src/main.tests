@@ -157,3 +157,14 @@ test "the server stops sooner than send part of a file that was rewritten" {
     expect since.exit_codes() == [1] and since.was_logged("the file can't be served")
   })
 }
+
+test "a stalled caller holds up its group for the allowed lag, and can still finish" {
+  with_server(alphabet, "{narrow} --max-lag 5s", () => {
+    expect send("bob", "join\n") == frames([0])
+    expect send("ann", "join\n") + send("ann", "ok 1\n") == frames([1, 2])
+    expect write_bytes("ann", "ok 2\n", 4950ms).bytes() == ""
+    expect write_bytes("ann", "", 100ms).bytes() == frames([3])
+    expect collect("ann", "ok 3\n") == [4, 5, 6, 0]
+    expect collect("bob", "ok 0\n").sorted() == [1, 2, 3, 4, 5, 6]
+  })
+}
