@@ -13,11 +13,12 @@ pub fn Edition.line(self) -> Text {
 }
 
 // What a caller may say before it has joined.
-pub type Request = info | join
+pub type Request = info | stats | join
 
 pub fn parse_request(line: [u8]) -> Request? {
   match (try line.utf8()).words().list() {
     ["info"] => :info
+    ["stats"] => :stats
     ["join"] => :join
     else => none
   }

@@ -6,6 +6,7 @@ import ./buffer { Block, Buffer }
 import ./caller { Caller, CallerId }
 import ./patience { Lag, Patience }
 import ./progress { NotAwaited, Progress }
+import ./stats { Counts, GroupStats, Stats }
 
 pub type Count = Size where it >= 1
 
@@ -26,6 +27,8 @@ pub type Carousel {
   callers: Map<CallerId, Caller> = Map(),
   next_id: Int = 0,
   last_reader: Size = 0,  // the group that had the latest turn at the disk
+  arm: Size = 0,          // the block that the disk can read without a seek
+  counts: Counts = Counts {},
 }
   claim @groups.size == @limits.max_positions
   claim every group in @groups {
@@ -70,6 +73,7 @@ pub fn Carousel.join(edit self, had: BitSet) -> CallerId {
 // This is safe to repeat.
 pub fn Carousel.leave(edit self, id: CallerId) {
   caller = @callers.swap_remove(id) else return
+  if caller.progress.is_complete() { @counts.finished += 1 }
   @close_if_empty(caller.group)
 }
 
@@ -90,9 +94,11 @@ pub fn Carousel.next_block(edit self, id: CallerId) -> Block? {
 
   if not @has_room(@caller(id)) { return none }
   edit caller = @callers.get(id) else has_left()
-  block = try @groups[caller.group].buffer.oldest_for(caller.progress)
-  caller.mark_sent(block.number)
-  block
+  handout = try @groups[caller.group].buffer.hand_out(id, caller.progress)
+  caller.mark_sent(handout.block.number)
+  @counts.blocks_sent += 1
+  if handout.shares_read { @counts.reads_shared += 1 }
+  handout.block
 }
 
 pub fn Carousel.answer(edit self, id: CallerId, answer: Answer) fails NotAwaited {
@@ -141,6 +147,7 @@ fn Carousel.leave_behind(edit self, group: Size) {
   for _, edit caller in @callers {
     if caller.keeps_up_with(group) and @groups[group].buffer.is_pinned_by(caller.progress) {
       caller.is_straggler = true
+      @counts.left_behind += 1
     }
   }
 }
@@ -150,7 +157,7 @@ pub fn Carousel.next_deadline(self) -> MonotonicTime? {
 }
 
 // One turn at the disk, which reads `count` blocks in a row.
-pub data Run { group: Size, first: Size, count: Size }
+pub data Run { group: Size, first: Size, count: Size, needs_seek: Bool }
 
 // Gives the disk to the next group in turn that can use it. Call `finish_read` before the next.
 pub fn Carousel.start_read(edit self) -> Run? {
@@ -160,15 +167,18 @@ pub fn Carousel.start_read(edit self) -> Run? {
     @groups[group].buffer.reserve(run.count)
     @groups[group].head = (run.first + run.count) % @block_count
     @last_reader = group
+    @arm = run.first + run.count
     return run
   }
 
   none
 }
 
-pub fn Carousel.finish_read(edit self, run: Run, take blocks: List<Block>) {
+pub fn Carousel.finish_read(edit self, run: Run, blocks: List<Block>) {
   if run.group >= @groups.size { panic("a run comes from start_read") }
   @groups[run.group].buffer.fill(blocks)
+  @counts.blocks_read += blocks.size
+  if run.needs_seek { @counts.seeks += 1 }
   @close_if_empty(run.group)
 }
 
@@ -182,7 +192,7 @@ fn Carousel.next_run(self, group: Size) -> Run? {
   end = min(first + @groups[group].buffer.run_length(), @block_count)
   var count: Size = 1
   while first + count < end and @is_wanted(group, first + count, buffered) { count += 1 }
-  Run { group, first, count }
+  Run { group, first, count, needs_seek: first != @arm }
 }
 
 fn Carousel.is_pinned(self, group: Size) -> Bool {
@@ -211,4 +221,21 @@ fn Carousel.next_wanted(self, group: Size, buffered: Set<Size>) -> Size? {
   })
 
   wanted.min_by(number => (number < head, number))
+}
+
+pub fn Carousel.stats(self) -> Stats {
+  var groups = List<GroupStats>()
+  for number, group in @groups {
+    if not @is_open(number) { continue }
+    groups.push(GroupStats {
+      number,
+      head: group.head,
+      callers: @callers.count((_, caller) => caller.group == number),
+      stragglers: @callers.count((_, caller) => caller.group == number and caller.is_straggler),
+      buffered: group.buffer.size(),
+    })
+  }
+
+  buffered = @groups.sum(group => group.buffer.size())
+  Stats { counts: @counts, callers: @callers.size, buffered, groups }
 }

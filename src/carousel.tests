@@ -108,3 +108,16 @@ test "a stalled caller isn't left behind if nobody is waiting" {
   expect carousel.turn().is_empty() and carousel.next_deadline() is none
   expect callers.all(id => not carousel.caller(id).is_straggler)
 }
+
+test "a read is shared once a second caller gets it, and not when one caller gets it twice" {
+  var carousel = small_carousel(1)
+  ann = carousel.join(BitSet.new())
+  expect carousel.turn() == [0] and carousel.next_block(ann)?.number == 0
+  carousel.answer(ann, :again(0))
+  expect carousel.drain(ann) == [0] and carousel.counts.reads_shared == 0
+
+  for _ in 0..2 {
+    other = carousel.join(BitSet.new())
+    expect carousel.drain(other) == [0] and carousel.counts.reads_shared == 1
+  }
+}

@@ -18,15 +18,8 @@ pub fn Disk.transfer_time(self, blocks: Size, block_size: BlockSize) -> Duration
 
 // Reads for each group in turn, until it's canceled. Fails if the file can't be read.
 pub fn Disk.serve_groups(self, dump: Dump) {
-  var arm: Size = 0  // the block that can be read without a seek
   while not tasks.is_canceled() {
-    run = Hub.start_read(Clock.monotonic()) else {
-      wait_for_news()
-      continue
-    }
-
-    @read(dump, run, needs_seek: run.first != arm)
-    arm = run.first + run.count
+    if Hub.start_read(Clock.monotonic()) is some(run) { @read(dump, run) } else { wait_for_news() }
   }
 }
 
@@ -36,9 +29,9 @@ fn wait_for_news() {
   _ = callers_changed.wait_until(deadline - Clock.monotonic(), () => Hub.has_news())
 }
 
-fn Disk.read(self, dump: Dump, run: Run, needs_seek: Bool) {
+fn Disk.read(self, dump: Dump, run: Run) {
   transfer_time = @transfer_time(run.count, dump.edition.layout.block_size)
-  ends_at = Clock.monotonic() + transfer_time + if needs_seek { @seek_time } else { 0s }
+  ends_at = Clock.monotonic() + transfer_time + if run.needs_seek { @seek_time } else { 0s }
   blocks = backoff.retry_any_failure(
     () => cores.without_blocking(() => dump.read_blocks(run.first, run.count))
   )

@@ -2,11 +2,12 @@
 // has given it something to do.
 import bitset { BitSet }
 import tasks
+import /share/protocol { Answer }
 import ./buffer { Block }
 import ./caller { CallerId }
 import ./carousel { Carousel, Run }
 import ./progress { NotAwaited }
-import /share/protocol { Answer }
+import ./stats { Stats }
 
 pub const blocks_changed = tasks.Notify.new()
 pub const callers_changed = tasks.Notify.new()
@@ -22,6 +23,7 @@ pub shared port Hub = State {
   next_deadline,
   start_read,
   finish_read,
+  stats,
 }
 
 // This is edited in place, and isn't a shared_state, which would copy a caller's set of wanted
@@ -82,7 +84,9 @@ fn State.start_read(edit self, now: MonotonicTime) -> Run? {
   @carousel.start_read()
 }
 
-fn State.finish_read(edit self, run: Run, take blocks: List<Block>) {
+fn State.finish_read(edit self, run: Run, blocks: List<Block>) {
   @carousel.finish_read(run, blocks)
   blocks_changed.wake_all()
 }
+
+fn State.stats(self) -> Stats { @carousel.stats() }

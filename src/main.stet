@@ -45,6 +45,9 @@ fn main() {
       background: () => run_disk(disk, dump),
     )
     if not has_listened { tasks.quit(1) }
+
+    counts = Hub.stats().counts
+    Log.line("{counts.reads_shared} of {counts.blocks_read} reads were shared")
   }
 }
 

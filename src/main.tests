@@ -168,3 +168,32 @@ test "a stalled caller holds up its group for the allowed lag, and can still fin
     expect collect("bob", "ok 0\n").sorted() == [1, 2, 3, 4, 5, 6]
   })
 }
+
+test "the operator sees how many reads were shared" {
+  with_server(alphabet, "", () => {
+    expect send("ann", "join\n") == send("bob", "join\n")
+    expect send("ann", "ok 0\nok 1\nok 2\nok 3\nok 4\nok 5\nok 6\n") == "done\n"
+    expect send("operator", "stats\n") == """
+      blocks_read 7
+      reads_shared 7
+      blocks_sent 14
+      seeks 0
+      finished 1
+      left_behind 0
+      callers 1
+      positions 1
+      buffered 7
+      group 0 at 0 callers 1 stragglers 0 buffered 7
+      end
+
+      """
+
+    close("bob")
+    wait(1s)
+    expect send("operator", "stats\n").ends_with("callers 0\npositions 0\nbuffered 0\nend\n")
+
+    since = checkpoint()
+    send_sigterm()
+    expect since.was_logged("7 of 7 reads were shared")
+  })
+}

@@ -22,6 +22,7 @@ pub fn handle_connection(edit connection: Connection, edition: Edition) {
     request = protocol.parse_request(line) else return connection.send("error bad_line\n")
     match request {
       :info => connection.send(edition.line())
+      :stats => connection.send(Hub.stats().lines())
       :join => return download(edit connection, Hub.join(BitSet.new()))
     }
   }
