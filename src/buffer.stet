@@ -1,5 +1,5 @@
 // The blocks that one group has read lately, oldest first.
-import ./caller { CallerId }
+import ./caller { Caller, CallerId }
 import ./progress { Progress }
 
 // A longer run would save few seeks, and would keep the other groups waiting for the disk.
@@ -14,11 +14,12 @@ pub data Block { number: Size, frame: Frozen<List<u8>> }
 // Who has been sent a block since it was read.
 type Audience = nobody | one(CallerId) | several
 
-data Slot { block: Block, audience: Audience = :nobody }
+data Slot { block: Block, run: Int, audience: Audience = :nobody }
 
 pub type Buffer {
   pub readonly capacity: Capacity,
-  pub readonly reserved: Size = 0,  // room that's kept for the read under way
+  pub readonly reserved: Size = 0,   // room that's kept for the read under way
+  pub readonly latest_run: Int = 0,  // Runs are numbered as they arrive.
   slots: List<Slot> = [],
 }
   claim @slots.size + @reserved <= @capacity
@@ -28,8 +29,9 @@ pub fn Buffer.size(self) -> Size { @slots.size + @reserved }
 
 pub fn Buffer.new(capacity: Capacity) -> Buffer { Buffer { capacity } }
 
-// The most blocks that one turn at the disk may read.
-pub fn Buffer.run_length(self) -> Size { min(@capacity / 2, max_run_length) }
+// The most blocks that one turn at the disk may read. With room for a third run, members who are
+// a little out of step don't keep the disk waiting.
+pub fn Buffer.run_length(self) -> Size { min(@capacity.ceil_div(3), max_run_length) }
 
 // How many of the oldest blocks have to go before another run fits.
 fn Buffer.excess(self) -> Size { max(@slots.size + @run_length() - @capacity, 0) }
@@ -40,19 +42,27 @@ pub fn Buffer.has_block_for(self, progress: Progress) -> Bool {
   @slots.any(slot => progress.wants(slot.block.number))
 }
 
-// Whether making room for another run would drop a block that the caller wants.
-pub fn Buffer.is_pinned_by(self, progress: Progress) -> Bool {
-  @slots[..@excess()].any(slot => progress.wants(slot.block.number))
+// Blocks that were already old when a caller came aren't kept for it, or a stream of newcomers
+// would keep them for ever.
+fn Slot.is_kept_for(self, caller: Caller) -> Bool {
+  @run >= caller.first_run and caller.progress.wants(@block.number)
+}
+
+// Whether making room for another run would drop a block that's being kept for the caller.
+pub fn Buffer.is_pinned_by(self, caller: Caller) -> Bool {
+  @slots[..@excess()].any(slot => slot.is_kept_for(caller))
 }
 
 // `shares_read` is set for the second caller to get the block, and so at most once for each read.
 pub data Handout { block: Block, shares_read: Bool }
 
-// Gives a caller the oldest block that it wants.
-pub fn Buffer.hand_out(edit self, id: CallerId, progress: Progress) -> Handout? {
-  claim if result is some(handout) { progress.wants(handout.block.number) }
+// Gives a caller the oldest block that's kept for it, or else any that it wants.
+pub fn Buffer.hand_out(edit self, id: CallerId, caller: Caller) -> Handout? {
+  claim if result is some(handout) { caller.progress.wants(handout.block.number) }
 
-  edit slot = @slots.first_where(each => progress.wants(each.block.number)) else return none
+  index = @slots.find_where(each => each.is_kept_for(caller))
+    else @slots.find_last_where(each => caller.progress.wants(each.block.number))
+  edit slot = @slots[try index]
   shares_read = slot.audience is :one(first) and first != id
   if shares_read { slot.audience = :several }
   if slot.audience is :nobody { slot.audience = :one(id) }
@@ -70,7 +80,8 @@ pub fn Buffer.reserve(edit self, count: Size) {
 pub fn Buffer.fill(edit self, blocks: List<Block>) {
   if blocks.size != @reserved { panic("a read returns the blocks that it reserved room for") }
   @reserved = 0
-  @slots.append(blocks.map(block => Slot { block }))
+  @latest_run += 1
+  @slots.append(blocks.map(block => Slot { block, run: @latest_run }))
 }
 
 pub fn Buffer.clear(edit self) { @slots.clear() }

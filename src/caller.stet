@@ -7,13 +7,16 @@ pub type CallerId = distinct Int
 pub type Caller {
   pub readonly progress: Progress,
   pub readonly group: Size,
+  pub readonly first_run: Int,  // its group's latest run when it came
 
   // Its group has stopped waiting for it. It takes what it can from the buffer, and collects the
   // rest on a later lap.
   pub is_straggler: Bool = false,
 }
 
-pub fn Caller.new(take progress: Progress, group: Size) -> Caller { Caller { progress, group } }
+pub fn Caller.new(take progress: Progress, group: Size, first_run: Int) -> Caller {
+  Caller { progress, group, first_run }
+}
 
 // A group reads the blocks that these members want, and keeps them until they've been sent.
 pub fn Caller.keeps_up_with(self, group: Size) -> Bool { @group == group and not @is_straggler }

@@ -66,7 +66,7 @@ pub fn Carousel.join(edit self, had: BitSet) -> CallerId {
   id = CallerId(@next_id)
   if not @is_open(0) { @groups[0].head = 0 }
   @next_id += 1
-  @callers[id] = Caller.new(Progress.new(@block_count, had), 0)
+  @callers[id] = Caller.new(Progress.new(@block_count, had), 0, @groups[0].buffer.latest_run)
   id
 }
 
@@ -94,7 +94,7 @@ pub fn Carousel.next_block(edit self, id: CallerId) -> Block? {
 
   if not @has_room(@caller(id)) { return none }
   edit caller = @callers.get(id) else has_left()
-  handout = try @groups[caller.group].buffer.hand_out(id, caller.progress)
+  handout = try @groups[caller.group].buffer.hand_out(id, caller)
   caller.mark_sent(handout.block.number)
   @counts.blocks_sent += 1
   if handout.shares_read { @counts.reads_shared += 1 }
@@ -145,7 +145,7 @@ fn Carousel.leave_behind(edit self, group: Size) {
   require group < @groups.size
 
   for _, edit caller in @callers {
-    if caller.keeps_up_with(group) and @groups[group].buffer.is_pinned_by(caller.progress) {
+    if caller.keeps_up_with(group) and @groups[group].buffer.is_pinned_by(caller) {
       caller.is_straggler = true
       @counts.left_behind += 1
     }
@@ -199,7 +199,7 @@ fn Carousel.is_pinned(self, group: Size) -> Bool {
   require group < @groups.size
 
   buffer = @groups[group].buffer
-  @callers.any((_, caller) => caller.keeps_up_with(group) and buffer.is_pinned_by(caller.progress))
+  @callers.any((_, caller) => caller.keeps_up_with(group) and buffer.is_pinned_by(caller))
 }
 
 fn Carousel.is_wanted(self, group: Size, number: Size, buffered: Set<Size>) -> Bool {

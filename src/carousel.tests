@@ -38,7 +38,7 @@ test "a newcomer starts in the middle, and collects the beginning on the next la
   for _ in 0..3 { expect carousel.turn() == carousel.drain(ann) }
 
   bob = carousel.join(BitSet.new())
-  expect carousel.drain(bob) == [2, 3, 4, 5]
+  expect carousel.drain(bob) == [4, 5, 3, 2]
   expect carousel.turn() + carousel.turn() == [6, 7, 8]
   expect carousel.drain(ann) == [6, 7, 8] and carousel.caller(ann).progress.is_complete()
   expect carousel.drain(bob) == [6, 7, 8]

@@ -18,7 +18,7 @@ data Options is cli.Cli {
   file: cli.File,                  // the file to serve
   block_size: BlockSize = 65_536,  // bytes in a block
   max_positions: Positions = 4,    // reading positions that may be open at once
-  max_buffered: Count = 256,       // blocks that the positions may buffer between them
+  max_buffered: Count = 1024,      // blocks that the positions may buffer between them
   max_unconfirmed: Count = 16,     // blocks that a caller is sent ahead of its answers
   max_lag: Delay = 2s,             // how long a group may wait for a slow caller
   seek_time: Delay = 8ms,          // how long the simulated disk takes to move its arm

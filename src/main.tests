@@ -92,9 +92,9 @@ test "a newcomer starts in the middle, and carries on when the others have left"
   with_server(alphabet, narrow, () => {
     expect send("ann", "join\n") + send("ann", "ok 0\n") + send("ann", "ok 1\n")
       == frames([0, 1, 2])
-    expect send("bob", "join\n") == frames([3])
+    expect send("bob", "join\n") == frames([4])
     close("ann")
-    expect collect("bob", "ok 3\n") == [4, 5, 6, 0, 1, 2]
+    expect collect("bob", "ok 4\n") == [5, 6, 0, 1, 2, 3]
   })
 }
 
@@ -161,8 +161,8 @@ test "the server stops sooner than send part of a file that was rewritten" {
 test "a stalled caller holds up its group for the allowed lag, and can still finish" {
   with_server(alphabet, "{narrow} --max-lag 5s", () => {
     expect send("bob", "join\n") == frames([0])
-    expect send("ann", "join\n") + send("ann", "ok 1\n") == frames([1, 2])
-    expect write_bytes("ann", "ok 2\n", 4950ms).bytes() == ""
+    expect send("ann", "join\n") + send("ann", "ok 2\n") == frames([2, 1])
+    expect write_bytes("ann", "ok 1\n", 4950ms).bytes() == ""
     expect write_bytes("ann", "", 100ms).bytes() == frames([3])
     expect collect("ann", "ok 3\n") == [4, 5, 6, 0]
     expect collect("bob", "ok 0\n").sorted() == [1, 2, 3, 4, 5, 6]

@@ -1,0 +1,168 @@
+// Plays a crowd of callers against a carousel, a millisecond at a time. It keeps its own books,
+// from what a caller or the disk could see, and checks the rules in NOTES.md against them.
+import bitset { BitSet }
+import ./buffer { Block }
+import ./caller { CallerId }
+import ./carousel { Carousel, Count, Limits, Run }
+
+const block_count = 300
+const run_length = 8
+const max_lag_ms = 40
+const seek_ms = 2  // The disk then takes 1 ms for each block.
+
+type Span = Int where 0 <= it <= 400
+type BlockTime = Int where 1 <= it <= 30
+type Number = Size where it < block_count
+
+// How one caller behaves. Its times are in milliseconds.
+data Habit {
+  block_time: BlockTime,
+  arrives_at: Span = 0,
+  stalls_on: Number? = none,
+  stall_time: Span = 0,
+  rejects: Number? = none,
+  leaves_on: Number? = none,
+}
+
+data Player {
+  habit: Habit,
+  id: CallerId? = none,
+  confirmed: Set<Size> = Set(),
+  inbox: Deque<Size> = Deque(),
+  answers_at: Int? = none,
+  left_at: Int? = none,
+}
+
+data Crowd {
+  carousel: Carousel,
+  limits: Limits,
+  players: List<Player>,
+  start: MonotonicTime,
+  ms: Int = 0,
+  reading: (Run, Int)? = none,  // with the time at which it ends
+  audiences: List<Set<Int>> = [],  // who got each block that was read
+  held_ms: Int = 0,  // how long the disk has been idle while a caller had nothing to do
+}
+
+fn play(habits: [Habit], max_positions: Count) -> Crowd {
+  limits = Limits {
+    max_positions,
+    max_buffered: 3 * run_length * max_positions,
+    max_unconfirmed: 4,
+    max_lag: 1ms * max_lag_ms,
+  }
+
+  var crowd = Crowd {
+    carousel: Carousel.new(limits, block_count),
+    limits,
+    players: habits.map(habit => Player { habit }),
+    start: Clock.monotonic(),
+  }
+
+  while crowd.players.any(player => player.left_at is none) { crowd.tick() }
+
+  stats = crowd.carousel.stats()
+  expect stats.groups.is_empty()
+  expect stats.counts.blocks_read == crowd.audiences.size
+  expect stats.counts.reads_shared == crowd.audiences.count(audience => audience.size >= 2)
+  crowd
+}
+
+fn Crowd.now(self) -> MonotonicTime { @start + 1ms * @ms }
+
+fn Crowd.tick(edit self) {
+  @finish_read()
+  for index in 0..@players.size { @play_caller(index) }
+  if @reading is none { @start_read() }
+
+  is_anyone_waiting = @players.any(player => player.id is not none and player.inbox.is_empty())
+  @held_ms = if is_anyone_waiting and @reading is none { @held_ms + 1 } else { 0 }
+  expect @held_ms <= max_lag_ms
+
+  @ms += 1
+  expect @ms < 20_000  // Everyone finishes. The slowest caller needs 9 s by itself.
+}
+
+fn Crowd.start_read(edit self) {
+  @carousel.enforce_lag(@now())
+  run = @carousel.start_read() else return
+  @reading = (run, @ms + run.count + if run.needs_seek { seek_ms } else { 0 })
+
+  stats = @carousel.stats()
+  expect stats.groups.size <= @limits.max_positions and stats.buffered <= @limits.max_buffered
+}
+
+// A block's frame says which read it came from.
+fn Crowd.finish_read(edit self) {
+  (run, ends_at) = @reading else return
+  if @ms < ends_at { return }
+
+  var blocks = List<Block>()
+  for number in run.first..run.first + run.count {
+    blocks.push(Block { number, frame: Frozen.of("{@audiences.size}".into_bytes()) })
+    @audiences.push(Set())
+  }
+
+  @carousel.finish_read(run, blocks)
+  @reading = none
+}
+
+fn Crowd.play_caller(edit self, index: Int) {
+  edit player = @players[index]
+  if @ms == player.habit.arrives_at { player.id = @carousel.join(BitSet.new()) }
+  id = player.id else return
+
+  if player.answers_at == @ms and player.inbox.pop_front() is some(number) {
+    player.answers_at = none
+    is_damaged = player.habit.rejects == number
+    if is_damaged { player.habit.rejects = none } else { player.confirmed.add(number) }
+    @carousel.answer(id, if is_damaged { :again(number) } else { :ok(number) })
+  }
+
+  while @carousel.next_block(id) is some(block) {
+    expect block.number < block_count and not player.confirmed.has(block.number)
+    expect not player.inbox.any(number => number == block.number)
+    player.inbox.push_back(block.number)
+    @audiences[block.frame.value.to_int() else panic("a frame is a number")].add(index)
+  }
+
+  if player.answers_at is none and player.inbox.first() is some(number) {
+    stall_time = if player.habit.stalls_on == number { player.habit.stall_time } else { 0 }
+    player.answers_at = @ms + player.habit.block_time + stall_time
+  }
+
+  is_done = @carousel.caller(id).progress.is_complete()
+  expect is_done == (player.confirmed.size == block_count)
+  if is_done or player.inbox.any(number => player.habit.leaves_on == number) {
+    @carousel.leave(id)
+    player.id = none
+    player.left_at = @ms
+  }
+}
+
+fn Player.time_taken(self) -> Int {
+  (@left_at else panic("a play ends when everyone has left")) - @habit.arrives_at
+}
+
+type Habits = List<Habit> where it.size <= 6
+type Positions = Count where it <= 4
+
+test "any crowd is served within the rules" (habits: Habits, max_positions: Positions) {
+  _ = play(habits, max_positions)
+}
+
+test "forty callers who arrive during one lap are served in two" {
+  crowd = play(List.filled_by(40, i => Habit { block_time: 1, arrives_at: 7 * i }), 4)
+  expect crowd.audiences.size <= 2 * block_count
+  expect crowd.players.all(player => player.time_taken() <= block_count + 2 * run_length)
+}
+
+test "a stream of callers who stall uses one allowed lag between them" {
+  stallers = List.filled_by(10, i => Habit { block_time: 1, stalls_on: 25 * i, stall_time: 400 })
+  crowd = play([Habit { block_time: 1 }] + stallers, each(1, 4))
+
+  // A tenth of the time is earned back, and after each wait the disk still has a run to read.
+  time_taken = crowd.players[0].time_taken()
+  refill_time = (1 + stallers.size) * run_length
+  expect time_taken <= block_count + max_lag_ms + time_taken / 10 + refill_time
+}
