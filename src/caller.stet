@@ -1,37 +1,60 @@
 // One caller's place in the carousel.
 import /share/protocol { Answer }
 import ./progress { NotAwaited, Progress }
+import ./speedometer { Speedometer }
 
 pub type CallerId = distinct Int
+
+// A group only waits for the members who are keeping up. The others take what they can from its
+// buffer, and collect the rest on a later lap.
+pub type Footing =
+  | keeping_up
+  | straggling  // It was left behind, and hasn't caught up.
+  | just_moved  // It hasn't answered since it was moved, so it may have stalled.
 
 pub type Caller {
   pub readonly progress: Progress,
   pub readonly group: Size,
   pub readonly first_run: Int,  // its group's latest run when it came
-
-  // Its group has stopped waiting for it. It takes what it can from the buffer, and collects the
-  // rest on a later lap.
-  pub is_straggler: Bool = false,
+  pub footing: Footing = :keeping_up,
+  pub readonly speedometer: Speedometer = Speedometer.new(),
+  pub readonly pace_at_move: Duration? = none,
+  pub readonly last_sent: Size = 0,
 }
+  // Changing groups leaves its blocks as they were.
+  claim every method except [mark_sent, answer] { identical(@progress, old @progress) }
 
 pub fn Caller.new(take progress: Progress, group: Size, first_run: Int) -> Caller {
   Caller { progress, group, first_run }
 }
 
-// A group reads the blocks that these members want, and keeps them until they've been sent.
-pub fn Caller.keeps_up_with(self, group: Size) -> Bool { @group == group and not @is_straggler }
+pub fn Caller.keeps_up_with(self, group: Size) -> Bool {
+  @group == group and @footing is :keeping_up
+}
 
 pub fn Caller.owes_answer(self) -> Bool { not @progress.unconfirmed.is_empty() }
 
-pub fn Caller.mark_sent(edit self, number: Size) {
-  proved require @progress.wants(number)
-
-  @progress.mark_sent(number)
+pub fn Caller.move_to(edit self, group: Size, first_run: Int) {
+  @group = group
+  @first_run = first_run
+  @footing = if @owes_answer() { :just_moved } else { :keeping_up }
+  @pace_at_move = @speedometer.pace()
 }
 
-pub fn Caller.answer(edit self, answer: Answer) fails NotAwaited {
+pub fn Caller.mark_sent(edit self, number: Size, now: MonotonicTime) {
+  proved require @progress.wants(number)
+
+  if not @owes_answer() { @speedometer.start(now) }
+  @progress.mark_sent(number)
+  @last_sent = number
+}
+
+pub fn Caller.answer(edit self, answer: Answer, now: MonotonicTime) fails NotAwaited {
   match answer {
     :ok(number) => @progress.confirm(number)
     :again(number) => @progress.reject(number)
   }
+
+  @speedometer.record_answer(now)
+  if @footing is :just_moved { @footing = :keeping_up }
 }

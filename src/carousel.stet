@@ -1,10 +1,13 @@
 // The reading positions that circle the file, and the group of callers at each. Nothing here waits
 // or uses a port.
+part regrouping
+
 import bitset { BitSet }
 import /share/protocol { Answer }
 import ./buffer { Block, Buffer }
 import ./caller { Caller, CallerId }
 import ./patience { Lag, Patience }
+import ./placement { Offer }
 import ./progress { NotAwaited, Progress }
 import ./stats { Counts, GroupStats, Stats }
 
@@ -23,6 +26,7 @@ type Group { buffer: Buffer, patience: Patience, head: Size = 0 }
 pub type Carousel {
   limits: Limits,
   block_count: Size,
+  disk_pace: Duration,  // how long the disk takes to read a block
   groups: List<Group>,
   callers: Map<CallerId, Caller> = Map(),
   next_id: Int = 0,
@@ -38,13 +42,13 @@ pub type Carousel {
 
   claim every id, caller in @callers { Int(id) < @next_id and caller.group < @groups.size }
 
-pub fn Carousel.new(limits: Limits, block_count: Size) -> Carousel {
+pub fn Carousel.new(limits: Limits, block_count: Size, disk_pace: Duration) -> Carousel {
   group = Group {
     buffer: Buffer.new(limits.max_buffered / limits.max_positions),
     patience: Patience.new(limits.max_lag),
   }
 
-  Carousel { limits, block_count, groups: List.filled(limits.max_positions, group) }
+  Carousel { limits, block_count, disk_pace, groups: List.filled(limits.max_positions, group) }
 }
 
 pub fn Carousel.caller(self, id: CallerId) -> read Caller { @callers.get(id) else has_left() }
@@ -63,10 +67,14 @@ fn Carousel.close_if_empty(edit self, group: Size) {
 
 // Adds a caller who already has the blocks in `had`.
 pub fn Carousel.join(edit self, had: BitSet) -> CallerId {
+  progress = Progress.new(@block_count, had)
+  group = placement.fastest(@open_groups()) else 0
+  if group >= @groups.size { panic("placement chooses one of the groups") }
+  if not @is_open(group) { @groups[group].head = 0 }
+
   id = CallerId(@next_id)
-  if not @is_open(0) { @groups[0].head = 0 }
   @next_id += 1
-  @callers[id] = Caller.new(Progress.new(@block_count, had), 0, @groups[0].buffer.latest_run)
+  @callers[id] = Caller.new(progress, group, @groups[group].buffer.latest_run)
   id
 }
 
@@ -87,7 +95,7 @@ pub fn Carousel.has_block_for(self, id: CallerId) -> Bool {
 }
 
 // Returns the next block to send to the caller, and counts it as sent.
-pub fn Carousel.next_block(edit self, id: CallerId) -> Block? {
+pub fn Carousel.next_block(edit self, id: CallerId, now: MonotonicTime) -> Block? {
   claim if result is some(block) {
     not (old self).caller(id).progress.is_confirmed(block.number)
   }
@@ -95,15 +103,16 @@ pub fn Carousel.next_block(edit self, id: CallerId) -> Block? {
   if not @has_room(@caller(id)) { return none }
   edit caller = @callers.get(id) else has_left()
   handout = try @groups[caller.group].buffer.hand_out(id, caller)
-  caller.mark_sent(handout.block.number)
+  caller.mark_sent(handout.block.number, now)
   @counts.blocks_sent += 1
   if handout.shares_read { @counts.reads_shared += 1 }
   handout.block
 }
 
-pub fn Carousel.answer(edit self, id: CallerId, answer: Answer) fails NotAwaited {
+pub fn Carousel.answer(edit self, id: CallerId, answer: Answer, now: MonotonicTime)
+    fails NotAwaited {
   edit caller = @callers.get(id) else has_left()
-  caller.answer(answer)
+  caller.answer(answer, now)
 }
 
 // A caller is starved if it has answered for all that it was sent, and there's no more to send it.
@@ -121,10 +130,20 @@ fn Carousel.is_held_up(self, group: Size) -> Bool {
     and @callers.any((_, caller) => caller.group == group and @groups[group].starves(caller))
 }
 
-// Call this whenever a caller has done something, and at `next_deadline`.
-pub fn Carousel.enforce_lag(edit self, now: MonotonicTime) {
+// Call this whenever a caller has done something, and at `next_deadline`. Returns whether anyone
+// changed groups.
+pub fn Carousel.rebalance(edit self, now: MonotonicTime) -> ignorable Bool {
+  @enforce_lag(now)
+  has_moved = @regroup()
+  if has_moved { @enforce_lag(now) }
+  has_moved
+}
+
+fn Carousel.enforce_lag(edit self, now: MonotonicTime) {
   for _, edit caller in @callers {
-    if caller.is_straggler and @groups[caller.group].starves(caller) { caller.is_straggler = false }
+    if caller.footing is :straggling and @groups[caller.group].starves(caller) {
+      caller.footing = :keeping_up
+    }
   }
 
   for group in 0..@groups.size { @limit_wait(group, now) }
@@ -146,7 +165,7 @@ fn Carousel.leave_behind(edit self, group: Size) {
 
   for _, edit caller in @callers {
     if caller.keeps_up_with(group) and @groups[group].buffer.is_pinned_by(caller) {
-      caller.is_straggler = true
+      caller.footing = :straggling
       @counts.left_behind += 1
     }
   }
@@ -231,7 +250,9 @@ pub fn Carousel.stats(self) -> Stats {
       number,
       head: group.head,
       callers: @callers.count((_, caller) => caller.group == number),
-      stragglers: @callers.count((_, caller) => caller.group == number and caller.is_straggler),
+      stragglers: @callers.count(
+        (_, caller) => caller.group == number and caller.footing is :straggling
+      ),
       buffered: group.buffer.size(),
     })
   }

@@ -7,7 +7,7 @@ fn small_carousel(block_count: Size, max_positions: Count = 1) -> Carousel {
     max_lag: 2s,
   }
 
-  Carousel.new(limits, block_count)
+  Carousel.new(limits, block_count, 1ms)
 }
 
 fn blocks_of(run: Run) -> List<Block> {
@@ -21,11 +21,20 @@ fn Carousel.turn(edit self) -> List<Size> {
   blocks_of(run).map(block => block.number)
 }
 
+// Sending and answering take no time in these tests, so every caller is as fast as the disk.
+fn Carousel.send(edit self, id: CallerId) -> Block? {
+  @next_block(id, MonotonicTime.distant_past())
+}
+
+fn Carousel.hear(edit self, id: CallerId, answer: Answer) {
+  @answer(id, answer, MonotonicTime.distant_past())
+}
+
 // Has the caller take and confirm all that's buffered for it, and returns the numbers.
 fn Carousel.drain(edit self, id: CallerId) -> List<Size> {
   var numbers = List<Size>()
-  while @next_block(id) is some(block) {
-    @answer(id, :ok(block.number))
+  while @send(id) is some(block) {
+    @hear(id, :ok(block.number))
     numbers.push(block.number)
   }
 
@@ -65,11 +74,11 @@ test "a caller isn't sent more blocks than may be unconfirmed" {
   var carousel = small_carousel(9)
   ann = carousel.join(BitSet.new())
   expect carousel.turn() + carousel.turn() + carousel.turn() == [0, 1, 2, 3]
-  expect carousel.next_block(ann)?.number == 0 and carousel.next_block(ann)?.number == 1
-  expect not carousel.has_block_for(ann) and carousel.next_block(ann) is none
+  expect carousel.send(ann)?.number == 0 and carousel.send(ann)?.number == 1
+  expect not carousel.has_block_for(ann) and carousel.send(ann) is none
 
-  carousel.answer(ann, :again(1))
-  expect carousel.next_block(ann)?.number == 1
+  carousel.hear(ann, :again(1))
+  expect carousel.send(ann)?.number == 1
 }
 
 test "a group waits for a stalled caller for the allowed lag, and only once" {
@@ -78,21 +87,21 @@ test "a group waits for a stalled caller for the allowed lag, and only once" {
   ann = carousel.join(BitSet.new())
   bob = carousel.join(BitSet.new())
   expect carousel.turn() + carousel.turn() == carousel.drain(ann)
-  expect carousel.next_block(bob)?.number == 0
+  expect carousel.send(bob)?.number == 0
 
-  carousel.enforce_lag(start)
-  carousel.enforce_lag(start + 2s - 1us)
+  carousel.rebalance(start)
+  carousel.rebalance(start + 2s - 1us)
   expect carousel.turn().is_empty() and carousel.next_deadline() == start + 2s
 
   for first in [4, 6, 8] {
-    carousel.enforce_lag(start + 2s)
+    carousel.rebalance(start + 2s)
     expect carousel.turn() == [first, first + 1] and carousel.drain(ann) == [first, first + 1]
   }
 
   // When bob wakes, he takes what's buffered, and the group goes round again for the rest.
-  carousel.answer(bob, :ok(0))
+  carousel.hear(bob, :ok(0))
   expect carousel.drain(bob) == [6, 7, 8, 9]
-  carousel.enforce_lag(start + 1m)
+  carousel.rebalance(start + 1m)
   expect carousel.turn() + carousel.turn() == [1, 2, 3, 4]
 }
 
@@ -101,19 +110,19 @@ test "a stalled caller isn't left behind if nobody is waiting" {
   var carousel = small_carousel(10)
   callers = [carousel.join(BitSet.new()), carousel.join(BitSet.new())]
   expect carousel.turn() + carousel.turn() == [0, 1, 2, 3]
-  for id in callers { _ = carousel.next_block(id) }
+  for id in callers { _ = carousel.send(id) }
 
-  carousel.enforce_lag(start)
-  carousel.enforce_lag(start + 1h)
+  carousel.rebalance(start)
+  carousel.rebalance(start + 1h)
   expect carousel.turn().is_empty() and carousel.next_deadline() is none
-  expect callers.all(id => not carousel.caller(id).is_straggler)
+  expect callers.all(id => carousel.caller(id).footing is :keeping_up)
 }
 
 test "a read is shared once a second caller gets it, and not when one caller gets it twice" {
   var carousel = small_carousel(1)
   ann = carousel.join(BitSet.new())
-  expect carousel.turn() == [0] and carousel.next_block(ann)?.number == 0
-  carousel.answer(ann, :again(0))
+  expect carousel.turn() == [0] and carousel.send(ann)?.number == 0
+  carousel.hear(ann, :again(0))
   expect carousel.drain(ann) == [0] and carousel.counts.reads_shared == 0
 
   for _ in 0..2 {

@@ -10,7 +10,7 @@ const run_length = 8
 const max_lag_ms = 40
 const seek_ms = 2  // The disk then takes 1 ms for each block.
 
-type Span = Int where 0 <= it <= 400
+type Span = Int where 0 <= it <= 600
 type BlockTime = Int where 1 <= it <= 30
 type Number = Size where it < block_count
 
@@ -31,6 +31,7 @@ data Player {
   inbox: Deque<Size> = Deque(),
   answers_at: Int? = none,
   left_at: Int? = none,
+  groups: List<Size> = [],  // each that it has been in
 }
 
 data Crowd {
@@ -53,7 +54,7 @@ fn play(habits: [Habit], max_positions: Count) -> Crowd {
   }
 
   var crowd = Crowd {
-    carousel: Carousel.new(limits, block_count),
+    carousel: Carousel.new(limits, block_count, 1ms),
     limits,
     players: habits.map(habit => Player { habit }),
     start: Clock.monotonic(),
@@ -84,7 +85,7 @@ fn Crowd.tick(edit self) {
 }
 
 fn Crowd.start_read(edit self) {
-  @carousel.enforce_lag(@now())
+  @carousel.rebalance(@now())
   run = @carousel.start_read() else return
   @reading = (run, @ms + run.count + if run.needs_seek { seek_ms } else { 0 })
 
@@ -108,18 +109,21 @@ fn Crowd.finish_read(edit self) {
 }
 
 fn Crowd.play_caller(edit self, index: Int) {
+  now = @now()
   edit player = @players[index]
   if @ms == player.habit.arrives_at { player.id = @carousel.join(BitSet.new()) }
   id = player.id else return
+  group = @carousel.caller(id).group
+  if player.groups.last() != group { player.groups.push(group) }
 
   if player.answers_at == @ms and player.inbox.pop_front() is some(number) {
     player.answers_at = none
     is_damaged = player.habit.rejects == number
     if is_damaged { player.habit.rejects = none } else { player.confirmed.add(number) }
-    @carousel.answer(id, if is_damaged { :again(number) } else { :ok(number) })
+    @carousel.answer(id, if is_damaged { :again(number) } else { :ok(number) }, now)
   }
 
-  while @carousel.next_block(id) is some(block) {
+  while @carousel.next_block(id, now) is some(block) {
     expect block.number < block_count and not player.confirmed.has(block.number)
     expect not player.inbox.any(number => number == block.number)
     player.inbox.push_back(block.number)
@@ -158,11 +162,41 @@ test "forty callers who arrive during one lap are served in two" {
 }
 
 test "a stream of callers who stall uses one allowed lag between them" {
-  stallers = List.filled_by(10, i => Habit { block_time: 1, stalls_on: 25 * i, stall_time: 400 })
+  // None wakes before the first caller is done, since it would then get its own turns at the disk.
+  stallers = List.filled_by(10, i => Habit { block_time: 1, stalls_on: 25 * i, stall_time: 600 })
   crowd = play([Habit { block_time: 1 }] + stallers, each(1, 4))
 
   // A tenth of the time is earned back, and after each wait the disk still has a run to read.
   time_taken = crowd.players[0].time_taken()
   refill_time = (1 + stallers.size) * run_length
   expect time_taken <= block_count + max_lag_ms + time_taken / 10 + refill_time
+}
+
+fn Crowd.routes(self) -> List<List<Size>> { @players.map(player => player.groups) }
+
+fn at_speeds(block_times: [BlockTime]) -> List<Habit> {
+  block_times.map(block_time => Habit { block_time })
+}
+
+test "slow callers are moved to a group for each speed, and share its reads" {
+  crowd = play(at_speeds([1, 1, 6, 6, 25, 25]), 4)
+  expect crowd.routes() == [[0], [0], [0, 2], [0, 2], [0, 1], [0, 1]]
+  expect crowd.audiences.size <= 3 * block_count
+  expect crowd.audiences.all(audience => audience.size >= 2)
+}
+
+test "with no position to spare, a slow caller stays, and doesn't slow its group" {
+  crowd = play(at_speeds([1, 25]), 1)
+  expect crowd.routes() == [[0], [0]]
+  expect crowd.players[0].time_taken() <= block_count + max_lag_ms + 4 * run_length
+}
+
+test "a caller who was moved after a stall comes back when it speeds up" {
+  crowd = play([Habit { block_time: 3 }, Habit { block_time: 3, stalls_on: 5, stall_time: 200 }], 4)
+  expect crowd.routes() == [[0], [0, 1, 0]]
+}
+
+test "a newcomer joins the fastest group" {
+  crowd = play(at_speeds([25, 2]) + [Habit { block_time: 2, arrives_at: 300 }], 4)
+  expect crowd.routes() == [[0, 1], [0], [0]]
 }

@@ -19,7 +19,7 @@ pub fn Disk.transfer_time(self, blocks: Size, block_size: BlockSize) -> Duration
 // Reads for each group in turn, until it's canceled. Fails if the file can't be read.
 pub fn Disk.serve_groups(self, dump: Dump) {
   while not tasks.is_canceled() {
-    if Hub.start_read(Clock.monotonic()) is some(run) { @read(dump, run) } else { wait_for_news() }
+    if Hub.start_read() is some(run) { @read(dump, run) } else { wait_for_news() }
   }
 }
 

@@ -56,13 +56,13 @@ fn State.leave(edit self, id: CallerId) {
 fn State.has_block_for(self, id: CallerId) -> Bool { @carousel.has_block_for(id) }
 
 fn State.next_block(edit self, id: CallerId) -> Block? {
-  block = try @carousel.next_block(id)
+  block = try @carousel.next_block(id, Clock.monotonic())
   @note_change()
   block
 }
 
 fn State.answer(edit self, id: CallerId, answer: Answer) fails NotAwaited {
-  @carousel.answer(id, answer)
+  @carousel.answer(id, answer, Clock.monotonic())
   @note_change()
 }
 
@@ -78,9 +78,9 @@ fn State.has_news(self) -> Bool { @is_changed }
 
 fn State.next_deadline(self) -> MonotonicTime? { @carousel.next_deadline() }
 
-fn State.start_read(edit self, now: MonotonicTime) -> Run? {
+fn State.start_read(edit self) -> Run? {
   @is_changed = false
-  @carousel.enforce_lag(now)
+  if @carousel.rebalance(Clock.monotonic()) { blocks_changed.wake_all() }
   @carousel.start_read()
 }
 

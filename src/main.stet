@@ -34,7 +34,8 @@ fn main() {
   dump = Dump.open(options.file.path(), options.block_size)
   layout = dump.edition.layout
 
-  with Hub = hub.new(Carousel.new(limits, layout.block_count())) {
+  disk_pace = disk.transfer_time(1, layout.block_size)
+  with Hub = hub.new(Carousel.new(limits, layout.block_count(), disk_pace)) {
     has_listened = listener.serve(
       options.listen.host,
       options.listen.port,

@@ -180,6 +180,7 @@ test "the operator sees how many reads were shared" {
       seeks 0
       finished 1
       left_behind 0
+      moves 0
       callers 1
       positions 1
       buffered 7
@@ -195,5 +196,20 @@ test "the operator sees how many reads were shared" {
     since = checkpoint()
     send_sigterm()
     expect since.was_logged("7 of 7 reads were shared")
+  })
+}
+
+test "a slow caller is moved, and gets each block once" {
+  with_server(alphabet, "--max-positions 2 --max-buffered 4 --max-unconfirmed 1", () => {
+    expect send("bob", "join\n") == frames([0])
+    wait(10s)
+    expect send("bob", "ok 0\n") == frames([1])
+    expect send("ann", "join\n") + send("ann", "ok 3\n") == frames([3, 2])
+    expect write_bytes("ann", "ok 2\n", 3s).bytes() == frames([4])
+
+    stats = send("operator", "stats\n")
+    expect stats.contains("\nmoves 1\n") and stats.contains("\npositions 2\n")
+    expect collect("bob", "ok 1\n") == [2, 3, 4, 5, 6]
+    expect collect("ann", "ok 4\n") == [5, 6, 0, 1]
   })
 }

@@ -8,6 +8,7 @@ pub data Counts {
   seeks: Int = 0,
   finished: Int = 0,
   left_behind: Int = 0,
+  moves: Int = 0,
 }
 
 pub data GroupStats { number: Size, head: Size, callers: Int, stragglers: Int, buffered: Size }
@@ -22,6 +23,7 @@ pub fn Stats.lines(self) -> Text {
     seeks {@counts.seeks}
     finished {@counts.finished}
     left_behind {@counts.left_behind}
+    moves {@counts.moves}
     callers {@callers}
     positions {@groups.size}
     buffered {@buffered}

@@ -1,0 +1,80 @@
+// Moves callers between groups. This only affects how many reads are shared: a caller gets every
+// block wherever it's put.
+part of carousel
+
+// Callers who are faster than the disk are all as fast as each other.
+fn Carousel.pace_of(self, caller: Caller) -> Duration? {
+  max(try caller.speedometer.pace(), @disk_pace)
+}
+
+// A group doesn't wait long for anyone, so it goes at the pace of its fastest member.
+fn Carousel.group_pace(self, group: Size) -> Duration {
+  paces =
+    @callers.filter_map((_, caller) => if caller.group == group { @pace_of(caller) } else { none })
+  paces.min() else @disk_pace
+}
+
+fn Carousel.open_groups(self) -> List<Offer> {
+  var open = List<Offer>()
+  for group in 0..@groups.size {
+    if @is_open(group) { open.push(Offer { group, pace: @group_pace(group) }) }
+  }
+
+  open
+}
+
+fn Carousel.free_position(self, open: [Offer]) -> Size? {
+  for group in 0..@groups.size {
+    if open.all(offer => offer.group != group) { return group }
+  }
+
+  none
+}
+
+// How many blocks a position passes on its way round from one block to another.
+fn Carousel.distance(self, from: Size, to: Size) -> Int {
+  if from <= to { to - from } else { @block_count - from + to }
+}
+
+// Whether the group is within a buffer's length of a block that's wanted.
+fn Carousel.is_useful(self, group: Size, progress: Progress) -> Bool {
+  Group { head, buffer, .. } = @groups[group]
+  progress.next_wanted(head) is some(number) and @distance(head, number) < buffer.capacity
+}
+
+// Moves the callers whose speed doesn't suit their groups, and returns whether there were any.
+fn Carousel.regroup(edit self) -> Bool {
+  var open = @open_groups(), has_moved = false
+  for id in @callers.keys() {
+    group = @better_group(@caller(id), open) else continue
+    is_new = open.all(offer => offer.group != group)
+    if is_new { @groups[group].head = @caller(id).last_sent }
+    @move(id, group)
+    if is_new { open = @open_groups() }
+    has_moved = true
+  }
+
+  has_moved
+}
+
+fn Carousel.better_group(self, caller: Caller, open: [Offer]) -> Size? {
+  pace = try @pace_of(caller)
+  group_pace = (try open.first_where(offer => offer.group == caller.group)).pace
+  is_slow = caller.footing is :straggling and placement.is_much_slower(pace, group_pace)
+  has_sped_up = caller.pace_at_move is some(earlier) and placement.is_much_slower(earlier, pace)
+  if not is_slow and not has_sped_up { return none }
+
+  offers =
+    open.filter(offer => offer.group != caller.group and @is_useful(offer.group, caller.progress))
+  if not is_slow { return placement.matching(offers, pace) }
+  placement.for_slow_caller(offers, @free_position(open), pace, group_pace)
+}
+
+fn Carousel.move(edit self, id: CallerId, group: Size) {
+  if group >= @groups.size { panic("placement chooses one of the groups") }
+  edit caller = @callers.get(id) else has_left()
+  former_group = caller.group
+  caller.move_to(group, @groups[group].buffer.latest_run)
+  @counts.moves += 1
+  @close_if_empty(former_group)
+}
