@@ -135,8 +135,11 @@ fn Carousel.is_held_up(self, group: Size) -> Bool {
 pub fn Carousel.rebalance(edit self, now: MonotonicTime) -> ignorable Bool {
   @enforce_lag(now)
   has_moved = @regroup()
-  if has_moved { @enforce_lag(now) }
-  has_moved
+  has_merged = @merge_close_groups()
+  if not has_moved and not has_merged { return false }
+
+  @enforce_lag(now)
+  true
 }
 
 fn Carousel.enforce_lag(edit self, now: MonotonicTime) {

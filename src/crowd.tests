@@ -200,3 +200,17 @@ test "a newcomer joins the fastest group" {
   crowd = play(at_speeds([25, 2]) + [Habit { block_time: 2, arrives_at: 300 }], 4)
   expect crowd.routes() == [[0, 1], [0], [0]]
 }
+
+test "two groups merge once the caller who parted them has left" {
+  // The first slow caller is moved out. The second joins the fast group just before it slows down.
+  fast = Habit { block_time: 1, leaves_on: 25 }
+  crowd = play([fast, Habit { block_time: 20 }, Habit { block_time: 20, arrives_at: 60 }], 4)
+  expect crowd.routes() == [[0], [0, 1, 0], [0]]
+  expect crowd.carousel.stats().counts.merges == 1
+}
+
+test "a fast group laps a slow one without merging" {
+  crowd = play(at_speeds([25, 1]) + [Habit { block_time: 1, arrives_at: 300 }], 4)
+  expect crowd.routes() == [[0, 1], [0], [0]]
+  expect crowd.carousel.stats().counts.merges == 0
+}

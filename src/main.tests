@@ -181,6 +181,7 @@ test "the operator sees how many reads were shared" {
       finished 1
       left_behind 0
       moves 0
+      merges 0
       callers 1
       positions 1
       buffered 7

@@ -5,6 +5,11 @@ pub data Offer { group: Size, pace: Duration }
 
 pub fn is_much_slower(pace: Duration, other: Duration) -> Bool { pace > other * 2 }
 
+// This is stricter than the test that parts them, so that groups don't merge and split by turns.
+pub fn can_merge(pace: Duration, other: Duration) -> Bool {
+  max(pace, other) - min(pace, other) <= min(pace, other) / 2
+}
+
 // A newcomer's speed isn't known. If it's slow, it will be moved, and the others can stay put.
 pub fn fastest(offers: [Offer]) -> Size? { offers.min_by(offer => offer.pace)?.group }
 

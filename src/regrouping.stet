@@ -31,15 +31,16 @@ fn Carousel.free_position(self, open: [Offer]) -> Size? {
   none
 }
 
-// How many blocks a position passes on its way round from one block to another.
-fn Carousel.distance(self, from: Size, to: Size) -> Int {
-  if from <= to { to - from } else { @block_count - from + to }
+// Whether the block is less than a buffer's length ahead of the group, going round the file.
+fn Carousel.is_near(self, group: Size, number: Size) -> Bool {
+  Group { head, buffer, .. } = @groups[group]
+  distance = if head <= number { number - head } else { @block_count - head + number }
+  distance < buffer.capacity
 }
 
-// Whether the group is within a buffer's length of a block that's wanted.
+// Whether the group is about to reach a block that's wanted.
 fn Carousel.is_useful(self, group: Size, progress: Progress) -> Bool {
-  Group { head, buffer, .. } = @groups[group]
-  progress.next_wanted(head) is some(number) and @distance(head, number) < buffer.capacity
+  progress.next_wanted(@groups[group].head) is some(number) and @is_near(group, number)
 }
 
 // Moves the callers whose speed doesn't suit their groups, and returns whether there were any.
@@ -51,6 +52,7 @@ fn Carousel.regroup(edit self) -> Bool {
     if is_new { @groups[group].head = @caller(id).last_sent }
     @move(id, group)
     if is_new { open = @open_groups() }
+    @counts.moves += 1
     has_moved = true
   }
 
@@ -70,11 +72,46 @@ fn Carousel.better_group(self, caller: Caller, open: [Offer]) -> Size? {
   placement.for_slow_caller(offers, @free_position(open), pace, group_pace)
 }
 
+// Folds each group into any that's just ahead of it, and returns whether there were any. That one's
+// buffer covers most of the gap, and the rest is collected on the next lap.
+fn Carousel.merge_close_groups(edit self) -> Bool {
+  var has_merged = false
+  while @close_pair() is some((behind, ahead)) {
+    for id in @callers.keys() {
+      if @caller(id).group == behind { @move(id, ahead) }
+    }
+
+    @counts.merges += 1
+    has_merged = true
+  }
+
+  has_merged
+}
+
+fn Carousel.close_pair(self) -> (Size, Size)? {
+  open = @open_groups()
+  for behind in open {
+    for ahead in open {
+      if @should_merge(behind, ahead) { return (behind.group, ahead.group) }
+    }
+  }
+
+  none
+}
+
+fn Carousel.should_merge(self, behind: Offer, ahead: Offer) -> Bool {
+  behind.group != ahead.group
+    and placement.can_merge(behind.pace, ahead.pace)
+    and @is_near(behind.group, @groups[ahead.group].head)
+    and @callers.any(
+      (_, caller) => caller.group == behind.group and @is_useful(ahead.group, caller.progress)
+    )
+}
+
 fn Carousel.move(edit self, id: CallerId, group: Size) {
   if group >= @groups.size { panic("placement chooses one of the groups") }
   edit caller = @callers.get(id) else has_left()
   former_group = caller.group
   caller.move_to(group, @groups[group].buffer.latest_run)
-  @counts.moves += 1
   @close_if_empty(former_group)
 }

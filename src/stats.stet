@@ -9,6 +9,7 @@ pub data Counts {
   finished: Int = 0,
   left_behind: Int = 0,
   moves: Int = 0,
+  merges: Int = 0,
 }
 
 pub data GroupStats { number: Size, head: Size, callers: Int, stragglers: Int, buffered: Size }
@@ -24,6 +25,7 @@ pub fn Stats.lines(self) -> Text {
     finished {@counts.finished}
     left_behind {@counts.left_behind}
     moves {@counts.moves}
+    merges {@counts.merges}
     callers {@callers}
     positions {@groups.size}
     buffered {@buffered}
