@@ -13,12 +13,13 @@ pub fn Edition.line(self) -> Text {
 }
 
 // What a caller may say before it has joined.
-pub type Request = info | stats | join
+pub type Request = info | stats | have(first: Size, last: Size) | join
 
 pub fn parse_request(line: [u8]) -> Request? {
   match (try line.utf8()).words().list() {
     ["info"] => :info
     ["stats"] => :stats
+    ["have", first, last] => :have(try parse_size(first), try parse_size(last))
     ["join"] => :join
     else => none
   }

@@ -68,7 +68,7 @@ fn Carousel.close_if_empty(edit self, group: Size) {
 // Adds a caller who already has the blocks in `had`.
 pub fn Carousel.join(edit self, had: BitSet) -> CallerId {
   progress = Progress.new(@block_count, had)
-  group = placement.fastest(@open_groups()) else 0
+  group = @group_for_newcomer(progress)
   if group >= @groups.size { panic("placement chooses one of the groups") }
   if not @is_open(group) { @groups[group].head = 0 }
 

@@ -130,3 +130,19 @@ test "a read is shared once a second caller gets it, and not when one caller get
     expect carousel.drain(other) == [0] and carousel.counts.reads_shared == 1
   }
 }
+
+test "a caller who resumes far ahead gets a position, until the group behind draws close" {
+  var carousel = small_carousel(20, max_positions: 2)
+  ann = carousel.join(BitSet.new())
+  bob = carousel.join(BitSet.of([0, 1, 2, 3, 4, 5]))
+  expect carousel.turn() == [6, 7] and carousel.drain(bob) == [6, 7]
+  for first in [0, 2, 4] {
+    expect not carousel.rebalance(Clock.monotonic())
+    expect carousel.turn() == [first, first + 1] and carousel.drain(ann) == [first, first + 1]
+    carousel.last_reader = 1  // Bob's group misses its turn.
+  }
+
+  expect carousel.rebalance(Clock.monotonic()) and carousel.stats().groups.size == 1
+  expect carousel.turn() == [8, 9]
+  expect carousel.drain(ann) == [6, 7, 8, 9] and carousel.drain(bob) == [8, 9]
+}

@@ -18,6 +18,7 @@ type Number = Size where it < block_count
 data Habit {
   block_time: BlockTime,
   arrives_at: Span = 0,
+  had: (Number, Number) = (0, 0),  // the range of blocks that it resumes with
   stalls_on: Number? = none,
   stall_time: Span = 0,
   rejects: Number? = none,
@@ -111,7 +112,11 @@ fn Crowd.finish_read(edit self) {
 fn Crowd.play_caller(edit self, index: Int) {
   now = @now()
   edit player = @players[index]
-  if @ms == player.habit.arrives_at { player.id = @carousel.join(BitSet.new()) }
+  if @ms == player.habit.arrives_at {
+    for number in player.habit.had.0..player.habit.had.1 { player.confirmed.add(number) }
+    player.id = @carousel.join(BitSet.of(player.confirmed.keys()))
+  }
+
   id = player.id else return
   group = @carousel.caller(id).group
   if player.groups.last() != group { player.groups.push(group) }

@@ -2,7 +2,7 @@
 import io
 import tasks
 import server/scenarios {
-  checkpoint, close, main_host, run_command, send_sigterm, wait, write_bytes,
+  checkpoint, close, kill, main_host, run_command, send_sigterm, start, wait, write_bytes,
 }
 import /share/protocol
 
@@ -212,5 +212,23 @@ test "a slow caller is moved, and gets each block once" {
     expect stats.contains("\nmoves 1\n") and stats.contains("\npositions 2\n")
     expect collect("bob", "ok 1\n") == [2, 3, 4, 5, 6]
     expect collect("ann", "ok 4\n") == [5, 6, 0, 1]
+  })
+}
+
+test "a caller who comes back after a restart is only sent what it lacks" {
+  with_server(alphabet, "", () => {
+    edition = send("ann", "info\n")
+    kill()
+    start([])
+    expect send("ann again", "info\n") == edition
+    expect collect("ann again", "have 0 1\nhave 4 5\nhave 5 5\njoin\n") == [2, 3, 6]
+    expect send("bob", "have 0 6\njoin\n") == "done\n"
+  })
+}
+
+test "a caller can only have blocks that the file has" {
+  with_server(alphabet, "", () => {
+    reply = write_bytes("ann", each("have 0 7\n", "have 3 2\n", "have 0 9999999999999\n"), 1s)
+    expect reply.bytes() == "error bad_range\n" and reply.is_closed()
   })
 }

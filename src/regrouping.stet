@@ -43,6 +43,16 @@ fn Carousel.is_useful(self, group: Size, progress: Progress) -> Bool {
   progress.next_wanted(@groups[group].head) is some(number) and @is_near(group, number)
 }
 
+// Every group is useful to a caller who wants the whole file. One who's resuming gets a position of
+// its own, if there is one, sooner than wait for a group to come round.
+fn Carousel.group_for_newcomer(self, progress: Progress) -> Size {
+  open = @open_groups()
+  placement.fastest(open.filter(offer => @is_useful(offer.group, progress)))
+    else @free_position(open)
+    else placement.fastest(open)
+    else panic("a position is either open or free")
+}
+
 // Moves the callers whose speed doesn't suit their groups, and returns whether there were any.
 fn Carousel.regroup(edit self) -> Bool {
   var open = @open_groups(), has_moved = false

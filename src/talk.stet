@@ -10,12 +10,13 @@ pub fn options(layout: Layout) -> listener.Options {
   listener.Options {
     shutdown_timeout: 4s,
     files_per_connection: 0,
-    // Its own buffers, the block that it's writing, and a bit for each block of the file.
-    memory_per_connection: (128 << 10) + layout.block_size + layout.block_count() / 8,
+    // Its own buffers, the block that it's writing, and two bits for each block of the file.
+    memory_per_connection: (128 << 10) + layout.block_size + layout.block_count() / 4,
   }
 }
 
 pub fn handle_connection(edit connection: Connection, edition: Edition) {
+  var had = BitSet.new()
   loop {
     connection.mark_idle()
     line = connection.read_line(max_line_size)
@@ -23,7 +24,10 @@ pub fn handle_connection(edit connection: Connection, edition: Edition) {
     match request {
       :info => connection.send(edition.line())
       :stats => connection.send(Hub.stats().lines())
-      :join => return download(edit connection, Hub.join(BitSet.new()))
+      :have(first, last) if first <= last < edition.layout.block_count() =>
+        _ = had.add_range(first, last + 1)
+      :have(_, _) => return connection.send("error bad_range\n")
+      :join => return download(edit connection, Hub.join(had))
     }
   }
 }
