@@ -1,6 +1,6 @@
 // The reading positions that circle the file, and the group of callers at each. Nothing here waits
 // or uses a port.
-part regrouping
+part lag, reading, regrouping
 
 import bitset { BitSet }
 import /share/protocol { Answer }
@@ -115,21 +115,6 @@ pub fn Carousel.answer(edit self, id: CallerId, answer: Answer, now: MonotonicTi
   caller.answer(answer, now)
 }
 
-// A caller is starved if it has answered for all that it was sent, and there's no more to send it.
-fn Group.starves(self, caller: Caller) -> Bool {
-  not caller.owes_answer()
-    and not @buffer.has_block_for(caller.progress)
-    and not caller.progress.is_complete()
-}
-
-// One member is starved, and the group can't read for it because another hasn't made room.
-fn Carousel.is_held_up(self, group: Size) -> Bool {
-  require group < @groups.size
-
-  @is_pinned(group)
-    and @callers.any((_, caller) => caller.group == group and @groups[group].starves(caller))
-}
-
 // Call this whenever a caller has done something, and at `next_deadline`. Returns whether anyone
 // changed groups.
 pub fn Carousel.rebalance(edit self, now: MonotonicTime) -> ignorable Bool {
@@ -140,109 +125,6 @@ pub fn Carousel.rebalance(edit self, now: MonotonicTime) -> ignorable Bool {
 
   @enforce_lag(now)
   true
-}
-
-fn Carousel.enforce_lag(edit self, now: MonotonicTime) {
-  for _, edit caller in @callers {
-    if caller.footing is :straggling and @groups[caller.group].starves(caller) {
-      caller.footing = :keeping_up
-    }
-  }
-
-  for group in 0..@groups.size { @limit_wait(group, now) }
-}
-
-fn Carousel.limit_wait(edit self, group: Size, now: MonotonicTime) {
-  require group < @groups.size
-
-  if @is_held_up(group) {
-    if now < @groups[group].patience.hold(now) { return }
-    @leave_behind(group)
-  }
-
-  @groups[group].patience.release(now)
-}
-
-fn Carousel.leave_behind(edit self, group: Size) {
-  require group < @groups.size
-
-  for _, edit caller in @callers {
-    if caller.keeps_up_with(group) and @groups[group].buffer.is_pinned_by(caller) {
-      caller.footing = :straggling
-      @counts.left_behind += 1
-    }
-  }
-}
-
-pub fn Carousel.next_deadline(self) -> MonotonicTime? {
-  @groups.filter_map(group => group.patience.deadline()).min()
-}
-
-// One turn at the disk, which reads `count` blocks in a row.
-pub data Run { group: Size, first: Size, count: Size, needs_seek: Bool }
-
-// Gives the disk to the next group in turn that can use it. Call `finish_read` before the next.
-pub fn Carousel.start_read(edit self) -> Run? {
-  for step in 1..=@groups.size {
-    group = (@last_reader + step) % @groups.size
-    run = @next_run(group) else continue
-    @groups[group].buffer.reserve(run.count)
-    @groups[group].head = (run.first + run.count) % @block_count
-    @last_reader = group
-    @arm = run.first + run.count
-    return run
-  }
-
-  none
-}
-
-pub fn Carousel.finish_read(edit self, run: Run, blocks: List<Block>) {
-  if run.group >= @groups.size { panic("a run comes from start_read") }
-  @groups[run.group].buffer.fill(blocks)
-  @counts.blocks_read += blocks.size
-  if run.needs_seek { @counts.seeks += 1 }
-  @close_if_empty(run.group)
-}
-
-// The position passes over blocks that it has buffered, or that none of its members wants.
-fn Carousel.next_run(self, group: Size) -> Run? {
-  require group < @groups.size
-
-  if @is_pinned(group) { return none }
-  buffered = @groups[group].buffer.numbers()
-  first = try @next_wanted(group, buffered)
-  end = min(first + @groups[group].buffer.run_length(), @block_count)
-  var count: Size = 1
-  while first + count < end and @is_wanted(group, first + count, buffered) { count += 1 }
-  Run { group, first, count, needs_seek: first != @arm }
-}
-
-fn Carousel.is_pinned(self, group: Size) -> Bool {
-  require group < @groups.size
-
-  buffer = @groups[group].buffer
-  @callers.any((_, caller) => caller.keeps_up_with(group) and buffer.is_pinned_by(caller))
-}
-
-fn Carousel.is_wanted(self, group: Size, number: Size, buffered: Set<Size>) -> Bool {
-  not buffered.has(number)
-    and @callers.any((_, caller) => caller.keeps_up_with(group) and caller.progress.wants(number))
-}
-
-fn Carousel.next_wanted(self, group: Size, buffered: Set<Size>) -> Size? {
-  require group < @groups.size
-
-  // This usual case saves a search for each member.
-  head = @groups[group].head
-  if @is_wanted(group, head, buffered) { return head }
-
-  wanted = @callers.filter_map((_, caller) => if caller.keeps_up_with(group) {
-    caller.progress.next_wanted(head, buffered)
-  } else {
-    none
-  })
-
-  wanted.min_by(number => (number < head, number))
 }
 
 pub fn Carousel.stats(self) -> Stats {
