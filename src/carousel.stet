@@ -41,8 +41,24 @@ pub type Carousel {
   }
 
   claim every id, caller in @callers { Int(id) < @next_id and caller.group < @groups.size }
+  claim every method { @limits == old @limits and @block_count == old @block_count }
+
+  // Reads, moves and merges lose no caller, and change nothing about which blocks each has.
+  claim every method except [join, leave, next_block, answer] {
+    every other: CallerId {
+      identical(@progress_of(other), (old self).progress_of(other))
+    }
+  }
+
+spec fn Carousel.progress_of(self, id: CallerId) -> Progress? { @callers.get(id)?.progress }
+
+spec fn Carousel.has_confirmed(self, id: CallerId, number: Size) -> Bool {
+  @progress_of(id) is some(progress) and progress.is_confirmed(number)
+}
 
 pub fn Carousel.new(limits: Limits, block_count: Size, disk_pace: Duration) -> Carousel {
+  claim result.limits == limits and result.block_count == block_count
+
   group = Group {
     buffer: Buffer.new(limits.max_buffered / limits.max_positions),
     patience: Patience.new(limits.max_lag),
@@ -55,8 +71,17 @@ pub fn Carousel.caller(self, id: CallerId) -> read Caller { @callers.get(id) els
 
 fn has_left() -> never { panic("a caller's id isn't used after it leaves") }
 
+fn Carousel.group(self, number: Size) -> read Group { @groups.get(number) else no_such_group() }
+
+fn no_such_group() -> never { panic("a group's number comes from this carousel") }
+
 fn Carousel.is_open(self, group: Size) -> Bool {
   @callers.any((_, caller) => caller.group == group)
+}
+
+fn Carousel.open_at(edit self, group: Size, head: Size) {
+  if group >= @groups.size { no_such_group() }
+  @groups[group].head = head
 }
 
 fn Carousel.close_if_empty(edit self, group: Size) {
@@ -67,19 +92,29 @@ fn Carousel.close_if_empty(edit self, group: Size) {
 
 // Adds a caller who already has the blocks in `had`.
 pub fn Carousel.join(edit self, had: BitSet) -> CallerId {
+  claim (old self).progress_of(result) is none
+  claim @progress_of(result)?.block_count == @block_count
+  claim every number in 0..@block_count { @has_confirmed(result, number) == had.has(number) }
+  claim every other: CallerId {
+    other == result or identical(@progress_of(other), (old self).progress_of(other))
+  }
+
   progress = Progress.new(@block_count, had)
   group = @group_for_newcomer(progress)
-  if group >= @groups.size { panic("placement chooses one of the groups") }
-  if not @is_open(group) { @groups[group].head = 0 }
+  if not @is_open(group) { @open_at(group, 0) }
 
   id = CallerId(@next_id)
   @next_id += 1
-  @callers[id] = Caller.new(progress, group, @groups[group].buffer.latest_run)
+  @callers[id] = Caller.new(progress, group, @group(group).buffer.latest_run)
   id
 }
 
 // This is safe to repeat.
 pub fn Carousel.leave(edit self, id: CallerId) {
+  claim every other: CallerId {
+    other == id or identical(@progress_of(other), (old self).progress_of(other))
+  }
+
   caller = @callers.swap_remove(id) else return
   if caller.progress.is_complete() { @counts.finished += 1 }
   @close_if_empty(caller.group)
@@ -96,8 +131,11 @@ pub fn Carousel.has_block_for(self, id: CallerId) -> Bool {
 
 // Returns the next block to send to the caller, and counts it as sent.
 pub fn Carousel.next_block(edit self, id: CallerId, now: MonotonicTime) -> Block? {
-  claim if result is some(block) {
-    not (old self).caller(id).progress.is_confirmed(block.number)
+  claim if result is some(block) { not (old self).has_confirmed(id, block.number) }
+  claim every other: CallerId {
+    every number: Size {
+      @has_confirmed(other, number) == (old self).has_confirmed(other, number)
+    }
   }
 
   if not @has_room(@caller(id)) { return none }
@@ -111,6 +149,15 @@ pub fn Carousel.next_block(edit self, id: CallerId, now: MonotonicTime) -> Block
 
 pub fn Carousel.answer(edit self, id: CallerId, answer: Answer, now: MonotonicTime)
     fails NotAwaited {
+  // An `ok` confirms that block for that caller, and nothing else changes what's confirmed.
+  claim every other: CallerId {
+    every number: Size {
+      @has_confirmed(other, number)
+        == ((old self).has_confirmed(other, number)
+          or (succeeds and other == id and answer == :ok(number)))
+    }
+  }
+
   edit caller = @callers.get(id) else has_left()
   caller.answer(answer, now)
 }
@@ -118,6 +165,13 @@ pub fn Carousel.answer(edit self, id: CallerId, answer: Answer, now: MonotonicTi
 // Call this whenever a caller has done something, and at `next_deadline`. Returns whether anyone
 // changed groups.
 pub fn Carousel.rebalance(edit self, now: MonotonicTime) -> ignorable Bool {
+  // No group is left waiting without a deadline, or past one, even by a move or a merge.
+  claim every group in 0..@groups.size {
+    if @is_held_up(group) {
+      @groups[group].patience.deadline() is some(deadline) and now < deadline
+    }
+  }
+
   @enforce_lag(now)
   has_moved = @regroup()
   has_merged = @merge_close_groups()
@@ -128,6 +182,8 @@ pub fn Carousel.rebalance(edit self, now: MonotonicTime) -> ignorable Bool {
 }
 
 pub fn Carousel.stats(self) -> Stats {
+  claim result.groups.size <= @limits.max_positions and result.buffered <= @limits.max_buffered
+
   var groups = List<GroupStats>()
   for number, group in @groups {
     if not @is_open(number) { continue }
@@ -142,6 +198,7 @@ pub fn Carousel.stats(self) -> Stats {
     })
   }
 
+  prove @groups.sum(group => group.buffer.size()) <= @limits.max_buffered
   buffered = @groups.sum(group => group.buffer.size())
   Stats { counts: @counts, callers: @callers.size, buffered, groups }
 }

@@ -27,6 +27,7 @@ pub fn Dump.read_blocks(self, first: Size, count: Size) -> List<Block> fails io.
 
 fn Dump.read_block(self, number: Size) -> Block fails io.Error {
   layout = @edition.layout
+  if number >= layout.block_count() { panic("a run stays inside the file") }
   contents = @file.read_exact(layout.offset_of(number), layout.size_of(number))
     else fail @file.error(:changed)
   Block { number, frame: Frozen.of(protocol.block_frame(number, contents)) }

@@ -16,18 +16,44 @@ fn Carousel.is_held_up(self, group: Size) -> Bool {
     and @callers.any((_, caller) => caller.group == group and @groups[group].starves(caller))
 }
 
+// A group is only held up before its deadline. That's set within the allowed lag of when the wait
+// began, and doesn't move.
+spec fn Carousel.is_within_lag(self, earlier: Carousel, group: Size, now: MonotonicTime) -> Bool {
+  if not @is_held_up(group) { return true }
+  deadline = @groups[group].patience.deadline() else return false
+  now < deadline and match earlier.groups[group].patience.deadline() {
+    some(first) => deadline == first
+    none => deadline - now <= @limits.max_lag
+  }
+}
+
 fn Carousel.enforce_lag(edit self, now: MonotonicTime) {
+  claim every group in 0..@groups.size { @is_within_lag(old self, group, now) }
+
   for _, edit caller in @callers {
     if caller.footing is :straggling and @groups[caller.group].starves(caller) {
       caller.footing = :keeping_up
     }
   }
 
-  for group in 0..@groups.size { @limit_wait(group, now) }
+  for group in 0..@groups.size {
+    invariant every done in 0..group { @is_within_lag(old self, done, now) }
+    invariant every rest in group..@groups.size {
+      @groups[rest].patience == (old @groups)[rest].patience
+    }
+
+    @limit_wait(group, now)
+  }
 }
 
 fn Carousel.limit_wait(edit self, group: Size, now: MonotonicTime) {
   require group < @groups.size
+  claim @is_within_lag(old self, group, now)
+  claim every other in 0..@groups.size {
+    other == group
+      or (@groups[other].patience == (old @groups)[other].patience
+        and @is_held_up(other) == (old self).is_held_up(other))
+  }
 
   if @is_held_up(group) {
     if now < @groups[group].patience.hold(now) { return }
@@ -39,6 +65,11 @@ fn Carousel.limit_wait(edit self, group: Size, now: MonotonicTime) {
 
 fn Carousel.leave_behind(edit self, group: Size) {
   require group < @groups.size
+  claim not @is_pinned(group)
+  claim every id: CallerId {
+    identical(@callers.get(id), (old @callers).get(id))
+      or (@callers.get(id)?.group == group and (old @callers).get(id)?.group == group)
+  }
 
   for _, edit caller in @callers {
     if caller.keeps_up_with(group) and @groups[group].buffer.is_pinned_by(caller) {

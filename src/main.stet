@@ -1,3 +1,6 @@
+// A panic in the shared state would end every download.
+must only panic explicitly
+
 import cli
 import net
 import tasks

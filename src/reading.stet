@@ -20,7 +20,7 @@ pub fn Carousel.start_read(edit self) -> Run? {
 }
 
 pub fn Carousel.finish_read(edit self, run: Run, blocks: List<Block>) {
-  if run.group >= @groups.size { panic("a run comes from start_read") }
+  if run.group >= @groups.size { no_such_group() }
   @groups[run.group].buffer.fill(blocks)
   @counts.blocks_read += blocks.size
   if run.needs_seek { @counts.seeks += 1 }
@@ -30,10 +30,12 @@ pub fn Carousel.finish_read(edit self, run: Run, blocks: List<Block>) {
 // The position passes over blocks that it has buffered, or that none of its members wants.
 fn Carousel.next_run(self, group: Size) -> Run? {
   require group < @groups.size
+  claim if result is some(run) { run.first < run.first + run.count <= @block_count }
 
   if @is_pinned(group) { return none }
   buffered = @groups[group].buffer.numbers()
   first = try @next_wanted(group, buffered)
+  if first >= @block_count { panic("callers only want blocks of the file") }
   end = min(first + @groups[group].buffer.run_length(), @block_count)
   var count: Size = 1
   while first + count < end and @is_wanted(group, first + count, buffered) { count += 1 }

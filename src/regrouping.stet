@@ -33,14 +33,14 @@ fn Carousel.free_position(self, open: [Offer]) -> Size? {
 
 // Whether the block is less than a buffer's length ahead of the group, going round the file.
 fn Carousel.is_near(self, group: Size, number: Size) -> Bool {
-  Group { head, buffer, .. } = @groups[group]
+  Group { head, buffer, .. } = @group(group)
   distance = if head <= number { number - head } else { @block_count - head + number }
   distance < buffer.capacity
 }
 
 // Whether the group is about to reach a block that's wanted.
 fn Carousel.is_useful(self, group: Size, progress: Progress) -> Bool {
-  progress.next_wanted(@groups[group].head) is some(number) and @is_near(group, number)
+  progress.next_wanted(@group(group).head) is some(number) and @is_near(group, number)
 }
 
 // Every group is useful to a caller who wants the whole file. One who's resuming gets a position of
@@ -55,11 +55,13 @@ fn Carousel.group_for_newcomer(self, progress: Progress) -> Size {
 
 // Moves the callers whose speed doesn't suit their groups, and returns whether there were any.
 fn Carousel.regroup(edit self) -> Bool {
+  claim result or identical(self, old self)
+
   var open = @open_groups(), has_moved = false
   for id in @callers.keys() {
     group = @better_group(@caller(id), open) else continue
     is_new = open.all(offer => offer.group != group)
-    if is_new { @groups[group].head = @caller(id).last_sent }
+    if is_new { @open_at(group, @caller(id).last_sent) }
     @move(id, group)
     if is_new { open = @open_groups() }
     @counts.moves += 1
@@ -85,6 +87,8 @@ fn Carousel.better_group(self, caller: Caller, open: [Offer]) -> Size? {
 // Folds each group into any that's just ahead of it, and returns whether there were any. That one's
 // buffer covers most of the gap, and the rest is collected on the next lap.
 fn Carousel.merge_close_groups(edit self) -> Bool {
+  claim result or identical(self, old self)
+
   var has_merged = false
   while @close_pair() is some((behind, ahead)) {
     for id in @callers.keys() {
@@ -112,14 +116,14 @@ fn Carousel.close_pair(self) -> (Size, Size)? {
 fn Carousel.should_merge(self, behind: Offer, ahead: Offer) -> Bool {
   behind.group != ahead.group
     and placement.can_merge(behind.pace, ahead.pace)
-    and @is_near(behind.group, @groups[ahead.group].head)
+    and @is_near(behind.group, @group(ahead.group).head)
     and @callers.any(
       (_, caller) => caller.group == behind.group and @is_useful(ahead.group, caller.progress)
     )
 }
 
 fn Carousel.move(edit self, id: CallerId, group: Size) {
-  if group >= @groups.size { panic("placement chooses one of the groups") }
+  if group >= @groups.size { no_such_group() }
   edit caller = @callers.get(id) else has_left()
   former_group = caller.group
   caller.move_to(group, @groups[group].buffer.latest_run)

@@ -2,7 +2,7 @@
 
 // Totals since the server started.
 pub data Counts {
-  blocks_read: Int = 0,
+  blocks_read: i128 = 0,
   reads_shared: Int = 0,  // blocks that were read once and sent to two or more different callers
   blocks_sent: Int = 0,
   seeks: Int = 0,
