@@ -1,6 +1,6 @@
 // What the server and its callers say to each other. README.md describes it.
 import crc
-import ./layout { Layout }
+import ./layout { BlockSize, Layout }
 
 // No line in either direction is longer than this.
 pub const max_line_size = 256
@@ -32,6 +32,31 @@ pub fn parse_answer(line: [u8]) -> Answer? {
   match (try line.utf8()).words().list() {
     ["ok", number] => :ok(try parse_size(number))
     ["again", number] => :again(try parse_size(number))
+    else => none
+  }
+}
+
+// What the server says, apart from its stats. A block's line is followed by `size` bytes.
+pub type Reply =
+  | file(Edition)
+  | block(number: Size, size: Size, checksum: u32)
+  | done
+  | error(word: Text)
+
+pub fn parse_reply(line: [u8]) -> Reply? {
+  match (try line.utf8()).words().list() {
+    ["file", file_size, block_size, _, version] => {
+      layout = Layout {
+        file_size: try parse_size(file_size),
+        block_size: try BlockSize.of(try parse_size(block_size)),
+      }
+
+      :file(Edition { layout, version })
+    }
+    ["block", number, size, sum] =>
+      :block(try parse_size(number), try parse_size(size), try u32.of(try sum.parse_digits(16)))
+    ["done"] => :done
+    ["error", word] => :error(word)
     else => none
   }
 }

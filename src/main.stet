@@ -29,7 +29,7 @@ data Options is cli.Cli {
 } where max_buffered / max_positions >= 2, "--max-buffered has to be at least twice --max-positions"
 
 // The exit code is 2 for a bad option, and 1 for any other failure.
-fn main() {
+pub fn main() {
   options = cli.read<Options>("midway")
   Options { max_positions, max_buffered, max_unconfirmed, max_lag, .. } = options
   limits = Limits { max_positions, max_buffered, max_unconfirmed, max_lag }

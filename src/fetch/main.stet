@@ -1,0 +1,49 @@
+import backoff
+import cli
+import io
+import net
+import settings
+import /share/download { Download, Failure }
+
+// The waits between this many attempts add up to about a minute, which outlasts a server's restart.
+const max_attempts = 10
+
+// Downloads the file that a midway server has.
+data Options is cli.Cli {
+  from: settings.Peer,  // the server
+  into: cli.File,       // the folder to save the file in
+  name: Text = "dump",  // what to call it there
+}
+
+pub fn main() {
+  options = cli.read<Options>("fetch")
+  folder = options.into.path()
+
+  // Blocks arrive out of order, so an unfinished file could otherwise pass for a whole one.
+  unfinished: Path = "{folder}/{options.name}.part"
+  file = io.open_to_write(unfinished)
+  file.lock(wait: 0s)
+  file.resize(0)
+  fetch(options.from, file)
+  file.sync()
+  io.rename(unfinished, "{folder}/{options.name}")
+}
+
+// Gives up after `max_attempts` connections in a row that bring nothing.
+fn fetch(server: settings.Peer, file: io.File) {
+  var download = Download.new()
+  var retries = backoff.Backoff.new(max_attempts, first_delay: 1s, max_delay: 10s)
+  loop {
+    blocks_before = download.blocks_stored()
+    return download.resume(
+      net.connect(server.host, server.port),
+      (offset, bytes) => file.write_at(offset, bytes),
+    ) catch e {
+      if e is Failure(_) | io.Error(_) { fail e }
+      if download.blocks_stored() > blocks_before { retries.reset() }
+      if not retries.wait() { fail e }
+      Log.line("trying again after: {e}")
+      continue
+    }
+  }
+}

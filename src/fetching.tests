@@ -1,0 +1,91 @@
+// These tests run the real fetch against the real server, or against one that the test plays.
+import io
+import server/scenarios {
+  HostProcess, TestHost, host, kill, listen_at, main_host, send_sigterm, start, wait, write_bytes,
+}
+import /share/protocol
+import ./fetch/main as fetch
+import ./main as server
+
+with scenarios
+
+// Fifty different blocks and a short one, which the disk takes five seconds to read.
+const contents: Text = List.filled_by(50, n => n.zero_pad(4)).join("") + "!"
+const flags = "--listen 0.0.0.0:8090 --file dump --block-size 4 --disk-rate 40 --max-buffered 24"
+
+fn with_server(scenario: fn()) {
+  scenarios.run(
+    server.main,
+    settings: flags.words().list(),
+    files: [("dump", contents)],
+    other_programs: _ => fetch.main(),
+    scenario,
+  )
+}
+
+// The machine that fetch runs on.
+fn desk() -> TestHost { host("desk") }
+
+fn start_fetch(name: Str, port: Int = 8090) -> HostProcess {
+  desk().start_command("--from server:{port} --into . --name {name}", program: "fetch")
+}
+
+test "fetches that start at different times all get the file" {
+  with_server(() => {
+    desk().write_file("late.part", "x".repeat(999))
+    early = start_fetch("early")
+    wait(3s)
+    late = start_fetch("late")
+    expect start_fetch("early").wait_for_exit(1s) == 1  // That name is in use.
+    expect desk().read_file("early") is none
+
+    expect early.wait_for_exit(3s) == 0 and desk().read_file("early") == contents
+    expect late.wait_for_exit(4s) == 0 and desk().read_file("late") == contents
+  })
+}
+
+test "a fetch carries on where it was after the server restarts" {
+  with_server(() => {
+    process = start_fetch("copy")
+    wait(4s)
+    if each(true, false) { kill() } else { send_sigterm() }
+    start([])
+    expect process.wait_for_exit(4s) == 0 and desk().read_file("copy") == contents
+  })
+}
+
+test "a fetch doesn't resume into a different file" {
+  with_server(() => {
+    process = start_fetch("copy")
+    wait(2s)
+    kill()
+    main_host().run_function(() => io.open_to_write("dump").write_at(0, "new!"))
+    start([])
+    expect process.wait_for_exit(1m) == 1 and process.stderr().contains("file changed")
+    expect desk().read_file("copy") is none
+  })
+}
+
+test "a fetch gives up on a server that stays down" {
+  with_server(() => {
+    process = start_fetch("copy", port: 9000)
+    expect process.wait_for_exit(30s) is none and process.wait_for_exit(1m) == 1
+  })
+}
+
+test "a fetch asks again for a damaged block, and doesn't believe an early done" {
+  with_server(() => {
+    listen_at("liar", 9000)
+    process = start_fetch("copy", port: 9000)
+    expect write_bytes("liar", "", 1s).bytes() == "info\n"
+    expect write_bytes("liar", "file 8 4 2 v1\n", 1s).bytes() == "join\n"
+
+    frame = protocol.block_frame(1, "efgh")
+    expect write_bytes("liar", frame.replace("efgh", "eXgh"), 1s).bytes() == "again 1\n"
+    expect write_bytes("liar", frame.replace("block 1", "block 0"), 1s).bytes() == "again 0\n"
+    expect write_bytes("liar", frame, 1s).bytes() == "ok 1\n"
+
+    _ = write_bytes("liar", "done\n", 1s)
+    expect process.wait_for_exit(1s) == 1 and desk().read_file("copy") is none
+  })
+}
