@@ -44,7 +44,7 @@ pub fn Caller.move_to(edit self, group: Size, first_run: Int) {
 pub fn Caller.mark_sent(edit self, number: Size, now: MonotonicTime) {
   proved require @progress.wants(number)
 
-  if not @owes_answer() { @speedometer.start(now) }
+  @speedometer.record_send(now)
   @progress.mark_sent(number)
   @last_sent = number
 }
@@ -55,6 +55,9 @@ pub fn Caller.answer(edit self, answer: Answer, now: MonotonicTime) fails NotAwa
     :again(number) => @progress.reject(number)
   }
 
-  @speedometer.record_answer(now)
+  if answer is :ok(_) {
+    @speedometer.record_confirmation(now, has_more: @owes_answer())
+  }
+
   if @footing is :just_moved { @footing = :keeping_up }
 }

@@ -162,15 +162,10 @@ pub fn Carousel.answer(edit self, id: CallerId, answer: Answer, now: MonotonicTi
   caller.answer(answer, now)
 }
 
-// Call this whenever a caller has done something, and at `next_deadline`. Returns whether anyone
-// changed groups.
+// Call this whenever a caller has done something, and often while `is_held_up`. Returns whether
+// anyone changed groups.
 pub fn Carousel.rebalance(edit self, now: MonotonicTime) -> ignorable Bool {
-  // No group is left waiting without a deadline, or past one, even by a move or a merge.
-  claim every group in 0..@groups.size {
-    if @is_held_up(group) {
-      @groups[group].patience.deadline() is some(deadline) and now < deadline
-    }
-  }
+  claim every group in 0..@groups.size { @is_within_lag(group, now) }
 
   @enforce_lag(now)
   has_moved = @regroup()

@@ -87,11 +87,11 @@ test "a group waits for a stalled caller for the allowed lag, and only once" {
   ann = carousel.join(BitSet.new())
   bob = carousel.join(BitSet.new())
   expect carousel.turn() + carousel.turn() == carousel.drain(ann)
-  expect carousel.send(bob)?.number == 0
+  expect carousel.next_block(bob, start)?.number == 0
 
   carousel.rebalance(start)
   carousel.rebalance(start + 2s - 1us)
-  expect carousel.turn().is_empty() and carousel.next_deadline() == start + 2s
+  expect carousel.turn().is_empty() and carousel.is_held_up()
 
   for first in [4, 6, 8] {
     carousel.rebalance(start + 2s)
@@ -114,7 +114,7 @@ test "a stalled caller isn't left behind if nobody is waiting" {
 
   carousel.rebalance(start)
   carousel.rebalance(start + 1h)
-  expect carousel.turn().is_empty() and carousel.next_deadline() is none
+  expect carousel.turn().is_empty() and not carousel.is_held_up()
   expect callers.all(id => carousel.caller(id).footing is :keeping_up)
 }
 
@@ -145,4 +145,28 @@ test "a caller who resumes far ahead gets a position, until the group behind dra
   expect carousel.rebalance(Clock.monotonic()) and carousel.stats().groups.size == 1
   expect carousel.turn() == [8, 9]
   expect carousel.drain(ann) == [6, 7, 8, 9] and carousel.drain(bob) == [8, 9]
+}
+
+test "a caller who rejects the same blocks for ever counts as stalled" {
+  start = Clock.monotonic()
+  var carousel = small_carousel(10)
+  ann = carousel.join(BitSet.new())
+  bob = carousel.join(BitSet.new())
+  expect carousel.turn() + carousel.turn() == carousel.drain(ann)
+  for tenths in 0..=20 {
+    now = start + 100ms * tenths
+    expect carousel.next_block(bob, now)?.number == 0
+    carousel.answer(bob, :again(0), now)
+    carousel.rebalance(now)
+    expect carousel.turn().is_empty() == (tenths < 20)
+  }
+}
+
+test "a caller whose group is reading what it already has gets a position" {
+  var carousel = small_carousel(12, max_positions: 2)
+  ann = carousel.join(BitSet.of([1, 2, 3, 4, 5, 6, 7, 8, 9, 10]))
+  _ = carousel.join(BitSet.new())
+  expect carousel.turn() + carousel.turn() == [0, 1, 2, 3] and carousel.drain(ann) == [0]
+  expect carousel.rebalance(Clock.monotonic())
+  expect carousel.turn() == [11] and carousel.drain(ann) == [11]
 }

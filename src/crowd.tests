@@ -10,7 +10,7 @@ const run_length = 8
 const max_lag_ms = 40
 const seek_ms = 2  // The disk then takes 1 ms for each block.
 
-type Span = Int where 0 <= it <= 600
+type Span = Int where 0 <= it <= 1000
 type BlockTime = Int where 1 <= it <= 30
 type Number = Size where it < block_count
 
@@ -31,6 +31,8 @@ data Player {
   confirmed: Set<Size> = Set(),
   inbox: Deque<Size> = Deque(),
   answers_at: Int? = none,
+  confirmed_at: Int? = none,
+  stuck_ms: Int = 0,
   left_at: Int? = none,
   groups: List<Size> = [],  // each that it has been in
 }
@@ -41,17 +43,16 @@ data Crowd {
   players: List<Player>,
   start: MonotonicTime,
   ms: Int = 0,
-  reading: (Run, Int)? = none,  // with the time at which it ends
+  reading: (Run, Int)? = none,     // with the time at which it ends
   audiences: List<Set<Int>> = [],  // who got each block that was read
-  held_ms: Int = 0,  // how long the disk has been idle while a caller had nothing to do
 }
 
-fn play(habits: [Habit], max_positions: Count) -> Crowd {
+fn play(habits: [Habit], max_positions: Count, lag_ms: Span = max_lag_ms) -> Crowd {
   limits = Limits {
     max_positions,
     max_buffered: 3 * run_length * max_positions,
     max_unconfirmed: 4,
-    max_lag: 1ms * max_lag_ms,
+    max_lag: 1ms * lag_ms,
   }
 
   var crowd = Crowd {
@@ -77,12 +78,22 @@ fn Crowd.tick(edit self) {
   for index in 0..@players.size { @play_caller(index) }
   if @reading is none { @start_read() }
 
-  is_anyone_waiting = @players.any(player => player.id is not none and player.inbox.is_empty())
-  @held_ms = if is_anyone_waiting and @reading is none { @held_ms + 1 } else { 0 }
-  expect @held_ms <= max_lag_ms
-
+  @check_waits()
   @ms += 1
   expect @ms < 20_000  // Everyone finishes. The slowest caller needs 9 s by itself.
+}
+
+// A caller is stuck if it has nothing to do, the disk is idle, and its group is getting nowhere.
+fn Crowd.check_waits(edit self) {
+  moving = @players.filter(player => player.confirmed_at == @ms).map(player => player.groups.last())
+  for edit player in @players {
+    is_stuck = player.id is not none
+      and player.inbox.is_empty()
+      and @reading is none
+      and not moving.has(player.groups.last())
+    player.stuck_ms = if is_stuck { player.stuck_ms + 1 } else { 0 }
+    expect player.stuck_ms <= @limits.max_lag.ms()
+  }
 }
 
 fn Crowd.start_read(edit self) {
@@ -124,7 +135,13 @@ fn Crowd.play_caller(edit self, index: Int) {
   if player.answers_at == @ms and player.inbox.pop_front() is some(number) {
     player.answers_at = none
     is_damaged = player.habit.rejects == number
-    if is_damaged { player.habit.rejects = none } else { player.confirmed.add(number) }
+    if is_damaged {
+      player.habit.rejects = none
+    } else {
+      player.confirmed.add(number)
+      player.confirmed_at = @ms
+    }
+
     @carousel.answer(id, if is_damaged { :again(number) } else { :ok(number) }, now)
   }
 
@@ -168,13 +185,13 @@ test "forty callers who arrive during one lap are served in two" {
 
 test "a stream of callers who stall uses one allowed lag between them" {
   // None wakes before the first caller is done, since it would then get its own turns at the disk.
-  stallers = List.filled_by(10, i => Habit { block_time: 1, stalls_on: 25 * i, stall_time: 600 })
-  crowd = play([Habit { block_time: 1 }] + stallers, each(1, 4))
+  stallers = List.filled_by(10, i => Habit { block_time: 1, stalls_on: 25 * i, stall_time: 1000 })
+  crowd = play([Habit { block_time: 1 }] + stallers, each(1, 4), lag_ms: 200)
 
-  // A tenth of the time is earned back, and after each wait the disk still has a run to read.
+  // A tenth of the time is earned back, and a stall takes 32 blocks' time to show in a caller's
+  // pace.
   time_taken = crowd.players[0].time_taken()
-  refill_time = (1 + stallers.size) * run_length
-  expect time_taken <= block_count + max_lag_ms + time_taken / 10 + refill_time
+  expect time_taken <= block_count + 200 + time_taken / 10 + 32 * stallers.size
 }
 
 fn Crowd.routes(self) -> List<List<Size>> { @players.map(player => player.groups) }
@@ -218,4 +235,10 @@ test "a fast group laps a slow one without merging" {
   crowd = play(at_speeds([25, 1]) + [Habit { block_time: 1, arrives_at: 300 }], 4)
   expect crowd.routes() == [[0, 1], [0], [0]]
   expect crowd.carousel.stats().counts.merges == 0
+}
+
+test "callers of similar speeds stay in step, however long their waits add up to" {
+  crowd = play(List.filled_by(20, i => Habit { block_time: 10 + i % 5, arrives_at: 30 * i }), 4)
+  expect crowd.carousel.stats().counts.left_behind == 0
+  expect crowd.audiences.size <= block_count + block_count / 4
 }

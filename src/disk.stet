@@ -24,9 +24,10 @@ pub fn Disk.serve_groups(self, dump: Dump) {
 }
 
 fn wait_for_news() {
-  deadline = Hub.next_deadline() else MonotonicTime.distant_future()
-  _ = tasks.sleep(min(look_interval, deadline - Clock.monotonic()))
-  _ = callers_changed.wait_until(deadline - Clock.monotonic(), () => Hub.has_news())
+  _ = tasks.sleep(look_interval)
+  if not Hub.is_held_up() {
+    _ = callers_changed.wait_until(forever, () => Hub.has_news())
+  }
 }
 
 fn Disk.read(self, dump: Dump, run: Run) {

@@ -20,7 +20,7 @@ pub shared port Hub = State {
   answer,
   standing,
   has_news,
-  next_deadline,
+  is_held_up,
   start_read,
   finish_read,
   stats,
@@ -76,7 +76,7 @@ fn State.standing(self, id: CallerId) -> Standing {
 
 fn State.has_news(self) -> Bool { @is_changed }
 
-fn State.next_deadline(self) -> MonotonicTime? { @carousel.next_deadline() }
+fn State.is_held_up(self) -> Bool { @carousel.is_held_up() }
 
 fn State.start_read(edit self) -> Run? {
   @is_changed = false

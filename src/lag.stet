@@ -1,4 +1,7 @@
 // Stops a slow or stalled caller from holding up its group.
+//
+// Members of about the same speed do wait for each other. Otherwise each would miss different
+// blocks, and on the next lap they'd have few reads to share.
 part of carousel
 
 // A caller is starved if it has answered for all that it was sent, and there's no more to send it.
@@ -8,27 +11,39 @@ fn Group.starves(self, caller: Caller) -> Bool {
     and not caller.progress.is_complete()
 }
 
-// One member is starved, and the group can't read for it because another hasn't made room.
-fn Carousel.is_held_up(self, group: Size) -> Bool {
+fn Carousel.has_starved_member(self, group: Size) -> Bool {
   require group < @groups.size
 
-  @is_pinned(group)
-    and @callers.any((_, caller) => caller.group == group and @groups[group].starves(caller))
+  @callers.any((_, caller) => caller.group == group and @groups[group].starves(caller))
 }
 
-// A group is only held up before its deadline. That's set within the allowed lag of when the wait
-// began, and doesn't move.
-spec fn Carousel.is_within_lag(self, earlier: Carousel, group: Size, now: MonotonicTime) -> Bool {
-  if not @is_held_up(group) { return true }
-  deadline = @groups[group].patience.deadline() else return false
-  now < deadline and match earlier.groups[group].patience.deadline() {
-    some(first) => deadline == first
-    none => deadline - now <= @limits.max_lag
+// Whether the group can't read until this caller has taken more from its buffer.
+fn Carousel.waits_for(self, group: Size, caller: Caller) -> Bool {
+  require group < @groups.size
+
+  caller.keeps_up_with(group) and @groups[group].buffer.is_pinned_by(caller)
+}
+
+// While this is true, time alone can change what `rebalance` does.
+pub fn Carousel.is_held_up(self) -> Bool {
+  for group in 0..@groups.size {
+    if @has_starved_member(group) and @is_pinned(group) { return true }
+  }
+
+  false
+}
+
+// Nobody in the group is kept waiting by a caller who has confirmed nothing for the allowed lag.
+spec fn Carousel.is_within_lag(self, group: Size, now: MonotonicTime) -> Bool {
+  not @has_starved_member(group) or every _, caller in @callers {
+    if @waits_for(group, caller) and caller.speedometer.busy_since is some(since) {
+      now - since < @limits.max_lag
+    }
   }
 }
 
 fn Carousel.enforce_lag(edit self, now: MonotonicTime) {
-  claim every group in 0..@groups.size { @is_within_lag(old self, group, now) }
+  claim every group in 0..@groups.size { @is_within_lag(group, now) }
 
   for _, edit caller in @callers {
     if caller.footing is :straggling and @groups[caller.group].starves(caller) {
@@ -37,10 +52,7 @@ fn Carousel.enforce_lag(edit self, now: MonotonicTime) {
   }
 
   for group in 0..@groups.size {
-    invariant every done in 0..group { @is_within_lag(old self, done, now) }
-    invariant every rest in group..@groups.size {
-      @groups[rest].patience == (old @groups)[rest].patience
-    }
+    invariant every done in 0..group { @is_within_lag(done, now) }
 
     @limit_wait(group, now)
   }
@@ -48,37 +60,36 @@ fn Carousel.enforce_lag(edit self, now: MonotonicTime) {
 
 fn Carousel.limit_wait(edit self, group: Size, now: MonotonicTime) {
   require group < @groups.size
-  claim @is_within_lag(old self, group, now)
+  claim @is_within_lag(group, now)
   claim every other in 0..@groups.size {
-    other == group
-      or (@groups[other].patience == (old @groups)[other].patience
-        and @is_held_up(other) == (old self).is_held_up(other))
+    if (old self).is_within_lag(other, now) { @is_within_lag(other, now) }
   }
 
-  if @is_held_up(group) {
-    if now < @groups[group].patience.hold(now) { return }
-    @leave_behind(group)
-  }
+  if not @has_starved_member(group) { return @groups[group].patience.release(now) }
 
-  @groups[group].patience.release(now)
-}
-
-fn Carousel.leave_behind(edit self, group: Size) {
-  require group < @groups.size
-  claim not @is_pinned(group)
-  claim every id: CallerId {
-    identical(@callers.get(id), (old @callers).get(id))
-      or (@callers.get(id)?.group == group and (old @callers).get(id)?.group == group)
-  }
+  pace = @starved_pace(group)
+  is_dragged = @callers.any((_, caller) => @waits_for(group, caller) and drags(caller, pace, now))
+  is_out_of_patience = is_dragged and now >= @groups[group].patience.hold(now)
+  if is_out_of_patience or not is_dragged { @groups[group].patience.release(now) }
 
   for _, edit caller in @callers {
-    if caller.keeps_up_with(group) and @groups[group].buffer.is_pinned_by(caller) {
+    if not caller.keeps_up_with(group) or not @groups[group].buffer.is_pinned_by(caller) {
+      continue
+    }
+
+    is_stalled = caller.speedometer.silence(now) >= @limits.max_lag
+    if is_stalled or (is_out_of_patience and drags(caller, pace, now)) {
       caller.footing = :straggling
       @counts.left_behind += 1
     }
   }
 }
 
-pub fn Carousel.next_deadline(self) -> MonotonicTime? {
-  @groups.filter_map(group => group.patience.deadline()).min()
+// The pace of the fastest member who has nothing to do.
+fn Carousel.starved_pace(self, group: Size) -> Duration {
+  @best_pace(caller => caller.group == group and @group(group).starves(caller))
+}
+
+fn drags(caller: Caller, pace: Duration, now: MonotonicTime) -> Bool {
+  placement.is_much_slower(caller.speedometer.pace_with_silence(now), pace)
 }

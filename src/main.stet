@@ -13,6 +13,7 @@ import ./hub { Hub }
 import ./talk
 
 type Positions = Count where it <= 256
+type AllowedLag = Duration where it > 0s, "has to be more than zero"
 type Delay = Duration where it >= 0s, "can't be negative"
 
 // Serves one large file to many callers, who share each read of the disk.
@@ -23,7 +24,7 @@ data Options is cli.Cli {
   max_positions: Positions = 4,    // reading positions that may be open at once
   max_buffered: Count = 1024,      // blocks that the positions may buffer between them
   max_unconfirmed: Count = 16,     // blocks that a caller is sent ahead of its answers
-  max_lag: Delay = 2s,             // how long a group may wait for a slow caller
+  max_lag: AllowedLag = 2s,        // how long a group may wait for a slow caller
   seek_time: Delay = 8ms,          // how long the simulated disk takes to move its arm
   disk_rate: Count = 150_000_000,  // bytes that the simulated disk reads in a second
 } where max_buffered / max_positions >= 2, "--max-buffered has to be at least twice --max-positions"

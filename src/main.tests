@@ -160,9 +160,11 @@ test "the server stops sooner than send part of a file that was rewritten" {
 
 test "a stalled caller holds up its group for the allowed lag, and can still finish" {
   with_server(alphabet, "{narrow} --max-lag 5s", () => {
+    stalled = checkpoint()
     expect send("bob", "join\n") == frames([0])
     expect send("ann", "join\n") + send("ann", "ok 2\n") == frames([2, 1])
-    expect write_bytes("ann", "ok 1\n", 4950ms).bytes() == ""
+    lag_left = 5s - 1ms * (checkpoint().at - stalled.at)
+    expect write_bytes("ann", "ok 1\n", lag_left - 50ms).bytes() == ""
     expect write_bytes("ann", "", 100ms).bytes() == frames([3])
     expect collect("ann", "ok 3\n") == [4, 5, 6, 0]
     expect collect("bob", "ok 0\n").sorted() == [1, 2, 3, 4, 5, 6]

@@ -1,4 +1,4 @@
-// How long a group may wait for its slow members while another has nothing to do.
+// How long a group may wait for members who are much slower than one that has nothing to do.
 //
 // The allowance belongs to the group and not to each caller, or a stream of slow newcomers could
 // hold it up for ever. It comes back slowly, or a caller could do the same with many short waits.

@@ -43,10 +43,8 @@ fn Carousel.next_run(self, group: Size) -> Run? {
 }
 
 fn Carousel.is_pinned(self, group: Size) -> Bool {
-  require group < @groups.size
-
-  buffer = @groups[group].buffer
-  @callers.any((_, caller) => caller.keeps_up_with(group) and buffer.is_pinned_by(caller))
+  if group >= @groups.size { no_such_group() }
+  @callers.any((_, caller) => @waits_for(group, caller))
 }
 
 fn Carousel.is_wanted(self, group: Size, number: Size, buffered: Set<Size>) -> Bool {

@@ -7,17 +7,19 @@ fn Carousel.pace_of(self, caller: Caller) -> Duration? {
   max(try caller.speedometer.pace(), @disk_pace)
 }
 
-// A group doesn't wait long for anyone, so it goes at the pace of its fastest member.
-fn Carousel.group_pace(self, group: Size) -> Duration {
+// Callers who haven't been measured yet are taken to be fast, unless there are others to go by.
+fn Carousel.best_pace(self, is_included: fn(Caller) -> Bool) -> Duration {
   paces =
-    @callers.filter_map((_, caller) => if caller.group == group { @pace_of(caller) } else { none })
+    @callers.filter_map((_, caller) => if is_included(caller) { @pace_of(caller) } else { none })
   paces.min() else @disk_pace
 }
 
 fn Carousel.open_groups(self) -> List<Offer> {
   var open = List<Offer>()
   for group in 0..@groups.size {
-    if @is_open(group) { open.push(Offer { group, pace: @group_pace(group) }) }
+    if @is_open(group) {
+      open.push(Offer { group, pace: @best_pace(caller => caller.group == group) })
+    }
   }
 
   open
@@ -74,14 +76,33 @@ fn Carousel.regroup(edit self) -> Bool {
 fn Carousel.better_group(self, caller: Caller, open: [Offer]) -> Size? {
   pace = try @pace_of(caller)
   group_pace = (try open.first_where(offer => offer.group == caller.group)).pace
-  is_slow = caller.footing is :straggling and placement.is_much_slower(pace, group_pace)
-  has_sped_up = caller.pace_at_move is some(earlier) and placement.is_much_slower(earlier, pace)
-  if not is_slow and not has_sped_up { return none }
-
+  misfit = try @misfit(caller, pace, group_pace)
   offers =
     open.filter(offer => offer.group != caller.group and @is_useful(offer.group, caller.progress))
-  if not is_slow { return placement.matching(offers, pace) }
-  placement.for_slow_caller(offers, @free_position(open), pace, group_pace)
+  match misfit {
+    :too_slow => placement.for_slow_caller(offers, @free_position(open), pace, group_pace)
+    :wants_other_blocks => placement.matching(offers, pace) else @free_position(open)
+    :sped_up => placement.matching(offers, pace)
+  }
+}
+
+// Why a caller might be better off in another group.
+type Misfit = too_slow | wants_other_blocks | sped_up
+
+fn Carousel.misfit(self, caller: Caller, pace: Duration, group_pace: Duration) -> Misfit? {
+  if caller.footing is :straggling and placement.is_much_slower(pace, group_pace) {
+    return :too_slow
+  }
+
+  if @is_stranded(caller) { return :wants_other_blocks }
+  if placement.is_much_slower(try caller.pace_at_move, pace) { :sped_up } else { none }
+}
+
+// The caller's group is working through blocks that it already has.
+fn Carousel.is_stranded(self, caller: Caller) -> Bool {
+  @group(caller.group).starves(caller)
+    and not @is_useful(caller.group, caller.progress)
+    and @is_pinned(caller.group)
 }
 
 // Folds each group into any that's just ahead of it, and returns whether there were any. That one's
