@@ -1,26 +1,99 @@
-// A check of the built server on real sockets.
+// Runs the built programs on real sockets: hundreds of callers at different speeds, some of whom
+// never read, and fetch beside them. Then it serves the largest blocks, and a file of a terabyte.
 import exec
 import io
 import net
+import random
 import settings
-import unix
+import tasks
+import server/listener
+import /share/download { Download }
+
+const caller_count = 300
 
 fn main() {
+  var rng = random.new(1)
+  contents = List.filled_by((16 << 20) + 123, _ => u8(rng.below(256)))
+  io.save("dump", contents, durable: false)
+
+  serve_a_crowd(contents)
+  with_server("--file dump --block-size {16 << 20}", () => check_fetch(contents))
+  serve_the_end_of_a_terabyte()
+}
+
+fn serve_a_crowd(contents: [u8]) {
+  with_server("--file dump --block-size 16384 --max-buffered 384 --max-lag 1s", () => {
+    stalled = List.filled_by(10, _ => connect())
+    for socket in stalled { socket.add("join\n") }
+
+    _ = tasks.all(
+      () => check_fetch(contents),
+      () => tasks.each_index(caller_count, index => call(index, contents)),
+    )
+
+    stats = read_stats()
+    Console.print("{stats}")
+    if stats["finished"] != caller_count + 1 { panic("a download wasn't counted") }
+    if stats["left_behind"] < stalled.size { panic("the stalled callers weren't left behind") }
+    if stats["blocks_sent"] < 5 * stats["blocks_read"] { panic("too few reads were shared") }
+  })
+}
+
+// Every third caller is slow. A Download fails if it's sent a block twice, or isn't sent one.
+fn call(index: Int, contents: [u8]) {
+  _ = tasks.sleep(5ms * index)
+  var download = Download.new()
+  download.resume(connect(), (offset, bytes) => {
+    if bytes != contents[offset..offset + bytes.size] { panic("a block has the wrong bytes") }
+    if index % 3 == 0 { _ = tasks.sleep(10ms) }
+  })
+}
+
+fn check_fetch(contents: [u8]) {
+  folder = Env.get("BIN") else panic("BIN isn't set")
+  arguments: List<Text> = ["--from", "127.0.0.1:{port()}", "--into", ".", "--name", "copy"]
+  _ = exec.output(exec.any_program("{folder}/fetch", arguments), timeout: 2m)
+  if io.read("copy") != contents { panic("fetch saved the wrong bytes") }
+  io.remove("copy")
+}
+
+// The file is sparse, so it takes no room.
+fn serve_the_end_of_a_terabyte() {
+  io.open_to_write("huge").write_at(1 << 40, "the end")
+  with_server("--file huge", () => {
+    socket = connect()
+    var connection = listener.wrap_outgoing(socket.id(), 30s)
+    connection.send("have 0 16777215\njoin\n")
+    if not connection.read_line(256).starts_with("block 16777216 7 ") { panic("wrong block") }
+    if connection.read_exact(7) != "the end" { panic("wrong bytes") }
+  })
+
+  io.remove("huge")
+}
+
+fn read_stats() -> Map<Text, Int> {
+  socket = connect()
+  var connection = listener.wrap_outgoing(socket.id(), 30s), stats = Map<Text, Int>()
+  connection.send("stats\n")
+  loop {
+    line = connection.read_line(256).utf8_lossy()
+    if line == "end" { return stats }
+    if line.words().list() is [name, value] { stats[name] = value.to_int() else panic("bad count") }
+  }
+}
+
+fn with_server<E>(flags: Str, check: fn() fails E) {
   program = Env.get("PROGRAM") else panic("PROGRAM isn't set")
-  port = settings.port("PORT") else panic("PORT isn't set")
-  io.save("dump", "abc")
-  command = exec.any_program(program, ["--listen", "127.0.0.1:{port}", "--file", "dump"])
+  arguments = "--listen 127.0.0.1:{port()} {flags}"
+  command = exec.any_program(program, arguments.words().map(word => copy word))
   :started(server) = exec.start(command, exec.Start { output: :pipe, error: :inherit })
     else panic("the server didn't start")
   if Exec.stream(server, :output)?.next() is none { panic("the server didn't start") }
 
-  caller = net.connect("127.0.0.1", port)
-  caller.add("info\n".bytes)
-  if not (caller.next() else []).starts_with("file 3 65536 1 ") { panic("wrong info") }
-
-  // On Windows, :term is a kill.
-  stopped = exec.stop(server, :term, 10s)
-  if stopped is not :exited(0) and Process.system() is not :windows {
-    panic("the server didn't stop cleanly")
-  }
+  check()
+  if exec.stop(server, :term, 10s) is not :exited(0) { panic("the server didn't stop cleanly") }
 }
+
+fn port() -> net.Port { settings.port("PORT") else panic("PORT isn't set") }
+
+fn connect() -> net.Conn { net.connect("127.0.0.1", port()) }
