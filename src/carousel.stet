@@ -11,7 +11,7 @@ import ./placement { Offer }
 import ./progress { NotAwaited, Progress }
 import ./stats { Counts, GroupStats, Stats }
 
-pub type Count = Size where it >= 1
+pub type Count = Int where 1 <= it <= 1_000_000_000
 
 pub data Limits {
   max_positions: Count,

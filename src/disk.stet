@@ -3,14 +3,16 @@ import backoff
 import cores
 import tasks
 import /share/layout { BlockSize }
-import ./carousel { Count, Run }
+import ./carousel { Run }
 import ./dump { Dump }
 import ./hub { Hub, callers_changed }
 
 // Looking for work visits every caller, so an idle disk does it at most this often.
 const look_interval = 1ms
 
-pub data Disk { seek_time: Duration, bytes_per_second: Count }
+pub type Rate = Int where it >= 1
+
+pub data Disk { seek_time: Duration, bytes_per_second: Rate }
 
 pub fn Disk.transfer_time(self, blocks: Size, block_size: BlockSize) -> Duration {
   1s * blocks * block_size / @bytes_per_second

@@ -7,12 +7,12 @@ import tasks
 import server/listener
 import /share/layout { BlockSize }
 import ./carousel { Carousel, Count, Limits }
-import ./disk { Disk }
+import ./disk { Disk, Rate }
 import ./dump { Dump }
 import ./hub { Hub }
 import ./talk
 
-type Positions = Count where it <= 256
+type Positions = Int where 1 <= it <= 256
 type AllowedLag = Duration where it > 0s, "has to be more than zero"
 type Delay = Duration where it >= 0s, "can't be negative"
 
@@ -26,7 +26,7 @@ data Options is cli.Cli {
   max_unconfirmed: Count = 16,     // blocks that a caller is sent ahead of its answers
   max_lag: AllowedLag = 2s,        // how long a group may wait for a slow caller
   seek_time: Delay = 8ms,          // how long the simulated disk takes to move its arm
-  disk_rate: Count = 150_000_000,  // bytes that the simulated disk reads in a second
+  disk_rate: Rate = 150_000_000,   // bytes that the simulated disk reads in a second
 } where max_buffered / max_positions >= 2, "--max-buffered has to be at least twice --max-positions"
 
 // The exit code is 2 for a bad option, and 1 for any other failure.

@@ -234,3 +234,18 @@ test "a caller can only have blocks that the file has" {
     expect reply.bytes() == "error bad_range\n" and reply.is_closed()
   })
 }
+
+test "limits that can't work are refused" {
+  scenarios.run(main, autostart: false, files: [("dump", alphabet)], () => {
+    flags = each("--max-buffered 7", "--max-positions 0", "--block-size 0", "--max-lag 0s")
+    expect run_command("--listen 127.0.0.1:8090 --file dump {flags}").exit_code == 2
+  })
+}
+
+test "the simulated disk takes time to seek" {
+  with_server(alphabet, "--seek-time 3s", () => {
+    expect send("ann", "have 1 5\njoin\n") == frames([0])
+    expect write_bytes("ann", "", 2800ms).bytes() == "" and send("ann", "") == frames([6])
+    expect send("operator", "stats\n").contains("\nseeks 1\n")
+  })
+}
