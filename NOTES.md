@@ -1,7 +1,7 @@
 # Notes
 
 ## Open questions
-- **Is the allowed lag a time or a distance?** It's taken to be a time, `--max-lag`: how long a group may keep a ready caller waiting for a slower one. The distance between a group's members is limited too, by its share of the buffer.
+- **Is the allowed lag a time or a distance?** It's taken to be a time, `--max-lag`: how long a group may keep a ready caller waiting for one who has stalled or is much slower. Members within twice each other's speed wait for each other without limit, while they keep confirming blocks, since that's what lets them share reads. The distance between a group's members is limited too, by its share of the buffer.
 - **Should groups of very different speeds merge when one laps the other?** They don't, since the slow callers would hold up the fast ones and then be moved straight out again.
 - **Who is the operator?** There's no sign-in. Anyone who may download may also ask for the counts, which name no caller.
 
@@ -9,6 +9,20 @@
 1. I'm told that I'm done only when I've confirmed every block, however often I changed groups, and if I keep answering I get there.
 2. I'm never sent a block that I've confirmed.
 3. Each block that I get has its number, the file's bytes at that place, and a checksum of both.
-4. A stalled caller never keeps me waiting for longer than the allowed lag.
+4. A stalled caller never keeps me waiting for longer than the allowed lag. After that I only wait for the disk, and for callers who are making progress.
 5. The server never has more reading positions or buffered blocks than I, the operator, allowed.
 6. A read is counted as shared only if it went to two different callers.
+
+## Other rules
+- A newcomer joins the fastest group. One who resumes, and wants nothing that a group is about to read, gets a free position if there is one.
+- A caller's speed is taken from its last 32 confirmations. Callers who are faster than the disk count as equally fast.
+- Much slower callers share one allowed lag between them, and their group earns a second of it back in every ten that they don't hold it up.
+- A caller who's left behind at under half its group's speed moves to a group of its own speed, or else to a free position, or else to the slowest group that won't slow it down. If it stays, it takes what it can, and collects the rest on a later lap.
+- A stalled caller stays in its group, which no longer waits for it, until its confirmations show that it's slow.
+- A caller who was moved, and then doubles its speed, moves to a group that matches. So does one whose group is reading what it already has, which may take a free position instead, and otherwise waits for the group to come round.
+- Two groups merge when they're less than one position's buffer apart, one is at most half as fast again as the other, and the one ahead is about to read something that the one behind wants.
+- Groups take equal turns at the disk, of up to 64 blocks, and pass over blocks that nobody wants.
+- A caller is dropped after 60 seconds of silence, unless it's waiting for a block. The server remembers nothing of a connection that has ended, so a caller resumes by saying what it has.
+- A file's version is its modification time. If the file is written to, or a read fails four times, the server exits with 1. If it's replaced by a rename, the server goes on with the old one.
+- A shutdown doesn't wait for downloads to finish.
+- `fetch` gives up after ten attempts in a row that bring nothing, or at once if the file's version changes. Running it again starts from nothing.
