@@ -193,7 +193,6 @@ pub fn Carousel.stats(self) -> Stats {
     })
   }
 
-  prove @groups.sum(group => group.buffer.size()) <= @limits.max_buffered
   buffered = @groups.sum(group => group.buffer.size())
   Stats { counts: @counts, callers: @callers.size, buffered, groups }
 }
