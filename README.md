@@ -59,7 +59,7 @@ These are about the carousel (src/carousel.stet), which makes every decision.
 
 - It never hands a caller a block that the caller has confirmed, or had when it joined. Only that caller's own `ok` confirms a block, and nothing takes that back.
 - A download is complete only when every block is confirmed. Moves, merges and reads lose no caller, and don't change which blocks any caller has or wants.
-- Each time the groups are rebalanced, none with an idle member is left waiting for a caller who has confirmed nothing for the allowed lag. Timing that silence, and rebalancing promptly, are only tested.
+- Each time the groups are rebalanced, none with an idle member is left waiting for a caller who has confirmed nothing for the allowed lag. Timing that silence, rebalancing promptly and then reading on are only tested.
 - The positions, and the blocks in their buffers, never exceed the limits. That counts the room reserved for a read. It doesn't count the one block that each connection may still be writing to its socket.
 - No index, sum or division in the server's own code can fail, apart from counters that go up by one. A few assumptions, such as that a caller's id isn't used after it leaves, are checked at run time.
 

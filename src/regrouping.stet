@@ -1,4 +1,4 @@
-// Moves callers between groups. This only affects how many reads are shared: a caller gets every
+// Moves callers between groups. This only affects speed and sharing, since a caller gets every
 // block wherever it's put.
 part of carousel
 
@@ -55,7 +55,7 @@ fn Carousel.group_for_newcomer(self, progress: Progress) -> Size {
     else panic("a position is either open or free")
 }
 
-// Moves the callers whose speed doesn't suit their groups, and returns whether there were any.
+// Moves the callers whose groups don't suit them, and returns whether there were any.
 fn Carousel.regroup(edit self) -> Bool {
   claim result or identical(self, old self)
 
