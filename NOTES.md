@@ -18,6 +18,7 @@
 - A caller's speed is taken from its last 32 confirmations. Callers who are faster than the disk count as equally fast.
 - Much slower callers share one allowed lag between them, and their group earns a second of it back in every ten that they don't hold it up.
 - A caller who's left behind at under half its group's speed moves to a group of its own speed, or else to a free position, or else to the slowest group that won't slow it down. If it stays, it takes what it can, and collects the rest on a later lap.
+- A caller's silence counts from when it's sent a block, or from when its group starts to wait for it if that's sooner. Only an `ok` ends it.
 - A stalled caller stays in its group, which no longer waits for it, until its confirmations show that it's slow.
 - A caller who was moved, and then doubles its speed, moves to a group that matches. So does one whose group is reading what it already has, which may take a free position instead, and otherwise waits for the group to come round.
 - Two groups merge when they're less than one position's buffer apart, one is at most half as fast again as the other, and the one ahead is about to read something that the one behind wants.

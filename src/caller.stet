@@ -41,10 +41,14 @@ pub fn Caller.move_to(edit self, group: Size, first_run: Int) {
   @pace_at_move = @speedometer.pace()
 }
 
+// Its silence counts from now at the latest. It may not have been sent anything, if its connection
+// is stuck in an earlier write.
+pub fn Caller.mark_awaited(edit self, now: MonotonicTime) { @speedometer.record_work(now) }
+
 pub fn Caller.mark_sent(edit self, number: Size, now: MonotonicTime) {
   proved require @progress.wants(number)
 
-  @speedometer.record_send(now)
+  @speedometer.record_work(now)
   @progress.mark_sent(number)
   @last_sent = number
 }

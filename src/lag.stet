@@ -36,8 +36,8 @@ pub fn Carousel.is_held_up(self) -> Bool {
 // Nobody in the group is kept waiting by a caller who has confirmed nothing for the allowed lag.
 spec fn Carousel.is_within_lag(self, group: Size, now: MonotonicTime) -> Bool {
   not @has_starved_member(group) or every _, caller in @callers {
-    if @waits_for(group, caller) and caller.speedometer.busy_since is some(since) {
-      now - since < @limits.max_lag
+    if @waits_for(group, caller) {
+      caller.speedometer.busy_since is some(since) and now - since < @limits.max_lag
     }
   }
 }
@@ -73,10 +73,24 @@ fn Carousel.limit_wait(edit self, group: Size, now: MonotonicTime) {
   if is_out_of_patience or not is_dragged { @groups[group].patience.release(now) }
 
   for _, edit caller in @callers {
+    invariant every id, each in @callers {
+      (old @callers).get(id) is some(was)
+        and (each.group == group == was.group or identical(each, was))
+    }
+
+    invariant every id, each in @callers {
+      if not _rest.has(id)
+          and each.keeps_up_with(group)
+          and @groups[group].buffer.is_pinned_by(each) {
+        each.speedometer.busy_since is some(since) and now - since < @limits.max_lag
+      }
+    }
+
     if not caller.keeps_up_with(group) or not @groups[group].buffer.is_pinned_by(caller) {
       continue
     }
 
+    caller.mark_awaited(now)
     is_stalled = caller.speedometer.silence(now) >= @limits.max_lag
     if is_stalled or (is_out_of_patience and drags(caller, pace, now)) {
       caller.footing = :straggling

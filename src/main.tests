@@ -1,5 +1,6 @@
 // These tests run the real main on a simulated network, disk and clock.
 import io
+import net
 import tasks
 import server/scenarios {
   checkpoint, close, kill, main_host, run_command, send_sigterm, start, wait, write_bytes,
@@ -169,6 +170,22 @@ test "a stalled caller holds up its group for the allowed lag, and can still fin
     expect collect("ann", "ok 3\n") == [4, 5, 6, 0]
     expect collect("bob", "ok 0\n").sorted() == [1, 2, 3, 4, 5, 6]
   })
+}
+
+test "a caller who clogs its connection before it's sent a block counts as stalled" {
+  with_server(alphabet, "{narrow} --max-lag 5s", () => main_host().run_function(() => {
+    // Bob never reads, and asks for one more reply than his socket has room for.
+    questions = "info\n".repeat((64 << 10) / send("ann", "info\n").size + 1)
+    bob = net.connect("127.0.0.1", 8090)
+    bob.add("{questions}join\n")
+    wait(1s)
+    stats = send("operator", "stats\n")
+    expect stats.contains("\ncallers 1\n") and stats.contains("\nblocks_sent 0\n")
+
+    expect send("ann", "join\n") + send("ann", "ok 1\n") == frames([1, 0])
+    expect write_bytes("ann", "ok 0\n", 5s + 50ms).bytes() == frames([2])
+    expect collect("ann", "ok 2\n") == [3, 4, 5, 6]
+  }))
 }
 
 test "the operator sees how many reads were shared" {

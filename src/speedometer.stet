@@ -11,7 +11,8 @@ pub type Speedometer {
 
 pub fn Speedometer.new() -> Speedometer { Speedometer {} }
 
-pub fn Speedometer.record_send(edit self, now: MonotonicTime) {
+// Notes that the caller has a block to get on with.
+pub fn Speedometer.record_work(edit self, now: MonotonicTime) {
   // Being sent more, or the same block again, doesn't make a stalled caller look lively.
   claim @busy_since == ((old @busy_since) else now)
 
@@ -41,13 +42,13 @@ pub fn Speedometer.pace_with_silence(self, now: MonotonicTime) -> Duration {
 test "waiting isn't counted, and a stall is forgotten in time" {
   start = Clock.monotonic()
   var speedometer = Speedometer.new()
-  speedometer.record_send(start)
+  speedometer.record_work(start)
   expect speedometer.pace() is none and speedometer.pace_with_silence(start + 4s) == 4s
 
   speedometer.record_confirmation(start + 9s, has_more: false)
   expect speedometer.pace() == 9s and speedometer.silence(start + 1h) == 0s
 
-  speedometer.record_send(start + 1h)
+  speedometer.record_work(start + 1h)
   for n in 1..=sample_count {
     speedometer.record_confirmation(start + 1h + 5ms * n, has_more: true)
   }
