@@ -1,6 +1,7 @@
 // Plays a crowd of callers against a carousel, a millisecond at a time. It keeps its own books,
 // from what a caller or the disk could see, and checks the rules in NOTES.md against them.
 import bitset { BitSet }
+import random
 import ./buffer { Block }
 import ./caller { CallerId }
 import ./carousel { Carousel, Count, Limits, Run }
@@ -13,6 +14,20 @@ const seek_ms = 2  // The disk then takes 1 ms for each block.
 type Span = Int where 0 <= it <= 1000
 type BlockTime = Int where 1 <= it <= 30
 type Number = Size where it < block_count
+type BlockCount = Size where it <= block_count
+type Positions = Count where it <= 4
+type Share = Count where 2 <= it <= 400
+type Window = Count where it <= 400
+type AllowedLag = Int where 1 <= it <= 200
+
+// The file, and the operator's limits.
+data Setup {
+  block_count: BlockCount = block_count,
+  max_positions: Positions = 4,
+  buffer_share: Share = 3 * run_length,  // the blocks that each position may buffer
+  max_unconfirmed: Window = 4,
+  lag_ms: AllowedLag = max_lag_ms,
+}
 
 // How one caller behaves. Its times are in milliseconds.
 data Habit {
@@ -23,6 +38,18 @@ data Habit {
   stall_time: Span = 0,
   rejects: Number? = none,
   leaves_on: Number? = none,
+}
+
+// Brings a habit's block numbers inside a shorter file.
+fn Habit.fitted_to(self, count: BlockCount) -> Habit {
+  size = max(count, 1)
+  Habit {
+    ..self,
+    had: (@had.0 % (count + 1), @had.1 % (count + 1)),
+    stalls_on: @stalls_on.map(number => number % size),
+    rejects: @rejects.map(number => number % size),
+    leaves_on: @leaves_on.map(number => number % size),
+  }
 }
 
 data Player {
@@ -40,6 +67,7 @@ data Player {
 data Crowd {
   carousel: Carousel,
   limits: Limits,
+  block_count: BlockCount,
   players: List<Player>,
   start: MonotonicTime,
   ms: Int = 0,
@@ -47,18 +75,19 @@ data Crowd {
   audiences: List<Set<Int>> = [],  // who got each block that was read
 }
 
-fn play(habits: [Habit], max_positions: Count, lag_ms: Span = max_lag_ms) -> Crowd {
+fn play(habits: [Habit], setup: Setup = Setup {}) -> Crowd {
   limits = Limits {
-    max_positions,
-    max_buffered: 3 * run_length * max_positions,
-    max_unconfirmed: 4,
-    max_lag: 1ms * lag_ms,
+    max_positions: setup.max_positions,
+    max_buffered: setup.buffer_share * setup.max_positions,
+    max_unconfirmed: setup.max_unconfirmed,
+    max_lag: 1ms * setup.lag_ms,
   }
 
   var crowd = Crowd {
-    carousel: Carousel.new(limits, block_count, 1ms),
+    carousel: Carousel.new(limits, setup.block_count, 1ms),
     limits,
-    players: habits.map(habit => Player { habit }),
+    block_count: setup.block_count,
+    players: habits.map(habit => Player { habit: habit.fitted_to(setup.block_count) }),
     start: Clock.monotonic(),
   }
 
@@ -146,9 +175,10 @@ fn Crowd.play_caller(edit self, index: Int) {
   }
 
   while @carousel.next_block(id, now) is some(block) {
-    expect block.number < block_count and not player.confirmed.has(block.number)
+    expect block.number < @block_count and not player.confirmed.has(block.number)
     expect not player.inbox.any(number => number == block.number)
     player.inbox.push_back(block.number)
+    expect player.inbox.size <= @limits.max_unconfirmed
     @audiences[block.frame.value.to_int() else panic("a frame is a number")].add(index)
   }
 
@@ -158,7 +188,7 @@ fn Crowd.play_caller(edit self, index: Int) {
   }
 
   is_done = @carousel.caller(id).progress.is_complete()
-  expect is_done == (player.confirmed.size == block_count)
+  expect is_done == (player.confirmed.size == @block_count)
   if is_done or player.inbox.any(number => player.habit.leaves_on == number) {
     @carousel.leave(id)
     player.id = none
@@ -171,14 +201,62 @@ fn Player.time_taken(self) -> Int {
 }
 
 type Habits = List<Habit> where it.size <= 6
-type Positions = Count where it <= 4
 
 test "any crowd is served within the rules" (habits: Habits, max_positions: Positions) {
-  _ = play(habits, max_positions)
+  _ = play(habits, Setup { max_positions })
+}
+
+test "any crowd is served within the rules, whatever the file and the limits" (
+  habits: Habits,
+  setup: Setup,
+) {
+  _ = play(habits, setup)
+}
+
+// Generated habits are often too few, or too far apart, to get in each other's way. These aren't.
+fn jostling_crowd(seed: u64) -> List<Habit> {
+  var rng = random.new(seed)
+  List.filled_by(8, i => Habit {
+    block_time: 1 + rng.below(if i % 2 == 0 { 3 } else { 30 }),
+    arrives_at: rng.below(100),
+    had: if i % 3 == 2 { (rng.below(block_count), rng.below(block_count)) } else { (0, 0) },
+    stalls_on: sometimes_a_block(edit rng),
+    stall_time: rng.below(300),
+    rejects: sometimes_a_block(edit rng),
+    leaves_on: if i >= 6 { sometimes_a_block(edit rng) } else { none },
+  })
+}
+
+fn sometimes_a_block(edit rng: random.Rng) -> Number? {
+  if rng.below(2) == 0 { rng.below(block_count) } else { none }
+}
+
+test "the rules hold with the smallest buffer, one unconfirmed block, and a short file" {
+  setup = Setup {
+    block_count: each(0, 1, 2, 3, 23, 24, 25, 60),
+    max_positions: each(1, 3),
+    buffer_share: each(2, 3, 4, 24),
+    max_unconfirmed: each(1, 4),
+  }
+
+  for seed in 0..2 { _ = play(jostling_crowd(u64(seed)), setup) }
+}
+
+test "callers who jostle for small buffers are served within the rules" (seed: u64) {
+  var rng = random.new(seed)
+  setup = Setup {
+    block_count: rng.below(80),
+    max_positions: 1 + rng.below(4),
+    buffer_share: 2 + rng.below(12),
+    max_unconfirmed: 1 + rng.below(4),
+    lag_ms: 1 + rng.below(60),
+  }
+
+  _ = play(jostling_crowd(seed), setup)
 }
 
 test "forty callers who arrive during one lap are served in two" {
-  crowd = play(List.filled_by(40, i => Habit { block_time: 1, arrives_at: 7 * i }), 4)
+  crowd = play(List.filled_by(40, i => Habit { block_time: 1, arrives_at: 7 * i }))
   expect crowd.audiences.size <= 2 * block_count
   expect crowd.players.all(player => player.time_taken() <= block_count + 2 * run_length)
 }
@@ -186,7 +264,8 @@ test "forty callers who arrive during one lap are served in two" {
 test "a stream of callers who stall uses one allowed lag between them" {
   // None wakes before the first caller is done, since it would then get its own turns at the disk.
   stallers = List.filled_by(10, i => Habit { block_time: 1, stalls_on: 25 * i, stall_time: 1000 })
-  crowd = play([Habit { block_time: 1 }] + stallers, each(1, 4), lag_ms: 200)
+  crowd =
+    play([Habit { block_time: 1 }] + stallers, Setup { max_positions: each(1, 4), lag_ms: 200 })
 
   // A tenth of the time is earned back, and a stall takes 32 blocks' time to show in a caller's
   // pace.
@@ -201,44 +280,44 @@ fn at_speeds(block_times: [BlockTime]) -> List<Habit> {
 }
 
 test "slow callers are moved to a group for each speed, and share its reads" {
-  crowd = play(at_speeds([1, 1, 6, 6, 25, 25]), 4)
+  crowd = play(at_speeds([1, 1, 6, 6, 25, 25]))
   expect crowd.routes() == [[0], [0], [0, 2], [0, 2], [0, 1], [0, 1]]
   expect crowd.audiences.size <= 3 * block_count
   expect crowd.audiences.all(audience => audience.size >= 2)
 }
 
 test "with no position to spare, a slow caller stays, and doesn't slow its group" {
-  crowd = play(at_speeds([1, 25]), 1)
+  crowd = play(at_speeds([1, 25]), Setup { max_positions: 1 })
   expect crowd.routes() == [[0], [0]]
   expect crowd.players[0].time_taken() <= block_count + max_lag_ms + 4 * run_length
 }
 
 test "a caller who was moved after a stall comes back when it speeds up" {
-  crowd = play([Habit { block_time: 3 }, Habit { block_time: 3, stalls_on: 5, stall_time: 200 }], 4)
+  crowd = play([Habit { block_time: 3 }, Habit { block_time: 3, stalls_on: 5, stall_time: 200 }])
   expect crowd.routes() == [[0], [0, 1, 0]]
 }
 
 test "a newcomer joins the fastest group" {
-  crowd = play(at_speeds([25, 2]) + [Habit { block_time: 2, arrives_at: 300 }], 4)
+  crowd = play(at_speeds([25, 2]) + [Habit { block_time: 2, arrives_at: 300 }])
   expect crowd.routes() == [[0, 1], [0], [0]]
 }
 
 test "two groups merge once the caller who parted them has left" {
   // The first slow caller is moved out. The second joins the fast group just before it slows down.
   fast = Habit { block_time: 1, leaves_on: 25 }
-  crowd = play([fast, Habit { block_time: 20 }, Habit { block_time: 20, arrives_at: 60 }], 4)
+  crowd = play([fast, Habit { block_time: 20 }, Habit { block_time: 20, arrives_at: 60 }])
   expect crowd.routes() == [[0], [0, 1, 0], [0]]
   expect crowd.carousel.stats().counts.merges == 1
 }
 
 test "a fast group laps a slow one without merging" {
-  crowd = play(at_speeds([25, 1]) + [Habit { block_time: 1, arrives_at: 300 }], 4)
+  crowd = play(at_speeds([25, 1]) + [Habit { block_time: 1, arrives_at: 300 }])
   expect crowd.routes() == [[0, 1], [0], [0]]
   expect crowd.carousel.stats().counts.merges == 0
 }
 
 test "callers of similar speeds stay in step, however long their waits add up to" {
-  crowd = play(List.filled_by(20, i => Habit { block_time: 10 + i % 5, arrives_at: 30 * i }), 4)
+  crowd = play(List.filled_by(20, i => Habit { block_time: 10 + i % 5, arrives_at: 30 * i }))
   expect crowd.carousel.stats().counts.left_behind == 0
   expect crowd.audiences.size <= block_count + block_count / 4
 }
