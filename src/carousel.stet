@@ -101,7 +101,7 @@ pub fn Carousel.join(edit self, had: BitSet) -> CallerId {
 
   progress = Progress.new(@block_count, had)
   group = @group_for_newcomer(progress)
-  if not @is_open(group) { @open_at(group, 0) }
+  if not @is_open(group) { @open_at(group, progress.next_wanted(0) else 0) }
 
   id = CallerId(@next_id)
   @next_id += 1

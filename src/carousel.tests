@@ -147,6 +147,13 @@ test "a caller who resumes far ahead gets a position, until the group behind dra
   expect carousel.drain(ann) == [6, 7, 8, 9] and carousel.drain(bob) == [8, 9]
 }
 
+test "a position that was just opened for a resumer isn't merged with a group that's far from it" {
+  var carousel = small_carousel(20, max_positions: 2)
+  _ = carousel.join(BitSet.new())
+  _ = carousel.join(BitSet.of([0, 1, 2, 3, 4, 5]))
+  expect not carousel.rebalance(Clock.monotonic()) and carousel.stats().groups.size == 2
+}
+
 test "a caller who rejects the same blocks for ever counts as stalled" {
   start = Clock.monotonic()
   var carousel = small_carousel(10)
