@@ -60,9 +60,13 @@ data Player {
   answers_at: Int? = none,
   confirmed_at: Int? = none,
   stuck_ms: Int = 0,
+  longest_stuck_ms: Int = 0,
+  gave_way_to: List<Size> = [],  // the groups that have read since it was stuck for too long
   left_at: Int? = none,
   groups: List<Size> = [],  // each that it has been in
 }
+
+data Reading { run: Run, starts_at: Int, ends_at: Int }
 
 data Crowd {
   carousel: Carousel,
@@ -71,7 +75,7 @@ data Crowd {
   players: List<Player>,
   start: MonotonicTime,
   ms: Int = 0,
-  reading: (Run, Int)? = none,     // with the time at which it ends
+  reading: Reading? = none,
   audiences: List<Set<Int>> = [],  // who got each block that was read
 }
 
@@ -112,23 +116,44 @@ fn Crowd.tick(edit self) {
   expect @ms < 20_000  // Everyone finishes. The slowest caller needs 9 s by itself.
 }
 
-// A caller is stuck if it has nothing to do, the disk is idle, and its group is getting nowhere.
+// A caller is stuck if it has nothing to do, and its group is neither reading nor confirming. Once
+// that has lasted the allowed lag, it only waits for each other group to have one turn at the disk.
 fn Crowd.check_waits(edit self) {
   moving = @players.filter(player => player.confirmed_at == @ms).map(player => player.groups.last())
   for edit player in @players {
+    group = player.groups.last()
     is_stuck = player.id is not none
       and player.inbox.is_empty()
-      and @reading is none
-      and not moving.has(player.groups.last())
+      and @reading?.run.group != group
+      and not moving.has(group)
     player.stuck_ms = if is_stuck { player.stuck_ms + 1 } else { 0 }
-    expect player.stuck_ms <= @limits.max_lag.ms()
+    player.longest_stuck_ms = max(player.longest_stuck_ms, player.stuck_ms)
+    if player.stuck_ms <= @limits.max_lag.ms() {
+      player.gave_way_to.clear()
+      continue
+    }
+
+    expect @reading is not none
+    if @reading is some(reading) and reading.starts_at == @ms {
+      expect not player.gave_way_to.has(reading.run.group)
+      player.gave_way_to.push(reading.run.group)
+    }
+  }
+}
+
+fn Crowd.note_moves(edit self) {
+  for edit player in @players {
+    group = @carousel.caller(player.id else continue).group
+    if player.groups.last() != group { player.groups.push(group) }
   }
 }
 
 fn Crowd.start_read(edit self) {
   @carousel.rebalance(@now())
+  @note_moves()
   run = @carousel.start_read() else return
-  @reading = (run, @ms + run.count + if run.needs_seek { seek_ms } else { 0 })
+  ends_at = @ms + run.count + if run.needs_seek { seek_ms } else { 0 }
+  @reading = Reading { run, starts_at: @ms, ends_at }
 
   stats = @carousel.stats()
   expect stats.groups.size <= @limits.max_positions and stats.buffered <= @limits.max_buffered
@@ -136,7 +161,7 @@ fn Crowd.start_read(edit self) {
 
 // A block's frame says which read it came from.
 fn Crowd.finish_read(edit self) {
-  (run, ends_at) = @reading else return
+  Reading { run, ends_at, .. } = @reading else return
   if @ms < ends_at { return }
 
   var blocks = List<Block>()
@@ -154,13 +179,12 @@ fn Crowd.play_caller(edit self, index: Int) {
   edit player = @players[index]
   if @ms == player.habit.arrives_at {
     for number in player.habit.had.0..player.habit.had.1 { player.confirmed.add(number) }
-    player.id = @carousel.join(BitSet.of(player.confirmed.keys()))
+    id = @carousel.join(BitSet.of(player.confirmed.keys()))
+    player.id = id
+    player.groups.push(@carousel.caller(id).group)
   }
 
   id = player.id else return
-  group = @carousel.caller(id).group
-  if player.groups.last() != group { player.groups.push(group) }
-
   if player.answers_at == @ms and player.inbox.pop_front() is some(number) {
     player.answers_at = none
     is_damaged = player.habit.rejects == number
@@ -271,6 +295,20 @@ test "a stream of callers who stall uses one allowed lag between them" {
   // pace.
   time_taken = crowd.players[0].time_taken()
   expect time_taken <= block_count + 200 + time_taken / 10 + 32 * stallers.size
+}
+
+test "a stalled caller holds up its group for the allowed lag, while another keeps the disk busy" {
+  // The last caller resumes far enough ahead to get a position, and is as fast as the disk.
+  staller = Habit { block_time: 1, stalls_on: 3, stall_time: 1000 }
+  crowd = play([Habit { block_time: 1 }, staller, Habit { block_time: 1, had: (0, 100) }], Setup {
+    lag_ms: 150,
+  })
+
+  [waiter, _, resumer] = crowd.players else panic("there are three players")
+  expect waiter.groups == [0] and resumer.groups == [1] and resumer.time_taken() > 200
+
+  // The buffer covered the start of the stall, and the disk was in the middle of a turn at its end.
+  expect 100 < waiter.longest_stuck_ms <= 150 + run_length
 }
 
 fn Crowd.routes(self) -> List<List<Size>> { @players.map(player => player.groups) }
