@@ -5,6 +5,7 @@ import random
 import ./buffer { Block }
 import ./caller { CallerId }
 import ./carousel { Carousel, Count, Limits, Run }
+import ./stats { Counts }
 
 const block_count = 300
 const run_length = 8
@@ -77,6 +78,8 @@ data Crowd {
   ms: Int = 0,
   reading: Reading? = none,
   audiences: List<Set<Int>> = [],  // who got each block that was read
+  arm: Size = 0,                   // the block after the last that was read
+  books: Counts = Counts {},
 }
 
 fn play(habits: [Habit], setup: Setup = Setup {}) -> Crowd {
@@ -98,7 +101,7 @@ fn play(habits: [Habit], setup: Setup = Setup {}) -> Crowd {
   while crowd.players.any(player => player.left_at is none) { crowd.tick() }
 
   stats = crowd.carousel.stats()
-  expect stats.groups.is_empty()
+  expect stats.groups.is_empty() and stats.counts == crowd.books
   expect stats.counts.blocks_read == crowd.audiences.size
   expect stats.counts.reads_shared == crowd.audiences.count(audience => audience.size >= 2)
   crowd
@@ -141,7 +144,54 @@ fn Crowd.check_waits(edit self) {
   }
 }
 
-fn Crowd.note_moves(edit self) {
+// What the operator could ask for now.
+fn Crowd.check_stats(self) {
+  stats = @carousel.stats()
+  expect stats.counts == @books
+  expect stats.groups.size <= @limits.max_positions and stats.buffered <= @limits.max_buffered
+
+  places = @places()
+  expect stats.callers == places.size and stats.groups.size == count_groups(places)
+  for group in stats.groups {
+    members = places.filter(place => place.group == group.number)
+    expect group.callers == members.size
+    expect group.stragglers == members.count(place => place.is_straggling)
+  }
+}
+
+data Place { group: Size, is_straggling: Bool }
+
+// Where each caller who's present is.
+fn Crowd.places(self) -> List<Place> {
+  @players.filter_map(player => {
+    caller = @carousel.caller(try player.id)
+    Place { group: caller.group, is_straggling: caller.footing is :straggling }
+  })
+}
+
+fn count_groups(places: [Place]) -> Size { Set.of(places.map(place => place.group)).size }
+
+// Books one rebalance, from where the callers were before it and where they are now. A merge can
+// hide a move, and either can hide that a caller was left behind, so then a count only has a floor.
+fn Crowd.book_rebalance(edit self, before: [Place]) {
+  after = @places()
+  changes = List.filled_by(before.size, i => (before[i], after[i]))
+  moved = changes.count(((was, now)) => was.group != now.group)
+  dropped = changes.count(((was, now)) => now.is_straggling and not was.is_straggling)
+  closed = count_groups(before) - count_groups(after)
+
+  Counts { moves, merges, left_behind, .. } = @carousel.stats().counts
+  expect left_behind >= @books.left_behind + dropped
+  match (moves != @books.moves, merges != @books.merges) {
+    (false, false) => {
+      expect moved == 0 and left_behind == @books.left_behind + dropped
+    }
+    (true, false) => { expect moves == @books.moves + moved }
+    (false, true) => { expect merges == @books.merges + closed }
+    (true, true) => { expect moves > @books.moves and merges > @books.merges }
+  }
+
+  @books = Counts { ..@books, moves, merges, left_behind }
   for edit player in @players {
     group = @carousel.caller(player.id else continue).group
     if player.groups.last() != group { player.groups.push(group) }
@@ -149,14 +199,16 @@ fn Crowd.note_moves(edit self) {
 }
 
 fn Crowd.start_read(edit self) {
+  before = @places()
   @carousel.rebalance(@now())
-  @note_moves()
+  @book_rebalance(before)
+
   run = @carousel.start_read() else return
+  expect run.needs_seek == (run.first != @arm)
+  @arm = run.first + run.count
   ends_at = @ms + run.count + if run.needs_seek { seek_ms } else { 0 }
   @reading = Reading { run, starts_at: @ms, ends_at }
-
-  stats = @carousel.stats()
-  expect stats.groups.size <= @limits.max_positions and stats.buffered <= @limits.max_buffered
+  @check_stats()
 }
 
 // A block's frame says which read it came from.
@@ -172,6 +224,8 @@ fn Crowd.finish_read(edit self) {
 
   @carousel.finish_read(run, blocks)
   @reading = none
+  @books.blocks_read += run.count
+  if run.needs_seek { @books.seeks += 1 }
 }
 
 fn Crowd.play_caller(edit self, index: Int) {
@@ -203,7 +257,10 @@ fn Crowd.play_caller(edit self, index: Int) {
     expect not player.inbox.any(number => number == block.number)
     player.inbox.push_back(block.number)
     expect player.inbox.size <= @limits.max_unconfirmed
-    @audiences[block.frame.value.to_int() else panic("a frame is a number")].add(index)
+
+    edit audience = @audiences[block.frame.value.to_int() else panic("a frame is a number")]
+    if audience.add(index) and audience.size == 2 { @books.reads_shared += 1 }
+    @books.blocks_sent += 1
   }
 
   if player.answers_at is none and player.inbox.first() is some(number) {
@@ -213,6 +270,7 @@ fn Crowd.play_caller(edit self, index: Int) {
 
   is_done = @carousel.caller(id).progress.is_complete()
   expect is_done == (player.confirmed.size == @block_count)
+  if is_done { @books.finished += 1 }
   if is_done or player.inbox.any(number => player.habit.leaves_on == number) {
     @carousel.leave(id)
     player.id = none
