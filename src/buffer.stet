@@ -38,7 +38,18 @@ fn Buffer.excess(self) -> Size { max(@slots.size + @run_length() - @capacity, 0)
 
 pub fn Buffer.numbers(self) -> Set<Size> { Set.of(@slots.map(slot => slot.block.number)) }
 
+pub spec fn Buffer.holds(self, block: Block) -> Bool {
+  any slot in @slots { slot.block == block }
+}
+
+// It holds a block that the caller has neither confirmed nor been sent.
+pub spec fn Buffer.can_serve(self, progress: Progress) -> Bool {
+  any slot in @slots { progress.lacks(slot.block.number) }
+}
+
 pub fn Buffer.has_block_for(self, progress: Progress) -> Bool {
+  claim result == @can_serve(progress)
+
   @slots.any(slot => progress.wants(slot.block.number))
 }
 
@@ -58,7 +69,9 @@ pub data Handout { block: Block, shares_read: Bool }
 
 // Gives a caller the oldest block that's kept for it, or else any that it wants.
 pub fn Buffer.hand_out(edit self, id: CallerId, caller: Caller) -> Handout? {
+  claim (result is not none) == (old self).can_serve(caller.progress)
   claim if result is some(handout) { caller.progress.wants(handout.block.number) }
+  claim if result is some(handout) { (old self).holds(handout.block) }
 
   index = @slots.find_where(each => each.is_kept_for(caller))
     else @slots.find_last_where(each => caller.progress.wants(each.block.number))

@@ -56,6 +56,18 @@ spec fn Carousel.has_confirmed(self, id: CallerId, number: Size) -> Bool {
   @progress_of(id) is some(progress) and progress.is_confirmed(number)
 }
 
+spec fn Carousel.awaits_answer(self, id: CallerId, number: Size) -> Bool {
+  @progress_of(id) is some(progress) and progress.unconfirmed.has(number)
+}
+
+// Its group has buffered a block that it lacks, and it may be sent another before it answers.
+spec fn Carousel.is_due_a_block(self, id: CallerId) -> Bool {
+  @callers.get(id) is some(caller)
+    and @groups.get(caller.group) is some(group)
+    and group.buffer.can_serve(caller.progress)
+    and caller.progress.unconfirmed.size < @limits.max_unconfirmed
+}
+
 pub fn Carousel.new(limits: Limits, block_count: Size, disk_pace: Duration) -> Carousel {
   claim result.limits == limits and result.block_count == block_count
 
@@ -111,6 +123,7 @@ pub fn Carousel.join(edit self, had: BitSet) -> CallerId {
 
 // This is safe to repeat.
 pub fn Carousel.leave(edit self, id: CallerId) {
+  claim @progress_of(id) is none
   claim every other: CallerId {
     other == id or identical(@progress_of(other), (old self).progress_of(other))
   }
@@ -125,13 +138,24 @@ fn Carousel.has_room(self, caller: Caller) -> Bool {
 }
 
 pub fn Carousel.has_block_for(self, id: CallerId) -> Bool {
+  claim result == @is_due_a_block(id)
+
   caller = @caller(id)
   @has_room(caller) and @groups[caller.group].buffer.has_block_for(caller.progress)
 }
 
 // Returns the next block to send to the caller, and counts it as sent.
 pub fn Carousel.next_block(edit self, id: CallerId, now: MonotonicTime) -> Block? {
+  claim (result is not none) == (old self).is_due_a_block(id)
   claim if result is some(block) { not (old self).has_confirmed(id, block.number) }
+
+  // The block is as it was read, and isn't sent again unless the caller asks for that.
+  claim if result is some(block) {
+    (any group in old @groups { group.buffer.holds(block) })
+      and not (old self).awaits_answer(id, block.number)
+      and @awaits_answer(id, block.number)
+  }
+
   claim every other: CallerId {
     every number: Size {
       @has_confirmed(other, number) == (old self).has_confirmed(other, number)
@@ -149,6 +173,12 @@ pub fn Carousel.next_block(edit self, id: CallerId, now: MonotonicTime) -> Block
 
 pub fn Carousel.answer(edit self, id: CallerId, answer: Answer, now: MonotonicTime)
     fails NotAwaited {
+  // An answer is accepted exactly if it's awaited.
+  claim match answer {
+    :ok(number) | :again(number) =>
+      succeeds == (old self).awaits_answer(id, number) and not @awaits_answer(id, number)
+  }
+
   // An `ok` confirms that block for that caller, and nothing else changes what's confirmed.
   claim every other: CallerId {
     every number: Size {

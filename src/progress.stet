@@ -22,16 +22,20 @@ pub spec fn Progress.is_confirmed(self, number: Size) -> Bool {
   number < @block_count and not @wanted.has(number) and not @unconfirmed.has(number)
 }
 
+pub spec fn Progress.lacks(self, number: Size) -> Bool {
+  number < @block_count and not @is_confirmed(number) and not @unconfirmed.has(number)
+}
+
 // `had` is the blocks that the caller had before it joined.
 pub fn Progress.new(block_count: Size, had: BitSet) -> Progress {
-  claim result.block_count == block_count
+  claim result.block_count == block_count and result.unconfirmed.is_empty()
   claim every number in 0..block_count { result.is_confirmed(number) == had.has(number) }
 
   Progress { block_count, wanted: had.complement(block_count) }
 }
 
 pub fn Progress.wants(self, number: Size) -> Bool {
-  claim if result { not @is_confirmed(number) }
+  claim result == @lacks(number)
 
   @wanted.has(number)
 }
@@ -49,9 +53,7 @@ pub fn Progress.next_wanted(self, start: Size, skipped: Set<Size> = Set()) -> Si
 }
 
 pub fn Progress.is_complete(self) -> Bool {
-  claim if result {
-    every number in 0..@block_count { @is_confirmed(number) }
-  }
+  claim result == every number in 0..@block_count { @is_confirmed(number) }
 
   @unconfirmed.is_empty() and @wanted.first_from(0) is none
 }
