@@ -36,7 +36,15 @@ pub fn Buffer.run_length(self) -> Size { min(@capacity.ceil_div(3), max_run_leng
 // How many of the oldest blocks have to go before another run fits.
 fn Buffer.excess(self) -> Size { max(@slots.size + @run_length() - @capacity, 0) }
 
-pub fn Buffer.numbers(self) -> Set<Size> { Set.of(@slots.map(slot => slot.block.number)) }
+pub spec fn Buffer.has_number(self, number: Size) -> Bool {
+  any slot in @slots { slot.block.number == number }
+}
+
+pub fn Buffer.numbers(self) -> Set<Size> {
+  claim every number: Size { result.has(number) == @has_number(number) }
+
+  Set.of(@slots.map(slot => slot.block.number))
+}
 
 pub spec fn Buffer.holds(self, block: Block) -> Bool {
   any slot in @slots { slot.block == block }
@@ -61,6 +69,8 @@ fn Slot.is_kept_for(self, caller: Caller) -> Bool {
 
 // Whether making room for another run would drop a block that's being kept for the caller.
 pub fn Buffer.is_pinned_by(self, caller: Caller) -> Bool {
+  claim if result { @can_serve(caller.progress) }
+
   @slots[..@excess()].any(slot => slot.is_kept_for(caller))
 }
 
@@ -91,6 +101,8 @@ pub fn Buffer.reserve(edit self, count: Size) {
 }
 
 pub fn Buffer.fill(edit self, blocks: List<Block>) {
+  claim every block in blocks { @holds(block) }
+
   if blocks.size != @reserved { panic("a read returns the blocks that it reserved room for") }
   @reserved = 0
   @latest_run += 1

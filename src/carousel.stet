@@ -8,7 +8,7 @@ import ./buffer { Block, Buffer }
 import ./caller { Caller, CallerId }
 import ./patience { Lag, Patience }
 import ./placement { Offer }
-import ./progress { NotAwaited, Progress }
+import ./progress { NotAwaited, Progress, comes_before }
 import ./stats { Counts, GroupStats, Stats }
 
 pub type Count = Int where 1 <= it <= 1_000_000_000
@@ -34,7 +34,7 @@ pub type Carousel {
   arm: Size = 0,          // the block that the disk can read without a seek
   counts: Counts = Counts {},
 }
-  claim @groups.size == @limits.max_positions
+  claim @groups.size == @limits.max_positions and @last_reader < @groups.size
   claim every group in @groups {
     group.buffer.capacity == @limits.max_buffered / @limits.max_positions
       and group.patience.max_lag == @limits.max_lag

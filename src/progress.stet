@@ -43,10 +43,41 @@ pub fn Progress.wants(self, number: Size) -> Bool {
 // Finds the first wanted block from `start` on that isn't in `skipped`, going round to the
 // beginning of the file.
 pub fn Progress.next_wanted(self, start: Size, skipped: Set<Size> = Set()) -> Size? {
-  for from in [start, 0] {
-    for number in @wanted.iter_from(from) {
-      if not skipped.has(number) { return number }
+  claim if result is some(first) { @lacks(first) and not skipped.has(first) }
+  claim every number: Size {
+    if @lacks(number) and not skipped.has(number) {
+      result is some(first) and not comes_before(number, first, start)
     }
+  }
+
+  @first_wanted_from(start, skipped) else @first_wanted_from(0, skipped)
+}
+
+// Whether a position that's at `start`, and goes round the file, gets to `number` before `other`.
+pub spec fn comes_before(number: Size, other: Size, start: Size) -> Bool {
+  start <= number < other or other < start <= number or number < other < start
+}
+
+fn Progress.first_wanted_from(self, start: Size, skipped: Set<Size>) -> Size? {
+  claim if result is some(first) {
+    first >= start and @wanted.has(first) and not skipped.has(first)
+  }
+
+  claim every number: Size {
+    if number >= start and @wanted.has(number) and not skipped.has(number) {
+      result is some(first) and first <= number
+    }
+  }
+
+  var from: Int = start
+  while @wanted.first_from(from) is some(number) {
+    invariant from >= start
+    invariant every passed: Size {
+      if start <= passed < from and @wanted.has(passed) { skipped.has(passed) }
+    }
+
+    if not skipped.has(number) { return number }
+    from = number + 1
   }
 
   none

@@ -4,9 +4,51 @@ part of carousel
 // One turn at the disk, which reads `count` blocks in a row.
 pub data Run { group: Size, first: Size, count: Size, needs_seek: Bool }
 
+// A member who's keeping up lacks the block, and the group hasn't buffered it.
+spec fn Carousel.needs(self, group: Size, number: Size) -> Bool {
+  group < @groups.size
+    and not @groups[group].buffer.has_number(number)
+    and any _, caller in @callers {
+      caller.keeps_up_with(group) and caller.progress.lacks(number)
+    }
+}
+
+// How many other positions are offered the disk before this one.
+spec fn Carousel.place_in_line(self, group: Size) -> Int {
+  group - @last_reader - 1 + if group > @last_reader { 0 } else { @groups.size }
+}
+
 // Gives the disk to the next group in turn that can use it. Call `finish_read` before the next.
 pub fn Carousel.start_read(edit self) -> Run? {
+  claim identical(@callers, old @callers)
+  claim every group in 0..@groups.size {
+    result?.group == group or identical(@groups[group], (old @groups)[group])
+  }
+
+  // A group that can use the disk gets it, or else moves up the line.
+  claim every group in 0..@groups.size {
+    every number: Size {
+      if (old self).needs(group, number) and not (old self).is_pinned(group) {
+        result is some(run)
+          and (run.group == group or @place_in_line(group) < (old self).place_in_line(group))
+      }
+    }
+  }
+
+  // It reads only what it needs, and passes over nothing that it needs.
+  claim if result is some(run) {
+    (old self).is_next_run(run)
+      and @groups[run.group].head == (run.first + run.count) % @block_count
+  }
+
   for step in 1..=@groups.size {
+    invariant identical(self, old self)
+    invariant every passed in 0..@groups.size {
+      every number: Size {
+        if @needs(passed, number) and not @is_pinned(passed) { @place_in_line(passed) >= step - 1 }
+      }
+    }
+
     group = (@last_reader + step) % @groups.size
     run = @next_run(group) else continue
     @groups[group].buffer.reserve(run.count)
@@ -20,6 +62,13 @@ pub fn Carousel.start_read(edit self) -> Run? {
 }
 
 pub fn Carousel.finish_read(edit self, run: Run, blocks: List<Block>) {
+  // The blocks are there for the group's members, unless they've all gone.
+  claim every _, caller in @callers {
+    if caller.group == run.group {
+      every block in blocks { @groups[caller.group].buffer.holds(block) }
+    }
+  }
+
   if run.group >= @groups.size { no_such_group() }
   @groups[run.group].buffer.fill(blocks)
   @counts.blocks_read += blocks.size
@@ -27,10 +76,23 @@ pub fn Carousel.finish_read(edit self, run: Run, blocks: List<Block>) {
   @close_if_empty(run.group)
 }
 
+spec fn Carousel.is_next_run(self, run: Run) -> Bool {
+  run.group < @groups.size
+    and run.first < run.first + run.count <= @block_count
+    and (every number in run.first..run.first + run.count { @needs(run.group, number) })
+    and every number: Size {
+      if @needs(run.group, number) { not comes_before(number, run.first, @groups[run.group].head) }
+    }
+}
+
 // The position passes over blocks that it has buffered, or that none of its members wants.
 fn Carousel.next_run(self, group: Size) -> Run? {
   require group < @groups.size
   claim if result is some(run) { run.first < run.first + run.count <= @block_count }
+  claim if result is some(run) { run.group == group and @is_next_run(run) }
+  claim every number: Size {
+    if @needs(group, number) and not @is_pinned(group) { result is not none }
+  }
 
   if @is_pinned(group) { return none }
   buffered = @groups[group].buffer.numbers()
@@ -54,6 +116,16 @@ fn Carousel.is_wanted(self, group: Size, number: Size, buffered: Set<Size>) -> B
 
 fn Carousel.next_wanted(self, group: Size, buffered: Set<Size>) -> Size? {
   require group < @groups.size
+  proved require every number: Size {
+    buffered.has(number) == @groups[group].buffer.has_number(number)
+  }
+
+  claim if result is some(first) { @needs(group, first) }
+  claim every number: Size {
+    if @needs(group, number) {
+      result is some(first) and not comes_before(number, first, @groups[group].head)
+    }
+  }
 
   // This usual case saves a search for each member.
   head = @groups[group].head
