@@ -50,6 +50,22 @@ pub type Carousel {
     }
   }
 
+  // Nobody loses their place in line for the disk.
+  claim every method except [next_turn, start_read] { @last_reader == old @last_reader }
+
+  // The methods that are left out here say what they do to a caller's silence.
+  claim every method except [
+    leave,
+    next_block,
+    answer,
+    next_turn,
+    rebalance,
+    enforce_lag,
+    limit_wait,
+  ] {
+    every other: CallerId { @silent_since(other) == (old self).silent_since(other) }
+  }
+
 spec fn Carousel.progress_of(self, id: CallerId) -> Progress? { @callers.get(id)?.progress }
 
 spec fn Carousel.has_confirmed(self, id: CallerId, number: Size) -> Bool {
@@ -125,7 +141,7 @@ pub fn Carousel.join(edit self, had: BitSet) -> CallerId {
 pub fn Carousel.leave(edit self, id: CallerId) {
   claim @progress_of(id) is none
   claim every other: CallerId {
-    other == id or identical(@progress_of(other), (old self).progress_of(other))
+    other == id or identical(@callers.get(other), (old @callers).get(other))
   }
 
   caller = @callers.swap_remove(id) else return
@@ -162,6 +178,8 @@ pub fn Carousel.next_block(edit self, id: CallerId, now: MonotonicTime) -> Block
     }
   }
 
+  claim @keeps_silences(old self, now)
+
   if not @has_room(@caller(id)) { return none }
   edit caller = @callers.get(id) else has_left()
   handout = try @groups[caller.group].buffer.hand_out(id, caller)
@@ -188,14 +206,50 @@ pub fn Carousel.answer(edit self, id: CallerId, answer: Answer, now: MonotonicTi
     }
   }
 
+  // Only a caller's own `ok` ends its silence.
+  claim every other: CallerId {
+    if succeeds and other == id and answer is :ok(_) {
+      (@silent_since(other) else now) == now
+    } else {
+      @silent_since(other) == (old self).silent_since(other)
+    }
+  }
+
   edit caller = @callers.get(id) else has_left()
   caller.answer(answer, now)
 }
 
-// Call this whenever a caller has done something, and often while `is_held_up`. Returns whether
-// anyone changed groups.
-pub fn Carousel.rebalance(edit self, now: MonotonicTime) -> ignorable Bool {
+// What the disk reads next, if anything, and whether anyone changed groups first.
+pub data Turn { run: Run?, has_regrouped: Bool }
+
+// Call this whenever the disk is free and a caller has done something, and often while
+// `is_held_up`. If it gives a run, call `finish_read` before the next.
+pub fn Carousel.next_turn(edit self, now: MonotonicTime) -> Turn {
+  // A waiting caller's group gets the disk, or moves up the line for it, unless it has a member
+  // who's still within the allowed lag.
+  claim every _, caller in @callers {
+    if @is_waiting(caller) and not @may_wait(caller.group, now) {
+      result.run is some(run)
+        and (run.group == caller.group
+          or @place_in_line(caller.group) < (old self).place_in_line(caller.group))
+    }
+  }
+
+  // If the disk is left idle while anyone waits, it's told to ask again.
+  claim every _, caller in @callers {
+    if @is_waiting(caller) and result.run is none { @is_held_up() }
+  }
+
+  claim @keeps_silences(old self, now)
+
+  has_regrouped = @rebalance(now)
+  Turn { run: @start_read(), has_regrouped }
+}
+
+// Returns whether anyone changed groups.
+fn Carousel.rebalance(edit self, now: MonotonicTime) -> ignorable Bool {
   claim every group in 0..@groups.size { @is_within_lag(group, now) }
+  claim @reads_for_all_who_wait() and @keeps_silences(old self, now)
 
   @enforce_lag(now)
   has_moved = @regroup()

@@ -200,10 +200,10 @@ fn Crowd.book_rebalance(edit self, before: [Place]) {
 
 fn Crowd.start_read(edit self) {
   before = @places()
-  @carousel.rebalance(@now())
+  turn = @carousel.next_turn(@now())
   @book_rebalance(before)
 
-  run = @carousel.start_read() else return
+  run = turn.run else return
   expect run.needs_seek == (run.first != @arm)
   @arm = run.first + run.count
   ends_at = @ms + run.count + if run.needs_seek { seek_ms } else { 0 }

@@ -80,8 +80,9 @@ fn State.is_held_up(self) -> Bool { @carousel.is_held_up() }
 
 fn State.start_read(edit self) -> Run? {
   @is_changed = false
-  if @carousel.rebalance(Clock.monotonic()) { blocks_changed.wake_all() }
-  @carousel.start_read()
+  turn = @carousel.next_turn(Clock.monotonic())
+  if turn.has_regrouped { blocks_changed.wake_all() }
+  turn.run
 }
 
 fn State.finish_read(edit self, run: Run, blocks: List<Block>) {

@@ -4,6 +4,37 @@
 // blocks, and on the next lap they'd have few reads to share.
 part of carousel
 
+// The caller lacks a block, has answered for all that it was sent, and its group has none for it.
+spec fn Carousel.is_waiting(self, caller: Caller) -> Bool {
+  (any number in 0..caller.progress.block_count { caller.progress.lacks(number) })
+    and caller.progress.unconfirmed.is_empty()
+    and @groups.get(caller.group) is some(group)
+    and not group.buffer.can_serve(caller.progress)
+}
+
+// The only reason that a group may have not to read: a member has yet to take one of its blocks,
+// and has been silent for less than the allowed lag.
+spec fn Carousel.may_wait(self, group: Size, now: MonotonicTime) -> Bool {
+  group < @groups.size and any _, member in @callers {
+    member.group == group
+      and @groups[group].buffer.can_serve(member.progress)
+      and member.speedometer.busy_since is some(since)
+      and now - since < @limits.max_lag
+  }
+}
+
+spec fn Carousel.silent_since(self, id: CallerId) -> MonotonicTime? {
+  (try @callers.get(id)).speedometer.busy_since
+}
+
+// No silence has ended or been restarted, and any new one counts from now.
+spec fn Carousel.keeps_silences(self, before: Carousel, now: MonotonicTime) -> Bool {
+  every id: CallerId {
+    @silent_since(id) == before.silent_since(id)
+      or (before.silent_since(id) is none and @silent_since(id) == now)
+  }
+}
+
 // A caller is starved if it has answered for all that it was sent, and there's no more to send it.
 fn Group.starves(self, caller: Caller) -> Bool {
   not caller.owes_answer()
@@ -24,8 +55,12 @@ fn Carousel.waits_for(self, group: Size, caller: Caller) -> Bool {
   caller.keeps_up_with(group) and @groups[group].buffer.is_pinned_by(caller)
 }
 
-// While this is true, time alone can change what `rebalance` does.
+// While this is true, time alone can change what `next_turn` does.
 pub fn Carousel.is_held_up(self) -> Bool {
+  claim every _, caller in @callers {
+    if @is_waiting(caller) and @is_pinned(caller.group) { result }
+  }
+
   for group in 0..@groups.size {
     if @has_starved_member(group) and @is_pinned(group) { return true }
   }
@@ -34,6 +69,7 @@ pub fn Carousel.is_held_up(self) -> Bool {
 }
 
 // Nobody in the group is kept waiting by a caller who has confirmed nothing for the allowed lag.
+// This is a step towards `next_turn`'s claim, which doesn't rest on the helpers that it names.
 spec fn Carousel.is_within_lag(self, group: Size, now: MonotonicTime) -> Bool {
   not @has_starved_member(group) or every _, caller in @callers {
     if @waits_for(group, caller) {
@@ -42,17 +78,27 @@ spec fn Carousel.is_within_lag(self, group: Size, now: MonotonicTime) -> Bool {
   }
 }
 
+// A group only reads for the members who are keeping up.
+spec fn Carousel.reads_for_all_who_wait(self) -> Bool {
+  every _, caller in @callers {
+    if @is_waiting(caller) { caller.footing is :keeping_up }
+  }
+}
+
 fn Carousel.enforce_lag(edit self, now: MonotonicTime) {
   claim every group in 0..@groups.size { @is_within_lag(group, now) }
+  claim @reads_for_all_who_wait() and @keeps_silences(old self, now)
 
   for _, edit caller in @callers {
-    if caller.footing is :straggling and @groups[caller.group].starves(caller) {
+    if caller.footing is not :keeping_up and @groups[caller.group].starves(caller) {
       caller.footing = :keeping_up
     }
   }
 
   for group in 0..@groups.size {
     invariant every done in 0..group { @is_within_lag(done, now) }
+    invariant @reads_for_all_who_wait()
+    invariant @keeps_silences(old self, now)
 
     @limit_wait(group, now)
   }
@@ -64,6 +110,9 @@ fn Carousel.limit_wait(edit self, group: Size, now: MonotonicTime) {
   claim every other in 0..@groups.size {
     if (old self).is_within_lag(other, now) { @is_within_lag(other, now) }
   }
+
+  claim if (old self).reads_for_all_who_wait() { @reads_for_all_who_wait() }
+  claim @keeps_silences(old self, now)
 
   if not @has_starved_member(group) { return @groups[group].patience.release(now) }
 

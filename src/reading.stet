@@ -18,9 +18,10 @@ spec fn Carousel.place_in_line(self, group: Size) -> Int {
   group - @last_reader - 1 + if group > @last_reader { 0 } else { @groups.size }
 }
 
-// Gives the disk to the next group in turn that can use it. Call `finish_read` before the next.
-pub fn Carousel.start_read(edit self) -> Run? {
+// Gives the disk to the next group in turn that can use it.
+fn Carousel.start_read(edit self) -> Run? {
   claim identical(@callers, old @callers)
+  claim if result is none { identical(self, old self) }
   claim every group in 0..@groups.size {
     result?.group == group or identical(@groups[group], (old @groups)[group])
   }
