@@ -16,13 +16,38 @@ type Audience = nobody | one(CallerId) | several
 
 data Slot { block: Block, run: Int, audience: Audience = :nobody }
 
+// For proofs: one block that was read, and a caller for each time that it was handed out.
+pub spec data Read { number: Size, recipients: List<CallerId> }
+
+pub spec fn Read.is_shared(self) -> Bool {
+  any one in @recipients {
+    any other in @recipients { one != other }
+  }
+}
+
+spec fn Slot.agrees_with(self, entry: Read) -> Bool {
+  @block.number == entry.number and match @audience {
+    :nobody => entry.recipients.is_empty()
+    :one(id) => entry.recipients.has(id) and every each in entry.recipients { each == id }
+    :several => entry.is_shared()
+  }
+}
+
 pub type Buffer {
   pub readonly capacity: Capacity,
   pub readonly reserved: Size = 0,   // room that's kept for the read under way
   pub readonly latest_run: Int = 0,  // Runs are numbered as they arrive.
   slots: List<Slot> = [],
+  pub readonly reads: ProofOnly<List<Read>> = proof_only([]),  // all that it has ever held
 }
   claim @slots.size + @reserved <= @capacity
+
+  // The slots are the latest reads.
+  claim @slots.size <= @reads.size
+  claim every index, slot in @slots { slot.agrees_with(@reads[@reads.size - @slots.size + index]) }
+  claim every method except [hand_out, fill] { @reads == old @reads }
+
+pub spec fn Buffer.shared_reads(self) -> Int { @reads.count(entry => entry.is_shared()) }
 
 // This counts the blocks that are still being read, since they take memory too.
 pub fn Buffer.size(self) -> Size { @slots.size + @reserved }
@@ -77,15 +102,39 @@ pub fn Buffer.is_pinned_by(self, caller: Caller) -> Bool {
 // `shares_read` is set for the second caller to get the block, and so at most once for each read.
 pub data Handout { block: Block, shares_read: Bool }
 
+// The caller has been recorded against one read of that block, and nothing else has been.
+pub spec fn Buffer.records_handout(self, before: Buffer, id: CallerId, number: Size) -> Bool {
+  any at, was in before.reads {
+    was.number == number
+      and @reads
+        == before.reads.with_item_at(at, Read { number, recipients: was.recipients + [id] })
+  }
+}
+
 // Gives a caller the oldest block that's kept for it, or else any that it wants.
 pub fn Buffer.hand_out(edit self, id: CallerId, caller: Caller) -> Handout? {
   claim (result is not none) == (old self).can_serve(caller.progress)
   claim if result is some(handout) { caller.progress.wants(handout.block.number) }
   claim if result is some(handout) { (old self).holds(handout.block) }
+  claim @reads.size == (old @reads).size
+  claim @shared_reads()
+    == (old self).shared_reads() + if result?.shares_read == true { 1 } else { 0 }
 
-  index = @slots.find_where(each => each.is_kept_for(caller))
+  claim if result is some(handout) {
+    @records_handout(old self, id, handout.block.number)
+  } else {
+    @reads == old @reads
+  }
+
+  found = @slots.find_where(each => each.is_kept_for(caller))
     else @slots.find_last_where(each => caller.progress.wants(each.block.number))
-  edit slot = @slots[try index]
+  index = try found
+  spec place = @reads.size - @slots.size + index
+  spec entry = @reads[place]
+  @reads =
+    proof_only(@reads.with_item_at(place, Read { ..entry, recipients: entry.recipients + [id] }))
+
+  edit slot = @slots[index]
   shares_read = slot.audience is :one(first) and first != id
   if shares_read { slot.audience = :several }
   if slot.audience is :nobody { slot.audience = :one(id) }
@@ -102,11 +151,14 @@ pub fn Buffer.reserve(edit self, count: Size) {
 
 pub fn Buffer.fill(edit self, blocks: List<Block>) {
   claim every block in blocks { @holds(block) }
+  claim @reads.size == (old @reads).size + blocks.size
+  claim @shared_reads() == (old self).shared_reads()
 
   if blocks.size != @reserved { panic("a read returns the blocks that it reserved room for") }
   @reserved = 0
   @latest_run += 1
   @slots.append(blocks.map(block => Slot { block, run: @latest_run }))
+  @reads = proof_only(@reads + blocks.map(block => Read { number: block.number, recipients: [] }))
 }
 
 pub fn Buffer.clear(edit self) { @slots.clear() }

@@ -43,6 +43,10 @@ pub type Carousel {
   claim every id, caller in @callers { Int(id) < @next_id and caller.group < @groups.size }
   claim every method { @limits == old @limits and @block_count == old @block_count }
 
+  // Every read is counted, and it's counted as shared exactly if it went to two different callers.
+  claim @counts.blocks_read == @groups.sum(group => group.buffer.reads.size)
+  claim @counts.reads_shared == @groups.sum(group => group.buffer.shared_reads())
+
   // Reads, moves and merges lose no caller, and change nothing about which blocks each has.
   claim every method except [join, leave, next_block, answer] {
     every other: CallerId {
@@ -179,6 +183,11 @@ pub fn Carousel.next_block(edit self, id: CallerId, now: MonotonicTime) -> Block
   }
 
   claim @keeps_silences(old self, now)
+  claim if result is some(block) {
+    any at, group in @groups {
+      group.buffer.records_handout((old @groups)[at].buffer, id, block.number)
+    }
+  }
 
   if not @has_room(@caller(id)) { return none }
   edit caller = @callers.get(id) else has_left()
@@ -263,8 +272,17 @@ fn Carousel.rebalance(edit self, now: MonotonicTime) -> ignorable Bool {
 pub fn Carousel.stats(self) -> Stats {
   claim result.groups.size <= @limits.max_positions and result.buffered <= @limits.max_buffered
 
+  // Those figures leave nothing out.
+  claim result.buffered == @groups.sum(group => group.buffer.size())
+  claim every _, caller in @callers { result.groups.any(group => group.number == caller.group) }
+  claim result.counts == @counts and result.callers == @callers.size
+
   var groups = List<GroupStats>()
   for number, group in @groups {
+    invariant every _, caller in @callers {
+      caller.group >= number or groups.any(each => each.number == caller.group)
+    }
+
     if not @is_open(number) { continue }
     groups.push(GroupStats {
       number,
