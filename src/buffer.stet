@@ -92,6 +92,12 @@ fn Slot.is_kept_for(self, caller: Caller) -> Bool {
   @run >= caller.first_run and caller.progress.wants(@block.number)
 }
 
+// It holds a block that the caller lacks, and that wasn't already old when the caller came.
+pub spec fn Buffer.owes(self, caller: Caller, number: Size) -> Bool {
+  caller.progress.lacks(number)
+    and any slot in @slots { slot.block.number == number and slot.run >= caller.first_run }
+}
+
 // Whether making room for another run would drop a block that's being kept for the caller.
 pub fn Buffer.is_pinned_by(self, caller: Caller) -> Bool {
   claim if result { @can_serve(caller.progress) }
@@ -144,6 +150,17 @@ pub fn Buffer.hand_out(edit self, id: CallerId, caller: Caller) -> Handout? {
 // Drops the oldest blocks, whoever wants them, to make room for a read of `count` more.
 pub fn Buffer.reserve(edit self, count: Size) {
   require count <= @run_length()
+  claim every number: Size {
+    if @has_number(number) { (old self).has_number(number) }
+  }
+
+  claim every caller: Caller {
+    every number: Size {
+      if (old self).owes(caller, number) and not (old self).is_pinned_by(caller) {
+        @owes(caller, number)
+      }
+    }
+  }
 
   @slots.remove_range(0, @excess())
   @reserved = count

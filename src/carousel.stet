@@ -88,6 +88,13 @@ spec fn Carousel.is_due_a_block(self, id: CallerId) -> Bool {
     and caller.progress.unconfirmed.size < @limits.max_unconfirmed
 }
 
+// Nobody has become due a block.
+spec fn Carousel.has_nobody_to_wake(self, before: Carousel) -> Bool {
+  every id: CallerId {
+    if @is_due_a_block(id) { before.is_due_a_block(id) }
+  }
+}
+
 pub fn Carousel.new(limits: Limits, block_count: Size, disk_pace: Duration) -> Carousel {
   claim result.limits == limits and result.block_count == block_count
 
@@ -250,6 +257,7 @@ pub fn Carousel.next_turn(edit self, now: MonotonicTime) -> Turn {
   }
 
   claim @keeps_silences(old self, now)
+  claim result.has_regrouped or @has_nobody_to_wake(old self)
 
   has_regrouped = @rebalance(now)
   Turn { run: @start_read(), has_regrouped }
@@ -259,6 +267,7 @@ pub fn Carousel.next_turn(edit self, now: MonotonicTime) -> Turn {
 fn Carousel.rebalance(edit self, now: MonotonicTime) -> ignorable Bool {
   claim every group in 0..@groups.size { @is_within_lag(group, now) }
   claim @reads_for_all_who_wait() and @keeps_silences(old self, now)
+  claim result or @has_nobody_to_wake(old self)
 
   @enforce_lag(now)
   has_moved = @regroup()

@@ -88,6 +88,7 @@ spec fn Carousel.reads_for_all_who_wait(self) -> Bool {
 fn Carousel.enforce_lag(edit self, now: MonotonicTime) {
   claim every group in 0..@groups.size { @is_within_lag(group, now) }
   claim @reads_for_all_who_wait() and @keeps_silences(old self, now)
+  claim @has_nobody_to_wake(old self)
 
   for _, edit caller in @callers {
     if caller.footing is not :keeping_up and @groups[caller.group].starves(caller) {
@@ -99,6 +100,7 @@ fn Carousel.enforce_lag(edit self, now: MonotonicTime) {
     invariant every done in 0..group { @is_within_lag(done, now) }
     invariant @reads_for_all_who_wait()
     invariant @keeps_silences(old self, now)
+    invariant @has_nobody_to_wake(old self)
 
     @limit_wait(group, now)
   }
@@ -113,6 +115,7 @@ fn Carousel.limit_wait(edit self, group: Size, now: MonotonicTime) {
 
   claim if (old self).reads_for_all_who_wait() { @reads_for_all_who_wait() }
   claim @keeps_silences(old self, now)
+  claim @has_nobody_to_wake(old self)
 
   if not @has_starved_member(group) { return @groups[group].patience.release(now) }
 

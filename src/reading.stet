@@ -42,6 +42,17 @@ fn Carousel.start_read(edit self) -> Run? {
       and @groups[run.group].head == (run.first + run.count) % @block_count
   }
 
+  // Making room takes no block from a member who's keeping up.
+  claim every _, caller in @callers {
+    every number: Size {
+      if caller.footing is :keeping_up and (old @groups)[caller.group].buffer.owes(caller, number) {
+        @groups[caller.group].buffer.owes(caller, number)
+      }
+    }
+  }
+
+  claim @has_nobody_to_wake(old self)
+
   for step in 1..=@groups.size {
     invariant identical(self, old self)
     invariant every passed in 0..@groups.size {
