@@ -68,7 +68,17 @@ pub fn checksum(number: Size, contents: [u8]) -> u32 {
   crc.crc32(crc.crc32(0, u64(number).be_bytes()), contents)
 }
 
+// This leaves out the checksum, which is tested against zlib's.
+pub spec fn is_frame_of(frame: [u8], number: Size, contents: [u8]) -> Bool {
+  opening = "block {number} {contents.size} "
+  frame.size == opening.size + 9 + contents.size
+    and appears_at(frame, opening, 0)
+    and appears_at(frame, "\n".bytes + contents, opening.size + 8)
+}
+
 pub fn block_frame(number: Size, contents: [u8]) -> List<u8> {
+  claim is_frame_of(result, number, contents)
+
   concat(["block {number} {contents.size} {checksum(number, contents).hex(8)}\n", contents])
 }
 

@@ -16,9 +16,29 @@ pub fn Dump.open(path: Path, block_size: BlockSize) -> Dump {
   Dump { edition, file, stat }
 }
 
+// The block's frame has its number, and the bytes at that place in `contents`.
+spec fn Dump.is_block_of(self, block: Block, contents: [u8]) -> Bool {
+  Layout { file_size, block_size } = @edition.layout
+  start = block.number * block_size
+  end = min(start + block_size, file_size)
+  start < end <= contents.size
+    and protocol.is_frame_of(block.frame.value, block.number, contents[start..end])
+}
+
 // Fails if the file has been written to since it was opened, or callers would get a mix of two
 // files with good checksums.
 pub fn Dump.read_blocks(self, first: Size, count: Size) -> List<Block> fails io.Error {
+  claim never uses files except [files.read]
+  claim if succeeds {
+    result.size == count and every at, block in result { block.number == first + at }
+  }
+
+  claim every contents: List<u8> {
+    if succeeds and io.holds(@file.name, contents) {
+      every block in result { @is_block_of(block, contents) }
+    }
+  }
+
   var blocks = List<Block>()
   for number in first..first + count { blocks.push(@read_block(number)) }
   if @file.stat() != @stat { fail @file.error(:changed) }
@@ -26,6 +46,10 @@ pub fn Dump.read_blocks(self, first: Size, count: Size) -> List<Block> fails io.
 }
 
 fn Dump.read_block(self, number: Size) -> Block fails io.Error {
+  claim every whole: List<u8> {
+    if succeeds and io.holds(@file.name, whole) { @is_block_of(result, whole) }
+  }
+
   layout = @edition.layout
   if number >= layout.block_count() { panic("a run stays inside the file") }
   contents = @file.read_exact(layout.offset_of(number), layout.size_of(number))

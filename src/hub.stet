@@ -69,6 +69,11 @@ fn State.answer(edit self, id: CallerId, answer: Answer) fails NotAwaited {
 pub type Standing = complete | owes_answer | awaits_block
 
 fn State.standing(self, id: CallerId) -> Standing {
+  spec progress = @carousel.caller(id).progress
+  claim (result is :complete)
+    == every number in 0..progress.block_count { progress.is_confirmed(number) }
+  claim (result is :owes_answer) == not progress.unconfirmed.is_empty()
+
   caller = @carousel.caller(id)
   if caller.owes_answer() { return :owes_answer }
   if caller.progress.is_complete() { :complete } else { :awaits_block }

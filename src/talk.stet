@@ -36,6 +36,19 @@ pub fn handle_connection(edit connection: Connection, edition: Edition) {
 type Mistake = bad_line | not_awaited
 
 fn download(edit connection: Connection, seat: Seat) fails EndReason {
+  // It only sends the block that it was just handed, `done` once that's so, or an error.
+  claim before Connection.send(_, bytes) {
+    (last Hub.next_block(id) returned some(block) and id == seat.id and bytes == block.frame.value)
+      or (bytes == "done\n" and last Hub.standing(seat.id) returned :complete)
+      or bytes.starts_with("error ")
+  }
+
+  claim after Hub.next_block(_) returned some(block) {
+    Connection.send(_, block.frame.value) called
+  }
+
+  claim after Hub.standing(_) returned :complete { Connection.send(_, "done\n") called }
+
   loop {
     if Hub.next_block(seat.id) is some(block) { connection.send(block.frame.value) }
 
