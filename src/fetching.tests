@@ -89,3 +89,18 @@ test "a fetch asks again for a damaged block, and doesn't believe an early done"
     expect process.wait_for_exit(1s) == 1 and desk().read_file("copy") is none
   })
 }
+
+test "a fetch refuses a block that's repeated, outside the file or the wrong size" {
+  with_server(() => {
+    listen_at("liar", 9000)
+    process = start_fetch("copy", port: 9000)
+    expect write_bytes("liar", "", 1s).bytes() == "info\n"
+    expect write_bytes("liar", "file 8 4 2 v1\n", 1s).bytes() == "join\n"
+    expect write_bytes("liar", protocol.block_frame(1, "efgh"), 1s).bytes() == "ok 1\n"
+
+    (number, bytes) = each((1, "efgh"), (2, "ijkl"), (0, "abc"), (0, "abcde"))
+    expect write_bytes("liar", protocol.block_frame(number, bytes), 1s).bytes() == ""
+    expect process.wait_for_exit(1s) == 1 and desk().read_file("copy") is none
+    expect process.stderr().contains("doesn't follow the protocol")
+  })
+}

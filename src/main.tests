@@ -1,10 +1,12 @@
 // These tests run the real main on a simulated network, disk and clock.
 import io
 import net
+import system
 import tasks
 import server/scenarios {
   checkpoint, close, kill, main_host, run_command, send_sigterm, start, wait, write_bytes,
 }
+import /share/download { Download }
 import /share/protocol
 
 with scenarios
@@ -159,6 +161,38 @@ test "the server stops sooner than send part of a file that was rewritten" {
   })
 }
 
+test "the server stops if its file is cut short" {
+  with_server(alphabet, narrow, () => {
+    since = checkpoint()
+    main_host().run_function(() => io.open_to_write("dump").resize(2))
+    expect numbers_in(write_bytes("ann", "join\n", 5s).bytes().utf8_lossy()).is_empty()
+    expect since.exit_codes() == [1] and since.was_logged("the file can't be served")
+  })
+}
+
+test "a read may fail three times, but not four" {
+  with_server(alphabet, narrow, () => {
+    since = checkpoint()
+    failures = each(3, 4)
+    for _ in 0..failures { system.Disk.read_at.answer_next(:failed(:busy)) }
+    arrived = numbers_in(write_bytes("ann", "join\n", 5s).bytes().utf8_lossy())
+    if failures == 3 {
+      expect arrived == [0] and since.exit_codes().is_empty()
+    } else {
+      expect arrived.is_empty() and since.exit_codes() == [1]
+    }
+  })
+}
+
+test "the server goes on with the old file if a new one is renamed over it" {
+  with_server(alphabet, narrow, () => {
+    wait(1s)
+    main_host().write_file("next", alphabet.upper_ascii())
+    main_host().run_function(() => io.rename("next", "dump"))
+    expect collect("ann", "join\n") == [0, 1, 2, 3, 4, 5, 6]
+  })
+}
+
 test "a stalled caller holds up its group for the allowed lag, and can still finish" {
   with_server(alphabet, "{narrow} --max-lag 5s", () => {
     stalled = checkpoint()
@@ -265,4 +299,43 @@ test "the simulated disk takes time to seek" {
     expect write_bytes("ann", "", 2800ms).bytes() == "" and send("ann", "") == frames([6])
     expect send("operator", "stats\n").contains("\nseeks 1\n")
   })
+}
+
+// Downloads the file, and stalls for a while on the first block.
+fn download_after_stall(stall: Duration, size: Size) -> List<u8> {
+  var download = Download.new(), saved = List.filled(size, u8(0)), pause = stall
+  download.resume(net.connect("127.0.0.1", 8090), (offset, bytes) => {
+    _ = tasks.sleep(replace(edit pause, 20ms))
+    for at, byte in bytes { saved[offset + at] = byte }
+  })
+
+  saved
+}
+
+fn count_in(stats: Str, name: Str) -> Int {
+  stats.lines().filter_map(line => (try line.strip_prefix("{name} ")).to_int()).first()
+    else panic("the stats have that count")
+}
+
+test "callers who stall at once all get the file, and the operator sees the limits kept" {
+  contents = alphabet.repeat(each(1, 8))
+  positions = each(1, 3)
+  buffered = each(2 * positions, 4 * positions - 1, 60)
+  limits = "--max-positions {positions} --max-buffered {buffered} --max-unconfirmed {each(1, 16)}"
+  with_server(contents, "{limits} --max-lag 300ms", () => main_host().run_function(() => {
+    _ = tasks.all(
+      () => tasks.each_index(5, i => {
+        expect download_after_stall(500ms * i, contents.size) == contents.bytes
+      }),
+      () => for _ in 0..200 {
+        stats = send("operator", "stats\n")
+        expect count_in(stats, "positions") <= positions and count_in(stats, "buffered") <= buffered
+        if count_in(stats, "finished") == 5 { break }
+      },
+    )
+
+    stats = send("operator", "stats\n")
+    expect count_in(stats, "finished") == 5
+    expect count_in(stats, "blocks_sent") == 5 * contents.size.ceil_div(4)
+  }))
 }
