@@ -39,6 +39,7 @@ data Habit {
   stall_time: Span = 0,
   rejects: Number? = none,
   leaves_on: Number? = none,
+  leaves_after: Span? = none,
 }
 
 // Brings a habit's block numbers inside a shorter file.
@@ -149,6 +150,16 @@ fn Crowd.check_stats(self) {
   stats = @carousel.stats()
   expect stats.counts == @books
   expect stats.groups.size <= @limits.max_positions and stats.buffered <= @limits.max_buffered
+
+  // A closed position keeps nothing but the room for a read that's under way.
+  orphaned = if @reading?.run is some(run)
+      and stats.groups.all(group => group.number != run.group) {
+    run.count
+  } else {
+    0
+  }
+
+  expect stats.buffered == stats.groups.sum(group => group.buffered) + orphaned
 
   places = @places()
   expect stats.callers == places.size and stats.groups.size == count_groups(places)
@@ -271,7 +282,8 @@ fn Crowd.play_caller(edit self, index: Int) {
   is_done = @carousel.caller(id).progress.is_complete()
   expect is_done == (player.confirmed.size == @block_count)
   if is_done { @books.finished += 1 }
-  if is_done or player.inbox.any(number => player.habit.leaves_on == number) {
+  gives_up = player.habit.leaves_after == @ms - player.habit.arrives_at
+  if is_done or gives_up or player.inbox.any(number => player.habit.leaves_on == number) {
     @carousel.leave(id)
     player.id = none
     player.left_at = @ms
@@ -298,7 +310,7 @@ test "any crowd is served within the rules, whatever the file and the limits" (
 // Generated habits are often too few, or too far apart, to get in each other's way. These aren't.
 fn jostling_crowd(seed: u64) -> List<Habit> {
   var rng = random.new(seed)
-  List.filled_by(8, i => Habit {
+  List.filled_by(9, i => Habit {
     block_time: 1 + rng.below(if i % 2 == 0 { 3 } else { 30 }),
     arrives_at: rng.below(100),
     had: if i % 3 == 2 { (rng.below(block_count), rng.below(block_count)) } else { (0, 0) },
@@ -306,6 +318,7 @@ fn jostling_crowd(seed: u64) -> List<Habit> {
     stall_time: rng.below(300),
     rejects: sometimes_a_block(edit rng),
     leaves_on: if i >= 6 { sometimes_a_block(edit rng) } else { none },
+    leaves_after: if i == 8 { rng.below(200) } else { none },
   })
 }
 
@@ -367,6 +380,15 @@ test "a stalled caller holds up its group for the allowed lag, while another kee
 
   // The buffer covered the start of the stall, and the disk was in the middle of a turn at its end.
   expect 100 < waiter.longest_stuck_ms <= 150 + run_length
+}
+
+test "a much slower caller can't drag down a group at another position either" {
+  // The first caller keeps the first position, at the start of the file.
+  parked = Habit { block_time: 1, stalls_on: 0, stall_time: 1000 }
+  resumers = [Habit { block_time: 1, had: (0, 100) }, Habit { block_time: 25, had: (0, 100) }]
+  crowd = play([parked] + resumers, Setup { max_positions: 2 })
+  expect crowd.players[1].groups.first() == 1
+  expect crowd.players[1].time_taken() <= 200 + max_lag_ms + 7 * run_length
 }
 
 fn Crowd.routes(self) -> List<List<Size>> { @players.map(player => player.groups) }
