@@ -32,11 +32,15 @@ pub type State {
   carousel: Carousel,
   is_changed: Bool = false,  // since the disk's task last looked
 }
+  // The disk's task hears of each join and leave.
+  claim every method except [next_block, answer, start_read, finish_read] { @is_changed }
 
 pub fn new(take carousel: Carousel) -> State { State { carousel } }
 
 // However a connection ends, its caller leaves.
 pub unique type Seat { pub readonly id: CallerId } cleanup Hub.leave(id)
+
+fn wake_connections() { blocks_changed.wake_all() }
 
 fn State.note_change(edit self) {
   @is_changed = true
@@ -56,12 +60,16 @@ fn State.leave(edit self, id: CallerId) {
 fn State.has_block_for(self, id: CallerId) -> Bool { @carousel.has_block_for(id) }
 
 fn State.next_block(edit self, id: CallerId) -> Block? {
+  claim if result is not none { @is_changed }
+
   block = try @carousel.next_block(id, Clock.monotonic())
   @note_change()
   block
 }
 
 fn State.answer(edit self, id: CallerId, answer: Answer) fails NotAwaited {
+  claim if succeeds { @is_changed }
+
   @carousel.answer(id, answer, Clock.monotonic())
   @note_change()
 }
@@ -84,15 +92,19 @@ fn State.has_news(self) -> Bool { @is_changed }
 fn State.is_held_up(self) -> Bool { @carousel.is_held_up() }
 
 fn State.start_read(edit self) -> Run? {
+  claim any Carousel.next_turn(_, _) returned turn {
+    result == turn.run and (not turn.has_regrouped or wake_connections called)
+  }
+
   @is_changed = false
   turn = @carousel.next_turn(Clock.monotonic())
-  if turn.has_regrouped { blocks_changed.wake_all() }
+  if turn.has_regrouped { wake_connections() }
   turn.run
 }
 
 fn State.finish_read(edit self, run: Run, blocks: List<Block>) {
   @carousel.finish_read(run, blocks)
-  blocks_changed.wake_all()
+  wake_connections()
 }
 
 fn State.stats(self) -> Stats { @carousel.stats() }
