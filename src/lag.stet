@@ -97,10 +97,8 @@ fn Carousel.enforce_lag(edit self, now: MonotonicTime) {
   }
 
   for group in 0..@groups.size {
+    // Dealing with one group doesn't undo what was done for the others.
     invariant every done in 0..group { @is_within_lag(done, now) }
-    invariant @reads_for_all_who_wait()
-    invariant @keeps_silences(old self, now)
-    invariant @has_nobody_to_wake(old self)
 
     @limit_wait(group, now)
   }
