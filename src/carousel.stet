@@ -176,7 +176,7 @@ pub fn Carousel.next_block(edit self, id: CallerId, now: MonotonicTime) -> Block
   claim (result is not none) == (old self).is_due_a_block(id)
   claim if result is some(block) { not (old self).has_confirmed(id, block.number) }
 
-  // The block is as it was read, and isn't sent again unless the caller asks for that.
+  // The block comes from a buffer, and isn't already on its way to this caller.
   claim if result is some(block) {
     (any group in old @groups { group.buffer.holds(block) })
       and not (old self).awaits_answer(id, block.number)
@@ -189,7 +189,9 @@ pub fn Carousel.next_block(edit self, id: CallerId, now: MonotonicTime) -> Block
     }
   }
 
-  claim @keeps_silences(old self, now)
+  claim @keeps_silences(old self, now) and (result is none or @silent_since(id) is not none)
+
+  // This is the record that shared reads are counted from.
   claim if result is some(block) {
     any at, group in @groups {
       group.buffer.records_handout((old @groups)[at].buffer, id, block.number)
