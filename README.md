@@ -55,17 +55,32 @@ Each message is a line of at most 256 bytes. Blocks are numbered from 0.
 
 ## What's proved
 
-These are about the carousel (src/carousel.stet), which makes every decision.
+The numbers are those of the rules in NOTES.md. Most of the proofs are about the carousel (src/carousel.stet), which makes every decision, and are about one step at a time.
 
-- It never hands a caller a block that the caller has confirmed, or had when it joined. Only that caller's own `ok` confirms a block, and nothing takes that back.
-- A download is complete only when every block is confirmed. Moves, merges and reads lose no caller, and don't change which blocks any caller has or wants.
-- Each time the groups are rebalanced, none with an idle member is left waiting for a caller who has confirmed nothing for the allowed lag. Timing that silence, rebalancing promptly and then reading on are only tested.
-- The positions, and the blocks in their buffers, never exceed the limits. That counts the room reserved for a read. It doesn't count the one block that each connection may still be writing to its socket.
-- No index, sum or division in the server's own code can fail, apart from counters that go up by one. A few assumptions, such as that a caller's id isn't used after it leaves, are checked at run time.
+1. **Finishing.** A download is complete exactly when every block is confirmed. A connection says `done` when it finds that, and never before. Moves, merges and reads lose no caller, and don't change which blocks any caller has or wants. Work does get done:
+   - A caller is handed a block whenever its group has one that it lacks and it has room for another, and an answer is accepted exactly if it's awaited.
+   - A group reads only blocks that a member who's keeping up lacks, and passes over none of those that it hasn't buffered. What's read goes into its buffer. Making room drops nothing that such a member lacks, unless it was already old when the member came.
+   - At each turn, a caller who has nothing to do counts as keeping up, and its group reads as in 4.
+
+   That these steps add up to a finished download, however often the caller is moved, is only tested.
+2. **No repeats.** A caller is never handed a block that it has confirmed, had when it joined, or has yet to answer for. Only its own `ok` confirms a block, and nothing takes that back. Reading its `have`, `ok` and `again` lines is only tested.
+3. **The right bytes.** If the file doesn't change, each block that's read is framed with its number, its size and the file's bytes at that place. A download sends each frame that it's handed, and nothing else but `done` or an error. The checksum, and that a frame stays as it is between the read and the handout, are only tested.
+4. **The allowed lag.** Say that a caller has nothing to do when the disk asks for its next turn. Then its group gets that turn, or another group does and its own moves up the line, where it never moves back. The only exception is while a member has a buffered block still to take, and has been silent for less than the allowed lag. Only that member's own `ok` ends its silence. If the disk is left idle meanwhile, it's told to ask again. That it asks promptly, and that much slower callers share one lag between them, are only tested.
+5. **The limits.** The positions, and the blocks in their buffers, never exceed the limits, and the operator's figures leave none out. That counts the room reserved for a read. It doesn't count the one block that each connection may still be writing to its socket. That the options become those limits is only tested.
+6. **Shared reads.** `blocks_read` is the number of blocks that were read, and `reads_shared` is exactly the number of those that were handed to two different callers. A block counts once it's handed to a connection, even if that's then lost. Printing the counts is only tested.
+
+No index, sum or division in the server's own code can fail, apart from counters that go up by one.
+
+## What's checked at run time
+
+- A few assumptions, such as that a caller's id isn't used after it leaves, and that a read returns as many blocks as it had room for. If one is false, the server panics.
+- After each read, that the file's size and modification time are as they were.
 
 ## What's only tested
 
-- That every caller who keeps answering does finish, that the right callers are moved and merged, and that the counts are right (src/crowd.tests plays generated crowds, and keeps its own books).
-- That the connections send what the carousel hands them, with the right bytes, numbers and checksums, as well as timeouts, shutdown and a file that changes (src/main.tests).
+- That every caller who keeps answering does finish, and how long a stalled one holds up the rest, whether the disk is idle or busy with other groups. src/crowd.tests plays generated crowds with generated limits, down to a buffer of two blocks, one unconfirmed block, and a file that's empty or shorter than a buffer.
+- The other counts. The crowds keep exact books of `blocks_sent`, `seeks`, `finished`, `callers`, `positions` and each group's members. They check `moves`, `merges` and `left_behind` against where the callers are before and after each turn. That only gives a floor for `left_behind` in a turn that regroups anyone, and for the other two in a turn that has both.
+- That the right callers are moved and merged (examples in src/crowd.tests and src/carousel.tests).
+- The whole server, with callers who stall or never read, as well as timeouts, shutdown, and a file that changes, fails or is replaced (src/main.tests).
 - All of `fetch` (src/fetching.tests).
 - 300 callers on real sockets, the largest block, and the end of a terabyte file (test/run.stet).
