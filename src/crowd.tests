@@ -214,6 +214,11 @@ fn Crowd.start_read(edit self) {
   turn = @carousel.next_turn(@now())
   @book_rebalance(before)
 
+  // As in the hub, a caller who was moved needn't wait for what its new group has buffered.
+  if turn.has_regrouped {
+    for index in 0..@players.size { @deliver(index) }
+  }
+
   run = turn.run else return
   expect run.needs_seek == (run.first != @arm)
   @arm = run.first + run.count
@@ -263,6 +268,15 @@ fn Crowd.play_caller(edit self, index: Int) {
     @carousel.answer(id, if is_damaged { :again(number) } else { :ok(number) }, now)
   }
 
+  @deliver(index)
+  @leave_if_done(index)
+}
+
+// Sends a caller all that it's due.
+fn Crowd.deliver(edit self, index: Int) {
+  now = @now()
+  edit player = @players[index]
+  id = player.id else return
   while @carousel.next_block(id, now) is some(block) {
     expect block.number < @block_count and not player.confirmed.has(block.number)
     expect not player.inbox.any(number => number == block.number)
@@ -278,7 +292,11 @@ fn Crowd.play_caller(edit self, index: Int) {
     stall_time = if player.habit.stalls_on == number { player.habit.stall_time } else { 0 }
     player.answers_at = @ms + player.habit.block_time + stall_time
   }
+}
 
+fn Crowd.leave_if_done(edit self, index: Int) {
+  edit player = @players[index]
+  id = player.id else return
   is_done = @carousel.caller(id).progress.is_complete()
   expect is_done == (player.confirmed.size == @block_count)
   if is_done { @books.finished += 1 }
@@ -337,17 +355,24 @@ test "the rules hold with the smallest buffer, one unconfirmed block, and a shor
   for seed in 0..2 { _ = play(jostling_crowd(u64(seed)), setup) }
 }
 
-test "callers who jostle for small buffers are served within the rules" (seed: u64) {
+fn tight_setup(seed: u64) -> Setup {
   var rng = random.new(seed)
-  setup = Setup {
+  Setup {
     block_count: rng.below(80),
     max_positions: 1 + rng.below(4),
     buffer_share: 2 + rng.below(12),
     max_unconfirmed: 1 + rng.below(4),
     lag_ms: 1 + rng.below(60),
   }
+}
 
-  _ = play(jostling_crowd(seed), setup)
+test "callers who jostle for small buffers are served within the rules" (seed: u64) {
+  _ = play(jostling_crowd(seed), tight_setup(seed))
+}
+
+test "a caller who's moved just as its lag runs out is served from its new group's buffer" {
+  seed: u64 = 18291982924565380424
+  _ = play(jostling_crowd(seed), tight_setup(seed))
 }
 
 test "forty callers who arrive during one lap are served in two" {
