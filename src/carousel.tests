@@ -70,6 +70,17 @@ test "a block that's still buffered isn't read again" {
   expect carousel.turn().is_empty()
 }
 
+test "a read is thrown away if its group has left by the time that it ends" {
+  var carousel = small_carousel(9)
+  ann = carousel.join(BitSet.new())
+  run = carousel.start_read() else panic("ann wants blocks")
+  carousel.leave(ann)
+  expect carousel.stats().buffered == 2
+
+  carousel.finish_read(run, blocks_of(run))
+  expect carousel.stats().buffered == 0
+}
+
 test "a caller isn't sent more blocks than may be unconfirmed" {
   var carousel = small_carousel(9)
   ann = carousel.join(BitSet.new())
