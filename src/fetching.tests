@@ -44,6 +44,24 @@ test "fetches that start at different times all get the file" {
   })
 }
 
+test "a fetch that starts just as another of the same name ends leaves the finished file alone" {
+  with_server(() => {
+    early = start_fetch("copy")
+    wait(4s)
+
+    // The late one opens copy.part, and the early one finishes before it gets any further.
+    desk().set_disk_fault(:slow(3s))
+    late = start_fetch("copy")
+    wait(100ms)
+    desk().set_disk_fault(:ok)
+    expect early.wait_for_exit(2s) == 0 and desk().read_file("copy") == contents
+
+    wait(3s)
+    expect desk().read_file("copy") == contents
+    expect late.wait_for_exit(1s) == 1 and late.stderr().contains("busy")
+  })
+}
+
 test "a fetch carries on where it was after the server restarts" {
   with_server(() => {
     process = start_fetch("copy")
