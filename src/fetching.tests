@@ -62,6 +62,30 @@ test "a fetch that starts just as another of the same name ends leaves the finis
   })
 }
 
+test "however two fetches of one name overlap, the file is whole from when it first appears" {
+  with_server(() => {
+    early = start_fetch("copy")
+    wait(1s * each(0..7))
+    desk().set_disk_fault(:slow(each(1ms, 1.5s, 6s)))
+    late = start_fetch("copy")
+    wait(each(100ms, 2s))
+    desk().set_disk_fault(:ok)
+
+    var has_appeared = false
+    expect scenarios.consistently(20s, () => {
+      saved = desk().read_file("copy") else return not has_appeared
+      has_appeared = true
+      saved == contents
+    })
+
+    for process in [early, late] {
+      expect process.exit_code() == if process.stderr().contains("busy") { 1 } else { 0 }
+    }
+
+    expect has_appeared
+  })
+}
+
 test "a fetch carries on where it was after the server restarts" {
   with_server(() => {
     process = start_fetch("copy")
