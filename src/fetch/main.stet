@@ -21,12 +21,21 @@ pub fn main() {
 
   // Blocks arrive out of order, so an unfinished file could otherwise pass for a whole one.
   unfinished: Path = "{folder}/{options.name}.part"
-  file = io.open_to_write(unfinished)
-  file.lock(wait: 0s)
+  file = open_alone(unfinished)
   file.resize(0)
   fetch(options.from, file)
   file.sync()
   io.rename(unfinished, "{folder}/{options.name}")
+}
+
+// Fails if another fetch is using the file.
+fn open_alone(path: Path) -> io.File {
+  file = io.open_to_write(path)
+  file.lock(wait: 0s)
+
+  // Whoever had the lock last may have finished, and renamed this very file.
+  if io.stat(path)?.is_same_file(file.stat()) != true { fail file.error(:busy) }
+  file
 }
 
 // Gives up after `max_attempts` connections in a row that bring nothing.
