@@ -1,4 +1,5 @@
 // These tests run the real fetch against the real server, or against one that the test plays.
+import file_details
 import io
 import server/scenarios {
   HostProcess, TestHost, host, kill, listen_at, main_host, send_sigterm, start, wait, write_bytes,
@@ -83,6 +84,17 @@ test "however two fetches of one name overlap, the file is whole from when it fi
     }
 
     expect has_appeared
+  })
+}
+
+test "a fetch doesn't write through a link that has its unfinished file's name" {
+  with_server(() => {
+    desk().write_file("thesis", "years of work")
+    desk().run_function(() => file_details.make_symlink(each("thesis", "missing"), "copy.part"))
+    process = start_fetch("copy")
+    wait(10s)
+    expect desk().read_file("thesis") == "years of work" and desk().read_file("missing") is none
+    expect process.exit_code() == 1 and process.stderr().contains("link")
   })
 }
 
