@@ -28,13 +28,14 @@ pub fn main() {
   io.rename(unfinished, "{folder}/{options.name}")
 }
 
-// Fails if another fetch is using the file.
+// Fails if another fetch is using the file, or if it's a link, which could lead to any other.
 fn open_alone(path: Path) -> io.File {
+  if io.stat_no_follow(path)?.kind == :link { fail io.error(path, :link) }
   file = io.open_to_write(path)
   file.lock(wait: 0s)
 
   // Whoever had the lock last may have finished, and renamed this very file.
-  if io.stat(path)?.is_same_file(file.stat()) != true { fail file.error(:busy) }
+  if io.stat_no_follow(path)?.is_same_file(file.stat()) != true { fail file.error(:busy) }
   file
 }
 
