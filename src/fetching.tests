@@ -158,3 +158,16 @@ test "a fetch refuses a block that's repeated, outside the file or the wrong siz
     expect process.stderr().contains("doesn't follow the protocol")
   })
 }
+
+test "a fetch that has every block saves the file, though the server stops before it says done" {
+  with_server(() => {
+    listen_at("fickle", 9000)
+    process = start_fetch("copy", port: 9000)
+    expect write_bytes("fickle", "", 1s).bytes() == "info\n"
+    expect write_bytes("fickle", "file 4 4 1 v1\n", 1s).bytes() == "join\n"
+    expect write_bytes("fickle", protocol.block_frame(0, "abcd"), 1s).bytes() == "ok 0\n"
+
+    _ = write_bytes("fickle", "error stopping\n", 1s)
+    expect process.wait_for_exit(2h) == 0 and desk().read_file("copy") == "abcd"
+  })
+}
