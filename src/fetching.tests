@@ -171,3 +171,51 @@ test "a fetch that has every block saves the file, though the server stops befor
     expect process.wait_for_exit(2h) == 0 and desk().read_file("copy") == "abcd"
   })
 }
+
+// What a server does with one connection: it sends some of the blocks that are missing, and ends
+// it.
+type Ending = says_stopping | hangs_up
+type FewBlocks = Size where it <= 3
+data Session { blocks: FewBlocks, ending: Ending }
+type Sessions = List<Session> where it.size <= 5
+
+// Plays one session of a server whose file is "abcdef", and returns how many blocks it has now
+// sent.
+fn play_session(session: Session, sent: Size) -> Size {
+  listen_at("fickle", 9000)
+  expect write_bytes("fickle", "", 20s).bytes() == "info\n"
+  expect write_bytes("fickle", "file 6 2 3 v1\n", 1s).bytes().ends_with("join\n")
+  end = min(sent + session.blocks, 3)
+  for number in sent..end {
+    frame = protocol.block_frame(number, "abcdef"[2 * number..2 * number + 2])
+    expect write_bytes("fickle", frame, 1s).bytes() == "ok {number}\n"
+  }
+
+  match session.ending {
+    :says_stopping => {
+      expect write_bytes("fickle", "error stopping\n", 1s).is_closed()
+    }
+    :hangs_up => {}
+  }
+
+  scenarios.close("fickle")
+  end
+}
+
+test "a fetch saves the file exactly if it's sent every block, however its connections end" (
+  sessions: Sessions,
+) {
+  with_server(() => {
+    process = start_fetch("copy", port: 9000)
+    var sent: Size = 0
+    for session in sessions {
+      if sent < 3 { sent = play_session(session, sent) }
+    }
+
+    if sent == 3 {
+      expect process.wait_for_exit(1s) == 0 and desk().read_file("copy") == "abcdef"
+    } else {
+      expect process.wait_for_exit(2m) == 1 and desk().read_file("copy") is none
+    }
+  })
+}
