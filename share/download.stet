@@ -34,6 +34,10 @@ pub fn Download.new() -> Download { Download {} }
 
 pub fn Download.blocks_stored(self) -> Size { @had.count() }
 
+pub fn Download.is_complete(self) -> Bool {
+  @edition is some(edition) and @blocks_stored() == edition.layout.block_count()
+}
+
 // Fetches the blocks that are still missing, and calls `store` with the offset and the bytes of
 // each, once they've been checked. It only returns when all of the file has been stored.
 pub fn Download.resume<E>(edit self, socket: net.Conn, store: fn(Size, [u8]) fails E) {
@@ -52,7 +56,7 @@ pub fn Download.resume<E>(edit self, socket: net.Conn, store: fn(Size, [u8]) fai
         @had.add(number)
         connection.send("ok {number}\n")
       }
-      :done if @blocks_stored() == layout.block_count() => return
+      :done if @is_complete() => return
       else => fail Failure.bad_reply
     }
   }

@@ -50,6 +50,7 @@ fn fetch(server: settings.Peer, file: io.File) {
       (offset, bytes) => file.write_at(offset, bytes),
     ) catch e {
       if e is Failure(_) | io.Error(_) { fail e }
+      if download.is_complete() { return }  // All that's missing is the server's `done`.
       if download.blocks_stored() > blocks_before { retries.reset() }
       if not retries.wait() { fail e }
       Log.line("trying again after: {e}")
