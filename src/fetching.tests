@@ -127,6 +127,28 @@ test "a fetch gives up on a server that stays down" {
   })
 }
 
+test "a fetch waits for blocks that it missed, though the lap takes two hours" {
+  // The disk reads a block a minute, and there's no other position to move to.
+  dump = "x".repeat(130 * 60)
+  limits = "--block-size 60 --disk-rate 1 --max-positions 1 --max-buffered 2"
+  scenarios.run(
+    server.main,
+    settings: "--listen 0.0.0.0:8090 --file dump {limits}".words().list(),
+    files: [("dump", dump)],
+    other_programs: _ => fetch.main(),
+    () => {
+      early = start_fetch("copy")
+      expect early.wait_for_exit(2h) is none
+
+      // The group goes on without the early one, and then reads the beginning for the late one.
+      late = host("laptop").start_command("--from server:8090 --into .", program: "fetch")
+      desk().pause(5m)
+      expect early.wait_for_exit(3h) == 0 and desk().read_file("copy") == dump
+      expect late.exit_code() == 0
+    },
+  )
+}
+
 test "a fetch asks again for a damaged block, and doesn't believe an early done" {
   with_server(() => {
     listen_at("liar", 9000)
