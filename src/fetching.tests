@@ -127,6 +127,14 @@ test "a fetch gives up on a server that stays down" {
   })
 }
 
+test "a fetch gives up on a server that takes its calls and never answers" {
+  with_server(() => {
+    listen_at("mute", 9000)
+    process = start_fetch("copy", port: 9000)
+    expect process.wait_for_exit(90m) is none and process.wait_for_exit(20m) == 1
+  })
+}
+
 test "a fetch waits for blocks that it missed, though the lap takes two hours" {
   // The disk reads a block a minute, and there's no other position to move to.
   dump = "x".repeat(130 * 60)
@@ -194,19 +202,30 @@ test "a fetch that has every block saves the file, though the server stops befor
   })
 }
 
-// What a server does with one connection: it sends some of the blocks that are missing, and ends
-// it.
+// A server keeps its caller waiting, sends some of the blocks that are missing, and disconnects.
 type Ending = says_stopping | hangs_up
 type FewBlocks = Size where it <= 3
-data Session { blocks: FewBlocks, ending: Ending }
+type Hours = Size where it <= 3
+data Session { wait: Hours, blocks: FewBlocks, ending: Ending }
 type Sessions = List<Session> where it.size <= 5
+
+fn accept_join() {
+  listen_at("fickle", 9000)
+  expect write_bytes("fickle", "", 20s).bytes() == "info\n"
+  expect write_bytes("fickle", "file 6 2 3 v1\n", 1s).bytes().ends_with("join\n")
+}
 
 // Plays one session of a server whose file is "abcdef", and returns how many blocks it has now
 // sent.
 fn play_session(session: Session, sent: Size) -> Size {
-  listen_at("fickle", 9000)
-  expect write_bytes("fickle", "", 20s).bytes() == "info\n"
-  expect write_bytes("fickle", "file 6 2 3 v1\n", 1s).bytes().ends_with("join\n")
+  accept_join()
+
+  // A fetch calls again after each quiet ten minutes.
+  for _ in 0..6 * session.wait {
+    expect write_bytes("fickle", "", 11m).is_closed()
+    accept_join()
+  }
+
   end = min(sent + session.blocks, 3)
   for number in sent..end {
     frame = protocol.block_frame(number, "abcdef"[2 * number..2 * number + 2])
@@ -224,7 +243,7 @@ fn play_session(session: Session, sent: Size) -> Size {
   end
 }
 
-test "a fetch saves the file exactly if it's sent every block, however its connections end" (
+test "a fetch saves the file exactly if it's sent every block, whatever the waits and breaks" (
   sessions: Sessions,
 ) {
   with_server(() => {
