@@ -26,4 +26,6 @@
 - A caller is dropped after 60 seconds of silence, unless it's waiting for a block. The server remembers nothing of a connection that has ended, so a caller resumes by saying what it has.
 - A file's version is its modification time. If the file is written to, or a read fails four times, the server exits with 1. If it's replaced by a rename, the server goes on with the old one.
 - A shutdown doesn't wait for downloads to finish.
-- `fetch` gives up after ten attempts in a row that bring nothing, or at once if the file's version changes. Running it again starts from nothing.
+- `fetch` gives up after ten failed attempts in a row that bring nothing, or at once if the file's version changes. Running it again starts from nothing.
+- Once it has joined, `fetch` waits for blocks without limit, and calls again after each quiet ten minutes. If it has every block, it saves the file even if `done` never comes.
+- `fetch` fails if another is using NAME.part, or if that's a symbolic link. It replaces any file called NAME.

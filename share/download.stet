@@ -1,11 +1,11 @@
 // A caller's side of the protocol.
 import bitset { BitSet }
 import net
-import server/listener { Connection }
+import server/listener { Connection, EndReason }
 import ./layout { Layout }
 import ./protocol { Edition, Reply, max_line_size }
 
-// A caller may have to wait most of a lap for its last blocks.
+// A connection that's been quiet for this long may be dead.
 const silence_limit = 10m
 
 // These won't be cured by trying again.
@@ -27,6 +27,14 @@ Dismissed is Shown {
   fn text(self) -> LogLine { "the server ended the download: {@word}" }
 }
 
+// The server let the caller join, and has sent nothing for a while. That needn't be a fault: a
+// caller may have to wait most of a lap for its last blocks, and a lap can take hours.
+pub data KeptWaiting {}
+
+KeptWaiting is Shown {
+  fn text(self) -> LogLine { "no block has come for {silence_limit}" }
+}
+
 // One download, which may take several connections.
 pub type Download { edition: Edition? = none, had: BitSet = BitSet.new() }
 
@@ -44,7 +52,8 @@ pub fn Download.resume<E>(edit self, socket: net.Conn, store: fn(Size, [u8]) fai
   var connection = listener.wrap_outgoing(socket.id(), silence_limit)
   layout = @join(edit connection)
   loop {
-    match read_reply(edit connection) {
+    reply = read_reply(edit connection) catch EndReason.idle { fail KeptWaiting {} }
+    match reply {
       :block(number, size, checksum) if @expects(layout, number, size) => {
         contents = connection.read_exact(size)
         if protocol.checksum(number, contents) != checksum {

@@ -3,7 +3,7 @@ import cli
 import io
 import net
 import settings
-import /share/download { Download, Failure }
+import /share/download { Download, Failure, KeptWaiting }
 
 // The waits between this many attempts add up to about a minute, which outlasts a server's restart.
 const max_attempts = 10
@@ -39,7 +39,7 @@ fn open_alone(path: Path) -> io.File {
   file
 }
 
-// Gives up after `max_attempts` connections in a row that bring nothing.
+// Gives up after `max_attempts` connections in a row that fail without bringing anything.
 fn fetch(server: settings.Peer, file: io.File) {
   var download = Download.new()
   var retries = backoff.Backoff.new(max_attempts, first_delay: 1s, max_delay: 10s)
@@ -51,7 +51,7 @@ fn fetch(server: settings.Peer, file: io.File) {
     ) catch e {
       if e is Failure(_) | io.Error(_) { fail e }
       if download.is_complete() { return }  // All that's missing is the server's `done`.
-      if download.blocks_stored() > blocks_before { retries.reset() }
+      if download.blocks_stored() > blocks_before or e is KeptWaiting(_) { retries.reset() }
       if not retries.wait() { fail e }
       Log.line("trying again after: {e}")
       continue
