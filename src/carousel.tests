@@ -1,3 +1,5 @@
+import tasks
+
 // Each position buffers four blocks, and reads two at a time.
 fn small_carousel(block_count: Size, max_positions: Count = 1) -> Carousel {
   limits = Limits {
@@ -187,4 +189,23 @@ test "a caller whose group is reading what it already has gets a position" {
   expect carousel.turn() + carousel.turn() == [0, 1, 2, 3] and carousel.drain(ann) == [0]
   expect carousel.rebalance(Clock.monotonic())
   expect carousel.turn() == [11] and carousel.drain(ann) == [11]
+}
+
+const terabyte_in_blocks = 1 << 24
+
+fn all_but(wanted: [Size]) -> BitSet { BitSet.of(wanted).complement(terabyte_in_blocks) }
+
+// A few thousand turns need a twentieth of this.
+const little_work = tasks.Limits { cpu: :total(2s) }
+
+test "callers who only lack the end of a huge file don't slow down the one that's being served" {
+  tasks.isolated(limits: little_work, () => {
+    var carousel = small_carousel(terabyte_in_blocks)
+    ann = carousel.join(BitSet.new())
+    for _ in 0..20 { _ = carousel.join(all_but([terabyte_in_blocks - 1])) }
+    for _ in 0..3000 {
+      carousel.rebalance(MonotonicTime.distant_past())
+      expect carousel.turn() == carousel.drain(ann)
+    }
+  })
 }
