@@ -209,3 +209,28 @@ test "callers who only lack the end of a huge file don't slow down the one that'
     }
   })
 }
+
+type Anywhere = Size where it < terabyte_in_blocks
+type Gaps = List<Anywhere> where it.size <= 2
+type Resumers = List<Gaps> where it.size <= 3
+type FewPositions = Count where it <= 3
+
+test "a turn takes little work on a huge file, wherever the blocks that callers lack are" (
+  resumers: Resumers,
+  max_positions: FewPositions,
+) {
+  tasks.isolated(limits: little_work, () => {
+    var carousel = small_carousel(terabyte_in_blocks, max_positions)
+
+    // The first caller lacks every other block, so its group has to search for each read.
+    odd_blocks = BitSet.of(List.filled_by(200, n => Size(2 * n + 1)))
+    var callers: List<CallerId> = [carousel.join(odd_blocks)]
+    for gaps in resumers { callers.push(carousel.join(all_but(gaps + [0]))) }
+
+    for _ in 0..200 {
+      carousel.rebalance(MonotonicTime.distant_past())
+      expect not carousel.turn().is_empty()
+      for id in callers { _ = carousel.drain(id) }
+    }
+  })
+}
