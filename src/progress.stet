@@ -1,12 +1,13 @@
 // Which blocks one caller has. This knows nothing of groups, so a move can't lose or repeat a
 // block.
 import bitset { BitSet }
+import ./block_set { BlockSet }
 
 // Each block of the file is wanted, unconfirmed (sent, with no answer yet) or confirmed.
 pub type Progress {
   pub readonly block_count: Size,
   pub readonly unconfirmed: Set<Size> = Set(),
-  wanted: BitSet,
+  wanted: BlockSet,
 }
   claim every number in @unconfirmed { number < @block_count }
   claim every number: Size {
@@ -31,7 +32,7 @@ pub fn Progress.new(block_count: Size, had: BitSet) -> Progress {
   claim result.block_count == block_count and result.unconfirmed.is_empty()
   claim every number in 0..block_count { result.is_confirmed(number) == had.has(number) }
 
-  Progress { block_count, wanted: had.complement(block_count) }
+  Progress { block_count, wanted: BlockSet.of(had.complement(block_count)) }
 }
 
 pub fn Progress.wants(self, number: Size) -> Bool {
