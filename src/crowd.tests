@@ -81,6 +81,7 @@ data Crowd {
   audiences: List<Set<Int>> = [],  // who got each block that was read
   arm: Size = 0,                   // the block after the last that was read
   books: Counts = Counts {},
+  active_at: Map<Size, Int> = Map(),  // when each group last read or confirmed
 }
 
 fn play(habits: [Habit], setup: Setup = Setup {}) -> Crowd {
@@ -111,7 +112,8 @@ fn play(habits: [Habit], setup: Setup = Setup {}) -> Crowd {
 fn Crowd.now(self) -> MonotonicTime { @start + 1ms * @ms }
 
 fn Crowd.tick(edit self) {
-  @finish_read()
+  // As in the hub, the disk takes its next turn before anyone is handed what it just read.
+  if @finish_read() { @start_read() }
   for index in 0..@players.size { @play_caller(index) }
   if @reading is none { @start_read() }
 
@@ -123,14 +125,18 @@ fn Crowd.tick(edit self) {
 // A caller is stuck if it has nothing to do, and its group is neither reading nor confirming. Once
 // that has lasted the allowed lag, it only waits for each other group to have one turn at the disk.
 fn Crowd.check_waits(edit self) {
-  moving = @players.filter(player => player.confirmed_at == @ms).map(player => player.groups.last())
+  if @reading is some(reading) { @active_at[reading.run.group] = @ms }
+  for player in @players {
+    if player.confirmed_at == @ms and player.groups.last() is some(group) {
+      @active_at[group] = @ms
+    }
+  }
+
   for edit player in @players {
-    group = player.groups.last()
-    is_stuck = player.id is not none
-      and player.inbox.is_empty()
-      and @reading?.run.group != group
-      and not moving.has(group)
-    player.stuck_ms = if is_stuck { player.stuck_ms + 1 } else { 0 }
+    // One who's been moved hasn't waited for its new group for longer than that has stood still.
+    still_ms = @ms - (@active_at.get(player.groups.last() else continue) else -1)
+    is_idle = player.id is not none and player.inbox.is_empty()
+    player.stuck_ms = if is_idle { min(player.stuck_ms + 1, still_ms) } else { 0 }
     player.longest_stuck_ms = max(player.longest_stuck_ms, player.stuck_ms)
     if player.stuck_ms <= @limits.max_lag.ms() {
       player.gave_way_to.clear()
@@ -227,10 +233,10 @@ fn Crowd.start_read(edit self) {
   @check_stats()
 }
 
-// A block's frame says which read it came from.
-fn Crowd.finish_read(edit self) {
-  Reading { run, ends_at, .. } = @reading else return
-  if @ms < ends_at { return }
+// Returns whether a read ended. A block's frame says which read it came from.
+fn Crowd.finish_read(edit self) -> Bool {
+  Reading { run, ends_at, .. } = @reading else return false
+  if @ms < ends_at { return false }
 
   var blocks = List<Block>()
   for number in run.first..run.first + run.count {
@@ -242,6 +248,7 @@ fn Crowd.finish_read(edit self) {
   @reading = none
   @books.blocks_read += run.count
   if run.needs_seek { @books.seeks += 1 }
+  true
 }
 
 fn Crowd.play_caller(edit self, index: Int) {
@@ -373,6 +380,10 @@ test "callers who jostle for small buffers are served within the rules" (seed: u
 test "a caller who's moved just as its lag runs out is served from its new group's buffer" {
   seed: u64 = 18291982924565380424
   _ = play(jostling_crowd(seed), tight_setup(seed))
+}
+
+test "a caller who waits for one group, and is moved, may then wait for the other" {
+  _ = play(jostling_crowd(42313), tight_setup(42313))
 }
 
 test "forty callers who arrive during one lap are served in two" {
