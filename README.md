@@ -26,6 +26,8 @@ A TCP server that lets many callers share one pass through a huge file. A few re
 | `--seek-time` | 8ms | How long the simulated disk takes to move its arm |
 | `--disk-rate` | 150000000 | Bytes that the simulated disk reads in a second |
 
+Each caller takes two bits of memory for each block of the file, so give a huge file large blocks. Finding a caller's next block searches its position's buffer, so a share of more than a few thousand blocks slows the server.
+
 ## The protocol
 
 Each message is a line of at most 256 bytes. Blocks are numbered from 0.
@@ -65,11 +67,11 @@ The numbers are those of the rules in NOTES.md. Most of the proofs are about the
    That these steps add up to a finished download, however often the caller is moved, is only tested.
 2. **No repeats.** A caller is never handed a block that it has confirmed, had when it joined, or has yet to answer for. Only its own `ok` confirms a block, and nothing takes that back. Reading its `have`, `ok` and `again` lines is only tested.
 3. **The right bytes.** If the file doesn't change, each block that's read is framed with its number, its size and the file's bytes at that place. A download sends each frame that it's handed, and nothing else but `done` or an error. The checksum, and that a frame stays as it is between the read and the handout, are only tested.
-4. **The allowed lag.** Say that a caller has nothing to do when the disk asks for its next turn. Then its group gets that turn, or another group does and its own moves up the line, where it never moves back. The only exception is while a member has a buffered block still to take, and has been silent for less than the allowed lag. Only that member's own `ok` ends its silence. If the disk is left idle meanwhile, it's told to ask again. That it asks promptly, and that much slower callers share one lag between them, are only tested.
+4. **The allowed lag.** Say that a caller has nothing to do when the disk asks for its next turn. Then its group gets that turn, or another group does and its own moves up the line, where it never moves back. The only exception is while a member has a buffered block still to take, and has been silent for less than the allowed lag. Only that member's own `ok` ends its silence. If the disk is left idle meanwhile, it's told to ask again. A caller who's moved takes its new group's place in line, and may wait for that group's members too. That it asks promptly, and that much slower callers share one lag between them, are only tested.
 5. **The limits.** The positions, and the blocks in their buffers, never exceed the limits, and the operator's figures leave none out. That counts the room reserved for a read. It doesn't count the one block that each connection may still be writing to its socket. That the options become those limits is only tested.
-6. **Shared reads.** `blocks_read` is the number of blocks that were read, and `reads_shared` is exactly the number of those that were handed to two different callers. A block counts once it's handed to a connection, even if that's then lost. Printing the counts is only tested.
+6. **Shared reads.** `blocks_read` is the number of blocks that were read, and `reads_shared` is exactly the number of those that were handed to two different callers. A block counts once it's handed to a connection, even if that's then lost, and a caller who reconnects counts as a new one. Printing the counts is only tested.
 
-No index, sum or division in the server's own code can fail, apart from counters that go up by one.
+No index, sum or division in the server's own code can fail, unless a counter overflows.
 
 ## What's checked at run time
 
@@ -82,5 +84,6 @@ No index, sum or division in the server's own code can fail, apart from counters
 - The other counts. The crowds keep exact books of `blocks_sent`, `seeks`, `finished`, `callers`, `positions` and each group's members. They check `moves`, `merges` and `left_behind` against where the callers are before and after each turn. That only gives a floor for `left_behind` in a turn that regroups anyone, and for the other two in a turn that has both.
 - That the right callers are moved and merged (examples in src/crowd.tests and src/carousel.tests).
 - The whole server, with callers who stall or never read, as well as timeouts, shutdown, and a file that changes, fails or is replaced (src/main.tests).
-- All of `fetch` (src/fetching.tests).
+- That a turn at the disk takes little work on a huge file (src/carousel.tests).
+- All of `fetch`, including two at once, long waits and broken connections (src/fetching.tests).
 - 300 callers on real sockets, the largest block, and the end of a terabyte file (test/run.stet).
