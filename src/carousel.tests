@@ -195,7 +195,7 @@ const terabyte_in_blocks = 1 << 24
 
 fn all_but(wanted: [Size]) -> BitSet { BitSet.of(wanted).complement(terabyte_in_blocks) }
 
-// A few thousand turns need a twentieth of this.
+// A test measures this in steps, so it doesn't depend on the machine.
 const little_work = tasks.Limits { cpu: :total(2s) }
 
 test "callers who only lack the end of a huge file don't slow down the one that's being served" {
