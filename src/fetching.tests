@@ -120,6 +120,39 @@ test "a fetch doesn't resume into a different file" {
   })
 }
 
+// Restarts the server on another file, which has the same modification time.
+fn restart_on(replacement: [u8]) {
+  kill()
+  main_host().run_function(() => {
+    modified = io.open("dump").stat().modified
+    io.save("dump", replacement)
+    file_details.set_times("dump", modified, modified)
+  })
+
+  start([])
+}
+
+test "a fetch doesn't resume into a different file that has the same size and time" {
+  with_server(() => {
+    process = start_fetch("copy")
+    wait(2s)
+    restart_on(each("1{contents[1..]}", contents.replace("!", "?")))
+    expect process.wait_for_exit(1m) == 1 and process.stderr().contains("file changed")
+    expect desk().read_file("copy") is none
+  })
+}
+
+test "a fetch resumes into an exact copy that has the same time" {
+  with_server(() => {
+    edition = write_bytes("before", "info\n", 1s).bytes()
+    process = start_fetch("copy")
+    wait(2s)
+    restart_on(contents)
+    expect write_bytes("after", "info\n", 1s).bytes() == edition
+    expect process.wait_for_exit(1m) == 0 and desk().read_file("copy") == contents
+  })
+}
+
 test "a fetch gives up on a server that stays down" {
   with_server(() => {
     process = start_fetch("copy", port: 9000)
