@@ -3,7 +3,6 @@
 ## Open questions
 - **Is the allowed lag a time or a distance?** It's taken to be a time, `--max-lag`: how long a group may keep a ready caller waiting for one who has stalled or is much slower. Members within twice each other's speed wait for each other without limit, while they keep confirming blocks, since that's what lets them share reads. The distance between a group's members is limited too, by its share of the buffer.
 - **Should groups of very different speeds merge when one laps the other?** They don't, since the slow callers would hold up the fast ones and then be moved straight out again.
-- **Is a file's size and modification time enough to know it by?** They're all that `fetch` compares when it resumes. If the server is restarted on a different file with both the same, `fetch` saves a mix of the two and exits with 0. A hash of the file would stop that, but the server would have to read all of it before it starts.
 - **Does a block that's being written to a socket count as buffered?** It doesn't, so each stalled connection can keep one block beyond `--max-buffered`. With 16 MiB blocks and a limit of 8, sixty of them took the server to 1 GB. Counting those blocks would mean dropping such callers early.
 - **Should a caller who's waiting for its group to come round always get a free position?** It only does while the group is waiting for a member. If the group keeps up with the disk, the caller waits for up to a lap, and then shares its reads. Moving it would finish it sooner, but would take disk time from the others.
 - **How slow may a caller be?** The server doesn't hear answers while a write to that caller is stuck, and gives up on the write after a minute. That can drop a caller who's still answering, at under about 6 KB a second, which is an exception to rule 1. `fetch` then resumes. A longer limit would keep stalled callers for longer too.
@@ -29,7 +28,8 @@
 - Two groups merge when they're less than one position's buffer apart, one is at most half as fast again as the other, and the one ahead is about to read something that the one behind wants.
 - Groups take equal turns at the disk, of up to 64 blocks, and pass over blocks that nobody wants.
 - A caller is dropped after 60 seconds of silence, unless it's waiting for a block. It may get up to 150 more while blocks are still reaching it. The server remembers nothing of a connection that has ended, so a caller resumes by saying what it has.
-- A file's version is its modification time. If the file is written to, or a read fails four times, the server exits with 1. If it's replaced by a rename, the server goes on with the old one.
+- Reading the ends of the file for its version adds to no count.
+- If the file is written to, or a read fails four times, the server exits with 1. If it's replaced by a rename, the server goes on with the old one.
 - A shutdown doesn't wait for downloads to finish.
 - `fetch` gives up after ten failed attempts in a row that bring nothing, or at once if the file's version changes. Running it again starts from nothing.
 - Once it has joined, `fetch` waits for blocks without limit, and calls again after each quiet ten minutes. If it has every block, it saves the file even if `done` never comes.

@@ -41,6 +41,8 @@ Each message is a line of at most 256 bytes. Blocks are numbered from 0.
 | `ok N` | Block N arrived whole |
 | `again N` | Block N was damaged. It's sent again, perhaps on the next lap |
 
+VERSION is one word, which depends on the file's modification time and on its first and last MiB. A change elsewhere that keeps the size and the time isn't seen, so `touch` such a file before you serve it.
+
 | The server says | |
 |-|-|
 | `block N SIZE CRC` | SIZE bytes follow, which belong at N × BLOCK_SIZE. Blocks come in any order. CRC is eight hex digits: zlib's CRC-32 of N as eight big-endian bytes, followed by the block |
@@ -84,6 +86,7 @@ No index, sum or division in the server's own code can fail, unless a counter ov
 - The other counts. The crowds keep exact books of `blocks_sent`, `seeks`, `finished`, `callers`, `positions` and each group's members. They check `moves`, `merges` and `left_behind` against where the callers are before and after each turn. That only gives a floor for `left_behind` in a turn that regroups anyone, and for the other two in a turn that has both.
 - That the right callers are moved and merged (examples in src/crowd.tests and src/carousel.tests).
 - The whole server, with callers who stall or never read, as well as timeouts, shutdown, and a file that changes, fails or is replaced (src/main.tests).
+- What the version depends on (src/dump.tests).
 - That a turn at the disk takes little work on a huge file (src/carousel.tests).
 - All of `fetch`, including two at once, long waits and broken connections (src/fetching.tests).
 - 300 callers on real sockets, the largest block, and the end of a terabyte file (test/run.stet).

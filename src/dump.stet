@@ -1,8 +1,13 @@
 // The file that's served.
+import codec
 import io
+import sha256 { Sha256 }
 import /share/layout { BlockSize, Layout }
 import /share/protocol { Edition }
 import ./buffer { Block }
+
+// The version depends on this many bytes at each end of the file. Reading it all could take hours.
+const sample_size = 1 << 20
 
 pub type Dump { pub readonly edition: Edition, file: io.File, stat: io.Stat }
 
@@ -12,8 +17,18 @@ pub fn Dump.open(path: Path, block_size: BlockSize) -> Dump {
   if stat.kind is not :file { fail file.error(:not_file) }
 
   file_size = Size.of(stat.size) else fail file.error(:too_large)
-  edition = Edition { layout: Layout { file_size, block_size }, version: "{stat.modified}" }
-  Dump { edition, file, stat }
+  version = "{stat.modified}-{hash_of_ends(file, file_size)}"
+  Dump { edition: Edition { layout: Layout { file_size, block_size }, version }, file, stat }
+}
+
+fn hash_of_ends(file: io.File, file_size: Size) -> Text {
+  size = min(file_size, sample_size)
+  var hash = Sha256.new()
+  for start in [0, file_size - size] {
+    hash.add(file.read_exact(start, size) else fail file.error(:changed))
+  }
+
+  codec.hex(hash.digest())
 }
 
 // The block's frame has its number, and the bytes at that place in `contents`.

@@ -28,6 +28,13 @@ test "info gives the file's size and how it's cut up" {
   with_server(alphabet, "", () => { expect send("ann", "info\n").starts_with("file 26 4 7 ") })
 }
 
+test "reading the file for its version adds to no count" {
+  with_server(alphabet, "", () => {
+    stats = send("operator", "stats\n")
+    expect count_in(stats, "blocks_read") == 0 and count_in(stats, "seeks") == 0
+  })
+}
+
 test "a line that isn't a request closes the connection" {
   with_server(alphabet, "", () => {
     reply = write_bytes("ann", "{"x".repeat(each(0, 5, 300))}\ninfo\n", 1s)
@@ -209,9 +216,11 @@ test "a stalled caller holds up its group for the allowed lag, and can still fin
 test "a caller who clogs its connection before it's sent a block counts as stalled" {
   with_server(alphabet, "{narrow} --max-lag 5s", () => main_host().run_function(() => {
     // Bob never reads, and asks for one more reply than his socket has room for.
-    questions = "info\n".repeat((64 << 10) / send("ann", "info\n").size + 1)
+    questions = "info\n".repeat((64 << 10) / send("ann", "info\n").size)
     bob = net.connect("127.0.0.1", 8090)
-    bob.add("{questions}join\n")
+    bob.add(questions)
+    wait(100ms)
+    bob.add("info\njoin\n")
     wait(1s)
     stats = send("operator", "stats\n")
     expect stats.contains("\ncallers 1\n") and stats.contains("\nblocks_sent 0\n")
