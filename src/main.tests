@@ -302,6 +302,15 @@ test "limits that can't work are refused" {
   })
 }
 
+test "a file of too many blocks is refused, with the smallest block size that would do" {
+  scenarios.run(main, autostart: false, () => {
+    main_host().run_function(() => io.open_to_write("dump").resize(67_108_865))
+    server = scenarios.start_command("--listen 127.0.0.1:8090 --file dump --block-size 1")
+    expect server.wait_for_exit(1s) == 2 and server.stdout() == ""
+    expect server.stderr().contains("--block-size has to be at least 2\n")
+  })
+}
+
 test "the simulated disk takes time to seek" {
   with_server(alphabet, "--seek-time 3s", () => {
     expect send("ann", "have 1 5\njoin\n") == frames([0])
