@@ -8,7 +8,7 @@ import ./buffer { Block, Buffer }
 import ./caller { Caller, CallerId }
 import ./patience { Lag, Patience }
 import ./placement { Offer }
-import ./progress { NotAwaited, Progress, comes_before }
+import ./progress { BlockCount, NotAwaited, Progress, comes_before }
 import ./stats { Counts, GroupStats, Stats }
 
 pub type Count = Int where 1 <= it <= 1_000_000_000
@@ -25,7 +25,7 @@ type Group { buffer: Buffer, patience: Patience, head: Size = 0 }
 
 pub type Carousel {
   limits: Limits,
-  block_count: Size,
+  block_count: BlockCount,
   disk_pace: Duration,  // how long the disk takes to read a block
   groups: List<Group>,
   callers: Map<CallerId, Caller> = Map(),
@@ -95,7 +95,7 @@ spec fn Carousel.has_nobody_to_wake(self, before: Carousel) -> Bool {
   }
 }
 
-pub fn Carousel.new(limits: Limits, block_count: Size, disk_pace: Duration) -> Carousel {
+pub fn Carousel.new(limits: Limits, block_count: BlockCount, disk_pace: Duration) -> Carousel {
   claim result.limits == limits and result.block_count == block_count
 
   group = Group {

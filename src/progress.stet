@@ -3,6 +3,11 @@
 import bitset { BitSet }
 import ./block_set { BlockSet }
 
+// A caller takes up to two bits of memory for each block of the file, which comes to 16 MiB.
+pub const max_block_count = 1 << 26
+
+pub type BlockCount = Size where it <= max_block_count
+
 // Each block of the file is wanted, unconfirmed (sent, with no answer yet) or confirmed.
 pub type Progress {
   pub readonly block_count: Size,
@@ -28,7 +33,7 @@ pub spec fn Progress.lacks(self, number: Size) -> Bool {
 }
 
 // `had` is the blocks that the caller had before it joined.
-pub fn Progress.new(block_count: Size, had: BitSet) -> Progress {
+pub fn Progress.new(block_count: BlockCount, had: BitSet) -> Progress {
   claim result.block_count == block_count and result.unconfirmed.is_empty()
   claim every number in 0..block_count { result.is_confirmed(number) == had.has(number) }
 
