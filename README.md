@@ -26,7 +26,7 @@ A TCP server that lets many callers share one pass through a huge file. A few re
 | `--seek-time` | 8ms | How long the simulated disk takes to move its arm |
 | `--disk-rate` | 150000000 | Bytes that the simulated disk reads in a second |
 
-Each caller takes two bits of memory for each block of the file, so give a huge file large blocks. Finding a caller's next block searches its position's buffer, so a share of more than a few thousand blocks slows the server.
+Each caller takes two bits of memory for each block of the file, so give a huge file large blocks. If the file would have more than 67,108,864, the server exits with 2 and names the smallest block size that would do. None does for a file over 1 PiB. Finding a caller's next block searches its position's buffer, so a share of more than a few thousand blocks slows the server.
 
 ## The protocol
 
@@ -73,6 +73,8 @@ The numbers are those of the rules in NOTES.md. Most of the proofs are about the
 5. **The limits.** The positions, and the blocks in their buffers, never exceed the limits, and the operator's figures leave none out. That counts the room reserved for a read. It doesn't count the one block that each connection may still be writing to its socket. That the options become those limits is only tested.
 6. **Shared reads.** `blocks_read` is the number of blocks that were read, and `reads_shared` is exactly the number of those that were handed to two different callers. A block counts once it's handed to a connection, even if that's then lost, and a caller who reconnects counts as a new one. Printing the counts is only tested.
 
+The server never starts on a file of more than 67,108,864 blocks, and the smallest block size that it works out for a file is exactly that. The message and the exit code are only tested.
+
 No index, sum or division in the server's own code can fail, unless a counter overflows.
 
 ## What's checked at run time
@@ -89,4 +91,4 @@ No index, sum or division in the server's own code can fail, unless a counter ov
 - What the version depends on (src/dump.tests).
 - That a turn at the disk takes little work on a huge file (src/carousel.tests).
 - All of `fetch`, including two at once, long waits and broken connections (src/fetching.tests).
-- 300 callers on real sockets, the largest block, and the end of a terabyte file (test/run.stet).
+- 300 callers on real sockets, the largest block, the most blocks, and the end of a terabyte file (test/run.stet).

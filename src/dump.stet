@@ -5,6 +5,7 @@ import sha256 { Sha256 }
 import /share/layout { BlockSize, Layout }
 import /share/protocol { Edition }
 import ./buffer { Block }
+import ./progress { max_block_count }
 
 // The version depends on this many bytes at each end of the file. Reading it all could take hours.
 const sample_size = 1 << 20
@@ -12,13 +13,43 @@ const sample_size = 1 << 20
 pub type Dump { pub readonly edition: Edition, file: io.File, stat: io.Stat }
 
 pub fn Dump.open(path: Path, block_size: BlockSize) -> Dump {
+  claim if succeeds { result.edition.layout.block_count() <= max_block_count }
+
   file = io.open(path)
   stat = file.stat()
   if stat.kind is not :file { fail file.error(:not_file) }
 
+  smallest_block_size = smallest_block_size_for(stat.size)
+  if smallest_block_size is not some(smallest) or block_size < smallest {
+    fail TooManyBlocks { smallest_block_size }
+  }
+
   file_size = Size.of(stat.size) else fail file.error(:too_large)
   version = "{stat.modified}-{hash_of_ends(file, file_size)}"
   Dump { edition: Edition { layout: Layout { file_size, block_size }, version }, file, stat }
+}
+
+pub data TooManyBlocks { smallest_block_size: BlockSize? }
+
+TooManyBlocks is Shown {
+  fn text(self) -> LogLine {
+    advice: LogLine = if @smallest_block_size is some(size) {
+      "--block-size has to be at least {size}"
+    } else {
+      "no block size would do"
+    }
+
+    "the file would have more than {max_block_count} blocks, and {advice}"
+  }
+}
+
+fn smallest_block_size_for(file_size: Int) -> BlockSize? {
+  // A block size fits the file exactly if it's at least this one.
+  claim every size: BlockSize {
+    (file_size.ceil_div(size) <= max_block_count) == (result is some(smallest) and size >= smallest)
+  }
+
+  BlockSize.of(max(file_size.ceil_div(max_block_count), 1))
 }
 
 fn hash_of_ends(file: io.File, file_size: Size) -> Text {

@@ -38,3 +38,8 @@ test "the version is one word, which a copy shares until it's touched" (contents
   expect version.words().list() == [version]
   expect version_of(contents) == version and version_of(contents, seconds: 1) != version
 }
+
+expect smallest_block_size_for(0) == 1 and smallest_block_size_for(67_108_864) == 1
+expect smallest_block_size_for(1 << 40) == 16_384 and smallest_block_size_for(1 << 50) == 16 << 20
+expect smallest_block_size_for((1 << 50) + 1) is none
+expect "{TooManyBlocks { smallest_block_size: none }}".ends_with("no block size would do")

@@ -8,7 +8,7 @@ import server/listener
 import /share/layout { BlockSize }
 import ./carousel { Carousel, Count, Limits }
 import ./disk { Disk, Rate }
-import ./dump { Dump }
+import ./dump { Dump, TooManyBlocks }
 import ./hub { Hub }
 import ./talk
 
@@ -35,7 +35,10 @@ pub fn main() {
   Options { max_positions, max_buffered, max_unconfirmed, max_lag, .. } = options
   limits = Limits { max_positions, max_buffered, max_unconfirmed, max_lag }
   disk = Disk { seek_time: options.seek_time, bytes_per_second: options.disk_rate }
-  dump = Dump.open(options.file.path(), options.block_size)
+  dump = Dump.open(options.file.path(), options.block_size) catch TooManyBlocks(refusal) {
+    fail cli.invalid("midway", "{refusal}")
+  }
+
   layout = dump.edition.layout
 
   disk_pace = disk.transfer_time(1, layout.block_size)

@@ -1,5 +1,6 @@
 // Runs the built programs on real sockets: hundreds of callers at different speeds, some of whom
-// never read, and fetch beside them. Then it serves the largest blocks, and a file of a terabyte.
+// never read, and fetch beside them. Then it serves the largest blocks, a file of a terabyte and
+// the most blocks.
 import exec
 import io
 import net
@@ -19,6 +20,7 @@ fn main() {
   serve_a_crowd(contents)
   with_server("--file dump --block-size {16 << 20}", () => check_fetch(contents))
   serve_the_end_of_a_terabyte()
+  serve_the_most_blocks()
 }
 
 fn serve_a_crowd(contents: [u8]) {
@@ -71,6 +73,27 @@ fn serve_the_end_of_a_terabyte() {
   io.remove("huge")
 }
 
+fn serve_the_most_blocks() {
+  file = io.open_to_write("sparse")
+  file.resize(67_108_864)
+  with_server("--file sparse --block-size 1", () => {
+    socket = connect()
+    var connection = listener.wrap_outgoing(socket.id(), 30s)
+    connection.send("join\n")
+    if not connection.read_line(256).starts_with("block 0 1 ") { panic("wrong block") }
+  })
+
+  for (file_size, smallest) in [(67_108_865, 2), (1 << 40, 16_384)] {
+    file.resize(file_size)
+    outcome = exec.run(server_command("--file sparse --block-size 1"), timeout: 10s)
+    if outcome.status is not :exited(2) or not outcome.error.contains("at least {smallest}\n") {
+      panic("a file of too many blocks wasn't refused")
+    }
+  }
+
+  io.remove("sparse")
+}
+
 fn read_stats() -> Map<Text, Int> {
   socket = connect()
   var connection = listener.wrap_outgoing(socket.id(), 30s), stats = Map<Text, Int>()
@@ -82,10 +105,14 @@ fn read_stats() -> Map<Text, Int> {
   }
 }
 
-fn with_server<E>(flags: Str, check: fn() fails E) {
+fn server_command(flags: Str) -> exec.Command {
   program = Env.get("PROGRAM") else panic("PROGRAM isn't set")
   arguments = "--listen 127.0.0.1:{port()} {flags}"
-  command = exec.any_program(program, arguments.words().map(word => copy word))
+  exec.any_program(program, arguments.words().map(word => copy word))
+}
+
+fn with_server<E>(flags: Str, check: fn() fails E) {
+  command = server_command(flags)
   :started(server) = exec.start(command, exec.Start { output: :pipe, error: :inherit })
     else panic("the server didn't start")
   if Exec.stream(server, :output)?.next() is none { panic("the server didn't start") }
