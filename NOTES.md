@@ -15,6 +15,7 @@
 4. A stalled caller never keeps me waiting for longer than the allowed lag. After that I only wait for the disk, and for callers who are making progress.
 5. The server never has more reading positions or buffered blocks than I, the operator, allowed.
 6. A read is counted as shared only if it went to two different callers.
+7. Whenever `fetch` puts a file at NAME, every block of it was checked and is on the disk, and all came from one version.
 
 ## Other rules
 - A newcomer joins the fastest group. One who resumes, and wants nothing that a group is about to read, gets a free position if there is one.
@@ -31,6 +32,6 @@
 - Reading the ends of the file for its version adds to no count.
 - If the file is written to, or a read fails four times, the server exits with 1. If it's replaced by a rename, the server goes on with the old one.
 - A shutdown doesn't wait for downloads to finish.
-- `fetch` gives up after ten failed attempts in a row that bring nothing, or at once if the file's version changes. Running it again starts from nothing.
+- `fetch` gives up after ten failed attempts in a row that bring nothing, or at once if the file's version, size or block size changes. Running it again starts from nothing.
 - Once it has joined, `fetch` waits for blocks without limit, and calls again after each quiet ten minutes. If it has every block, it saves the file even if `done` never comes.
 - `fetch` fails if another is using NAME.part, or if that's a symbolic link. It replaces any file called NAME.

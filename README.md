@@ -72,6 +72,7 @@ The numbers are those of the rules in NOTES.md. Most of the proofs are about the
 4. **The allowed lag.** Say that a caller has nothing to do when the disk asks for its next turn. Then its group gets that turn, or another group does and its own moves up the line, where it never moves back. The only exception is while a member has a buffered block still to take, and has been silent for less than the allowed lag. Only that member's own `ok` ends its silence. If the disk is left idle meanwhile, it's told to ask again. A caller who's moved takes its new group's place in line, and may wait for that group's members too. That it asks promptly, and that much slower callers share one lag between them, are only tested.
 5. **The limits.** The positions, and the blocks in their buffers, never exceed the limits, and the operator's figures leave none out. That counts the room reserved for a read. It doesn't count the one block that each connection may still be writing to its socket. That the options become those limits is only tested.
 6. **Shared reads.** `blocks_read` is the number of blocks that were read, and `reads_shared` is exactly the number of those that were handed to two different callers. A block counts once it's handed to a connection, even if that's then lost, and a caller who reconnects counts as a new one. Printing the counts is only tested.
+7. **What `fetch` saves.** It only renames its file after a download in which no write failed, and after a sync that followed the last write. It never joins a server whose version, size or block size differs from the first that it was told. That it checks each block, and has them all when it stops, is only tested.
 
 The server never starts on a file of more than 67,108,864 blocks, and the smallest block size that it works out for a file is exactly that. The message and the exit code are only tested.
 
@@ -90,5 +91,5 @@ No index, sum or division in the server's own code can fail, unless a counter ov
 - The whole server, with callers who stall or never read, as well as timeouts, shutdown, and a file that changes, fails or is replaced (src/main.tests).
 - What the version depends on (src/dump.tests).
 - That a turn at the disk takes little work on a huge file (src/carousel.tests).
-- All of `fetch`, including two at once, long waits and broken connections (src/fetching.tests).
+- The rest of `fetch`, including two at once, long waits, broken connections, a full disk and a power cut (src/fetching.tests).
 - 300 callers on real sockets, the largest block, the most blocks, and the end of a terabyte file (test/run.stet).

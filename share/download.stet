@@ -72,6 +72,9 @@ pub fn Download.resume<E>(edit self, socket: net.Conn, store: fn(Size, [u8]) fai
 }
 
 fn Download.join(edit self, edit connection: Connection) -> Layout {
+  // A download never goes on with another version, size or block size.
+  claim if old @edition is some(first) { @edition == first and (fails or result == first.layout) }
+
   connection.send("info\n")
   :file(edition) = read_reply(edit connection) else fail Failure.bad_reply
   if @edition is some(first) and first != edition { fail Failure.file_changed }

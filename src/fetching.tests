@@ -153,6 +153,45 @@ test "a fetch resumes into an exact copy that has the same time" {
   })
 }
 
+test "a fetch doesn't resume if the same file is cut into different blocks" {
+  with_server(() => {
+    process = start_fetch("copy")
+    wait(1.5s)
+    kill()
+    start(
+      flags.replace("--block-size 4", each("--block-size 8", "--block-size 2"))
+        .words()
+        .map(word => copy word)
+    )
+    expect process.wait_for_exit(1m) == 1 and process.stderr().contains("file changed")
+    expect desk().read_file("copy") is none
+  })
+}
+
+test "a fetch that has no room for all of the file doesn't save it" {
+  with_server(() => {
+    // There's room for every block but the last, or for fewer.
+    room = each(contents.size - 1, contents.size - 5, 0)
+    desk().edit_disk(disk => { disk.free_bytes = room })
+    process = start_fetch("copy")
+    expect process.wait_for_exit(1h) == 1 and desk().read_file("copy") is none
+  })
+}
+
+test "a power cut just after the file appears leaves it whole or missing" {
+  with_server(() => {
+    // A rename syncs the file too, but not one that the umask keeps it from opening.
+    umask = each(0o022, 0o777)
+    desk().edit_disk(disk => { disk.default_umask = umask })
+    expect start_fetch("copy").wait_for_exit(1m) == 0
+
+    // Each seed keeps different parts of what wasn't synced.
+    seed = each(0..6)
+    desk().edit_disk(disk => disk.restart(seed))
+    expect (desk().read_file("copy") else contents) == contents
+  })
+}
+
 test "a fetch gives up on a server that stays down" {
   with_server(() => {
     process = start_fetch("copy", port: 9000)

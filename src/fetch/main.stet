@@ -16,6 +16,10 @@ data Options is cli.Cli {
 }
 
 pub fn main() {
+  // The file only gets its name once it's all there, and all of it has been synced.
+  claim before io.rename(_, _) { fetch returned _ and io.File.sync returned _ }
+  claim before io.File.write_at(_, _, _) { not io.File.sync called }
+
   options = cli.read<Options>("fetch")
   folder = options.into.path()
 
@@ -41,6 +45,9 @@ fn open_alone(path: Path) -> io.File {
 
 // Gives up after `max_attempts` connections in a row that fail without bringing anything.
 fn fetch(server: settings.Peer, file: io.File) {
+  // No failed write goes unnoticed.
+  claim if succeeds { io.File.write_at never failed }
+
   var download = Download.new()
   var retries = backoff.Backoff.new(max_attempts, first_delay: 1s, max_delay: 10s)
   loop {
