@@ -62,6 +62,7 @@ data Player {
   answers_at: Int? = none,
   confirmed_at: Int? = none,
   stuck_ms: Int = 0,
+  waited_in: Set<Size> = Set(),  // the groups that it has been in while it's been stuck
   longest_stuck_ms: Int = 0,
   gave_way_to: List<Size> = [],  // the groups that have read since it was stuck for too long
   left_at: Int? = none,
@@ -122,8 +123,10 @@ fn Crowd.tick(edit self) {
   expect @ms < 20_000  // Everyone finishes. The slowest caller needs 9 s by itself.
 }
 
-// A caller is stuck if it has nothing to do, and its group is neither reading nor confirming. Once
-// that has lasted the allowed lag, it only waits for each other group to have one turn at the disk.
+// A caller is stuck if it has nothing to do, and its group is neither reading nor confirming. It
+// may be stuck for the allowed lag in any one group. If it's moved, its waits add up, to at most
+// one lag for each different group. After that it only waits for each other group to have one turn
+// at the disk.
 fn Crowd.check_waits(edit self) {
   if @reading is some(reading) { @active_at[reading.run.group] = @ms }
   for player in @players {
@@ -132,13 +135,22 @@ fn Crowd.check_waits(edit self) {
     }
   }
 
+  lag_ms = @limits.max_lag.ms()
   for edit player in @players {
-    // One who's been moved hasn't waited for its new group for longer than that has stood still.
-    still_ms = @ms - (@active_at.get(player.groups.last() else continue) else -1)
-    is_idle = player.id is not none and player.inbox.is_empty()
-    player.stuck_ms = if is_idle { min(player.stuck_ms + 1, still_ms) } else { 0 }
+    group = player.groups.last() else continue
+    still_ms = @ms - (@active_at.get(group) else -1)
+    if player.id is not none and player.inbox.is_empty() and still_ms > 0 {
+      player.stuck_ms += 1
+      player.waited_in.add(group)
+    } else {
+      player.stuck_ms = 0
+      player.waited_in.clear()
+    }
+
     player.longest_stuck_ms = max(player.longest_stuck_ms, player.stuck_ms)
-    if player.stuck_ms <= @limits.max_lag.ms() {
+    is_overdue =
+      min(player.stuck_ms, still_ms) > lag_ms or player.stuck_ms > lag_ms * player.waited_in.size
+    if not is_overdue {
       player.gave_way_to.clear()
       continue
     }
