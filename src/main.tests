@@ -3,6 +3,7 @@ import io
 import net
 import system
 import tasks
+import server/listener
 import server/scenarios {
   checkpoint, close, kill, main_host, run_command, send_sigterm, start, wait, write_bytes,
 }
@@ -356,4 +357,46 @@ test "callers who stall at once all get the file, and the operator sees the limi
     expect count_in(stats, "finished") == 5
     expect count_in(stats, "blocks_sent") == 5 * contents.size.ceil_div(4)
   }))
+}
+
+// A socket only takes the start of a block this large, so the write waits for the caller to read.
+const large_block = 80_000
+
+// Serves twelve large blocks, and allows four in memory.
+fn with_large_blocks(flags: Str, scenario: fn()) {
+  arguments = "--listen 127.0.0.1:8090 --file dump --block-size {large_block} --max-buffered 4"
+  scenarios.run(
+    main,
+    settings: "{arguments} --max-lag 100ms {flags}".words().list(),
+    files: [("dump", List.filled(12 * large_block, u8('x')))],
+    () => main_host().run_function(scenario),
+  )
+}
+
+// Joins for one block, and reads nothing.
+fn stall_on(number: Size) -> net.Conn {
+  socket = net.connect("127.0.0.1", 8090)
+  for other in 0..12 {
+    if other != number { socket.add("have {other} {other}\n") }
+  }
+
+  socket.add("join\n")
+  wait(400ms)
+  socket
+}
+
+// Whether a stalled caller gets the rest of its block, so that the server must still have had it.
+fn gets_its_block(socket: net.Conn) -> Bool {
+  var connection = listener.wrap_outgoing(socket.id(), 1s)
+  _ = connection.read_line(256) catch _ { return false }
+  _ = connection.read_exact(large_block) catch _ { return false }
+  true
+}
+
+test "stalled callers don't take the server past its limit" {
+  with_large_blocks("--max-positions {each(1, 2)}", () => {
+    stalled = List.filled_by(7, number => stall_on(number))
+    expect count_in(send("operator", "stats\n"), "buffered") == 4
+    expect stalled.map(gets_its_block) == [false, false, false, true, true, true, true]
+  })
 }
