@@ -20,6 +20,7 @@ type Positions = Count where it <= 4
 type Share = Count where 2 <= it <= 400
 type Window = Count where it <= 400
 type AllowedLag = Int where 1 <= it <= 200
+type SocketRoom = Size where it <= 2
 
 // The file, and the operator's limits.
 data Setup {
@@ -28,6 +29,10 @@ data Setup {
   buffer_share: Share = 3 * run_length,  // the blocks that each position may buffer
   max_unconfirmed: Window = 4,
   lag_ms: AllowedLag = max_lag_ms,
+
+  // If this is set, the blocks are large, and a socket takes this many. The write of one more lasts
+  // until the caller has answered for one.
+  socket_room: SocketRoom? = none,
 }
 
 // How one caller behaves. Its times are in milliseconds.
@@ -54,11 +59,15 @@ fn Habit.fitted_to(self, count: BlockCount) -> Habit {
   }
 }
 
+// A large block that's on its way to a caller. `read_id` is its place in the crowd's `audiences`.
+data Write { read_id: Int, since_ms: Int }
+
 data Player {
   habit: Habit,
   id: CallerId? = none,
   confirmed: Set<Size> = Set(),
   inbox: Deque<Size> = Deque(),
+  write: Write? = none,
   answers_at: Int? = none,
   confirmed_at: Int? = none,
   stuck_ms: Int = 0,
@@ -71,10 +80,15 @@ data Player {
 
 data Reading { run: Run, starts_at: Int, ends_at: Int }
 
+// What the server must have held when the latest read began: the blocks that it was writing, and
+// any that it had read by then and has handed out since. `room` is how many it owned up to.
+data Census { room: Int = 0, reads: Size = 0, held: Set<Int> = Set() }
+
 data Crowd {
   carousel: Carousel,
   limits: Limits,
   block_count: BlockCount,
+  socket_room: SocketRoom?,
   players: List<Player>,
   start: MonotonicTime,
   ms: Int = 0,
@@ -83,6 +97,7 @@ data Crowd {
   arm: Size = 0,                   // the block after the last that was read
   books: Counts = Counts {},
   active_at: Map<Size, Int> = Map(),  // when each group last read or confirmed
+  census: Census = Census {},
 }
 
 fn play(habits: [Habit], setup: Setup = Setup {}) -> Crowd {
@@ -97,6 +112,7 @@ fn play(habits: [Habit], setup: Setup = Setup {}) -> Crowd {
     carousel: Carousel.new(limits, setup.block_count, 1ms),
     limits,
     block_count: setup.block_count,
+    socket_room: setup.socket_room,
     players: habits.map(habit => Player { habit: habit.fitted_to(setup.block_count) }),
     start: Clock.monotonic(),
   }
@@ -243,6 +259,17 @@ fn Crowd.start_read(edit self) {
   ends_at = @ms + run.count + if run.needs_seek { seek_ms } else { 0 }
   @reading = Reading { run, starts_at: @ms, ends_at }
   @check_stats()
+  @take_census(run)
+}
+
+fn Crowd.reads_being_written(self) -> Set<Int> {
+  Set.of(@players.filter_map(player => player.write?.read_id))
+}
+
+fn Crowd.take_census(edit self, run: Run) {
+  room = @carousel.stats().buffered - run.count
+  @census = Census { room, reads: @audiences.size, held: @reads_being_written() }
+  expect @census.held.size <= room
 }
 
 // Returns whether a read ended. A block's frame says which read it came from.
@@ -276,6 +303,7 @@ fn Crowd.play_caller(edit self, index: Int) {
   id = player.id else return
   if player.answers_at == @ms and player.inbox.pop_front() is some(number) {
     player.answers_at = none
+    player.write = none
     is_damaged = player.habit.rejects == number
     if is_damaged {
       player.habit.rejects = none
@@ -296,13 +324,20 @@ fn Crowd.deliver(edit self, index: Int) {
   now = @now()
   edit player = @players[index]
   id = player.id else return
-  while @carousel.next_block(id, now) is some(block) {
+  while player.write is none and @carousel.next_block(id, now) is some(block) {
     expect block.number < @block_count and not player.confirmed.has(block.number)
     expect not player.inbox.any(number => number == block.number)
     player.inbox.push_back(block.number)
     expect player.inbox.size <= @limits.max_unconfirmed
 
-    edit audience = @audiences[block.frame.value.to_int() else panic("a frame is a number")]
+    read_id = block.frame.value.to_int() else panic("a frame is a number")
+    if read_id < @census.reads { @census.held.add(read_id) }
+    expect @census.held.size <= @census.room
+    if @socket_room is some(room) and player.inbox.size > room {
+      player.write = Write { read_id, since_ms: @ms }
+    }
+
+    edit audience = @audiences[read_id]
     if audience.add(index) and audience.size == 2 { @books.reads_shared += 1 }
     @books.blocks_sent += 1
   }
@@ -323,6 +358,7 @@ fn Crowd.leave_if_done(edit self, index: Int) {
   if is_done or gives_up or player.inbox.any(number => player.habit.leaves_on == number) {
     @carousel.leave(id)
     player.id = none
+    player.write = none
     player.left_at = @ms
   }
 }
@@ -387,6 +423,13 @@ fn tight_setup(seed: u64) -> Setup {
 
 test "callers who jostle for small buffers are served within the rules" (seed: u64) {
   _ = play(jostling_crowd(seed), tight_setup(seed))
+}
+
+test "callers who jostle for a few large blocks are served within the rules" (
+  seed: u64,
+  socket_room: SocketRoom,
+) {
+  _ = play(jostling_crowd(seed), Setup { ..tight_setup(seed), socket_room })
 }
 
 test "a caller who's moved just as its lag runs out is served from its new group's buffer" {
