@@ -3,7 +3,6 @@
 ## Open questions
 - **Is the allowed lag a time or a distance?** It's taken to be a time, `--max-lag`: how long a group may keep a ready caller waiting for one who has stalled or is much slower. Members within twice each other's speed wait for each other without limit, while they keep confirming blocks, since that's what lets them share reads. The distance between a group's members is limited too, by its share of the buffer.
 - **Should groups of very different speeds merge when one laps the other?** They don't, since the slow callers would hold up the fast ones and then be moved straight out again.
-- **Does a block that's being written to a socket count as buffered?** It doesn't, so each stalled connection can keep one block beyond `--max-buffered`. With 16 MiB blocks and a limit of 8, sixty of them took the server to 1 GB. Counting those blocks would mean dropping such callers early.
 - **Should a caller who's waiting for its group to come round always get a free position?** It only does while the group is waiting for a member. If the group keeps up with the disk, the caller waits for up to a lap, and then shares its reads. Moving it would finish it sooner, but would take disk time from the others.
 - **How slow may a caller be?** The server doesn't hear answers while a write to that caller is stuck, and gives up on the write after a minute. That can drop a caller who's still answering, at under about 6 KB a second, which is an exception to rule 1. `fetch` then resumes. A longer limit would keep stalled callers for longer too.
 - **Who is the operator?** There's no sign-in. Anyone who may download may also ask for the counts, which name no caller.
@@ -13,9 +12,10 @@
 2. I'm never sent a block that I've confirmed.
 3. Each block that I get has its number, the file's bytes at that place, and a checksum of both.
 4. A stalled caller never keeps me waiting for longer than the allowed lag. After that I only wait for the disk, and for callers who are making progress.
-5. The server never has more reading positions or buffered blocks than I, the operator, allowed.
+5. The server never has more reading positions or blocks than I, the operator, allowed, however many callers stall. A block counts while it's being written to a caller too, unless it fits in the 64 KiB that each connection may keep.
 6. A read is counted as shared only if it went to two different callers.
 7. Whenever `fetch` puts a file at NAME, every block of it was checked and is on the disk, and all came from one version.
+8. I'm never cut off while there's room for my block.
 
 ## Other rules
 - A newcomer joins the fastest group. One who resumes, and wants nothing that a group is about to read, gets a free position if there is one.
@@ -28,6 +28,9 @@
 - A caller whose group is reading what it already has waits for the group to come round. But if it has confirmed a block, and the group is waiting for a member, it moves to a group that matches or to a free position, if there is one.
 - Two groups merge when they're less than one position's buffer apart, one is at most half as fast again as the other, and the one ahead is about to read something that the one behind wants.
 - Groups take equal turns at the disk, of up to 64 blocks, and pass over blocks that nobody wants.
+- Room for a block that's still being written comes first from what no position is using, and then from old blocks that no member who's keeping up is owed, in any position. A read is shortened to fit.
+- A group that has no room waits for the callers who have yet to take any position's oldest block, and leaves them behind as it would its own members.
+- If blocks that are being written fill the limit, a group that needs one waits. Once all of them have been stuck for the allowed lag, or the group has used up the lag that slow callers share, one block is given up and all of its callers are cut off. It's the one whose latest caller has been stuck on it the longest. Nobody is cut off who has been on their block for less than the lag.
 - A caller is dropped after 60 seconds of silence, unless it's waiting for a block. It may get up to 150 more while blocks are still reaching it. The server remembers nothing of a connection that has ended, so a caller resumes by saying what it has.
 - Reading the ends of the file for its version adds to no count.
 - If the file is written to, or a read fails four times, the server exits with 1. If it's replaced by a rename, the server goes on with the old one.

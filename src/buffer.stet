@@ -8,13 +8,23 @@ const max_run_length = 64
 // A buffer has room for two runs at least, so that one can be read while the other is sent.
 pub type Capacity = Size where it >= 2
 
+// A connection may keep a block of up to this many bytes without its counting against the limit.
+pub const max_small_block_size = 64 << 10
+
 // The frame is what goes on the wire. It's built once, however many callers get it.
-pub data Block { number: Size, frame: Frozen<List<u8>> }
+pub data Block { number: Size, size: Size, frame: Frozen<List<u8>> }
+
+pub fn Block.is_large(self) -> Bool { @size > max_small_block_size }
+
+// A caller's connection has been writing a large block since then.
+pub data Write { id: CallerId, since: MonotonicTime }
 
 // Who has been sent a block since it was read.
 type Audience = nobody | one(CallerId) | several
 
-data Slot { block: Block, run: Int, audience: Audience = :nobody }
+data Slot { block: Block, run: Int, audience: Audience = :nobody, writes: List<Write> = [] }
+
+fn Slot.is_being_written(self) -> Bool { not @writes.is_empty() }
 
 // For proofs: one block that was read, and a caller for each time that it was handed out.
 pub spec data Read { number: Size, recipients: List<CallerId> }
@@ -38,6 +48,7 @@ pub type Buffer {
   pub readonly reserved: Size = 0,   // room that's kept for the read under way
   pub readonly latest_run: Int = 0,  // Runs are numbered as they arrive.
   slots: List<Slot> = [],
+  lingering: List<Slot> = [],  // blocks that it has dropped, and that are still being written
   pub readonly reads: ProofOnly<List<Read>> = proof_only([]),  // all that it has ever held
 }
   claim @slots.size + @reserved <= @capacity
@@ -49,8 +60,14 @@ pub type Buffer {
 
 pub spec fn Buffer.shared_reads(self) -> Int { @reads.count(entry => entry.is_shared()) }
 
-// This counts the blocks that are still being read, since they take memory too.
-pub fn Buffer.size(self) -> Size { @slots.size + @reserved }
+// This counts the blocks that are still being read or written, since they take memory too.
+pub fn Buffer.size(self) -> Size { @slots.size + @reserved + @lingering.size }
+
+// It has no block to hand out.
+pub fn Buffer.is_empty(self) -> Bool { @slots.is_empty() }
+
+// The writes of each lingering block, in the order that they began.
+pub fn Buffer.lingering_writes(self) -> List<List<Write>> { @lingering.map(slot => slot.writes) }
 
 pub fn Buffer.new(capacity: Capacity) -> Buffer { Buffer { capacity } }
 
@@ -60,6 +77,11 @@ pub fn Buffer.run_length(self) -> Size { min(@capacity.ceil_div(3), max_run_leng
 
 // How many of the oldest blocks have to go before another run fits.
 fn Buffer.excess(self) -> Size { max(@slots.size + @run_length() - @capacity, 0) }
+
+// How much of its size the next `reserve` gives back.
+pub fn Buffer.reusable(self) -> Size {
+  @reserved + @slots[..@excess()].count(slot => not slot.is_being_written())
+}
 
 pub spec fn Buffer.has_number(self, number: Size) -> Bool {
   any slot in @slots { slot.block.number == number }
@@ -105,6 +127,10 @@ pub fn Buffer.is_pinned_by(self, caller: Caller) -> Bool {
   @slots[..@excess()].any(slot => slot.is_kept_for(caller))
 }
 
+pub fn Buffer.keeps_oldest_for(self, caller: Caller) -> Bool {
+  @slots.first() is some(slot) and slot.is_kept_for(caller)
+}
+
 // `shares_read` is set for the second caller to get the block, and so at most once for each read.
 pub data Handout { block: Block, shares_read: Bool }
 
@@ -118,7 +144,7 @@ pub spec fn Buffer.records_handout(self, before: Buffer, id: CallerId, number: S
 }
 
 // Gives a caller the oldest block that's kept for it, or else any that it wants.
-pub fn Buffer.hand_out(edit self, id: CallerId, caller: Caller) -> Handout? {
+pub fn Buffer.hand_out(edit self, id: CallerId, caller: Caller, now: MonotonicTime) -> Handout? {
   claim (result is not none) == (old self).can_serve(caller.progress)
   claim if result is some(handout) { caller.progress.wants(handout.block.number) }
   claim if result is some(handout) { (old self).holds(handout.block) }
@@ -144,7 +170,21 @@ pub fn Buffer.hand_out(edit self, id: CallerId, caller: Caller) -> Handout? {
   shares_read = slot.audience is :one(first) and first != id
   if shares_read { slot.audience = :several }
   if slot.audience is :nobody { slot.audience = :one(id) }
+  if slot.block.is_large() { slot.writes.push(Write { id, since: now }) }
   Handout { block: slot.block, shares_read }
+}
+
+pub fn Buffer.finish_write(edit self, id: CallerId) {
+  for edit slot in @slots { slot.writes.retain(write => write.id != id) }
+  for edit slot in @lingering { slot.writes.retain(write => write.id != id) }
+  @lingering.retain(slot => slot.is_being_written())
+}
+
+pub fn Buffer.drop_oldest(edit self, count: Size) {
+  require count <= @slots.size
+
+  @lingering.append(@slots[..count].filter(slot => slot.is_being_written()))
+  @slots.remove_range(0, count)
 }
 
 // Drops the oldest blocks, whoever wants them, to make room for a read of `count` more.
@@ -162,7 +202,7 @@ pub fn Buffer.reserve(edit self, count: Size) {
     }
   }
 
-  @slots.remove_range(0, @excess())
+  @drop_oldest(@excess())
   @reserved = count
 }
 
@@ -178,4 +218,4 @@ pub fn Buffer.fill(edit self, blocks: List<Block>) {
   @reads = proof_only(@reads + blocks.map(block => Read { number: block.number, recipients: [] }))
 }
 
-pub fn Buffer.clear(edit self) { @slots.clear() }
+pub fn Buffer.clear(edit self) { @drop_oldest(@slots.size) }

@@ -1,6 +1,6 @@
 // The reading positions that circle the file, and the group of callers at each. Nothing here waits
 // or uses a port.
-part lag, reading, regrouping
+part lag, reading, regrouping, room
 
 import bitset { BitSet }
 import /share/protocol { Answer }
@@ -33,6 +33,7 @@ pub type Carousel {
   last_reader: Size = 0,  // the group that had the latest turn at the disk
   arm: Size = 0,          // the block that the disk can read without a seek
   counts: Counts = Counts {},
+  cut_off: List<CallerId> = [],  // callers who have to give up a block, and haven't yet
 }
   claim @groups.size == @limits.max_positions and @last_reader < @groups.size
   claim every group in @groups {
@@ -156,6 +157,7 @@ pub fn Carousel.leave(edit self, id: CallerId) {
   }
 
   caller = @callers.swap_remove(id) else return
+  @finish_write(id)
   if caller.progress.is_complete() { @counts.finished += 1 }
   @close_if_empty(caller.group)
 }
@@ -200,7 +202,7 @@ pub fn Carousel.next_block(edit self, id: CallerId, now: MonotonicTime) -> Block
 
   if not @has_room(@caller(id)) { return none }
   edit caller = @callers.get(id) else has_left()
-  handout = try @groups[caller.group].buffer.hand_out(id, caller)
+  handout = try @groups[caller.group].buffer.hand_out(id, caller, now)
   caller.mark_sent(handout.block.number, now)
   @counts.blocks_sent += 1
   if handout.shares_read { @counts.reads_shared += 1 }
@@ -237,8 +239,9 @@ pub fn Carousel.answer(edit self, id: CallerId, answer: Answer, now: MonotonicTi
   caller.answer(answer, now)
 }
 
-// What the disk reads next, if anything, and whether anyone changed groups first.
-pub data Turn { run: Run?, has_regrouped: Bool }
+// What the disk reads next, if anything, whether anyone changed groups first, and whether anyone is
+// cut off.
+pub data Turn { run: Run?, has_regrouped: Bool, has_cut_off: Bool }
 
 // Call this whenever the disk is free and a caller has done something, and often while
 // `is_held_up`. If it gives a run, call `finish_read` before the next.
@@ -261,8 +264,11 @@ pub fn Carousel.next_turn(edit self, now: MonotonicTime) -> Turn {
   claim @keeps_silences(old self, now)
   claim result.has_regrouped or @has_nobody_to_wake(old self)
 
+  @drop_spare_blocks()
   has_regrouped = @rebalance(now)
-  Turn { run: @start_read(), has_regrouped }
+  run = @start_read()
+  if run is none { @limit_waits_for_room(now) }
+  Turn { run, has_regrouped, has_cut_off: not @cut_off.is_empty() }
 }
 
 // Returns whether anyone changed groups.
@@ -306,6 +312,5 @@ pub fn Carousel.stats(self) -> Stats {
     })
   }
 
-  buffered = @groups.sum(group => group.buffer.size())
-  Stats { counts: @counts, callers: @callers.size, buffered, groups }
+  Stats { counts: @counts, callers: @callers.size, buffered: @blocks_held(), groups }
 }

@@ -13,7 +13,11 @@ fn small_carousel(block_count: Size, max_positions: Count = 1) -> Carousel {
 }
 
 fn blocks_of(run: Run) -> List<Block> {
-  List.filled_by(run.count, i => Block { number: run.first + i, frame: Frozen.of(List<u8>()) })
+  List.filled_by(run.count, i => Block {
+    number: run.first + i,
+    size: 1,
+    frame: Frozen.of(List<u8>()),
+  })
 }
 
 // Gives the disk one turn, and returns the numbers that it read.

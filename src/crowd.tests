@@ -60,7 +60,7 @@ fn Habit.fitted_to(self, count: BlockCount) -> Habit {
 }
 
 // A large block that's on its way to a caller. `read_id` is its place in the crowd's `audiences`.
-data Write { read_id: Int, since_ms: Int }
+data Write { read_id: Int, group: Size, since_ms: Int }
 
 data Player {
   habit: Habit,
@@ -74,6 +74,7 @@ data Player {
   waited_in: Set<Size> = Set(),  // the groups that it has been in while it's been stuck
   longest_stuck_ms: Int = 0,
   gave_way_to: List<Size> = [],  // the groups that have read since it was stuck for too long
+  resumes_at: Int? = none,       // if it has been cut off
   left_at: Int? = none,
   groups: List<Size> = [],  // each that it has been in
 }
@@ -151,7 +152,8 @@ fn Crowd.check_waits(edit self) {
     }
   }
 
-  lag_ms = @limits.max_lag.ms()
+  // Making room takes a turn to leave a caller behind, and a turn to cut it off.
+  lag_ms = @limits.max_lag.ms() + if @socket_room is none { 0 } else { 2 }
   for edit player in @players {
     group = player.groups.last() else continue
     still_ms = @ms - (@active_at.get(group) else -1)
@@ -185,14 +187,12 @@ fn Crowd.check_stats(self) {
   expect stats.counts == @books
   expect stats.groups.size <= @limits.max_positions and stats.buffered <= @limits.max_buffered
 
-  // A closed position keeps nothing but the room for a read that's under way.
-  orphaned = if @reading?.run is some(run)
-      and stats.groups.all(group => group.number != run.group) {
-    run.count
-  } else {
-    0
-  }
-
+  // A closed position keeps nothing but the room for a read that's under way, and the blocks that
+  // are still being written.
+  open = stats.groups.map(group => group.number)
+  reserved = if @reading?.run is some(run) and not open.has(run.group) { run.count } else { 0 }
+  writes = @writes().filter(write => not open.has(write.group))
+  orphaned = reserved + Set.of(writes.map(write => write.read_id)).size
   expect stats.buffered == stats.groups.sum(group => group.buffered) + orphaned
 
   places = @places()
@@ -248,6 +248,8 @@ fn Crowd.start_read(edit self) {
   turn = @carousel.next_turn(@now())
   @book_rebalance(before)
 
+  if turn.has_cut_off { @cut_off() }
+
   // As in the hub, a caller who was moved needn't wait for what its new group has buffered.
   if turn.has_regrouped {
     for index in 0..@players.size { @deliver(index) }
@@ -262,9 +264,45 @@ fn Crowd.start_read(edit self) {
   @take_census(run)
 }
 
-fn Crowd.reads_being_written(self) -> Set<Int> {
-  Set.of(@players.filter_map(player => player.write?.read_id))
+fn Crowd.is_cut_off(self, player: Player) -> Bool {
+  player.id is some(id) and @carousel.is_cut_off(id)
 }
+
+// When the last of the callers who are stuck on that read began on it.
+fn Crowd.stuck_since(self, read_id: Int) -> Int {
+  writes = @writes().filter(write => write.read_id == read_id)
+  writes.map(write => write.since_ms).max() else panic("the read is being written")
+}
+
+// Closes the connections that the carousel has picked, and has those callers resume.
+fn Crowd.cut_off(edit self) {
+  // Someone has nothing to do, and every block that's allowed is being written.
+  expect @players.any(player => player.id is not none and player.inbox.is_empty())
+  held = @reads_being_written()
+  expect held.size == @limits.max_buffered
+
+  // The callers on one block go, who have been stuck the longest, and for the allowed lag at least.
+  read_id = @players.first_where(player => @is_cut_off(player))?.write?.read_id
+    else panic("only a caller who's being written to is cut off")
+  expect @players.all(player => @is_cut_off(player) == (player.write?.read_id == read_id))
+  expect held.all(other => @stuck_since(read_id) <= @stuck_since(other))
+  expect @ms - @stuck_since(read_id) >= @limits.max_lag.ms()
+
+  for edit player in @players {
+    if player.write?.read_id != read_id { continue }
+    @carousel.leave(player.id else continue)
+    player.id = none
+    player.write = none
+    player.answers_at = none
+    player.inbox.clear()
+    player.habit.stalls_on = none
+    player.resumes_at = @ms + player.habit.block_time
+  }
+}
+
+fn Crowd.writes(self) -> List<Write> { @players.filter_map(player => player.write) }
+
+fn Crowd.reads_being_written(self) -> Set<Int> { Set.of(@writes().map(write => write.read_id)) }
 
 fn Crowd.take_census(edit self, run: Run) {
   room = @carousel.stats().buffered - run.count
@@ -277,9 +315,10 @@ fn Crowd.finish_read(edit self) -> Bool {
   Reading { run, ends_at, .. } = @reading else return false
   if @ms < ends_at { return false }
 
+  size = if @socket_room is none { 65_536 } else { 65_537 }
   var blocks = List<Block>()
   for number in run.first..run.first + run.count {
-    blocks.push(Block { number, frame: Frozen.of("{@audiences.size}".into_bytes()) })
+    blocks.push(Block { number, size, frame: Frozen.of("{@audiences.size}".into_bytes()) })
     @audiences.push(Set())
   }
 
@@ -293,7 +332,7 @@ fn Crowd.finish_read(edit self) -> Bool {
 fn Crowd.play_caller(edit self, index: Int) {
   now = @now()
   edit player = @players[index]
-  if @ms == player.habit.arrives_at {
+  if @ms == (player.resumes_at else player.habit.arrives_at) {
     for number in player.habit.had.0..player.habit.had.1 { player.confirmed.add(number) }
     id = @carousel.join(BitSet.of(player.confirmed.keys()))
     player.id = id
@@ -303,7 +342,7 @@ fn Crowd.play_caller(edit self, index: Int) {
   id = player.id else return
   if player.answers_at == @ms and player.inbox.pop_front() is some(number) {
     player.answers_at = none
-    player.write = none
+    if player.write.take() is not none { @carousel.finish_write(id) }
     is_damaged = player.habit.rejects == number
     if is_damaged {
       player.habit.rejects = none
@@ -334,11 +373,13 @@ fn Crowd.deliver(edit self, index: Int) {
     if read_id < @census.reads { @census.held.add(read_id) }
     expect @census.held.size <= @census.room
     if @socket_room is some(room) and player.inbox.size > room {
-      player.write = Write { read_id, since_ms: @ms }
+      player.write = Write { read_id, group: @carousel.caller(id).group, since_ms: @ms }
+    } else if block.is_large() {
+      @carousel.finish_write(id)
     }
 
     edit audience = @audiences[read_id]
-    if audience.add(index) and audience.size == 2 { @books.reads_shared += 1 }
+    if audience.add(Int(id)) and audience.size == 2 { @books.reads_shared += 1 }
     @books.blocks_sent += 1
   }
 

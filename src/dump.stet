@@ -68,6 +68,7 @@ spec fn Dump.is_block_of(self, block: Block, contents: [u8]) -> Bool {
   start = block.number * block_size
   end = min(start + block_size, file_size)
   start < end <= contents.size
+    and block.size == end - start
     and protocol.is_frame_of(block.frame.value, block.number, contents[start..end])
 }
 
@@ -100,5 +101,5 @@ fn Dump.read_block(self, number: Size) -> Block fails io.Error {
   if number >= layout.block_count() { panic("a run stays inside the file") }
   contents = @file.read_exact(layout.offset_of(number), layout.size_of(number))
     else fail @file.error(:changed)
-  Block { number, frame: Frozen.of(protocol.block_frame(number, contents)) }
+  Block { number, size: contents.size, frame: Frozen.of(protocol.block_frame(number, contents)) }
 }

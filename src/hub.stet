@@ -11,12 +11,15 @@ import ./stats { Stats }
 
 pub const blocks_changed = tasks.Notify.new()
 pub const callers_changed = tasks.Notify.new()
+pub const callers_cut_off = tasks.Notify.new()
 
 pub shared port Hub = State {
   join,
   leave,
   has_block_for,
   next_block,
+  finish_write,
+  is_cut_off,
   answer,
   standing,
   has_news,
@@ -32,7 +35,7 @@ pub type State {
   carousel: Carousel,
   is_changed: Bool = false,  // since the disk's task last looked
 }
-  // The disk's task hears of each join and leave.
+  // The disk's task hears of each join and leave, and of the end of each write.
   claim every method except [next_block, answer, start_read, finish_read] { @is_changed }
 
 pub fn new(take carousel: Carousel) -> State { State { carousel } }
@@ -41,6 +44,8 @@ pub fn new(take carousel: Carousel) -> State { State { carousel } }
 pub unique type Seat { pub readonly id: CallerId } cleanup Hub.leave(id)
 
 fn wake_connections() { blocks_changed.wake_all() }
+
+fn wake_writers() { callers_cut_off.wake_all() }
 
 fn State.note_change(edit self) {
   @is_changed = true
@@ -66,6 +71,13 @@ fn State.next_block(edit self, id: CallerId) -> Block? {
   @note_change()
   block
 }
+
+fn State.finish_write(edit self, id: CallerId) {
+  @note_change()
+  @carousel.finish_write(id)
+}
+
+fn State.is_cut_off(self, id: CallerId) -> Bool { @carousel.is_cut_off(id) }
 
 fn State.answer(edit self, id: CallerId, answer: Answer) fails NotAwaited {
   claim if succeeds { @is_changed }
@@ -93,12 +105,15 @@ fn State.is_held_up(self) -> Bool { @carousel.is_held_up() }
 
 fn State.start_read(edit self) -> Run? {
   claim any Carousel.next_turn(_, _) returned turn {
-    result == turn.run and (not turn.has_regrouped or wake_connections called)
+    result == turn.run
+      and (not turn.has_regrouped or wake_connections called)
+      and (not turn.has_cut_off or wake_writers called)
   }
 
   @is_changed = false
   turn = @carousel.next_turn(Clock.monotonic())
   if turn.has_regrouped { wake_connections() }
+  if turn.has_cut_off { wake_writers() }
   turn.run
 }
 

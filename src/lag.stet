@@ -61,8 +61,9 @@ pub fn Carousel.is_held_up(self) -> Bool {
     if @is_waiting(caller) and @is_pinned(caller.group) { result }
   }
 
+  is_full = @free_room() == 0
   for group in 0..@groups.size {
-    if @has_starved_member(group) and @is_pinned(group) { return true }
+    if @has_starved_member(group) and (is_full or @is_pinned(group)) { return true }
   }
 
   false

@@ -62,7 +62,12 @@ fn Carousel.start_read(edit self) -> Run? {
     }
 
     group = (@last_reader + step) % @groups.size
-    run = @next_run(group) else continue
+    wanted = @next_run(group) else continue
+
+    // A group that has no room keeps its place in line.
+    room = @room_for(group)
+    if room <= 0 { return none }
+    run = Run { ..wanted, count: min(wanted.count, room) }
     @groups[group].buffer.reserve(run.count)
     @groups[group].head = (run.first + run.count) % @block_count
     @last_reader = group

@@ -1,17 +1,21 @@
 // Handles one connection.
 import bitset { BitSet }
 import net
+import tasks
 import server/listener { Connection, EndReason }
 import /share/layout { Layout }
 import /share/protocol { Edition, max_line_size }
-import ./hub { Hub, Seat, blocks_changed }
+import ./buffer { Block, max_small_block_size }
+import ./hub { Hub, Seat, blocks_changed, callers_cut_off }
 
 pub fn options(layout: Layout) -> listener.Options {
   listener.Options {
     shutdown_timeout: 4s,
     files_per_connection: 0,
-    // Its own buffers, the block that it's writing, and two bits for each block of the file.
-    memory_per_connection: (128 << 10) + layout.block_size + layout.block_count() / 4,
+    // Its own buffers, a small block that it's writing, and two bits for each block of the file.
+    memory_per_connection: (128 << 10)
+      + min(layout.block_size, max_small_block_size)
+      + layout.block_count() / 4,
   }
 }
 
@@ -50,7 +54,7 @@ fn download(edit connection: Connection, seat: Seat) fails EndReason {
   claim after Hub.standing(_) returned :complete { Connection.send(_, "done\n") called }
 
   loop {
-    if Hub.next_block(seat.id) is some(block) { connection.send(block.frame.value) }
+    if Hub.next_block(seat.id) is some(block) { send_block(edit connection, seat, block) }
 
     // A shutdown comes between two blocks, and doesn't wait for the rest of a huge file.
     connection.mark_idle()
@@ -75,6 +79,18 @@ fn download(edit connection: Connection, seat: Seat) fails EndReason {
       :condition_met => {}
     }
   }
+}
+
+// If the caller is cut off, the write fails partway and the connection is reset.
+fn send_block(edit connection: Connection, seat: Seat, block: Block) fails EndReason {
+  if not block.is_large() { return connection.send(block.frame.value) }
+  tasks.cancel_when(
+    () => connection.send(block.frame.value),
+    () => {
+      _ = callers_cut_off.wait_until(forever, () => Hub.is_cut_off(seat.id))
+    },
+  )
+  Hub.finish_write(seat.id)
 }
 
 // Acts on each whole line that has arrived.
