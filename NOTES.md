@@ -29,7 +29,7 @@
 - Two groups merge when they're less than one position's buffer apart, one is at most half as fast again as the other, and the one ahead is about to read something that the one behind wants.
 - Groups take equal turns at the disk, of up to 64 blocks, and pass over blocks that nobody wants.
 - Room for a block that's still being written comes first from what no position is using, and then from old blocks that no member who's keeping up is owed, in any position. A read is shortened to fit.
-- A group that has no room waits for the callers who have yet to take any position's oldest block, and leaves them behind as it would its own members.
+- A group that has no room waits for the callers who have yet to take any position's oldest block, and leaves them behind as it would slow members. Only its own members of like speed are waited for without limit.
 - If blocks that are being written fill the limit, a group that needs one waits. Once all of them have been stuck for the allowed lag, or the group has used up the lag that slow callers share, one block is given up and all of its callers are cut off. It's the one whose latest caller has been stuck on it the longest. Nobody is cut off who has been on their block for less than the lag.
 - A caller is dropped after 60 seconds of silence, unless it's waiting for a block. It may get up to 150 more while blocks are still reaching it. The server remembers nothing of a connection that has ended, so a caller resumes by saying what it has.
 - Reading the ends of the file for its version adds to no count.

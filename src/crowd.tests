@@ -71,10 +71,12 @@ data Player {
   answers_at: Int? = none,
   confirmed_at: Int? = none,
   stuck_ms: Int = 0,
+  idle_disk_ms: Int = 0,         // how much of that the disk did nothing
   waited_in: Set<Size> = Set(),  // the groups that it has been in while it's been stuck
   longest_stuck_ms: Int = 0,
   gave_way_to: List<Size> = [],  // the groups that have read since it was stuck for too long
-  resumes_at: Int? = none,       // if it has been cut off
+  times_cut_off: Int = 0,
+  resumes_at: Int? = none,
   left_at: Int? = none,
   groups: List<Size> = [],  // each that it has been in
 }
@@ -159,9 +161,11 @@ fn Crowd.check_waits(edit self) {
     still_ms = @ms - (@active_at.get(group) else -1)
     if player.id is not none and player.inbox.is_empty() and still_ms > 0 {
       player.stuck_ms += 1
+      if @reading is none { player.idle_disk_ms += 1 }
       player.waited_in.add(group)
     } else {
       player.stuck_ms = 0
+      player.idle_disk_ms = 0
       player.waited_in.clear()
     }
 
@@ -173,7 +177,9 @@ fn Crowd.check_waits(edit self) {
       continue
     }
 
+    // Another group's turn may be what uses up the room, so with large blocks it can come first.
     expect @reading is not none
+      or (@socket_room is not none and player.idle_disk_ms <= lag_ms * player.waited_in.size)
     if @reading is some(reading) and reading.starts_at == @ms {
       expect not player.gave_way_to.has(reading.run.group)
       player.gave_way_to.push(reading.run.group)
@@ -296,7 +302,11 @@ fn Crowd.cut_off(edit self) {
     player.answers_at = none
     player.inbox.clear()
     player.habit.stalls_on = none
-    player.resumes_at = @ms + player.habit.block_time
+
+    // It backs off, as fetch does. Otherwise callers who each need more than the lag for a block
+    // could cut each other off for ever.
+    player.times_cut_off += 1
+    player.resumes_at = @ms + player.habit.block_time * player.times_cut_off
   }
 }
 
@@ -473,6 +483,27 @@ test "callers who jostle for a few large blocks are served within the rules" (
   _ = play(jostling_crowd(seed), Setup { ..tight_setup(seed), socket_room })
 }
 
+fn compete_for_large_blocks(seed: u64) {
+  setup = Setup { ..tight_setup(seed), max_positions: each(1, 2, 3), buffer_share: 2 }
+  _ = play(jostling_crowd(seed), Setup { ..setup, socket_room: 0 })
+}
+
+test "groups that compete for the fewest large blocks are served within the rules" (seed: u64) {
+  compete_for_large_blocks(seed)
+}
+
+test "a caller who has no room waits no longer than the lag for another group's members" {
+  compete_for_large_blocks(14883181670799678819)
+}
+
+test "callers who cut each other off finish, if they back off" {
+  compete_for_large_blocks(13041669)
+}
+
+test "a caller may wait for another group's turn, and then for room" {
+  compete_for_large_blocks(935754)
+}
+
 test "a caller who's moved just as its lag runs out is served from its new group's buffer" {
   seed: u64 = 18291982924565380424
   _ = play(jostling_crowd(seed), tight_setup(seed))
@@ -498,6 +529,31 @@ test "a stream of callers who stall uses one allowed lag between them" {
   // pace.
   time_taken = crowd.players[0].time_taken()
   expect time_taken <= block_count + 200 + time_taken / 10 + 32 * stallers.size
+}
+
+fn Crowd.count_cut_off(self) -> Size { @players.count(player => player.times_cut_off > 0) }
+
+// Each of these stops reading at a different block, until the first caller is done.
+fn stallers(count: Size, apart: Size) -> List<Habit> {
+  List.filled_by(count, i => Habit { block_time: 1, stalls_on: apart * i, stall_time: 1000 })
+}
+
+test "a stream of callers who stall on large blocks also uses one allowed lag between them" {
+  setup = Setup { max_positions: 1, buffer_share: 4, lag_ms: 100, socket_room: 0 }
+  crowd = play([Habit { block_time: 1 }] + stallers(10, apart: 25), setup)
+
+  // With room for one block, the disk and the caller take turns.
+  time_taken = crowd.players[0].time_taken()
+  expect time_taken <= 2 * block_count + 100 + time_taken / 10 + 32 * 10
+  expect crowd.count_cut_off() == 7
+}
+
+test "a much slower caller can't drag down a group whose buffer has given up room to stalled ones" {
+  slow = Habit { block_time: 25, arrives_at: 100 }
+  setup = Setup { max_positions: 1, buffer_share: 9, socket_room: 0 }
+  crowd = play([Habit { block_time: 1 }, slow] + stallers(4, apart: 1), setup)
+  time_taken = crowd.players[0].time_taken()
+  expect crowd.count_cut_off() == 0 and time_taken <= block_count + 2 * max_lag_ms + time_taken / 10
 }
 
 test "a stalled caller holds up its group for the allowed lag, while another keeps the disk busy" {

@@ -400,3 +400,59 @@ test "stalled callers don't take the server past its limit" {
     expect stalled.map(gets_its_block) == [false, false, false, true, true, true, true]
   })
 }
+
+test "a busy caller isn't cut off or held up by stalled ones, who can resume" {
+  with_large_blocks("--max-positions 1 --disk-rate 2000000", () => {
+    // This caller confirms a block, and then stalls.
+    var download = Download.new(), offsets = List<Size>()
+    _ = tasks.all(
+      () => {
+        download.resume(net.connect("127.0.0.1", 8090), (offset, _) => {
+          offsets.push(offset)
+          if offsets.size == 2 { _ = tasks.sleep(5s) }
+        }) catch _ {}
+      },
+      () => {
+        stalled = List.filled_by(7, number => stall_on(number))
+        expect stalled.count(gets_its_block) == 3
+      },
+      () => for _ in 0..6 { download_promptly() },
+    )
+
+    // A Download fails if it's sent a block that it has.
+    expect offsets.size == 2
+    download.resume(net.connect("127.0.0.1", 8090), (offset, _) => offsets.push(offset))
+    expect offsets.sorted() == List.filled_by(12, number => number * large_block)
+  })
+}
+
+// No block takes longer than the allowed lag, a seek and a read of two.
+fn download_promptly() {
+  var download = Download.new(), last_at = Clock.monotonic()
+  download.resume(net.connect("127.0.0.1", 8090), (_, _) => {
+    expect Clock.monotonic() - replace(edit last_at, Clock.monotonic()) <= 100ms + 8ms + 80ms + 10ms
+  })
+}
+
+test "slow readers aren't cut off while there's room for their blocks" {
+  with_large_blocks("--max-positions {each(1, 2)} --disk-rate 2000000", () => {
+    slow = List.filled_by(3, number => stall_on(number))
+    for _ in 0..2 { download_promptly() }
+    expect slow.all(gets_its_block)
+  })
+}
+
+test "a block only counts while it's written if it's over 64 KiB" {
+  block_size = each(65_536, 65_537)
+  limits = "--block-size {block_size} --max-positions 1 --max-buffered 4 --max-lag 100ms"
+  scenarios.run(
+    main,
+    settings: "--listen 127.0.0.1:8090 --file dump {limits}".words().list(),
+    files: [("dump", List.filled(12 * block_size, u8('x')))],
+    () => main_host().run_function(() => {
+      stalled = List.filled_by(7, number => stall_on(number))
+      callers = count_in(send("operator", "stats\n"), "callers")
+      expect callers == if block_size == 65_536 { stalled.size } else { 4 }
+    }),
+  )
+}

@@ -61,23 +61,25 @@ fn Carousel.limit_waits_for_room(edit self, now: MonotonicTime) {
   for group in 0..@groups.size {
     if not @has_starved_member(group) or @is_pinned(group) { continue }
     is_out_of_patience = now >= @groups[group].patience.hold(now)
-    @limit_wait_for_takers(@starved_pace(group), is_out_of_patience, now)
+    @limit_wait_for_takers(group, is_out_of_patience, now)
     if @cut_off.is_empty() { @cut_off = @callers_to_cut_off(is_out_of_patience, now) }
   }
 }
 
-// Leaves behind the callers, in any group, who have had long enough to take its oldest block.
+// Leaves behind the callers, in any group, who have had long enough to take its oldest block. The
+// waiting group shares no reads with the others, so it has no more patience for those of its speed.
 fn Carousel.limit_wait_for_takers(
   edit self,
-  pace: Duration,
+  group: Size,
   is_out_of_patience: Bool,
   now: MonotonicTime,
 ) {
+  pace = @starved_pace(group)
   for _, edit caller in @callers {
     if not @groups[caller.group].keeps_oldest_for(caller) { continue }
     caller.mark_awaited(now)
     is_stalled = caller.speedometer.silence(now) >= @limits.max_lag
-    if is_stalled or (is_out_of_patience and drags(caller, pace, now)) {
+    if is_stalled or (is_out_of_patience and (caller.group != group or drags(caller, pace, now))) {
       caller.footing = :straggling
       @counts.left_behind += 1
     }
