@@ -58,13 +58,42 @@ pub type Buffer {
   claim every index, slot in @slots { slot.agrees_with(@reads[@reads.size - @slots.size + index]) }
   claim every method except [hand_out, fill] { @reads == old @reads }
 
+  // A block only lingers while it's being written, and only a large block's writes are followed.
+  claim every slot in @lingering { slot.is_being_written() and slot.block.is_large() }
+  claim every slot in @slots { slot.block.is_large() or not slot.is_being_written() }
+
+  // A block that's being written stays among those that `size` counts.
+  claim every method except [finish_write] {
+    every id: CallerId {
+      every number: Size {
+        if (old self).is_writing(id, number) { @is_writing(id, number) }
+      }
+    }
+  }
+
+spec fn Slot.is_writing(self, id: CallerId, number: Size) -> Bool {
+  @block.number == number and any write in @writes { write.id == id }
+}
+
+pub spec fn Buffer.is_writing(self, id: CallerId, number: Size) -> Bool {
+  (any slot in @slots { slot.is_writing(id, number) })
+    or any slot in @lingering { slot.is_writing(id, number) }
+}
+
+pub spec fn Buffer.is_writing_large_block(self) -> Bool {
+  (any slot in @slots { slot.is_being_written() and slot.block.is_large() })
+    or any slot in @lingering { slot.is_being_written() and slot.block.is_large() }
+}
+
 pub spec fn Buffer.shared_reads(self) -> Int { @reads.count(entry => entry.is_shared()) }
 
 // This counts the blocks that are still being read or written, since they take memory too.
-pub fn Buffer.size(self) -> Size { @slots.size + @reserved + @lingering.size }
+pub fn Buffer.size(self) -> Int { @slots.size + @reserved + @lingering.size }
 
 // It has no block to hand out.
 pub fn Buffer.is_empty(self) -> Bool { @slots.is_empty() }
+
+pub spec fn Buffer.lingering_count(self) -> Int { @lingering.size }
 
 // The writes of each lingering block, in the order that they began.
 pub fn Buffer.lingering_writes(self) -> List<List<Write>> { @lingering.map(slot => slot.writes) }
@@ -80,6 +109,8 @@ fn Buffer.excess(self) -> Size { max(@slots.size + @run_length() - @capacity, 0)
 
 // How much of its size the next `reserve` gives back.
 pub fn Buffer.reusable(self) -> Size {
+  claim @is_writing_large_block() or @size() - result + @run_length() <= @capacity
+
   @reserved + @slots[..@excess()].count(slot => not slot.is_being_written())
 }
 
@@ -148,7 +179,11 @@ pub fn Buffer.hand_out(edit self, id: CallerId, caller: Caller, now: MonotonicTi
   claim (result is not none) == (old self).can_serve(caller.progress)
   claim if result is some(handout) { caller.progress.wants(handout.block.number) }
   claim if result is some(handout) { (old self).holds(handout.block) }
-  claim @reads.size == (old @reads).size
+  claim if result is some(handout) and handout.block.is_large() {
+    @is_writing(id, handout.block.number)
+  }
+
+  claim @reads.size == (old @reads).size and @size() == (old self).size()
   claim @shared_reads()
     == (old self).shared_reads() + if result?.shares_read == true { 1 } else { 0 }
 
@@ -175,13 +210,32 @@ pub fn Buffer.hand_out(edit self, id: CallerId, caller: Caller, now: MonotonicTi
 }
 
 pub fn Buffer.finish_write(edit self, id: CallerId) {
-  for edit slot in @slots { slot.writes.retain(write => write.id != id) }
-  for edit slot in @lingering { slot.writes.retain(write => write.id != id) }
+  claim @size() <= (old self).size()
+  claim every other: CallerId {
+    every number: Size {
+      @is_writing(other, number) == (other != id and (old self).is_writing(other, number))
+    }
+  }
+
+  remove_writes(edit @slots, id)
+  remove_writes(edit @lingering, id)
   @lingering.retain(slot => slot.is_being_written())
 }
 
-pub fn Buffer.drop_oldest(edit self, count: Size) {
+fn remove_writes(edit slots: [Slot], id: CallerId) {
+  claim every at, slot in slots {
+    was = (old slots)[at]
+    identical(slot, Slot { ..was, writes: was.writes.filter(write => write.id != id) })
+  }
+
+  for edit slot in slots { slot.writes.retain(write => write.id != id) }
+}
+
+fn Buffer.drop_first(edit self, count: Size) {
   require count <= @slots.size
+  claim @slots == (old @slots)[count..]
+  claim @size()
+    == (old self).size() - (old @slots)[..count].count(slot => not slot.is_being_written())
 
   @lingering.append(@slots[..count].filter(slot => slot.is_being_written()))
   @slots.remove_range(0, count)
@@ -190,6 +244,11 @@ pub fn Buffer.drop_oldest(edit self, count: Size) {
 // Drops the oldest blocks, whoever wants them, to make room for a read of `count` more.
 pub fn Buffer.reserve(edit self, count: Size) {
   require count <= @run_length()
+  claim @size() == (old self).size() - (old self).reusable() + count
+  claim every progress: Progress {
+    if @can_serve(progress) { (old self).can_serve(progress) }
+  }
+
   claim every number: Size {
     if @has_number(number) { (old self).has_number(number) }
   }
@@ -202,7 +261,7 @@ pub fn Buffer.reserve(edit self, count: Size) {
     }
   }
 
-  @drop_oldest(@excess())
+  @drop_first(@excess())
   @reserved = count
 }
 
@@ -218,4 +277,17 @@ pub fn Buffer.fill(edit self, blocks: List<Block>) {
   @reads = proof_only(@reads + blocks.map(block => Read { number: block.number, recipients: [] }))
 }
 
-pub fn Buffer.clear(edit self) { @drop_oldest(@slots.size) }
+pub fn Buffer.drop_oldest(edit self) {
+  require not @is_empty()
+  claim every caller: Caller {
+    every number: Size {
+      if (old self).owes(caller, number) and not (old self).keeps_oldest_for(caller) {
+        @owes(caller, number)
+      }
+    }
+  }
+
+  @drop_first(1)
+}
+
+pub fn Buffer.clear(edit self) { @drop_first(@slots.size) }

@@ -4,7 +4,7 @@ part lag, reading, regrouping, room
 
 import bitset { BitSet }
 import /share/protocol { Answer }
-import ./buffer { Block, Buffer }
+import ./buffer { Block, Buffer, Write }
 import ./caller { Caller, CallerId }
 import ./patience { Lag, Patience }
 import ./placement { Offer }
@@ -44,6 +44,16 @@ pub type Carousel {
   claim every id, caller in @callers { Int(id) < @next_id and caller.group < @groups.size }
   claim every method { @limits == old @limits and @block_count == old @block_count }
 
+  // The blocks that are buffered, being read or being written stay within the limit.
+  claim @groups.sum(group => group.buffer.size()) <= @limits.max_buffered
+  claim every method except [leave, finish_write] {
+    every id: CallerId {
+      every number: Size {
+        if (old self).is_writing(id, number) { @is_writing(id, number) }
+      }
+    }
+  }
+
   // Every read is counted, and it's counted as shared exactly if it went to two different callers.
   claim @counts.blocks_read == @groups.sum(group => group.buffer.reads.size)
   claim @counts.reads_shared == @groups.sum(group => group.buffer.shared_reads())
@@ -53,6 +63,11 @@ pub type Carousel {
     every other: CallerId {
       identical(@progress_of(other), (old self).progress_of(other))
     }
+  }
+
+  // Only a turn at the disk cuts anyone off.
+  claim every method except [next_turn, limit_waits_for_room] {
+    every id in @cut_off { (old @cut_off).has(id) }
   }
 
   // Nobody loses their place in line for the disk.
@@ -67,6 +82,8 @@ pub type Carousel {
     rebalance,
     enforce_lag,
     limit_wait,
+    limit_waits_for_room,
+    limit_wait_for_takers,
   ] {
     every other: CallerId { @silent_since(other) == (old self).silent_since(other) }
   }
@@ -156,6 +173,12 @@ pub fn Carousel.leave(edit self, id: CallerId) {
     other == id or identical(@callers.get(other), (old @callers).get(other))
   }
 
+  claim every other: CallerId {
+    every number: Size {
+      if other != id and (old self).is_writing(other, number) { @is_writing(other, number) }
+    }
+  }
+
   caller = @callers.swap_remove(id) else return
   @finish_write(id)
   if caller.progress.is_complete() { @counts.finished += 1 }
@@ -192,6 +215,8 @@ pub fn Carousel.next_block(edit self, id: CallerId, now: MonotonicTime) -> Block
   }
 
   claim @keeps_silences(old self, now) and (result is none or @silent_since(id) is not none)
+
+  claim if result is some(block) and block.is_large() { @is_writing(id, block.number) }
 
   // This is the record that shared reads are counted from.
   claim if result is some(block) {
@@ -247,12 +272,15 @@ pub data Turn { run: Run?, has_regrouped: Bool, has_cut_off: Bool }
 // `is_held_up`. If it gives a run, call `finish_read` before the next.
 pub fn Carousel.next_turn(edit self, now: MonotonicTime) -> Turn {
   // A waiting caller's group gets the disk, or moves up the line for it, unless it has a member
-  // who's still within the allowed lag.
+  // who's still within the allowed lag, or large blocks have taken all the room.
   claim every _, caller in @callers {
     if @is_waiting(caller) and not @may_wait(caller.group, now) {
-      result.run is some(run)
-        and (run.group == caller.group
-          or @place_in_line(caller.group) < (old self).place_in_line(caller.group))
+      if result.run is some(run) {
+        run.group == caller.group
+          or @place_in_line(caller.group) < (old self).place_in_line(caller.group)
+      } else {
+        @may_wait_for_room(now)
+      }
     }
   }
 
@@ -261,12 +289,31 @@ pub fn Carousel.next_turn(edit self, now: MonotonicTime) -> Turn {
     if @is_waiting(caller) and result.run is none { @is_held_up() }
   }
 
+  // A caller is only cut off for want of room, and its connection is told.
+  claim every id in @cut_off { (old @cut_off).has(id) or @may_cut_off(id, now) }
+  claim result.has_cut_off == not @cut_off.is_empty()
+
   claim @keeps_silences(old self, now)
   claim result.has_regrouped or @has_nobody_to_wake(old self)
 
   @drop_spare_blocks()
   has_regrouped = @rebalance(now)
   run = @start_read()
+  prove every _, caller in @callers {
+    if @is_waiting(caller) and run is none { @is_pinned(caller.group) or @has_no_room() }
+  }
+
+  prove every _, caller in @callers {
+    if @is_waiting(caller) and not @may_wait(caller.group, now) {
+      if run is some(chosen) {
+        chosen.group == caller.group
+          or @place_in_line(caller.group) < (old self).place_in_line(caller.group)
+      } else {
+        @waits_for_room(caller.group)
+      }
+    }
+  }
+
   if run is none { @limit_waits_for_room(now) }
   Turn { run, has_regrouped, has_cut_off: not @cut_off.is_empty() }
 }

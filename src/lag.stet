@@ -58,7 +58,7 @@ fn Carousel.waits_for(self, group: Size, caller: Caller) -> Bool {
 // While this is true, time alone can change what `next_turn` does.
 pub fn Carousel.is_held_up(self) -> Bool {
   claim every _, caller in @callers {
-    if @is_waiting(caller) and @is_pinned(caller.group) { result }
+    if @is_waiting(caller) and (@is_pinned(caller.group) or @has_no_room()) { result }
   }
 
   is_full = @free_room() == 0

@@ -30,8 +30,11 @@ fn Carousel.start_read(edit self) -> Run? {
   claim every group in 0..@groups.size {
     every number: Size {
       if (old self).needs(group, number) and not (old self).is_pinned(group) {
-        result is some(run)
-          and (run.group == group or @place_in_line(group) < (old self).place_in_line(group))
+        if result is some(run) {
+          run.group == group or @place_in_line(group) < (old self).place_in_line(group)
+        } else {
+          @has_no_room() and @is_out_of_room()
+        }
       }
     }
   }
@@ -107,6 +110,10 @@ fn Carousel.next_run(self, group: Size) -> Run? {
   require group < @groups.size
   claim if result is some(run) { run.first < run.first + run.count <= @block_count }
   claim if result is some(run) { run.group == group and @is_next_run(run) }
+  claim every _, caller in @callers {
+    if result is not none { not @waits_for(group, caller) }
+  }
+
   claim every number: Size {
     if @needs(group, number) and not @is_pinned(group) { result is not none }
   }

@@ -12,7 +12,7 @@ pub data Counts {
   merges: Int = 0,
 }
 
-pub data GroupStats { number: Size, head: Size, callers: Int, stragglers: Int, buffered: Size }
+pub data GroupStats { number: Size, head: Size, callers: Int, stragglers: Int, buffered: Int }
 
 pub data Stats { counts: Counts, callers: Size, buffered: Int, groups: List<GroupStats> }
 

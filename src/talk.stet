@@ -83,6 +83,10 @@ fn download(edit connection: Connection, seat: Seat) fails EndReason {
 
 // If the caller is cut off, the write fails partway and the connection is reset.
 fn send_block(edit connection: Connection, seat: Seat, block: Block) fails EndReason {
+  // A large block counts against the limit until it has been written, and no longer.
+  claim before Hub.finish_write(_) { Connection.send returned _ }
+  claim if succeeds and block.is_large() { Hub.finish_write(seat.id) called }
+
   if not block.is_large() { return connection.send(block.frame.value) }
   tasks.cancel_when(
     () => connection.send(block.frame.value),
