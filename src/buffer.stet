@@ -279,6 +279,10 @@ pub fn Buffer.fill(edit self, blocks: List<Block>) {
 
 pub fn Buffer.drop_oldest(edit self) {
   require not @is_empty()
+  claim every progress: Progress {
+    if @can_serve(progress) { (old self).can_serve(progress) }
+  }
+
   claim every caller: Caller {
     every number: Size {
       if (old self).owes(caller, number) and not (old self).keeps_oldest_for(caller) {

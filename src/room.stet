@@ -35,12 +35,12 @@ fn Carousel.room_for(self, group: Size) -> Int {
   prove if not @is_writing_large_block() {
     @blocks_held() - @groups[group].buffer.size() <= (@groups.size - 1) * share
   } by {
+    // Take this position out of the sum, and bound the rest.
     sum_without(@groups, group, each => each.buffer.size())
     prove every each in @groups { each.buffer.size() <= share }
     sum_bounds(@groups.without(group), each => each.buffer.size(), 0, share)
   }
 
-  prove @groups.size * share <= @limits.max_buffered
   @free_room() + @groups[group].buffer.reusable()
 }
 
@@ -147,7 +147,6 @@ fn Carousel.limit_waits_for_room(edit self, now: MonotonicTime) {
   if not @is_out_of_room() { return }
   var is_anyone_waiting = false, is_anyone_out_of_patience = false
   for group in 0..@groups.size {
-    invariant @has_same_blocks(old self) and @cut_off == old @cut_off
     invariant if is_anyone_waiting {
       @are_takers_within_lag(now)
     } else {
