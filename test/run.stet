@@ -19,6 +19,7 @@ fn main() {
 
   serve_a_crowd(contents)
   with_server("--file dump --block-size {16 << 20}", () => check_fetch(contents))
+  stall_on_the_largest_blocks()
   serve_the_end_of_a_terabyte()
   serve_the_most_blocks()
 }
@@ -57,6 +58,35 @@ fn check_fetch(contents: [u8]) {
   _ = exec.output(exec.any_program("{folder}/fetch", arguments), timeout: 2m)
   if io.read("copy") != contents { panic("fetch saved the wrong bytes") }
   io.remove("copy")
+}
+
+// Each stalled caller asks for a different block, and there's only room for four.
+fn stall_on_the_largest_blocks() {
+  io.open_to_write("large").resize(8 << 24)
+  flags = "--block-size {16 << 20} --max-buffered 4 --max-positions 2 --max-lag 100ms"
+  with_server("--file large --disk-rate 2000000000 {flags}", () => {
+    stalled = List.filled_by(8, _ => connect())
+    for number, socket in stalled {
+      for other in 0..8 {
+        if other != number { socket.add("have {other} {other}\n") }
+      }
+
+      socket.add("join\n")
+    }
+
+    for _ in 0..200 {
+      if read_stats()["blocks_sent"] == 8 { break }
+      _ = tasks.sleep(100ms)
+    }
+
+    stats = read_stats()
+    if stats["callers"] != 4 or stats["buffered"] != 4 { panic("the limit wasn't kept exactly") }
+
+    var download = Download.new()
+    download.resume(connect(), (_, _) => {})
+  })
+
+  io.remove("large")
 }
 
 // The file is sparse, so it takes no room.
