@@ -1,14 +1,10 @@
 # Notes
 
 ## Open questions
-- **Is the allowed lag a time or a distance?** It's taken to be a time, `--max-lag`: how long a group may keep a ready caller waiting for one who has stalled or is much slower. Members within twice each other's speed wait for each other without limit, while they keep confirming blocks, since that's what lets them share reads. The distance between a group's members is limited too, by its share of the buffer.
-- **Should groups of very different speeds merge when one laps the other?** They don't, since the slow callers would hold up the fast ones and then be moved straight out again.
-- **Should a caller who's waiting for its group to come round always get a free position?** It only does while the group is waiting for a member. If the group keeps up with the disk, the caller waits for up to a lap, and then shares its reads. Moving it would finish it sooner, but would take disk time from the others.
-- **How slow may a caller be?** The server doesn't hear answers while a write to that caller is stuck, and gives up on the write after a minute. That can drop a caller who's still answering, at under about 6 KB a second, which is an exception to rule 1. `fetch` then resumes. A longer limit would keep stalled callers for longer too.
-- **Who is the operator?** There's no sign-in. Anyone who may download may also ask for the counts, which name no caller.
+- **Should a caller who's still reading its block, slowly, count as stuck on it?** It does, once the write has lasted the allowed lag, since sparing it would break the limit or the lag. So if more callers than `--max-buffered` each need longer than the lag for one large block, they can keep cutting each other off, and `fetch` may give up. README.md says which options avoid that.
 
 ## Rules that must always hold
-1. I'm told that I'm done only when I've confirmed every block, however often I changed groups, and if I keep answering I get there.
+1. I'm told that I'm done only when I've confirmed every block, however often I changed groups, and if I keep answering I get there. I may have to resume if I read under about 6 KB a second, or if there's no room for my block.
 2. I'm never sent a block that I've confirmed.
 3. Each block that I get has its number, the file's bytes at that place, and a checksum of both.
 4. A stalled caller never keeps me waiting for longer than the allowed lag. After that I only wait for the disk, and for callers who are making progress.
@@ -18,6 +14,7 @@
 8. I'm never cut off while there's room for my block.
 
 ## Other rules
+- The allowed lag is a time, `--max-lag`: how long a group may keep a ready caller waiting for one who has stalled or is much slower. Members within twice each other's speed wait for each other without limit, while they keep confirming blocks. The distance between them is limited by the group's share of the buffer.
 - A newcomer joins the fastest group. One who resumes, and wants nothing that a group is about to read, gets a free position if there is one.
 - A caller's speed is taken from its last 32 confirmations. Callers who are faster than the disk count as equally fast.
 - Much slower callers share one allowed lag between them, and their group earns a second of it back in every ten that they don't hold it up.
@@ -25,13 +22,14 @@
 - A caller's silence counts from when it's sent a block, or from when its group starts to wait for it if that's sooner. Only an `ok` ends it.
 - A stalled caller stays in its group, which no longer waits for it, until its confirmations show that it's slow.
 - A caller who was moved, and then doubles its speed, moves to a group that matches.
-- A caller whose group is reading what it already has waits for the group to come round. But if it has confirmed a block, and the group is waiting for a member, it moves to a group that matches or to a free position, if there is one.
-- Two groups merge when they're less than one position's buffer apart, one is at most half as fast again as the other, and the one ahead is about to read something that the one behind wants.
+- A caller whose group is reading what it already has waits for the group to come round. But if it has confirmed a block, and the group is waiting for a member, it moves to a group that matches or to a free position, if there is one. If the group keeps up with the disk, the caller may wait for up to a lap, even while positions are free.
+- Two groups merge when they're less than one position's buffer apart, one is at most half as fast again as the other, and the one ahead is about to read something that the one behind wants. So groups of very different speeds don't merge when one laps the other.
 - Groups take equal turns at the disk, of up to 64 blocks, and pass over blocks that nobody wants.
 - Room for a block that's still being written comes first from what no position is using, and then from old blocks that no member who's keeping up is owed, in any position. A read is shortened to fit.
 - A group that has no room waits for the callers who have yet to take any position's oldest block, and leaves them behind as it would slow members. Only its own members of like speed are waited for without limit.
 - If blocks that are being written fill the limit, a group that needs one waits. Once all of them have been stuck for the allowed lag, or the group has used up the lag that slow callers share, one block is given up and all of its callers are cut off. It's the one whose latest caller has been stuck on it the longest. Nobody is cut off who has been on their block for less than the lag.
 - A caller is dropped after 60 seconds of silence, unless it's waiting for a block. It may get up to 150 more while blocks are still reaching it. The server remembers nothing of a connection that has ended, so a caller resumes by saying what it has.
+- There's no sign-in, so anyone may read `stats`, which names no caller.
 - Reading the ends of the file for its version adds to no count.
 - If the file is written to, or a read fails four times, the server exits with 1. If it's replaced by a rename, the server goes on with the old one.
 - A shutdown doesn't wait for downloads to finish.

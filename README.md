@@ -20,13 +20,25 @@ A TCP server that lets many callers share one pass through a huge file. A few re
 |-|-|-|
 | `--block-size` | 65536 | Bytes in a block, up to 16 MiB |
 | `--max-positions` | 4 | Reading positions that may be open at once, up to 256 |
-| `--max-buffered` | 1024 | Blocks buffered in all. Each position gets an equal share, of at least two |
+| `--max-buffered` | 1024 | Blocks in memory in all. Each position gets an equal share, of at least two |
 | `--max-unconfirmed` | 16 | Blocks that a caller is sent ahead of its answers |
 | `--max-lag` | 2s | How long a group may wait for a stalled or much slower caller |
 | `--seek-time` | 8ms | How long the simulated disk takes to move its arm |
 | `--disk-rate` | 150000000 | Bytes that the simulated disk reads in a second |
 
 Each caller takes two bits of memory for each block of the file, so give a huge file large blocks. If the file would have more than 67,108,864, the server exits with 2 and names the smallest block size that would do. None does for a file over 1 PiB. Finding a caller's next block searches its position's buffer, so a share of more than a few thousand blocks slows the server.
+
+### Large blocks and stalled callers
+
+A block counts against `--max-buffered` for as long as the server holds it, even while it's being written to a caller. Each connection may keep one block of up to 64 KiB besides, so none of this applies at the default block size. Reading a block briefly takes one more copy of it.
+
+Larger blocks that are still being written take room from the buffers, which can slow everyone. If they fill the limit, and someone would have to wait beyond `--max-lag`, the server resets the connections that have been stuck longest on one block, and frees just that block. Those callers may resume.
+
+To have nobody cut off, keep `--block-size` at 65536 or less, or make `--max-buffered` at least the number of callers that you expect at once, counting those who stall. If memory allows neither, make `--max-lag` longer than your slowest caller needs for one block. Otherwise a crowd of slow callers can keep cutting each other off.
+
+### Slow callers
+
+A caller who reads less than about 6 KB a second may be dropped, whatever the options, since the server gives up on a write that's been stuck for a minute. It may resume, as `fetch` does.
 
 ## The protocol
 
@@ -55,7 +67,7 @@ VERSION is one word, which depends on the file's modification time and on its fi
 | `reads_shared` | Blocks that were read once and sent to two or more different callers |
 | `blocks_sent` | What the disk would have read with no sharing |
 | `finished`, `left_behind`, `moves`, `merges` | Downloads completed, times that a group stopped waiting for a caller, callers moved, and groups merged |
-| `callers`, `positions`, `buffered` | How many there are now |
+| `callers`, `positions`, `buffered` | How many there are now. `buffered` includes blocks that are being read, and blocks of over 64 KiB that are being written |
 
 ## What's proved
 
@@ -69,10 +81,11 @@ The numbers are those of the rules in NOTES.md. Most of the proofs are about the
    That these steps add up to a finished download, however often the caller is moved, is only tested.
 2. **No repeats.** A caller is never handed a block that it has confirmed, had when it joined, or has yet to answer for. Only its own `ok` confirms a block, and nothing takes that back. Reading its `have`, `ok` and `again` lines is only tested.
 3. **The right bytes.** If the file doesn't change, each block that's read is framed with its number, its size and the file's bytes at that place. A download sends each frame that it's handed, and nothing else but `done` or an error. The checksum, and that a frame stays as it is between the read and the handout, are only tested.
-4. **The allowed lag.** Say that a caller has nothing to do when the disk asks for its next turn. Then its group gets that turn, or another group does and its own moves up the line, where it never moves back. The only exception is while a member has a buffered block still to take, and has been silent for less than the allowed lag. Only that member's own `ok` ends its silence. If the disk is left idle meanwhile, it's told to ask again. A caller who's moved takes its new group's place in line, and may wait for that group's members too. That it asks promptly, and that much slower callers share one lag between them, are only tested.
-5. **The limits.** The positions, and the blocks in their buffers, never exceed the limits, and the operator's figures leave none out. That counts the room reserved for a read. It doesn't count the one block that each connection may still be writing to its socket. That the options become those limits is only tested.
+4. **The allowed lag.** Say that a caller has nothing to do when the disk asks for its next turn. Then its group gets that turn, or another group does and its own moves up the line, where it never moves back. One exception is while a member has a buffered block still to take, and has been silent for less than the allowed lag. Only that member's own `ok` ends its silence. The other is while the limit is reached and a block of over 64 KiB is being written. Then no position keeps its oldest block for a caller who has been silent for the lag, and if writes hold every block and all have lasted the lag, someone is cut off. If the disk is left idle meanwhile, it's told to ask again. A caller who's moved takes its new group's place in line, and may wait for that group's members too. That it asks promptly, that room which is given up gets used, and that much slower callers share one lag between them, are only tested.
+5. **The limits.** The positions and the blocks never exceed the limits, and the operator's figures leave none out. That counts the buffers, the room reserved for a read, and each block of over 64 KiB from when it's handed to a connection until that has written it or ended. That the options become those limits is only tested, and the process's memory was only measured by hand.
 6. **Shared reads.** `blocks_read` is the number of blocks that were read, and `reads_shared` is exactly the number of those that were handed to two different callers. A block counts once it's handed to a connection, even if that's then lost, and a caller who reconnects counts as a new one. Printing the counts is only tested.
 7. **What `fetch` saves.** It only renames its file after a download in which no write failed, and after a sync that followed the last write. It never joins a server whose version, size or block size differs from the first that it was told. That it checks each block, and has them all when it stops, is only tested.
+8. **Being cut off.** A caller is only picked to be cut off when every block that the limit allows is held for nothing but a write, and its own write has lasted the allowed lag. That someone is waiting, that it's the callers stuck longest on one block, and that their connections then close, are only tested.
 
 The server never starts on a file of more than 67,108,864 blocks, and the smallest block size that it works out for a file is exactly that. The message and the exit code are only tested.
 
@@ -85,11 +98,11 @@ No index, sum or division in the server's own code can fail, unless a counter ov
 
 ## What's only tested
 
-- That every caller who keeps answering does finish, and how long a stalled one holds up the rest, whether the disk is idle or busy with other groups. src/crowd.tests plays generated crowds with generated limits, down to a buffer of two blocks, one unconfirmed block, and a file that's empty or shorter than a buffer.
+- That every caller who keeps answering does finish, and how long a stalled one holds up the rest, whether the disk is idle or busy with other groups. src/crowd.tests plays generated crowds with generated limits, with small blocks and large ones, down to a buffer of two blocks, one unconfirmed block, and a file that's empty or shorter than a buffer.
 - The other counts. The crowds keep exact books of `blocks_sent`, `seeks`, `finished`, `callers`, `positions` and each group's members. They check `moves`, `merges` and `left_behind` against where the callers are before and after each turn. That only gives a floor for `left_behind` in a turn that regroups anyone, and for the other two in a turn that has both.
 - That the right callers are moved and merged (examples in src/crowd.tests and src/carousel.tests).
 - The whole server, with callers who stall or never read, as well as timeouts, shutdown, and a file that changes, fails or is replaced (src/main.tests).
 - What the version depends on (src/dump.tests).
 - That a turn at the disk takes little work on a huge file (src/carousel.tests).
 - The rest of `fetch`, including two at once, long waits, broken connections, a full disk and a power cut (src/fetching.tests).
-- 300 callers on real sockets, the largest block, the most blocks, and the end of a terabyte file (test/run.stet).
+- 300 callers on real sockets, callers who stall on the largest block, the most blocks, and the end of a terabyte file (test/run.stet).
