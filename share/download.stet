@@ -74,6 +74,7 @@ pub fn Download.resume<E>(edit self, socket: net.Conn, store: fn(Size, [u8]) fai
 fn Download.join(edit self, edit connection: Connection) -> Layout {
   // A download never goes on with another version, size or block size.
   claim if old @edition is some(first) { @edition == first and (fails or result == first.layout) }
+  claim if succeeds { last read_reply(_) returned :file(told) and @edition == told }
 
   connection.send("info\n")
   :file(edition) = read_reply(edit connection) else fail Failure.bad_reply
