@@ -1,21 +1,24 @@
 # Notes
 
 ## Open questions
-- **Should a caller who's still reading its block, slowly, count as stuck on it?** It does, once the write has lasted the allowed lag, since sparing it would break the limit or the lag. So if more callers than `--max-buffered` each need longer than the lag for one large block, they can keep cutting each other off, and `fetch` may give up. README.md says which options avoid that.
+- **May a stalled file get back in line without a confirmation?** It does if one of its callers has nothing left to answer for, as after `again`. The ticket only names a confirmation or a newcomer, but that caller has no block to confirm, so it would wait for ever, against rules 1 and 10.
+- **Does the naming rule cover `fetch --name`?** It does beside `--get`, since the ticket says "any name". It doesn't for a `--file` server, where nothing changes.
 
 ## Rules that must always hold
 1. I'm told that I'm done only when I've confirmed every block, however often I changed groups, and if I keep answering I get there. I may have to resume if I read under about 6 KB a second, or if there's no room for my block.
 2. I'm never sent a block that I've confirmed.
 3. Each block that I get has its number, the file's bytes at that place, and a checksum of both.
-4. A stalled caller never keeps me waiting for longer than the allowed lag. After that I only wait for the disk, and for callers who are making progress.
-5. The server never has more reading positions or blocks than I, the operator, allowed, however many callers stall. A block counts while it's being written to a caller too, unless it fits in the 64 KiB that each connection may keep.
+4. A stalled caller, of my file or any other, never keeps me waiting for longer than the allowed lag. After that I only wait for the disk, and for callers who are making progress.
+5. The server never has more reading positions or blocks than I, the operator, allowed, however many callers stall and however many files they want. A block counts while it's being written to a caller too, unless it fits in the 64 KiB that each connection may keep.
 6. A read is counted as shared only if it went to two different callers.
 7. Whenever `fetch` puts a file at NAME, every block of it was checked and is on the disk, and all came from one version.
 8. I'm never cut off while there's room for my block.
+9. Every block that I get is from the file that I opened.
+10. However busy the other files are, and however short the hold, my download finishes.
 
 ## Other rules
 - The allowed lag is a time, `--max-lag`: how long a group may keep a ready caller waiting for one who has stalled or is much slower. Members within twice each other's speed wait for each other without limit, while they keep confirming blocks. The distance between them is limited by the group's share of the buffer.
-- A newcomer joins the fastest group. One who resumes, and wants nothing that a group is about to read, gets a free position if there is one.
+- A newcomer joins its file's fastest group. One who resumes, and wants nothing that a group is about to read, gets a free position if there is one. While any file waits, no position is free for a file that has one.
 - A caller's speed is taken from its last 32 confirmations. Callers who are faster than the disk count as equally fast.
 - Much slower callers share one allowed lag between them, and their group earns a second of it back in every ten that they don't hold it up.
 - A caller who's left behind at under half its group's speed moves to a group of its own speed, or else to a free position, or else to the slowest group that won't slow it down. If it stays, it takes what it can, and collects the rest on a later lap.
@@ -28,11 +31,21 @@
 - Room for a block that's still being written comes first from what no position is using, and then from old blocks that no member who's keeping up is owed, in any position. A read is shortened to fit.
 - A group that has no room waits for the callers who have yet to take any position's oldest block, and leaves them behind as it would slow members. Only its own members of like speed are waited for without limit.
 - If blocks that are being written fill the limit, a group that needs one waits. Once all of them have been stuck for the allowed lag, or the group has used up the lag that slow callers share, one block is given up and all of its callers are cut off. It's the one whose latest caller has been stuck on it the longest. Nobody is cut off who has been on their block for less than the lag.
+- A caller who's still reading its block, slowly, counts as stuck on it once the write has lasted the allowed lag.
+- A file needs a position while one of its callers has a block still to be sent, and hasn't stalled. If it stops needing one while it waits, it loses its place in line.
+- Positions are given up between reads, and only as many as there are files waiting. A stalled file goes first. Next is the slowest group of the file that has the most, whose callers join that file's next slowest, and count as `moves`.
+- A file's hold counts from when it last went from no position to one. However short the hold, it keeps the position until it has had one read, if it needs one. When it gets a position back, it reads on from where it stopped.
+- A file that's giving up its position keeps it if nobody is waiting for it any longer.
+- While a file waits, a caller who owes no answer, but leaves a block untaken for the allowed lag, counts as stalled too. Its file goes to the back of the line.
 - A caller is dropped after 60 seconds of silence, unless it's waiting for a block. It may get up to 150 more while blocks are still reaching it. The server remembers nothing of a connection that has ended, so a caller resumes by saying what it has.
 - There's no sign-in, so anyone may read `stats`, which names no caller.
 - Reading the ends of the file for its version adds to no count.
-- If the file is written to, or a read fails four times, the server exits with 1. If it's replaced by a rename, the server goes on with the old one.
+- If a `--file` is written to, or a read fails four times, the server exits with 1. A file in a folder is withdrawn instead, and a write to it is noticed in about a second even if nobody is reading it. If a file is removed, or replaced by a rename, the server goes on with the old one.
+- When its last file is withdrawn, the server gives the callers a second to hear of it before it exits.
+- A file that can't be read at start-up is logged and left out, and has no line in `stats`. If that leaves none, or the folder can't be listed, the server exits with 1.
+- `list` and `open` get `error bad_line` from a `--file` server, and so does `open` with anything but one word from any server.
 - A shutdown doesn't wait for downloads to finish.
 - `fetch` gives up after ten failed attempts in a row that bring nothing, or at once if the file's version, size or block size changes. Running it again starts from nothing.
-- Once it has joined, `fetch` waits for blocks without limit, and calls again after each quiet ten minutes. If it has every block, it saves the file even if `done` never comes.
-- `fetch` fails if another is using NAME.part, or if that's a symbolic link. It replaces any file called NAME.
+- Once it has joined, `fetch` waits for blocks without limit, and calls again after each quiet ten minutes. For a file in a folder it only hangs up once it has joined again, so that the file keeps its place in line. If it has every block, it saves the file even if `done` never comes.
+- `fetch` fails if another is using NAME.part, or if that's a symbolic link. It replaces any file called NAME. It removes NAME.part if the server doesn't have the file, or is of the wrong kind.
+- `fetch --all` only goes on after a file that's withdrawn, or that changes once its download has begun. Any other failure stops it.
