@@ -12,7 +12,7 @@ pub type Capacity = Size where it >= 2
 pub const max_small_block_size = 64 << 10
 
 // The frame is what goes on the wire. It's built once, however many callers get it.
-pub data Block { number: Size, size: Size, frame: Frozen<List<u8>> }
+pub data Block { file: Size, number: Size, size: Size, frame: Frozen<List<u8>> }
 
 pub fn Block.is_large(self) -> Bool { @size > max_small_block_size }
 

@@ -14,8 +14,9 @@ pub type Footing =
 
 pub type Caller {
   pub readonly progress: Progress,
-  pub readonly group: Size,
-  pub readonly first_run: Int,  // its group's latest run when it came
+  pub readonly file: Size,
+  pub readonly group: Size? = none,  // It has none while its file has no position.
+  pub readonly first_run: Int = 0,   // its group's latest run when it came
   pub footing: Footing = :keeping_up,
   pub readonly speedometer: Speedometer = Speedometer.new(),
   pub readonly pace_at_move: Duration? = none,
@@ -24,9 +25,7 @@ pub type Caller {
   // Changing groups leaves its blocks as they were.
   claim every method except [mark_sent, answer] { identical(@progress, old @progress) }
 
-pub fn Caller.new(take progress: Progress, group: Size, first_run: Int) -> Caller {
-  Caller { progress, group, first_run }
-}
+pub fn Caller.new(take progress: Progress, file: Size) -> Caller { Caller { progress, file } }
 
 pub fn Caller.keeps_up_with(self, group: Size) -> Bool {
   @group == group and @footing is :keeping_up

@@ -1,6 +1,6 @@
-// The reading positions that circle the file, and the group of callers at each. Nothing here waits
+// The reading positions that circle the files, and the group of callers at each. Nothing here waits
 // or uses a port.
-part lag, reading, regrouping, room
+part lag, reading, regrouping, room, sharing
 
 import bitset { BitSet }
 import /share/protocol { Answer }
@@ -21,17 +21,26 @@ pub data Limits {
 } where max_buffered / max_positions >= 2
 
 // A reading position. It's open while it has members, and `head` is where it reads next.
-type Group { buffer: Buffer, patience: Patience, head: Size = 0 }
+type Group { buffer: Buffer, patience: Patience, file: Size = 0, head: Size = 0 }
+
+// One of the files on the disk. They're numbered from 0.
+type File {
+  block_count: BlockCount,
+  head: Size = 0,  // where it reads next, once it gets a position
+}
+
+pub type BlockCounts = List<BlockCount> where it.size >= 1
 
 pub type Carousel {
   limits: Limits,
-  block_count: BlockCount,
+  files: List<File>,
   disk_pace: Duration,  // how long the disk takes to read a block
   groups: List<Group>,
   callers: Map<CallerId, Caller> = Map(),
+  line: List<Size> = [],  // the files that are waiting for a position, in the order that they came
   next_id: Int = 0,
-  last_reader: Size = 0,  // the group that had the latest turn at the disk
-  arm: Size = 0,          // the block that the disk can read without a seek
+  last_reader: Size = 0,       // the group that had the latest turn at the disk
+  arm: (Size, Size) = (0, 0),  // the file and the block that the disk can read without a seek
   counts: Counts = Counts {},
   cut_off: List<CallerId> = [],  // callers who have to give up a block, and haven't yet
 }
@@ -39,10 +48,18 @@ pub type Carousel {
   claim every group in @groups {
     group.buffer.capacity == @limits.max_buffered / @limits.max_positions
       and group.patience.max_lag == @limits.max_lag
+      and group.file < @files.size
   }
 
-  claim every id, caller in @callers { Int(id) < @next_id and caller.group < @groups.size }
-  claim every method { @limits == old @limits and @block_count == old @block_count }
+  claim every id, caller in @callers {
+    Int(id) < @next_id and caller.file < @files.size and (caller.group else 0) < @groups.size
+  }
+
+  claim every method {
+    @limits == old @limits
+      and @files.size == (old @files).size
+      and every at, file in @files { file.block_count == (old @files)[at].block_count }
+  }
 
   // The blocks that are buffered, being read or being written stay within the limit.
   claim @groups.sum(group => group.buffer.size()) <= @limits.max_buffered
@@ -101,7 +118,7 @@ spec fn Carousel.awaits_answer(self, id: CallerId, number: Size) -> Bool {
 // Its group has buffered a block that it lacks, and it may be sent another before it answers.
 spec fn Carousel.is_due_a_block(self, id: CallerId) -> Bool {
   @callers.get(id) is some(caller)
-    and @groups.get(caller.group) is some(group)
+    and @group_of(caller) is some(group)
     and group.buffer.can_serve(caller.progress)
     and caller.progress.unconfirmed.size < @limits.max_unconfirmed
 }
@@ -113,15 +130,16 @@ spec fn Carousel.has_nobody_to_wake(self, before: Carousel) -> Bool {
   }
 }
 
-pub fn Carousel.new(limits: Limits, block_count: BlockCount, disk_pace: Duration) -> Carousel {
-  claim result.limits == limits and result.block_count == block_count
+pub fn Carousel.new(limits: Limits, block_counts: BlockCounts, disk_pace: Duration) -> Carousel {
+  claim result.limits == limits and result.files.map(file => file.block_count) == block_counts
 
   group = Group {
     buffer: Buffer.new(limits.max_buffered / limits.max_positions),
     patience: Patience.new(limits.max_lag),
   }
 
-  Carousel { limits, block_count, disk_pace, groups: List.filled(limits.max_positions, group) }
+  files = block_counts.map(block_count => File { block_count })
+  Carousel { limits, files, disk_pace, groups: List.filled(limits.max_positions, group) }
 }
 
 pub fn Carousel.caller(self, id: CallerId) -> read Caller { @callers.get(id) else has_left() }
@@ -132,12 +150,20 @@ fn Carousel.group(self, number: Size) -> read Group { @groups.get(number) else n
 
 fn no_such_group() -> never { panic("a group's number comes from this carousel") }
 
+fn Carousel.group_of(self, caller: Caller) -> read Group? { @groups.get(try caller.group) }
+
+fn Carousel.file(self, number: Size) -> read File { @files.get(number) else no_such_file() }
+
+fn no_such_file() -> never { panic("a file's number comes from this carousel") }
+
 fn Carousel.is_open(self, group: Size) -> Bool {
   @callers.any((_, caller) => caller.group == group)
 }
 
-fn Carousel.open_at(edit self, group: Size, head: Size) {
+fn Carousel.open_at(edit self, group: Size, file: Size, head: Size) {
   if group >= @groups.size { no_such_group() }
+  if file >= @files.size { no_such_file() }
+  @groups[group].file = file
   @groups[group].head = head
 }
 
@@ -147,22 +173,32 @@ fn Carousel.close_if_empty(edit self, group: Size) {
   if not @is_open(group) { @groups[group].buffer.clear() }
 }
 
-// Adds a caller who already has the blocks in `had`.
-pub fn Carousel.join(edit self, had: BitSet) -> CallerId {
+// Adds a caller who already has the file's blocks that are in `had`.
+pub fn Carousel.join(edit self, file: Size, had: BitSet) -> CallerId {
+  spec block_count = (old @file(file)).block_count
   claim (old self).progress_of(result) is none
-  claim @progress_of(result)?.block_count == @block_count
-  claim every number in 0..@block_count { @has_confirmed(result, number) == had.has(number) }
+  claim @progress_of(result)?.block_count == block_count and @callers.get(result)?.file == file
+  claim every number in 0..block_count { @has_confirmed(result, number) == had.has(number) }
   claim every other: CallerId {
     other == result or identical(@progress_of(other), (old self).progress_of(other))
   }
 
-  progress = Progress.new(@block_count, had)
-  group = @group_for_newcomer(progress)
-  if not @is_open(group) { @open_at(group, progress.next_wanted(0) else 0) }
+  newcomer = Caller.new(Progress.new(@file(file).block_count, had), file)
+  start = newcomer.progress.next_wanted(0) else 0
+  if not @callers.any((_, caller) => caller.file == file) { @files[file].head = start }
+  choice = @group_for_newcomer(newcomer)
 
   id = CallerId(@next_id)
   @next_id += 1
-  @callers[id] = Caller.new(progress, group, @group(group).buffer.latest_run)
+  @callers[id] = newcomer
+  if choice is some(group) {
+    if not @is_open(group) { @open_at(group, file, start) }
+    @move(id, group)
+  } else {
+    @line.push_unique(file)
+    @fill_free_positions()
+  }
+
   id
 }
 
@@ -182,7 +218,7 @@ pub fn Carousel.leave(edit self, id: CallerId) {
   caller = @callers.swap_remove(id) else return
   @finish_write(id)
   if caller.progress.is_complete() { @counts.finished += 1 }
-  @close_if_empty(caller.group)
+  if caller.group is some(group) { @close_if_empty(group) }
 }
 
 fn Carousel.has_room(self, caller: Caller) -> Bool {
@@ -193,7 +229,9 @@ pub fn Carousel.has_block_for(self, id: CallerId) -> Bool {
   claim result == @is_due_a_block(id)
 
   caller = @caller(id)
-  @has_room(caller) and @groups[caller.group].buffer.has_block_for(caller.progress)
+  @has_room(caller)
+    and @group_of(caller) is some(group)
+    and group.buffer.has_block_for(caller.progress)
 }
 
 // Returns the next block to send to the caller, and counts it as sent.
@@ -227,7 +265,7 @@ pub fn Carousel.next_block(edit self, id: CallerId, now: MonotonicTime) -> Block
 
   if not @has_room(@caller(id)) { return none }
   edit caller = @callers.get(id) else has_left()
-  handout = try @groups[caller.group].buffer.hand_out(id, caller, now)
+  handout = try @groups[try caller.group].buffer.hand_out(id, caller, now)
   caller.mark_sent(handout.block.number, now)
   @counts.blocks_sent += 1
   if handout.shares_read { @counts.reads_shared += 1 }
@@ -274,10 +312,9 @@ pub fn Carousel.next_turn(edit self, now: MonotonicTime) -> Turn {
   // A waiting caller's group gets the disk, or moves up the line for it, unless it has a member
   // who's still within the allowed lag, or large blocks have taken all the room.
   claim every _, caller in @callers {
-    if @is_waiting(caller) and not @may_wait(caller.group, now) {
+    if caller.group is some(group) and @is_waiting(caller) and not @may_wait(group, now) {
       if result.run is some(run) {
-        run.group == caller.group
-          or @place_in_line(caller.group) < (old self).place_in_line(caller.group)
+        run.group == group or @place_in_line(group) < (old self).place_in_line(group)
       } else {
         @may_wait_for_room(now)
       }
@@ -296,20 +333,22 @@ pub fn Carousel.next_turn(edit self, now: MonotonicTime) -> Turn {
   claim @keeps_silences(old self, now)
   claim result.has_regrouped or @has_nobody_to_wake(old self)
 
+  has_changed_hands = @fill_free_positions()
   @drop_spare_blocks()
-  has_regrouped = @rebalance(now)
+  has_regrouped = @rebalance(now) or has_changed_hands
   run = @start_read()
   prove every _, caller in @callers {
-    if @is_waiting(caller) and run is none { @is_pinned(caller.group) or @has_no_room() }
+    if caller.group is some(group) and @is_waiting(caller) and run is none {
+      @is_pinned(group) or @has_no_room()
+    }
   }
 
   prove every _, caller in @callers {
-    if @is_waiting(caller) and not @may_wait(caller.group, now) {
+    if caller.group is some(group) and @is_waiting(caller) and not @may_wait(group, now) {
       if run is some(chosen) {
-        chosen.group == caller.group
-          or @place_in_line(caller.group) < (old self).place_in_line(caller.group)
+        chosen.group == group or @place_in_line(group) < (old self).place_in_line(group)
       } else {
-        @waits_for_room(caller.group)
+        @waits_for_room(group)
       }
     }
   }
@@ -338,13 +377,16 @@ pub fn Carousel.stats(self) -> Stats {
 
   // Those figures leave nothing out.
   claim result.buffered == @groups.sum(group => group.buffer.size())
-  claim every _, caller in @callers { result.groups.any(group => group.number == caller.group) }
+  claim every _, caller in @callers {
+    caller.group is none or result.groups.any(group => group.number == caller.group)
+  }
+
   claim result.counts == @counts and result.callers == @callers.size
 
   var groups = List<GroupStats>()
   for number, group in @groups {
     invariant every _, caller in @callers {
-      caller.group >= number or groups.any(each => each.number == caller.group)
+      (caller.group else number) >= number or groups.any(each => each.number == caller.group)
     }
 
     if not @is_open(number) { continue }

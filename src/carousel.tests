@@ -2,6 +2,10 @@ import tasks
 
 // Each position buffers four blocks, and reads two at a time.
 fn small_carousel(block_count: Size, max_positions: Count = 1) -> Carousel {
+  small_folder([block_count], max_positions)
+}
+
+fn small_folder(block_counts: BlockCounts, max_positions: Count = 1) -> Carousel {
   limits = Limits {
     max_positions,
     max_buffered: 4 * max_positions,
@@ -9,11 +13,12 @@ fn small_carousel(block_count: Size, max_positions: Count = 1) -> Carousel {
     max_lag: 2s,
   }
 
-  Carousel.new(limits, block_count, 1ms)
+  Carousel.new(limits, block_counts, 1ms)
 }
 
 fn blocks_of(run: Run) -> List<Block> {
   List.filled_by(run.count, i => Block {
+    file: run.file,
     number: run.first + i,
     size: 1,
     frame: Frozen.of(List<u8>()),
@@ -26,6 +31,8 @@ fn Carousel.turn(edit self) -> List<Size> {
   @finish_read(run, blocks_of(run))
   blocks_of(run).map(block => block.number)
 }
+
+fn Carousel.admit(edit self, had: BitSet, file: Size = 0) -> CallerId { @join(file, had) }
 
 // Sending and answering take no time in these tests, so every caller is as fast as the disk.
 fn Carousel.send(edit self, id: CallerId) -> Block? {
@@ -49,10 +56,10 @@ fn Carousel.drain(edit self, id: CallerId) -> List<Size> {
 
 test "a newcomer starts in the middle, and collects the beginning on the next lap" {
   var carousel = small_carousel(9)
-  ann = carousel.join(BitSet.new())
+  ann = carousel.admit(BitSet.new())
   for _ in 0..3 { expect carousel.turn() == carousel.drain(ann) }
 
-  bob = carousel.join(BitSet.new())
+  bob = carousel.admit(BitSet.new())
   expect carousel.drain(bob) == [4, 5, 3, 2]
   expect carousel.turn() + carousel.turn() == [6, 7, 8]
   expect carousel.drain(ann) == [6, 7, 8] and carousel.caller(ann).progress.is_complete()
@@ -64,21 +71,21 @@ test "a newcomer starts in the middle, and collects the beginning on the next la
 
 test "blocks that nobody wants aren't read" {
   var carousel = small_carousel(6)
-  _ = carousel.join(BitSet.of([0, 2, 3]))
+  _ = carousel.admit(BitSet.of([0, 2, 3]))
   expect carousel.turn() == [1]
   expect carousel.turn() == [4, 5]
 }
 
 test "a block that's still buffered isn't read again" {
   var carousel = small_carousel(2)
-  _ = carousel.join(BitSet.new())
+  _ = carousel.admit(BitSet.new())
   expect carousel.turn() == [0, 1]
   expect carousel.turn().is_empty()
 }
 
 test "a read is thrown away if its group has left by the time that it ends" {
   var carousel = small_carousel(9)
-  ann = carousel.join(BitSet.new())
+  ann = carousel.admit(BitSet.new())
   run = carousel.start_read() else panic("ann wants blocks")
   carousel.leave(ann)
   expect carousel.stats().buffered == 2
@@ -89,7 +96,7 @@ test "a read is thrown away if its group has left by the time that it ends" {
 
 test "a caller isn't sent more blocks than may be unconfirmed" {
   var carousel = small_carousel(9)
-  ann = carousel.join(BitSet.new())
+  ann = carousel.admit(BitSet.new())
   expect carousel.turn() + carousel.turn() + carousel.turn() == [0, 1, 2, 3]
   expect carousel.send(ann)?.number == 0 and carousel.send(ann)?.number == 1
   expect not carousel.has_block_for(ann) and carousel.send(ann) is none
@@ -101,8 +108,8 @@ test "a caller isn't sent more blocks than may be unconfirmed" {
 test "a group waits for a stalled caller for the allowed lag, and only once" {
   start = Clock.monotonic()
   var carousel = small_carousel(10)
-  ann = carousel.join(BitSet.new())
-  bob = carousel.join(BitSet.new())
+  ann = carousel.admit(BitSet.new())
+  bob = carousel.admit(BitSet.new())
   expect carousel.turn() + carousel.turn() == carousel.drain(ann)
   expect carousel.next_block(bob, start)?.number == 0
 
@@ -125,7 +132,7 @@ test "a group waits for a stalled caller for the allowed lag, and only once" {
 test "a stalled caller isn't left behind if nobody is waiting" {
   start = Clock.monotonic()
   var carousel = small_carousel(10)
-  callers = [carousel.join(BitSet.new()), carousel.join(BitSet.new())]
+  callers = [carousel.admit(BitSet.new()), carousel.admit(BitSet.new())]
   expect carousel.turn() + carousel.turn() == [0, 1, 2, 3]
   for id in callers { _ = carousel.send(id) }
 
@@ -137,21 +144,21 @@ test "a stalled caller isn't left behind if nobody is waiting" {
 
 test "a read is shared once a second caller gets it, and not when one caller gets it twice" {
   var carousel = small_carousel(1)
-  ann = carousel.join(BitSet.new())
+  ann = carousel.admit(BitSet.new())
   expect carousel.turn() == [0] and carousel.send(ann)?.number == 0
   carousel.hear(ann, :again(0))
   expect carousel.drain(ann) == [0] and carousel.counts.reads_shared == 0
 
   for _ in 0..2 {
-    other = carousel.join(BitSet.new())
+    other = carousel.admit(BitSet.new())
     expect carousel.drain(other) == [0] and carousel.counts.reads_shared == 1
   }
 }
 
 test "a caller who resumes far ahead gets a position, until the group behind draws close" {
   var carousel = small_carousel(20, max_positions: 2)
-  ann = carousel.join(BitSet.new())
-  bob = carousel.join(BitSet.of([0, 1, 2, 3, 4, 5]))
+  ann = carousel.admit(BitSet.new())
+  bob = carousel.admit(BitSet.of([0, 1, 2, 3, 4, 5]))
   expect carousel.turn() == [6, 7] and carousel.drain(bob) == [6, 7]
   for first in [0, 2, 4] {
     expect not carousel.rebalance(Clock.monotonic())
@@ -166,16 +173,16 @@ test "a caller who resumes far ahead gets a position, until the group behind dra
 
 test "a position that was just opened for a resumer isn't merged with a group that's far from it" {
   var carousel = small_carousel(20, max_positions: 2)
-  _ = carousel.join(BitSet.new())
-  _ = carousel.join(BitSet.of([0, 1, 2, 3, 4, 5]))
+  _ = carousel.admit(BitSet.new())
+  _ = carousel.admit(BitSet.of([0, 1, 2, 3, 4, 5]))
   expect not carousel.rebalance(Clock.monotonic()) and carousel.stats().groups.size == 2
 }
 
 test "a caller who rejects the same blocks for ever counts as stalled" {
   start = Clock.monotonic()
   var carousel = small_carousel(10)
-  ann = carousel.join(BitSet.new())
-  bob = carousel.join(BitSet.new())
+  ann = carousel.admit(BitSet.new())
+  bob = carousel.admit(BitSet.new())
   expect carousel.turn() + carousel.turn() == carousel.drain(ann)
   for tenths in 0..=20 {
     now = start + 100ms * tenths
@@ -188,8 +195,8 @@ test "a caller who rejects the same blocks for ever counts as stalled" {
 
 test "a caller whose group is reading what it already has gets a position" {
   var carousel = small_carousel(12, max_positions: 2)
-  ann = carousel.join(BitSet.of([1, 2, 3, 4, 5, 6, 7, 8, 9, 10]))
-  _ = carousel.join(BitSet.new())
+  ann = carousel.admit(BitSet.of([1, 2, 3, 4, 5, 6, 7, 8, 9, 10]))
+  _ = carousel.admit(BitSet.new())
   expect carousel.turn() + carousel.turn() == [0, 1, 2, 3] and carousel.drain(ann) == [0]
   expect carousel.rebalance(Clock.monotonic())
   expect carousel.turn() == [11] and carousel.drain(ann) == [11]
@@ -205,8 +212,8 @@ const little_work = tasks.Limits { cpu: :total(2s) }
 test "callers who only lack the end of a huge file don't slow down the one that's being served" {
   tasks.isolated(limits: little_work, () => {
     var carousel = small_carousel(terabyte_in_blocks)
-    ann = carousel.join(BitSet.new())
-    for _ in 0..20 { _ = carousel.join(all_but([terabyte_in_blocks - 1])) }
+    ann = carousel.admit(BitSet.new())
+    for _ in 0..20 { _ = carousel.admit(all_but([terabyte_in_blocks - 1])) }
     for _ in 0..3000 {
       carousel.rebalance(MonotonicTime.distant_past())
       expect carousel.turn() == carousel.drain(ann)
@@ -228,8 +235,8 @@ test "a turn takes little work on a huge file, wherever the blocks that callers 
 
     // The first caller lacks every other block, so its group has to search for each read.
     odd_blocks = BitSet.of(List.filled_by(200, n => Size(2 * n + 1)))
-    var callers: List<CallerId> = [carousel.join(odd_blocks)]
-    for gaps in resumers { callers.push(carousel.join(all_but(gaps + [0]))) }
+    var callers: List<CallerId> = [carousel.admit(odd_blocks)]
+    for gaps in resumers { callers.push(carousel.admit(all_but(gaps + [0]))) }
 
     for _ in 0..200 {
       carousel.rebalance(MonotonicTime.distant_past())
@@ -237,4 +244,57 @@ test "a turn takes little work on a huge file, wherever the blocks that callers 
       for id in callers { _ = carousel.drain(id) }
     }
   })
+}
+
+fn Carousel.admit_to(edit self, file: Size) -> CallerId { @admit(BitSet.new(), file) }
+
+// Gives the disk a whole turn, that long after the first callers came, and returns what it read.
+fn Carousel.turn_at(edit self, elapsed: Duration) -> Run? {
+  run = try @next_turn(MonotonicTime.distant_past() + elapsed).run
+  @finish_read(run, blocks_of(run))
+  run
+}
+
+test "files wait for a position in the order that they came" {
+  var carousel = small_folder([2, 2, 2, 2])
+  callers = [1, 3, 0, 2].map(file => carousel.admit_to(file))
+  for id in callers {
+    expect carousel.turn_at(0s)?.file == carousel.caller(id).file
+    expect callers.count(other => carousel.callers.has(other) and carousel.has_block_for(other))
+      == 1
+    expect carousel.drain(id) == [0, 1]
+    carousel.leave(id)
+  }
+}
+
+test "a position that comes free goes to the file that's waiting, and not to a newcomer" {
+  var carousel = small_folder([20, 20, 20, 20], max_positions: 2)
+  _ = carousel.admit_to(0)
+  leaver = carousel.admit_to(1)
+  waiter = carousel.admit_to(2)
+  carousel.leave(leaver)
+
+  // This one would have had a position of its own.
+  _ = carousel.admit(BitSet.of([0, 1, 2, 3, 4, 5]), file: each(0, 1, 3))
+  _ = carousel.turn_at(0s)
+  expect carousel.caller(waiter).group == 1
+}
+
+test "a read that ends after its position has gone to another file reaches nobody" {
+  var carousel = small_folder([9, 9])
+  ann = carousel.admit_to(0)
+  run = carousel.start_read() else panic("ann wants blocks")
+  carousel.leave(ann)
+  bob = carousel.admit_to(1)
+  carousel.finish_read(run, blocks_of(run))
+  expect carousel.send(bob) is none and carousel.stats().buffered == 0
+  expect carousel.turn() == [0, 1] and carousel.send(bob)?.file == 1
+}
+
+test "groups of different files don't merge, and going between them is a seek" {
+  var carousel = small_folder([9, 9], max_positions: 2)
+  _ = carousel.admit(BitSet.of([0, 1]), file: 0)
+  _ = carousel.admit_to(1)
+  expect carousel.turn_at(0s) == Run { group: 1, file: 1, first: 0, count: 2, needs_seek: true }
+  expect carousel.turn_at(0s) == Run { group: 0, file: 0, first: 2, count: 2, needs_seek: true }
 }

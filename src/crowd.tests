@@ -112,7 +112,7 @@ fn play(habits: [Habit], setup: Setup = Setup {}) -> Crowd {
   }
 
   var crowd = Crowd {
-    carousel: Carousel.new(limits, setup.block_count, 1ms),
+    carousel: Carousel.new(limits, [setup.block_count], 1ms),
     limits,
     block_count: setup.block_count,
     socket_room: setup.socket_room,
@@ -210,7 +210,7 @@ fn Crowd.check_stats(self) {
   }
 }
 
-data Place { group: Size, is_straggling: Bool }
+data Place { group: Size?, is_straggling: Bool }
 
 // Where each caller who's present is.
 fn Crowd.places(self) -> List<Place> {
@@ -220,7 +220,7 @@ fn Crowd.places(self) -> List<Place> {
   })
 }
 
-fn count_groups(places: [Place]) -> Size { Set.of(places.map(place => place.group)).size }
+fn count_groups(places: [Place]) -> Size { Set.of(places.filter_map(place => place.group)).size }
 
 // Books one rebalance, from where the callers were before it and where they are now. A merge can
 // hide a move, and either can hide that a caller was left behind, so then a count only has a floor.
@@ -244,7 +244,7 @@ fn Crowd.book_rebalance(edit self, before: [Place]) {
 
   @books = Counts { ..@books, moves, merges, left_behind }
   for edit player in @players {
-    group = @carousel.caller(player.id else continue).group
+    group = @carousel.caller(player.id else continue).group else continue
     if player.groups.last() != group { player.groups.push(group) }
   }
 }
@@ -328,7 +328,13 @@ fn Crowd.finish_read(edit self) -> Bool {
   size = if @socket_room is none { 65_536 } else { 65_537 }
   var blocks = List<Block>()
   for number in run.first..run.first + run.count {
-    blocks.push(Block { number, size, frame: Frozen.of("{@audiences.size}".into_bytes()) })
+    blocks.push(Block {
+      file: run.file,
+      number,
+      size,
+      frame: Frozen.of("{@audiences.size}".into_bytes()),
+    })
+
     @audiences.push(Set())
   }
 
@@ -344,9 +350,9 @@ fn Crowd.play_caller(edit self, index: Int) {
   edit player = @players[index]
   if @ms == (player.resumes_at else player.habit.arrives_at) {
     for number in player.habit.had.0..player.habit.had.1 { player.confirmed.add(number) }
-    id = @carousel.join(BitSet.of(player.confirmed.keys()))
+    id = @carousel.join(0, BitSet.of(player.confirmed.keys()))
     player.id = id
-    player.groups.push(@carousel.caller(id).group)
+    if @carousel.caller(id).group is some(group) { player.groups.push(group) }
   }
 
   id = player.id else return
@@ -383,7 +389,8 @@ fn Crowd.deliver(edit self, index: Int) {
     if read_id < @census.reads { @census.held.add(read_id) }
     expect @census.held.size <= @census.room
     if @socket_room is some(room) and player.inbox.size > room {
-      player.write = Write { read_id, group: @carousel.caller(id).group, since_ms: @ms }
+      group = @carousel.caller(id).group else panic("a block comes from a group")
+      player.write = Write { read_id, group, since_ms: @ms }
     } else if block.is_large() {
       @carousel.finish_write(id)
     }

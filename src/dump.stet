@@ -10,7 +10,12 @@ import ./progress { max_block_count }
 // The version depends on this many bytes at each end of the file. Reading it all could take hours.
 const sample_size = 1 << 20
 
-pub type Dump { pub readonly edition: Edition, file: io.File, stat: io.Stat }
+pub type Dump {
+  pub readonly number: Size,  // which of the carousel's files it is
+  pub readonly edition: Edition,
+  file: io.File,
+  stat: io.Stat,
+}
 
 pub fn Dump.open(path: Path, block_size: BlockSize) -> Dump {
   claim if succeeds { result.edition.layout.block_count() <= max_block_count }
@@ -26,7 +31,8 @@ pub fn Dump.open(path: Path, block_size: BlockSize) -> Dump {
 
   file_size = Size.of(stat.size) else fail file.error(:too_large)
   version = "{stat.modified}-{hash_of_ends(file, file_size)}"
-  Dump { edition: Edition { layout: Layout { file_size, block_size }, version }, file, stat }
+  edition = Edition { layout: Layout { file_size, block_size }, version }
+  Dump { number: 0, edition, file, stat }
 }
 
 pub data TooManyBlocks { smallest_block_size: BlockSize? }
@@ -101,5 +107,10 @@ fn Dump.read_block(self, number: Size) -> Block fails io.Error {
   if number >= layout.block_count() { panic("a run stays inside the file") }
   contents = @file.read_exact(layout.offset_of(number), layout.size_of(number))
     else fail @file.error(:changed)
-  Block { number, size: contents.size, frame: Frozen.of(protocol.block_frame(number, contents)) }
+  Block {
+    file: @number,
+    number,
+    size: contents.size,
+    frame: Frozen.of(protocol.block_frame(number, contents)),
+  }
 }

@@ -52,9 +52,9 @@ fn State.note_change(edit self) {
   callers_changed.wake_all()
 }
 
-fn State.join(edit self, had: BitSet) -> Seat {
+fn State.join(edit self, file: Size, had: BitSet) -> Seat {
   @note_change()
-  Seat { id: @carousel.join(had) }
+  Seat { id: @carousel.join(file, had) }
 }
 
 fn State.leave(edit self, id: CallerId) {

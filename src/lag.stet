@@ -8,7 +8,7 @@ part of carousel
 spec fn Carousel.is_waiting(self, caller: Caller) -> Bool {
   (any number in 0..caller.progress.block_count { caller.progress.lacks(number) })
     and caller.progress.unconfirmed.is_empty()
-    and @groups.get(caller.group) is some(group)
+    and @group_of(caller) is some(group)
     and not group.buffer.can_serve(caller.progress)
 }
 
@@ -58,7 +58,11 @@ fn Carousel.waits_for(self, group: Size, caller: Caller) -> Bool {
 // While this is true, time alone can change what `next_turn` does.
 pub fn Carousel.is_held_up(self) -> Bool {
   claim every _, caller in @callers {
-    if @is_waiting(caller) and (@is_pinned(caller.group) or @has_no_room()) { result }
+    if caller.group is some(group)
+        and @is_waiting(caller)
+        and (@is_pinned(group) or @has_no_room()) {
+      result
+    }
   }
 
   is_full = @free_room() == 0
@@ -92,7 +96,8 @@ fn Carousel.enforce_lag(edit self, now: MonotonicTime) {
   claim @has_nobody_to_wake(old self)
 
   for _, edit caller in @callers {
-    if caller.footing is not :keeping_up and @groups[caller.group].starves(caller) {
+    group = caller.group else continue
+    if caller.footing is not :keeping_up and @groups[group].starves(caller) {
       caller.footing = :keeping_up
     }
   }

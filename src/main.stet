@@ -42,7 +42,7 @@ pub fn main() {
   layout = dump.edition.layout
 
   disk_pace = disk.transfer_time(1, layout.block_size)
-  with Hub = hub.new(Carousel.new(limits, layout.block_count(), disk_pace)) {
+  with Hub = hub.new(Carousel.new(limits, [layout.block_count()], disk_pace)) {
     has_listened = listener.serve(
       options.listen.host,
       options.listen.port,

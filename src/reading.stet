@@ -2,7 +2,7 @@
 part of carousel
 
 // One turn at the disk, which reads `count` blocks in a row.
-pub data Run { group: Size, first: Size, count: Size, needs_seek: Bool }
+pub data Run { group: Size, file: Size, first: Size, count: Size, needs_seek: Bool }
 
 // A member who's keeping up lacks the block, and the group hasn't buffered it.
 spec fn Carousel.needs(self, group: Size, number: Size) -> Bool {
@@ -42,14 +42,16 @@ fn Carousel.start_read(edit self) -> Run? {
   // It reads only what it needs, and passes over nothing that it needs.
   claim if result is some(run) {
     (old self).is_next_run(run)
-      and @groups[run.group].head == (run.first + run.count) % @block_count
+      and @groups[run.group].head == (run.first + run.count) % @file(run.file).block_count
   }
 
   // Making room takes no block from a member who's keeping up.
   claim every _, caller in @callers {
     every number: Size {
-      if caller.footing is :keeping_up and (old @groups)[caller.group].buffer.owes(caller, number) {
-        @groups[caller.group].buffer.owes(caller, number)
+      if caller.group is some(group)
+          and caller.footing is :keeping_up
+          and (old @groups)[group].buffer.owes(caller, number) {
+        @groups[group].buffer.owes(caller, number)
       }
     }
   }
@@ -72,9 +74,9 @@ fn Carousel.start_read(edit self) -> Run? {
     if room <= 0 { return none }
     run = Run { ..wanted, count: min(wanted.count, room) }
     @groups[group].buffer.reserve(run.count)
-    @groups[group].head = (run.first + run.count) % @block_count
+    @groups[group].head = (run.first + run.count) % @file(run.file).block_count
     @last_reader = group
-    @arm = run.first + run.count
+    @arm = (run.file, run.first + run.count)
     return run
   }
 
@@ -84,13 +86,17 @@ fn Carousel.start_read(edit self) -> Run? {
 pub fn Carousel.finish_read(edit self, run: Run, blocks: List<Block>) {
   // The blocks are there for the group's members, unless they've all gone.
   claim every _, caller in @callers {
-    if caller.group == run.group {
-      every block in blocks { @groups[caller.group].buffer.holds(block) }
+    if caller.group == run.group and caller.file == run.file {
+      every block in blocks { @groups[run.group].buffer.holds(block) }
     }
   }
 
   if run.group >= @groups.size { no_such_group() }
+  if blocks.any(block => block.file != run.file) { panic("a read returns blocks of its file") }
   @groups[run.group].buffer.fill(blocks)
+
+  // If its members all left during the read, the position may have gone to another file.
+  if @groups[run.group].file != run.file { @groups[run.group].buffer.clear() }
   @counts.blocks_read += blocks.size
   if run.needs_seek { @counts.seeks += 1 }
   @close_if_empty(run.group)
@@ -98,7 +104,8 @@ pub fn Carousel.finish_read(edit self, run: Run, blocks: List<Block>) {
 
 spec fn Carousel.is_next_run(self, run: Run) -> Bool {
   run.group < @groups.size
-    and run.first < run.first + run.count <= @block_count
+    and run.file == @groups[run.group].file
+    and run.first < run.first + run.count <= @files[run.file].block_count
     and (every number in run.first..run.first + run.count { @needs(run.group, number) })
     and every number: Size {
       if @needs(run.group, number) { not comes_before(number, run.first, @groups[run.group].head) }
@@ -108,7 +115,10 @@ spec fn Carousel.is_next_run(self, run: Run) -> Bool {
 // The position passes over blocks that it has buffered, or that none of its members wants.
 fn Carousel.next_run(self, group: Size) -> Run? {
   require group < @groups.size
-  claim if result is some(run) { run.first < run.first + run.count <= @block_count }
+  claim if result is some(run) {
+    run.first < run.first + run.count <= @file(run.file).block_count
+  }
+
   claim if result is some(run) { run.group == group and @is_next_run(run) }
   claim every _, caller in @callers {
     if result is not none { not @waits_for(group, caller) }
@@ -121,11 +131,13 @@ fn Carousel.next_run(self, group: Size) -> Run? {
   if @is_pinned(group) { return none }
   buffered = @groups[group].buffer.numbers()
   first = try @next_wanted(group, buffered)
-  if first >= @block_count { panic("callers only want blocks of the file") }
-  end = min(first + @groups[group].buffer.run_length(), @block_count)
+  file = @groups[group].file
+  block_count = @file(file).block_count
+  if first >= block_count { panic("callers only want blocks of the file") }
+  end = min(first + @groups[group].buffer.run_length(), block_count)
   var count: Size = 1
   while first + count < end and @is_wanted(group, first + count, buffered) { count += 1 }
-  Run { group, first, count, needs_seek: first != @arm }
+  Run { group, file, first, count, needs_seek: (file, first) != @arm }
 }
 
 fn Carousel.is_pinned(self, group: Size) -> Bool {

@@ -1,5 +1,5 @@
-// Moves callers between groups. This only affects speed and sharing, since a caller gets every
-// block wherever it's put.
+// Moves callers between their file's groups. This only affects speed and sharing, since a caller
+// gets every block wherever it's put.
 part of carousel
 
 // Callers who are faster than the disk are all as fast as each other.
@@ -33,10 +33,19 @@ fn Carousel.free_position(self, open: [Offer]) -> Size? {
   none
 }
 
+// A file only gets a second position while no other is waiting for its first.
+fn Carousel.extra_position(self, open: [Offer]) -> Size? {
+  if @line.is_empty() { @free_position(open) } else { none }
+}
+
+fn Carousel.groups_of(self, file: Size, open: [Offer]) -> List<Offer> {
+  open.filter(offer => @group(offer.group).file == file)
+}
+
 // Whether the block is less than a buffer's length ahead of the group, going round the file.
 fn Carousel.is_near(self, group: Size, number: Size) -> Bool {
-  Group { head, buffer, .. } = @group(group)
-  distance = if head <= number { number - head } else { @block_count - head + number }
+  Group { file, head, buffer, .. } = @group(group)
+  distance = if head <= number { number - head } else { @file(file).block_count - head + number }
   distance < buffer.capacity
 }
 
@@ -46,13 +55,15 @@ fn Carousel.is_useful(self, group: Size, progress: Progress) -> Bool {
 }
 
 // Every group is useful to a caller who wants the whole file. One who's resuming gets a position of
-// its own, if there is one, sooner than wait for a group to come round.
-fn Carousel.group_for_newcomer(self, progress: Progress) -> Size {
+// its own, if there is one, sooner than wait for a group to come round. Returns none if the file
+// has no position.
+fn Carousel.group_for_newcomer(self, caller: Caller) -> Size? {
   open = @open_groups()
-  placement.fastest(open.filter(offer => @is_useful(offer.group, progress)))
-    else @free_position(open)
-    else placement.fastest(open)
-    else panic("a position is either open or free")
+  offers = @groups_of(caller.file, open)
+  fastest = try placement.fastest(offers)
+  placement.fastest(offers.filter(offer => @is_useful(offer.group, caller.progress)))
+    else @extra_position(open)
+    else fastest
 }
 
 // Moves the callers whose groups don't suit them, and returns whether there were any.
@@ -63,7 +74,7 @@ fn Carousel.regroup(edit self) -> Bool {
   for id in @callers.keys() {
     group = @better_group(@caller(id), open) else continue
     is_new = open.all(offer => offer.group != group)
-    if is_new { @open_at(group, @caller(id).last_sent) }
+    if is_new { @open_at(group, @caller(id).file, @caller(id).last_sent) }
     @move(id, group)
     if is_new { open = @open_groups() }
     @counts.moves += 1
@@ -77,11 +88,11 @@ fn Carousel.better_group(self, caller: Caller, open: [Offer]) -> Size? {
   pace = try @pace_of(caller)
   group_pace = (try open.first_where(offer => offer.group == caller.group)).pace
   misfit = try @misfit(caller, pace, group_pace)
-  offers =
-    open.filter(offer => offer.group != caller.group and @is_useful(offer.group, caller.progress))
+  offers = @groups_of(caller.file, open)
+    .filter(offer => offer.group != caller.group and @is_useful(offer.group, caller.progress))
   match misfit {
-    :too_slow => placement.for_slow_caller(offers, @free_position(open), pace, group_pace)
-    :wants_other_blocks => placement.matching(offers, pace) else @free_position(open)
+    :too_slow => placement.for_slow_caller(offers, @extra_position(open), pace, group_pace)
+    :wants_other_blocks => placement.matching(offers, pace) else @extra_position(open)
     :sped_up => placement.matching(offers, pace)
   }
 }
@@ -100,9 +111,8 @@ fn Carousel.misfit(self, caller: Caller, pace: Duration, group_pace: Duration) -
 
 // The caller's group is working through blocks that it already has.
 fn Carousel.is_stranded(self, caller: Caller) -> Bool {
-  @group(caller.group).starves(caller)
-    and not @is_useful(caller.group, caller.progress)
-    and @is_pinned(caller.group)
+  group = caller.group else return false
+  @group(group).starves(caller) and not @is_useful(group, caller.progress) and @is_pinned(group)
 }
 
 // Folds each group into any that's just ahead of it, and returns whether there were any. That one's
@@ -136,6 +146,7 @@ fn Carousel.close_pair(self) -> (Size, Size)? {
 
 fn Carousel.should_merge(self, behind: Offer, ahead: Offer) -> Bool {
   behind.group != ahead.group
+    and @group(behind.group).file == @group(ahead.group).file
     and placement.can_merge(behind.pace, ahead.pace)
     and @is_near(behind.group, @group(ahead.group).head)
     and @callers.any(
@@ -148,5 +159,5 @@ fn Carousel.move(edit self, id: CallerId, group: Size) {
   edit caller = @callers.get(id) else has_left()
   former_group = caller.group
   caller.move_to(group, @groups[group].buffer.latest_run)
-  @close_if_empty(former_group)
+  if former_group is some(former) { @close_if_empty(former) }
 }

@@ -89,8 +89,10 @@ fn Carousel.drop_spare_blocks(edit self) {
   claim identical(@callers, old @callers) and @has_nobody_to_wake(old self)
   claim every _, caller in @callers {
     every number: Size {
-      if caller.footing is :keeping_up and (old @groups)[caller.group].buffer.owes(caller, number) {
-        @groups[caller.group].buffer.owes(caller, number)
+      if caller.group is some(group)
+          and caller.footing is :keeping_up
+          and (old @groups)[group].buffer.owes(caller, number) {
+        @groups[group].buffer.owes(caller, number)
       }
     }
   }
@@ -171,7 +173,7 @@ fn Carousel.limit_waits_for_room(edit self, now: MonotonicTime) {
 
 spec fn Carousel.are_takers_within_lag(self, now: MonotonicTime) -> Bool {
   every _, caller in @callers {
-    if @groups[caller.group].keeps_oldest_for(caller) {
+    if caller.group is some(group) and @groups[group].keeps_oldest_for(caller) {
       caller.speedometer.busy_since is some(since) and now - since < @limits.max_lag
     }
   }
@@ -192,15 +194,16 @@ fn Carousel.limit_wait_for_takers(
   pace = @starved_pace(group)
   for _, edit caller in @callers {
     invariant every id, each in @callers {
-      if not _rest.has(id) and @groups[each.group].keeps_oldest_for(each) {
+      if not _rest.has(id) and each.group is some(at) and @groups[at].keeps_oldest_for(each) {
         each.speedometer.busy_since is some(since) and now - since < @limits.max_lag
       }
     }
 
-    if not @groups[caller.group].keeps_oldest_for(caller) { continue }
+    own_group = caller.group else continue
+    if not @groups[own_group].keeps_oldest_for(caller) { continue }
     caller.mark_awaited(now)
     is_stalled = caller.speedometer.silence(now) >= @limits.max_lag
-    if is_stalled or (is_out_of_patience and (caller.group != group or drags(caller, pace, now))) {
+    if is_stalled or (is_out_of_patience and (own_group != group or drags(caller, pace, now))) {
       caller.footing = :straggling
       @counts.left_behind += 1
     }

@@ -31,7 +31,7 @@ pub fn handle_connection(edit connection: Connection, edition: Edition) {
       :have(first, last) if first <= last < edition.layout.block_count() =>
         _ = had.add_range(first, last + 1)
       :have(_, _) => return connection.send("error bad_range\n")
-      :join => return download(edit connection, Hub.join(had))
+      :join => return download(edit connection, Hub.join(0, had))
     }
   }
 }
