@@ -21,6 +21,7 @@ pub type Caller {
   pub readonly speedometer: Speedometer = Speedometer.new(),
   pub readonly pace_at_move: Duration? = none,
   pub readonly last_sent: Size = 0,
+  offered_since: MonotonicTime? = none,  // since when it has been seen to leave a block untaken
 }
   // Changing groups leaves its blocks as they were.
   claim every method except [mark_sent, answer] { identical(@progress, old @progress) }
@@ -38,6 +39,23 @@ pub fn Caller.move_to(edit self, group: Size, first_run: Int) {
   @first_run = first_run
   @footing = if @owes_answer() { :just_moved } else { :keeping_up }
   @pace_at_move = @speedometer.pace()
+  @offered_since = none
+}
+
+pub fn Caller.leave_group(edit self) {
+  @group = none
+  @offered_since = none
+}
+
+pub fn Caller.note_offer(edit self, has_block: Bool, now: MonotonicTime) {
+  @offered_since = if has_block { @offered_since else now } else { none }
+}
+
+// A caller who owes no answer has only stalled if it doesn't take a block that's there for it. Its
+// silence may be long, after an `again`, but it has nothing to confirm until it's sent more.
+pub fn Caller.is_stalled(self, max_lag: Duration, now: MonotonicTime) -> Bool {
+  if @owes_answer() { return @speedometer.silence(now) >= max_lag }
+  @offered_since is some(since) and now - since >= max_lag
 }
 
 // Its silence counts from now at the latest. It may not have been sent anything, if its connection
@@ -50,6 +68,7 @@ pub fn Caller.mark_sent(edit self, number: Size, now: MonotonicTime) {
   @speedometer.record_work(now)
   @progress.mark_sent(number)
   @last_sent = number
+  @offered_since = none
 }
 
 pub fn Caller.answer(edit self, answer: Answer, now: MonotonicTime) fails NotAwaited {

@@ -18,15 +18,23 @@ pub data Limits {
   max_buffered: Count,     // blocks, for all the positions together
   max_unconfirmed: Count,  // blocks, for each caller
   max_lag: Lag,
+  max_hold: Duration,  // how long a file may keep its position while another waits
 } where max_buffered / max_positions >= 2
 
 // A reading position. It's open while it has members, and `head` is where it reads next.
-type Group { buffer: Buffer, patience: Patience, file: Size = 0, head: Size = 0 }
+type Group {
+  buffer: Buffer,
+  patience: Patience,
+  file: Size = 0,
+  head: Size = 0,
+  has_read: Bool = false,  // since it was opened
+}
 
 // One of the files on the disk. They're numbered from 0.
 type File {
   block_count: BlockCount,
   head: Size = 0,  // where it reads next, once it gets a position
+  held_since: MonotonicTime = MonotonicTime.distant_past(),  // when it last got one
 }
 
 pub type BlockCounts = List<BlockCount> where it.size >= 1
@@ -38,6 +46,7 @@ pub type Carousel {
   groups: List<Group>,
   callers: Map<CallerId, Caller> = Map(),
   line: List<Size> = [],  // the files that are waiting for a position, in the order that they came
+  handovers: Map<Size, MonotonicTime> = Map(),  // when each file began to give up its position
   next_id: Int = 0,
   last_reader: Size = 0,       // the group that had the latest turn at the disk
   arm: (Size, Size) = (0, 0),  // the file and the block that the disk can read without a seek
@@ -165,6 +174,7 @@ fn Carousel.open_at(edit self, group: Size, file: Size, head: Size) {
   if file >= @files.size { no_such_file() }
   @groups[group].file = file
   @groups[group].head = head
+  @groups[group].has_read = false
 }
 
 fn Carousel.close_if_empty(edit self, group: Size) {
@@ -174,7 +184,7 @@ fn Carousel.close_if_empty(edit self, group: Size) {
 }
 
 // Adds a caller who already has the file's blocks that are in `had`.
-pub fn Carousel.join(edit self, file: Size, had: BitSet) -> CallerId {
+pub fn Carousel.join(edit self, file: Size, had: BitSet, now: MonotonicTime) -> CallerId {
   spec block_count = (old @file(file)).block_count
   claim (old self).progress_of(result) is none
   claim @progress_of(result)?.block_count == block_count and @callers.get(result)?.file == file
@@ -196,7 +206,7 @@ pub fn Carousel.join(edit self, file: Size, had: BitSet) -> CallerId {
     @move(id, group)
   } else {
     @line.push_unique(file)
-    @fill_free_positions()
+    @fill_free_positions(now)
   }
 
   id
@@ -300,6 +310,7 @@ pub fn Carousel.answer(edit self, id: CallerId, answer: Answer, now: MonotonicTi
 
   edit caller = @callers.get(id) else has_left()
   caller.answer(answer, now)
+  if caller.group is none { @line.push_unique(caller.file) }
 }
 
 // What the disk reads next, if anything, whether anyone changed groups first, and whether anyone is
@@ -310,7 +321,8 @@ pub data Turn { run: Run?, has_regrouped: Bool, has_cut_off: Bool }
 // `is_held_up`. If it gives a run, call `finish_read` before the next.
 pub fn Carousel.next_turn(edit self, now: MonotonicTime) -> Turn {
   // A waiting caller's group gets the disk, or moves up the line for it, unless it has a member
-  // who's still within the allowed lag, or large blocks have taken all the room.
+  // who's still within the allowed lag, it's giving up its position, or large blocks have taken all
+  // the room.
   claim every _, caller in @callers {
     if caller.group is some(group) and @is_waiting(caller) and not @may_wait(group, now) {
       if result.run is some(run) {
@@ -333,7 +345,7 @@ pub fn Carousel.next_turn(edit self, now: MonotonicTime) -> Turn {
   claim @keeps_silences(old self, now)
   claim result.has_regrouped or @has_nobody_to_wake(old self)
 
-  has_changed_hands = @fill_free_positions()
+  has_changed_hands = @share_positions(now)
   @drop_spare_blocks()
   has_regrouped = @rebalance(now) or has_changed_hands
   run = @start_read()

@@ -11,6 +11,7 @@ fn small_folder(block_counts: BlockCounts, max_positions: Count = 1) -> Carousel
     max_buffered: 4 * max_positions,
     max_unconfirmed: 2,
     max_lag: 2s,
+    max_hold: 5s,
   }
 
   Carousel.new(limits, block_counts, 1ms)
@@ -32,7 +33,9 @@ fn Carousel.turn(edit self) -> List<Size> {
   blocks_of(run).map(block => block.number)
 }
 
-fn Carousel.admit(edit self, had: BitSet, file: Size = 0) -> CallerId { @join(file, had) }
+fn Carousel.admit(edit self, had: BitSet, file: Size = 0) -> CallerId {
+  @join(file, had, MonotonicTime.distant_past())
+}
 
 // Sending and answering take no time in these tests, so every caller is as fast as the disk.
 fn Carousel.send(edit self, id: CallerId) -> Block? {
@@ -248,9 +251,12 @@ test "a turn takes little work on a huge file, wherever the blocks that callers 
 
 fn Carousel.admit_to(edit self, file: Size) -> CallerId { @admit(BitSet.new(), file) }
 
-// Gives the disk a whole turn, that long after the first callers came, and returns what it read.
+// That long after the first callers came.
+fn at(elapsed: Duration) -> MonotonicTime { MonotonicTime.distant_past() + elapsed }
+
+// Gives the disk a whole turn, and returns what it read.
 fn Carousel.turn_at(edit self, elapsed: Duration) -> Run? {
-  run = try @next_turn(MonotonicTime.distant_past() + elapsed).run
+  run = try @next_turn(at(elapsed)).run
   @finish_read(run, blocks_of(run))
   run
 }
@@ -297,4 +303,112 @@ test "groups of different files don't merge, and going between them is a seek" {
   _ = carousel.admit_to(1)
   expect carousel.turn_at(0s) == Run { group: 1, file: 1, first: 0, count: 2, needs_seek: true }
   expect carousel.turn_at(0s) == Run { group: 0, file: 0, first: 2, count: 2, needs_seek: true }
+}
+
+// The file at each open position.
+fn Carousel.holders(self) -> List<Size> { @stats().groups.map(group => @groups[group.number].file) }
+
+test "a file with two positions gives one up at once" {
+  var carousel = small_folder([20, 20], max_positions: 2)
+  ann = carousel.admit_to(0)
+  bob = carousel.admit(BitSet.of([0, 1, 2, 3, 4, 5]))
+  _ = carousel.admit_to(1)
+  expect carousel.holders() == [0, 0]
+
+  expect carousel.turn_at(0s)?.file == 1 and carousel.holders() == [0, 1]
+  expect carousel.caller(ann).group == 0 and carousel.caller(bob).group == 0
+  expect carousel.counts.moves == 1
+}
+
+test "a file gives up its position when its hold ends, and later reads on from where it was" {
+  var carousel = small_folder([20, 20])
+  ann = carousel.admit_to(0)
+  bob = carousel.admit_to(1)
+  expect carousel.turn_at(5s - 1us)?.file == 0 and carousel.drain(ann) == [0, 1]
+  expect carousel.turn_at(5s)?.file == 1 and carousel.drain(bob) == [0, 1]
+
+  newcomer = carousel.admit_to(0)
+  expect carousel.turn_at(10s - 1us)?.file == 1 and carousel.drain(bob) == [2, 3]
+  expect carousel.turn_at(10s)?.file == 0
+  expect carousel.drain(ann) == [2, 3] and carousel.drain(newcomer) == [2, 3]
+}
+
+test "a file has one read before it gives up its position, and its callers get those blocks" {
+  var carousel = small_folder([20, 20])
+  ann = carousel.admit_to(0)
+  _ = carousel.admit_to(1)
+  expect carousel.turn_at(1h)?.file == 0
+  expect carousel.turn_at(2h) is none and carousel.is_held_up()
+  expect carousel.drain(ann) == [0, 1] and carousel.turn_at(2h)?.file == 1
+}
+
+test "the longest holder gives up its position, and the others keep theirs" {
+  var carousel = small_folder([20, 20, 20], max_positions: 2)
+  leaver = carousel.admit_to(2)
+  early = carousel.admit_to(1)
+  carousel.leave(leaver)
+  late = carousel.join(0, BitSet.new(), at(1s))
+  for id in [early, late] {
+    expect carousel.turn_at(1s) is not none and carousel.drain(id) == [0, 1]
+  }
+
+  // The first file to go then waits in its turn, and the last to come hasn't had its hold.
+  _ = carousel.join(2, BitSet.new(), at(5.5s))
+  _ = carousel.turn_at(5.5s)
+  expect carousel.holders() == [0, 2] and carousel.line == [1]
+  _ = carousel.turn_at(6s)
+  expect carousel.holders() == [1, 2] and carousel.line == [0]
+}
+
+test "a caller who's keeping up has the allowed lag to take the last blocks, and no longer" {
+  var carousel = small_folder([20, 20])
+  ann = carousel.admit_to(0)
+  waiter = carousel.admit_to(1)
+  expect carousel.turn() + carousel.turn() == [0, 1, 2, 3]
+  for _ in 0..2 { _ = carousel.next_block(ann, at(5s)) }
+  expect carousel.turn_at(5s) is none
+
+  carousel.answer(ann, :ok(0), at(6s))
+  expect carousel.next_block(ann, at(6s))?.number == 2
+  expect carousel.turn_at(7s - 1us) is none and carousel.holders() == [0]
+
+  // There's no need to give it up if nobody wants it any longer.
+  has_given_up = each(false, true)
+  if has_given_up { carousel.leave(waiter) }
+  expect carousel.turn_at(7s)?.file == if has_given_up { 0 } else { 1 }
+}
+
+test "a stalled file gives up its position, and stays out of line until someone needs it" {
+  var carousel = small_folder([20, 2])
+  ann = carousel.admit_to(0)
+  expect carousel.turn() + carousel.turn() == [0, 1, 2, 3]
+  expect carousel.send(ann)?.number == 0 and carousel.send(ann)?.number == 1
+
+  bob = carousel.admit_to(1)
+  expect carousel.turn_at(2s - 1us)?.file == 0 and carousel.turn_at(2s)?.file == 1
+  carousel.leave(bob)
+  expect carousel.turn_at(1m) is none and carousel.holders().is_empty()
+  expect not carousel.is_held_up()
+
+  // While it owes an answer, it can show that it's alive by confirming a block.
+  carousel.answer(ann, :again(0), at(1m))
+  expect carousel.turn_at(1m) is none and carousel.holders().is_empty()
+
+  match each("confirms", "has nothing to confirm", "newcomer") {
+    "confirms" => carousel.answer(ann, :ok(1), at(1m))
+    "has nothing to confirm" => carousel.answer(ann, :again(1), at(1m))
+    else => _ = carousel.join(0, BitSet.new(), at(1m))
+  }
+
+  _ = carousel.turn_at(1m)
+  expect carousel.holders() == [0] and carousel.caller(ann).group == 0
+}
+
+test "a caller who never takes a block keeps another file waiting for the allowed lag" {
+  var carousel = small_folder([20, 20])
+  _ = carousel.admit_to(0)
+  expect carousel.turn() + carousel.turn() == [0, 1, 2, 3]
+  _ = carousel.admit_to(1)
+  expect carousel.turn_at(1s) is none and carousel.turn_at(3s - 1us) is none
+  expect carousel.turn_at(3s)?.file == 1 and carousel.line == [0]
 }

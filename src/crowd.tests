@@ -109,6 +109,7 @@ fn play(habits: [Habit], setup: Setup = Setup {}) -> Crowd {
     max_buffered: setup.buffer_share * setup.max_positions,
     max_unconfirmed: setup.max_unconfirmed,
     max_lag: 1ms * setup.lag_ms,
+    max_hold: 5s,
   }
 
   var crowd = Crowd {
@@ -350,7 +351,7 @@ fn Crowd.play_caller(edit self, index: Int) {
   edit player = @players[index]
   if @ms == (player.resumes_at else player.habit.arrives_at) {
     for number in player.habit.had.0..player.habit.had.1 { player.confirmed.add(number) }
-    id = @carousel.join(0, BitSet.of(player.confirmed.keys()))
+    id = @carousel.join(0, BitSet.of(player.confirmed.keys()), now)
     player.id = id
     if @carousel.caller(id).group is some(group) { player.groups.push(group) }
   }

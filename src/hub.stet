@@ -54,7 +54,7 @@ fn State.note_change(edit self) {
 
 fn State.join(edit self, file: Size, had: BitSet) -> Seat {
   @note_change()
-  Seat { id: @carousel.join(file, had) }
+  Seat { id: @carousel.join(file, had, Clock.monotonic()) }
 }
 
 fn State.leave(edit self, id: CallerId) {

@@ -12,15 +12,16 @@ spec fn Carousel.is_waiting(self, caller: Caller) -> Bool {
     and not group.buffer.can_serve(caller.progress)
 }
 
-// The only reason that a group may have not to read: a member has yet to take one of its blocks,
-// and has been silent for less than the allowed lag.
+// The only reasons that a group may have not to read: it's giving up its position, or a member has
+// yet to take one of its blocks, and has been silent for less than the allowed lag.
 spec fn Carousel.may_wait(self, group: Size, now: MonotonicTime) -> Bool {
-  group < @groups.size and any _, member in @callers {
-    member.group == group
-      and @groups[group].buffer.can_serve(member.progress)
-      and member.speedometer.busy_since is some(since)
-      and now - since < @limits.max_lag
-  }
+  group < @groups.size
+    and (@handovers.has(@groups[group].file) or any _, member in @callers {
+      member.group == group
+        and @groups[group].buffer.can_serve(member.progress)
+        and member.speedometer.busy_since is some(since)
+        and now - since < @limits.max_lag
+    })
 }
 
 spec fn Carousel.silent_since(self, id: CallerId) -> MonotonicTime? {
@@ -65,6 +66,7 @@ pub fn Carousel.is_held_up(self) -> Bool {
     }
   }
 
+  if not @line.is_empty() { return true }
   is_full = @free_room() == 0
   for group in 0..@groups.size {
     if @has_starved_member(group) and (is_full or @is_pinned(group)) { return true }

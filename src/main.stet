@@ -13,7 +13,7 @@ import ./hub { Hub }
 import ./talk
 
 type Positions = Int where 1 <= it <= 256
-type AllowedLag = Duration where it > 0s, "has to be more than zero"
+type Allowance = Duration where it > 0s, "has to be more than zero"
 type Delay = Duration where it >= 0s, "can't be negative"
 
 // Serves one large file to many callers, who share each read of the disk.
@@ -24,7 +24,8 @@ data Options is cli.Cli {
   max_positions: Positions = 4,    // reading positions that may be open at once
   max_buffered: Count = 1024,      // blocks that the positions may buffer between them
   max_unconfirmed: Count = 16,     // blocks that a caller is sent ahead of its answers
-  max_lag: AllowedLag = 2s,        // how long a group may wait for a slow caller
+  max_lag: Allowance = 2s,         // how long a group may wait for a slow caller
+  max_hold: Allowance = 5s,        // how long a file may keep its position while another waits
   seek_time: Delay = 8ms,          // how long the simulated disk takes to move its arm
   disk_rate: Rate = 150_000_000,   // bytes that the simulated disk reads in a second
 } where max_buffered / max_positions >= 2, "--max-buffered has to be at least twice --max-positions"
@@ -32,8 +33,8 @@ data Options is cli.Cli {
 // The exit code is 2 for a bad option, and 1 for any other failure.
 pub fn main() {
   options = cli.read<Options>("midway")
-  Options { max_positions, max_buffered, max_unconfirmed, max_lag, .. } = options
-  limits = Limits { max_positions, max_buffered, max_unconfirmed, max_lag }
+  Options { max_positions, max_buffered, max_unconfirmed, max_lag, max_hold, .. } = options
+  limits = Limits { max_positions, max_buffered, max_unconfirmed, max_lag, max_hold }
   disk = Disk { seek_time: options.seek_time, bytes_per_second: options.disk_rate }
   dump = Dump.open(options.file.path(), options.block_size) catch TooManyBlocks(refusal) {
     fail cli.invalid("midway", "{refusal}")

@@ -298,7 +298,13 @@ test "a caller can only have blocks that the file has" {
 
 test "limits that can't work are refused" {
   scenarios.run(main, autostart: false, files: [("dump", alphabet)], () => {
-    flags = each("--max-buffered 7", "--max-positions 0", "--block-size 0", "--max-lag 0s")
+    flags = each(
+      "--max-buffered 7",
+      "--max-positions 0",
+      "--block-size 0",
+      "--max-lag 0s",
+      "--max-hold 0s",
+    )
     expect run_command("--listen 127.0.0.1:8090 --file dump {flags}").exit_code == 2
   })
 }

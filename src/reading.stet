@@ -75,6 +75,7 @@ fn Carousel.start_read(edit self) -> Run? {
     run = Run { ..wanted, count: min(wanted.count, room) }
     @groups[group].buffer.reserve(run.count)
     @groups[group].head = (run.first + run.count) % @file(run.file).block_count
+    @groups[group].has_read = true
     @last_reader = group
     @arm = (run.file, run.first + run.count)
     return run
@@ -140,9 +141,10 @@ fn Carousel.next_run(self, group: Size) -> Run? {
   Run { group, file, first, count, needs_seek: (file, first) != @arm }
 }
 
+// Whether the group has to let its members take what it has buffered, and may not read.
 fn Carousel.is_pinned(self, group: Size) -> Bool {
   if group >= @groups.size { no_such_group() }
-  @callers.any((_, caller) => @waits_for(group, caller))
+  @handovers.has(@groups[group].file) or @callers.any((_, caller) => @waits_for(group, caller))
 }
 
 fn Carousel.is_wanted(self, group: Size, number: Size, buffered: Set<Size>) -> Bool {

@@ -122,10 +122,7 @@ fn Carousel.merge_close_groups(edit self) -> Bool {
 
   var has_merged = false
   while @close_pair() is some((behind, ahead)) {
-    for id in @callers.keys() {
-      if @caller(id).group == behind { @move(id, ahead) }
-    }
-
+    @move_members(behind, ahead)
     @counts.merges += 1
     has_merged = true
   }
@@ -152,6 +149,12 @@ fn Carousel.should_merge(self, behind: Offer, ahead: Offer) -> Bool {
     and @callers.any(
       (_, caller) => caller.group == behind.group and @is_useful(ahead.group, caller.progress)
     )
+}
+
+fn Carousel.move_members(edit self, from: Size, to: Size) {
+  for id in @callers.keys() {
+    if @caller(id).group == from { @move(id, to) }
+  }
 }
 
 fn Carousel.move(edit self, id: CallerId, group: Size) {
