@@ -48,7 +48,7 @@ pub fn Caller.leave_group(edit self) {
 }
 
 pub fn Caller.note_offer(edit self, has_block: Bool, now: MonotonicTime) {
-  @offered_since = if has_block { @offered_since else now } else { none }
+  @offered_since = if has_block and not @owes_answer() { @offered_since else now } else { none }
 }
 
 // A caller who owes no answer has only stalled if it doesn't take a block that's there for it. Its

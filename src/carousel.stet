@@ -193,6 +193,8 @@ pub fn Carousel.join(edit self, file: Size, had: BitSet, now: MonotonicTime) -> 
     other == result or identical(@progress_of(other), (old self).progress_of(other))
   }
 
+  // A newcomer doesn't inherit a place in line from callers who have gone.
+  @tidy_line(now)
   newcomer = Caller.new(Progress.new(@file(file).block_count, had), file)
   start = newcomer.progress.next_wanted(0) else 0
   if not @callers.any((_, caller) => caller.file == file) { @files[file].head = start }
@@ -345,8 +347,9 @@ pub fn Carousel.next_turn(edit self, now: MonotonicTime) -> Turn {
   claim @keeps_silences(old self, now)
   claim result.has_regrouped or @has_nobody_to_wake(old self)
 
-  has_changed_hands = @share_positions(now)
+  // Spare blocks go first, so that nobody is blamed for not taking one.
   @drop_spare_blocks()
+  has_changed_hands = @share_positions(now)
   has_regrouped = @rebalance(now) or has_changed_hands
   run = @start_read()
   prove every _, caller in @callers {

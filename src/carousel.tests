@@ -412,3 +412,13 @@ test "a caller who never takes a block keeps another file waiting for the allowe
   expect carousel.turn_at(1s) is none and carousel.turn_at(3s - 1us) is none
   expect carousel.turn_at(3s)?.file == 1 and carousel.line == [0]
 }
+
+test "a file loses its place in line when its last caller leaves" {
+  var carousel = small_folder([2, 2, 2])
+  _ = carousel.admit_to(0)
+  leaver = carousel.admit_to(1)
+  _ = carousel.admit_to(2)
+  carousel.leave(leaver)
+  _ = carousel.admit_to(1)
+  expect carousel.line == [2, 1]
+}

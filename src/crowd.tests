@@ -5,6 +5,7 @@ import random
 import ./buffer { Block }
 import ./caller { CallerId }
 import ./carousel { Carousel, Count, Limits, Run }
+import ./progress
 import ./stats { Counts }
 
 const block_count = 300
@@ -35,9 +36,18 @@ data Setup {
   socket_room: SocketRoom? = none,
 }
 
+type ShortFile = BlockCount where it <= 60
+type OtherFiles = List<ShortFile> where it.size <= 3
+type FileNumber = Size where it <= 3
+type Hold = Int where 1 <= it <= 200
+
+// The block counts of the files that are served besides the setup's, which is file 0.
+data Folder { other_files: OtherFiles = [], hold_ms: Hold = 1 }
+
 // How one caller behaves. Its times are in milliseconds.
 data Habit {
   block_time: BlockTime,
+  file: FileNumber = 0,
   arrives_at: Span = 0,
   had: (Number, Number) = (0, 0),  // the range of blocks that it resumes with
   stalls_on: Number? = none,
@@ -47,11 +57,14 @@ data Habit {
   leaves_after: Span? = none,
 }
 
-// Brings a habit's block numbers inside a shorter file.
-fn Habit.fitted_to(self, count: BlockCount) -> Habit {
+// Brings a habit's numbers inside a smaller folder and a shorter file.
+fn Habit.fitted_to(self, block_counts: [Size]) -> Habit {
+  file = @file % block_counts.size
+  count = block_counts[file]
   size = max(count, 1)
   Habit {
     ..self,
+    file,
     had: (@had.0 % (count + 1), @had.1 % (count + 1)),
     stalls_on: @stalls_on.map(number => number % size),
     rejects: @rejects.map(number => number % size),
@@ -61,6 +74,9 @@ fn Habit.fitted_to(self, count: BlockCount) -> Habit {
 
 // A large block that's on its way to a caller. `read_id` is its place in the crowd's `audiences`.
 data Write { read_id: Int, group: Size, since_ms: Int }
+
+// A caller has nothing to do, and its file has no position. These files may still get one first.
+data InLine { since_ms: Int, ahead: Set<Size> }
 
 data Player {
   habit: Habit,
@@ -73,8 +89,10 @@ data Player {
   stuck_ms: Int = 0,
   idle_disk_ms: Int = 0,         // how much of that the disk did nothing
   waited_in: Set<Size> = Set(),  // the groups that it has been in while it's been stuck
+  saw_handover: Bool = false,    // whether its file has been due to give up its position meanwhile
   longest_stuck_ms: Int = 0,
   gave_way_to: List<Size> = [],  // the groups that have read since it was stuck for too long
+  in_line: InLine? = none,
   times_cut_off: Int = 0,
   resumes_at: Int? = none,
   left_at: Int? = none,
@@ -90,34 +108,38 @@ data Census { room: Int = 0, reads: Size = 0, held: Set<Int> = Set() }
 data Crowd {
   carousel: Carousel,
   limits: Limits,
-  block_count: BlockCount,
+  block_counts: List<Size>,
   socket_room: SocketRoom?,
   players: List<Player>,
   start: MonotonicTime,
   ms: Int = 0,
   reading: Reading? = none,
-  audiences: List<Set<Int>> = [],  // who got each block that was read
-  arm: Size = 0,                   // the block after the last that was read
+  audiences: List<Set<Int>> = [],      // who got each block that was read
+  sources: List<Size> = [],            // the file that each came from
+  arm: (Size, Size) = (0, 0),          // the file that was read last, and its next block
+  held_since: Map<Size, Int> = Map(),  // when each file that has a position got it
   books: Counts = Counts {},
   active_at: Map<Size, Int> = Map(),  // when each group last read or confirmed
   census: Census = Census {},
 }
 
-fn play(habits: [Habit], setup: Setup = Setup {}) -> Crowd {
+fn play(habits: [Habit], setup: Setup = Setup {}, folder: Folder = Folder {}) -> Crowd {
+  var block_counts: List<Size> = [setup.block_count]
+  for count in folder.other_files { block_counts.push(count) }
   limits = Limits {
     max_positions: setup.max_positions,
     max_buffered: setup.buffer_share * setup.max_positions,
     max_unconfirmed: setup.max_unconfirmed,
     max_lag: 1ms * setup.lag_ms,
-    max_hold: 5s,
+    max_hold: 1ms * folder.hold_ms,
   }
 
   var crowd = Crowd {
-    carousel: Carousel.new(limits, [setup.block_count], 1ms),
+    carousel: Carousel.new(limits, block_counts.map(count => progress.BlockCount(count)), 1ms),
     limits,
-    block_count: setup.block_count,
+    block_counts,
     socket_room: setup.socket_room,
-    players: habits.map(habit => Player { habit: habit.fitted_to(setup.block_count) }),
+    players: habits.map(habit => Player { habit: habit.fitted_to(block_counts) }),
     start: Clock.monotonic(),
   }
 
@@ -139,6 +161,7 @@ fn Crowd.tick(edit self) {
   if @reading is none { @start_read() }
 
   @check_waits()
+  @check_line()
   @ms += 1
   expect @ms < 20_000  // Everyone finishes. The slowest caller needs 9 s by itself.
 }
@@ -146,7 +169,7 @@ fn Crowd.tick(edit self) {
 // A caller is stuck if it has nothing to do, and its group is neither reading nor confirming. It
 // may be stuck for the allowed lag in any one group. If it's moved, its waits add up, to at most
 // one lag for each different group. After that it only waits for each other group to have one turn
-// at the disk.
+// at the disk. A group that's giving up its position may take one more lag for its last blocks.
 fn Crowd.check_waits(edit self) {
   if @reading is some(reading) { @active_at[reading.run.group] = @ms }
   for player in @players {
@@ -156,20 +179,26 @@ fn Crowd.check_waits(edit self) {
   }
 
   // Making room takes a turn to leave a caller behind, and a turn to cut it off.
-  lag_ms = @limits.max_lag.ms() + if @socket_room is none { 0 } else { 2 }
+  one_lag_ms = @limits.max_lag.ms() + if @socket_room is none { 0 } else { 2 }
+  is_any_file_waiting = @places().any(place => place.group is none)
   for edit player in @players {
     group = player.groups.last() else continue
     still_ms = @ms - (@active_at.get(group) else -1)
-    if player.id is not none and player.inbox.is_empty() and still_ms > 0 {
+    is_in_group = player.id is some(id) and @carousel.caller(id).group is not none
+    if is_in_group and player.inbox.is_empty() and still_ms > 0 {
       player.stuck_ms += 1
       if @reading is none { player.idle_disk_ms += 1 }
       player.waited_in.add(group)
+      held_ms = @ms - @held_since[player.habit.file]
+      if is_any_file_waiting and held_ms >= @limits.max_hold.ms() { player.saw_handover = true }
     } else {
       player.stuck_ms = 0
       player.idle_disk_ms = 0
       player.waited_in.clear()
+      player.saw_handover = false
     }
 
+    lag_ms = one_lag_ms + if player.saw_handover { @limits.max_lag.ms() } else { 0 }
     player.longest_stuck_ms = max(player.longest_stuck_ms, player.stuck_ms)
     is_overdue =
       min(player.stuck_ms, still_ms) > lag_ms or player.stuck_ms > lag_ms * player.waited_in.size
@@ -184,6 +213,63 @@ fn Crowd.check_waits(edit self) {
     if @reading is some(reading) and reading.starts_at == @ms {
       expect not player.gave_way_to.has(reading.run.group)
       player.gave_way_to.push(reading.run.group)
+    }
+  }
+}
+
+// A caller who's waiting for a position is only passed by the files that were waiting before it,
+// and by each only once. The disk is never idle for longer than the lag, unless someone confirms a
+// block or is just starting on one.
+fn Crowd.check_line(edit self) {
+  waiting = Set.of(@places().filter(place => place.group is none).map(place => place.file))
+  lag_ms = @limits.max_lag.ms() + if @socket_room is none { 0 } else { 2 }
+  active_at = (
+    @active_at.values()
+      + @held_since.values()
+      + @players.filter_map(player => if player.id is none {
+        none
+      } else {
+        player.resumes_at else player.habit.arrives_at
+      })
+  ).max() else 0
+
+  for edit player in @players {
+    if player.id is none or not waiting.has(player.habit.file) or not player.inbox.is_empty() {
+      player.in_line = none
+    } else if player.in_line is some(in_line) {
+      expect @ms - max(in_line.since_ms, active_at) <= lag_ms
+    } else {
+      player.in_line = InLine { since_ms: @ms, ahead: waiting }
+    }
+  }
+}
+
+// Books the files that have got a position or lost their last, and checks that they were due to.
+fn Crowd.book_holders(edit self) {
+  places = @places()
+  for one in places {
+    for other in places {
+      if one.group is some(group) and other.group == group { expect one.file == other.file }
+    }
+  }
+
+  holders = Set.of(places.filter(place => place.group is not none).map(place => place.file))
+  for file, since_ms in @held_since {
+    // A caller who has nothing to do can't have stalled.
+    is_missed = @players.any(
+      player => player.habit.file == file and player.id is not none and player.inbox.is_empty()
+    )
+    if is_missed and not holders.has(file) { expect @ms - since_ms >= @limits.max_hold.ms() }
+  }
+
+  @held_since.retain((file, _) => holders.has(file))
+  for file in holders {
+    if @held_since.has(file) { continue }
+    @held_since[file] = @ms
+    for edit player in @players {
+      if edit player.in_line is some(in_line) and not holders.has(player.habit.file) {
+        expect player.id is none or in_line.ahead.swap_remove(file)
+      }
     }
   }
 }
@@ -211,13 +297,17 @@ fn Crowd.check_stats(self) {
   }
 }
 
-data Place { group: Size?, is_straggling: Bool }
+data Place { file: Size, group: Size?, is_straggling: Bool }
 
 // Where each caller who's present is.
 fn Crowd.places(self) -> List<Place> {
   @players.filter_map(player => {
     caller = @carousel.caller(try player.id)
-    Place { group: caller.group, is_straggling: caller.footing is :straggling }
+    Place {
+      file: player.habit.file,
+      group: caller.group,
+      is_straggling: caller.footing is :straggling,
+    }
   })
 }
 
@@ -225,6 +315,7 @@ fn count_groups(places: [Place]) -> Size { Set.of(places.filter_map(place => pla
 
 // Books one rebalance, from where the callers were before it and where they are now. A merge can
 // hide a move, and either can hide that a caller was left behind, so then a count only has a floor.
+// So it does if a position may have changed hands.
 fn Crowd.book_rebalance(edit self, before: [Place]) {
   after = @places()
   changes = List.filled_by(before.size, i => (before[i], after[i]))
@@ -235,6 +326,9 @@ fn Crowd.book_rebalance(edit self, before: [Place]) {
   Counts { moves, merges, left_behind, .. } = @carousel.stats().counts
   expect left_behind >= @books.left_behind + dropped
   match (moves != @books.moves, merges != @books.merges) {
+    _ if before.any(place => place.group is none) => {
+      expect moves >= @books.moves and merges >= @books.merges
+    }
     (false, false) => {
       expect moved == 0 and left_behind == @books.left_behind + dropped
     }
@@ -254,6 +348,12 @@ fn Crowd.start_read(edit self) {
   before = @places()
   turn = @carousel.next_turn(@now())
   @book_rebalance(before)
+  @book_holders()
+
+  // While a file waits, every position is in use, and no file has two.
+  if @players.any(player => player.in_line is not none and not @held_since.has(player.habit.file)) {
+    expect @held_since.size == @limits.max_positions
+  }
 
   if turn.has_cut_off { @cut_off() }
 
@@ -263,8 +363,8 @@ fn Crowd.start_read(edit self) {
   }
 
   run = turn.run else return
-  expect run.needs_seek == (run.first != @arm)
-  @arm = run.first + run.count
+  expect run.needs_seek == ((run.file, run.first) != @arm)
+  @arm = (run.file, run.first + run.count)
   ends_at = @ms + run.count + if run.needs_seek { seek_ms } else { 0 }
   @reading = Reading { run, starts_at: @ms, ends_at }
   @check_stats()
@@ -309,6 +409,8 @@ fn Crowd.cut_off(edit self) {
     player.times_cut_off += 1
     player.resumes_at = @ms + player.habit.block_time * player.times_cut_off
   }
+
+  @book_holders()
 }
 
 fn Crowd.writes(self) -> List<Write> { @players.filter_map(player => player.write) }
@@ -337,6 +439,7 @@ fn Crowd.finish_read(edit self) -> Bool {
     })
 
     @audiences.push(Set())
+    @sources.push(run.file)
   }
 
   @carousel.finish_read(run, blocks)
@@ -349,9 +452,10 @@ fn Crowd.finish_read(edit self) -> Bool {
 fn Crowd.play_caller(edit self, index: Int) {
   now = @now()
   edit player = @players[index]
-  if @ms == (player.resumes_at else player.habit.arrives_at) {
+  is_arriving = @ms == (player.resumes_at else player.habit.arrives_at)
+  if is_arriving {
     for number in player.habit.had.0..player.habit.had.1 { player.confirmed.add(number) }
-    id = @carousel.join(0, BitSet.of(player.confirmed.keys()), now)
+    id = @carousel.join(player.habit.file, BitSet.of(player.confirmed.keys()), now)
     player.id = id
     if @carousel.caller(id).group is some(group) { player.groups.push(group) }
   }
@@ -373,6 +477,7 @@ fn Crowd.play_caller(edit self, index: Int) {
 
   @deliver(index)
   @leave_if_done(index)
+  if is_arriving or @players[index].id is none { @book_holders() }
 }
 
 // Sends a caller all that it's due.
@@ -381,12 +486,14 @@ fn Crowd.deliver(edit self, index: Int) {
   edit player = @players[index]
   id = player.id else return
   while player.write is none and @carousel.next_block(id, now) is some(block) {
-    expect block.number < @block_count and not player.confirmed.has(block.number)
+    expect block.number < @block_counts[player.habit.file]
+      and not player.confirmed.has(block.number)
     expect not player.inbox.any(number => number == block.number)
     player.inbox.push_back(block.number)
     expect player.inbox.size <= @limits.max_unconfirmed
 
     read_id = block.frame.value.to_int() else panic("a frame is a number")
+    expect @sources[read_id] == player.habit.file
     if read_id < @census.reads { @census.held.add(read_id) }
     expect @census.held.size <= @census.room
     if @socket_room is some(room) and player.inbox.size > room {
@@ -411,13 +518,14 @@ fn Crowd.leave_if_done(edit self, index: Int) {
   edit player = @players[index]
   id = player.id else return
   is_done = @carousel.caller(id).progress.is_complete()
-  expect is_done == (player.confirmed.size == @block_count)
+  expect is_done == (player.confirmed.size == @block_counts[player.habit.file])
   if is_done { @books.finished += 1 }
   gives_up = player.habit.leaves_after == @ms - player.habit.arrives_at
   if is_done or gives_up or player.inbox.any(number => player.habit.leaves_on == number) {
     @carousel.leave(id)
     player.id = none
     player.write = none
+    player.in_line = none
     player.left_at = @ms
   }
 }
@@ -634,4 +742,54 @@ test "callers of similar speeds stay in step, however long their waits add up to
   crowd = play(List.filled_by(20, i => Habit { block_time: 10 + i % 5, arrives_at: 30 * i }))
   expect crowd.carousel.stats().counts.left_behind == 0
   expect crowd.audiences.size <= block_count + block_count / 4
+}
+
+test "any crowd is served within the rules, whatever the folder and the hold" (
+  habits: Habits,
+  setup: Setup,
+  folder: Folder,
+) {
+  _ = play(habits, setup, folder)
+}
+
+// Four short files have at most three positions between them.
+fn jostle_for_positions(seed: u64, socket_room: SocketRoom?) {
+  var rng = random.new(seed)
+  habits = jostling_crowd(seed).map(habit => Habit { ..habit, file: rng.below(4) })
+  setup = Setup { ..tight_setup(seed), max_positions: 1 + rng.below(3), socket_room }
+  _ = play(habits, setup, Folder {
+    other_files: List.filled_by(3, _ => ShortFile(rng.below(60))),
+    hold_ms: each(1, 1 + rng.below(200)),
+  })
+}
+
+test "callers of different files who jostle for positions are served within the rules" (seed: u64) {
+  jostle_for_positions(seed, none)
+}
+
+test "callers of different files who jostle for large blocks are served within the rules" (
+  seed: u64,
+  socket_room: SocketRoom,
+) {
+  jostle_for_positions(seed, socket_room)
+}
+
+test "a caller may wait for a stalled member, and then for another to take the group's last blocks" {
+  jostle_for_positions(18051716771215564491, none)
+}
+
+test "a caller hasn't stalled if the block that it was too busy for has been dropped" {
+  jostle_for_positions(12329184088790253634, 1)
+}
+
+test "a stream of newcomers keeps nobody from finishing, of their own file or another" {
+  newcomers = List.filled_by(40, i => Habit { block_time: 1, arrives_at: 25 * i, leaves_after: 50 })
+  crowd = play(
+    [Habit { block_time: 1 }, Habit { block_time: 1, file: 1 }] + newcomers,
+    Setup { max_positions: 1 },
+    Folder { other_files: [60], hold_ms: each(1, 30) },
+  )
+
+  // Each has half of the disk, less the seeks and the time to take its blocks.
+  expect crowd.players[..2].all(player => player.time_taken() <= 2 * (block_count + 60))
 }

@@ -30,12 +30,15 @@ fn Carousel.files_in_need(self, now: MonotonicTime) -> Set<Size> {
   @files_of(caller => caller.progress.wants_any() and not caller.is_stalled(@limits.max_lag, now))
 }
 
-// Gives each free position to the first file in line, and returns whether there were any.
-fn Carousel.fill_free_positions(edit self, now: MonotonicTime) -> ignorable Bool {
-  if @line.is_empty() { return false }
+fn Carousel.tidy_line(edit self, now: MonotonicTime) {
+  if @line.is_empty() { return }
   in_need = @files_in_need(now)
   @line.retain(file => in_need.has(file))
+}
 
+// Gives each free position to the first file in line, and returns whether there were any.
+fn Carousel.fill_free_positions(edit self, now: MonotonicTime) -> ignorable Bool {
+  @tidy_line(now)
   var has_filled = false
   while @line.first() is some(file) and @free_position(@open_groups()) is some(group) {
     _ = @line.remove(0)
