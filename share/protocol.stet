@@ -12,13 +12,41 @@ pub fn Edition.line(self) -> Text {
   "file {@layout.file_size} {@layout.block_size} {@layout.block_count()} {@version}\n"
 }
 
+// A folder has at most this many files to serve.
+pub const max_file_count = 1000
+
+pub const naming_rule = "a name is 1 to 100 ASCII letters, digits, `.`, `_` or `-`, and can't begin with `.` or end with `.part`"
+
+const name_characters =
+  ascii_set_where(c => c is 'a'..='z' | 'A'..='Z' | '0'..='9' | '.' | '_' | '-')
+
+pub fn is_valid_name(name: Str) -> Bool {
+  1 <= name.size <= 100
+    and name.bytes.all(byte => name_characters.has(byte))
+    and not name.starts_with(".")
+    and not name.ends_with(".part")
+}
+
+expect is_valid_name(
+  each("a", "-", "Az09._-", "part", "a.part.7z", "a.PART", "a.", "x".repeat(100))
+)
+
+expect not is_valid_name(each("", ".a", "..", "a.part", "a b", "a/b", "a\n", "é", "x".repeat(101)))
+
+// One line of the reply to `list`.
+pub data Entry { name: Text, size: Size, callers: Size }
+
+pub fn Entry.line(self) -> Text { "entry {@name} {@size} {@callers}\n" }
+
 // What a caller may say before it has joined.
-pub type Request = info | stats | have(first: Size, last: Size) | join
+pub type Request = info | stats | list | open(name: Text) | have(first: Size, last: Size) | join
 
 pub fn parse_request(line: [u8]) -> Request? {
   match (try line.utf8()).words().list() {
     ["info"] => :info
     ["stats"] => :stats
+    ["list"] => :list
+    ["open", name] => :open(name)
     ["have", first, last] => :have(try parse_size(first), try parse_size(last))
     ["join"] => :join
     else => none

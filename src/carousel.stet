@@ -9,7 +9,7 @@ import ./caller { Caller, CallerId }
 import ./patience { Lag, Patience }
 import ./placement { Offer }
 import ./progress { BlockCount, NotAwaited, Progress, comes_before }
-import ./stats { Counts, GroupStats, Stats }
+import ./stats { Counts, FileCounts, FileStats, GroupStats, Stats }
 
 pub type Count = Int where 1 <= it <= 1_000_000_000
 
@@ -35,6 +35,7 @@ type File {
   block_count: BlockCount,
   head: Size = 0,  // where it reads next, once it gets a position
   held_since: MonotonicTime = MonotonicTime.distant_past(),  // when it last got one
+  counts: FileCounts = FileCounts {},
 }
 
 pub type BlockCounts = List<BlockCount> where it.size >= 1
@@ -229,7 +230,11 @@ pub fn Carousel.leave(edit self, id: CallerId) {
 
   caller = @callers.swap_remove(id) else return
   @finish_write(id)
-  if caller.progress.is_complete() { @counts.finished += 1 }
+  if caller.progress.is_complete() {
+    @counts.finished += 1
+    @files[caller.file].counts.finished += 1
+  }
+
   if caller.group is some(group) { @close_if_empty(group) }
 }
 
@@ -280,7 +285,11 @@ pub fn Carousel.next_block(edit self, id: CallerId, now: MonotonicTime) -> Block
   handout = try @groups[try caller.group].buffer.hand_out(id, caller, now)
   caller.mark_sent(handout.block.number, now)
   @counts.blocks_sent += 1
-  if handout.shares_read { @counts.reads_shared += 1 }
+  if handout.shares_read {
+    @counts.reads_shared += 1
+    @files[caller.file].counts.reads_shared += 1
+  }
+
   handout.block
 }
 
@@ -416,5 +425,21 @@ pub fn Carousel.stats(self) -> Stats {
     })
   }
 
-  Stats { counts: @counts, callers: @callers.size, buffered: @blocks_held(), groups }
+  Stats {
+    counts: @counts,
+    callers: @callers.size,
+    buffered: @blocks_held(),
+    groups,
+    files: @file_stats(),
+  }
+}
+
+pub fn Carousel.file_stats(self) -> List<FileStats> {
+  var files = @files.map(file => FileStats { counts: file.counts }), open = Set<Size>()
+  for _, caller in @callers {
+    files[caller.file].callers += 1
+    if caller.group is some(group) and open.add(group) { files[caller.file].positions += 1 }
+  }
+
+  files
 }

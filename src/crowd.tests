@@ -6,7 +6,7 @@ import ./buffer { Block }
 import ./caller { CallerId }
 import ./carousel { Carousel, Count, Limits, Run }
 import ./progress
-import ./stats { Counts }
+import ./stats { Counts, FileCounts }
 
 const block_count = 300
 const run_length = 8
@@ -96,6 +96,7 @@ data Player {
   times_cut_off: Int = 0,
   resumes_at: Int? = none,
   left_at: Int? = none,
+  has_finished: Bool = false,
   groups: List<Size> = [],  // each that it has been in
 }
 
@@ -149,7 +150,20 @@ fn play(habits: [Habit], setup: Setup = Setup {}, folder: Folder = Folder {}) ->
   expect stats.groups.is_empty() and stats.counts == crowd.books
   expect stats.counts.blocks_read == crowd.audiences.size
   expect stats.counts.reads_shared == crowd.audiences.count(audience => audience.size >= 2)
+  for number, file in stats.files { expect file.counts == crowd.counts_of(number) }
   crowd
+}
+
+fn Crowd.counts_of(self, file: Size) -> FileCounts {
+  var counts = FileCounts {}
+  for read_id, audience in @audiences {
+    if @sources[read_id] != file { continue }
+    counts.blocks_read += 1
+    if audience.size >= 2 { counts.reads_shared += 1 }
+  }
+
+  counts.finished = @players.count(player => player.habit.file == file and player.has_finished)
+  counts
 }
 
 fn Crowd.now(self) -> MonotonicTime { @start + 1ms * @ms }
@@ -290,6 +304,11 @@ fn Crowd.check_stats(self) {
 
   places = @places()
   expect stats.callers == places.size and stats.groups.size == count_groups(places)
+  for number, file in stats.files {
+    callers = places.filter(place => place.file == number)
+    expect file.callers == callers.size and file.positions == count_groups(callers)
+  }
+
   for group in stats.groups {
     members = places.filter(place => place.group == group.number)
     expect group.callers == members.size
@@ -520,6 +539,7 @@ fn Crowd.leave_if_done(edit self, index: Int) {
   is_done = @carousel.caller(id).progress.is_complete()
   expect is_done == (player.confirmed.size == @block_counts[player.habit.file])
   if is_done { @books.finished += 1 }
+  player.has_finished = is_done
   gives_up = player.habit.leaves_after == @ms - player.habit.arrives_at
   if is_done or gives_up or player.inbox.any(number => player.habit.leaves_on == number) {
     @carousel.leave(id)

@@ -1,9 +1,10 @@
-// The simulated disk. It reads a real file, but no faster than a disk with one arm would.
+// The simulated disk. It reads real files, but no faster than a disk with one arm would.
 import backoff
 import cores
 import tasks
 import /share/layout { BlockSize }
 import ./carousel { Run }
+import ./catalog { Catalog }
 import ./dump { Dump }
 import ./hub { Hub, callers_changed }
 
@@ -19,9 +20,9 @@ pub fn Disk.transfer_time(self, blocks: Size, block_size: BlockSize) -> Duration
 }
 
 // Reads for each group in turn, until it's canceled. Fails if the file can't be read.
-pub fn Disk.serve_groups(self, dump: Dump) {
+pub fn Disk.serve_groups(self, catalog: Catalog) {
   while not tasks.is_canceled() {
-    if Hub.start_read() is some(run) { @read(dump, run) } else { wait_for_news() }
+    if Hub.start_read() is some(run) { @read(catalog.dump(run.file), run) } else { wait_for_news() }
   }
 }
 

@@ -1,4 +1,4 @@
-// The file that's served.
+// A file that's served.
 import codec
 import io
 import sha256 { Sha256 }
@@ -17,10 +17,11 @@ pub type Dump {
   stat: io.Stat,
 }
 
-pub fn Dump.open(path: Path, block_size: BlockSize) -> Dump {
-  claim if succeeds { result.edition.layout.block_count() <= max_block_count }
+pub fn Dump.new(number: Size, take file: io.File, block_size: BlockSize) -> Dump {
+  claim if succeeds {
+    result.number == number and result.edition.layout.block_count() <= max_block_count
+  }
 
-  file = io.open(path)
   stat = file.stat()
   if stat.kind is not :file { fail file.error(:not_file) }
 
@@ -32,7 +33,7 @@ pub fn Dump.open(path: Path, block_size: BlockSize) -> Dump {
   file_size = Size.of(stat.size) else fail file.error(:too_large)
   version = "{stat.modified}-{hash_of_ends(file, file_size)}"
   edition = Edition { layout: Layout { file_size, block_size }, version }
-  Dump { number: 0, edition, file, stat }
+  Dump { number, edition, file, stat }
 }
 
 pub data TooManyBlocks { smallest_block_size: BlockSize? }
@@ -83,7 +84,8 @@ spec fn Dump.is_block_of(self, block: Block, contents: [u8]) -> Bool {
 pub fn Dump.read_blocks(self, first: Size, count: Size) -> List<Block> fails io.Error {
   claim never uses files except [files.read]
   claim if succeeds {
-    result.size == count and every at, block in result { block.number == first + at }
+    result.size == count
+      and every at, block in result { block.file == @number and block.number == first + at }
   }
 
   claim every contents: List<u8> {

@@ -8,7 +8,7 @@ const mebibyte = 1 << 20
 fn version_of(contents: [u8], seconds: Int = 0) -> Text {
   io.save("dump", contents)
   file_details.set_times("dump", FileTime.from_seconds(seconds), FileTime.from_seconds(0))
-  Dump.open("dump", 65_536).edition.version
+  Dump.new(0, io.open("dump"), 65_536).edition.version
 }
 
 // A file of that size is told from one that differs in one byte, if that's near either end.

@@ -7,7 +7,7 @@ import ./buffer { Block }
 import ./caller { CallerId }
 import ./carousel { Carousel, Run }
 import ./progress { NotAwaited }
-import ./stats { Stats }
+import ./stats { FileStats, Stats }
 
 pub const blocks_changed = tasks.Notify.new()
 pub const callers_changed = tasks.Notify.new()
@@ -27,6 +27,7 @@ pub shared port Hub = State {
   start_read,
   finish_read,
   stats,
+  file_stats,
 }
 
 // This is edited in place, and isn't a shared_state, which would copy a caller's set of wanted
@@ -123,3 +124,5 @@ fn State.finish_read(edit self, run: Run, blocks: List<Block>) {
 }
 
 fn State.stats(self) -> Stats { @carousel.stats() }
+
+fn State.file_stats(self) -> List<FileStats> { @carousel.file_stats() }

@@ -7,8 +7,8 @@ import tasks
 import server/listener
 import /share/layout { BlockSize }
 import ./carousel { Carousel, Count, Limits }
+import ./catalog { Catalog, Refusal }
 import ./disk { Disk, Rate }
-import ./dump { Dump, TooManyBlocks }
 import ./hub { Hub }
 import ./talk
 
@@ -16,10 +16,11 @@ type Positions = Int where 1 <= it <= 256
 type Allowance = Duration where it > 0s, "has to be more than zero"
 type Delay = Duration where it >= 0s, "can't be negative"
 
-// Serves one large file to many callers, who share each read of the disk.
+// Serves one large file, or a folder of them, to many callers, who share each read of the disk.
 data Options is cli.Cli {
   listen: net.Address,             // where callers connect
-  file: cli.File,                  // the file to serve
+  file: cli.File?,                 // the file to serve
+  folder: cli.File?,               // the folder to serve, in place of --file
   block_size: BlockSize = 65_536,  // bytes in a block
   max_positions: Positions = 4,    // reading positions that may be open at once
   max_buffered: Count = 1024,      // blocks that the positions may buffer between them
@@ -36,22 +37,18 @@ pub fn main() {
   Options { max_positions, max_buffered, max_unconfirmed, max_lag, max_hold, .. } = options
   limits = Limits { max_positions, max_buffered, max_unconfirmed, max_lag, max_hold }
   disk = Disk { seek_time: options.seek_time, bytes_per_second: options.disk_rate }
-  dump = Dump.open(options.file.path(), options.block_size) catch TooManyBlocks(refusal) {
-    fail cli.invalid("midway", "{refusal}")
-  }
+  catalog = open_catalog(options) catch Refusal { reason } { fail cli.invalid("midway", reason) }
 
-  layout = dump.edition.layout
-
-  disk_pace = disk.transfer_time(1, layout.block_size)
-  with Hub = hub.new(Carousel.new(limits, [layout.block_count()], disk_pace)) {
+  disk_pace = disk.transfer_time(1, options.block_size)
+  with Hub = hub.new(Carousel.new(limits, catalog.block_counts(), disk_pace)) {
     has_listened = listener.serve(
       options.listen.host,
       options.listen.port,
-      talk.options(layout),
+      talk.options(catalog, options.block_size),
       port => Console.line("listening on {options.listen.line_with_port(port)}"),
-      connection => talk.handle_connection(edit connection, dump.edition),
+      connection => talk.handle_connection(edit connection, catalog),
       talk.send_goodbye,
-      background: () => run_disk(disk, dump),
+      background: () => run_disk(disk, catalog),
     )
     if not has_listened { tasks.quit(1) }
 
@@ -60,9 +57,17 @@ pub fn main() {
   }
 }
 
+fn open_catalog(options: Options) -> Catalog {
+  match (options.file, options.folder) {
+    (some(file), none) => Catalog.of_file(file.path(), options.block_size)
+    (none, some(folder)) => Catalog.of_folder(folder.path(), options.block_size)
+    else => fail Refusal { reason: "give either --file or --folder" }
+  }
+}
+
 // Nobody can finish without the whole file, so the server stops if any of it can't be read.
-fn run_disk(disk: Disk, dump: Dump) {
-  disk.serve_groups(dump) catch e {
+fn run_disk(disk: Disk, catalog: Catalog) {
+  disk.serve_groups(catalog) catch e {
     if tasks.is_canceled() { return }
     Log.line("stopping, because the file can't be served: {e}")
     tasks.quit(1)

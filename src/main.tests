@@ -462,3 +462,9 @@ test "a block only counts while it's written if it's over 64 KiB" {
     }),
   )
 }
+
+test "a server of one file has no list, and nothing to open" {
+  with_server(alphabet, "", () => {
+    expect send("ann", each("list\n", "open dump\n")) == "error bad_line\n"
+  })
+}

@@ -93,12 +93,14 @@ pub fn Carousel.finish_read(edit self, run: Run, blocks: List<Block>) {
   }
 
   if run.group >= @groups.size { no_such_group() }
+  if run.file >= @files.size { no_such_file() }
   if blocks.any(block => block.file != run.file) { panic("a read returns blocks of its file") }
   @groups[run.group].buffer.fill(blocks)
 
   // If its members all left during the read, the position may have gone to another file.
   if @groups[run.group].file != run.file { @groups[run.group].buffer.clear() }
   @counts.blocks_read += blocks.size
+  @files[run.file].counts.blocks_read += blocks.size
   if run.needs_seek { @counts.seeks += 1 }
   @close_if_empty(run.group)
 }

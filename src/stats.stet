@@ -14,9 +14,21 @@ pub data Counts {
 
 pub data GroupStats { number: Size, head: Size, callers: Int, stragglers: Int, buffered: Int }
 
-pub data Stats { counts: Counts, callers: Size, buffered: Int, groups: List<GroupStats> }
+// One file's part of those totals.
+pub data FileCounts { blocks_read: i128 = 0, reads_shared: Int = 0, finished: Int = 0 }
 
-pub fn Stats.lines(self) -> Text {
+pub data FileStats { counts: FileCounts, callers: Size = 0, positions: Size = 0 }
+
+pub data Stats {
+  counts: Counts,
+  callers: Size,
+  buffered: Int,
+  groups: List<GroupStats>,
+  files: List<FileStats>,
+}
+
+// There's a line for each file that has a name.
+pub fn Stats.lines(self, names: [Text]) -> Text {
   totals = """
     blocks_read {@counts.blocks_read}
     reads_shared {@counts.reads_shared}
@@ -30,7 +42,18 @@ pub fn Stats.lines(self) -> Text {
     positions {@groups.size}
     buffered {@buffered}
     """
-  "{totals}\n{@groups.map(group => group.line()).join("")}end\n"
+  var lines = "{totals}\n{@groups.map(group => group.line()).join("")}"
+  for number, file in @files {
+    if names.get(number) is some(name) { lines.add(file.line(name)) }
+  }
+
+  lines + "end\n"
+}
+
+fn FileStats.line(self, name: Str) -> Text {
+  FileCounts { blocks_read, reads_shared, finished } = @counts
+  "name {name} callers {@callers} positions {@positions} "
+    + "blocks_read {blocks_read} reads_shared {reads_shared} finished {finished}\n"
 }
 
 fn GroupStats.line(self) -> Text {

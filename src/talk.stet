@@ -3,37 +3,62 @@ import bitset { BitSet }
 import net
 import tasks
 import server/listener { Connection, EndReason }
-import /share/layout { Layout }
-import /share/protocol { Edition, max_line_size }
+import /share/protocol { Entry, max_line_size }
 import ./buffer { Block, max_small_block_size }
+import ./catalog { Catalog }
 import ./hub { Hub, Seat, blocks_changed, callers_cut_off }
 
-pub fn options(layout: Layout) -> listener.Options {
+pub fn options(catalog: Catalog, block_size: Size) -> listener.Options {
+  most_blocks = catalog.block_counts().max() else panic("a catalog has a file")
   listener.Options {
     shutdown_timeout: 4s,
     files_per_connection: 0,
-    // Its own buffers, a small block that it's writing, and two bits for each block of the file.
+    // Its own buffers, a small block that it's writing, two bits for each block of its file, and a
+    // line for each file in a folder.
     memory_per_connection: (128 << 10)
-      + min(layout.block_size, max_small_block_size)
-      + layout.block_count() / 4,
+      + min(block_size, max_small_block_size)
+      + most_blocks / 4
+      + catalog.names.size * max_line_size,
   }
 }
 
-pub fn handle_connection(edit connection: Connection, edition: Edition) {
+pub fn handle_connection(edit connection: Connection, catalog: Catalog) {
+  var opened: Size? = if catalog.is_folder() { none } else { 0 }
   var had = BitSet.new()
   loop {
     connection.mark_idle()
     line = connection.read_line(max_line_size)
     request = protocol.parse_request(line) else return connection.send("error bad_line\n")
-    match request {
-      :info => connection.send(edition.line())
-      :stats => connection.send(Hub.stats().lines())
-      :have(first, last) if first <= last < edition.layout.block_count() =>
+    if request is :list | :open(_) and not catalog.is_folder() {
+      return connection.send("error bad_line\n")
+    }
+
+    if request is :open(name) {
+      opened = catalog.find(name)
+      had = BitSet.new()
+    }
+
+    match (request, opened) {
+      (:list, _) => connection.send(listing(catalog))
+      (:stats, _) => connection.send(Hub.stats().lines(catalog.names))
+      (_, none) => return connection.send("error no_file\n")
+      (:info | :open(_), some(file)) => connection.send(catalog.dump(file).edition.line())
+      (:have(first, last), some(file)) if first <= last < catalog.block_count(file) =>
         _ = had.add_range(first, last + 1)
-      :have(_, _) => return connection.send("error bad_range\n")
-      :join => return download(edit connection, Hub.join(0, had))
+      (:have(_, _), _) => return connection.send("error bad_range\n")
+      (:join, some(file)) => return download(edit connection, Hub.join(file, had))
     }
   }
+}
+
+fn listing(catalog: Catalog) -> Text {
+  var lines = ""
+  for number, file in Hub.file_stats() {
+    size = catalog.dump(number).edition.layout.file_size
+    lines.add(Entry { name: catalog.name(number), size, callers: file.callers }.line())
+  }
+
+  lines + "end\n"
 }
 
 // How a caller can break the protocol during a download. It's told the case's name.

@@ -1,0 +1,136 @@
+// These tests run the real main on a folder, with a simulated network, disk and clock.
+import file_details
+import io
+import server/scenarios { checkpoint, main_host, start_command, wait, write_bytes }
+import /share/protocol
+import ./main as server
+
+with scenarios
+
+const listen = "--listen 127.0.0.1:8090"
+
+// Serves the folder `dump`, which `fill` has filled.
+fn with_folder(flags: Str, fill: fn() fails io.Error, scenario: fn(scenarios.HostProcess)) {
+  scenarios.run(server.main, autostart: false, () => {
+    main_host().run_function(() => {
+      io.make_folders("dump")
+      fill()
+    })
+
+    process = start_command("{listen} --folder dump {flags}")
+    scenarios.wait_for(1m, () => process.stdout() != "" or process.exit_code() is not none)
+    scenario(process)
+  })
+}
+
+fn save(name: Str, contents: [u8]) { io.save("dump/{name}", contents) }
+
+// Sends text on the named connection, which stays open, and returns what arrives within a second.
+fn send(connection: Str, text: Str) -> Text {
+  write_bytes(connection, text, 1s).bytes().utf8_lossy()
+}
+
+fn frame(number: Size, contents: Str) -> Text {
+  protocol.block_frame(number, contents).utf8_lossy()
+}
+
+fn fill_with_odds_and_ends() {
+  save("b.7z", "0123456789")
+  save("B.7z", "")
+  save("a-1", "abcd")
+  for name in [".hidden", "c.part", "two words"] { save(name, "skipped") }
+  io.make_folders("dump/sub")
+  file_details.make_symlink("b.7z", "dump/link")
+}
+
+test "a folder's regular files are listed in byte order, and the rest are logged" {
+  with_folder("--block-size 4", fill_with_odds_and_ends, process => {
+    expect send("ann", "list\n") == "entry B.7z 0 0\nentry a-1 4 0\nentry b.7z 10 0\nend\n"
+    edition = send("ann", "open b.7z\n")
+    expect edition.starts_with("file 10 4 3 ") and send("ann", "info\n") == edition
+    for name in [".hidden", "c.part", "two words", "sub", "link"] {
+      expect process.stderr().contains(name)
+    }
+  })
+}
+
+test "a caller has to open a file that's being served" {
+  with_folder("--block-size 4", fill_with_odds_and_ends, _ => {
+    line = each("open c.part", "open ../x", "open link", "open A-1", "join", "info", "have 9 0")
+    if line.starts_with("open") { _ = send("ann", each("list\n", "open a-1\n")) }
+    reply = write_bytes("ann", "{line}\n", 1s)
+    expect reply.bytes() == "error no_file\n" and reply.is_closed()
+  })
+}
+
+test "opening a file forgets what the caller had, and each file has its own counts" {
+  with_folder("--block-size 4", fill_with_odds_and_ends, _ => {
+    _ = send("ann", "open b.7z\n")
+    expect send("ann", "have 0 2\nopen a-1\n").starts_with("file 4 4 1 ")
+    expect send("ann", "join\n") == frame(0, "abcd")
+    expect send("operator", "list\n") == "entry B.7z 0 0\nentry a-1 4 1\nentry b.7z 10 0\nend\n"
+    expect send("ann", "ok 0\n") == "done\n"
+    expect send("operator", "stats\n").ends_with("""
+      buffered 0
+      name B.7z callers 0 positions 0 blocks_read 0 reads_shared 0 finished 0
+      name a-1 callers 0 positions 0 blocks_read 1 reads_shared 0 finished 1
+      name b.7z callers 0 positions 0 blocks_read 0 reads_shared 0 finished 0
+      end
+
+      """)
+
+    _ = send("bob", "open a-1\n")
+    expect send("bob", "have 0 2\n") == "error bad_range\n"
+  })
+}
+
+test "a caller who lacks nothing is done without waiting for a position" {
+  with_folder(
+    "--block-size 4 --max-positions 1 --max-lag 1m --max-hold 1m",
+    fill_with_odds_and_ends,
+    _ => {
+      _ = send("ann", "open a-1\n") + send("ann", "join\n")
+      _ = send("bob", "open b.7z\n")
+      expect send("bob", "join\n") == ""
+
+      (name, had) = each(("B.7z", ""), ("b.7z", "have 0 2\n"))
+      _ = send("cat", "open {name}\n")
+      expect send("cat", "{had}join\n") == "done\n"
+    },
+  )
+}
+
+test "the server takes a file or a folder, and not both" {
+  scenarios.run(server.main, autostart: false, files: [("dump/a", "abcd")], () => {
+    flags = each("", "--file dump/a --folder dump")
+    expect scenarios.run_command("{listen} {flags}").exit_code == 2
+    expect scenarios.run_command("{listen} --folder {each("missing", "dump/a")}").exit_code == 1
+  })
+}
+
+test "a folder has to have 1 to 1,000 files to serve" {
+  count = each(0, 1000, 1001)
+  with_folder(
+    "",
+    () => for number in 0..=count {
+      save(if number == 0 { ".0" } else { "{number}" }, "")
+    },
+    process => {
+      expect process.exit_code() == if count == 1000 { none } else { 2 }
+    },
+  )
+}
+
+test "a file of too many blocks is refused by name" {
+  with_folder(
+    "--block-size 1",
+    () => {
+      save("modest", "abcd")
+      io.open_to_write("dump/vast").resize(67_108_865)
+    },
+    process => {
+      expect process.exit_code() == 2 and process.stderr().contains("can't serve vast")
+      expect process.stderr().contains("--block-size has to be at least 2\n")
+    },
+  )
+}
