@@ -277,6 +277,8 @@ pub fn Buffer.fill(edit self, blocks: List<Block>) {
   @reads = proof_only(@reads + blocks.map(block => Read { number: block.number, recipients: [] }))
 }
 
+pub fn Buffer.abandon_read(edit self) { @reserved = 0 }
+
 pub fn Buffer.drop_oldest(edit self) {
   require not @is_empty()
   claim every progress: Progress {

@@ -36,6 +36,7 @@ type File {
   head: Size = 0,  // where it reads next, once it gets a position
   held_since: MonotonicTime = MonotonicTime.distant_past(),  // when it last got one
   counts: FileCounts = FileCounts {},
+  is_withdrawn: Bool = false,
 }
 
 pub type BlockCounts = List<BlockCount> where it.size >= 1
@@ -163,6 +164,8 @@ fn no_such_group() -> never { panic("a group's number comes from this carousel")
 fn Carousel.group_of(self, caller: Caller) -> read Group? { @groups.get(try caller.group) }
 
 fn Carousel.file(self, number: Size) -> read File { @files.get(number) else no_such_file() }
+
+pub fn Carousel.is_withdrawn(self, file: Size) -> Bool { @file(file).is_withdrawn }
 
 fn no_such_file() -> never { panic("a file's number comes from this carousel") }
 
@@ -435,7 +438,8 @@ pub fn Carousel.stats(self) -> Stats {
 }
 
 pub fn Carousel.file_stats(self) -> List<FileStats> {
-  var files = @files.map(file => FileStats { counts: file.counts }), open = Set<Size>()
+  var files = @files.map(file => FileStats { counts: file.counts, is_withdrawn: file.is_withdrawn })
+  var open = Set<Size>()
   for _, caller in @callers {
     files[caller.file].callers += 1
     if caller.group is some(group) and open.add(group) { files[caller.file].positions += 1 }

@@ -422,3 +422,24 @@ test "a file loses its place in line when its last caller leaves" {
   _ = carousel.admit_to(1)
   expect carousel.line == [2, 1]
 }
+
+test "a withdrawn file hands out nothing more, not even the read that was under way" {
+  var carousel = small_folder([9, 9])
+  ann = carousel.admit_to(0)
+  bob = carousel.admit_to(1)
+  expect carousel.turn() == [0, 1]
+  run = carousel.start_read() else panic("ann wants blocks")
+  carousel.withdraw(0)
+  if each(true, false) {
+    carousel.finish_read(run, blocks_of(run))
+  } else {
+    carousel.abandon_read(run)
+  }
+
+  expect carousel.send(ann) is none and carousel.stats().buffered == 0
+  expect carousel.turn_at(0s)?.file == 1 and carousel.drain(bob) == [0, 1]
+
+  _ = carousel.admit_to(0)
+  carousel.leave(bob)
+  expect carousel.turn_at(1m) is none and not carousel.is_held_up()
+}

@@ -1,6 +1,7 @@
 // The simulated disk. It reads real files, but no faster than a disk with one arm would.
 import backoff
 import cores
+import io
 import tasks
 import /share/layout { BlockSize }
 import ./carousel { Run }
@@ -11,6 +12,8 @@ import ./hub { Hub, callers_changed }
 // Looking for work visits every caller, so an idle disk does it at most this often.
 const look_interval = 1ms
 
+const watch_interval = 1s
+
 pub type Rate = Int where it >= 1
 
 pub data Disk { seek_time: Duration, bytes_per_second: Rate }
@@ -19,11 +22,43 @@ pub fn Disk.transfer_time(self, blocks: Size, block_size: BlockSize) -> Duration
   1s * blocks * block_size / @bytes_per_second
 }
 
-// Reads for each group in turn, until it's canceled. Fails if the file can't be read.
+// Reads for each group in turn, until it's canceled. Fails if a file that's served by itself can't
+// be read.
 pub fn Disk.serve_groups(self, catalog: Catalog) {
   while not tasks.is_canceled() {
-    if Hub.start_read() is some(run) { @read(catalog.dump(run.file), run) } else { wait_for_news() }
+    run = Hub.start_read() else {
+      wait_for_news()
+      continue
+    }
+
+    @read(catalog.dump(run.file), run) catch e {
+      if not catalog.is_folder() or tasks.is_canceled() { fail e }
+      Hub.abandon_read(run)
+      withdraw(catalog, run.file, "{e}")
+    }
   }
+}
+
+// Withdraws a folder's files as they're written to, since a read may be a long time coming, and an
+// empty file is never read. Returns once there's none left, or it's canceled.
+pub fn watch_files(catalog: Catalog) {
+  while Hub.file_stats().any(file => not file.is_withdrawn)
+      and tasks.sleep(watch_interval) is :woke {
+    for dump in catalog.dumps {
+      if Hub.is_withdrawn(dump.number) { continue }
+
+      // Any other failure may pass, and if it doesn't then a read will meet it.
+      cores.without_blocking(() => dump.check_unchanged()) catch e {
+        if e is io.Error { reason: :changed, .. } { withdraw(catalog, dump.number, "{e}") }
+      }
+    }
+  }
+}
+
+fn withdraw(catalog: Catalog, file: Size, reason: LogLine) {
+  if Hub.is_withdrawn(file) { return }
+  Hub.withdraw(file)
+  Log.line("withdrawing {catalog.name(file)}, because it can't be served: {reason}")
 }
 
 fn wait_for_news() {

@@ -96,8 +96,12 @@ pub fn Dump.read_blocks(self, first: Size, count: Size) -> List<Block> fails io.
 
   var blocks = List<Block>()
   for number in first..first + count { blocks.push(@read_block(number)) }
-  if @file.stat() != @stat { fail @file.error(:changed) }
+  @check_unchanged()
   blocks
+}
+
+pub fn Dump.check_unchanged(self) fails io.Error {
+  if @file.stat() != @stat { fail @file.error(:changed) }
 }
 
 fn Dump.read_block(self, number: Size) -> Block fails io.Error {

@@ -1,6 +1,7 @@
 // These tests run the real main on a folder, with a simulated network, disk and clock.
 import file_details
 import io
+import system
 import server/scenarios { checkpoint, main_host, start_command, wait, write_bytes }
 import /share/protocol
 import ./main as server
@@ -131,6 +132,114 @@ test "a file of too many blocks is refused by name" {
     process => {
       expect process.exit_code() == 2 and process.stderr().contains("can't serve vast")
       expect process.stderr().contains("--block-size has to be at least 2\n")
+    },
+  )
+}
+
+fn write_to(name: Str) {
+  main_host().run_function(() => io.open_to_write("dump/{name}").write_at(0, "changed"))
+}
+
+// One position, which reads a block at a time and keeps the last two.
+const narrow = "--block-size 4 --max-positions 1 --max-buffered 2 --max-unconfirmed 1"
+
+fn fill_with_letters() {
+  for name in ["a", "b"] { save(name, name.repeat(20)) }
+}
+
+test "a file that's written to is withdrawn, whether its callers have a position or are waiting" {
+  with_folder("{narrow} --max-lag 1m --max-hold 1m", fill_with_letters, process => {
+    for name in ["a", "b"] { _ = send(name, "open {name}\n") + send(name, "join\n") }
+    (lost, kept) = each(("a", "b"), ("b", "a"))
+    _ = send("late", "open {lost}\n")
+    write_to(lost)
+
+    reply = write_bytes(lost, "", 2s)
+    expect reply.bytes() == "error no_file\n" and reply.is_closed()
+    expect send("late", each("info\n", "have 0 0\n", "join\n")) == "error no_file\n"
+    expect send("later", "open {lost}\n") == "error no_file\n"
+    expect process.stderr().count("withdrawing {lost},") == 1
+
+    expect send("operator", "list\n") == "entry {kept} 20 1\nend\n"
+    expect send("operator", "stats\n").contains("\nname {lost} callers 0 positions 0 ")
+    if kept == "b" { expect send(kept, "") == frame(0, "bbbb") }
+    for number in 1..5 {
+      expect send(kept, "ok {number - 1}\n") == frame(number, kept.repeat(4))
+    }
+
+    expect send(kept, "ok 4\n") == "done\n" and process.exit_code() is none
+  })
+}
+
+test "nothing is sent from a file that was written to just before it's read" {
+  with_folder(narrow, fill_with_letters, process => {
+    _ = send("ann", "open a\n")
+    write_to("a")
+    expect write_bytes("ann", "join\n", 2s).bytes() == "error no_file\n"
+    wait(5s)
+    expect process.stderr().count("withdrawing") == 1
+    expect send("operator", "stats\n").contains("\nbuffered 0\n")
+  })
+}
+
+test "a file that can't be read is withdrawn, and its room is given back" {
+  with_folder(narrow, fill_with_letters, _ => {
+    _ = send("ann", "open a\n")
+    for _ in 0..4 { system.Disk.read_at.answer_next(:failed(:busy)) }
+    expect write_bytes("ann", "join\n", 2s).bytes() == "error no_file\n"
+    expect send("operator", "stats\n").contains("\nbuffered 0\n")
+    _ = send("bob", "open b\n")
+    expect send("bob", "join\n") == frame(0, "bbbb")
+  })
+}
+
+test "the server exits once no file is left, after telling the last callers" {
+  with_folder(
+    "",
+    () => {
+      save("a", "abcd")
+      save("empty", "")
+    },
+    process => {
+      _ = send("ann", "open a\n") + send("ann", "join\n")
+      write_to("empty")
+      expect process.wait_for_exit(5s) is none
+      write_to("a")
+      expect write_bytes("ann", "", 2s).bytes() == "error no_file\n"
+      expect process.wait_for_exit(2s) == 1
+    },
+  )
+}
+
+test "a file that's removed or replaced is still served, and a shutdown is clean" {
+  with_folder(narrow, fill_with_letters, process => {
+    main_host().run_function(() => io.rename("dump/b", "dump/a"))
+    wait(5s)
+    for name in ["a", "b"] {
+      _ = send(name, "open {name}\n")
+      expect write_bytes(name, "join\n", 3s).bytes() == frame(0, name.repeat(4))
+    }
+
+    process.signal(:term)
+    expect process.wait_for_exit(1s) == 0
+  })
+}
+
+test "a file that can't be read at start-up is left out" {
+  failures = each(1, 2)
+  with_folder(
+    "",
+    () => {
+      fill_with_letters()
+      for _ in 0..failures { system.Disk.read_at.answer_next(:failed(:denied)) }
+    },
+    process => {
+      expect process.stderr().contains("skipping a,")
+      if failures == 1 {
+        expect send("ann", "list\n") == "entry b 20 0\nend\n"
+      } else {
+        expect process.exit_code() == 1
+      }
     },
   )
 }

@@ -26,6 +26,9 @@ pub shared port Hub = State {
   is_held_up,
   start_read,
   finish_read,
+  abandon_read,
+  withdraw,
+  is_withdrawn,
   stats,
   file_stats,
 }
@@ -36,13 +39,15 @@ pub type State {
   carousel: Carousel,
   is_changed: Bool = false,  // since the disk's task last looked
 }
-  // The disk's task hears of each join and leave, and of the end of each write.
-  claim every method except [next_block, answer, start_read, finish_read] { @is_changed }
+  // The disk's task hears of each join, leave and withdrawal, and of the end of each write.
+  claim every method except [next_block, answer, start_read, finish_read, abandon_read] {
+    @is_changed
+  }
 
 pub fn new(take carousel: Carousel) -> State { State { carousel } }
 
 // However a connection ends, its caller leaves.
-pub unique type Seat { pub readonly id: CallerId } cleanup Hub.leave(id)
+pub unique type Seat { pub readonly id: CallerId, pub readonly file: Size } cleanup Hub.leave(id)
 
 fn wake_connections() { blocks_changed.wake_all() }
 
@@ -55,7 +60,7 @@ fn State.note_change(edit self) {
 
 fn State.join(edit self, file: Size, had: BitSet) -> Seat {
   @note_change()
-  Seat { id: @carousel.join(file, had, Clock.monotonic()) }
+  Seat { id: @carousel.join(file, had, Clock.monotonic()), file }
 }
 
 fn State.leave(edit self, id: CallerId) {
@@ -87,17 +92,21 @@ fn State.answer(edit self, id: CallerId, answer: Answer) fails NotAwaited {
   @note_change()
 }
 
-pub type Standing = complete | owes_answer | awaits_block
+pub type Standing = complete | withdrawn | owes_answer | awaits_block
 
 fn State.standing(self, id: CallerId) -> Standing {
   spec progress = @carousel.caller(id).progress
   claim (result is :complete)
     == every number in 0..progress.block_count { progress.is_confirmed(number) }
-  claim (result is :owes_answer) == not progress.unconfirmed.is_empty()
+  claim (result is :owes_answer)
+    == (not progress.unconfirmed.is_empty()
+      and not @carousel.is_withdrawn(@carousel.caller(id).file))
 
   caller = @carousel.caller(id)
-  if caller.owes_answer() { return :owes_answer }
-  if caller.progress.is_complete() { :complete } else { :awaits_block }
+  is_withdrawn = @carousel.is_withdrawn(caller.file)
+  if caller.owes_answer() and not is_withdrawn { return :owes_answer }
+  if caller.progress.is_complete() { return :complete }
+  if is_withdrawn { :withdrawn } else { :awaits_block }
 }
 
 fn State.has_news(self) -> Bool { @is_changed }
@@ -122,6 +131,16 @@ fn State.finish_read(edit self, run: Run, blocks: List<Block>) {
   @carousel.finish_read(run, blocks)
   wake_connections()
 }
+
+fn State.abandon_read(edit self, run: Run) { @carousel.abandon_read(run) }
+
+fn State.withdraw(edit self, file: Size) {
+  @note_change()
+  @carousel.withdraw(file)
+  wake_connections()
+}
+
+fn State.is_withdrawn(self, file: Size) -> Bool { @carousel.is_withdrawn(file) }
 
 fn State.stats(self) -> Stats { @carousel.stats() }
 

@@ -8,9 +8,12 @@ import server/listener
 import /share/layout { BlockSize }
 import ./carousel { Carousel, Count, Limits }
 import ./catalog { Catalog, Refusal }
-import ./disk { Disk, Rate }
+import ./disk { Disk, Rate, watch_files }
 import ./hub { Hub }
 import ./talk
+
+// The callers of the last file have this long to hear that it has been withdrawn.
+const farewell_time = 1s
 
 type Positions = Int where 1 <= it <= 256
 type Allowance = Duration where it > 0s, "has to be more than zero"
@@ -48,7 +51,9 @@ pub fn main() {
       port => Console.line("listening on {options.listen.line_with_port(port)}"),
       connection => talk.handle_connection(edit connection, catalog),
       talk.send_goodbye,
-      background: () => run_disk(disk, catalog),
+      background: () => {
+        _ = tasks.all(() => run_disk(disk, catalog), () => watch_folder(catalog))
+      },
     )
     if not has_listened { tasks.quit(1) }
 
@@ -65,11 +70,20 @@ fn open_catalog(options: Options) -> Catalog {
   }
 }
 
-// Nobody can finish without the whole file, so the server stops if any of it can't be read.
+// Nobody can finish without the whole file, so the server stops if any of a --file can't be read.
 fn run_disk(disk: Disk, catalog: Catalog) {
   disk.serve_groups(catalog) catch e {
     if tasks.is_canceled() { return }
     Log.line("stopping, because the file can't be served: {e}")
     tasks.quit(1)
   }
+}
+
+fn watch_folder(catalog: Catalog) {
+  if not catalog.is_folder() { return }
+  watch_files(catalog)
+  if tasks.is_canceled() { return }
+  Log.line("stopping, because no file is left to serve")
+  _ = tasks.sleep(farewell_time)
+  tasks.quit(1)
 }

@@ -105,6 +105,12 @@ pub fn Carousel.finish_read(edit self, run: Run, blocks: List<Block>) {
   @close_if_empty(run.group)
 }
 
+// Call this in place of `finish_read` if the read failed.
+pub fn Carousel.abandon_read(edit self, run: Run) {
+  if run.group >= @groups.size { no_such_group() }
+  @groups[run.group].buffer.abandon_read()
+}
+
 spec fn Carousel.is_next_run(self, run: Run) -> Bool {
   run.group < @groups.size
     and run.file == @groups[run.group].file

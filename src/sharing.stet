@@ -27,7 +27,11 @@ fn Carousel.files_of(self, is_included: fn(Caller) -> Bool) -> Set<Size> {
 }
 
 fn Carousel.files_in_need(self, now: MonotonicTime) -> Set<Size> {
-  @files_of(caller => caller.progress.wants_any() and not caller.is_stalled(@limits.max_lag, now))
+  @files_of(
+    caller => caller.progress.wants_any()
+      and not caller.is_stalled(@limits.max_lag, now)
+      and not @is_withdrawn(caller.file)
+  )
 }
 
 fn Carousel.tidy_line(edit self, now: MonotonicTime) {
@@ -120,8 +124,20 @@ fn Carousel.is_taking(self, caller: Caller, now: MonotonicTime) -> Bool {
     and group.buffer.has_block_for(caller.progress)
 }
 
-// Closes the file's positions. It only stays in line if it needs one.
+// The file only stays in line if it needs a position.
 fn Carousel.send_to_back(edit self, file: Size) {
+  @close_positions_of(file)
+  @line.push_unique(file)
+}
+
+// The file is never read again, and its callers are handed nothing more.
+pub fn Carousel.withdraw(edit self, file: Size) {
+  if file >= @files.size { no_such_file() }
+  @close_positions_of(file)
+  @files[file].is_withdrawn = true
+}
+
+fn Carousel.close_positions_of(edit self, file: Size) {
   for id in @callers.keys() {
     edit caller = @callers.get(id) else has_left()
     if caller.file != file { continue }
@@ -132,6 +148,4 @@ fn Carousel.send_to_back(edit self, file: Size) {
     @files[file].head = @groups[group].head
     @close_if_empty(group)
   }
-
-  @line.push_unique(file)
 }

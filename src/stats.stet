@@ -17,7 +17,12 @@ pub data GroupStats { number: Size, head: Size, callers: Int, stragglers: Int, b
 // One file's part of those totals.
 pub data FileCounts { blocks_read: i128 = 0, reads_shared: Int = 0, finished: Int = 0 }
 
-pub data FileStats { counts: FileCounts, callers: Size = 0, positions: Size = 0 }
+pub data FileStats {
+  counts: FileCounts,
+  is_withdrawn: Bool,
+  callers: Size = 0,
+  positions: Size = 0,
+}
 
 pub data Stats {
   counts: Counts,

@@ -42,6 +42,7 @@ pub fn handle_connection(edit connection: Connection, catalog: Catalog) {
       (:list, _) => connection.send(listing(catalog))
       (:stats, _) => connection.send(Hub.stats().lines(catalog.names))
       (_, none) => return connection.send("error no_file\n")
+      (_, some(file)) if Hub.is_withdrawn(file) => return connection.send("error no_file\n")
       (:info | :open(_), some(file)) => connection.send(catalog.dump(file).edition.line())
       (:have(first, last), some(file)) if first <= last < catalog.block_count(file) =>
         _ = had.add_range(first, last + 1)
@@ -54,6 +55,7 @@ pub fn handle_connection(edit connection: Connection, catalog: Catalog) {
 fn listing(catalog: Catalog) -> Text {
   var lines = ""
   for number, file in Hub.file_stats() {
+    if file.is_withdrawn { continue }
     size = catalog.dump(number).edition.layout.file_size
     lines.add(Entry { name: catalog.name(number), size, callers: file.callers }.line())
   }
@@ -88,6 +90,7 @@ fn download(edit connection: Connection, seat: Seat) fails EndReason {
     // A caller isn't blamed for its silence while it's the one that's waiting.
     timeout = match Hub.standing(seat.id) {
       :complete => return connection.send("done\n")
+      :withdrawn => return connection.send("error no_file\n")
       :owes_answer => connection.idle_timeout
       :awaits_block => forever
     }
@@ -95,7 +98,7 @@ fn download(edit connection: Connection, seat: Seat) fails EndReason {
     match connection.wait_for_more_input_or(
       blocks_changed,
       timeout,
-      () => Hub.has_block_for(seat.id),
+      () => Hub.has_block_for(seat.id) or Hub.is_withdrawn(seat.file),
     ) {
       :input => take_answers(edit connection, seat) catch mistake {
         return connection.send("error {mistake.name}\n")
