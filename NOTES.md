@@ -46,6 +46,6 @@
 - `list` and `open` get `error bad_line` from a `--file` server, and so does `open` with anything but one word from any server.
 - A shutdown doesn't wait for downloads to finish.
 - `fetch` gives up after ten failed attempts in a row that bring nothing, or at once if the file's version, size or block size changes. Running it again starts from nothing.
-- Once it has joined, `fetch` waits for blocks without limit, and calls again after each quiet ten minutes. For a file in a folder it only hangs up once it has joined again, so that the file keeps its place in line. If it has every block, it saves the file even if `done` never comes.
+- Once it has joined, `fetch` waits for blocks without limit, and calls a `--file` server again after each quiet ten minutes. It stays connected to a folder's, so that its file keeps its place in line. If it has every block, it saves the file even if `done` never comes.
 - `fetch` fails if another is using NAME.part, or if that's a symbolic link. It replaces any file called NAME. It removes NAME.part if the server doesn't have the file, or is of the wrong kind.
 - `fetch --all` only goes on after a file that's withdrawn, or that changes once its download has begun. Any other failure stops it.

@@ -3,7 +3,7 @@ import bitset { BitSet }
 import net
 import server/listener { Connection, EndReason }
 import ./layout { Layout }
-import ./protocol { Edition, Reply, max_line_size }
+import ./protocol { Edition, Entry, Reply, max_file_count, max_line_size, naming_rule }
 
 // A connection that's been quiet for this long may be dead.
 const silence_limit = 10m
@@ -18,6 +18,30 @@ Failure is Shown {
       :bad_reply => "the server doesn't follow the protocol"
     }
   }
+}
+
+// The server doesn't have what was asked for.
+pub type Refusal = no_file | not_a_folder | name_needed
+
+Refusal is Shown {
+  fn text(self) -> LogLine {
+    match self {
+      :no_file => "the server doesn't have that file, or has withdrawn it"
+      :not_a_folder => "the server has one file and no folder, so leave out --list, --get and --all"
+      :name_needed => "the server has a folder, so give --list, --get or --all"
+    }
+  }
+}
+
+pub data BadName { name: Text }
+
+BadName is Shown {
+  fn text(self) -> LogLine { "{@name} breaks the naming rule: {naming_rule}" }
+}
+
+// A name that keeps the rule can't lead out of a folder, or be taken for an unfinished file.
+pub fn check_name(name: Str) {
+  if not protocol.is_valid_name(name) { fail BadName { name } }
 }
 
 // The server ended the connection, as it does when it's full or stopping.
@@ -35,10 +59,31 @@ KeptWaiting is Shown {
   fn text(self) -> LogLine { "no block has come for {silence_limit}" }
 }
 
-// One download, which may take several connections.
-pub type Download { edition: Edition? = none, had: BitSet = BitSet.new() }
+// The files in a server's folder.
+pub fn list(socket: net.Conn) -> List<Entry> {
+  claim if succeeds {
+    every entry in result { protocol.is_valid_name(entry.name) }
+  }
 
-pub fn Download.new() -> Download { Download {} }
+  var connection = listener.wrap_outgoing(socket.id(), silence_limit), entries = List<Entry>()
+  connection.send("list\n")
+  loop {
+    match read_reply(edit connection, expects_folder: true) {
+      :entry(entry) if entries.size < max_file_count => {
+        check_name(entry.name)
+        entries.push(entry)
+      }
+      :end => return entries
+      else => fail Failure.bad_reply
+    }
+  }
+}
+
+// One download, which may take several connections.
+pub type Download { name: Text?, edition: Edition? = none, had: BitSet = BitSet.new() }
+
+// A file in a folder has a name, and a server's only file has none.
+pub fn Download.new(name: Text? = none) -> Download { Download { name } }
 
 pub fn Download.blocks_stored(self) -> Size { @had.count() }
 
@@ -51,8 +96,15 @@ pub fn Download.is_complete(self) -> Bool {
 pub fn Download.resume<E>(edit self, socket: net.Conn, store: fn(Size, [u8]) fails E) {
   var connection = listener.wrap_outgoing(socket.id(), silence_limit)
   layout = @join(edit connection)
+
+  // Calling again would send the file to the back of the line, perhaps every time. The socket's
+  // keepalive probes still find a dead connection.
+  if @name is not none { connection.idle_timeout = forever }
   loop {
-    reply = read_reply(edit connection) catch EndReason.idle { fail KeptWaiting {} }
+    reply = read_reply(edit connection, @name is not none) catch EndReason.idle {
+      fail KeptWaiting {}
+    }
+
     match reply {
       :block(number, size, checksum) if @expects(layout, number, size) => {
         contents = connection.read_exact(size)
@@ -74,10 +126,12 @@ pub fn Download.resume<E>(edit self, socket: net.Conn, store: fn(Size, [u8]) fai
 fn Download.join(edit self, edit connection: Connection) -> Layout {
   // A download never goes on with another version, size or block size.
   claim if old @edition is some(first) { @edition == first and (fails or result == first.layout) }
-  claim if succeeds { last read_reply(_) returned :file(told) and @edition == told }
+  claim if succeeds {
+    last read_reply(_, _) returned :file(told) and @edition == told
+  }
 
-  connection.send("info\n")
-  :file(edition) = read_reply(edit connection) else fail Failure.bad_reply
+  connection.send(if @name is some(name) { "open {name}\n" } else { "info\n" })
+  :file(edition) = read_reply(edit connection, @name is not none) else fail Failure.bad_reply
   if @edition is some(first) and first != edition { fail Failure.file_changed }
   @edition = edition
   connection.send("{have_lines(@had)}join\n")
@@ -88,10 +142,15 @@ fn Download.expects(self, layout: Layout, number: Size, size: Size) -> Bool {
   number < layout.block_count() and size == layout.size_of(number) and not @had.has(number)
 }
 
-fn read_reply(edit connection: Connection) -> Reply {
+fn read_reply(edit connection: Connection, expects_folder: Bool) -> Reply {
   reply = protocol.parse_reply(connection.read_line(max_line_size)) else fail Failure.bad_reply
-  if reply is :error(word) { fail Dismissed { word } }
-  reply
+  :error(word) = reply else return reply
+  if word == "no_file" {
+    fail if expects_folder { Refusal.no_file } else { Refusal.name_needed }
+  }
+
+  if word == "bad_line" and expects_folder { fail Refusal.not_a_folder }
+  fail Dismissed { word }
 }
 
 fn have_lines(had: BitSet) -> Text {

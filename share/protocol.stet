@@ -67,6 +67,8 @@ pub fn parse_answer(line: [u8]) -> Answer? {
 // What the server says, apart from its stats. A block's line is followed by `size` bytes.
 pub type Reply =
   | file(Edition)
+  | entry(Entry)
+  | end
   | block(number: Size, size: Size, checksum: u32)
   | done
   | error(word: Text)
@@ -81,6 +83,9 @@ pub fn parse_reply(line: [u8]) -> Reply? {
 
       :file(Edition { layout, version })
     }
+    ["entry", name, size, callers] =>
+      :entry(Entry { name, size: try parse_size(size), callers: try parse_size(callers) })
+    ["end"] => :end
     ["block", number, size, sum] =>
       :block(try parse_size(number), try parse_size(size), try u32.of(try sum.parse_digits(16)))
     ["done"] => :done

@@ -332,3 +332,113 @@ test "a fetch saves the file exactly if it's sent every block, whatever the wait
     }
   })
 }
+
+// Each file takes the disk two seconds, and no two have a block in common.
+fn contents_of(name: Str) -> Text { List.filled_by(20, n => "{name}{n.zero_pad(3)}").join("") }
+
+const folder_flags =
+  "--listen 0.0.0.0:8090 --folder dump --block-size 4 --disk-rate 40 --max-buffered 24"
+
+fn with_folder(more_flags: Str, scenario: fn()) {
+  (a, b, c) = (contents_of("a"), contents_of("b"), contents_of("c"))
+  scenarios.run(
+    server.main,
+    settings: "{folder_flags} {more_flags}".words().list(),
+    files: [("dump/a", a), ("dump/b", b), ("dump/c", c)],
+    other_programs: _ => fetch.main(),
+    scenario,
+  )
+}
+
+fn start_with(choices: Str, port: Int = 8090) -> HostProcess {
+  desk().start_command("--from server:{port} --into . {choices}", program: "fetch")
+}
+
+fn saved_names() -> List<Text> { desk().run_function(() => io.list_names(".")) }
+
+test "fetch lists a folder, with or without somewhere to save" {
+  with_folder("", () => {
+    outcome =
+      desk().run_command("--from server:8090 --list {each("", "--into .")}", program: "fetch")
+    expect outcome.exit_code == 0 and outcome.stdout == "a 80\nb 80\nc 80\n"
+  })
+}
+
+test "fetch gets a file under its own name or another, and resumes after a restart" {
+  with_folder("", () => {
+    processes = [start_with("--get b"), start_with("--get c --name copy")]
+    wait(2s)
+    kill()
+    start([])
+    for process in processes { expect process.wait_for_exit(1m) == 0 }
+    expect saved_names() == ["b", "copy"]
+    expect desk().read_file("b") == contents_of("b")
+      and desk().read_file("copy") == contents_of("c")
+  })
+}
+
+test "fetch says at once why it can't have what it asked a folder for" {
+  with_folder("", () => {
+    (choices, reason) = each(
+      ("--get nothing", "doesn't have that file"),
+      ("", "has a folder"),
+      ("--name a", "has a folder"),
+      ("--get ../a", "naming rule"),
+      ("--get a.part --name a", "naming rule"),
+      ("--get a --name .a", "naming rule"),
+    )
+    process = start_with(choices)
+    expect process.wait_for_exit(200ms) == 1 and process.stderr().contains(reason)
+    expect saved_names().is_empty()
+  })
+}
+
+test "fetch says at once that a server of one file has no folder" {
+  with_server(() => {
+    process = start_with(each("--list", "--get dump"))
+    expect process.wait_for_exit(200ms) == 1 and process.stderr().contains("no folder")
+    expect saved_names().is_empty()
+  })
+}
+
+test "fetch refuses options that don't go together" {
+  with_folder("", () => {
+    expect start_with("--list --get a").wait_for_exit(1s) == 2
+    expect desk()
+        .run_command("--from server:8090 {each("", "--get a")}", program: "fetch").exit_code
+      == 2
+  })
+}
+
+test "fetch believes nothing of a list that has a bad name, or too many" {
+  with_server(() => {
+    listen_at("liar", 9000)
+    process = start_with("--list", port: 9000)
+    expect write_bytes("liar", "", 1s).bytes() == "list\n"
+    lines: List<Text> = ["entry ../x 1 0\n", "entry a.part 1 0\n", "entry b 1 0\n".repeat(1000)]
+    expect write_bytes("liar", "entry a 1 0\n{each(lines)}end\n", 1s).bytes() == ""
+    expect process.wait_for_exit(1s) == 1 and process.stdout() == "" and saved_names().is_empty()
+  })
+}
+
+test "fetch keeps its file's place in a line that takes far longer than ten minutes" {
+  // The disk reads a block in four seconds, so the other files each keep it for their whole hold.
+  busy = "x".repeat(20_000)
+  limits = "--block-size 4 --disk-rate 1 --max-positions 1 --max-buffered 2 --max-hold 11m"
+  scenarios.run(
+    server.main,
+    settings: "--listen 0.0.0.0:8090 --folder dump {limits}".words().list(),
+    files: [("dump/a", busy), ("dump/b", busy), ("dump/c", busy), ("dump/mine", "abcd")],
+    other_programs: _ => fetch.main(),
+    () => {
+      for name in ["a", "b", "c"] {
+        _ = start_with("--get {name}")
+        wait(1s)
+      }
+
+      process = start_with("--get mine")
+      expect process.wait_for_exit(32m) is none and process.wait_for_exit(2m) == 0
+      expect desk().read_file("mine") == "abcd"
+    },
+  )
+}

@@ -3,33 +3,73 @@ import cli
 import io
 import net
 import settings
-import /share/download { Download, Failure, KeptWaiting }
+import /share/download { BadName, Download, Failure, KeptWaiting, Refusal }
+import /share/protocol { Entry }
 
 // The waits between this many attempts add up to about a minute, which outlasts a server's restart.
 const max_attempts = 10
 
-// Downloads the file that a midway server has.
+// Downloads the file that a midway server has, or files from its folder.
 data Options is cli.Cli {
   from: settings.Peer,  // the server
-  into: cli.File,       // the folder to save the file in
-  name: Text = "dump",  // what to call it there
-}
+  into: cli.File?,      // the folder to save in, which only --list can do without
+  name: Text?,          // what to call the file there, in place of its own name or "dump"
+  list: Bool,           // print the name and size of each file in the server's folder
+  get: Text?,           // save this file from the server's folder
+} where not (list and get is not none), "give only one of --list and --get"
 
 pub fn main() {
+  claim never uses files except [save]
+
+  options = cli.read<Options>("fetch")
+  if options.list {
+    for entry in list_files(options.from) { Console.print("{entry.name} {entry.size}") }
+    return
+  }
+
+  into = options.into else fail cli.invalid("fetch", "--into is required")
+  if options.get is some(wanted) {
+    name = options.name else wanted
+    download.check_name(wanted)
+    download.check_name(name)
+    save(options.from, wanted, into.path(), name)
+  } else {
+    save(options.from, none, into.path(), options.name else "dump")
+  }
+}
+
+fn new_retries() -> backoff.Backoff {
+  backoff.Backoff.new(max_attempts, first_delay: 1s, max_delay: 10s)
+}
+
+fn list_files(server: settings.Peer) -> List<Entry> {
+  var retries = new_retries()
+  loop {
+    return download.list(net.connect(server.host, server.port)) catch e {
+      if e is Failure(_) | Refusal(_) | BadName(_) or not retries.wait() { fail e }
+      Log.line("trying again after: {e}")
+      continue
+    }
+  }
+}
+
+// Saves the server's file that's called `wanted`, or else its only one.
+fn save(server: settings.Peer, wanted: Text?, folder: Path, name: Str) {
   // The file only gets its name once it's all there, and all of it has been synced.
   claim before io.rename(_, _) { fetch returned _ and io.File.sync returned _ }
   claim before io.File.write_at(_, _, _) { not io.File.sync called }
 
-  options = cli.read<Options>("fetch")
-  folder = options.into.path()
-
   // Blocks arrive out of order, so an unfinished file could otherwise pass for a whole one.
-  unfinished: Path = "{folder}/{options.name}.part"
+  unfinished: Path = "{folder}/{name}.part"
   file = open_alone(unfinished)
   file.resize(0)
-  fetch(options.from, file)
+  fetch(server, wanted, file) catch Refusal(refusal) {
+    io.remove(unfinished)
+    fail refusal
+  }
+
   file.sync()
-  io.rename(unfinished, "{folder}/{options.name}")
+  io.rename(unfinished, "{folder}/{name}")
 }
 
 // Fails if another fetch is using the file, or if it's a link, which could lead to any other.
@@ -44,21 +84,21 @@ fn open_alone(path: Path) -> io.File {
 }
 
 // Gives up after `max_attempts` connections in a row that fail without bringing anything.
-fn fetch(server: settings.Peer, file: io.File) {
+fn fetch(server: settings.Peer, wanted: Text?, file: io.File) {
   // No failed write goes unnoticed.
   claim if succeeds { io.File.write_at never failed }
 
-  var download = Download.new()
-  var retries = backoff.Backoff.new(max_attempts, first_delay: 1s, max_delay: 10s)
+  var transfer = Download.new(wanted), retries = new_retries()
   loop {
-    blocks_before = download.blocks_stored()
-    return download.resume(
+    blocks_before = transfer.blocks_stored()
+    return transfer.resume(
       net.connect(server.host, server.port),
       (offset, bytes) => file.write_at(offset, bytes),
     ) catch e {
       if e is Failure(_) | io.Error(_) { fail e }
-      if download.is_complete() { return }  // All that's missing is the server's `done`.
-      if download.blocks_stored() > blocks_before or e is KeptWaiting(_) { retries.reset() }
+      if transfer.is_complete() { return }  // All that's missing is the server's `done`.
+      if e is Refusal(_) { fail e }
+      if transfer.blocks_stored() > blocks_before or e is KeptWaiting(_) { retries.reset() }
       if not retries.wait() { fail e }
       Log.line("trying again after: {e}")
       continue
