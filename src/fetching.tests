@@ -395,7 +395,7 @@ test "fetch says at once why it can't have what it asked a folder for" {
 
 test "fetch says at once that a server of one file has no folder" {
   with_server(() => {
-    process = start_with(each("--list", "--get dump"))
+    process = start_with(each("--list", "--get dump", "--all"))
     expect process.wait_for_exit(200ms) == 1 and process.stderr().contains("no folder")
     expect saved_names().is_empty()
   })
@@ -403,7 +403,9 @@ test "fetch says at once that a server of one file has no folder" {
 
 test "fetch refuses options that don't go together" {
   with_folder("", () => {
-    expect start_with("--list --get a").wait_for_exit(1s) == 2
+    expect start_with(each("--list --get a", "--list --all", "--get a --all", "--all --name a"))
+        .wait_for_exit(1s)
+      == 2
     expect desk()
         .run_command("--from server:8090 {each("", "--get a")}", program: "fetch").exit_code
       == 2
@@ -413,7 +415,7 @@ test "fetch refuses options that don't go together" {
 test "fetch believes nothing of a list that has a bad name, or too many" {
   with_server(() => {
     listen_at("liar", 9000)
-    process = start_with("--list", port: 9000)
+    process = start_with(each("--list", "--all"), port: 9000)
     expect write_bytes("liar", "", 1s).bytes() == "list\n"
     lines: List<Text> = ["entry ../x 1 0\n", "entry a.part 1 0\n", "entry b 1 0\n".repeat(1000)]
     expect write_bytes("liar", "entry a 1 0\n{each(lines)}end\n", 1s).bytes() == ""
@@ -441,4 +443,72 @@ test "fetch keeps its file's place in a line that takes far longer than ten minu
       expect desk().read_file("mine") == "abcd"
     },
   )
+}
+
+// Waits for the process to end, and returns the names of the files in the order that they appeared.
+fn order_saved_by(process: HostProcess) -> List<Text> {
+  var order = List<Text>()
+  while process.exit_code() is none {
+    wait(500ms)
+    for name in saved_names() {
+      if not name.ends_with(".part") { order.push_unique(name) }
+    }
+  }
+
+  for name in order { expect desk().read_file(name) == contents_of(name) }
+  order
+}
+
+test "fetch --all next takes the file that has the most callers just then, or the first by name" {
+  with_folder("", () => {
+    joins_late = each(false, true)
+    if not joins_late { _ = write_bytes("slow", "open c\njoin\n", 1s) }
+    process = start_with("--all")
+    wait(500ms)
+    if joins_late { _ = write_bytes("slow", "open c\njoin\n", 1s) }
+
+    expect order_saved_by(process) == if joins_late { ["a", "c", "b"] } else { ["c", "a", "b"] }
+    expect process.exit_code() == 0
+  })
+}
+
+test "fetch --all goes on after a file is withdrawn, and then names it" {
+  with_folder("", () => {
+    (lost, kept) = each(("b", "a"), ("a", "b"))
+    process = start_with("--all")
+    wait(1s)
+    main_host().run_function(() => io.open_to_write("dump/{lost}").write_at(0, "new!"))
+
+    expect order_saved_by(process) == [kept, "c"] and saved_names() == [kept, "c"]
+    expect process.exit_code() == 1 and process.stderr().ends_with("not saved: {lost}\n")
+    expect write_bytes("operator", "list\n", 1s).bytes() == "entry {kept} 80 0\nentry c 80 0\nend\n"
+    expect write_bytes("operator", "stats\n", 1s).bytes().utf8_lossy().count("\nname ") == 3
+  })
+}
+
+test "fetch --all goes on after a file changes, and leaves out one that wasn't first listed" {
+  with_folder("", () => {
+    process = start_with("--all")
+    wait(1s)
+    kill()
+    for name in ["a", "d"] { main_host().write_file("dump/{name}", "new!") }
+    start([])
+
+    expect order_saved_by(process) == ["b", "c"]
+    expect process.exit_code() == 1 and process.stderr().ends_with("not saved: a\n")
+  })
+}
+
+test "several fetches of a whole folder share one position, however short the hold" {
+  with_folder("--max-positions 1 --max-hold 1ms", () => {
+    names: List<Text> = ["a", "b", "c"]
+    processes = names.map(
+      name => host(name).start_command("--from server:8090 --into . --all", program: "fetch")
+    ) + names.map(name => start_with("--get {name}"))
+    for process in processes { expect process.wait_for_exit(1m) == 0 }
+    for name in names {
+      expect desk().read_file(name) == contents_of(name)
+      for other in names { expect host(other).read_file(name) == contents_of(name) }
+    }
+  })
 }

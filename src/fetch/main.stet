@@ -16,7 +16,11 @@ data Options is cli.Cli {
   name: Text?,          // what to call the file there, in place of its own name or "dump"
   list: Bool,           // print the name and size of each file in the server's folder
   get: Text?,           // save this file from the server's folder
-} where not (list and get is not none), "give only one of --list and --get"
+  all: Bool,            // save every file in the server's folder
+}
+  where [list, get is not none, all].count(is_given => is_given) <= 1,
+    "give only one of --list, --get and --all",
+    not all or name is none, "--all saves each file under its own name, so it can't take --name"
 
 pub fn main() {
   claim never uses files except [save]
@@ -28,7 +32,9 @@ pub fn main() {
   }
 
   into = options.into else fail cli.invalid("fetch", "--into is required")
-  if options.get is some(wanted) {
+  if options.all {
+    save_all(options.from, into.path())
+  } else if options.get is some(wanted) {
     name = options.name else wanted
     download.check_name(wanted)
     download.check_name(name)
@@ -51,6 +57,36 @@ fn list_files(server: settings.Peer) -> List<Entry> {
       continue
     }
   }
+}
+
+data Unsaved { names: List<Text> }
+
+Unsaved is Shown {
+  fn text(self) -> LogLine { "withdrawn or changed, and so not saved: {@names.join(" ")}" }
+}
+
+fn save_all(server: settings.Peer, folder: Path) {
+  var listing = list_files(server), unsaved = List<Text>()
+  var remaining = Set.of(listing.map(entry => entry.name))
+  while most_popular(remaining, listing) is some(name) {
+    remaining.swap_remove(name)
+    save(server, name, folder, name) catch e {
+      if e is not Refusal.no_file | Failure.file_changed { fail e }
+      Log.line("giving up on {name}: {e}")
+      unsaved.push(name)
+    }
+
+    if not remaining.is_empty() { listing = list_files(server) }
+  }
+
+  if not unsaved.is_empty() { fail Unsaved { names: unsaved } }
+}
+
+// The file that has the most callers to share reads with, and the first by name on a tie. One that
+// has been withdrawn has none.
+fn most_popular(names: Set<Text>, listing: [Entry]) -> Text? {
+  callers = Map.of(listing, entry => (entry.name, entry.callers))
+  names.keys().min_by(name => (-(callers.get(name) else 0), name[..]))
 }
 
 // Saves the server's file that's called `wanted`, or else its only one.
