@@ -1,8 +1,11 @@
 // These tests run the real main on a folder, with a simulated network, disk and clock.
 import file_details
 import io
+import net
 import system
+import tasks
 import server/scenarios { checkpoint, main_host, start_command, wait, write_bytes }
+import /share/download { Download }
 import /share/protocol
 import ./main as server
 
@@ -242,4 +245,126 @@ test "a file that can't be read at start-up is left out" {
       }
     },
   )
+}
+
+// The tests from here on have a thousandth of the real sizes and rates, and so the real times.
+const scaled = "--block-size 64"
+
+// No two blocks are alike, in one file or in two whose names differ in their first letter.
+fn contents_of(name: Str, size: Size) -> Text {
+  List.filled_by(size / 8, n => "{name[..1]}{n.zero_pad(7)}").join("")
+}
+
+fn with_files(files: [(Str, Size)], flags: Str, scenario: fn()) {
+  with_folder(
+    "{scaled} {flags}",
+    () => for (name, size) in files { save(name, contents_of(name, size)) },
+    _ => main_host().run_function(scenario),
+  )
+}
+
+// How long a download took to get its first block, and its last.
+data Timing { first: Duration, last: Duration }
+
+// Downloads a file on one connection, and takes `block_time` over each block but the first. A
+// Download fails if it's sent a block that it has.
+fn download_file(name: Str, size: Size, block_time: Duration = 0s, stall: Duration = 0s) -> Timing {
+  start = Clock.monotonic()
+  var transfer = Download.new(name), saved = List.filled(size, u8(0)), first: Duration? = none
+  transfer.resume(net.connect("127.0.0.1", 8090), (offset, bytes) => {
+    pause = if first is none { stall } else { block_time }
+    if first is none { first = Clock.monotonic() - start }
+    if pause > 0s { _ = tasks.sleep(pause) }
+    for at, byte in bytes { saved[offset + at] = byte }
+  })
+
+  expect saved == contents_of(name, size).bytes
+  Timing { first: first else panic("the file isn't empty"), last: Clock.monotonic() - start }
+}
+
+fn count_in(stats: Str, name: Str) -> Int {
+  stats.lines().filter_map(line => (try line.strip_prefix("{name} ")).to_int()).first()
+    else panic("the stats have that count")
+}
+
+// Checks the limits until that many downloads have finished.
+fn watch_limits(downloads: Int, positions: Int, buffered: Int) {
+  loop {
+    stats = send("operator", "stats\n")
+    expect count_in(stats, "positions") <= positions and count_in(stats, "buffered") <= buffered
+    if count_in(stats, "finished") == downloads { return }
+    _ = tasks.sleep(20ms)
+  }
+}
+
+test "a small file doesn't wait for a big one's stream of callers" {
+  flags = "--max-positions 1 --disk-rate 10000 --max-hold 1s"
+  with_files([("big", 200_000), ("small", 1000)], flags, () => {
+    _ = tasks.all(
+      () => watch_limits(6, positions: 1, buffered: 1024),
+      () => tasks.each_index(5, i => {
+        _ = tasks.sleep(2s * i)
+        _ = download_file("big", 200_000)
+      }),
+      () => {
+        _ = tasks.sleep(3s)
+        expect download_file("small", 1000).last <= 1s
+      },
+    )
+  })
+}
+
+test "callers of six files all get their own, with two positions and the shortest hold" {
+  names = ["a", "b", "c", "d", "e", "f"]
+  flags = "--max-positions 2 --max-buffered 8 --max-hold 1ms --disk-rate 150000"
+  with_files(names.map(name => (name, Size(5000))), flags, () => {
+    _ = tasks.all(
+      () => watch_limits(24, positions: 2, buffered: 8),
+      () => tasks.each_index(24, i => {
+        _ = download_file(names[i % 6], 5000, block_time: [0s, 5ms, 50ms, 500ms][i / 6])
+      }),
+    )
+  })
+}
+
+test "a stalled caller keeps another file waiting for no longer than the lag, and can still finish" {
+  flags = "--max-positions 1 --max-lag 500ms --max-hold 60s --disk-rate 150000"
+  arrival = each(100ms, 1s)
+  with_files([("a", 50_000), ("b", 50_000)], flags, () => {
+    _ = tasks.all(
+      () => download_file("a", 50_000, stall: 5s),
+      () => {
+        _ = tasks.sleep(arrival)
+
+        // The first read of each file takes 35 ms.
+        expect download_file("b", 50_000).first <= max(500ms - arrival, 0s) + 100ms
+        expect send("operator", "stats\n").contains("\nname a callers 1 positions 0 ")
+      },
+    )
+  })
+}
+
+test "a file that has both positions gives one to another file, and keeps its callers" {
+  flags = "--max-positions 2 --disk-rate 20000 --max-hold 60s"
+  with_files([("a", 200_000), ("b", 200_000)], flags, () => {
+    _ = tasks.all(
+      () => download_file("a", 200_000),
+      () => download_file("a", 200_000, block_time: 128ms),
+      () => {
+        scenarios.wait_for(
+          9s,
+          () => send("operator", "stats\n").contains("a callers 2 positions 2"),
+        )
+        _ = tasks.all(
+          () => { expect download_file("b", 200_000).first <= 1s },
+          () => {
+            _ = tasks.sleep(1s)
+            stats = send("operator", "stats\n")
+            expect stats.contains("a callers 2 positions 1")
+              and stats.contains("b callers 1 positions 1")
+          },
+        )
+      },
+    )
+  })
 }

@@ -1,11 +1,13 @@
 // Runs the built programs on real sockets: hundreds of callers at different speeds, some of whom
 // never read, and fetch beside them. Then it serves the largest blocks, a file of a terabyte and
-// the most blocks.
+// the most blocks, and folders with more files than positions.
 import exec
+import file_details
 import io
 import net
 import random
 import settings
+import system { FileTime }
 import tasks
 import server/listener
 import /share/download { Download }
@@ -22,6 +24,8 @@ fn main() {
   stall_on_the_largest_blocks()
   serve_the_end_of_a_terabyte()
   serve_the_most_blocks()
+  share_two_positions(contents)
+  serve_the_most_files()
 }
 
 fn serve_a_crowd(contents: [u8]) {
@@ -52,10 +56,14 @@ fn call(index: Int, contents: [u8]) {
   })
 }
 
-fn check_fetch(contents: [u8]) {
+fn run_fetch(flags: Str) {
   folder = Env.get("BIN") else panic("BIN isn't set")
-  arguments: List<Text> = ["--from", "127.0.0.1:{port()}", "--into", ".", "--name", "copy"]
+  arguments = "--from 127.0.0.1:{port()} {flags}".words().map(word => copy word)
   _ = exec.output(exec.any_program("{folder}/fetch", arguments), timeout: 2m)
+}
+
+fn check_fetch(contents: [u8]) {
+  run_fetch("--into . --name copy")
   if io.read("copy") != contents { panic("fetch saved the wrong bytes") }
   io.remove("copy")
 }
@@ -122,6 +130,64 @@ fn serve_the_most_blocks() {
   }
 
   io.remove("sparse")
+}
+
+// The six files have one size and time, and each has four callers of different speeds.
+fn share_two_positions(contents: [u8]) {
+  size = 5_000_000
+  io.make_folders("six")
+  for number in 0..6 {
+    io.save("six/{number}", contents[number..number + size], durable: false)
+    file_details.set_times("six/{number}", FileTime.from_seconds(0), FileTime.from_seconds(0))
+  }
+
+  with_server("--folder six --max-positions 2 --max-buffered 8 --max-hold 1ms", () => {
+    _ = tasks.all(
+      () => loop {
+        stats = read_stats()
+        if stats["positions"] > 2 or stats["buffered"] > 8 { panic("a limit wasn't kept") }
+        if stats["finished"] == 24 { break }
+        _ = tasks.sleep(10ms)
+      },
+      () => tasks.each_index(24, index => {
+        number = index % 6
+        var download = Download.new("{number}")
+        download.resume(connect(), (offset, bytes) => {
+          if not contents[number + offset..].starts_with(bytes) {
+            panic("a block is another file's")
+          }
+
+          _ = tasks.sleep(10ms * (index / 6))
+        })
+      }),
+    )
+  })
+
+  io.remove_tree("six")
+}
+
+// Each file has the longest name, and a caller.
+fn serve_the_most_files() {
+  names = List.filled_by(1000, number => number.zero_pad(100))
+  io.make_folders("most")
+  for name in names { io.save("most/{name}", name, durable: false) }
+
+  with_server("--folder most --seek-time 1ms", () => {
+    if download.list(connect()).map(entry => entry.name) != names { panic("the list is wrong") }
+    _ = tasks.map(names, max_tasks: 300, name => {
+      var transfer = Download.new(name)
+      transfer.resume(connect(), (_, bytes) => {
+        if bytes != name.bytes { panic("a block is another file's") }
+      })
+    })
+
+    io.make_folders("copies")
+    run_fetch("--into copies --get {names[999]}")
+    if io.read_text("copies/{names[999]}") != names[999] { panic("fetch saved the wrong bytes") }
+  })
+
+  io.remove_tree("most")
+  io.remove_tree("copies")
 }
 
 fn read_stats() -> Map<Text, Int> {
