@@ -3,7 +3,7 @@ import bitset { BitSet }
 import net
 import server/listener { Connection, EndReason }
 import ./layout { Layout }
-import ./protocol { Edition, Entry, Reply, max_file_count, max_line_size, naming_rule }
+import ./protocol { Edition, Entry, Reply, max_file_count, max_line_size }
 
 // A connection that's been quiet for this long may be dead.
 const silence_limit = 10m
@@ -36,7 +36,10 @@ Refusal is Shown {
 pub data BadName { name: Text }
 
 BadName is Shown {
-  fn text(self) -> LogLine { "{@name} breaks the naming rule: {naming_rule}" }
+  fn text(self) -> LogLine {
+    rule: LogLine = "1 to 100 of A-Z a-z 0-9 . _ -, with no . at the start or .part at the end"
+    "{@name} breaks the naming rule: {rule}"
+  }
 }
 
 // A name that keeps the rule can't lead out of a folder, or be taken for an unfinished file.

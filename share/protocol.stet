@@ -15,8 +15,6 @@ pub fn Edition.line(self) -> Text {
 // A folder has at most this many files to serve.
 pub const max_file_count = 1000
 
-pub const naming_rule = "a name is 1 to 100 ASCII letters, digits, `.`, `_` or `-`, and can't begin with `.` or end with `.part`"
-
 const name_characters =
   ascii_set_where(c => c is 'a'..='z' | 'A'..='Z' | '0'..='9' | '.' | '_' | '-')
 
