@@ -128,6 +128,10 @@ pub spec fn Buffer.holds(self, block: Block) -> Bool {
   any slot in @slots { slot.block == block }
 }
 
+pub spec fn Buffer.only_holds_blocks_of(self, file: Size) -> Bool {
+  every slot in @slots { slot.block.file == file }
+}
+
 // It holds a block that the caller has neither confirmed nor been sent.
 pub spec fn Buffer.can_serve(self, progress: Progress) -> Bool {
   any slot in @slots { progress.lacks(slot.block.number) }

@@ -23,7 +23,10 @@ pub type Caller {
   pub readonly last_sent: Size = 0,
   offered_since: MonotonicTime? = none,  // since when it has been seen to leave a block untaken
 }
-  // Changing groups leaves its blocks as they were.
+  claim @group is not none or @offered_since is none
+
+  // Changing groups leaves its file and its blocks as they were.
+  claim every method { @file == old @file }
   claim every method except [mark_sent, answer] { identical(@progress, old @progress) }
 
 pub fn Caller.new(take progress: Progress, file: Size) -> Caller { Caller { progress, file } }
@@ -48,12 +51,18 @@ pub fn Caller.leave_group(edit self) {
 }
 
 pub fn Caller.note_offer(edit self, has_block: Bool, now: MonotonicTime) {
+  proved require @group is not none
+
   @offered_since = if has_block and not @owes_answer() { @offered_since else now } else { none }
 }
 
 // A caller who owes no answer has only stalled if it doesn't take a block that's there for it. Its
 // silence may be long, after an `again`, but it has nothing to confirm until it's sent more.
 pub fn Caller.is_stalled(self, max_lag: Duration, now: MonotonicTime) -> Bool {
+  claim if @owes_answer() and @speedometer.busy_since is some(since) {
+    result == (now - since >= max_lag)
+  }
+
   if @owes_answer() { return @speedometer.silence(now) >= max_lag }
   @offered_since is some(since) and now - since >= max_lag
 }

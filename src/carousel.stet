@@ -72,6 +72,21 @@ pub type Carousel {
       and every at, file in @files { file.block_count == (old @files)[at].block_count }
   }
 
+  // A group reads one file, which is the one that all of its members joined for.
+  claim every group in @groups { group.buffer.only_holds_blocks_of(group.file) }
+  claim every _, caller in @callers {
+    if caller.group is some(group) { @groups[group].file == caller.file }
+  }
+
+  claim every method except [join] {
+    every id, caller in @callers { (old @callers).get(id)?.file == caller.file }
+  }
+
+  // Nobody is forgotten. A caller who can do nothing until its file has a position is in line.
+  claim every _, caller in @callers {
+    if caller.group is none and @is_in_need(caller) { @line.has(caller.file) }
+  }
+
   // The blocks that are buffered, being read or being written stay within the limit.
   claim @groups.sum(group => group.buffer.size()) <= @limits.max_buffered
   claim every method except [leave, finish_write] {
@@ -85,6 +100,11 @@ pub type Carousel {
   // Every read is counted, and it's counted as shared exactly if it went to two different callers.
   claim @counts.blocks_read == @groups.sum(group => group.buffer.reads.size)
   claim @counts.reads_shared == @groups.sum(group => group.buffer.shared_reads())
+
+  // The files' counts add up to the totals.
+  claim @counts.blocks_read == @files.sum(file => file.counts.blocks_read)
+  claim @counts.reads_shared == @files.sum(file => file.counts.reads_shared)
+  claim @counts.finished == @files.sum(file => file.counts.finished)
 
   // Reads, moves and merges lose no caller, and change nothing about which blocks each has.
   claim every method except [join, leave, next_block, answer] {
@@ -174,8 +194,11 @@ fn Carousel.is_open(self, group: Size) -> Bool {
 }
 
 fn Carousel.open_at(edit self, group: Size, file: Size, head: Size) {
+  proved require not @is_open(group)
+
   if group >= @groups.size { no_such_group() }
   if file >= @files.size { no_such_file() }
+  @groups[group].buffer.clear()
   @groups[group].file = file
   @groups[group].head = head
   @groups[group].has_read = false
@@ -194,27 +217,27 @@ pub fn Carousel.join(edit self, file: Size, had: BitSet, now: MonotonicTime) -> 
   claim @progress_of(result)?.block_count == block_count and @callers.get(result)?.file == file
   claim every number in 0..block_count { @has_confirmed(result, number) == had.has(number) }
   claim every other: CallerId {
-    other == result or identical(@progress_of(other), (old self).progress_of(other))
+    other == result
+      or (identical(@progress_of(other), (old self).progress_of(other))
+        and @callers.get(other)?.file == (old @callers).get(other)?.file)
   }
 
   // A newcomer doesn't inherit a place in line from callers who have gone.
   @tidy_line(now)
-  newcomer = Caller.new(Progress.new(@file(file).block_count, had), file)
+  var newcomer = Caller.new(Progress.new(@file(file).block_count, had), file)
   start = newcomer.progress.next_wanted(0) else 0
   if not @callers.any((_, caller) => caller.file == file) { @files[file].head = start }
-  choice = @group_for_newcomer(newcomer)
+  if @group_for_newcomer(newcomer) is some(group) {
+    if not @is_open(group) { @open_at(group, file, start) }
+    newcomer.move_to(group, @group(group).buffer.latest_run)
+  } else {
+    @line.push_unique(file)
+  }
 
   id = CallerId(@next_id)
   @next_id += 1
   @callers[id] = newcomer
-  if choice is some(group) {
-    if not @is_open(group) { @open_at(group, file, start) }
-    @move(id, group)
-  } else {
-    @line.push_unique(file)
-    @fill_free_positions(now)
-  }
-
+  if @caller(id).group is none { @fill_free_positions(now) }
   id
 }
 
@@ -258,6 +281,8 @@ pub fn Carousel.has_block_for(self, id: CallerId) -> Bool {
 pub fn Carousel.next_block(edit self, id: CallerId, now: MonotonicTime) -> Block? {
   claim (result is not none) == (old self).is_due_a_block(id)
   claim if result is some(block) { not (old self).has_confirmed(id, block.number) }
+
+  claim if result is some(block) { block.file == @caller(id).file }
 
   // The block comes from a buffer, and isn't already on its way to this caller.
   claim if result is some(block) {
@@ -352,6 +377,9 @@ pub fn Carousel.next_turn(edit self, now: MonotonicTime) -> Turn {
     if @is_waiting(caller) and result.run is none { @is_held_up() }
   }
 
+  claim @line.is_empty() or @is_held_up()
+  claim @has_only_fair_handovers(old self, now)
+
   // A caller is only cut off for want of room, and its connection is told.
   claim every id in @cut_off { (old @cut_off).has(id) or @may_cut_off(id, now) }
   claim result.has_cut_off == not @cut_off.is_empty()
@@ -363,6 +391,17 @@ pub fn Carousel.next_turn(edit self, now: MonotonicTime) -> Turn {
   @drop_spare_blocks()
   has_changed_hands = @share_positions(now)
   has_regrouped = @rebalance(now) or has_changed_hands
+  prove every group in 0..@groups.size {
+    if @has_starved_member(group) and @is_pinned(group) { @may_wait(group, now) }
+  }
+
+  prove every _, caller in @callers {
+    if caller.group is some(group) and @is_waiting(caller) {
+      @has_starved_member(group)
+        and any number in 0..caller.progress.block_count { @needs(group, number) }
+    }
+  }
+
   run = @start_read()
   prove every _, caller in @callers {
     if caller.group is some(group) and @is_waiting(caller) and run is none {

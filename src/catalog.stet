@@ -84,6 +84,8 @@ pub fn Catalog.block_count(self, number: Size) -> BlockCount {
 }
 
 pub fn Catalog.block_counts(self) -> List<BlockCount> {
+  claim result.size >= 1
+
   List.filled_by(@dumps.size, number => @block_count(number))
 }
 

@@ -58,6 +58,7 @@ fn Carousel.waits_for(self, group: Size, caller: Caller) -> Bool {
 
 // While this is true, time alone can change what `next_turn` does.
 pub fn Carousel.is_held_up(self) -> Bool {
+  claim result or @line.is_empty()
   claim every _, caller in @callers {
     if caller.group is some(group)
         and @is_waiting(caller)

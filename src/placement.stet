@@ -14,6 +14,8 @@ pub fn can_merge(pace: Duration, other: Duration) -> Bool {
 pub fn fastest(offers: [Offer]) -> Size? { offers.min_by(offer => offer.pace)?.group }
 
 pub fn matching(offers: [Offer], pace: Duration) -> Size? {
+  claim result is none or any offer in offers { offer.group == result }
+
   alike = offers.filter(
     offer => not is_much_slower(pace, offer.pace) and not is_much_slower(offer.pace, pace)
   )
@@ -29,6 +31,8 @@ pub fn for_slow_caller(
   pace: Duration,
   group_pace: Duration,
 ) -> Size? {
+  claim result is none or result == free or any offer in offers { offer.group == result }
+
   between = offers.filter(offer => is_much_slower(offer.pace, group_pace) and offer.pace < pace)
   matching(offers, pace) else free else between.max_by(offer => offer.pace)?.group
 }

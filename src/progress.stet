@@ -89,7 +89,11 @@ fn Progress.first_wanted_from(self, start: Size, skipped: Set<Size>) -> Size? {
   none
 }
 
-pub fn Progress.wants_any(self) -> Bool { @wanted.first_from(0) is not none }
+pub fn Progress.wants_any(self) -> Bool {
+  claim result == any number in 0..@block_count { @lacks(number) }
+
+  @wanted.first_from(0) is not none
+}
 
 pub fn Progress.is_complete(self) -> Bool {
   claim result == every number in 0..@block_count { @is_confirmed(number) }

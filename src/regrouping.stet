@@ -15,8 +15,16 @@ fn Carousel.best_pace(self, is_included: fn(Caller) -> Bool) -> Duration {
 }
 
 fn Carousel.open_groups(self) -> List<Offer> {
+  claim @lists_open_groups(result)
+  claim every offer in result { @is_open(offer.group) }
+
   var open = List<Offer>()
   for group in 0..@groups.size {
+    invariant every offer in open { @is_open(offer.group) }
+    invariant every _, caller in @callers {
+      (caller.group else group) >= group or any offer in open { offer.group == caller.group }
+    }
+
     if @is_open(group) {
       open.push(Offer { group, pace: @best_pace(caller => caller.group == group) })
     }
@@ -25,7 +33,17 @@ fn Carousel.open_groups(self) -> List<Offer> {
   open
 }
 
+spec fn Carousel.lists_open_groups(self, open: [Offer]) -> Bool {
+  every _, caller in @callers {
+    caller.group is none or any offer in open { offer.group == caller.group }
+  }
+}
+
 fn Carousel.free_position(self, open: [Offer]) -> Size? {
+  claim if result is some(free) {
+    free < @groups.size and open.all(offer => offer.group != free)
+  }
+
   for group in 0..@groups.size {
     if open.all(offer => offer.group != group) { return group }
   }
@@ -39,6 +57,8 @@ fn Carousel.extra_position(self, open: [Offer]) -> Size? {
 }
 
 fn Carousel.groups_of(self, file: Size, open: [Offer]) -> List<Offer> {
+  claim every offer in result { @groups.get(offer.group)?.file == file }
+
   open.filter(offer => @group(offer.group).file == file)
 }
 
@@ -58,6 +78,8 @@ fn Carousel.is_useful(self, group: Size, progress: Progress) -> Bool {
 // its own, if there is one, sooner than wait for a group to come round. Returns none if the file
 // has no position.
 fn Carousel.group_for_newcomer(self, caller: Caller) -> Size? {
+  claim if result is some(group) and @is_open(group) { @groups[group].file == caller.file }
+
   open = @open_groups()
   offers = @groups_of(caller.file, open)
   fastest = try placement.fastest(offers)
@@ -72,6 +94,8 @@ fn Carousel.regroup(edit self) -> Bool {
 
   var open = @open_groups(), has_moved = false
   for id in @callers.keys() {
+    invariant @lists_open_groups(open)
+
     group = @better_group(@caller(id), open) else continue
     is_new = open.all(offer => offer.group != group)
     if is_new { @open_at(group, @caller(id).file, @caller(id).last_sent) }
@@ -85,6 +109,10 @@ fn Carousel.regroup(edit self) -> Bool {
 }
 
 fn Carousel.better_group(self, caller: Caller, open: [Offer]) -> Size? {
+  claim if result is some(group) and open.any(offer => offer.group == group) {
+    @groups.get(group)?.file == caller.file
+  }
+
   pace = try @pace_of(caller)
   group_pace = (try open.first_where(offer => offer.group == caller.group)).pace
   misfit = try @misfit(caller, pace, group_pace)
@@ -131,6 +159,8 @@ fn Carousel.merge_close_groups(edit self) -> Bool {
 }
 
 fn Carousel.close_pair(self) -> (Size, Size)? {
+  claim if result is some((behind, ahead)) { @have_same_file(behind, ahead) }
+
   open = @open_groups()
   for behind in open {
     for ahead in open {
@@ -152,12 +182,22 @@ fn Carousel.should_merge(self, behind: Offer, ahead: Offer) -> Bool {
 }
 
 fn Carousel.move_members(edit self, from: Size, to: Size) {
+  proved require @have_same_file(from, to)
+
   for id in @callers.keys() {
     if @caller(id).group == from { @move(id, to) }
   }
 }
 
+spec fn Carousel.have_same_file(self, one: Size, other: Size) -> Bool {
+  @groups.get(one)?.file == @groups.get(other)?.file
+}
+
 fn Carousel.move(edit self, id: CallerId, group: Size) {
+  proved require if @groups.get(group) is some(to) and @callers.get(id) is some(mover) {
+    to.file == mover.file
+  }
+
   if group >= @groups.size { no_such_group() }
   edit caller = @callers.get(id) else has_left()
   former_group = caller.group
