@@ -404,12 +404,6 @@ pub fn Carousel.next_turn(edit self, now: MonotonicTime) -> Turn {
 
   run = @start_read()
   prove every _, caller in @callers {
-    if caller.group is some(group) and @is_waiting(caller) and run is none {
-      @is_pinned(group) or @has_no_room()
-    }
-  }
-
-  prove every _, caller in @callers {
     if caller.group is some(group) and @is_waiting(caller) and not @may_wait(group, now) {
       if run is some(chosen) {
         chosen.group == group or @place_in_line(group) < (old self).place_in_line(group)

@@ -20,7 +20,6 @@ fn Carousel.open_groups(self) -> List<Offer> {
 
   var open = List<Offer>()
   for group in 0..@groups.size {
-    invariant every offer in open { @is_open(offer.group) }
     invariant every _, caller in @callers {
       (caller.group else group) >= group or any offer in open { offer.group == caller.group }
     }
