@@ -1,6 +1,6 @@
 # Midway
 
-A TCP server that lets many callers share one pass through a huge file. A few reading positions circle the file on a simulated disk. A newcomer joins one wherever it is, and collects the beginning on the next lap. Slow callers are moved to a group of their own speed, and groups that draw close are merged.
+A TCP server that lets many callers share one pass through a huge file, or through each file in a folder. A few reading positions circle the file on a simulated disk. A newcomer joins one wherever it is, and collects the beginning on the next lap. Slow callers are moved to a group of their own speed, and groups that draw close are merged.
 
 ## Running it
 
@@ -18,15 +18,42 @@ A TCP server that lets many callers share one pass through a huge file. A few re
 
 | Server option | Default | |
 |-|-|-|
+| `--file`, `--folder` | | What to serve. Give exactly one |
 | `--block-size` | 65536 | Bytes in a block, up to 16 MiB |
 | `--max-positions` | 4 | Reading positions that may be open at once, up to 256 |
 | `--max-buffered` | 1024 | Blocks in memory in all. Each position gets an equal share, of at least two |
 | `--max-unconfirmed` | 16 | Blocks that a caller is sent ahead of its answers |
 | `--max-lag` | 2s | How long a group may wait for a stalled or much slower caller |
+| `--max-hold` | 5s | How long a file may keep its position while another waits |
 | `--seek-time` | 8ms | How long the simulated disk takes to move its arm |
 | `--disk-rate` | 150000000 | Bytes that the simulated disk reads in a second |
 
 Each caller takes two bits of memory for each block of the file, so give a huge file large blocks. If the file would have more than 67,108,864, the server exits with 2 and names the smallest block size that would do. None does for a file over 1 PiB. Finding a caller's next block searches its position's buffer, so a share of more than a few thousand blocks slows the server.
+
+### A folder
+
+    mkdir -p tmp/site tmp/copies; cp tmp/dump tmp/site/posts.7z; echo hello > tmp/site/readme
+    tmp/main --listen 127.0.0.1:9001 --folder tmp/site &
+    sleep 1; tmp/fetch --from 127.0.0.1:9001 --list
+    tmp/fetch --from 127.0.0.1:9001 --into tmp/copies --get readme
+    tmp/fetch --from 127.0.0.1:9001 --into tmp/copies --all
+
+At start-up the server takes the regular files directly in the folder whose names are 1 to 100 ASCII letters, digits, `.`, `_` or `-`, and neither begin with `.` nor end with `.part`. It logs and skips the rest, including links. It exits with 2 if that leaves none or over 1,000, or if one has too many blocks. It keeps each file open, so allow for them in its limit on open files.
+
+A file that's written to or can't be read is withdrawn, and its callers get `error no_file`. Once none is left, the server exits with 1.
+
+The files share the disk and every limit, and going from one to another is a seek. A file that needs a position when none is free waits in line, and its callers stay connected. While any file waits:
+- A file with several positions gives one up, and those callers move to another of its groups.
+- Otherwise the file that has had its position longest gives it up after `--max-hold`, and goes to the back. It first finishes its read, and callers who are keeping up have `--max-lag` to take those blocks.
+- A file whose callers have all been stalled for `--max-lag` gives up its position. It stays out of line until one confirms a block or has nothing left to answer for, or a newcomer joins.
+
+| `fetch` option | |
+|-|-|
+| `--list` | Prints each name and size. It needs no `--into` |
+| `--get NAME` | Saves that file, under its own name unless `--name` is given |
+| `--all` | Saves every file first listed, one at a time. It next takes the one with the most callers, and the first by name on a tie. If a file is withdrawn or changes, it saves the others, and then names it and exits with 1 |
+
+A folder needs one of these, and a `--file` server takes none. `fetch` exits with 1 at once if that's wrong, if the file isn't there or if a name breaks the rule above. Two of them together, or `--all` with `--name`, exits with 2.
 
 ### Large blocks and stalled callers
 
@@ -46,8 +73,10 @@ Each message is a line of at most 256 bytes. Blocks are numbered from 0.
 
 | The caller says | |
 |-|-|
+| `list` | For a folder. The reply is `entry NAME SIZE CALLERS` for each file that's being served, in byte order of names, and `end` |
+| `open NAME` | For a folder, where it has to come before `info`, `have` or `join`. It chooses a file, forgets any earlier `have`, and replies as `info` does |
 | `info` | The reply is `file SIZE BLOCK_SIZE BLOCKS VERSION`. Only resume if that's as it was |
-| `stats` | The reply is the counts below, a line for each open group, and `end` |
+| `stats` | The reply is the counts below, a line for each open group, and `end`. Before `end`, a folder has `name NAME callers C positions P blocks_read R reads_shared S finished F` for each file, even a withdrawn one |
 | `have FIRST LAST` | It already has these blocks, both included. This may be repeated, and has no reply |
 | `join` | The download begins. From here on, the caller only says `ok` or `again` |
 | `ok N` | Block N arrived whole |
@@ -59,7 +88,7 @@ VERSION is one word, which depends on the file's modification time and on its fi
 |-|-|
 | `block N SIZE CRC` | SIZE bytes follow, which belong at N × BLOCK_SIZE. Blocks come in any order. CRC is eight hex digits: zlib's CRC-32 of N as eight big-endian bytes, followed by the block |
 | `done` | Every block is confirmed. The connection closes |
-| `error WORD` | The connection closes. WORD is `bad_line`, `bad_range`, `not_awaited` (that block needed no answer), `silent`, `full` or `stopping` |
+| `error WORD` | The connection closes. WORD is `bad_line`, `bad_range`, `no_file`, `not_awaited` (that block needed no answer), `silent`, `full` or `stopping` |
 
 | Count | |
 |-|-|
@@ -76,16 +105,18 @@ The numbers are those of the rules in NOTES.md. Most of the proofs are about the
 1. **Finishing.** A download is complete exactly when every block is confirmed. A connection says `done` when it finds that, and never before. Moves, merges and reads lose no caller, and don't change which blocks any caller has or wants. Work does get done:
    - A caller is handed a block whenever its group has one that it lacks and it has room for another, and an answer is accepted exactly if it's awaited.
    - A group reads only blocks that a member who's keeping up lacks, and passes over none of those that it hasn't buffered. What's read goes into its buffer. Making room drops nothing that such a member lacks, unless it was already old when the member came.
-   - At each turn, a caller who has nothing to do counts as keeping up, and its group reads as in 4.
+   - At each turn, a caller who's in a group and has nothing to do counts as keeping up, and its group reads as in 4.
 
    That these steps add up to a finished download, however often the caller is moved, is only tested.
 2. **No repeats.** A caller is never handed a block that it has confirmed, had when it joined, or has yet to answer for. Only its own `ok` confirms a block, and nothing takes that back. Reading its `have`, `ok` and `again` lines is only tested.
 3. **The right bytes.** If the file doesn't change, each block that's read is framed with its number, its size and the file's bytes at that place. A download sends each frame that it's handed, and nothing else but `done` or an error. The checksum, and that a frame stays as it is between the read and the handout, are only tested.
-4. **The allowed lag.** Say that a caller has nothing to do when the disk asks for its next turn. Then its group gets that turn, or another group does and its own moves up the line, where it never moves back. One exception is while a member has a buffered block still to take, and has been silent for less than the allowed lag. Only that member's own `ok` ends its silence. The other is while the limit is reached and a block of over 64 KiB is being written. Then no position keeps its oldest block for a caller who has been silent for the lag, and if writes hold every block and all have lasted the lag, someone is cut off. If the disk is left idle meanwhile, it's told to ask again. A caller who's moved takes its new group's place in line, and may wait for that group's members too. That it asks promptly, that room which is given up gets used, and that much slower callers share one lag between them, are only tested.
+4. **The allowed lag.** Say that a caller is in a group, and has nothing to do when the disk asks for its next turn. Then its group gets that turn, or another group does and its own moves up the line, where it never moves back. One exception is while a member has a buffered block still to take, and has been silent for less than the allowed lag. Only that member's own `ok` ends its silence. Another is while the group is giving up its position, as in 10. The last is while the limit is reached and a block of over 64 KiB is being written. Then no position keeps its oldest block for a caller who has been silent for the lag, and if writes hold every block and all have lasted the lag, someone is cut off. If the disk is left idle meanwhile, it's told to ask again. A caller who's moved takes its new group's place in line, and may wait for that group's members too. That it asks promptly, that room which is given up gets used, and that much slower callers share one lag between them, are only tested.
 5. **The limits.** The positions and the blocks never exceed the limits, and the operator's figures leave none out. That counts the buffers, the room reserved for a read, and each block of over 64 KiB from when it's handed to a connection until that has written it or ended. That the options become those limits is only tested, and the process's memory was only measured by hand.
-6. **Shared reads.** `blocks_read` is the number of blocks that were read, and `reads_shared` is exactly the number of those that were handed to two different callers. A block counts once it's handed to a connection, even if that's then lost, and a caller who reconnects counts as a new one. Printing the counts is only tested.
-7. **What `fetch` saves.** It only renames its file after a download in which no write failed, and after a sync that followed the last write. It never joins a server whose version, size or block size differs from the first that it was told. That it checks each block, and has them all when it stops, is only tested.
+6. **Shared reads.** `blocks_read` is the number of blocks that were read, and `reads_shared` is exactly the number of those that were handed to two different callers. A block counts once it's handed to a connection, even if that's then lost, and a caller who reconnects counts as a new one. The files' counts of `blocks_read`, `reads_shared` and `finished` add up to the totals. That each goes to the right file, and printing the counts, are only tested.
+7. **What `fetch` saves.** It only renames its file after a download in which no write failed, and after a sync that followed the last write. It never joins a server whose version, size or block size differs from the first that it was told. Every name that it takes from a `list` has passed its test of the naming rule. That test, that it checks each block, and that it has them all when it stops, are only tested.
 8. **Being cut off.** A caller is only picked to be cut off when every block that the limit allows is held for nothing but a write, and its own write has lasted the allowed lag. That someone is waiting, that it's the callers stuck longest on one block, and that their connections then close, are only tested.
+9. **The right file.** A caller is only handed blocks that are marked with the file that it joined for, and each file marks the blocks that are read from it with its own number. That `open` finds the right number for a name is only tested.
+10. **Waiting for a position.** A caller who lacks a block of a file that's being served, and has answered for all that it was sent, is always in a group or has its file in line. While any file is in line, the disk is told to ask again, and each turn takes the positions of files whose callers have all stalled. After a turn, a file is only in the middle of giving up its position if another is waiting, it has had its hold, and it began less than the allowed lag ago. The order of the line, which file gives way, that each gets a read first, and so that every download finishes, are only tested.
 
 The server never starts on a file of more than 67,108,864 blocks, and the smallest block size that it works out for a file is exactly that. The message and the exit code are only tested.
 
@@ -93,16 +124,17 @@ No index, sum or division in the server's own code can fail, unless a counter ov
 
 ## What's checked at run time
 
-- A few assumptions, such as that a caller's id isn't used after it leaves, and that a read returns as many blocks as it had room for. If one is false, the server panics.
-- After each read, that the file's size and modification time are as they were.
+- A few assumptions, such as that a caller's id isn't used after it leaves, and that a read returns as many blocks as it had room for, all of the file that was asked for. If one is false, the server panics.
+- After each read, and every second for a folder, that the file's size and modification time are as they were.
 
 ## What's only tested
 
-- That every caller who keeps answering does finish, and how long a stalled one holds up the rest, whether the disk is idle or busy with other groups. src/crowd.tests plays generated crowds with generated limits, with small blocks and large ones, down to a buffer of two blocks, one unconfirmed block, and a file that's empty or shorter than a buffer.
-- The other counts. The crowds keep exact books of `blocks_sent`, `seeks`, `finished`, `callers`, `positions` and each group's members. They check `moves`, `merges` and `left_behind` against where the callers are before and after each turn. That only gives a floor for `left_behind` in a turn that regroups anyone, and for the other two in a turn that has both.
+- That every caller who keeps answering does finish, and how long a stalled one holds up the rest, whether the disk is idle or busy with other groups. src/crowd.tests plays generated crowds with generated limits, with small blocks and large ones, down to a buffer of two blocks, one unconfirmed block, a file that's empty or shorter than a buffer, and up to four files with holds of as little as a millisecond.
+- The other counts. The crowds keep exact books of `blocks_sent`, `seeks`, `finished`, `callers`, `positions`, each group's members and each file's counts. They check `moves`, `merges` and `left_behind` against where the callers are before and after each turn. That only gives a floor for `left_behind` in a turn that regroups anyone, and for the other two in a turn that has both. While a file has no position, it gives a floor for all three.
 - That the right callers are moved and merged (examples in src/crowd.tests and src/carousel.tests).
 - The whole server, with callers who stall or never read, as well as timeouts, shutdown, and a file that changes, fails or is replaced (src/main.tests).
+- Which of a folder's files are served, `list`, `open`, withdrawal, and how long a file waits for a position (src/folder.tests).
 - What the version depends on (src/dump.tests).
 - That a turn at the disk takes little work on a huge file (src/carousel.tests).
-- The rest of `fetch`, including two at once, long waits, broken connections, a full disk and a power cut (src/fetching.tests).
-- 300 callers on real sockets, callers who stall on the largest block, the most blocks, and the end of a terabyte file (test/run.stet).
+- The rest of `fetch`, including `--all`, two at once, long waits, broken connections, a full disk and a power cut (src/fetching.tests).
+- 300 callers on real sockets, callers who stall on the largest block, the most blocks, the end of a terabyte file, six files on two positions, and 1,000 files (test/run.stet).
