@@ -1,8 +1,8 @@
 # Notes
 
 ## Open questions
-- **May a stalled file get back in line without a confirmation?** It does if one of its callers has nothing left to answer for, as after `again`. The ticket only names a confirmation or a newcomer, but that caller has no block to confirm, so it would wait for ever, against rules 1 and 10.
-- **Does the naming rule cover `fetch --name`?** It does beside `--get`, since the ticket says "any name". It doesn't for a `--file` server, where nothing changes.
+- **Should a mistaken command throw away an unfinished file?** It doesn't. `fetch` used to remove NAME.part whenever the server refused it, but that may now be hours of work. So it keeps it if the server is of the wrong kind, or lacks some other file than the one that was begun.
+- **Is it worth reading the disk again before carrying on?** `fetch` reads back every block that it means to keep, and each file that `--all` passes over. That takes minutes for a huge dump, but nothing else shows that rule 7 still holds after a power cut or an edit.
 
 ## Rules that must always hold
 1. I'm told that I'm done only when I've confirmed every block, however often I changed groups, and if I keep answering I get there. I may have to resume if I read under about 6 KB a second, or if there's no room for my block.
@@ -15,6 +15,8 @@
 8. I'm never cut off while there's room for my block.
 9. Every block that I get is from the file that I opened.
 10. However busy the other files are, and however short the hold, my download finishes.
+11. However often `fetch` is interrupted, running it again gets me my files.
+12. When `fetch` carries on, I've lost at most two seconds of downloading, even to a power cut.
 
 ## Other rules
 - The allowed lag is a time, `--max-lag`: how long a group may keep a ready caller waiting for one who has stalled or is much slower. Members within twice each other's speed wait for each other without limit, while they keep confirming blocks. The distance between them is limited by the group's share of the buffer.
@@ -43,9 +45,16 @@
 - If a `--file` is written to, or a read fails four times, the server exits with 1. A file in a folder is withdrawn instead, and a write to it is noticed in about a second even if nobody is reading it. If a file is removed, or replaced by a rename, the server goes on with the old one.
 - When its last file is withdrawn, the server gives the callers a second to hear of it before it exits.
 - A file that can't be read at start-up is logged and left out, and has no line in `stats`. If that leaves none, or the folder can't be listed, the server exits with 1.
+- A stalled file also gets back in line when one of its callers has nothing left to answer for, as after `again`.
 - `list` and `open` get `error bad_line` from a `--file` server, and so does `open` with anything but one word from any server.
 - A shutdown doesn't wait for downloads to finish.
-- `fetch` gives up after ten failed attempts in a row that bring nothing, or at once if the file's version, size or block size changes. Running it again starts from nothing.
+- `fetch` gives up after ten failed attempts in a row that bring nothing, or at once if the file's version, size or block size changes during a run.
 - Once it has joined, `fetch` waits for blocks without limit, and calls a `--file` server again after each quiet ten minutes. It stays connected to a folder's, so that its file keeps its place in line. If it has every block, it saves the file even if `done` never comes.
-- `fetch` fails if another is using NAME.part, or if that's a symbolic link. It replaces any file called NAME. It removes NAME.part if the server doesn't have the file, or is of the wrong kind.
+- `fetch` fails if another is using NAME.part, or if that's a symbolic link. It replaces any file called NAME. If the server refuses it, it removes NAME.part, unless that holds a download which a corrected command could carry on with.
+- The naming rule covers `fetch --name` beside `--get`, but not for a `--file` server.
+- `fetch` only carries on if it asks the server for the same name as before, and is told the same version, size and block size. It asks again for any block that no longer reads back as it arrived.
+- If a sync fails, `fetch` removes NAME.part and exits with 1, since blocks that still read back may never reach the disk.
+- If syncs take over a second, `fetch` waits for the disk, so as to keep rule 12.
+- `--all` only passes over a file that it could carry on with, and whose every block is still at NAME. After a `--get` has saved that name, it fetches it anew.
+- An `--all` that has saved everything forgets all that earlier ones saved there, even files that are no longer listed. A run that's interrupted in its last moment, as it forgets, counts as finished for those files, and so does any other once its file has its name.
 - `fetch --all` only goes on after a file that's withdrawn, or that changes once its download has begun. Any other failure stops it.
