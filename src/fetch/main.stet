@@ -5,6 +5,7 @@ import net
 import settings
 import /share/download { BadName, Download, Failure, KeptWaiting, Refusal }
 import /share/protocol { Entry }
+import ./part { Part }
 
 // The waits between this many attempts add up to about a minute, which outlasts a server's restart.
 const max_attempts = 10
@@ -95,32 +96,17 @@ fn save(server: settings.Peer, wanted: Text?, folder: Path, name: Str) {
   claim before io.rename(_, _) { fetch returned _ and io.File.sync returned _ }
   claim before io.File.write_at(_, _, _) { not io.File.sync called }
 
-  // Blocks arrive out of order, so an unfinished file could otherwise pass for a whole one.
-  unfinished: Path = "{folder}/{name}.part"
-  file = open_alone(unfinished)
-  file.resize(0)
-  fetch(server, wanted, file) catch Refusal(refusal) {
-    io.remove(unfinished)
+  unfinished = Part.open(folder, name)
+  fetch(server, wanted, unfinished) catch Refusal(refusal) {
+    unfinished.discard()
     fail refusal
   }
 
-  file.sync()
-  io.rename(unfinished, "{folder}/{name}")
-}
-
-// Fails if another fetch is using the file, or if it's a link, which could lead to any other.
-fn open_alone(path: Path) -> io.File {
-  if io.stat_no_follow(path)?.kind == :link { fail io.error(path, :link) }
-  file = io.open_to_write(path)
-  file.lock(wait: 0s)
-
-  // Whoever had the lock last may have finished, and renamed this very file.
-  if io.stat_no_follow(path)?.is_same_file(file.stat()) != true { fail file.error(:busy) }
-  file
+  unfinished.finish()
 }
 
 // Gives up after `max_attempts` connections in a row that fail without bringing anything.
-fn fetch(server: settings.Peer, wanted: Text?, file: io.File) {
+fn fetch(server: settings.Peer, wanted: Text?, unfinished: Part) {
   // No failed write goes unnoticed.
   claim if succeeds { io.File.write_at never failed }
 
@@ -129,7 +115,7 @@ fn fetch(server: settings.Peer, wanted: Text?, file: io.File) {
     blocks_before = transfer.blocks_stored()
     return transfer.resume(
       net.connect(server.host, server.port),
-      (offset, bytes) => file.write_at(offset, bytes),
+      (offset, bytes) => unfinished.store(offset, bytes),
     ) catch e {
       if e is Failure(_) | io.Error(_) { fail e }
       if transfer.is_complete() { return }  // All that's missing is the server's `done`.
