@@ -83,7 +83,17 @@ pub fn list(socket: net.Conn) -> List<Entry> {
 }
 
 // One download, which may take several connections.
-pub type Download { name: Text?, edition: Edition? = none, had: BitSet = BitSet.new() }
+pub type Download {
+  pub readonly name: Text?,
+  pub readonly edition: Edition? = none,
+  had: BitSet = BitSet.new(),
+}
+
+// A connection on which the server has described the file, and which has yet to join.
+pub type Opened { connection: Connection, pub readonly edition: Edition }
+
+// A block whose checksum is right.
+pub data CheckedBlock { number: Size, checksum: u32, contents: [u8] }
 
 // A file in a folder has a name, and a server's only file has none.
 pub fn Download.new(name: Text? = none) -> Download { Download { name } }
@@ -94,11 +104,34 @@ pub fn Download.is_complete(self) -> Bool {
   @edition is some(edition) and @blocks_stored() == edition.layout.block_count()
 }
 
-// Fetches the blocks that are still missing, and calls `store` with the offset and the bytes of
-// each, once they've been checked. It only returns when all of the file has been stored.
+// Opens the file and receives the rest of it, calling `store` with each block's offset and bytes.
 pub fn Download.resume<E>(edit self, socket: net.Conn, store: fn(Size, [u8]) fails E) {
+  opened = @open(socket)
+  layout = opened.edition.layout
+  @receive(opened, block => store(layout.offset_of(block.number), block.contents))
+}
+
+pub fn Download.open(edit self, socket: net.Conn) -> Opened {
+  // A download never goes on with another version, size or block size.
+  claim if old @edition is some(first) { @edition == first and (fails or result.edition == first) }
+  claim if succeeds {
+    last read_reply(_, _) returned :file(told) and @edition == told and result.edition == told
+  }
+
   var connection = listener.wrap_outgoing(socket.id(), silence_limit)
-  layout = @join(edit connection)
+  connection.send(if @name is some(name) { "open {name}\n" } else { "info\n" })
+  :file(edition) = read_reply(edit connection, @name is not none) else fail Failure.bad_reply
+  if @edition is some(first) and first != edition { fail Failure.file_changed }
+  @edition = edition
+  Opened { connection, edition }
+}
+
+// Fetches the blocks that are still missing, and calls `store` with each. It only returns when all
+// of the file has been stored.
+pub fn Download.receive<E>(edit self, take opened: Opened, store: fn(CheckedBlock) fails E) {
+  layout = opened.edition.layout
+  var connection = take opened.connection
+  connection.send("{have_lines(@had)}join\n")
 
   // Calling again would send the file to the back of the line, perhaps every time. The socket's
   // keepalive probes still find a dead connection.
@@ -116,7 +149,7 @@ pub fn Download.resume<E>(edit self, socket: net.Conn, store: fn(Size, [u8]) fai
           continue
         }
 
-        store(layout.offset_of(number), contents)
+        store(CheckedBlock { number, checksum, contents })
         @had.add(number)
         connection.send("ok {number}\n")
       }
@@ -124,21 +157,6 @@ pub fn Download.resume<E>(edit self, socket: net.Conn, store: fn(Size, [u8]) fai
       else => fail Failure.bad_reply
     }
   }
-}
-
-fn Download.join(edit self, edit connection: Connection) -> Layout {
-  // A download never goes on with another version, size or block size.
-  claim if old @edition is some(first) { @edition == first and (fails or result == first.layout) }
-  claim if succeeds {
-    last read_reply(_, _) returned :file(told) and @edition == told
-  }
-
-  connection.send(if @name is some(name) { "open {name}\n" } else { "info\n" })
-  :file(edition) = read_reply(edit connection, @name is not none) else fail Failure.bad_reply
-  if @edition is some(first) and first != edition { fail Failure.file_changed }
-  @edition = edition
-  connection.send("{have_lines(@had)}join\n")
-  edition.layout
 }
 
 fn Download.expects(self, layout: Layout, number: Size, size: Size) -> Bool {
