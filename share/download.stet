@@ -104,6 +104,9 @@ pub fn Download.is_complete(self) -> Bool {
   @edition is some(edition) and @blocks_stored() == edition.layout.block_count()
 }
 
+// Doesn't ask for these blocks, which an earlier download of the same edition has stored.
+pub fn Download.skip(edit self, blocks: BitSet) { @had.add_all(blocks) }
+
 // Opens the file and receives the rest of it, calling `store` with each block's offset and bytes.
 pub fn Download.resume<E>(edit self, socket: net.Conn, store: fn(Size, [u8]) fails E) {
   opened = @open(socket)

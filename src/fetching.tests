@@ -451,7 +451,7 @@ fn order_saved_by(process: HostProcess) -> List<Text> {
   while process.exit_code() is none {
     wait(500ms)
     for name in saved_names() {
-      if not name.ends_with(".part") { order.push_unique(name) }
+      if not name.ends_with(".part") and not name.ends_with(".got") { order.push_unique(name) }
     }
   }
 

@@ -3,9 +3,11 @@ import cli
 import io
 import net
 import settings
+import system
 import /share/download { BadName, Download, Failure, KeptWaiting, Refusal }
 import /share/protocol { Entry }
 import ./part { Part }
+import ./record { Source }
 
 // The waits between this many attempts add up to about a minute, which outlasts a server's restart.
 const max_attempts = 10
@@ -113,10 +115,7 @@ fn fetch(server: settings.Peer, wanted: Text?, unfinished: Part) {
   var transfer = Download.new(wanted), retries = new_retries()
   loop {
     blocks_before = transfer.blocks_stored()
-    return transfer.resume(
-      net.connect(server.host, server.port),
-      (offset, bytes) => unfinished.store(offset, bytes),
-    ) catch e {
+    return attempt(net.connect(server.host, server.port), edit transfer, unfinished) catch e {
       if e is Failure(_) | io.Error(_) { fail e }
       if transfer.is_complete() { return }  // All that's missing is the server's `done`.
       if e is Refusal(_) { fail e }
@@ -126,4 +125,20 @@ fn fetch(server: settings.Peer, wanted: Text?, unfinished: Part) {
       continue
     }
   }
+}
+
+fn attempt(socket: net.Conn, edit transfer: Download, unfinished: Part) {
+  is_first = transfer.edition is none
+  opened = transfer.open(socket)
+  source = Source.new(transfer.name, opened.edition)
+
+  // The server may hang up while a huge file is read back, and then the next attempt goes on.
+  if is_first {
+    transfer.skip(unfinished.begin(source))
+    (kept, total) = (transfer.blocks_stored(), source.layout.block_count())
+    name = system.unquoted_line(unfinished.name)
+    if kept > 0 { Log.line("resuming {name} with {kept} of {total} blocks") }
+  }
+
+  transfer.receive(opened, block => unfinished.store(source, block))
 }

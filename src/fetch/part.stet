@@ -1,17 +1,28 @@
-// An unfinished file. Blocks arrive out of order, so under its own name it could pass for a whole
-// one.
+// An unfinished file, and the record of what it holds. Blocks arrive out of order, so under its own
+// name it could pass for a whole one.
+import bitset { BitSet }
 import io
+import /share/download { CheckedBlock }
+import ./record { Record, Source }
 
-pub type Part { folder: Path, name: Text, file: io.File }
+pub type Part { folder: Path, pub readonly name: Text, file: io.File, record: Record }
 
 // Fails if another fetch is saving under that name.
 pub fn Part.open(folder: Path, name: Str) -> Part {
-  file = open_alone(part_path(folder, name))
-  file.resize(0)
-  Part { folder, name, file }
+  // The record is locked first and removed last, so one fetch can't remove the next one's.
+  record = open_record(record_path(folder, name))
+  Part { folder, name, file: open_alone(part_path(folder, name)), record }
 }
 
 fn part_path(folder: Path, name: Str) -> Path { "{folder}/{name}.part" }
+
+// No file that's served has such a name, and it's no longer than the unfinished file's.
+fn record_path(folder: Path, name: Str) -> Path { "{folder}/.{name}.got" }
+
+fn open_record(path: Path) -> Record {
+  if io.stat_no_follow(path) is some(stat) and stat.kind is not :file { io.remove(path) }
+  Record.new(open_alone(path))
+}
 
 // Fails if another fetch is using the file, or if it's a link, which could lead to any other.
 fn open_alone(path: Path) -> io.File {
@@ -19,17 +30,37 @@ fn open_alone(path: Path) -> io.File {
   file = io.open_to_write(path)
   file.lock(wait: 0s)
 
-  // Whoever had the lock last may have finished, and renamed this very file.
+  // Whoever had the lock last may have finished, and renamed or removed this very file.
   if io.stat_no_follow(path)?.is_same_file(file.stat()) != true { fail file.error(:busy) }
   file
 }
 
-pub fn Part.store(self, offset: Size, contents: [u8]) { @file.write_at(offset, contents) }
+// Gets ready to store that source's blocks, and returns those that earlier runs have left.
+pub fn Part.begin(self, source: Source) -> BitSet {
+  @record.begin(source)
+  kept = @record.blocks_in(source, @file)
+  if kept.is_empty() {
+    @file.resize(0)
+  } else if @file.size() > source.layout.file_size {
+    @file.resize(source.layout.file_size)
+  }
+
+  kept
+}
+
+pub fn Part.store(self, source: Source, block: CheckedBlock) {
+  @file.write_at(source.layout.offset_of(block.number), block.contents)
+  @record.add(source, block)
+}
 
 // Gives the file its name.
 pub fn Part.finish(self) {
   @file.sync()
   io.rename(part_path(@folder, @name), "{@folder}/{@name}")
+  io.remove(record_path(@folder, @name))
 }
 
-pub fn Part.discard(self) { io.remove(part_path(@folder, @name)) }
+pub fn Part.discard(self) {
+  io.remove(part_path(@folder, @name))
+  io.remove(record_path(@folder, @name))
+}

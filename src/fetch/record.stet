@@ -1,0 +1,77 @@
+// What fetch writes down about a download, so that a later run can carry on with it. A header says
+// which of the server's files it is, and a slot for each block gets its checksum when it arrives.
+//
+// No block is believed to be there until it has been read back and checked. So it does no harm if
+// either file is torn or edited, or if their writes reach the disk in any order.
+import bitset { BitSet }
+import crc
+import io
+import /share/download { CheckedBlock }
+import /share/layout { Layout }
+import /share/protocol { Edition }
+
+const slot_size = 8
+const slots_per_read = 4096
+
+// The server's file that a download is of.
+pub type Source {
+  pub readonly layout: Layout,
+  header: Text,
+  tag: u32,  // begins each filled slot, since a power cut can leave another source's in place
+}
+
+// Two files in a folder can have the same version, so the name counts too.
+pub fn Source.new(wanted: Text?, edition: Edition) -> Source {
+  header = "midway fetch 1\n{wanted else ""}\n{edition.line()}"
+  Source { layout: edition.layout, header, tag: crc.crc32(0, header) | 1 }  // An empty slot has 0.
+}
+
+fn Source.slot_offset(self, number: Size) -> Int { @header.size + number * slot_size }
+
+pub type Record { pub readonly file: io.File }
+
+pub fn Record.new(take file: io.File) -> Record { Record { file } }
+
+// Forgets everything, unless it's already the record of that source.
+pub fn Record.begin(self, source: Source) {
+  if @starts_with(source.header) { return }
+  @file.resize(0)
+  @file.write_at(0, source.header)
+}
+
+fn Record.starts_with(self, text: Str) -> Bool {
+  @file.read_exact(0, text.size) is some(start) and start == text.bytes
+}
+
+pub fn Record.add(self, source: Source, block: CheckedBlock) {
+  slot = (u64(source.tag) << 32) | u64(block.checksum)
+  @file.write_at(source.slot_offset(block.number), slot.be_bytes())
+}
+
+// The blocks of that source which `saved` holds, just as they arrived.
+pub fn Record.blocks_in(self, source: Source, saved: io.File) -> BitSet {
+  var found = BitSet.new()
+  if not @starts_with(source.header) { return found }
+
+  count = min(source.layout.block_count(), (@file.size() - source.header.size) / slot_size)
+  for first in 0..count by slots_per_read {
+    end = min(first + slots_per_read, count)
+    slots = @file.read_exact(source.slot_offset(first), (end - first) * slot_size) else break
+    for number in first..end {
+      at = (number - first) * slot_size
+      if slots.be32(at) == source.tag
+          and slots.be32(at + 4) is some(checksum)
+          and has_block(saved, source.layout, number, checksum) {
+        found.add(number)
+      }
+    }
+  }
+
+  found
+}
+
+// A block that can't be read is as good as missing.
+fn has_block(saved: io.File, layout: Layout, number: Size, checksum: u32) -> Bool {
+  contents = saved.read_exact(layout.offset_of(number), layout.size_of(number)) catch _ { none }
+  contents is some(bytes) and protocol.checksum(number, bytes) == checksum
+}

@@ -1,0 +1,258 @@
+// These tests interrupt the real fetch, and run it again. The server is the real one too.
+import file_details
+import io
+import sim
+import unix
+import server/scenarios { HostProcess, TestHost, host, kill, main_host, start, wait, write_bytes }
+import ./fetch/main as fetch
+import ./main as server
+
+with scenarios
+
+// Ninety-nine blocks and a short one, which no other file has. The disk reads ten in a second.
+fn contents_of(name: Str) -> Text {
+  List.filled_by(99, n => "{name}{n.zero_pad(3)}").join("") + "!"
+}
+
+const flags = "--block-size 4 --disk-rate 40 --max-buffered 8"
+const file_flags = "--listen 0.0.0.0:8090 --file dump/a {flags}"
+const folder_flags = "--listen 0.0.0.0:8090 --folder dump {flags}"
+
+fn with_server(settings: Str, scenario: fn()) {
+  (a, b, c) = (contents_of("a"), contents_of("b"), contents_of("c"))
+  scenarios.run(
+    server.main,
+    settings: settings.words().list(),
+    files: [("dump/a", a), ("dump/b", b), ("dump/c", c)],
+    other_programs: _ => fetch.main(),
+    scenario,
+  )
+}
+
+fn restart_server(settings: Str) {
+  kill()
+  start(settings.words().map(word => copy word))
+}
+
+// The machine that fetch runs on.
+fn desk() -> TestHost { host("desk") }
+
+fn start_fetch(choices: Str = "", port: Int = 8090) -> HostProcess {
+  desk().start_command("--from server:{port} --into . {choices}", program: "fetch")
+}
+
+// Runs fetch for that long, and returns what it logged.
+fn kill_after(time: Duration, choices: Str = "") -> Text {
+  process = start_fetch(choices)
+  expect process.wait_for_exit(time) is none
+  process.signal(:kill)
+  wait(1s)
+  process.stderr()
+}
+
+// Runs fetch until it succeeds, and returns what it logged.
+fn finish(choices: Str = "", port: Int = 8090) -> Text {
+  process = start_fetch(choices, port)
+  expect process.wait_for_exit(5m) == 0
+  process.stderr()
+}
+
+// The K of a log that only says `resuming NAME with K of 100 blocks`.
+fn blocks_kept(log: Str, name: Str = "dump") -> Int {
+  log.strip_prefix("resuming {name} with ")?.strip_suffix(" of 100 blocks\n")?.to_int()
+    else panic("fetch logged: {log}")
+}
+
+fn stats() -> Text {
+  reply = write_bytes("operator", "stats\n", 1s).bytes().utf8_lossy()
+  scenarios.close("operator")
+  reply
+}
+
+fn blocks_sent() -> Int {
+  stats().cut_text("blocks_sent ").1?.words().first()?.to_int() else panic("there's no such count")
+}
+
+fn saved_names() -> List<Text> { desk().run_function(() => io.list_names(".")) }
+
+fn has_only(name: Str, contents: Str) -> Bool {
+  saved_names() == [name] and desk().read_file(name) == contents
+}
+
+test "a fetch that was killed is only sent the blocks that it lacks" {
+  with_server(file_flags, () => {
+    expect kill_after(7s) == "" and saved_names() == [".dump.got", "dump.part"]
+    sent = blocks_sent()
+    kept = blocks_kept(finish())
+    expect kept >= 67 and blocks_sent() == sent + 100 - kept
+    expect has_only("dump", contents_of("a"))
+  })
+}
+
+test "a fetch gets further with each run, whichever signal ends it" {
+  with_server(folder_flags, () => {
+    var logs = List<Text>()
+    for signal in [unix.SignalKind.int, :term, :kill] {
+      process = start_fetch("--get a --name mine")
+      wait(2s)
+      process.signal(signal)
+      expect process.wait_for_exit(1s) is some(code) and code != 0
+      logs.push(process.stderr())
+    }
+
+    logs.push(finish("--get a --name mine"))
+    kept = logs[1..].map(log => blocks_kept(log, "mine"))
+    expect logs[0] == "" and 0 < kept[0] < kept[1] < kept[2]
+    expect has_only("mine", contents_of("a"))
+  })
+}
+
+test "a fetch that has both ends of the file is only sent the middle" {
+  with_server(file_flags, () => {
+    _ = host("laptop").start_command("--from server:8090 --into .", program: "fetch")
+    wait(6s)
+    _ = kill_after(7s)
+    saved = desk().read_file("dump.part") else panic("there's no unfinished file")
+    expect saved.starts_with("a000") and saved.ends_with("!") and not saved.contains("a045")
+
+    sent = blocks_sent()
+    kept = blocks_kept(finish())
+    expect kept >= 67 and blocks_sent() == sent + 100 - kept
+    expect has_only("dump", contents_of("a"))
+  })
+}
+
+test "a fetch that gave up carries on from another port" {
+  with_server(file_flags, () => {
+    process = start_fetch()
+    wait(5s)
+    kill()
+    expect process.wait_for_exit(2m) == 1
+    _ = main_host().start_command(file_flags.replace("8090", "9000"))
+    wait(1s)
+    expect blocks_kept(finish(port: 9000)) >= 47 and has_only("dump", contents_of("a"))
+  })
+}
+
+test "a fetch starts from nothing if the server's file or its blocks have changed" {
+  with_server(file_flags, () => {
+    _ = kill_after(7s)
+    replacement: Text? = each(contents_of("x"), contents_of("a") + "?", "a000", "", none)
+    if replacement is some(contents) { main_host().write_file("dump/a", contents) }
+    restart_server(
+      if replacement is none { file_flags.replace("size 4", "size 8") } else { file_flags }
+    )
+    expect finish() == "" and has_only("dump", replacement else contents_of("a"))
+  })
+}
+
+test "a fetch doesn't carry on with another of the folder's files that has the same version" {
+  with_server(folder_flags, () => {
+    main_host().run_function(() => {
+      modified = io.open("dump/a").stat().modified
+      io.save("dump/b", contents_of("a"))
+      file_details.set_times("dump/b", modified, modified)
+    })
+
+    restart_server(folder_flags)
+    expect write_bytes("a", "open a\n", 1s).bytes() == write_bytes("b", "open b\n", 1s).bytes()
+    _ = kill_after(5s, "--get a --name mine")
+    expect finish("--get b --name mine") == ""
+  })
+}
+
+test "a fetch asks again for just the blocks that have been spoiled since" {
+  with_server(file_flags, () => {
+    _ = kill_after(5s)
+    saved = desk().read_file("dump.part") else panic("there's no unfinished file")
+    had = saved.size / 4
+    (edited, left) = each(
+      (saved.replace("a007", "oops"), had - 1),
+      (copy saved[..41], 10),
+      (saved + "x".repeat(999), had),
+    )
+
+    desk().write_file("dump.part", edited)
+    expect blocks_kept(finish()) == left and has_only("dump", contents_of("a"))
+  })
+}
+
+test "a fetch starts from nothing if the unfinished file or its record is lost" {
+  with_server(file_flags, () => {
+    _ = kill_after(5s)
+    lost = each("dump.part", ".dump.got")
+    desk().run_function(() => io.remove("./{lost}"))
+    if each(true, false) { desk().write_file(lost, "x".repeat(999)) }
+    expect finish() == "" and has_only("dump", contents_of("a"))
+  })
+}
+
+test "whatever is written over the record, a fetch saves the right file" (
+  at: u8,
+  junk: List<u8>,
+  is_cut: Bool,
+) {
+  with_server(file_flags.replace("size 4", "size 40").replace("rate 40", "rate 400"), () => {
+    _ = kill_after(600ms)
+    desk().run_function(() => {
+      record = io.open_to_write(".dump.got")
+      record.write_at(at, junk)
+      if is_cut { record.resize(at + junk.size) }
+    })
+
+    _ = finish()
+    expect has_only("dump", contents_of("a"))
+  })
+}
+
+test "a fetch doesn't keep another version's blocks because its record has only half changed" {
+  with_server(file_flags, () => {
+    _ = kill_after(5s)
+    main_host().write_file("dump/a", contents_of("x"))
+    restart_server(file_flags)
+
+    // A power cut kept the new header, but not the emptying of either file.
+    edition = write_bytes("operator", "info\n", 1s).bytes()
+    desk().run_function(() => io.open_to_write(".dump.got")
+      .write_at(0, concat(["midway fetch 1\n\n", edition])))
+    expect finish() == "" and has_only("dump", contents_of("x"))
+  })
+}
+
+test "a fetch doesn't write through a link that has its record's name" {
+  with_server(file_flags, () => {
+    desk().write_file("thesis", "years of work")
+    desk().run_function(() => file_details.make_symlink(each("thesis", "missing"), ".dump.got"))
+    expect finish() == "" and saved_names() == ["dump", "thesis"]
+    expect desk().read_file("thesis") == "years of work"
+  })
+}
+
+test "a fetch carries on though the server hangs up while it reads back what it has" {
+  with_server(file_flags, () => {
+    _ = kill_after(5s)
+
+    // By its thirtieth file operation, it has been told the version and is reading the blocks.
+    (log, _) = sim.pause_at_file_operation(30, 5m, () => finish(), _ => wait(2m))
+    (resuming, reason) = log.cut_text("trying again")
+    expect reason is not none
+    expect blocks_kept(resuming) >= 47 and has_only("dump", contents_of("a"))
+  })
+}
+
+test "a fetch that ran out of room carries on once there is some" {
+  with_server(file_flags, () => {
+    desk().edit_disk(disk => { disk.free_bytes = 700 })
+    expect start_fetch().wait_for_exit(1m) == 1
+    desk().edit_disk(disk => { disk.free_bytes = 1_000_000 })
+    expect blocks_kept(finish()) >= 45 and has_only("dump", contents_of("a"))
+  })
+}
+
+test "a fetch carries on under the longest name that it could ever take" {
+  with_server(file_flags, () => {
+    name = "é".repeat(125)
+    _ = kill_after(5s, "--name {name}")
+    expect blocks_kept(finish("--name {name}"), name) >= 47 and has_only(name, contents_of("a"))
+  })
+}
