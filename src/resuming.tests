@@ -256,3 +256,49 @@ test "a fetch carries on under the longest name that it could ever take" {
     expect blocks_kept(finish("--name {name}"), name) >= 47 and has_only(name, contents_of("a"))
   })
 }
+
+test "a power cut takes at most two seconds of blocks" {
+  with_server(file_flags, () => {
+    desk().set_disk_fault(:slow(each(1ms, 200ms)))
+    _ = start_fetch()
+    wait(5s + 300ms * each(0..5))
+    saved = desk().read_file("dump.part") else panic("there's no unfinished file")
+    desk().power_loss()
+    desk().start()
+    expect blocks_kept(finish()) >= saved.count("a") - 20 and has_only("dump", contents_of("a"))
+  })
+}
+
+test "blocks are synced even if no more follow them, or the run that stored them was killed" {
+  with_server(file_flags, () => {
+    process = start_fetch()
+    wait(4.5s)
+    restart_server(file_flags + " --seek-time 1m")
+    saved = desk().read_file("dump.part") else panic("there's no unfinished file")
+    if each(true, false) {
+      process.signal(:kill)
+      _ = start_fetch()
+    }
+
+    wait(2s)
+    desk().power_loss()
+    desk().start()
+    restart_server(file_flags)
+    expect blocks_kept(finish()) == saved.count("a")
+  })
+}
+
+test "a fetch doesn't build on blocks that a failed sync has lost" {
+  with_server(file_flags, () => {
+    process = start_fetch()
+    wait(each(500ms, 5s, 9.9s))
+    desk().set_disk_fault(:error)
+    expect process.wait_for_exit(2s) == 1 and saved_names().is_empty()
+
+    desk().set_disk_fault(:ok)
+    expect finish() == ""
+    desk().power_loss()
+    desk().start()
+    expect has_only("dump", contents_of("a"))
+  })
+}

@@ -6,6 +6,7 @@ import settings
 import system
 import /share/download { BadName, Download, Failure, KeptWaiting, Refusal }
 import /share/protocol { Entry }
+import ./backlog { Backlog, Batches }
 import ./part { Part }
 import ./record { Source }
 
@@ -99,9 +100,14 @@ fn save(server: settings.Peer, wanted: Text?, folder: Path, name: Str) {
   claim before io.File.write_at(_, _, _) { not io.File.sync called }
 
   unfinished = Part.open(folder, name)
-  fetch(server, wanted, unfinished) catch Refusal(refusal) {
-    unfinished.discard()
-    fail refusal
+  with Backlog = Batches.new() {
+    backlog.sync_during(
+      () => fetch(server, wanted, unfinished),
+      () => unfinished.sync(),
+    ) catch Refusal(refusal) {
+      unfinished.discard()
+      fail refusal
+    }
   }
 
   unfinished.finish()

@@ -2,7 +2,9 @@
 // name it could pass for a whole one.
 import bitset { BitSet }
 import io
+import tasks
 import /share/download { CheckedBlock }
+import ./backlog
 import ./record { Record, Source }
 
 pub type Part { folder: Path, pub readonly name: Text, file: io.File, record: Record }
@@ -41,26 +43,37 @@ pub fn Part.begin(self, source: Source) -> BitSet {
   kept = @record.blocks_in(source, @file)
   if kept.is_empty() {
     @file.resize(0)
-  } else if @file.size() > source.layout.file_size {
-    @file.resize(source.layout.file_size)
+  } else {
+    if @file.size() > source.layout.file_size { @file.resize(source.layout.file_size) }
+    @sync()  // The last run may have been killed before it could.
   }
 
   kept
 }
 
 pub fn Part.store(self, source: Source, block: CheckedBlock) {
+  backlog.add_block()
   @file.write_at(source.layout.offset_of(block.number), block.contents)
   @record.add(source, block)
 }
 
+// Blocks that a failed sync has lost still read back, and no later sync would save them. So the
+// next run mustn't find them.
+pub fn Part.sync(self) {
+  _ = tasks.all(() => @file.sync(), () => @record.file.sync()) catch e {
+    @discard()
+    fail e
+  }
+}
+
 // Gives the file its name.
 pub fn Part.finish(self) {
-  @file.sync()
+  @sync()
   io.rename(part_path(@folder, @name), "{@folder}/{@name}")
   io.remove(record_path(@folder, @name))
 }
 
 pub fn Part.discard(self) {
-  io.remove(part_path(@folder, @name))
+  io.remove(part_path(@folder, @name), durable: false)
   io.remove(record_path(@folder, @name))
 }
