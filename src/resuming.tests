@@ -302,3 +302,22 @@ test "a fetch doesn't build on blocks that a failed sync has lost" {
     expect has_only("dump", contents_of("a"))
   })
 }
+
+test "a mistaken command doesn't undo a download" {
+  with_server(folder_flags, () => {
+    _ = kill_after(5s, "--get a --name mine")
+    mistake = each("--name mine", "--get aa --name mine")
+    expect start_fetch(mistake).wait_for_exit(1s) == 1
+    expect blocks_kept(finish("--get a --name mine"), "mine") >= 47
+    expect has_only("mine", contents_of("a"))
+  })
+}
+
+test "nothing is kept of a file that the server no longer has" {
+  with_server(folder_flags, () => {
+    _ = kill_after(5s, "--get a")
+    main_host().run_function(() => io.remove("dump/a"))
+    restart_server(folder_flags)
+    expect start_fetch("--get a").wait_for_exit(1s) == 1 and saved_names().is_empty()
+  })
+}

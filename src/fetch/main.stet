@@ -105,7 +105,7 @@ fn save(server: settings.Peer, wanted: Text?, folder: Path, name: Str) {
       () => fetch(server, wanted, unfinished),
       () => unfinished.sync(),
     ) catch Refusal(refusal) {
-      unfinished.discard()
+      unfinished.clean_up_after(refusal, wanted)
       fail refusal
     }
   }

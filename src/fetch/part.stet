@@ -3,7 +3,7 @@
 import bitset { BitSet }
 import io
 import tasks
-import /share/download { CheckedBlock }
+import /share/download { CheckedBlock, Refusal }
 import ./backlog
 import ./record { Record, Source }
 
@@ -76,4 +76,13 @@ pub fn Part.finish(self) {
 pub fn Part.discard(self) {
   io.remove(part_path(@folder, @name), durable: false)
   io.remove(record_path(@folder, @name))
+}
+
+// Removes what's of no more use. A mistake in the command mustn't undo an earlier download.
+pub fn Part.clean_up_after(self, refusal: Refusal, wanted: Text?) {
+  if @record.is_empty() or (refusal is :no_file and @record.is_for(wanted)) {
+    @discard()
+  } else if @file.size() == 0 {
+    io.remove(part_path(@folder, @name))
+  }
 }

@@ -10,6 +10,7 @@ import /share/download { CheckedBlock }
 import /share/layout { Layout }
 import /share/protocol { Edition }
 
+const signature = "midway fetch 1\n"
 const slot_size = 8
 const slots_per_read = 4096
 
@@ -22,9 +23,11 @@ pub type Source {
 
 // Two files in a folder can have the same version, so the name counts too.
 pub fn Source.new(wanted: Text?, edition: Edition) -> Source {
-  header = "midway fetch 1\n{wanted else ""}\n{edition.line()}"
+  header = header_start(wanted) + edition.line()
   Source { layout: edition.layout, header, tag: crc.crc32(0, header) | 1 }  // An empty slot has 0.
 }
+
+fn header_start(wanted: Text?) -> Text { "{signature}{wanted else ""}\n" }
 
 fn Source.slot_offset(self, number: Size) -> Int { @header.size + number * slot_size }
 
@@ -38,6 +41,11 @@ pub fn Record.begin(self, source: Source) {
   @file.resize(0)
   @file.write_at(0, source.header)
 }
+
+pub fn Record.is_empty(self) -> Bool { not @starts_with(signature) }
+
+// Whether it's the record of any version of that file.
+pub fn Record.is_for(self, wanted: Text?) -> Bool { @starts_with(header_start(wanted)) }
 
 fn Record.starts_with(self, text: Str) -> Bool {
   @file.read_exact(0, text.size) is some(start) and start == text.bytes
