@@ -321,3 +321,95 @@ test "nothing is kept of a file that the server no longer has" {
     expect start_fetch("--get a").wait_for_exit(1s) == 1 and saved_names().is_empty()
   })
 }
+
+fn has_whole(names: [Text]) -> Bool {
+  saved_names() == names and names.all(name => desk().read_file(name) == contents_of(name))
+}
+
+test "fetch --all passes over what it has saved, until it has once got to its end" {
+  with_server(folder_flags, () => {
+    expect kill_after(18s, "--all") == ""
+    log = finish("--all")
+    expect log.starts_with("already have a\n")
+    expect blocks_kept(log.trim_prefix("already have a\n"), "b") >= 75
+    expect stats().contains("name a callers 0 positions 0 blocks_read 100 ")
+    expect has_whole(["a", "b", "c"])
+
+    sent = blocks_sent()
+    expect finish("--all") == "" and blocks_sent() == sent + 300 and has_whole(["a", "b", "c"])
+  })
+}
+
+test "fetch --all says nothing of an empty file, unless it passes over it" {
+  with_server(folder_flags, () => {
+    main_host().write_file("dump/Empty", "")
+    restart_server(folder_flags)
+    expect finish("--all") == "" and saved_names() == ["Empty", "a", "b", "c"]
+
+    expect kill_after(1s, "--all") == ""
+    expect finish("--all").starts_with("already have Empty\nresuming a ")
+    expect saved_names() == ["Empty", "a", "b", "c"] and desk().read_file("Empty") == ""
+  })
+}
+
+test "fetch --all doesn't pass over a file that has since been changed or removed here" {
+  with_server(folder_flags, () => {
+    _ = kill_after(12s, "--all")
+    whole = contents_of("a")
+    edited: Text? = each(whole.replace("a050", "oops"), whole + "?", copy whole[..396], none)
+    desk().run_function(() => {
+      modified = io.open("a").stat().modified
+      io.remove("a")
+      if edited is some(contents) {
+        io.save("a", contents)
+        file_details.set_times("a", modified, modified)
+      }
+    })
+
+    expect finish("--all").starts_with("resuming b ") and has_whole(["a", "b", "c"])
+  })
+}
+
+test "fetch --all doesn't pass over a file that has since changed on the server" {
+  with_server(folder_flags, () => {
+    _ = kill_after(12s, "--all")
+    main_host().write_file("dump/a", contents_of("x"))
+    restart_server(folder_flags)
+    expect finish("--all").starts_with("resuming b ") and saved_names() == ["a", "b", "c"]
+    expect desk().read_file("a") == contents_of("x")
+  })
+}
+
+test "a --get isn't passed over, and nor does it pass over what --all saved" {
+  with_server(folder_flags, () => {
+    _ = kill_after(12s, "--all")
+    sent = blocks_sent()
+    expect finish("--get a") == "" and blocks_sent() == sent + 100
+    expect saved_names() == [".b.got", "a", "b.part"]
+    expect finish("--all").starts_with("resuming b ") and has_whole(["a", "b", "c"])
+  })
+}
+
+test "fetch --all forgets a saved file that's no longer listed, and leaves other files alone" {
+  with_server(folder_flags, () => {
+    for name in ["...got", ".mail.got"] { desk().write_file(name, "years of letters") }
+    _ = kill_after(5s, "--get c --name mine")
+    _ = kill_after(12s, "--all")
+    main_host().run_function(() => io.remove("dump/a"))
+    restart_server(folder_flags)
+    _ = finish("--all")
+    expect saved_names() == ["...got", ".mail.got", ".mine.got", "a", "b", "c", "mine.part"]
+  })
+}
+
+test "fetch --all that lost a file to a change only fetches that one when it's run again" {
+  with_server(folder_flags, () => {
+    process = start_fetch("--all")
+    wait(1s)
+    kill()
+    main_host().write_file("dump/a", contents_of("a"))
+    start([])
+    expect process.wait_for_exit(1m) == 1
+    expect finish("--all") == "already have b\nalready have c\n" and has_whole(["a", "b", "c"])
+  })
+}

@@ -38,11 +38,12 @@ pub fn add_block() {
 }
 
 // Calls `sync` as each batch ends, for as long as `download` runs.
-pub fn sync_during<E>(download: fn() fails E, sync: concurrent fn() fails E) {
-  _ = tasks.all(
+pub fn sync_during<R: Owned, E>(download: fn() -> R fails E, sync: concurrent fn() fails E) -> R {
+  (outcome, _) = tasks.all(
     () => {
-      download()
+      downloaded = download()
       tasks.cancel_siblings()
+      downloaded
     },
     () => while changed.wait_for_item(() => Backlog.oldest_end()) is :ok(end) {
       if tasks.sleep(end - Clock.monotonic()) is not :woke { break }
@@ -50,4 +51,6 @@ pub fn sync_during<E>(download: fn() fails E, sync: concurrent fn() fails E) {
       Backlog.remove_oldest()
     },
   )
+
+  outcome
 }

@@ -27,7 +27,7 @@ data Options is cli.Cli {
     not all or name is none, "--all saves each file under its own name, so it can't take --name"
 
 pub fn main() {
-  claim never uses files except [save]
+  claim never uses files except [save, part.forget_saved]
 
   options = cli.read<Options>("fetch")
   if options.list {
@@ -71,10 +71,11 @@ Unsaved is Shown {
 
 fn save_all(server: settings.Peer, folder: Path) {
   var listing = list_files(server), unsaved = List<Text>()
-  var remaining = Set.of(listing.map(entry => entry.name))
+  names = listing.map(entry => entry.name)
+  var remaining = Set.of(names)
   while most_popular(remaining, listing) is some(name) {
     remaining.swap_remove(name)
-    save(server, name, folder, name) catch e {
+    save(server, name, folder, name, is_one_of_all: true) catch e {
       if e is not Refusal.no_file | Failure.file_changed { fail e }
       Log.line("giving up on {name}: {e}")
       unsaved.push(name)
@@ -84,6 +85,7 @@ fn save_all(server: settings.Peer, folder: Path) {
   }
 
   if not unsaved.is_empty() { fail Unsaved { names: unsaved } }
+  part.forget_saved(folder, names)
 }
 
 // The file that has the most callers to share reads with, and the first by name on a tie. One that
@@ -93,16 +95,25 @@ fn most_popular(names: Set<Text>, listing: [Entry]) -> Text? {
   names.keys().min_by(name => (-(callers.get(name) else 0), name[..]))
 }
 
-// Saves the server's file that's called `wanted`, or else its only one.
-fn save(server: settings.Peer, wanted: Text?, folder: Path, name: Str) {
+type Outcome = fetched | already_saved
+
+// Saves the server's file that's called `wanted`, or else its only one. For `--all` it leaves the
+// record, so that the next run can pass over the file if this one doesn't get to its end.
+fn save(
+  server: settings.Peer,
+  wanted: Text?,
+  folder: Path,
+  name: Str,
+  is_one_of_all: Bool = false,
+) {
   // The file only gets its name once it's all there, and all of it has been synced.
   claim before io.rename(_, _) { fetch returned _ and io.File.sync returned _ }
   claim before io.File.write_at(_, _, _) { not io.File.sync called }
 
   unfinished = Part.open(folder, name)
-  with Backlog = Batches.new() {
+  outcome = with Backlog = Batches.new() {
     backlog.sync_during(
-      () => fetch(server, wanted, unfinished),
+      () => fetch(server, wanted, unfinished, may_pass_over: is_one_of_all),
       () => unfinished.sync(),
     ) catch Refusal(refusal) {
       unfinished.clean_up_after(refusal, wanted)
@@ -110,20 +121,33 @@ fn save(server: settings.Peer, wanted: Text?, folder: Path, name: Str) {
     }
   }
 
-  unfinished.finish()
+  match outcome {
+    :fetched => unfinished.finish()
+    :already_saved => {
+      Log.line("already have {system.unquoted_line(name)}")
+      unfinished.remove_file()
+    }
+  }
+
+  if not is_one_of_all { unfinished.remove_record() }
 }
 
 // Gives up after `max_attempts` connections in a row that fail without bringing anything.
-fn fetch(server: settings.Peer, wanted: Text?, unfinished: Part) {
+fn fetch(server: settings.Peer, wanted: Text?, unfinished: Part, may_pass_over: Bool) -> Outcome {
   // No failed write goes unnoticed.
   claim if succeeds { io.File.write_at never failed }
 
   var transfer = Download.new(wanted), retries = new_retries()
   loop {
     blocks_before = transfer.blocks_stored()
-    return attempt(net.connect(server.host, server.port), edit transfer, unfinished) catch e {
+    return attempt(
+      net.connect(server.host, server.port),
+      edit transfer,
+      unfinished,
+      may_pass_over,
+    ) catch e {
       if e is Failure(_) | io.Error(_) { fail e }
-      if transfer.is_complete() { return }  // All that's missing is the server's `done`.
+      if transfer.is_complete() { return :fetched }  // All that's missing is the server's `done`.
       if e is Refusal(_) { fail e }
       if transfer.blocks_stored() > blocks_before or e is KeptWaiting(_) { retries.reset() }
       if not retries.wait() { fail e }
@@ -133,13 +157,19 @@ fn fetch(server: settings.Peer, wanted: Text?, unfinished: Part) {
   }
 }
 
-fn attempt(socket: net.Conn, edit transfer: Download, unfinished: Part) {
+fn attempt(
+  socket: net.Conn,
+  edit transfer: Download,
+  unfinished: Part,
+  may_pass_over: Bool,
+) -> Outcome {
   is_first = transfer.edition is none
   opened = transfer.open(socket)
   source = Source.new(transfer.name, opened.edition)
 
   // The server may hang up while a huge file is read back, and then the next attempt goes on.
   if is_first {
+    if may_pass_over and unfinished.is_already_saved(source) { return :already_saved }
     transfer.skip(unfinished.begin(source))
     (kept, total) = (transfer.blocks_stored(), source.layout.block_count())
     name = system.unquoted_line(unfinished.name)
@@ -147,4 +177,5 @@ fn attempt(socket: net.Conn, edit transfer: Download, unfinished: Part) {
   }
 
   transfer.receive(opened, block => unfinished.store(source, block))
+  :fetched
 }

@@ -4,6 +4,7 @@ import bitset { BitSet }
 import io
 import tasks
 import /share/download { CheckedBlock, Refusal }
+import /share/protocol
 import ./backlog
 import ./record { Record, Source }
 
@@ -13,8 +14,12 @@ pub type Part { folder: Path, pub readonly name: Text, file: io.File, record: Re
 pub fn Part.open(folder: Path, name: Str) -> Part {
   // The record is locked first and removed last, so one fetch can't remove the next one's.
   record = open_record(record_path(folder, name))
-  Part { folder, name, file: open_alone(part_path(folder, name)), record }
+  file = open_alone(part_path(folder, name))
+  io.sync_parent(part_path(folder, name))
+  Part { folder, name, file, record }
 }
+
+fn whole_path(folder: Path, name: Str) -> Path { "{folder}/{name}" }
 
 fn part_path(folder: Path, name: Str) -> Path { "{folder}/{name}.part" }
 
@@ -27,14 +32,22 @@ fn open_record(path: Path) -> Record {
 }
 
 // Fails if another fetch is using the file, or if it's a link, which could lead to any other.
-fn open_alone(path: Path) -> io.File {
+fn open_alone(path: Path, create: Bool = true) -> io.File {
   if io.stat_no_follow(path)?.kind == :link { fail io.error(path, :link) }
-  file = io.open_to_write(path)
+  file = io.open_to_write(path, create, durable: false)
   file.lock(wait: 0s)
 
   // Whoever had the lock last may have finished, and renamed or removed this very file.
   if io.stat_no_follow(path)?.is_same_file(file.stat()) != true { fail file.error(:busy) }
   file
+}
+
+// Whether an earlier run saved that source under this name, and left its record to show it.
+pub fn Part.is_already_saved(self, source: Source) -> Bool {
+  path = whole_path(@folder, @name)
+  if io.stat_no_follow(path)?.kind != :file { return false }
+  saved = io.open(path) catch _ { return false }  // One that can't be read can still be replaced.
+  @record.matches(source, saved)
 }
 
 // Gets ready to store that source's blocks, and returns those that earlier runs have left.
@@ -69,13 +82,16 @@ pub fn Part.sync(self) {
 // Gives the file its name.
 pub fn Part.finish(self) {
   @sync()
-  io.rename(part_path(@folder, @name), "{@folder}/{@name}")
-  io.remove(record_path(@folder, @name))
+  io.rename(part_path(@folder, @name), whole_path(@folder, @name))
 }
 
-pub fn Part.discard(self) {
-  io.remove(part_path(@folder, @name), durable: false)
-  io.remove(record_path(@folder, @name))
+pub fn Part.remove_file(self) { io.remove(part_path(@folder, @name), durable: false) }
+
+pub fn Part.remove_record(self) { io.remove(record_path(@folder, @name)) }
+
+fn Part.discard(self) {
+  @remove_file()
+  @remove_record()
 }
 
 // Removes what's of no more use. A mistake in the command mustn't undo an earlier download.
@@ -83,6 +99,30 @@ pub fn Part.clean_up_after(self, refusal: Refusal, wanted: Text?) {
   if @record.is_empty() or (refusal is :no_file and @record.is_for(wanted)) {
     @discard()
   } else if @file.size() == 0 {
-    io.remove(part_path(@folder, @name))
+    @remove_file()
   }
+}
+
+// Removes the records that have no unfinished file, which are those that `--all` has left.
+pub fn forget_saved(folder: Path, names: [Text]) {
+  // Earlier runs may have saved other names, which a folder that's only writable doesn't show.
+  listed = io.list_names(folder) catch io.Error { reason: :denied, .. } { [] }
+  others = listed.filter_map(name => copy try name.strip_prefix(".")?.strip_suffix(".got"))
+  for name in Set.of(names + others.filter(other => protocol.is_valid_name(other))) {
+    path = record_path(folder, name)
+    if io.stat_no_follow(path)?.kind != :file or io.exists(part_path(folder, name)) { continue }
+
+    // It may be another fetch's, or not a record at all.
+    file = open_alone(path, create: false) catch io.Error {
+      reason: :busy | :denied | :missing,
+      ..,
+    } {
+      continue
+    }
+
+    record = Record.new(file)
+    if not record.is_empty() { io.remove(path, durable: false) }
+  }
+
+  io.sync_parent("{folder}/.got")  // Unlike `io.sync`, it allows a folder that can't be read.
 }

@@ -78,6 +78,13 @@ pub fn Record.blocks_in(self, source: Source, saved: io.File) -> BitSet {
   found
 }
 
+// Whether `saved` is all of that source's file, and nothing more.
+pub fn Record.matches(self, source: Source, saved: io.File) -> Bool {
+  @starts_with(source.header)
+    and saved.size() == source.layout.file_size
+    and @blocks_in(source, saved).count() == source.layout.block_count()
+}
+
 // A block that can't be read is as good as missing.
 fn has_block(saved: io.File, layout: Layout, number: Size, checksum: u32) -> Bool {
   contents = saved.read_exact(layout.offset_of(number), layout.size_of(number)) catch _ { none }
