@@ -413,3 +413,89 @@ test "fetch --all that lost a file to a change only fetches that one when it's r
     expect finish("--all") == "already have b\nalready have c\n" and has_whole(["a", "b", "c"])
   })
 }
+
+// Each file has four blocks, and takes a second.
+const quick_flags = "--listen 0.0.0.0:8090 --folder dump --block-size 100 --disk-rate 400"
+
+test "whatever fails, running fetch again gets the files, and they outlast a power cut" {
+  with_server(quick_flags, () => {
+    (choices, names) = each<(Str, List<Text>)>(("--get a", ["a"]), ("--all", ["a", "b", "c"]))
+
+    simulate(() => {
+      // A simulated connection has no keepalive, so a dead one looks like a long wait in line.
+      process = start_fetch(choices)
+      if process.wait_for_exit(2m) is none { process.signal(:kill) }
+    })
+
+    restart_server(quick_flags)  // Its own disk may have failed, so that it withdrew a file.
+    _ = finish(choices)
+    desk().power_loss()
+    desk().start()
+    expect has_whole(names)
+  })
+}
+
+test "wherever fetch --all is killed, the next run has all but the block that was being stored" {
+  with_server(quick_flags, () => {
+    operation = each(1..=200)
+    process = start_fetch("--all")
+    _ = sim.pause_at_file_operation(
+      operation,
+      1m,
+      () => process.wait_for_exit(1m),
+      _ => process.signal(:kill),
+    )
+
+    wait(2s)
+    if operation == 200 { expect process.exit_code() == 0 }  // So no operation was left out.
+
+    // Once every file has its name, the records may already be gone.
+    names: List<Text> = ["a", "b", "c"]
+    if not names.all(name => saved_names().has(name)) {
+      stored = names.sum(
+        name => (desk().read_file(name) else desk().read_file("{name}.part") else "").count(name)
+          .ceil_div(25)
+      )
+
+      sent = blocks_sent()
+      _ = finish("--all")
+      expect 12 - stored <= blocks_sent() - sent <= 13 - stored
+    } else {
+      _ = finish("--all")
+    }
+
+    expect has_whole(names)
+  })
+}
+
+type Interruption = kill | power_cut | server_restart
+type Tenths = Int where 0 <= it <= 25
+data Run { choice: Bool, time: Tenths, interruption: Interruption }
+type Runs = List<Run> where it.size <= 6
+
+test "however runs are interrupted, no wrong file appears, and the next gets them all" (
+  runs: Runs,
+) {
+  with_server(quick_flags, () => {
+    for run in runs {
+      process = start_fetch(if run.choice { "--all" } else { "--get b" })
+      wait(100ms * run.time)
+      match run.interruption {
+        :kill => {}
+        :power_cut => {
+          desk().power_loss()
+          desk().start()
+        }
+        :server_restart => restart_server(quick_flags)
+      }
+
+      process.signal(:kill)
+      for name in ["a", "b", "c"] {
+        expect (desk().read_file(name) else contents_of(name)) == contents_of(name)
+      }
+    }
+
+    _ = finish("--all")
+    expect has_whole(["a", "b", "c"])
+  })
+}
