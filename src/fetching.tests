@@ -55,7 +55,7 @@ test "a fetch that starts just as another of the same name ends leaves the finis
       1m,
       () => {
         process = start_fetch("copy")
-        wait(1s)
+        wait(6s)  // The pause ends with this.
         process
       },
       _ => {
@@ -64,6 +64,10 @@ test "a fetch that starts just as another of the same name ends leaves the finis
         process
       },
     )
+
+    // If it goes on, it isn't with a record that the other has removed.
+    wait(1s)
+    if late.exit_code() is none { expect saved_names().has(".copy.got") }
 
     var has_appeared = false
     expect scenarios.consistently(20s, () => {

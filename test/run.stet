@@ -1,6 +1,6 @@
 // Runs the built programs on real sockets: hundreds of callers at different speeds, some of whom
 // never read, and fetch beside them. Then it serves the largest blocks, a file of a terabyte and
-// the most blocks, and folders with more files than positions.
+// the most blocks, and folders with more files than positions. It also interrupts fetch.
 import exec
 import file_details
 import io
@@ -9,6 +9,7 @@ import random
 import settings
 import system { FileTime }
 import tasks
+import unix
 import server/listener
 import /share/download { Download }
 
@@ -26,6 +27,7 @@ fn main() {
   serve_the_most_blocks()
   share_two_positions(contents)
   serve_the_most_files()
+  interrupt_fetch(contents)
 }
 
 fn serve_a_crowd(contents: [u8]) {
@@ -56,11 +58,13 @@ fn call(index: Int, contents: [u8]) {
   })
 }
 
-fn run_fetch(flags: Str) {
+fn fetch_command(flags: Str) -> exec.Command {
   folder = Env.get("BIN") else panic("BIN isn't set")
   arguments = "--from 127.0.0.1:{port()} {flags}".words().map(word => copy word)
-  _ = exec.output(exec.any_program("{folder}/fetch", arguments), timeout: 2m)
+  exec.any_program("{folder}/fetch", arguments)
 }
+
+fn run_fetch(flags: Str) { _ = exec.output(fetch_command(flags), timeout: 2m) }
 
 fn check_fetch(contents: [u8]) {
   run_fetch("--into . --name copy")
@@ -188,6 +192,36 @@ fn serve_the_most_files() {
 
   io.remove_tree("most")
   io.remove_tree("copies")
+}
+
+// The second file takes the disk four seconds, and each run is ended soon after it gets a block.
+fn interrupt_fetch(contents: [u8]) {
+  for folder in ["two", "resumed"] { io.make_folders("./{folder}") }
+  io.save("two/a", "small", durable: false)
+  io.save("two/b", contents, durable: false)
+
+  with_server("--folder two --block-size 1024 --disk-rate 4000000", () => {
+    for signal in [unix.SignalKind.term, :kill] {
+      enough = read_stats()["blocks_sent"] + 1000
+      :started(process) = exec.start(fetch_command("--into resumed --all"), exec.Start {})
+        else panic("fetch didn't start")
+      while read_stats()["blocks_sent"] < enough { _ = tasks.sleep(10ms) }
+      _ = exec.stop(process, signal, 10s)
+      while read_stats()["callers"] > 0 { _ = tasks.sleep(10ms) }
+    }
+
+    sent = read_stats()["blocks_sent"]
+    outcome = exec.run(fetch_command("--into resumed --all"), timeout: 2m)
+    kept = 16_385 - (read_stats()["blocks_sent"] - sent)
+    if outcome.status is not :exited(0)
+        or outcome.error != "already have a\nresuming b with {kept} of 16385 blocks\n"
+        or kept < sent - 1 - 2 * 16 {  // Each run may have left 16 blocks unanswered.
+      panic("fetch didn't carry on: {outcome.error}")
+    }
+  })
+
+  if io.list_names("resumed") != ["a", "b"] { panic("fetch left something behind") }
+  if io.read("resumed/b") != contents { panic("fetch saved the wrong bytes") }
 }
 
 fn read_stats() -> Map<Text, Int> {

@@ -113,16 +113,15 @@ pub fn forget_saved(folder: Path, names: [Text]) {
     if io.stat_no_follow(path)?.kind != :file or io.exists(part_path(folder, name)) { continue }
 
     // It may be another fetch's, or not a record at all.
-    file = open_alone(path, create: false) catch io.Error {
-      reason: :busy | :denied | :missing,
-      ..,
-    } {
-      continue
+    file = open_alone(path, create: false) catch e {
+      if e.reason is :busy | :denied | :missing { continue }
+      fail e
     }
 
     record = Record.new(file)
     if not record.is_empty() { io.remove(path, durable: false) }
   }
 
-  io.sync_parent("{folder}/.got")  // Unlike `io.sync`, it allows a folder that can't be read.
+  // Unlike `io.sync`, this allows a folder that can't be read or synced.
+  io.sync_parent("{folder}/any")
 }
