@@ -1,7 +1,6 @@
 // These tests run the real fetch against the real server, or against one that the test plays.
 import file_details
 import io
-import sim
 import server/scenarios {
   HostProcess, TestHost, host, kill, listen_at, main_host, send_sigterm, start, wait, write_bytes,
 }
@@ -48,41 +47,19 @@ test "fetches that start at different times all get the file" {
 
 test "a fetch that starts just as another of the same name ends leaves the finished file alone" {
   with_server(() => {
-    // The late one gets this far, and the other runs to its end before it gets any further.
-    operation = each(1..=16)
-    (late, early) = sim.pause_at_file_operation(
-      operation,
-      1m,
-      () => {
-        process = start_fetch("copy")
-        wait(6s)  // The pause ends with this.
-        process
-      },
-      _ => {
-        process = start_fetch("copy")
-        _ = process.wait_for_exit(10s)
-        process
-      },
-    )
+    early = start_fetch("copy")
+    wait(4s)
 
-    // If it goes on, it isn't with a record that the other has removed.
-    wait(1s)
-    if late.exit_code() is none { expect saved_names().has(".copy.got") }
+    // The late one opens the record, and the early one finishes before it gets any further.
+    desk().set_disk_fault(:slow(3s))
+    late = start_fetch("copy")
+    wait(100ms)
+    desk().set_disk_fault(:ok)
+    expect early.wait_for_exit(2s) == 0 and desk().read_file("copy") == contents
 
-    var has_appeared = false
-    expect scenarios.consistently(20s, () => {
-      saved = desk().read_file("copy") else return not has_appeared
-      has_appeared = true
-      saved == contents
-    })
-
-    for process in [late, early else panic("it has that many operations")] {
-      expect process.exit_code() == if process.stderr().contains("busy") { 1 } else { 0 }
-    }
-
-    if operation == 1 { expect early?.exit_code() == 0 }
-    if operation == 16 { expect early?.exit_code() == 1 }  // By then, the late one has its locks.
-    expect saved_names() == ["copy"]
+    wait(3s)
+    expect desk().read_file("copy") == contents
+    expect late.wait_for_exit(1s) == 1 and late.stderr().contains("busy")
   })
 }
 

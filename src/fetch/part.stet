@@ -14,8 +14,7 @@ pub type Part { folder: Path, pub readonly name: Text, file: io.File, record: Re
 pub fn Part.open(folder: Path, name: Str) -> Part {
   // The record is locked first and removed last, so one fetch can't remove the next one's.
   record = open_record(record_path(folder, name))
-  file = open_alone(part_path(folder, name))
-  io.sync_parent(part_path(folder, name))
+  file = open_alone(part_path(folder, name), durable: false)  // Its name is synced with its blocks.
   Part { folder, name, file, record }
 }
 
@@ -32,9 +31,9 @@ fn open_record(path: Path) -> Record {
 }
 
 // Fails if another fetch is using the file, or if it's a link, which could lead to any other.
-fn open_alone(path: Path, create: Bool = true) -> io.File {
+fn open_alone(path: Path, create: Bool = true, durable: Bool = true) -> io.File {
   if io.stat_no_follow(path)?.kind == :link { fail io.error(path, :link) }
-  file = io.open_to_write(path, create, durable: false)
+  file = io.open_to_write(path, create, durable)
   file.lock(wait: 0s)
 
   // Whoever had the lock last may have finished, and renamed or removed this very file.
@@ -73,7 +72,11 @@ pub fn Part.store(self, source: Source, block: CheckedBlock) {
 // Blocks that a failed sync has lost still read back, and no later sync would save them. So the
 // next run mustn't find them.
 pub fn Part.sync(self) {
-  _ = tasks.all(() => @file.sync(), () => @record.file.sync()) catch e {
+  _ = tasks.all(
+    () => @file.sync(),
+    () => @record.file.sync(),
+    () => io.sync_parent(part_path(@folder, @name)),
+  ) catch e {
     @discard()
     fail e
   }
