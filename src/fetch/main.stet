@@ -107,8 +107,15 @@ fn save(
   is_one_of_all: Bool = false,
 ) {
   // The file only gets its name once it's all there, and all of it has been synced.
-  claim before io.rename(_, _) { fetch returned _ and io.File.sync returned _ }
-  claim before io.File.write_at(_, _, _) { not io.File.sync called }
+  claim before Part.finish(_) { fetch returned :fetched and Part.sync never failed }
+  claim before fetch(_, _, _, _) { not Part.finish called }
+  claim never uses io.File.write_at except [fetch]
+  claim never uses io.rename except [Part.finish]
+
+  // If it succeeds, the file was saved just now, or `--all` found it whole.
+  claim if succeeds {
+    io.rename returned _ or (is_one_of_all and Part.is_already_saved returned true)
+  }
 
   unfinished = Part.open(folder, name)
   outcome = with Backlog = Batches.new() {

@@ -51,6 +51,10 @@ pub fn Part.is_already_saved(self, source: Source) -> Bool {
 
 // Gets ready to store that source's blocks, and returns those that earlier runs have left.
 pub fn Part.begin(self, source: Source) -> BitSet {
+  claim if succeeds {
+    last Record.blocks_in(_, source, @file) returned found and identical(result, found)
+  }
+
   @record.begin(source)
   kept = @record.blocks_in(source, @file)
   if kept.is_empty() {
@@ -72,6 +76,12 @@ pub fn Part.store(self, source: Source, block: CheckedBlock) {
 // Blocks that a failed sync has lost still read back, and no later sync would save them. So the
 // next run mustn't find them.
 pub fn Part.sync(self) {
+  claim if succeeds {
+    io.File.sync(@file) returned _ and io.File.sync(@record.file) returned _
+  }
+
+  claim if fails { Part.discard called }
+
   _ = tasks.all(
     () => @file.sync(),
     () => @record.file.sync(),
@@ -84,6 +94,8 @@ pub fn Part.sync(self) {
 
 // Gives the file its name.
 pub fn Part.finish(self) {
+  claim before io.rename(_, _) { io.File.sync(@file) returned _ }
+
   @sync()
   io.rename(part_path(@folder, @name), whole_path(@folder, @name))
 }

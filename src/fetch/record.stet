@@ -58,6 +58,14 @@ pub fn Record.add(self, source: Source, block: CheckedBlock) {
 
 // The blocks of that source which `saved` holds, just as they arrived.
 pub fn Record.blocks_in(self, source: Source, saved: io.File) -> BitSet {
+  claim every number: Size {
+    if succeeds and result.has(number) {
+      number < source.layout.block_count()
+        and Record.starts_with(_, source.header) returned true
+        and has_block(saved, source.layout, number, _) returned true
+    }
+  }
+
   var found = BitSet.new()
   if not @starts_with(source.header) { return found }
 
@@ -87,6 +95,17 @@ pub fn Record.matches(self, source: Source, saved: io.File) -> Bool {
 
 // A block that can't be read is as good as missing.
 fn has_block(saved: io.File, layout: Layout, number: Size, checksum: u32) -> Bool {
+  require number < layout.block_count()
+
+  claim never uses files except [files.read]
+  claim every whole: List<u8> {
+    if result and io.holds(saved.name, whole) {
+      start = number * layout.block_size
+      end = min(start + layout.block_size, layout.file_size)
+      end <= whole.size and protocol.checksum(number, whole[start..end]) == checksum
+    }
+  }
+
   contents = saved.read_exact(layout.offset_of(number), layout.size_of(number)) catch _ { none }
   contents is some(bytes) and protocol.checksum(number, bytes) == checksum
 }
