@@ -50,11 +50,12 @@
 - A shutdown doesn't wait for downloads to finish.
 - `fetch` gives up after ten failed attempts in a row that bring nothing, or at once if the file's version, size or block size changes during a run.
 - Once it has joined, `fetch` waits for blocks without limit, and calls a `--file` server again after each quiet ten minutes. It stays connected to a folder's, so that its file keeps its place in line. If it has every block, it saves the file even if `done` never comes.
-- `fetch` fails if another is using NAME.part, or if that's a symbolic link. It replaces any file called NAME. If the server refuses it, it removes NAME.part, unless that holds a download which a corrected command could carry on with.
+- `fetch` fails if another is using NAME.part, or if that's a symbolic link. It replaces any file called NAME, and a link that has its record's name. If the server refuses it, it removes NAME.part, unless that holds a download which a corrected command could carry on with.
 - The naming rule covers `fetch --name` beside `--get`, but not for a `--file` server.
 - `fetch` only carries on if it asks the server for the same name as before, and is told the same version, size and block size. It asks again for any block that no longer reads back as it arrived.
 - If a sync fails, `fetch` removes NAME.part and exits with 1, since blocks that still read back may never reach the disk.
 - If syncs take over a second, `fetch` waits for the disk, so as to keep rule 12.
 - `--all` only passes over a file that it could carry on with, and whose every block is still at NAME. After a `--get` has saved that name, it fetches it anew.
-- An `--all` that has saved everything forgets all that earlier ones saved there, even files that are no longer listed. A run that's interrupted in its last moment, as it forgets, counts as finished for those files, and so does any other once its file has its name.
+- An `--all` that has saved everything forgets all that earlier ones saved there, even files that are no longer listed.
+- A run counts as finished once all of its files have their names. If it's interrupted in the moment between that and its exit, the next may fetch them anew.
 - `fetch --all` only goes on after a file that's withdrawn, or that changes once its download has begun. Any other failure stops it.

@@ -14,7 +14,7 @@ A TCP server that lets many callers share one pass through a huge file, or throu
     cmp tmp/dump tmp/late
     bash -c 'exec 3<>/dev/tcp/127.0.0.1/9000; echo stats >&3; sed /^end/q <&3'
 
-`fetch` checks each block, and carries on where it was if the connection is lost. It writes NAME.part, and renames that when it's whole. SIGTERM stops the server, which logs how many reads were shared.
+`fetch` checks each block, and carries on where it was if the connection is lost, or if you run it again. It writes NAME.part, and renames that when it's whole. SIGTERM stops the server, which logs how many reads were shared.
 
 | Server option | Default | |
 |-|-|-|
@@ -54,6 +54,21 @@ The files share the disk and every limit, and going from one to another is a see
 | `--all` | Saves every file first listed, one at a time. It next takes the one with the most callers, and the first by name on a tie. If a file is withdrawn or changes, it saves the others, and then names it and exits with 1 |
 
 A folder needs one of these, and a `--file` server takes none. `fetch` exits with 1 at once if that's wrong, if the file isn't there or if a name breaks the rule above. Two of them together, or `--all` with `--name`, exits with 2.
+
+### Running `fetch` again
+
+If `fetch` is interrupted or gives up, run it again with the same `--into`. The server may have another address. It logs `resuming NAME with K of N blocks`, and asks for the rest. A kill loses only the block that was being stored, and a power cut at most two seconds of downloading.
+
+`--all` logs `already have NAME` for each file that an earlier `--all` saved there, and passes over it. Once one has exited with 0, the next fetches everything anew.
+
+It first reads back what it has, which takes a while for a huge file. A block that's been spoiled is fetched again. So is the whole file, if the server's version or block size has changed, or if one that `--all` saved has been edited or removed.
+
+| In the `--into` folder | |
+|-|-|
+| `NAME.part` | The unfinished file |
+| `.NAME.got` | Its record: the server's name for the file, its size, block size and version, and eight bytes for each block, with its checksum. `--all` keeps each one until it has saved every file |
+
+A run that exits with 0 leaves neither for the files that it was asked for. To start from nothing, delete the record. `fetch` overwrites any file of your own that has one of those names.
 
 ### Large blocks and stalled callers
 
@@ -113,10 +128,12 @@ The numbers are those of the rules in NOTES.md. Most of the proofs are about the
 4. **The allowed lag.** Say that a caller is in a group, and has nothing to do when the disk asks for its next turn. Then its group gets that turn, or another group does and its own moves up the line, where it never moves back. One exception is while a member has a buffered block still to take, and has been silent for less than the allowed lag. Only that member's own `ok` ends its silence. Another is while the group is giving up its position, as in 10. The last is while the limit is reached and a block of over 64 KiB is being written. Then no position keeps its oldest block for a caller who has been silent for the lag, and if writes hold every block and all have lasted the lag, someone is cut off. If the disk is left idle meanwhile, it's told to ask again. A caller who's moved takes its new group's place in line, and may wait for that group's members too. That it asks promptly, that room which is given up gets used, and that much slower callers share one lag between them, are only tested.
 5. **The limits.** The positions and the blocks never exceed the limits, and the operator's figures leave none out. That counts the buffers, the room reserved for a read, and each block of over 64 KiB from when it's handed to a connection until that has written it or ended. That the options become those limits is only tested, and the process's memory was only measured by hand.
 6. **Shared reads.** `blocks_read` is the number of blocks that were read, and `reads_shared` is exactly the number of those that were handed to two different callers. A block counts once it's handed to a connection, even if that's then lost, and a caller who reconnects counts as a new one. The files' counts of `blocks_read`, `reads_shared` and `finished` add up to the totals. That each goes to the right file, and printing the counts, are only tested.
-7. **What `fetch` saves.** It only renames its file after a download in which no write failed, and after a sync that followed the last write. It never joins a server whose version, size or block size differs from the first that it was told. Every name that it takes from a `list` has passed its test of the naming rule. That test, that it checks each block, and that it has them all when it stops, are only tested.
+7. **What `fetch` saves.** It only renames its file after a download in which no write or sync failed, and after a sync that followed the last write. Within a run, it never joins a server whose version, size or block size differs from the first that it was told. The blocks that it keeps from an earlier run have each been read back and matched against a checksum, and only if the record's header is the one expected. Every name that it takes from a `list` has passed its test of the naming rule. That test, that it checks each block, that it has them all when it stops, that a header and its checksums belong to one version of one file, and which files `--all` passes over, are only tested.
 8. **Being cut off.** A caller is only picked to be cut off when every block that the limit allows is held for nothing but a write, and its own write has lasted the allowed lag. That someone is waiting, that it's the callers stuck longest on one block, and that their connections then close, are only tested.
 9. **The right file.** A caller is only handed blocks that are marked with the file that it joined for, and each file marks the blocks that are read from it with its own number. That `open` finds the right number for a name is only tested.
 10. **Waiting for a position.** A caller who lacks a block of a file that's being served, and has answered for all that it was sent, is always in a group or has its file in line. While any file is in line, the disk is told to ask again, and each turn takes the positions of files whose callers have all stalled. After a turn, a file is only in the middle of giving up its position if another is waiting, it has had its hold, and it began less than the allowed lag ago. The order of the line, which file gives way, that each gets a read first, and so that every download finishes, are only tested.
+
+Rules 11 and 12, about running `fetch` again, are only tested.
 
 The server never starts on a file of more than 67,108,864 blocks, and the smallest block size that it works out for a file is exactly that. The message and the exit code are only tested.
 
@@ -137,4 +154,5 @@ No index, sum or division in the server's own code can fail, unless a counter ov
 - What the version depends on (src/dump.tests).
 - That a turn at the disk takes little work on a huge file (src/carousel.tests).
 - The rest of `fetch`, including `--all`, two at once, long waits, broken connections, a full disk and a power cut (src/fetching.tests).
-- 300 callers on real sockets, callers who stall on the largest block, the most blocks, the end of a terabyte file, six files on two positions, and 1,000 files (test/run.stet).
+- Running `fetch` again after a kill, a power cut or a failing disk at any step, and after its files or the server's have changed (src/resuming.tests). How much is ever unsynced (src/fetch/backlog.tests). One case isn't covered: if a sync fails, and `fetch` is killed before it can remove NAME.part, the next run may trust blocks that are only in memory.
+- 300 callers on real sockets, callers who stall on the largest block, the most blocks, the end of a terabyte file, six files on two positions, 1,000 files, and a `fetch` that's killed and run again (test/run.stet).
