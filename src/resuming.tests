@@ -418,6 +418,7 @@ test "fetch --all that lost a file to a change only fetches that one when it's r
 const quick_flags = "--listen 0.0.0.0:8090 --folder dump --block-size 100 --disk-rate 400"
 
 test "whatever fails, running fetch again gets the files, and they outlast a power cut" {
+  set_time_limit(120s)
   with_server(quick_flags, () => {
     (choices, names) = each<(Str, List<Text>)>(("--get a", ["a"]), ("--all", ["a", "b", "c"]))
 
