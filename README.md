@@ -115,7 +115,7 @@ VERSION is one word, which depends on the file's modification time and on its fi
 
 ## What's proved
 
-The numbers are those of the rules in NOTES.md. Most of the proofs are about the carousel (src/carousel.stet), which makes every decision, and are about one step at a time.
+The numbers are those of the rules in NOTES.md. Most of the proofs are about the carousel (src/carousel.stet), which makes every decision. They say what it does in one step, such as when a connection asks for a block, or the disk asks whose turn it is. That they ask promptly, and that the carousel is given the right options and the right number of blocks for each file, are only tested.
 
 1. **Finishing.** A download is complete exactly when every block is confirmed. A connection says `done` when it finds that, and never before. Moves, merges and reads lose no caller, and don't change which blocks any caller has or wants. Work does get done:
    - A caller is handed a block whenever its group has one that it lacks and it has room for another, and an answer is accepted exactly if it's awaited.
@@ -125,13 +125,29 @@ The numbers are those of the rules in NOTES.md. Most of the proofs are about the
    That these steps add up to a finished download, however often the caller is moved, is only tested.
 2. **No repeats.** A caller is never handed a block that it has confirmed, had when it joined, or has yet to answer for. Only its own `ok` confirms a block, and nothing takes that back. Reading its `have`, `ok` and `again` lines is only tested.
 3. **The right bytes.** If the file doesn't change, each block that's read is framed with its number, its size and the file's bytes at that place. A download sends each frame that it's handed, and nothing else but `done` or an error. The checksum, and that a frame stays as it is between the read and the handout, are only tested.
-4. **The allowed lag.** Say that a caller is in a group, and has nothing to do when the disk asks for its next turn. Then its group gets that turn, or another group does and its own moves up the line, where it never moves back. One exception is while a member has a buffered block still to take, and has been silent for less than the allowed lag. Only that member's own `ok` ends its silence. Another is while the group is giving up its position, as in 10. The last is while the limit is reached and a block of over 64 KiB is being written. Then no position keeps its oldest block for a caller who has been silent for the lag, and if writes hold every block and all have lasted the lag, someone is cut off. If the disk is left idle meanwhile, it's told to ask again. A caller who's moved takes its new group's place in line, and may wait for that group's members too. That it asks promptly, that room which is given up gets used, and that much slower callers share one lag between them, are only tested.
-5. **The limits.** The positions and the blocks never exceed the limits, and the operator's figures leave none out. That counts the buffers, the room reserved for a read, and each block of over 64 KiB from when it's handed to a connection until that has written it or ended. That the options become those limits is only tested, and the process's memory was only measured by hand.
+4. **The allowed lag.** If a caller in a group is waiting for a block, its group gets the disk's next turn, or moves closer to getting one. There are three exceptions:
+   - Another member has yet to take a buffered block, and has been silent for less than the allowed lag. Only that member's own `ok` ends its silence.
+   - The group is giving up its position, as in 10.
+   - `--max-buffered` has been reached while a block of over 64 KiB is being written. Even then, no position keeps its oldest block for a caller who has been silent for the lag. If writes hold every block, and all have lasted the lag, someone is picked to be cut off.
+
+   If the disk is left idle meanwhile, it's told to ask again. This doesn't limit a caller's whole wait: one who's moved may wait for its new group's members too, and one whose file has no position may wait a lag for each stalled file ahead of it. That room which is given up gets used, and that much slower callers share one lag between them, are only tested.
+5. **The limits.** The positions and the blocks never exceed the limits, and the operator's figures leave none out. That counts the buffers, the room reserved for a read, and each block of over 64 KiB from when it's handed to a connection until that has written it or ended. The process's memory was only measured by hand.
 6. **Shared reads.** `blocks_read` is the number of blocks that were read, and `reads_shared` is exactly the number of those that were handed to two different callers. A block counts once it's handed to a connection, even if that's then lost, and a caller who reconnects counts as a new one. The files' counts of `blocks_read`, `reads_shared` and `finished` add up to the totals. That each goes to the right file, and printing the counts, are only tested.
-7. **What `fetch` saves.** It only renames its file after a download in which no write or sync failed, and after a sync that followed the last write. Within a run, it never joins a server whose version, size or block size differs from the first that it was told. The blocks that it keeps from an earlier run have each been read back and matched against a checksum, and only if the record's header is the one expected. Every name that it takes from a `list` has passed its test of the naming rule. That test, that it checks each block, that it has them all when it stops, that a header and its checksums belong to one version of one file, and which files `--all` passes over, are only tested.
-8. **Being cut off.** A caller is only picked to be cut off when every block that the limit allows is held for nothing but a write, and its own write has lasted the allowed lag. That someone is waiting, that it's the callers stuck longest on one block, and that their connections then close, are only tested.
-9. **The right file.** A caller is only handed blocks that are marked with the file that it joined for, and each file marks the blocks that are read from it with its own number. That `open` finds the right number for a name is only tested.
-10. **Waiting for a position.** A caller who lacks a block of a file that's being served, and has answered for all that it was sent, is always in a group or has its file in line. While any file is in line, the disk is told to ask again, and each turn takes the positions of files whose callers have all stalled. After a turn, a file is only in the middle of giving up its position if another is waiting, it has had its hold, and it began less than the allowed lag ago. The order of the line, which file gives way, that each gets a read first, and so that every download finishes, are only tested.
+7. **What `fetch` saves.** Only these parts of the rule are proved:
+   - It only renames NAME.part after a run in which no write or sync failed, and after a sync that followed the last write.
+   - When it reconnects during a download, it refuses a server that gives another version, size or block size.
+   - Each block that it finds left by an earlier run has been read back and matched against a checksum.
+   - Every name that it takes from a `list` has passed its test of the naming rule.
+
+   The rest is only tested: that it checks each block that arrives and writes it in the right place, that it has them all when it stops, that the blocks it keeps are intact and of the same version, which files `--all` passes over, and the naming test itself. Nothing proves that NAME.part is still the file that it wrote. If that's moved or changed during a run, `fetch` can save a wrong file and exit with 0 (REVIEWS.md).
+8. **Being cut off.** A caller is only picked to be cut off when every block that the limit allows is held for nothing but a write, and its own write has lasted the allowed lag. That someone is waiting, that it's the callers stuck longest on one block, and that their connections then close, are only tested. A caller who's silent or very slow can still be dropped for that, as under "Slow callers".
+9. **The right file.** A caller is only handed blocks that are marked with the file that it joined for, and each file marks the blocks that are read from it with its own number. That the disk read the file that it was asked for is checked on every read. That `open` finds the right number for a name is only tested.
+10. **Waiting for a position.**
+    - A caller who lacks a block of a file that's being served, and has answered for all that it was sent, is always in a group or has its file in line.
+    - While any file is in line, the disk is told to ask again, and each turn takes the positions of files whose callers have all stalled.
+    - A file only pauses to give up its position if another is waiting and it has had its hold. The pause ends at the first turn after the allowed lag.
+
+    That a file keeps its position for `--max-hold` and then does give it up, the order of the line, that each file gets a read first, and so that every download finishes, are only tested.
 
 Rules 11 and 12, about running `fetch` again, are only tested.
 
