@@ -45,3 +45,37 @@ These are as README.md, NOTES.md or a ticket describes, but could hurt a user.
 - **Each small file waits a whole `--max-hold` on a busy server.** With four large files on the four positions, 40 files of 1 KB fetched one after another took 207 seconds. At that rate `--all` takes about 85 minutes for 1,000 of them.
 - **A resumed download can wait a lap while positions are free.** Beside one fast caller, at `--disk-rate 3000000` and `--max-buffered 256`, a caller who lacked only blocks 50 and 1525 took 33 seconds. For a real dump that could be hours.
 - **A copy of the file that has another modification time starts `fetch` from nothing.** It drops the unfinished file and logs nothing, so a mirror made with plain `cp` can't finish a download.
+
+## 2027-01-08, a second review, of 0b643e7
+
+The code is as it was for the review above, and I haven't repeated its findings. All of this was run with the built programs on real sockets, with the default options unless others are given.
+
+### What I tried
+- **Slow and broken links.** `fetch` at 8 to 15 KB a second, with blocks of 64 KiB to 16 MiB, and a small download cut at each of its bytes. Sixty `fetch --all` at three speeds, through eight kills and shutdowns of the server. Every file was saved whole.
+- **Long and large crowds.** Three streams of newcomers at six speeds, of 400 seconds each, some of whom paused or reconnected. No block was repeated, and nobody was starved. Also 3,000 stalled callers, and 45,000 who joined and dropped, which leaked no memory. Thousands of waiting callers found bug 2.
+- **Odd surroundings.** Names that aren't UTF-8 or that look like options, slashes in `--name`, linked folders, times from 1938 to 2446, closed standard streams, few file descriptors, half-closed connections, servers that announce absurd sizes, and a 12 GB download killed 18 times.
+- I didn't try a real power cut, or a disk that ignores the case of names.
+
+### Bugs
+
+**1. A `--file` that's empty at start-up is served as empty for ever, and `fetch` replaces a good dump with nothing.**
+- Input: start the server just after a job that's slow to write its first byte, as in `(sleep 2; head -c 5000000 /dev/urandom) > e &` and then `--file e`. Seventy seconds after the job ends, run `fetch --into in`, where `in/dump` is an earlier download.
+- Right: the server exits with 1, and `in/dump` is left alone. NOTES.md says "If a `--file` is written to, … the server exits with 1". A folder does withdraw such a file, and `fetch --get` then exits with 1.
+- Seen: the server is still running, has logged nothing, and answers `info` with `file 0 65536 0 …`. `fetch` logs nothing and exits with 0, and `in/dump` is now empty.
+
+**2. Callers who are only waiting for their last block slow the whole server, tenfold if there are 2,000.**
+- Input: serve a `--file` of 6 GB, and start one `fetch`. As soon as it has joined, join N callers who lack only blocks 0, 200, 400 … 2,800 and the last one, and who confirm each block at once. After those 15 blocks they're sent nothing until the group reaches the end. Measure `blocks_read` from 12 to 22 seconds in.
+- Right: about the disk's 150 MB a second, whatever N is. Nobody is stalled or slow, there's no seek, and only `fetch` is being sent anything.
+- Seen: 141 MB a second with no such callers, 97 with 500, 49 with 1,000 and 16 with 2,000, much the same on each run. At the last rate, a lap of 40 seconds takes over six minutes. The waiting callers wait that much longer too, and three positions stay free.
+
+**3. The simulated disk takes a whole block's time to read a file of a few bytes.**
+- Input: serve a folder of 1,000 files of 1,000 bytes with `--block-size 16777216`, and run `fetch --all`. A folder has one block size, and README.md advises large blocks for a huge file.
+- Right: about the 12 seconds that it takes with the default block size. README.md calls `--disk-rate` the "bytes that the simulated disk reads in a second", and this is 1 MB and 1,000 seeks.
+- Seen: 124 seconds. With `--disk-rate 10000000`, twenty of those files took 34 seconds. If the disk is meant to read only whole blocks, README.md should say so instead.
+
+### For the owner to decide
+These are as README.md, NOTES.md or a ticket describes, or aren't ruled out, but could hurt a user.
+- **With more busy files than positions, the disk can read far more than it would with no sharing at all.** Twenty files each had one `fetch` at 20 KB a second. In 30 seconds the disk read 5,696 blocks to send 160, against 320 to send 181 with `--max-positions 21`. Twelve files of 100 MB at 1 MB a second took 47,249 reads for 18,312 blocks, and 289 seconds against 101 with a position each.
+- **Running `--all` again can exit with 0 without the file that it was in the middle of.** Serve `a`, `b` and `c`, kill `fetch --all` during `b`, and `touch` the server's `b`. The next run logs only `already have a`, saves `c` and exits with 0. Last month's `b` is still there, beside `b.part` and `.b.got`. And in the moment between the last withdrawal and the server's exit, `--all` saves nothing and exits with 0.
+- **`fetch` writes through a hard link at NAME.part.** Interrupt a download into `in`, run `cp -al in next`, and finish the one in `in`. A `fetch` of another file into `next` then turns the finished `in/dump` into that other file, with no warning. A symbolic link there is refused.
+- **Slow callers who cut each other off make `fetch` give up on a healthy server.** Twelve files of 32 MiB each had one `fetch` at 1 MB a second, with `--block-size 16777216 --max-buffered 8`. Each had to reconnect nine or ten times, and four exited with 1. README.md warns of the cutting off, but says only that those callers may resume.
