@@ -500,3 +500,92 @@ test "however runs are interrupted, no wrong file appears, and the next gets the
     expect has_whole(["a", "b", "c"])
   })
 }
+
+// From here on, its files are meddled with while it's running.
+
+fn start_into(folder: Str, choices: Str = "", port: Int = 8090) -> HostProcess {
+  desk().start_command("--from server:{port} --into {folder} {choices}", program: "fetch")
+}
+
+fn make_folder(folder: Str) { desk().run_function(() => io.make_folders("./{folder}")) }
+
+// Moves `in` to `in.old`, and makes a new one.
+fn replace_folder() {
+  desk().run_function(() => io.rename("in", "in.old"))
+  make_folder("in")
+}
+
+// The name and the contents of each file.
+fn files_in(folder: Str) -> Map<Text, List<u8>> {
+  desk().run_function(
+    () => Map.of(io.list_names("./{folder}"), name => (name, io.read("./{folder}/{name}")))
+  )
+}
+
+fn holds_only(folder: Str, name: Str, contents: Str) -> Bool {
+  files_in(folder).keys() == [name] and desk().read_file("{folder}/{name}") == contents
+}
+
+const replaced_message = "is no longer the file that this fetch was writing"
+
+test "a fetch whose folder is moved aside leaves the new one alone, and can carry on in the old" {
+  with_server(file_flags, () => {
+    make_folder("in")
+    first = start_into("in")
+    wait(4s)
+    replace_folder()
+    second = start_into("in")
+    expect first.wait_for_exit(1m) == 1 and first.stderr().contains(replaced_message)
+    expect second.wait_for_exit(1m) == 0 and holds_only("in", "dump", contents_of("a"))
+
+    third = start_into("in.old")
+    expect third.wait_for_exit(1m) == 0 and blocks_kept(third.stderr()) >= 37
+    expect holds_only("in.old", "dump", contents_of("a"))
+  })
+}
+
+test "a fetch whose --into is pointed at another folder leaves both alone" {
+  with_server(file_flags, () => {
+    _ = main_host().start_command(file_flags.replace("8090", "9000").replace("dump/a", "dump/b"))
+    for folder in ["jan", "feb"] { make_folder(folder) }
+    desk().run_function(() => file_details.make_symlink("jan", "current"))
+    first = start_into("current")
+    wait(3s)
+    desk().run_function(() => {
+      io.remove("current")
+      file_details.make_symlink("feb", "current")
+    })
+
+    second = start_into("current", port: 9000)
+    expect first.wait_for_exit(1m) == 1 and files_in("jan").keys() == [".dump.got", "dump.part"]
+    expect second.wait_for_exit(1m) == 0 and holds_only("feb", "dump", contents_of("b"))
+  })
+}
+
+test "a fetch whose files were deleted doesn't remove those of the next" {
+  with_server(file_flags, () => {
+    first = start_fetch()
+    wait(2.5s)
+    desk().run_function(() => for name in io.list_names(".") { io.remove("./{name}") })
+    second = start_fetch()
+    expect first.wait_for_exit(1m) == 1 and first.stderr().contains(replaced_message)
+    expect second.wait_for_exit(1m) == 0 and has_only("dump", contents_of("a"))
+  })
+}
+
+test "a file that's spoiled during a run isn't saved, and the next run mends it" {
+  with_server(file_flags, () => {
+    process = start_fetch()
+    wait(4s)
+    is_cut = each(true, false)
+    desk().run_function(() => {
+      file = io.open_to_write("dump.part")
+      if is_cut { file.resize(0) } else { file.write_at(0, "?") }
+    })
+
+    expect process.wait_for_exit(1m) == 1 and process.stderr().contains("run fetch again")
+    expect saved_names() == [".dump.got", "dump.part"]
+    expect blocks_kept(finish()) >= if is_cut { 59 } else { 99 }
+    expect has_only("dump", contents_of("a"))
+  })
+}
