@@ -589,3 +589,119 @@ test "a file that's spoiled during a run isn't saved, and the next run mends it"
     expect has_only("dump", contents_of("a"))
   })
 }
+
+// Runs fetch into an empty `in` once for each of its file operations, and calls `meddle` just
+// before that one. Returns the operations at which `is_right` doesn't hold of the exit code and of
+// what `meddle` returned.
+fn moments_of_harm<T>(
+  choices: Str,
+  meddle: concurrent fn() -> T,
+  is_right: fn(Int?, T) -> Bool,
+) -> List<Int> {
+  var harmful = List<Int>(), operation = 0
+  loop {
+    operation += 1
+    desk().run_function(() => for name in io.list_names(".") { io.remove_tree("./{name}") })
+    make_folder("in")
+    (exit_code, meddled) = sim.pause_at_file_operation(
+      operation,
+      1m,
+      () => start_into("in", choices).wait_for_exit(1m),
+      _ => meddle(),
+    )
+
+    if not is_right(exit_code, meddled else return harmful) { harmful.push(operation) }
+  }
+}
+
+// Each file has two blocks, and takes no time.
+const instant_flags = "--listen 0.0.0.0:8090 --folder dump --block-size 200"
+
+const their_names: List<Text> = [".a.got", "a.part"]
+
+// Begins `a` afresh as another fetch would, and returns its locked files.
+fn play_another_fetch() -> List<io.File> {
+  desk().run_function(() => their_names.map(name => {
+    io.remove("in/{name}")
+    file = io.open_to_write("in/{name}")
+    file.lock()
+    file.write_at(0, "theirs")
+    file
+  }))
+}
+
+fn has_left_theirs_alone() -> Bool {
+  their_names.all(name => desk().read_file("in/{name}") == "theirs")
+}
+
+// If it succeeded then `a` is whole, and otherwise it's whole or missing.
+fn is_honest(exit_code: Int?, folder: Str) -> Bool {
+  saved = desk().read_file("{folder}/a") else return exit_code == 1
+  saved == contents_of("a")
+}
+
+test "whenever its folder is replaced, fetch leaves the new one's files alone" {
+  with_server(instant_flags, () => {
+    harmful = moments_of_harm(
+      each("--get a", "--all", "--get nothing --name a"),
+      () => {
+        replace_folder()
+        play_another_fetch()
+      },
+      (exit_code, _) => has_left_theirs_alone() and is_honest(exit_code, "in.old"),
+    )
+
+    expect harmful == []
+  })
+}
+
+test "fetch sees that its files were replaced, up to the very call that renames or removes each" {
+  with_server(instant_flags, () => {
+    harmful = moments_of_harm(
+      each("--get a", "--all", "--get nothing --name a"),
+      play_another_fetch,
+      (exit_code, _) => {
+        expect exit_code == 1 or desk().read_file("in/a") == contents_of("a")
+        has_left_theirs_alone()
+      },
+    )
+
+    expect harmful.size <= their_names.size
+  })
+}
+
+type Damage = emptied | shortened | lengthened | first_byte | last_byte
+
+fn spoil(damage: Damage) {
+  wait(10ms)  // The disk's clock has to tick.
+  size = contents_of("a").size
+  desk().run_function(() => if io.exists("in/a.part") {
+    file = io.open_to_write("in/a.part")
+    match damage {
+      :emptied => file.resize(0)
+      :shortened => file.resize(size - 1)
+      :lengthened => file.write_at(size, "?")
+      :first_byte => file.write_at(0, "?")
+      :last_byte => file.write_at(size - 1, "?")
+    }
+  })
+}
+
+test "fetch sees any damage to its file, up to the very call that renames it" {
+  with_server(instant_flags, () => {
+    damage = each(Damage.all)
+    harmful = moments_of_harm(
+      "--get a",
+      () => spoil(damage),
+      (exit_code, _) => {
+        if exit_code == 0 { return holds_only("in", "a", contents_of("a")) }
+        expect exit_code == 1 and desk().read_file("in/a") is none
+        expect start_into("in", "--get a").wait_for_exit(1m) == 0
+        expect holds_only("in", "a", contents_of("a"))
+        true
+      },
+    )
+
+    expect harmful.size <= 1
+  })
+}

@@ -94,7 +94,9 @@ pub fn Part.sync(self) {
 
 // Gives the file its name.
 pub fn Part.finish(self) {
-  claim before io.rename(_, _) { io.File.sync(@file) returned _ }
+  claim before io.rename(_, _) {
+    io.File.sync(@file) returned _ and last Record.matches(_, _, @file) returned true
+  }
 
   @sync()
   io.rename(part_path(@folder, @name), whole_path(@folder, @name))
