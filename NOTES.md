@@ -3,6 +3,7 @@
 ## Open questions
 - **Should a mistaken command throw away an unfinished file?** It doesn't. `fetch` used to remove NAME.part whenever the server refused it, but that may now be hours of work. So it keeps it if the server is of the wrong kind, or lacks some other file than the one that was begun.
 - **Is it worth reading the disk again before carrying on?** `fetch` reads back every block that it means to keep, and each file that `--all` passes over. That takes minutes for a huge dump, but nothing else shows that rule 7 still holds after a power cut or an edit.
+- **Is it enough to check just before the rename?** No system call renames or removes a name only if it's still a given file. So rules 7 and 13 have a gap of an instant, which README.md describes.
 
 ## Rules that must always hold
 1. I'm told that I'm done only when I've confirmed every block, however often I changed groups, and if I keep answering I get there. I may have to resume if I read under about 6 KB a second, or if there's no room for my block.
@@ -17,6 +18,7 @@
 10. However busy the other files are, and however short the hold, my download finishes.
 11. However often `fetch` is interrupted, running it again gets me my files.
 12. When `fetch` carries on, I've lost at most two seconds of downloading, even to a power cut.
+13. When `fetch` exits with 0, each file that it saved is whole. It never renames or removes the files of another `fetch`.
 
 ## Other rules
 - The allowed lag is a time, `--max-lag`: how long a group may keep a ready caller waiting for one who has stalled or is much slower. Members within twice each other's speed wait for each other without limit, while they keep confirming blocks. The distance between them is limited by the group's share of the buffer.
@@ -53,7 +55,7 @@
 - `fetch` fails if another is using NAME.part, or if that's a symbolic link. It replaces any file called NAME, and a link that has its record's name. If the server refuses it, it removes NAME.part, unless that holds a download which a corrected command could carry on with.
 - The naming rule covers `fetch --name` beside `--get`, but not for a `--file` server.
 - `fetch` only carries on if it asks the server for the same name as before, and is told the same version, size and block size. It asks again for any block that no longer reads back as it arrived.
-- If a sync fails, `fetch` removes NAME.part and exits with 1, since blocks that still read back may never reach the disk.
+- If a sync fails, as it does once the record has been deleted, `fetch` removes NAME.part and exits with 1, since blocks that still read back may never reach the disk.
 - If syncs take over a second, `fetch` waits for the disk, so as to keep rule 12.
 - `--all` only passes over a file that it could carry on with, and whose every block is still at NAME. After a `--get` has saved that name, it fetches it anew.
 - An `--all` that has saved everything forgets all that earlier ones saved there, even files that are no longer listed.

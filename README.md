@@ -70,6 +70,17 @@ It first reads back what it has, which takes a while for a huge file. A block th
 
 A run that exits with 0 leaves neither for the files that it was asked for. To start from nothing, delete the record. `fetch` overwrites any file of your own that has one of those names.
 
+### If its files change while `fetch` runs
+
+If NAME.part is no longer the file that `fetch` was writing, as when `--into` has been moved or repointed, it says so and exits with 1. It leaves alone both what's there and what was moved, so you can carry on in the old folder. It looks about once a second while blocks are arriving.
+
+Before the rename, it reads the whole file back. If anything has been spoiled, it exits with 1, and the next run gets those blocks again.
+
+A change is seen up to `fetch`'s last look at NAME.part, which is the step just before the rename:
+- Damage to a block that has already been read back is seen by the file's size and modification time. So it's missed if it keeps both, by putting the time back or by coming within a tick of the disk's clock of the last write.
+- Damage after the last look is missed, as it would be after the rename.
+- If a file is replaced between the last look and the call that renames or removes it, the new one is renamed or removed. After such a rename, `fetch` exits with 1. Moving or repointing the folder is safe even then, unless you can't read that folder.
+
 ### Large blocks and stalled callers
 
 A block counts against `--max-buffered` for as long as the server holds it, even while it's being written to a caller. Each connection may keep one block of up to 64 KiB besides, so none of this applies at the default block size. Reading a block briefly takes one more copy of it.
@@ -134,12 +145,12 @@ The numbers are those of the rules in NOTES.md. Most of the proofs are about the
 5. **The limits.** The positions and the blocks never exceed the limits, and the operator's figures leave none out. That counts the buffers, the room reserved for a read, and each block of over 64 KiB from when it's handed to a connection until that has written it or ended. The process's memory was only measured by hand.
 6. **Shared reads.** `blocks_read` is the number of blocks that were read, and `reads_shared` is exactly the number of those that were handed to two different callers. A block counts once it's handed to a connection, even if that's then lost, and a caller who reconnects counts as a new one. The files' counts of `blocks_read`, `reads_shared` and `finished` add up to the totals. That each goes to the right file, and printing the counts, are only tested.
 7. **What `fetch` saves.** Only these parts of the rule are proved:
-   - It only renames NAME.part after a run in which no write or sync failed, and after a sync that followed the last write.
+   - It only renames NAME.part after a run in which no write or sync failed, after a sync that followed the last write, and after the file has passed its test of reading back whole.
    - When it reconnects during a download, it refuses a server that gives another version, size or block size.
-   - Each block that it finds left by an earlier run has been read back and matched against a checksum.
+   - Each block that it counts in that test, or finds left by an earlier run, has been read back and matched against a checksum.
    - Every name that it takes from a `list` has passed its test of the naming rule.
 
-   The rest is only tested: that it checks each block that arrives and writes it in the right place, that it has them all when it stops, that the blocks it keeps are intact and of the same version, which files `--all` passes over, and the naming test itself. Nothing proves that NAME.part is still the file that it wrote. If that's moved or changed during a run, `fetch` can save a wrong file and exit with 0 (REVIEWS.md).
+   The rest is only tested: that it checks each block that arrives and writes it in the right place, that it has them all when it stops, that the blocks it keeps are intact and of the same version, which files `--all` passes over, and the naming test itself.
 8. **Being cut off.** A caller is only picked to be cut off when every block that the limit allows is held for nothing but a write, and its own write has lasted the allowed lag. That someone is waiting, that it's the callers stuck longest on one block, and that their connections then close, are only tested. A caller who's silent or very slow can still be dropped for that, as under "Slow callers".
 9. **The right file.** A caller is only handed blocks that are marked with the file that it joined for, and each file marks the blocks that are read from it with its own number. That the disk read the file that it was asked for is checked on every read. That `open` finds the right number for a name is only tested.
 10. **Waiting for a position.**
@@ -149,7 +160,7 @@ The numbers are those of the rules in NOTES.md. Most of the proofs are about the
 
     That a file keeps its position for `--max-hold` and then does give it up, the order of the line, that each file gets a read first, and so that every download finishes, are only tested.
 
-Rules 11 and 12, about running `fetch` again, are only tested.
+Rules 11 and 12, about running `fetch` again, are only tested. So is rule 13, beyond what's in 7.
 
 The server never starts on a file of more than 67,108,864 blocks, and the smallest block size that it works out for a file is exactly that. The message and the exit code are only tested.
 
@@ -159,6 +170,7 @@ No index, sum or division in the server's own code can fail, unless a counter ov
 
 - A few assumptions, such as that a caller's id isn't used after it leaves, and that a read returns as many blocks as it had room for, all of the file that was asked for. If one is false, the server panics.
 - After each read, and every second for a folder, that the file's size and modification time are as they were.
+- Before `fetch` renames or removes one of its files, that the name still leads to that file. Before it renames one, that it reads back whole.
 
 ## What's only tested
 
@@ -170,5 +182,5 @@ No index, sum or division in the server's own code can fail, unless a counter ov
 - What the version depends on (src/dump.tests).
 - That a turn at the disk takes little work on a huge file (src/carousel.tests).
 - The rest of `fetch`, including `--all`, two at once, long waits, broken connections, a full disk and a power cut (src/fetching.tests).
-- Running `fetch` again after a kill, a power cut or a failing disk at any step, and after its files or the server's have changed (src/resuming.tests). How much is ever unsynced (src/fetch/backlog.tests). One case isn't covered: if a sync fails, and `fetch` is killed before it can remove NAME.part, the next run may trust blocks that are only in memory.
+- Running `fetch` again after a kill, a power cut or a failing disk at any step, and after its files or the server's have changed. Replacing its folder or its files, or spoiling NAME.part, at any step of a run (src/resuming.tests). How much is ever unsynced (src/fetch/backlog.tests). One case isn't covered: if a sync fails, and `fetch` is killed or its folder is moved before it can remove NAME.part, the next run may trust blocks that are only in memory.
 - 300 callers on real sockets, callers who stall on the largest block, the most blocks, the end of a terabyte file, six files on two positions, 1,000 files, and a `fetch` that's killed and run again (test/run.stet).

@@ -438,7 +438,7 @@ test "whatever fails, running fetch again gets the files, and they outlast a pow
 
 test "wherever fetch --all is killed, the next run has all but the block that was being stored" {
   with_server(quick_flags, () => {
-    operation = each(1..=200)
+    operation = each(1..=300)
     process = start_fetch("--all")
     _ = sim.pause_at_file_operation(
       operation,
@@ -448,7 +448,7 @@ test "wherever fetch --all is killed, the next run has all but the block that wa
     )
 
     wait(2s)
-    if operation == 200 { expect process.exit_code() == 0 }  // So no operation was left out.
+    if operation == 300 { expect process.exit_code() == 0 }  // So no operation was left out.
 
     // Once every file has its name, the records may already be gone.
     names: List<Text> = ["a", "b", "c"]

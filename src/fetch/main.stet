@@ -7,6 +7,7 @@ import system
 import /share/download { BadName, Download, Failure, KeptWaiting, Refusal }
 import /share/protocol { Entry }
 import ./backlog { Backlog, Batches }
+import ./locked_file { LockedFile }
 import ./part { Part }
 import ./record { Source }
 
@@ -28,6 +29,12 @@ data Options is cli.Cli {
 
 pub fn main() {
   claim never uses files except [save, part.forget_saved]
+
+  // A LockedFile checks that its name is still its own, and `open_record` removes no regular file.
+  claim never uses io.rename except [LockedFile.rename]
+  claim never uses io.Folder.rename except [LockedFile.rename]
+  claim never uses io.remove except [LockedFile.remove, part.open_record]
+  claim never uses io.Folder.remove except [LockedFile.remove]
 
   options = cli.read<Options>("fetch")
   if options.list {
@@ -95,7 +102,7 @@ fn most_popular(names: Set<Text>, listing: [Entry]) -> Text? {
   names.keys().min_by(name => (-(callers.get(name) else 0), name[..]))
 }
 
-type Outcome = fetched | already_saved
+type Outcome = fetched(Source) | already_saved
 
 // Saves the server's file that's called `wanted`, or else its only one. For `--all` it leaves the
 // record, so that the next run can pass over the file if this one doesn't get to its end.
@@ -107,21 +114,26 @@ fn save(
   is_one_of_all: Bool = false,
 ) {
   // The file only gets its name once it's all there, and all of it has been synced.
-  claim before Part.finish(_) { fetch returned :fetched and Part.sync never failed }
+  claim before Part.finish(_, _) { fetch returned :fetched(_) and Part.sync never failed }
   claim before fetch(_, _, _, _) { not Part.finish called }
   claim never uses io.File.write_at except [fetch]
-  claim never uses io.rename except [Part.finish]
+  claim never uses LockedFile.rename except [Part.finish]
 
   // If it succeeds, the file was saved just now, or `--all` found it whole.
   claim if succeeds {
-    io.rename returned _ or (is_one_of_all and Part.is_already_saved returned true)
+    io.rename returned _
+      or io.Folder.rename returned _
+      or (is_one_of_all and Part.is_already_saved returned true)
   }
 
   unfinished = Part.open(folder, name)
   outcome = with Backlog = Batches.new() {
     backlog.sync_during(
       () => fetch(server, wanted, unfinished, may_pass_over: is_one_of_all),
-      () => unfinished.sync(),
+      () => {
+        unfinished.check_in_place()
+        unfinished.sync()
+      },
     ) catch Refusal(refusal) {
       unfinished.clean_up_after(refusal, wanted)
       fail refusal
@@ -129,8 +141,9 @@ fn save(
   }
 
   match outcome {
-    :fetched => unfinished.finish()
+    :fetched(source) => unfinished.finish(source)
     :already_saved => {
+      unfinished.check_in_place()
       Log.line("already have {system.unquoted_line(name)}")
       unfinished.remove_file()
     }
@@ -154,7 +167,10 @@ fn fetch(server: settings.Peer, wanted: Text?, unfinished: Part, may_pass_over: 
       may_pass_over,
     ) catch e {
       if e is Failure(_) | io.Error(_) { fail e }
-      if transfer.is_complete() { return :fetched }  // All that's missing is the server's `done`.
+      if transfer.is_complete() and transfer.edition is some(edition) {
+        return :fetched(Source.new(wanted, edition))  // All that's missing is the server's `done`.
+      }
+
       if e is Refusal(_) { fail e }
       if transfer.blocks_stored() > blocks_before or e is KeptWaiting(_) { retries.reset() }
       if not retries.wait() { fail e }
@@ -184,5 +200,5 @@ fn attempt(
   }
 
   transfer.receive(opened, block => unfinished.store(source, block))
-  :fetched
+  :fetched(source)
 }

@@ -6,44 +6,34 @@ import tasks
 import /share/download { CheckedBlock, Refusal }
 import /share/protocol
 import ./backlog
+import ./locked_file { LockedFile }
 import ./record { Record, Source }
 
-pub type Part { folder: Path, pub readonly name: Text, file: io.File, record: Record }
+pub type Part { folder: Path, pub readonly name: Text, blocks: LockedFile, record: Record }
 
 // Fails if another fetch is saving under that name.
 pub fn Part.open(folder: Path, name: Str) -> Part {
   // The record is locked first and removed last, so one fetch can't remove the next one's.
-  record = open_record(record_path(folder, name))
-  file = open_alone(part_path(folder, name), durable: false)  // Its name is synced with its blocks.
-  Part { folder, name, file, record }
+  record = open_record(folder, name)
+  blocks = LockedFile.open(folder, part_name(name), durable: false)  // `sync` saves its name.
+  record.locked.check_in_place()  // Otherwise the two could be in different folders.
+  Part { folder, name, blocks, record }
 }
 
-fn whole_path(folder: Path, name: Str) -> Path { "{folder}/{name}" }
-
-fn part_path(folder: Path, name: Str) -> Path { "{folder}/{name}.part" }
+fn part_name(name: Str) -> Text { "{name}.part" }
 
 // No file that's served has such a name, and it's no longer than the unfinished file's.
-fn record_path(folder: Path, name: Str) -> Path { "{folder}/.{name}.got" }
+fn record_name(name: Str) -> Text { ".{name}.got" }
 
-fn open_record(path: Path) -> Record {
+fn open_record(folder: Path, name: Str) -> Record {
+  path: Path = "{folder}/{record_name(name)}"
   if io.stat_no_follow(path) is some(stat) and stat.kind is not :file { io.remove(path) }
-  Record.new(open_alone(path))
-}
-
-// Fails if another fetch is using the file, or if it's a link, which could lead to any other.
-fn open_alone(path: Path, create: Bool = true, durable: Bool = true) -> io.File {
-  if io.stat_no_follow(path)?.kind == :link { fail io.error(path, :link) }
-  file = io.open_to_write(path, create, durable)
-  file.lock(wait: 0s)
-
-  // Whoever had the lock last may have finished, and renamed or removed this very file.
-  if io.stat_no_follow(path)?.is_same_file(file.stat()) != true { fail file.error(:busy) }
-  file
+  Record.new(LockedFile.open(folder, record_name(name)))
 }
 
 // Whether an earlier run saved that source under this name, and left its record to show it.
 pub fn Part.is_already_saved(self, source: Source) -> Bool {
-  path = whole_path(@folder, @name)
+  path: Path = "{@folder}/{@name}"
   if io.stat_no_follow(path)?.kind != :file { return false }
   saved = io.open(path) catch _ { return false }  // One that can't be read can still be replaced.
   @record.matches(source, saved)
@@ -52,15 +42,18 @@ pub fn Part.is_already_saved(self, source: Source) -> Bool {
 // Gets ready to store that source's blocks, and returns those that earlier runs have left.
 pub fn Part.begin(self, source: Source) -> BitSet {
   claim if succeeds {
-    last Record.blocks_in(_, source, @file) returned found and identical(result, found)
+    last Record.blocks_in(_, source, @blocks.file) returned found and identical(result, found)
   }
 
   @record.begin(source)
-  kept = @record.blocks_in(source, @file)
+  kept = @record.blocks_in(source, @blocks.file)
   if kept.is_empty() {
-    @file.resize(0)
+    @blocks.file.resize(0)
   } else {
-    if @file.size() > source.layout.file_size { @file.resize(source.layout.file_size) }
+    if @blocks.file.size() > source.layout.file_size {
+      @blocks.file.resize(source.layout.file_size)
+    }
+
     @sync()  // The last run may have been killed before it could.
   }
 
@@ -69,7 +62,7 @@ pub fn Part.begin(self, source: Source) -> BitSet {
 
 pub fn Part.store(self, source: Source, block: CheckedBlock) {
   backlog.add_block()
-  @file.write_at(source.layout.offset_of(block.number), block.contents)
+  @blocks.file.write_at(source.layout.offset_of(block.number), block.contents)
   @record.add(source, block)
 }
 
@@ -77,34 +70,49 @@ pub fn Part.store(self, source: Source, block: CheckedBlock) {
 // next run mustn't find them.
 pub fn Part.sync(self) {
   claim if succeeds {
-    io.File.sync(@file) returned _ and io.File.sync(@record.file) returned _
+    io.File.sync(@blocks.file) returned _ and io.File.sync(@record.locked.file) returned _
   }
 
   claim if fails { Part.discard called }
 
   _ = tasks.all(
-    () => @file.sync(),
-    () => @record.file.sync(),
-    () => io.sync_parent(part_path(@folder, @name)),
+    () => @blocks.file.sync(),
+    () => @record.locked.file.sync(),
+    () => io.sync_parent(@blocks.path()),
   ) catch e {
     @discard()
     fail e
   }
 }
 
-// Gives the file its name.
-pub fn Part.finish(self) {
-  claim before io.rename(_, _) {
-    io.File.sync(@file) returned _ and last Record.matches(_, _, @file) returned true
-  }
+// Fails if NAME.part is no longer this file.
+pub fn Part.check_in_place(self) { @blocks.check_in_place() }
 
-  @sync()
-  io.rename(part_path(@folder, @name), whole_path(@folder, @name))
+pub data Spoiled { path: Text }
+
+Spoiled is Shown {
+  fn text(self) -> LogLine {
+    "{@path} doesn't read back as it arrived, so run fetch again to mend it"
+  }
 }
 
-pub fn Part.remove_file(self) { io.remove(part_path(@folder, @name), durable: false) }
+// Gives the file its name, if it reads back whole. Any program could have written to it.
+pub fn Part.finish(self, source: Source) {
+  claim before LockedFile.rename(_, _, _) {
+    io.File.sync(@blocks.file) returned _
+      and last Record.matches(_, source, @blocks.file) returned true
+  }
 
-pub fn Part.remove_record(self) { io.remove(record_path(@folder, @name)) }
+  @check_in_place()
+  @sync()
+  before_reading = @blocks.file.stat()
+  if not @record.matches(source, @blocks.file) { fail Spoiled { path: @blocks.file.name } }
+  @blocks.rename(@name, before_reading)
+}
+
+pub fn Part.remove_file(self) { @blocks.remove(durable: false) }
+
+pub fn Part.remove_record(self) { @record.locked.remove() }
 
 fn Part.discard(self) {
   @remove_file()
@@ -115,7 +123,7 @@ fn Part.discard(self) {
 pub fn Part.clean_up_after(self, refusal: Refusal, wanted: Text?) {
   if @record.is_empty() or (refusal is :no_file and @record.is_for(wanted)) {
     @discard()
-  } else if @file.size() == 0 {
+  } else if @blocks.file.size() == 0 {
     @remove_file()
   }
 }
@@ -126,17 +134,17 @@ pub fn forget_saved(folder: Path, names: [Text]) {
   listed = io.list_names(folder) catch io.Error { reason: :denied, .. } { [] }
   others = listed.filter_map(name => copy try name.strip_prefix(".")?.strip_suffix(".got"))
   for name in Set.of(names + others.filter(other => protocol.is_valid_name(other))) {
-    path = record_path(folder, name)
-    if io.stat_no_follow(path)?.kind != :file or io.exists(part_path(folder, name)) { continue }
+    if io.stat_no_follow("{folder}/{record_name(name)}")?.kind != :file { continue }
+    if io.exists("{folder}/{part_name(name)}") { continue }
 
     // It may be another fetch's, or not a record at all.
-    file = open_alone(path, create: false) catch e {
+    locked = LockedFile.open(folder, record_name(name), create: false) catch e {
       if e.reason is :busy | :denied | :missing { continue }
       fail e
     }
 
-    record = Record.new(file)
-    if not record.is_empty() { io.remove(path, durable: false) }
+    record = Record.new(locked)
+    if not record.is_empty() { record.locked.remove(durable: false) }
   }
 
   // Unlike `io.sync`, this allows a folder that can't be read or synced.

@@ -9,6 +9,7 @@ import io
 import /share/download { CheckedBlock }
 import /share/layout { Layout }
 import /share/protocol { Edition }
+import ./locked_file { LockedFile }
 
 const signature = "midway fetch 1\n"
 const slot_size = 8
@@ -31,15 +32,15 @@ fn header_start(wanted: Text?) -> Text { "{signature}{wanted else ""}\n" }
 
 fn Source.slot_offset(self, number: Size) -> Int { @header.size + number * slot_size }
 
-pub type Record { pub readonly file: io.File }
+pub type Record { pub readonly locked: LockedFile }
 
-pub fn Record.new(take file: io.File) -> Record { Record { file } }
+pub fn Record.new(take locked: LockedFile) -> Record { Record { locked } }
 
 // Forgets everything, unless it's already the record of that source.
 pub fn Record.begin(self, source: Source) {
   if @starts_with(source.header) { return }
-  @file.resize(0)
-  @file.write_at(0, source.header)
+  @locked.file.resize(0)
+  @locked.file.write_at(0, source.header)
 }
 
 pub fn Record.is_empty(self) -> Bool { not @starts_with(signature) }
@@ -48,12 +49,12 @@ pub fn Record.is_empty(self) -> Bool { not @starts_with(signature) }
 pub fn Record.is_for(self, wanted: Text?) -> Bool { @starts_with(header_start(wanted)) }
 
 fn Record.starts_with(self, text: Str) -> Bool {
-  @file.read_exact(0, text.size) is some(start) and start == text.bytes
+  @locked.file.read_exact(0, text.size) is some(start) and start == text.bytes
 }
 
 pub fn Record.add(self, source: Source, block: CheckedBlock) {
   slot = (u64(source.tag) << 32) | u64(block.checksum)
-  @file.write_at(source.slot_offset(block.number), slot.be_bytes())
+  @locked.file.write_at(source.slot_offset(block.number), slot.be_bytes())
 }
 
 // The blocks of that source which `saved` holds, just as they arrived.
@@ -69,10 +70,10 @@ pub fn Record.blocks_in(self, source: Source, saved: io.File) -> BitSet {
   var found = BitSet.new()
   if not @starts_with(source.header) { return found }
 
-  count = min(source.layout.block_count(), (@file.size() - source.header.size) / slot_size)
+  count = min(source.layout.block_count(), (@locked.file.size() - source.header.size) / slot_size)
   for first in 0..count by slots_per_read {
     end = min(first + slots_per_read, count)
-    slots = @file.read_exact(source.slot_offset(first), (end - first) * slot_size) else break
+    slots = @locked.file.read_exact(source.slot_offset(first), (end - first) * slot_size) else break
     for number in first..end {
       at = (number - first) * slot_size
       if slots.be32(at) == source.tag
