@@ -168,6 +168,22 @@ test "a fetch doesn't resume if the same file is cut into different blocks" {
   })
 }
 
+test "an empty file is served for as long as it stays empty" {
+  with_server(() => {
+    restart_on("")
+    since = scenarios.checkpoint()
+    wait(1m)
+    expect start_fetch("copy").wait_for_exit(1s) == 0 and desk().read_file("copy") == ""
+
+    main_host().run_function(() => io.open_to_write("dump").write_at(0, contents))
+    wait(2s)
+    expect since.exit_codes(on: main_host()) == [1] and since.was_logged("the file can't be served")
+
+    desk().write_file("copy", "a good dump")
+    expect start_fetch("copy").wait_for_exit(2m) == 1 and desk().read_file("copy") == "a good dump"
+  })
+}
+
 test "a fetch that has no room for all of the file doesn't save it" {
   with_server(() => {
     // There's room for every block but the last, or for fewer.
