@@ -1,7 +1,8 @@
 // These tests run the real main on a simulated network, disk and clock.
+import file_details
 import io
 import net
-import system
+import system { FileTime }
 import tasks
 import server/listener
 import server/scenarios {
@@ -174,6 +175,37 @@ test "the server stops if its file is cut short" {
     since = checkpoint()
     main_host().run_function(() => io.open_to_write("dump").resize(2))
     expect numbers_in(write_bytes("ann", "join\n", 5s).bytes().utf8_lossy()).is_empty()
+    expect since.exit_codes() == [1] and since.was_logged("the file can't be served")
+  })
+}
+
+type Write = touched | overwritten | lengthened
+
+fn write_to_dump(write: Write) {
+  main_host().run_function(() => match write {
+    :touched => file_details.set_times("dump", FileTime.from_seconds(1), FileTime.from_seconds(1))
+    :overwritten => io.open_to_write("dump").write_at(0, "?")
+    :lengthened => io.open_to_write("dump").write_at(99, "?")
+  })
+}
+
+test "any write stops the server within two seconds, whatever the file's size or its callers do" {
+  (flags, opening) = each(
+    ("", ""),  // Nobody is connected.
+    ("", "info\n"),
+    ("", "join\n"),               // All of the file is buffered.
+    (narrow, "join\n"),           // The caller has stalled.
+    ("--disk-rate 1", "join\n"),  // A long read is under way.
+  )
+
+  with_server(each("", "a", alphabet), flags, () => {
+    since = checkpoint()
+    if opening != "" { _ = send("ann", opening) }
+    wait(5s + 250ms * each(0..4))
+    expect since.exit_codes().is_empty()
+
+    write_to_dump(each(Write.all))
+    wait(2s)
     expect since.exit_codes() == [1] and since.was_logged("the file can't be served")
   })
 }
