@@ -44,7 +44,7 @@
 - A caller is dropped after 60 seconds of silence, unless it's waiting for a block. It may get up to 150 more while blocks are still reaching it. The server remembers nothing of a connection that has ended, so a caller resumes by saying what it has.
 - There's no sign-in, so anyone may read `stats`, which names no caller.
 - Reading the ends of the file for its version adds to no count.
-- If a `--file` is written to, or a read fails four times, the server exits with 1. A file in a folder is withdrawn instead, and a write to it is noticed in about a second even if nobody is reading it. If a file is removed, or replaced by a rename, the server goes on with the old one.
+- If a `--file` is written to, or a read fails four times, the server exits with 1. A file in a folder is withdrawn instead. Either way, a write is noticed in about a second, even if the file is empty or nobody is reading it, and until then a caller may still get the file as it was. If a file is removed, or replaced by a rename, the server goes on with the old one.
 - When its last file is withdrawn, the server gives the callers a second to hear of it before it exits.
 - A file that can't be read at start-up is logged and left out, and has no line in `stats`. If that leaves none, or the folder can't be listed, the server exits with 1.
 - A stalled file also gets back in line when one of its callers has nothing left to answer for, as after `again`.

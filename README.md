@@ -14,7 +14,7 @@ A TCP server that lets many callers share one pass through a huge file, or throu
     cmp tmp/dump tmp/late
     bash -c 'exec 3<>/dev/tcp/127.0.0.1/9000; echo stats >&3; sed /^end/q <&3'
 
-`fetch` checks each block, and carries on where it was if the connection is lost, or if you run it again. It writes NAME.part, and renames that when it's whole. SIGTERM stops the server, which logs how many reads were shared.
+`fetch` checks each block, and carries on where it was if the connection is lost, or if you run it again. It writes NAME.part, and renames that when it's whole. SIGTERM stops the server, which logs how many reads were shared. If the `--file` is written to, the server logs that and exits with 1 within two seconds.
 
 | Server option | Default | |
 |-|-|-|
@@ -169,7 +169,7 @@ No index, sum or division in the server's own code can fail, unless a counter ov
 ## What's checked at run time
 
 - A few assumptions, such as that a caller's id isn't used after it leaves, and that a read returns as many blocks as it had room for, all of the file that was asked for. If one is false, the server panics.
-- After each read, and every second for a folder, that the file's size and modification time are as they were.
+- After each read, and every second, that the file's size and modification time are as they were.
 - Before `fetch` renames or removes one of its files, that the name still leads to that file. Before it renames one, that it reads back whole.
 
 ## What's only tested

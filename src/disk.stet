@@ -32,15 +32,15 @@ pub fn Disk.serve_groups(self, catalog: Catalog) {
     }
 
     @read(catalog.dump(run.file), run) catch e {
-      if not catalog.is_folder() or tasks.is_canceled() { fail e }
+      if tasks.is_canceled() { return }
       Hub.abandon_read(run)
       withdraw(catalog, run.file, "{e}")
     }
   }
 }
 
-// Withdraws a folder's files as they're written to, since a read may be a long time coming, and an
-// empty file is never read. Returns once there's none left, or it's canceled.
+// Withdraws files as they're written to, since a read may be a long time coming, and an empty file
+// is never read. Returns once there's none left, or it's canceled.
 pub fn watch_files(catalog: Catalog) {
   while Hub.file_stats().any(file => not file.is_withdrawn)
       and tasks.sleep(watch_interval) is :woke {
@@ -55,7 +55,11 @@ pub fn watch_files(catalog: Catalog) {
   }
 }
 
+pub data Unservable { reason: LogLine }
+
+// Fails for a file that's served by itself.
 fn withdraw(catalog: Catalog, file: Size, reason: LogLine) {
+  if not catalog.is_folder() { fail Unservable { reason } }
   if Hub.is_withdrawn(file) { return }
   Hub.withdraw(file)
   Log.line("withdrawing {catalog.name(file)}, because it can't be served: {reason}")

@@ -51,9 +51,7 @@ pub fn main() {
       port => Console.line("listening on {options.listen.line_with_port(port)}"),
       connection => talk.handle_connection(edit connection, catalog),
       talk.send_goodbye,
-      background: () => {
-        _ = tasks.all(() => run_disk(disk, catalog), () => watch_folder(catalog))
-      },
+      background: () => run_disk(disk, catalog),
     )
     if not has_listened { tasks.quit(1) }
 
@@ -70,17 +68,19 @@ fn open_catalog(options: Options) -> Catalog {
   }
 }
 
-// Nobody can finish without the whole file, so the server stops if any of a --file can't be read.
+// Nobody can finish without the whole file, so the server stops if a --file can't be served.
 fn run_disk(disk: Disk, catalog: Catalog) {
-  disk.serve_groups(catalog) catch e {
+  _ = tasks.all(
+    () => disk.serve_groups(catalog),
+    () => stop_when_no_file_is_left(catalog),
+  ) catch e {
     if tasks.is_canceled() { return }
-    Log.line("stopping, because the file can't be served: {e}")
+    Log.line("stopping, because the file can't be served: {e.reason}")
     tasks.quit(1)
   }
 }
 
-fn watch_folder(catalog: Catalog) {
-  if not catalog.is_folder() { return }
+fn stop_when_no_file_is_left(catalog: Catalog) {
   watch_files(catalog)
   if tasks.is_canceled() { return }
   Log.line("stopping, because no file is left to serve")
