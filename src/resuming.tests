@@ -2,6 +2,7 @@
 import file_details
 import io
 import sim
+import system { FileTime }
 import unix
 import server/scenarios { HostProcess, TestHost, host, kill, main_host, start, wait, write_bytes }
 import ./fetch/main as fetch
@@ -313,13 +314,34 @@ test "a mistaken command doesn't undo a download" {
   })
 }
 
-test "nothing is kept of a file that the server no longer has" {
+test "a wrong port doesn't undo a download" {
   with_server(folder_flags, () => {
-    _ = kill_after(5s, "--get a")
-    main_host().run_function(() => io.remove("dump/a"))
-    restart_server(folder_flags)
-    expect start_fetch("--get a").wait_for_exit(1s) == 1 and saved_names().is_empty()
+    main_host().write_file("other/x", contents_of("x"))
+    _ = main_host().start_command(folder_flags.replace("8090", "9000").replace("dump", "other"))
+    _ = kill_after(7s, "--get a")
+    before = files_in(".")
+    expect start_fetch("--get a", port: 9000).wait_for_exit(1s) == 1 and files_in(".") == before
+    expect blocks_kept(finish("--get a"), "a") >= 67
+    expect start_fetch("--get nothing").wait_for_exit(1s) == 1 and has_only("a", contents_of("a"))
   })
+}
+
+test "a file that's withdrawn midway can be finished once it's served again" {
+  with_server(folder_flags, () => {
+    process = start_fetch("--get a")
+    wait(5s)
+    modified = main_host().run_function(() => io.open("dump/a").stat().modified)
+    set_time_of_a(FileTime.from_seconds(1))
+    expect process.wait_for_exit(2s) == 1 and saved_names() == [".a.got", "a.part"]
+
+    set_time_of_a(modified)
+    restart_server(folder_flags)
+    expect blocks_kept(finish("--get a"), "a") >= 47 and has_only("a", contents_of("a"))
+  })
+}
+
+fn set_time_of_a(time: FileTime) {
+  main_host().run_function(() => file_details.set_times("dump/a", time, time))
 }
 
 fn has_whole(names: [Text]) -> Bool {
@@ -516,13 +538,12 @@ fn replace_folder() {
 }
 
 // The name and the contents of each file.
-fn files_in(folder: Str) -> Map<Text, List<u8>> {
-  desk().run_function(
-    () => Map.of(io.list_names("./{folder}"), name => (name, io.read("./{folder}/{name}")))
-  )
+fn files_in(folder: Path) -> Map<Text, List<u8>> {
+  desk()
+    .run_function(() => Map.of(io.list_names(folder), name => (name, io.read("{folder}/{name}"))))
 }
 
-fn holds_only(folder: Str, name: Str, contents: Str) -> Bool {
+fn holds_only(folder: Path, name: Str, contents: Str) -> Bool {
   files_in(folder).keys() == [name] and desk().read_file("{folder}/{name}") == contents
 }
 
