@@ -344,6 +344,30 @@ fn set_time_of_a(time: FileTime) {
   main_host().run_function(() => file_details.set_times("dump/a", time, time))
 }
 
+test "whatever a server refuses, and whenever, fetch keeps its files just if they hold a block" {
+  with_server(folder_flags, () => {
+    // It's left with no block, one block, half of `a`, or all of it saved.
+    time = each(50ms, 150ms, 5s, 12s)
+    _ = kill_after(time, "--all")
+    expected = if blocks_sent() == 0 { Map() } else { files_in(".") }
+    edition = write_bytes("operator", "open a\n", 1s).bytes()
+
+    scenarios.listen_at("refuser", 9000)
+    (choices, replies) = each<(Str, List<List<u8>>)>(
+      ("--name a", []),
+      ("--get other --name a", []),
+      ("--get a", []),
+      ("--get a", [edition]),
+    )
+    process = start_fetch(choices, port: 9000)
+    _ = write_bytes("refuser", "", 1s)
+    for reply in replies { _ = write_bytes("refuser", reply, 1s) }
+    word = if choices == "--name a" { "no_file" } else { each("no_file", "bad_line") }
+    _ = write_bytes("refuser", "error {word}\n", 1s)
+    expect process.wait_for_exit(1s) == 1 and files_in(".") == expected
+  })
+}
+
 fn has_whole(names: [Text]) -> Bool {
   saved_names() == names and names.all(name => desk().read_file(name) == contents_of(name))
 }
