@@ -1,7 +1,6 @@
 # Notes
 
 ## Open questions
-- **Should a mistaken command throw away an unfinished file?** It doesn't. `fetch` used to remove NAME.part whenever the server refused it, but that may now be hours of work. So it keeps it if the server is of the wrong kind, or lacks some other file than the one that was begun.
 - **Is it worth reading the disk again before carrying on?** `fetch` reads back every block that it means to keep, and each file that `--all` passes over. That takes minutes for a huge dump, but nothing else shows that rule 7 still holds after a power cut or an edit.
 - **Is it enough to check just before the rename?** No system call renames or removes a name only if it's still a given file. So rules 7 and 13 have a gap of an instant, which README.md describes.
 
@@ -19,6 +18,7 @@
 11. However often `fetch` is interrupted, running it again gets me my files.
 12. When `fetch` carries on, I've lost at most two seconds of downloading, even to a power cut.
 13. When `fetch` exits with 0, each file that it saved is whole. It never renames or removes the files of another `fetch`.
+14. No refusal from a server costs me blocks that I already have.
 
 ## Other rules
 - The allowed lag is a time, `--max-lag`: how long a group may keep a ready caller waiting for one who has stalled or is much slower. Members within twice each other's speed wait for each other without limit, while they keep confirming blocks. The distance between them is limited by the group's share of the buffer.
@@ -52,7 +52,7 @@
 - A shutdown doesn't wait for downloads to finish.
 - `fetch` gives up after ten failed attempts in a row that bring nothing, or at once if the file's version, size or block size changes during a run.
 - Once it has joined, `fetch` waits for blocks without limit, and calls a `--file` server again after each quiet ten minutes. It stays connected to a folder's, so that its file keeps its place in line. If it has every block, it saves the file even if `done` never comes.
-- `fetch` fails if another is using NAME.part, or if that's a symbolic link. It replaces any file called NAME, and a link that has its record's name. If the server refuses it, it removes NAME.part, unless that holds a download which a corrected command could carry on with.
+- `fetch` fails if another is using NAME.part, or if that's a symbolic link. It replaces any file called NAME, and a link that has its record's name. If the server refuses it, it only removes a NAME.part that's empty, or whose record lists no block. It reads nothing back to decide that.
 - The naming rule covers `fetch --name` beside `--get`, but not for a `--file` server.
 - `fetch` only carries on if it asks the server for the same name as before, and is told the same version, size and block size. It asks again for any block that no longer reads back as it arrived.
 - If a sync fails, as it does once the record has been deleted, `fetch` removes NAME.part and exits with 1, since blocks that still read back may never reach the disk.

@@ -68,7 +68,7 @@ It first reads back what it has, which takes a while for a huge file. A block th
 | `NAME.part` | The unfinished file |
 | `.NAME.got` | Its record: the server's name for the file, its size, block size and version, and eight bytes for each block, with its checksum. `--all` keeps each one until it has saved every file |
 
-A run that exits with 0 leaves neither for the files that it was asked for. To start from nothing, delete the record. `fetch` overwrites any file of your own that has one of those names.
+A run that exits with 0 leaves neither for the files that it was asked for. A run that the server refuses, even midway, keeps both if they hold a block. To start from nothing, delete the record. `fetch` overwrites any file of your own that has one of those names.
 
 ### If its files change while `fetch` runs
 
@@ -160,7 +160,7 @@ The numbers are those of the rules in NOTES.md. Most of the proofs are about the
 
     That a file keeps its position for `--max-hold` and then does give it up, the order of the line, that each file gets a read first, and so that every download finishes, are only tested.
 
-Rules 11 and 12, about running `fetch` again, are only tested. So is rule 13, beyond what's in 7.
+Rules 11, 12 and 14, about running `fetch` again, are only tested. So is rule 13, beyond what's in 7.
 
 The server never starts on a file of more than 67,108,864 blocks, and the smallest block size that it works out for a file is exactly that. The message and the exit code are only tested.
 
@@ -182,5 +182,5 @@ No index, sum or division in the server's own code can fail, unless a counter ov
 - What the version depends on (src/dump.tests).
 - That a turn at the disk takes little work on a huge file (src/carousel.tests).
 - The rest of `fetch`, including `--all`, two at once, long waits, broken connections, a full disk and a power cut (src/fetching.tests).
-- Running `fetch` again after a kill, a power cut or a failing disk at any step, and after its files or the server's have changed. Replacing its folder or its files, or spoiling NAME.part, at any step of a run (src/resuming.tests). How much is ever unsynced (src/fetch/backlog.tests). One case isn't covered: if a sync fails, and `fetch` is killed or its folder is moved before it can remove NAME.part, the next run may trust blocks that are only in memory.
+- Running `fetch` again after a kill, a power cut or a failing disk at any step, after a refusal, and after its files or the server's have changed. Replacing its folder or its files, or spoiling NAME.part, at any step of a run (src/resuming.tests). How much is ever unsynced (src/fetch/backlog.tests). One case isn't covered: if a sync fails, and `fetch` is killed or its folder is moved before it can remove NAME.part, the next run may trust blocks that are only in memory.
 - 300 callers on real sockets, callers who stall on the largest block, the most blocks, the end of a terabyte file, six files on two positions, 1,000 files, and a `fetch` that's killed and run again (test/run.stet).

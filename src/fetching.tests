@@ -496,7 +496,8 @@ test "fetch --all goes on after a file is withdrawn, and then names it" {
     main_host().run_function(() => io.open_to_write("dump/{lost}").write_at(0, "new!"))
 
     expect order_saved_by(process) == [kept, "c"]
-    expect saved_names() == [".{kept}.got", ".c.got", kept, "c"]
+    unfinished: List<Text> = if lost == "a" { [".a.got", "a.part"] } else { [] }
+    expect saved_names() == (unfinished + [".{kept}.got", ".c.got", kept, "c"]).sorted()
     expect process.exit_code() == 1 and process.stderr().ends_with("not saved: {lost}\n")
     expect write_bytes("operator", "list\n", 1s).bytes() == "entry {kept} 80 0\nentry c 80 0\nend\n"
     expect write_bytes("operator", "stats\n", 1s).bytes().utf8_lossy().count("\nname ") == 3

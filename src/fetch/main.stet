@@ -135,7 +135,7 @@ fn save(
         unfinished.sync()
       },
     ) catch Refusal(refusal) {
-      unfinished.clean_up_after(refusal, wanted)
+      unfinished.remove_if_empty()
       fail refusal
     }
   }

@@ -3,7 +3,7 @@
 import bitset { BitSet }
 import io
 import tasks
-import /share/download { CheckedBlock, Refusal }
+import /share/download { CheckedBlock }
 import /share/protocol
 import ./backlog
 import ./locked_file { LockedFile }
@@ -20,6 +20,8 @@ pub fn Part.open(folder: Path, name: Str) -> Part {
   Part { folder, name, blocks, record }
 }
 
+fn Part.whole_path(self) -> Path { "{@folder}/{@name}" }
+
 fn part_name(name: Str) -> Text { "{name}.part" }
 
 // No file that's served has such a name, and it's no longer than the unfinished file's.
@@ -33,7 +35,7 @@ fn open_record(folder: Path, name: Str) -> Record {
 
 // Whether an earlier run saved that source under this name, and left its record to show it.
 pub fn Part.is_already_saved(self, source: Source) -> Bool {
-  path: Path = "{@folder}/{@name}"
+  path = @whole_path()
   if io.stat_no_follow(path)?.kind != :file { return false }
   saved = io.open(path) catch _ { return false }  // One that can't be read can still be replaced.
   @record.matches(source, saved)
@@ -119,13 +121,13 @@ fn Part.discard(self) {
   @remove_record()
 }
 
-// Removes what's of no more use. A mistake in the command mustn't undo an earlier download.
-pub fn Part.clean_up_after(self, refusal: Refusal, wanted: Text?) {
-  if @record.is_empty() or (refusal is :no_file and @record.is_for(wanted)) {
-    @discard()
-  } else if @blocks.file.size() == 0 {
-    @remove_file()
-  }
+// Removes only what holds no block. Whatever one server refuses, another may have, and the record
+// may be of a file that `--all` has saved.
+pub fn Part.remove_if_empty(self) {
+  if not @record.has_any_block() { return @discard() }
+  if @blocks.file.size() > 0 { return }
+  @remove_file()
+  if not io.exists(@whole_path()) { @remove_record() }
 }
 
 // Removes the records that have no unfinished file, which are those that `--all` has left.

@@ -8,10 +8,11 @@ import crc
 import io
 import /share/download { CheckedBlock }
 import /share/layout { Layout }
-import /share/protocol { Edition }
+import /share/protocol { Edition, max_line_size }
 import ./locked_file { LockedFile }
 
 const signature = "midway fetch 1\n"
+const max_header_size = 3 * max_line_size
 const slot_size = 8
 const slots_per_read = 4096
 
@@ -24,11 +25,9 @@ pub type Source {
 
 // Two files in a folder can have the same version, so the name counts too.
 pub fn Source.new(wanted: Text?, edition: Edition) -> Source {
-  header = header_start(wanted) + edition.line()
+  header = "{signature}{wanted else ""}\n{edition.line()}"
   Source { layout: edition.layout, header, tag: crc.crc32(0, header) | 1 }  // An empty slot has 0.
 }
-
-fn header_start(wanted: Text?) -> Text { "{signature}{wanted else ""}\n" }
 
 fn Source.slot_offset(self, number: Size) -> Int { @header.size + number * slot_size }
 
@@ -45,8 +44,13 @@ pub fn Record.begin(self, source: Source) {
 
 pub fn Record.is_empty(self) -> Bool { not @starts_with(signature) }
 
-// Whether it's the record of any version of that file.
-pub fn Record.is_for(self, wanted: Text?) -> Bool { @starts_with(header_start(wanted)) }
+// Whether a slot follows the three lines of its header, whichever source that names.
+pub fn Record.has_any_block(self) -> Bool {
+  if @is_empty() { return false }
+  before_last_byte = @locked.file.read_exact(0, min(@locked.file.size() - 1, max_header_size))
+    else fail @locked.file.error(:changed)
+  before_last_byte.count(byte => byte == '\n') >= 3
+}
 
 fn Record.starts_with(self, text: Str) -> Bool {
   @locked.file.read_exact(0, text.size) is some(start) and start == text.bytes
