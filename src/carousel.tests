@@ -249,6 +249,51 @@ test "a turn takes little work on a huge file, wherever the blocks that callers 
   })
 }
 
+// Each file has 6,000 MB, and the options are the defaults.
+const release_in_blocks = 91_553
+
+fn release_day(file_count: Count = 1, max_positions: Count = 4) -> Carousel {
+  limits = Limits {
+    max_positions,
+    max_buffered: 256 * max_positions,
+    max_unconfirmed: 16,
+    max_lag: 2s,
+    max_hold: 5s,
+  }
+
+  Carousel.new(limits, List.filled(file_count, BlockCount(release_in_blocks)), 437us)
+}
+
+fn Carousel.admit_for(edit self, wanted: [Size], file: Size = 0) -> CallerId {
+  @admit(BitSet.of(wanted).complement(release_in_blocks), file)
+}
+
+// Choosing a read mustn't take longer than the read does.
+const time_for_a_turn = 28ms
+
+// Gives the disk ten turns, and returns how many blocks the reader got. Fails if they're too slow.
+fn blocks_in_quick_turns(start: Carousel, reader: CallerId?) -> Int {
+  tasks.isolated(limits: tasks.Limits { cpu: :total(time_for_a_turn * 10) }, () => {
+    var carousel = copy start, blocks = 0
+    for _ in 0..10 {
+      _ = carousel.turn_at(0s)
+      if reader is some(id) { blocks += carousel.drain(id).size }
+    }
+
+    blocks
+  })
+}
+
+test "two thousand callers who are waiting for the last block don't slow the disk" {
+  var carousel = release_day()
+  ann = carousel.admit(BitSet.new())
+  waiters = List.filled_by(2000, _ => carousel.admit_for([0, release_in_blocks - 1]))
+  expect carousel.turn() == carousel.drain(ann)
+  for id in waiters { expect carousel.drain(id) == [0] }
+
+  expect blocks_in_quick_turns(carousel, ann) == 10 * 64
+}
+
 fn Carousel.admit_to(edit self, file: Size) -> CallerId { @admit(BitSet.new(), file) }
 
 // That long after the first callers came.
