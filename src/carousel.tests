@@ -294,6 +294,33 @@ test "two thousand callers who are waiting for the last block don't slow the dis
   expect blocks_in_quick_turns(carousel, ann) == 10 * 64
 }
 
+// The reader's group doesn't get this far in ten turns.
+type LateBlock = Size where 2000 <= it < release_in_blocks
+type LateBlocks = List<LateBlock> where 1 <= it.size <= 3
+
+data Waiters {
+  wanted: LateBlocks,
+  file_count: FewPositions,
+  max_positions: FewPositions,
+  has_reader_stalled: Bool,
+}
+
+test "a turn is quick beside two thousand callers, whatever they're waiting for" (
+  waiters: Waiters,
+) {
+  var carousel = release_day(waiters.file_count, waiters.max_positions)
+  ann = carousel.admit(BitSet.new())
+  crowd = List.filled_by(
+    2000,
+    i => carousel.admit_for([Size(0)] + waiters.wanted, i % waiters.file_count),
+  )
+  for _ in 0..waiters.file_count { _ = carousel.turn() }
+  for id in crowd { _ = carousel.drain(id) }
+
+  reader = if waiters.has_reader_stalled { none } else { ann }
+  expect (blocks_in_quick_turns(carousel, reader) == 0) == waiters.has_reader_stalled
+}
+
 fn Carousel.admit_to(edit self, file: Size) -> CallerId { @admit(BitSet.new(), file) }
 
 // That long after the first callers came.
