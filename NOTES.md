@@ -19,6 +19,7 @@
 12. When `fetch` carries on, I've lost at most two seconds of downloading, even to a power cut.
 13. When `fetch` exits with 0, each file that it saved is whole. It never renames or removes the files of another `fetch`.
 14. No refusal from a server costs me blocks that I already have.
+15. Callers who are only waiting don't hold up my download. With up to 2,000 of them, the disk reads at least four fifths as fast as with none.
 
 ## Other rules
 - The allowed lag is a time, `--max-lag`: how long a group may keep a ready caller waiting for one who has stalled or is much slower. Members within twice each other's speed wait for each other without limit, while they keep confirming blocks. The distance between them is limited by the group's share of the buffer.

@@ -28,7 +28,7 @@ A TCP server that lets many callers share one pass through a huge file, or throu
 | `--seek-time` | 8ms | How long the simulated disk takes to move its arm |
 | `--disk-rate` | 150000000 | Bytes that the simulated disk reads in a second |
 
-Each caller takes two bits of memory for each block of the file, so give a huge file large blocks. If the file would have more than 67,108,864, the server exits with 2 and names the smallest block size that would do. None does for a file over 1 PiB. Finding a caller's next block searches its position's buffer, so a share of more than a few thousand blocks slows the server.
+Each caller takes two bits of memory for each block of the file, so give a huge file large blocks. If the file would have more than 67,108,864, the server exits with 2 and names the smallest block size that would do. None does for a file over 1 PiB. Finding a caller's next block searches its position's buffer, so a share of more than a few thousand blocks slows the server. So can thousands of callers, even waiting ones, if blocks are so small or the disk so fast that a read takes under about two milliseconds.
 
 ### A folder
 
@@ -180,7 +180,7 @@ No index, sum or division in the server's own code can fail, unless a counter ov
 - The whole server, with callers who stall or never read, as well as timeouts, shutdown, and a file that changes, fails or is replaced (src/main.tests).
 - Which of a folder's files are served, `list`, `open`, withdrawal, and how long a file waits for a position (src/folder.tests).
 - What the version depends on (src/dump.tests).
-- That a turn at the disk takes little work on a huge file (src/carousel.tests).
+- That a turn at the disk takes little work on a huge file, or beside 2,000 callers who are waiting (src/carousel.tests).
 - The rest of `fetch`, including `--all`, two at once, long waits, broken connections, a full disk and a power cut (src/fetching.tests).
 - Running `fetch` again after a kill, a power cut or a failing disk at any step, after a refusal, and after its files or the server's have changed. Replacing its folder or its files, or spoiling NAME.part, at any step of a run (src/resuming.tests). How much is ever unsynced (src/fetch/backlog.tests). One case isn't covered: if a sync fails, and `fetch` is killed or its folder is moved before it can remove NAME.part, the next run may trust blocks that are only in memory.
 - 300 callers on real sockets, callers who stall on the largest block, the most blocks, the end of a terabyte file, six files on two positions, 1,000 files, and a `fetch` that's killed and run again (test/run.stet).

@@ -67,6 +67,7 @@ fn BlockSet.first_in_page_from(self, start: Size) -> Size? {
     }
   }
 
+  if not @pages.has(start / page_size) { return none }
   for number in start..page_end(start) {
     if @numbers.has(number) { return number }
   }

@@ -175,6 +175,8 @@ pub fn Carousel.new(limits: Limits, block_counts: BlockCounts, disk_pace: Durati
 
 pub fn Carousel.caller(self, id: CallerId) -> read Caller { @callers.get(id) else has_left() }
 
+pub fn Carousel.caller_ids(self) -> List<CallerId> { @callers.keys() }
+
 fn has_left() -> never { panic("a caller's id isn't used after it leaves") }
 
 fn Carousel.group(self, number: Size) -> read Group { @groups.get(number) else no_such_group() }

@@ -26,12 +26,14 @@ pub fn Disk.transfer_time(self, blocks: Size, block_size: BlockSize) -> Duration
 // be read.
 pub fn Disk.serve_groups(self, catalog: Catalog) {
   while not tasks.is_canceled() {
+    // Choosing a read visits every caller. That's done in the read's own time, and not added to it.
+    started_at = Clock.monotonic()
     run = Hub.start_read() else {
       wait_for_news()
       continue
     }
 
-    @read(catalog.dump(run.file), run) catch e {
+    @read(catalog.dump(run.file), run, started_at) catch e {
       if tasks.is_canceled() { return }
       Hub.abandon_read(run)
       withdraw(catalog, run.file, "{e}")
@@ -72,9 +74,9 @@ fn wait_for_news() {
   }
 }
 
-fn Disk.read(self, dump: Dump, run: Run) {
+fn Disk.read(self, dump: Dump, run: Run, started_at: MonotonicTime) {
   transfer_time = @transfer_time(run.count, dump.edition.layout.block_size)
-  ends_at = Clock.monotonic() + transfer_time + if run.needs_seek { @seek_time } else { 0s }
+  ends_at = started_at + transfer_time + if run.needs_seek { @seek_time } else { 0s }
   blocks = backoff.retry_any_failure(
     () => cores.without_blocking(() => dump.read_blocks(run.first, run.count))
   )

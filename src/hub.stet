@@ -9,7 +9,7 @@ import ./carousel { Carousel, Run }
 import ./progress { NotAwaited }
 import ./stats { FileStats, Stats }
 
-pub const blocks_changed = tasks.Notify.new()
+const blocks_changed = tasks.Notify.new()
 pub const callers_changed = tasks.Notify.new()
 pub const callers_cut_off = tasks.Notify.new()
 
@@ -49,7 +49,14 @@ pub fn new(take carousel: Carousel) -> State { State { carousel } }
 // However a connection ends, its caller leaves.
 pub unique type Seat { pub readonly id: CallerId, pub readonly file: Size } cleanup Hub.leave(id)
 
-fn wake_connections() { blocks_changed.wake_all() }
+// Each connection waits on its own key, so that a read needn't wake those that it has nothing for.
+pub fn blocks_changed_for(id: CallerId) -> tasks.Notify { blocks_changed.derive(Int(id)) }
+
+fn wake(callers: [CallerId]) {
+  for id in callers { blocks_changed_for(id).wake_all() }
+}
+
+fn State.wake_connections(self) { wake(@carousel.caller_ids()) }
 
 fn wake_writers() { callers_cut_off.wake_all() }
 
@@ -116,20 +123,20 @@ fn State.is_held_up(self) -> Bool { @carousel.is_held_up() }
 fn State.start_read(edit self) -> Run? {
   claim any Carousel.next_turn(_, _) returned turn {
     result == turn.run
-      and (not turn.has_regrouped or wake_connections called)
+      and (not turn.has_regrouped or State.wake_connections called)
       and (not turn.has_cut_off or wake_writers called)
   }
 
   @is_changed = false
   turn = @carousel.next_turn(Clock.monotonic())
-  if turn.has_regrouped { wake_connections() }
+  if turn.has_regrouped { @wake_connections() }
   if turn.has_cut_off { wake_writers() }
   turn.run
 }
 
 fn State.finish_read(edit self, run: Run, blocks: List<Block>) {
   @carousel.finish_read(run, blocks)
-  wake_connections()
+  wake(@carousel.callers_wanting(run.group, blocks))
 }
 
 fn State.abandon_read(edit self, run: Run) { @carousel.abandon_read(run) }
@@ -137,7 +144,7 @@ fn State.abandon_read(edit self, run: Run) { @carousel.abandon_read(run) }
 fn State.withdraw(edit self, file: Size) {
   @note_change()
   @carousel.withdraw(file)
-  wake_connections()
+  @wake_connections()
 }
 
 fn State.is_withdrawn(self, file: Size) -> Bool { @carousel.is_withdrawn(file) }

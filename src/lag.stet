@@ -124,7 +124,9 @@ fn Carousel.limit_wait(edit self, group: Size, now: MonotonicTime) {
   claim @keeps_silences(old self, now)
   claim @has_nobody_to_wake(old self)
 
-  if not @has_starved_member(group) { return @groups[group].patience.release(now) }
+  if not @is_pinned(group) or not @has_starved_member(group) {
+    return @groups[group].patience.release(now)
+  }
 
   pace = @starved_pace(group)
   is_dragged = @callers.any((_, caller) => @waits_for(group, caller) and drags(caller, pace, now))
@@ -158,9 +160,17 @@ fn Carousel.limit_wait(edit self, group: Size, now: MonotonicTime) {
   }
 }
 
-// The pace of the fastest member who has nothing to do.
+// The pace of the fastest member who has nothing to do. If none has been measured, it's the disk's.
 fn Carousel.starved_pace(self, group: Size) -> Duration {
-  @best_pace(caller => caller.group == group and @group(group).starves(caller))
+  var best: Duration? = none
+  for _, caller in @callers {
+    if caller.group != group { continue }
+    pace = @pace_of(caller) else continue
+    if best is some(fastest) and fastest <= pace { continue }  // This saves a search of the buffer.
+    if @group(group).starves(caller) { best = pace }
+  }
+
+  best else @disk_pace
 }
 
 fn drags(caller: Caller, pace: Duration, now: MonotonicTime) -> Bool {

@@ -105,6 +105,19 @@ pub fn Carousel.finish_read(edit self, run: Run, blocks: List<Block>) {
   @close_if_empty(run.group)
 }
 
+// The callers who have to be told of these blocks, once the group has read them.
+pub fn Carousel.callers_wanting(self, group: Size, blocks: [Block]) -> List<CallerId> {
+  claim every id, caller in @callers {
+    result.has(id)
+      == (caller.group == group and any block in blocks { caller.progress.lacks(block.number) })
+  }
+
+  @callers.filter_map((id, caller) => {
+    is_wanting = caller.group == group and blocks.any(block => caller.progress.wants(block.number))
+    if is_wanting { id } else { none }
+  })
+}
+
 // Call this in place of `finish_read` if the read failed.
 pub fn Carousel.abandon_read(edit self, run: Run) {
   if run.group >= @groups.size { no_such_group() }

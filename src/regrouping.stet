@@ -8,9 +8,9 @@ fn Carousel.pace_of(self, caller: Caller) -> Duration? {
 }
 
 // Callers who haven't been measured yet are taken to be fast, unless there are others to go by.
-fn Carousel.best_pace(self, is_included: fn(Caller) -> Bool) -> Duration {
+fn Carousel.best_pace(self, group: Size) -> Duration {
   paces =
-    @callers.filter_map((_, caller) => if is_included(caller) { @pace_of(caller) } else { none })
+    @callers.filter_map((_, caller) => if caller.group == group { @pace_of(caller) } else { none })
   paces.min() else @disk_pace
 }
 
@@ -24,9 +24,7 @@ fn Carousel.open_groups(self) -> List<Offer> {
       (caller.group else group) >= group or any offer in open { offer.group == caller.group }
     }
 
-    if @is_open(group) {
-      open.push(Offer { group, pace: @best_pace(caller => caller.group == group) })
-    }
+    if @is_open(group) { open.push(Offer { group, pace: @best_pace(group) }) }
   }
 
   open
@@ -92,10 +90,13 @@ fn Carousel.regroup(edit self) -> Bool {
   claim result or identical(self, old self)
 
   var open = @open_groups(), has_moved = false
+
+  // Finding this out visits every caller, so it mustn't be done for each of them.
+  pinned = Set.of(open.map(offer => offer.group).filter(group => @is_pinned(group)))
   for id in @callers.keys() {
     invariant @lists_open_groups(open)
 
-    group = @better_group(@caller(id), open) else continue
+    group = @better_group(@caller(id), open, pinned) else continue
     is_new = open.all(offer => offer.group != group)
     if is_new { @open_at(group, @caller(id).file, @caller(id).last_sent) }
     @move(id, group)
@@ -107,14 +108,14 @@ fn Carousel.regroup(edit self) -> Bool {
   has_moved
 }
 
-fn Carousel.better_group(self, caller: Caller, open: [Offer]) -> Size? {
+fn Carousel.better_group(self, caller: Caller, open: [Offer], pinned: Set<Size>) -> Size? {
   claim if result is some(group) and open.any(offer => offer.group == group) {
     @groups.get(group)?.file == caller.file
   }
 
   pace = try @pace_of(caller)
   group_pace = (try open.first_where(offer => offer.group == caller.group)).pace
-  misfit = try @misfit(caller, pace, group_pace)
+  misfit = try @misfit(caller, pace, group_pace, pinned)
   offers = @groups_of(caller.file, open)
     .filter(offer => offer.group != caller.group and @is_useful(offer.group, caller.progress))
   match misfit {
@@ -127,19 +128,25 @@ fn Carousel.better_group(self, caller: Caller, open: [Offer]) -> Size? {
 // Why a caller might be better off in another group.
 type Misfit = too_slow | wants_other_blocks | sped_up
 
-fn Carousel.misfit(self, caller: Caller, pace: Duration, group_pace: Duration) -> Misfit? {
+fn Carousel.misfit(
+  self,
+  caller: Caller,
+  pace: Duration,
+  group_pace: Duration,
+  pinned: Set<Size>,
+) -> Misfit? {
   if caller.footing is :straggling and placement.is_much_slower(pace, group_pace) {
     return :too_slow
   }
 
-  if @is_stranded(caller) { return :wants_other_blocks }
+  if @is_stranded(caller, pinned) { return :wants_other_blocks }
   if placement.is_much_slower(try caller.pace_at_move, pace) { :sped_up } else { none }
 }
 
 // The caller's group is working through blocks that it already has.
-fn Carousel.is_stranded(self, caller: Caller) -> Bool {
+fn Carousel.is_stranded(self, caller: Caller, pinned: Set<Size>) -> Bool {
   group = caller.group else return false
-  @group(group).starves(caller) and not @is_useful(group, caller.progress) and @is_pinned(group)
+  pinned.has(group) and @group(group).starves(caller) and not @is_useful(group, caller.progress)
 }
 
 // Folds each group into any that's just ahead of it, and returns whether there were any. That one's

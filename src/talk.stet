@@ -6,7 +6,7 @@ import server/listener { Connection, EndReason }
 import /share/protocol { Entry, max_line_size }
 import ./buffer { Block, max_small_block_size }
 import ./catalog { Catalog }
-import ./hub { Hub, Seat, blocks_changed, callers_cut_off }
+import ./hub { Hub, Seat, blocks_changed_for, callers_cut_off }
 
 pub fn options(catalog: Catalog, block_size: Size) -> listener.Options {
   most_blocks = catalog.block_counts().max() else panic("a catalog has a file")
@@ -96,7 +96,7 @@ fn download(edit connection: Connection, seat: Seat) fails EndReason {
     }
 
     match connection.wait_for_more_input_or(
-      blocks_changed,
+      blocks_changed_for(seat.id),
       timeout,
       () => Hub.has_block_for(seat.id) or Hub.is_withdrawn(seat.file),
     ) {
