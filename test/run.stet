@@ -4,14 +4,13 @@
 import exec
 import file_details
 import io
-import net
 import random
-import settings
 import system { FileTime }
 import tasks
 import unix
 import server/listener
 import /share/download { Download }
+import ./programs { connect, fetch_command, read_stats, server_command, with_server }
 
 const caller_count = 300
 
@@ -56,12 +55,6 @@ fn call(index: Int, contents: [u8]) {
     if bytes != contents[offset..offset + bytes.size] { panic("a block has the wrong bytes") }
     if index % 3 == 0 { _ = tasks.sleep(10ms) }
   })
-}
-
-fn fetch_command(flags: Str) -> exec.Command {
-  folder = Env.get("BIN") else panic("BIN isn't set")
-  arguments = "--from 127.0.0.1:{port()} {flags}".words().map(word => copy word)
-  exec.any_program("{folder}/fetch", arguments)
 }
 
 fn run_fetch(flags: Str) { _ = exec.output(fetch_command(flags), timeout: 2m) }
@@ -223,34 +216,3 @@ fn interrupt_fetch(contents: [u8]) {
   if io.list_names("resumed") != ["a", "b"] { panic("fetch left something behind") }
   if io.read("resumed/b") != contents { panic("fetch saved the wrong bytes") }
 }
-
-fn read_stats() -> Map<Text, Int> {
-  socket = connect()
-  var connection = listener.wrap_outgoing(socket.id(), 30s), stats = Map<Text, Int>()
-  connection.send("stats\n")
-  loop {
-    line = connection.read_line(256).utf8_lossy()
-    if line == "end" { return stats }
-    if line.words().list() is [name, value] { stats[name] = value.to_int() else panic("bad count") }
-  }
-}
-
-fn server_command(flags: Str) -> exec.Command {
-  program = Env.get("PROGRAM") else panic("PROGRAM isn't set")
-  arguments = "--listen 127.0.0.1:{port()} {flags}"
-  exec.any_program(program, arguments.words().map(word => copy word))
-}
-
-fn with_server<E>(flags: Str, check: fn() fails E) {
-  command = server_command(flags)
-  :started(server) = exec.start(command, exec.Start { output: :pipe, error: :inherit })
-    else panic("the server didn't start")
-  if Exec.stream(server, :output)?.next() is none { panic("the server didn't start") }
-
-  check()
-  if exec.stop(server, :term, 10s) is not :exited(0) { panic("the server didn't stop cleanly") }
-}
-
-fn port() -> net.Port { settings.port("PORT") else panic("PORT isn't set") }
-
-fn connect() -> net.Conn { net.connect("127.0.0.1", port()) }
