@@ -5,7 +5,7 @@ import net
 import system
 import tasks
 import server/scenarios { checkpoint, main_host, start_command, wait, write_bytes }
-import /share/download { Download }
+import /share/download { Download, Refusal }
 import /share/protocol
 import ./main as server
 
@@ -263,23 +263,30 @@ fn with_files(files: [(Str, Size)], flags: Str, scenario: fn()) {
   )
 }
 
-// How long a download took to get its first block, and its last.
-data Timing { first: Duration, last: Duration }
+// How long a download took to get its first block and its last, and its longest wait for any.
+data Timing { first: Duration, last: Duration, longest_wait: Duration }
 
 // Downloads a file on one connection, and takes `block_time` over each block but the first. A
 // Download fails if it's sent a block that it has.
 fn download_file(name: Str, size: Size, block_time: Duration = 0s, stall: Duration = 0s) -> Timing {
   start = Clock.monotonic()
   var transfer = Download.new(name), saved = List.filled(size, u8(0)), first: Duration? = none
+  var longest_wait = 0s, ready_at = start
   transfer.resume(net.connect("127.0.0.1", 8090), (offset, bytes) => {
+    longest_wait = max(longest_wait, Clock.monotonic() - ready_at)
     pause = if first is none { stall } else { block_time }
     if first is none { first = Clock.monotonic() - start }
     if pause > 0s { _ = tasks.sleep(pause) }
     for at, byte in bytes { saved[offset + at] = byte }
+    ready_at = Clock.monotonic()
   })
 
   expect saved == contents_of(name, size).bytes
-  Timing { first: first else panic("the file isn't empty"), last: Clock.monotonic() - start }
+  Timing {
+    first: first else panic("the file isn't empty"),
+    last: Clock.monotonic() - start,
+    longest_wait,
+  }
 }
 
 fn count_in(stats: Str, name: Str) -> Int {
@@ -364,6 +371,25 @@ test "a file that has both positions gives one to another file, and keeps its ca
               and stats.contains("b callers 1 positions 1")
           },
         )
+      },
+    )
+  })
+}
+
+fn expect_withdrawal(name: Str, size: Size) {
+  expect download_file(name, size) fails Refusal.no_file
+}
+
+test "writes to three files don't hold up the caller of a fourth" {
+  names = ["a", "b", "c", "d"]
+  flags = "--disk-rate 100000 --max-lag 200ms --max-buffered 64"
+  with_files(names.map(name => (name, Size(100_000))), flags, () => {
+    _ = tasks.all(
+      () => { expect download_file("d", 100_000).longest_wait <= 300ms },
+      () => tasks.each_index(3, i => expect_withdrawal(names[i], 100_000)),
+      () => {
+        _ = tasks.sleep(1s)
+        for name in names[..3] { write_to(name) }
       },
     )
   })
