@@ -13,9 +13,24 @@ with scenarios
 
 const listen = "--listen 127.0.0.1:8090"
 
+// A disk that can't read a block of nothing but `!`.
+type BadSectors {}
+
+BadSectors is system.Disk {
+  fn read_at(self, file: system.OpenFile, at: Int, edit into: [u8]) -> system.Disk.read_at {
+    outcome = system.Disk.read_at(file, at, edit into)
+    if not into.is_empty() and into.all(byte => byte == '!') { :failed(:other) } else { outcome }
+  }
+
+  forward open, open_like, open_to_change, open_above, save_target, draft, draft_in_turn, draft_like
+  forward create_to_replace, publish, copy_range, read_at_yielding, write_at, sync, sync_yielding
+  forward resize, reserve, truncate_and_reopen, size, stat_file, lock, is_locked, sync_parent
+  forward unlink, keep_open, free_space, close, real_path
+}
+
 // Serves the folder `dump`, which `fill` has filled.
 fn with_folder(flags: Str, fill: fn() fails io.Error, scenario: fn(scenarios.HostProcess)) {
-  scenarios.run(server.main, autostart: false, () => {
+  scenarios.run(() => with system.Disk = BadSectors {} { server.main() }, autostart: false, () => {
     main_host().run_function(() => {
       io.make_folders("dump")
       fill()
@@ -393,4 +408,50 @@ test "writes to three files don't hold up the caller of a fourth" {
       },
     )
   })
+}
+
+// 313 blocks, which take the disk a fifth of a second.
+const short_size = 20_000
+
+type BlockNumber = Size where it < 312
+type Fault = written_to | bad_sector(BlockNumber)
+type Faults = List<Fault> where 1 <= it.size <= 5
+type Positions = Int where 1 <= it <= 6
+
+fn with_bad_sector(contents: Str, number: Size) -> Text {
+  "{contents[..64 * number]}{"!".repeat(64)}{contents[64 * number + 64..]}"
+}
+
+test "however many files go bad, and whoever has the positions, a good one's caller isn't held up" (
+  faults: Faults,
+  positions: Positions,
+) {
+  limits = "--max-positions {positions} --max-buffered {16 * positions} --max-hold 1ms"
+  with_folder(
+    "{scaled} --disk-rate 100000 --max-lag 200ms {limits}",
+    () => {
+      save("good", contents_of("good", 5 * short_size))
+      for name, fault in faults {
+        contents = contents_of("{name}", short_size)
+        save(
+          "{name}",
+          if fault is :bad_sector(at) { with_bad_sector(contents, at) } else { contents },
+        )
+      }
+    },
+    _ => main_host().run_function(() => {
+      _ = tasks.all(
+        () => {
+          expect download_file("good", 5 * short_size).longest_wait <= 200ms
+        },
+        () => tasks.each_index(faults.size, name => expect_withdrawal("{name}", short_size)),
+        () => {
+          _ = tasks.sleep(100ms)
+          for name, fault in faults {
+            if fault is :written_to { write_to("{name}") }
+          }
+        },
+      )
+    }),
+  )
 }
