@@ -3,6 +3,7 @@
 ## Open questions
 - **Is it worth reading the disk again before carrying on?** `fetch` reads back every block that it means to keep, and each file that `--all` passes over. That takes minutes for a huge dump, but nothing else shows that rule 7 still holds after a power cut or an edit.
 - **Is it enough to check just before the rename?** No system call renames or removes a name only if it's still a given file. So rules 7 and 13 have a gap of an instant, which README.md describes.
+- **Does rule 16 cover a read that hangs?** It doesn't. The disk has one arm, so the time that a real read takes to fail counts as waiting for the disk. A time limit would withdraw good files from a slow one.
 
 ## Rules that must always hold
 1. I'm told that I'm done only when I've confirmed every block, however often I changed groups, and if I keep answering I get there. I may have to resume if I read under about 6 KB a second, or if there's no room for my block.
@@ -20,6 +21,7 @@
 13. When `fetch` exits with 0, each file that it saved is whole. It never renames or removes the files of another `fetch`.
 14. No refusal from a server costs me blocks that I already have.
 15. Callers who are only waiting don't hold up my download. With up to 2,000 of them, the disk reads at least four fifths as fast as with none.
+16. Another file that has been written to, or whose reads are failing, never keeps me waiting beyond the allowed lag.
 
 ## Other rules
 - The allowed lag is a time, `--max-lag`: how long a group may keep a ready caller waiting for one who has stalled or is much slower. Members within twice each other's speed wait for each other without limit, while they keep confirming blocks. The distance between them is limited by the group's share of the buffer.
@@ -46,6 +48,7 @@
 - There's no sign-in, so anyone may read `stats`, which names no caller.
 - Reading the ends of the file for its version adds to no count.
 - If a `--file` is written to, or a read fails four times, the server exits with 1. A file in a folder is withdrawn instead. Either way, a write is noticed in about a second, even if the file is empty or nobody is reading it, and until then a caller may still get the file as it was. If a file is removed, or replaced by a rename, the server goes on with the old one.
+- A file whose read has failed rests for 100, 200 and then 400 ms between the four tries. Meanwhile it gives up its position to any file that's waiting, whatever its hold, and afterwards goes to the back of the line. Four failures in a row also count if they're of different reads. A file that has been written to isn't tried again.
 - When its last file is withdrawn, the server gives the callers a second to hear of it before it exits.
 - A file that can't be read at start-up is logged and left out, and has no line in `stats`. If that leaves none, or the folder can't be listed, the server exits with 1.
 - A stalled file also gets back in line when one of its callers has nothing left to answer for, as after `again`.

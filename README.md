@@ -40,7 +40,7 @@ Each caller takes two bits of memory for each block of the file, so give a huge 
 
 At start-up the server takes the regular files directly in the folder whose names are 1 to 100 ASCII letters, digits, `.`, `_` or `-`, and neither begin with `.` nor end with `.part`. It logs and skips the rest, including links. It exits with 2 if that leaves none or over 1,000, or if one has too many blocks. It keeps each file open, so allow for them in its limit on open files.
 
-A file that's written to or can't be read is withdrawn, and its callers get `error no_file`. Once none is left, the server exits with 1.
+A file that's written to or can't be read is withdrawn, and its callers get `error no_file`. A read that fails gets four tries, between which the file rests, and the others have the disk and any position of its that they need. Once none is left, the server exits with 1.
 
 The files share the disk and every limit, and going from one to another is a seek. A file that needs a position when none is free waits in line, and its callers stay connected. While any file waits:
 - A file with several positions gives one up, and those callers move to another of its groups.
@@ -136,9 +136,10 @@ The numbers are those of the rules in NOTES.md. Most of the proofs are about the
    That these steps add up to a finished download, however often the caller is moved, is only tested.
 2. **No repeats.** A caller is never handed a block that it has confirmed, had when it joined, or has yet to answer for. Only its own `ok` confirms a block, and nothing takes that back. Reading its `have`, `ok` and `again` lines is only tested.
 3. **The right bytes.** If the file doesn't change, each block that's read is framed with its number, its size and the file's bytes at that place. A download sends each frame that it's handed, and nothing else but `done` or an error. The checksum, and that a frame stays as it is between the read and the handout, are only tested.
-4. **The allowed lag.** If a caller in a group is waiting for a block, its group gets the disk's next turn, or moves closer to getting one. There are three exceptions:
+4. **The allowed lag.** If a caller in a group is waiting for a block, its group gets the disk's next turn, or moves closer to getting one. There are four exceptions:
    - Another member has yet to take a buffered block, and has been silent for less than the allowed lag. Only that member's own `ok` ends its silence.
    - The group is giving up its position, as in 10.
+   - A read of its own file has failed, and that file's rest isn't over. Nothing else makes a file rest.
    - `--max-buffered` has been reached while a block of over 64 KiB is being written. Even then, no position keeps its oldest block for a caller who has been silent for the lag. If writes hold every block, and all have lasted the lag, someone is picked to be cut off.
 
    If the disk is left idle meanwhile, it's told to ask again. This doesn't limit a caller's whole wait: one who's moved may wait for its new group's members too, and one whose file has no position may wait a lag for each stalled file ahead of it. That room which is given up gets used, and that much slower callers share one lag between them, are only tested.
@@ -154,13 +155,13 @@ The numbers are those of the rules in NOTES.md. Most of the proofs are about the
 8. **Being cut off.** A caller is only picked to be cut off when every block that the limit allows is held for nothing but a write, and its own write has lasted the allowed lag. That someone is waiting, that it's the callers stuck longest on one block, and that their connections then close, are only tested. A caller who's silent or very slow can still be dropped for that, as under "Slow callers".
 9. **The right file.** A caller is only handed blocks that are marked with the file that it joined for, and each file marks the blocks that are read from it with its own number. That the disk read the file that it was asked for is checked on every read. That `open` finds the right number for a name is only tested.
 10. **Waiting for a position.**
-    - A caller who lacks a block of a file that's being served, and has answered for all that it was sent, is always in a group or has its file in line.
-    - While any file is in line, the disk is told to ask again, and each turn takes the positions of files whose callers have all stalled.
+    - A caller who lacks a block of a file that's being served and isn't resting, and has answered for all that it was sent, is always in a group or has its file in line.
+    - While any file is in line or resting, the disk is told to ask again. While one is in line, each turn takes the positions of files that are resting, or whose callers have all stalled.
     - A file only pauses to give up its position if another is waiting and it has had its hold. The pause ends at the first turn after the allowed lag.
 
     That a file keeps its position for `--max-hold` and then does give it up, the order of the line, that each file gets a read first, and so that every download finishes, are only tested.
 
-Rules 11, 12 and 14, about running `fetch` again, are only tested. So is rule 13, beyond what's in 7.
+Rules 11, 12 and 14, about running `fetch` again, are only tested. So are rule 13, beyond what's in 7, rule 15, and rule 16, beyond what's in 4 and 10.
 
 The server never starts on a file of more than 67,108,864 blocks, and the smallest block size that it works out for a file is exactly that. The message and the exit code are only tested.
 
@@ -178,7 +179,7 @@ No index, sum or division in the server's own code can fail, unless a counter ov
 - The other counts. The crowds keep exact books of `blocks_sent`, `seeks`, `finished`, `callers`, `positions`, each group's members and each file's counts. They check `moves`, `merges` and `left_behind` against where the callers are before and after each turn. That only gives a floor for `left_behind` in a turn that regroups anyone, and for the other two in a turn that has both. While a file has no position, it gives a floor for all three.
 - That the right callers are moved and merged (examples in src/crowd.tests and src/carousel.tests).
 - The whole server, with callers who stall or never read, as well as timeouts, shutdown, and a file that changes, fails or is replaced (src/main.tests).
-- Which of a folder's files are served, `list`, `open`, withdrawal, and how long a file waits for a position (src/folder.tests).
+- Which of a folder's files are served, `list`, `open`, withdrawal, and how long a caller waits for a position or beside files that have gone bad (src/folder.tests).
 - What the version depends on (src/dump.tests).
 - That a turn at the disk takes little work on a huge file, or beside 2,000 callers who are waiting (src/carousel.tests).
 - The rest of `fetch`, including `--all`, two at once, long waits, broken connections, a full disk and a power cut (src/fetching.tests).

@@ -49,6 +49,7 @@ pub type Carousel {
   callers: Map<CallerId, Caller> = Map(),
   line: List<Size> = [],  // the files that are waiting for a position, in the order that they came
   handovers: Map<Size, MonotonicTime> = Map(),  // when each file began to give up its position
+  rests: Map<Size, MonotonicTime> = Map(),  // when each file whose read failed may be tried again
   next_id: Int = 0,
   last_reader: Size = 0,       // the group that had the latest turn at the disk
   arm: (Size, Size) = (0, 0),  // the file and the block that the disk can read without a seek
@@ -111,6 +112,11 @@ pub type Carousel {
     every other: CallerId {
       identical(@progress_of(other), (old self).progress_of(other))
     }
+  }
+
+  // Only a failed read makes a file rest.
+  claim every method except [abandon_read] {
+    every file, retry_at in @rests { (old @rests).get(file) == retry_at }
   }
 
   // Only a turn at the disk cuts anyone off.
@@ -362,8 +368,8 @@ pub data Turn { run: Run?, has_regrouped: Bool, has_cut_off: Bool }
 // `is_held_up`. If it gives a run, call `finish_read` before the next.
 pub fn Carousel.next_turn(edit self, now: MonotonicTime) -> Turn {
   // A waiting caller's group gets the disk, or moves up the line for it, unless it has a member
-  // who's still within the allowed lag, it's giving up its position, or large blocks have taken all
-  // the room.
+  // who's still within the allowed lag, it's giving up its position, its own file is resting, or
+  // large blocks have taken all the room.
   claim every _, caller in @callers {
     if caller.group is some(group) and @is_waiting(caller) and not @may_wait(group, now) {
       if result.run is some(run) {
@@ -379,7 +385,8 @@ pub fn Carousel.next_turn(edit self, now: MonotonicTime) -> Turn {
     if @is_waiting(caller) and result.run is none { @is_held_up() }
   }
 
-  claim @line.is_empty() or @is_held_up()
+  claim (@line.is_empty() and @rests.is_empty()) or @is_held_up()
+  claim every _, retry_at in @rests { now < retry_at }
   claim @has_only_fair_handovers(old self, now)
 
   // A caller is only cut off for want of room, and its connection is told.
@@ -388,6 +395,8 @@ pub fn Carousel.next_turn(edit self, now: MonotonicTime) -> Turn {
 
   claim @keeps_silences(old self, now)
   claim result.has_regrouped or @has_nobody_to_wake(old self)
+
+  @end_rests(now)
 
   // Spare blocks go first, so that nobody is blamed for not taking one.
   @drop_spare_blocks()

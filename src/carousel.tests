@@ -505,7 +505,7 @@ test "a withdrawn file hands out nothing more, not even the read that was under 
   if each(true, false) {
     carousel.finish_read(run, blocks_of(run))
   } else {
-    carousel.abandon_read(run)
+    carousel.abandon_read(run, at(1s))
   }
 
   expect carousel.send(ann) is none and carousel.stats().buffered == 0
@@ -514,4 +514,19 @@ test "a withdrawn file hands out nothing more, not even the read that was under 
   _ = carousel.admit_to(0)
   carousel.leave(bob)
   expect carousel.turn_at(1m) is none and not carousel.is_held_up()
+}
+
+test "a file whose read failed makes way for another, and later tries the same read again" {
+  var carousel = small_folder([9, 2], max_positions: each(1, 2))
+  ann = carousel.admit_to(0)
+  expect carousel.turn() == carousel.drain(ann)
+  run = carousel.start_read() else panic("ann wants blocks")
+  carousel.abandon_read(run, at(1s))
+  expect carousel.turn_at(0s) is none and carousel.holders() == [0]
+
+  bob = carousel.admit_to(1)
+  expect carousel.turn_at(0s)?.file == 1 and carousel.drain(bob) == [0, 1]
+  carousel.leave(bob)
+  expect carousel.turn_at(1s - 1us) is none and carousel.is_held_up()
+  expect carousel.turn_at(1s)?.file == 0 and carousel.drain(ann) == [2, 3]
 }

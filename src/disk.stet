@@ -7,12 +7,18 @@ import /share/layout { BlockSize }
 import ./carousel { Run }
 import ./catalog { Catalog }
 import ./dump { Dump }
+import ./failures { Failures }
 import ./hub { Hub, callers_changed }
 
 // Looking for work visits every caller, so an idle disk does it at most this often.
 const look_interval = 1ms
 
 const watch_interval = 1s
+
+// A file rests after each failed read, and the disk goes on with the others.
+const max_tries = 4
+const first_rest = 100ms
+const longest_rest = 400ms
 
 pub type Rate = Int where it >= 1
 
@@ -25,6 +31,7 @@ pub fn Disk.transfer_time(self, blocks: Size, block_size: BlockSize) -> Duration
 // Reads for each group in turn, until it's canceled. Fails if a file that's served by itself can't
 // be read.
 pub fn Disk.serve_groups(self, catalog: Catalog) {
+  var failures_by_file = Map<Size, Failures>()
   while not tasks.is_canceled() {
     // Choosing a read visits every caller. That's done in the read's own time, and not added to it.
     started_at = Clock.monotonic()
@@ -33,11 +40,19 @@ pub fn Disk.serve_groups(self, catalog: Catalog) {
       continue
     }
 
+    edit failures = failures_by_file.get_or_insert(run.file, Failures.new())
     @read(catalog.dump(run.file), run, started_at) catch e {
       if tasks.is_canceled() { return }
-      Hub.abandon_read(run)
-      withdraw(catalog, run.file, "{e}")
+      tries = failures.add(run.first)
+      Hub.abandon_read(run, backoff.delay_after(tries, first_rest, longest_rest))
+      if tries >= max_tries or e is io.Error { reason: :changed, .. } {
+        withdraw(catalog, run.file, "{e}")
+      }
+
+      continue
     }
+
+    failures.note_success(run.first, run.count)
   }
 }
 
@@ -77,9 +92,7 @@ fn wait_for_news() {
 fn Disk.read(self, dump: Dump, run: Run, started_at: MonotonicTime) {
   transfer_time = @transfer_time(run.count, dump.edition.layout.block_size)
   ends_at = started_at + transfer_time + if run.needs_seek { @seek_time } else { 0s }
-  blocks = backoff.retry_any_failure(
-    () => cores.without_blocking(() => dump.read_blocks(run.first, run.count))
-  )
+  blocks = cores.without_blocking(() => dump.read_blocks(run.first, run.count))
   _ = tasks.sleep(ends_at - Clock.monotonic())
   Hub.finish_read(run, blocks)
 }

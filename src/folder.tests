@@ -211,6 +211,21 @@ test "a file that can't be read is withdrawn, and its room is given back" {
   })
 }
 
+test "reads that fail and then work don't withdraw their file, however many do" {
+  with_folder(narrow, fill_with_letters, process => {
+    failures = each(1, 3)
+    for _ in 0..5 {
+      _ = send("ann", "open a\n")
+      for _ in 0..failures { system.Disk.read_at.answer_next(:failed(:busy)) }
+      expect send("ann", "have 1 4\njoin\n") == frame(0, "aaaa")
+        and send("ann", "ok 0\n") == "done\n"
+      scenarios.close("ann")
+    }
+
+    expect not process.stderr().contains("withdrawing")
+  })
+}
+
 test "the server exits once no file is left, after telling the last callers" {
   with_folder(
     "",

@@ -139,7 +139,9 @@ fn State.finish_read(edit self, run: Run, blocks: List<Block>) {
   wake(@carousel.callers_wanting(run.group, blocks))
 }
 
-fn State.abandon_read(edit self, run: Run) { @carousel.abandon_read(run) }
+fn State.abandon_read(edit self, run: Run, rest: Duration) {
+  @carousel.abandon_read(run, Clock.monotonic() + rest)
+}
 
 fn State.withdraw(edit self, file: Size) {
   @note_change()

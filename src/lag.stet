@@ -12,16 +12,19 @@ spec fn Carousel.is_waiting(self, caller: Caller) -> Bool {
     and not group.buffer.can_serve(caller.progress)
 }
 
-// The only reasons that a group may have not to read: it's giving up its position, or a member has
-// yet to take one of its blocks, and has been silent for less than the allowed lag.
+// The only reasons that a group may have not to read: its own file is resting, it's giving up its
+// position, or a member has yet to take one of its blocks, and has been silent for less than the
+// allowed lag.
 spec fn Carousel.may_wait(self, group: Size, now: MonotonicTime) -> Bool {
   group < @groups.size
-    and (@handovers.has(@groups[group].file) or any _, member in @callers {
-      member.group == group
-        and @groups[group].buffer.can_serve(member.progress)
-        and member.speedometer.busy_since is some(since)
-        and now - since < @limits.max_lag
-    })
+    and (@rests.has(@groups[group].file)
+      or @handovers.has(@groups[group].file)
+      or any _, member in @callers {
+        member.group == group
+          and @groups[group].buffer.can_serve(member.progress)
+          and member.speedometer.busy_since is some(since)
+          and now - since < @limits.max_lag
+      })
 }
 
 spec fn Carousel.silent_since(self, id: CallerId) -> MonotonicTime? {
@@ -58,7 +61,7 @@ fn Carousel.waits_for(self, group: Size, caller: Caller) -> Bool {
 
 // While this is true, time alone can change what `next_turn` does.
 pub fn Carousel.is_held_up(self) -> Bool {
-  claim result or @line.is_empty()
+  claim result or (@line.is_empty() and @rests.is_empty())
   claim every _, caller in @callers {
     if caller.group is some(group)
         and @is_waiting(caller)
@@ -67,7 +70,7 @@ pub fn Carousel.is_held_up(self) -> Bool {
     }
   }
 
-  if not @line.is_empty() { return true }
+  if not @line.is_empty() or not @rests.is_empty() { return true }
   is_full = @free_room() == 0
   for group in 0..@groups.size {
     if @has_starved_member(group) and (is_full or @is_pinned(group)) { return true }

@@ -118,10 +118,17 @@ pub fn Carousel.callers_wanting(self, group: Size, blocks: [Block]) -> List<Call
   })
 }
 
-// Call this in place of `finish_read` if the read failed.
-pub fn Carousel.abandon_read(edit self, run: Run) {
+// Call this in place of `finish_read` if the read failed. The file rests until `retry_at`, which
+// means that it isn't read, and keeps no position that another file needs.
+pub fn Carousel.abandon_read(edit self, run: Run, retry_at: MonotonicTime) {
+  claim every file: Size {
+    @rests.get(file) == if file == run.file { retry_at } else { (old @rests).get(file) }
+  }
+
   if run.group >= @groups.size { no_such_group() }
   @groups[run.group].buffer.abandon_read()
+  if @groups[run.group].file == run.file { @groups[run.group].head = run.first }
+  @rests[run.file] = retry_at
 }
 
 spec fn Carousel.is_next_run(self, run: Run) -> Bool {
@@ -162,10 +169,12 @@ fn Carousel.next_run(self, group: Size) -> Run? {
   Run { group, file, first, count, needs_seek: (file, first) != @arm }
 }
 
-// Whether the group has to let its members take what it has buffered, and may not read.
+// Whether the group may not read, because its file is resting or its members have to take what it
+// has buffered.
 fn Carousel.is_pinned(self, group: Size) -> Bool {
   if group >= @groups.size { no_such_group() }
-  @handovers.has(@groups[group].file) or @callers.any((_, caller) => @waits_for(group, caller))
+  file = @groups[group].file
+  @rests.has(file) or @handovers.has(file) or @callers.any((_, caller) => @waits_for(group, caller))
 }
 
 fn Carousel.is_wanted(self, group: Size, number: Size, buffered: Set<Size>) -> Bool {

@@ -2,12 +2,13 @@
 // in no group.
 part of carousel
 
-// The caller lacks a block of a file that's being served, and has answered for all that it was
-// sent.
+// The caller lacks a block of a file that's being served and isn't resting, and has answered for
+// all that it was sent.
 spec fn Carousel.is_in_need(self, caller: Caller) -> Bool {
   (any number in 0..caller.progress.block_count { caller.progress.lacks(number) })
     and caller.progress.unconfirmed.is_empty()
     and @files.get(caller.file)?.is_withdrawn == false
+    and not @rests.has(caller.file)
 }
 
 // A file is only giving up its position while another waits, once it has had its hold, and for less
@@ -31,11 +32,36 @@ spec fn Carousel.has_no_stalled_holder(self, now: MonotonicTime) -> Bool {
   }
 }
 
+spec fn Carousel.has_no_resting_holder(self) -> Bool {
+  every _, holder in @callers { holder.group is none or not @rests.has(holder.file) }
+}
+
+// A file that has had its rest gets back in line, if it has lost its position.
+fn Carousel.end_rests(edit self, now: MonotonicTime) {
+  claim every _, retry_at in @rests { now < retry_at }
+  claim @has_nobody_to_wake(old self)
+
+  if @rests.all((_, retry_at) => now < retry_at) { return }
+  for _, caller in @callers {
+    invariant every id, each in @callers {
+      if not _rest.has(id) and each.group is none and @rests.get(each.file) is some(retry_at) {
+        now < retry_at or @line.has(each.file)
+      }
+    }
+
+    if caller.group is none and @rests.get(caller.file) is some(retry_at) and retry_at <= now {
+      @line.push_unique(caller.file)
+    }
+  }
+
+  @rests.retain((_, retry_at) => now < retry_at)
+}
+
 // Finds positions for the files that are waiting, and returns whether anyone changed groups.
 fn Carousel.share_positions(edit self, now: MonotonicTime) -> Bool {
   claim result or @has_nobody_to_wake(old self)
   claim @has_only_fair_handovers(old self, now)
-  claim @line.is_empty() or @has_no_stalled_holder(now)
+  claim @line.is_empty() or (@has_no_stalled_holder(now) and @has_no_resting_holder())
 
   if not @line.is_empty() { @note_offers(now) }
 
@@ -71,6 +97,7 @@ fn Carousel.files_in_need(self, now: MonotonicTime) -> Set<Size> {
     caller => caller.progress.wants_any()
       and not caller.is_stalled(@limits.max_lag, now)
       and not @is_withdrawn(caller.file)
+      and not @rests.has(caller.file)
   )
 }
 
@@ -128,10 +155,11 @@ fn Carousel.due_handovers(self, now: MonotonicTime) -> Map<Size, MonotonicTime> 
 // Frees one position, if any file has to give one up now.
 fn Carousel.vacate_position(edit self, now: MonotonicTime) -> Bool {
   claim result or (identical(self, old self) and @has_no_stalled_holder(now))
+  claim result or @has_no_resting_holder()
   claim result or every _, since in @handovers { now - since < @limits.max_lag }
 
   open = @open_groups()
-  if @stalled_holder(open, now) is some(file) {
+  if (@resting_holder(open) else @stalled_holder(open, now)) is some(file) {
     @send_to_back(file)
   } else if @spare_group(open) is some((spare, kept)) {
     for _, caller in @callers {
@@ -144,6 +172,13 @@ fn Carousel.vacate_position(edit self, now: MonotonicTime) -> Bool {
   }
 
   true
+}
+
+fn Carousel.resting_holder(self, open: [Offer]) -> Size? {
+  proved require @lists_open_groups(open)
+  claim result is not none or @has_no_resting_holder()
+
+  open.map(offer => @group(offer.group).file).first_where(file => @rests.has(file))
 }
 
 // A file that has a position, and whose callers have all stalled or finished.
