@@ -9,7 +9,7 @@
 1. I'm told that I'm done only when I've confirmed every block, however often I changed groups, and if I keep answering I get there. I may have to resume if I read under about 6 KB a second, or if there's no room for my block.
 2. I'm never sent a block that I've confirmed.
 3. Each block that I get has its number, the file's bytes at that place, and a checksum of both.
-4. A stalled caller, of my file or any other, never keeps me waiting for longer than the allowed lag. After that I only wait for the disk, and for callers who are making progress.
+4. A stalled caller, of my file or any other, never keeps me waiting for longer than the allowed lag. While my file is in line, each stalled file ahead of it may cost me a lag. Beyond that I only wait for the disk, and for callers who are making progress.
 5. The server never has more reading positions or blocks than I, the operator, allowed, however many callers stall and however many files they want. A block counts while it's being written to a caller too, unless it fits in the 64 KiB that each connection may keep.
 6. A read is counted as shared only if it went to two different callers.
 7. Whenever `fetch` puts a file at NAME, every block of it was checked and is on the disk, and all came from one version.
@@ -46,6 +46,7 @@
 - While a file waits, a caller who owes no answer, but leaves a block untaken for the allowed lag, counts as stalled too. Its file goes to the back of the line.
 - A caller is dropped after 60 seconds of silence, unless it's waiting for a block. It may get up to 150 more while blocks are still reaching it. The server remembers nothing of a connection that has ended, so a caller resumes by saying what it has.
 - There's no sign-in, so anyone may read `stats`, which names no caller.
+- The simulated disk takes a whole block's time to read a short block.
 - Reading the ends of the file for its version adds to no count.
 - If a `--file` is written to, or a read fails four times, the server exits with 1. A file in a folder is withdrawn instead. Either way, a write is noticed in about a second, even if the file is empty or nobody is reading it, and until then a caller may still get the file as it was. If a file is removed, or replaced by a rename, the server goes on with the old one.
 - A file whose read has failed rests for 100, 200 and then 400 ms between the four tries. Meanwhile it gives up its position to any file that's waiting, whatever its hold, and afterwards goes to the back of the line. Four failures in a row also count if they're of different reads. A file that has been written to isn't tried again.

@@ -26,7 +26,7 @@ A TCP server that lets many callers share one pass through a huge file, or throu
 | `--max-lag` | 2s | How long a group may wait for a stalled or much slower caller |
 | `--max-hold` | 5s | How long a file may keep its position while another waits |
 | `--seek-time` | 8ms | How long the simulated disk takes to move its arm |
-| `--disk-rate` | 150000000 | Bytes that the simulated disk reads in a second |
+| `--disk-rate` | 150000000 | Bytes that the simulated disk reads in a second. A short block takes as long as a whole one, so large blocks slow a folder of small files |
 
 Each caller takes two bits of memory for each block of the file, so give a huge file large blocks. If the file would have more than 67,108,864, the server exits with 2 and names the smallest block size that would do. None does for a file over 1 PiB. Finding a caller's next block searches its position's buffer, so a share of more than a few thousand blocks slows the server. So can thousands of callers, even waiting ones, if blocks are so small or the disk so fast that a read takes under about two milliseconds.
 
@@ -46,6 +46,8 @@ The files share the disk and every limit, and going from one to another is a see
 - A file with several positions gives one up, and those callers move to another of its groups.
 - Otherwise the file that has had its position longest gives it up after `--max-hold`, and goes to the back. It first finishes its read, and callers who are keeping up have `--max-lag` to take those blocks.
 - A file whose callers have all been stalled for `--max-lag` gives up its position. It stays out of line until one confirms a block or has nothing left to answer for, or a newcomer joins.
+
+A stall only shows once a file has a position, so each stalled file ahead of yours in line may cost you a `--max-lag`.
 
 | `fetch` option | |
 |-|-|
