@@ -39,8 +39,8 @@
 - A group that has no room waits for the callers who have yet to take any position's oldest block, and leaves them behind as it would slow members. Only its own members of like speed are waited for without limit.
 - If blocks that are being written fill the limit, a group that needs one waits. Once all of them have been stuck for the allowed lag, or the group has used up the lag that slow callers share, one block is given up and all of its callers are cut off. It's the one whose latest caller has been stuck on it the longest. Nobody is cut off who has been on their block for less than the lag.
 - A caller who's still reading its block, slowly, counts as stuck on it once the write has lasted the allowed lag.
-- A file needs a position while one of its callers has a block still to be sent, and hasn't stalled. If it stops needing one while it waits, it loses its place in line.
-- Positions are given up between reads, and only as many as there are files waiting. A stalled file goes first. Next is the slowest group of the file that has the most, whose callers join that file's next slowest, and count as `moves`.
+- A file needs a position while one of its callers has a block still to be sent, and hasn't stalled, unless the file is resting after a failed read. If it stops needing one while it waits, it loses its place in line.
+- Positions are given up between reads, and only as many as there are files waiting. A resting or stalled file goes first. Next is the slowest group of the file that has the most, whose callers join that file's next slowest, and count as `moves`.
 - A file's hold counts from when it last went from no position to one. However short the hold, it keeps the position until it has had one read, if it needs one. When it gets a position back, it reads on from where it stopped.
 - A file that's giving up its position keeps it if nobody is waiting for it any longer.
 - While a file waits, a caller who owes no answer, but leaves a block untaken for the allowed lag, counts as stalled too. Its file goes to the back of the line.

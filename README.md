@@ -141,7 +141,7 @@ The numbers are those of the rules in NOTES.md. Most of the proofs are about the
 4. **The allowed lag.** If a caller in a group is waiting for a block, its group gets the disk's next turn, or moves closer to getting one. There are four exceptions:
    - Another member has yet to take a buffered block, and has been silent for less than the allowed lag. Only that member's own `ok` ends its silence.
    - The group is giving up its position, as in 10.
-   - A read of its own file has failed, and that file's rest isn't over. Nothing else makes a file rest.
+   - A read of its own file has failed, and that file's rest isn't over. Nothing else makes a file rest. How long it rests is only tested.
    - `--max-buffered` has been reached while a block of over 64 KiB is being written. Even then, no position keeps its oldest block for a caller who has been silent for the lag. If writes hold every block, and all have lasted the lag, someone is picked to be cut off.
 
    If the disk is left idle meanwhile, it's told to ask again. This doesn't limit a caller's whole wait: one who's moved may wait for its new group's members too, and one whose file has no position may wait a lag for each stalled file ahead of it. That room which is given up gets used, and that much slower callers share one lag between them, are only tested.
