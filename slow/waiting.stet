@@ -6,7 +6,7 @@ import net
 import tasks
 import server/listener
 import /share/protocol
-import /test/programs { connect, fetch_command, read_stats, with_server }
+import /test/programs { connect, fetch_command, read_stats, with_built_server }
 
 const file_size = 6_000_000_000
 const block_count = file_size.ceil_div(65_536)
@@ -22,7 +22,7 @@ fn main() {
 fn blocks_read_beside(waiter_count: Size) -> Int {
   var blocks_read = 0
   io.make_folders("in")
-  with_server("--file sparse", () => {
+  with_built_server("--file sparse", () => {
     waiters = List.filled_by(waiter_count, _ => connect())
     :started(fetch) =
       exec.start(fetch_command("--into in"), exec.Start {}) else panic("fetch didn't start")

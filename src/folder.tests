@@ -1,17 +1,15 @@
 // These tests run the real main on a folder, with a simulated network, disk and clock.
 import file_details
 import io
-import net
 import system
 import tasks
 import server/scenarios { checkpoint, main_host, start_command, wait, write_bytes }
 import /share/download { Download, Refusal }
 import /share/protocol
 import ./main as server
+import ./scene { call_server, count_in, listen, narrow, send }
 
 with scenarios
-
-const listen = "--listen 127.0.0.1:8090"
 
 // A disk that can't read a block of nothing but `!`.
 type BadSectors {}
@@ -43,11 +41,6 @@ fn with_folder(flags: Str, fill: fn() fails io.Error, scenario: fn(scenarios.Hos
 }
 
 fn save(name: Str, contents: [u8]) { io.save("dump/{name}", contents) }
-
-// Sends text on the named connection, which stays open, and returns what arrives within a second.
-fn send(connection: Str, text: Str) -> Text {
-  write_bytes(connection, text, 1s).bytes().utf8_lossy()
-}
 
 fn frame(number: Size, contents: Str) -> Text {
   protocol.block_frame(number, contents).utf8_lossy()
@@ -157,9 +150,6 @@ test "a file of too many blocks is refused by name" {
 fn write_to(name: Str) {
   main_host().run_function(() => io.open_to_write("dump/{name}").write_at(0, "changed"))
 }
-
-// One position, which reads a block at a time and keeps the last two.
-const narrow = "--block-size 4 --max-positions 1 --max-buffered 2 --max-unconfirmed 1"
 
 fn fill_with_letters() {
   for name in ["a", "b"] { save(name, name.repeat(20)) }
@@ -302,7 +292,7 @@ fn download_file(name: Str, size: Size, block_time: Duration = 0s, stall: Durati
   start = Clock.monotonic()
   var transfer = Download.new(name), saved = List.filled(size, u8(0)), first: Duration? = none
   var longest_wait = 0s, ready_at = start
-  transfer.resume(net.connect("127.0.0.1", 8090), (offset, bytes) => {
+  transfer.resume(call_server(), (offset, bytes) => {
     longest_wait = max(longest_wait, Clock.monotonic() - ready_at)
     pause = if first is none { stall } else { block_time }
     if first is none { first = Clock.monotonic() - start }
@@ -317,11 +307,6 @@ fn download_file(name: Str, size: Size, block_time: Duration = 0s, stall: Durati
     last: Clock.monotonic() - start,
     longest_wait,
   }
-}
-
-fn count_in(stats: Str, name: Str) -> Int {
-  stats.lines().filter_map(line => (try line.strip_prefix("{name} ")).to_int()).first()
-    else panic("the stats have that count")
 }
 
 // Checks the limits until that many downloads have finished.

@@ -10,35 +10,30 @@ import server/scenarios {
 }
 import /share/download { Download }
 import /share/protocol
+import ./scene { call_server, count_in, listen, narrow, send, with_server }
 
 with scenarios
 
 const alphabet = "abcdefghijklmnopqrstuvwxyz"
 
 // Serves `contents` in blocks of four bytes, unless `flags` says otherwise.
-fn with_server(contents: [u8], flags: Str, scenario: fn()) {
-  arguments = "--listen 127.0.0.1:8090 --file dump --block-size 4 {flags}"
-  scenarios.run(main, settings: arguments.words().list(), files: [("dump", contents)], scenario)
-}
-
-// Sends text on the named connection, which stays open, and returns what arrives within a second.
-fn send(connection: Str, text: Str) -> Text {
-  write_bytes(connection, text, 1s).bytes().utf8_lossy()
+fn with_file(contents: [u8], flags: Str, scenario: fn()) {
+  with_server("--file dump --block-size 4 {flags}", [("dump", contents)], scenario)
 }
 
 test "info gives the file's size and how it's cut up" {
-  with_server(alphabet, "", () => { expect send("ann", "info\n").starts_with("file 26 4 7 ") })
+  with_file(alphabet, "", () => { expect send("ann", "info\n").starts_with("file 26 4 7 ") })
 }
 
 test "reading the file for its version adds to no count" {
-  with_server(alphabet, "", () => {
+  with_file(alphabet, "", () => {
     stats = send("operator", "stats\n")
     expect count_in(stats, "blocks_read") == 0 and count_in(stats, "seeks") == 0
   })
 }
 
 test "a line that isn't a request closes the connection" {
-  with_server(alphabet, "", () => {
+  with_file(alphabet, "", () => {
     reply = write_bytes("ann", "{"x".repeat(each(0, 5, 300))}\ninfo\n", 1s)
     expect reply.bytes() == "error bad_line\n" and reply.is_closed()
   })
@@ -46,12 +41,12 @@ test "a line that isn't a request closes the connection" {
 
 test "the server doesn't start without a file to serve" {
   scenarios.run(main, autostart: false, files: [("folder/dump", alphabet)], () => {
-    expect run_command("--listen 127.0.0.1:8090 --file {each("missing", "folder")}").exit_code == 1
+    expect run_command("{listen} --file {each("missing", "folder")}").exit_code == 1
   })
 }
 
 test "a shutdown doesn't wait for an idle caller" {
-  with_server(alphabet, "", () => {
+  with_file(alphabet, "", () => {
     _ = send("ann", "info\n")
     since = checkpoint()
     send_sigterm()
@@ -84,11 +79,8 @@ fn collect(connection: Str, opening: Str) -> List<Size> {
   panic("the download didn't finish")
 }
 
-// One position, which reads a block at a time and keeps the last two.
-const narrow = "--max-positions 1 --max-buffered 2 --max-unconfirmed 1"
-
 test "a caller gets each block, and is done when it has confirmed them all" {
-  with_server(alphabet, "", () => {
+  with_file(alphabet, "", () => {
     expect send("ann", "join\n") == frames([0, 1, 2, 3, 4, 5, 6])
     expect send("ann", "ok 6\nok 0\nok 1\r\nok 2\nok 3\nok 4\nok") == ""
     reply = write_bytes("ann", " 5\n", 1s)
@@ -97,11 +89,11 @@ test "a caller gets each block, and is done when it has confirmed them all" {
 }
 
 test "an empty file is done at once" {
-  with_server("", "", () => { expect send("ann", "join\n") == "done\n" })
+  with_file("", "", () => { expect send("ann", "join\n") == "done\n" })
 }
 
 test "a newcomer starts in the middle, and carries on when the others have left" {
-  with_server(alphabet, narrow, () => {
+  with_file(alphabet, narrow, () => {
     expect send("ann", "join\n") + send("ann", "ok 0\n") + send("ann", "ok 1\n")
       == frames([0, 1, 2])
     expect send("bob", "join\n") == frames([4])
@@ -111,14 +103,14 @@ test "a newcomer starts in the middle, and carries on when the others have left"
 }
 
 test "a damaged block is sent again, on the next lap if it has left the buffer" {
-  with_server(alphabet, narrow, () => {
+  with_file(alphabet, narrow, () => {
     expect send("ann", "join\n") == frames([0])
     expect collect("ann", "again 0\n") == [1, 2, 3, 4, 5, 6, 0]
   })
 }
 
 test "an answer has to be for a block that's awaiting one" {
-  with_server(alphabet, narrow, () => {
+  with_file(alphabet, narrow, () => {
     expect send("ann", "join\n") + send("ann", "ok 0\n") == frames([0, 1])
     reply = write_bytes("ann", each("ok 0\n", "again 0\n", "ok 2\n", "ok 99999999999\n"), 1s)
     expect reply.bytes() == "error not_awaited\n" and reply.is_closed()
@@ -126,7 +118,7 @@ test "an answer has to be for a block that's awaiting one" {
 }
 
 test "a line that isn't an answer ends a download" {
-  with_server(alphabet, narrow, () => {
+  with_file(alphabet, narrow, () => {
     _ = send("ann", "join\n")
     lines: List<Text> = ["join\n", "ok -1\n", "ok {"9".repeat(30)}\n", "x".repeat(300)]
     reply = write_bytes("ann", each(lines), 1s)
@@ -135,14 +127,14 @@ test "a line that isn't an answer ends a download" {
 }
 
 test "callers who download at once each get every block once" {
-  with_server(alphabet, narrow, () => {
+  with_file(alphabet, narrow, () => {
     downloads = simulate(only: [], () => tasks.map_index(3, i => collect("caller-{i}", "join\n")))
     for numbers in downloads { expect numbers.sorted() == [0, 1, 2, 3, 4, 5, 6] }
   })
 }
 
 test "a caller is dropped for a minute's silence, but only if it owes an answer" {
-  with_server("x".repeat(90), "--block-size 90 --disk-rate 1", () => {
+  with_file("x".repeat(90), "--block-size 90 --disk-rate 1", () => {
     expect write_bytes("ann", "join\n", 89s).bytes() == ""
     expect write_bytes("ann", "", 2s).bytes().starts_with("block 0 90 ")
     expect write_bytes("ann", "", 59s).bytes() == ""
@@ -151,7 +143,7 @@ test "a caller is dropped for a minute's silence, but only if it owes an answer"
 }
 
 test "a shutdown doesn't wait for a download, or for the disk" {
-  with_server(alphabet, each("", "--disk-rate 1"), () => {
+  with_file(alphabet, each("", "--disk-rate 1"), () => {
     _ = send("ann", "join\n")
     since = checkpoint()
     send_sigterm()
@@ -161,7 +153,7 @@ test "a shutdown doesn't wait for a download, or for the disk" {
 }
 
 test "the server stops sooner than send part of a file that was rewritten" {
-  with_server(alphabet, narrow, () => {
+  with_file(alphabet, narrow, () => {
     since = checkpoint()
     wait(1s)
     main_host().run_function(() => io.open_to_write("dump").write_at(0, "ABCD"))
@@ -171,7 +163,7 @@ test "the server stops sooner than send part of a file that was rewritten" {
 }
 
 test "the server stops if its file is cut short" {
-  with_server(alphabet, narrow, () => {
+  with_file(alphabet, narrow, () => {
     since = checkpoint()
     main_host().run_function(() => io.open_to_write("dump").resize(2))
     expect numbers_in(write_bytes("ann", "join\n", 5s).bytes().utf8_lossy()).is_empty()
@@ -198,7 +190,7 @@ test "any write stops the server within two seconds, whatever the file's size or
     ("--disk-rate 1", "join\n"),  // A long read is under way.
   )
 
-  with_server(each("", "a", alphabet), flags, () => {
+  with_file(each("", "a", alphabet), flags, () => {
     since = checkpoint()
     if opening != "" { _ = send("ann", opening) }
     wait(5s + 250ms * each(0..4))
@@ -211,7 +203,7 @@ test "any write stops the server within two seconds, whatever the file's size or
 }
 
 test "a read may fail three times, but not four" {
-  with_server(alphabet, narrow, () => {
+  with_file(alphabet, narrow, () => {
     since = checkpoint()
     failures = each(3, 4)
     for _ in 0..failures { system.Disk.read_at.answer_next(:failed(:busy)) }
@@ -225,7 +217,7 @@ test "a read may fail three times, but not four" {
 }
 
 test "the server goes on with the old file if a new one is renamed over it" {
-  with_server(alphabet, narrow, () => {
+  with_file(alphabet, narrow, () => {
     wait(1s)
     main_host().write_file("next", alphabet.upper_ascii())
     main_host().run_function(() => io.rename("next", "dump"))
@@ -234,7 +226,7 @@ test "the server goes on with the old file if a new one is renamed over it" {
 }
 
 test "a stalled caller holds up its group for the allowed lag, and can still finish" {
-  with_server(alphabet, "{narrow} --max-lag 5s", () => {
+  with_file(alphabet, "{narrow} --max-lag 5s", () => {
     stalled = checkpoint()
     expect send("bob", "join\n") == frames([0])
     expect send("ann", "join\n") + send("ann", "ok 2\n") == frames([2, 1])
@@ -247,10 +239,10 @@ test "a stalled caller holds up its group for the allowed lag, and can still fin
 }
 
 test "a caller who clogs its connection before it's sent a block counts as stalled" {
-  with_server(alphabet, "{narrow} --max-lag 5s", () => main_host().run_function(() => {
+  with_file(alphabet, "{narrow} --max-lag 5s", () => main_host().run_function(() => {
     // Bob never reads, and asks for one more reply than his socket has room for.
     questions = "info\n".repeat((64 << 10) / send("ann", "info\n").size)
-    bob = net.connect("127.0.0.1", 8090)
+    bob = call_server()
     bob.add(questions)
     wait(100ms)
     bob.add("info\njoin\n")
@@ -265,7 +257,7 @@ test "a caller who clogs its connection before it's sent a block counts as stall
 }
 
 test "the operator sees how many reads were shared" {
-  with_server(alphabet, "", () => {
+  with_file(alphabet, "", () => {
     expect send("ann", "join\n") == send("bob", "join\n")
     expect send("ann", "ok 0\nok 1\nok 2\nok 3\nok 4\nok 5\nok 6\n") == "done\n"
     expect send("operator", "stats\n") == """
@@ -296,7 +288,7 @@ test "the operator sees how many reads were shared" {
 }
 
 test "a slow caller is moved, and gets each block once" {
-  with_server(alphabet, "--max-positions 2 --max-buffered 4 --max-unconfirmed 1", () => {
+  with_file(alphabet, "--max-positions 2 --max-buffered 4 --max-unconfirmed 1", () => {
     expect send("bob", "join\n") == frames([0])
     wait(10s)
     expect send("bob", "ok 0\n") == frames([1])
@@ -311,7 +303,7 @@ test "a slow caller is moved, and gets each block once" {
 }
 
 test "a caller who comes back after a restart is only sent what it lacks" {
-  with_server(alphabet, "", () => {
+  with_file(alphabet, "", () => {
     edition = send("ann", "info\n")
     kill()
     start([])
@@ -322,7 +314,7 @@ test "a caller who comes back after a restart is only sent what it lacks" {
 }
 
 test "a caller can only have blocks that the file has" {
-  with_server(alphabet, "", () => {
+  with_file(alphabet, "", () => {
     reply = write_bytes("ann", each("have 0 7\n", "have 3 2\n", "have 0 9999999999999\n"), 1s)
     expect reply.bytes() == "error bad_range\n" and reply.is_closed()
   })
@@ -337,21 +329,21 @@ test "limits that can't work are refused" {
       "--max-lag 0s",
       "--max-hold 0s",
     )
-    expect run_command("--listen 127.0.0.1:8090 --file dump {flags}").exit_code == 2
+    expect run_command("{listen} --file dump {flags}").exit_code == 2
   })
 }
 
 test "a file of too many blocks is refused, with the smallest block size that would do" {
   scenarios.run(main, autostart: false, () => {
     main_host().run_function(() => io.open_to_write("dump").resize(67_108_865))
-    server = scenarios.start_command("--listen 127.0.0.1:8090 --file dump --block-size 1")
+    server = scenarios.start_command("{listen} --file dump --block-size 1")
     expect server.wait_for_exit(1s) == 2 and server.stdout() == ""
     expect server.stderr().contains("--block-size has to be at least 2\n")
   })
 }
 
 test "the simulated disk takes time to seek" {
-  with_server(alphabet, "--seek-time 3s", () => {
+  with_file(alphabet, "--seek-time 3s", () => {
     expect send("ann", "have 1 5\njoin\n") == frames([0])
     expect write_bytes("ann", "", 2800ms).bytes() == "" and send("ann", "") == frames([6])
     expect send("operator", "stats\n").contains("\nseeks 1\n")
@@ -361,7 +353,7 @@ test "the simulated disk takes time to seek" {
 // Downloads the file, and stalls for a while on the first block.
 fn download_after_stall(stall: Duration, size: Size) -> List<u8> {
   var download = Download.new(), saved = List.filled(size, u8(0)), pause = stall
-  download.resume(net.connect("127.0.0.1", 8090), (offset, bytes) => {
+  download.resume(call_server(), (offset, bytes) => {
     _ = tasks.sleep(replace(edit pause, 20ms))
     for at, byte in bytes { saved[offset + at] = byte }
   })
@@ -369,17 +361,12 @@ fn download_after_stall(stall: Duration, size: Size) -> List<u8> {
   saved
 }
 
-fn count_in(stats: Str, name: Str) -> Int {
-  stats.lines().filter_map(line => (try line.strip_prefix("{name} ")).to_int()).first()
-    else panic("the stats have that count")
-}
-
 test "callers who stall at once all get the file, and the operator sees the limits kept" {
   contents = alphabet.repeat(each(1, 8))
   positions = each(1, 3)
   buffered = each(2 * positions, 4 * positions - 1, 60)
   limits = "--max-positions {positions} --max-buffered {buffered} --max-unconfirmed {each(1, 16)}"
-  with_server(contents, "{limits} --max-lag 300ms", () => main_host().run_function(() => {
+  with_file(contents, "{limits} --max-lag 300ms", () => main_host().run_function(() => {
     _ = tasks.all(
       () => tasks.each_index(5, i => {
         expect download_after_stall(500ms * i, contents.size) == contents.bytes
@@ -402,18 +389,16 @@ const large_block = 80_000
 
 // Serves twelve large blocks, and allows four in memory.
 fn with_large_blocks(flags: Str, scenario: fn()) {
-  arguments = "--listen 127.0.0.1:8090 --file dump --block-size {large_block} --max-buffered 4"
-  scenarios.run(
-    main,
-    settings: "{arguments} --max-lag 100ms {flags}".words().list(),
-    files: [("dump", List.filled(12 * large_block, u8('x')))],
+  with_file(
+    List.filled(12 * large_block, u8('x')),
+    "--block-size {large_block} --max-buffered 4 --max-lag 100ms {flags}",
     () => main_host().run_function(scenario),
   )
 }
 
 // Joins for one block, and reads nothing.
 fn stall_on(number: Size) -> net.Conn {
-  socket = net.connect("127.0.0.1", 8090)
+  socket = call_server()
   for other in 0..12 {
     if other != number { socket.add("have {other} {other}\n") }
   }
@@ -445,7 +430,7 @@ test "a busy caller isn't cut off or held up by stalled ones, who can resume" {
     var download = Download.new(), offsets = List<Size>()
     _ = tasks.all(
       () => {
-        download.resume(net.connect("127.0.0.1", 8090), (offset, _) => {
+        download.resume(call_server(), (offset, _) => {
           offsets.push(offset)
           if offsets.size == 2 { _ = tasks.sleep(5s) }
         }) catch _ {}
@@ -459,7 +444,7 @@ test "a busy caller isn't cut off or held up by stalled ones, who can resume" {
 
     // A Download fails if it's sent a block that it has.
     expect offsets.size == 2
-    download.resume(net.connect("127.0.0.1", 8090), (offset, _) => offsets.push(offset))
+    download.resume(call_server(), (offset, _) => offsets.push(offset))
     expect offsets.sorted() == List.filled_by(12, number => number * large_block)
   })
 }
@@ -467,7 +452,7 @@ test "a busy caller isn't cut off or held up by stalled ones, who can resume" {
 // No block takes longer than the allowed lag, a seek and a read of two.
 fn download_promptly() {
   var download = Download.new(), last_at = Clock.monotonic()
-  download.resume(net.connect("127.0.0.1", 8090), (_, _) => {
+  download.resume(call_server(), (_, _) => {
     expect Clock.monotonic() - replace(edit last_at, Clock.monotonic()) <= 100ms + 8ms + 80ms + 10ms
   })
 }
@@ -483,20 +468,15 @@ test "slow readers aren't cut off while there's room for their blocks" {
 test "a block only counts while it's written if it's over 64 KiB" {
   block_size = each(65_536, 65_537)
   limits = "--block-size {block_size} --max-positions 1 --max-buffered 4 --max-lag 100ms"
-  scenarios.run(
-    main,
-    settings: "--listen 127.0.0.1:8090 --file dump {limits}".words().list(),
-    files: [("dump", List.filled(12 * block_size, u8('x')))],
-    () => main_host().run_function(() => {
-      stalled = List.filled_by(7, number => stall_on(number))
-      callers = count_in(send("operator", "stats\n"), "callers")
-      expect callers == if block_size == 65_536 { stalled.size } else { 4 }
-    }),
-  )
+  with_file(List.filled(12 * block_size, u8('x')), limits, () => main_host().run_function(() => {
+    stalled = List.filled_by(7, number => stall_on(number))
+    callers = count_in(send("operator", "stats\n"), "callers")
+    expect callers == if block_size == 65_536 { stalled.size } else { 4 }
+  }))
 }
 
 test "a server of one file has no list, and nothing to open" {
-  with_server(alphabet, "", () => {
+  with_file(alphabet, "", () => {
     expect send("ann", each("list\n", "open dump\n")) == "error bad_line\n"
   })
 }

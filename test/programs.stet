@@ -27,7 +27,7 @@ pub fn server_command(flags: Str) -> exec.Command {
   exec.any_program(program, arguments.words().map(word => copy word))
 }
 
-pub fn with_server<E>(flags: Str, check: fn() fails E) {
+pub fn with_built_server<E>(flags: Str, check: fn() fails E) {
   command = server_command(flags)
   :started(server) = exec.start(command, exec.Start { output: :pipe, error: :inherit })
     else panic("the server didn't start")

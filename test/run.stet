@@ -10,7 +10,7 @@ import tasks
 import unix
 import server/listener
 import /share/download { Download }
-import ./programs { connect, fetch_command, read_stats, server_command, with_server }
+import ./programs { connect, fetch_command, read_stats, server_command, with_built_server }
 
 const caller_count = 300
 
@@ -20,7 +20,7 @@ fn main() {
   io.save("dump", contents, durable: false)
 
   serve_a_crowd(contents)
-  with_server("--file dump --block-size {16 << 20}", () => check_fetch(contents))
+  with_built_server("--file dump --block-size {16 << 20}", () => check_fetch(contents))
   stall_on_the_largest_blocks()
   serve_the_end_of_a_terabyte()
   serve_the_most_blocks()
@@ -30,7 +30,7 @@ fn main() {
 }
 
 fn serve_a_crowd(contents: [u8]) {
-  with_server("--file dump --block-size 16384 --max-buffered 384 --max-lag 1s", () => {
+  with_built_server("--file dump --block-size 16384 --max-buffered 384 --max-lag 1s", () => {
     stalled = List.filled_by(10, _ => connect())
     for socket in stalled { socket.add("join\n") }
 
@@ -69,7 +69,7 @@ fn check_fetch(contents: [u8]) {
 fn stall_on_the_largest_blocks() {
   io.open_to_write("large").resize(8 << 24)
   flags = "--block-size {16 << 20} --max-buffered 4 --max-positions 2 --max-lag 100ms"
-  with_server("--file large --disk-rate 2000000000 {flags}", () => {
+  with_built_server("--file large --disk-rate 2000000000 {flags}", () => {
     stalled = List.filled_by(8, _ => connect())
     for number, socket in stalled {
       for other in 0..8 {
@@ -97,7 +97,7 @@ fn stall_on_the_largest_blocks() {
 // The file is sparse, so it takes no room.
 fn serve_the_end_of_a_terabyte() {
   io.open_to_write("huge").write_at(1 << 40, "the end")
-  with_server("--file huge", () => {
+  with_built_server("--file huge", () => {
     socket = connect()
     var connection = listener.wrap_outgoing(socket.id(), 30s)
     connection.send("have 0 16777215\njoin\n")
@@ -111,7 +111,7 @@ fn serve_the_end_of_a_terabyte() {
 fn serve_the_most_blocks() {
   file = io.open_to_write("sparse")
   file.resize(67_108_864)
-  with_server("--file sparse --block-size 1", () => {
+  with_built_server("--file sparse --block-size 1", () => {
     socket = connect()
     var connection = listener.wrap_outgoing(socket.id(), 30s)
     connection.send("join\n")
@@ -138,7 +138,7 @@ fn share_two_positions(contents: [u8]) {
     file_details.set_times("six/{number}", FileTime.from_seconds(0), FileTime.from_seconds(0))
   }
 
-  with_server("--folder six --max-positions 2 --max-buffered 8 --max-hold 1ms", () => {
+  with_built_server("--folder six --max-positions 2 --max-buffered 8 --max-hold 1ms", () => {
     _ = tasks.all(
       () => loop {
         stats = read_stats()
@@ -169,7 +169,7 @@ fn serve_the_most_files() {
   io.make_folders("most")
   for name in names { io.save("most/{name}", name, durable: false) }
 
-  with_server("--folder most --seek-time 1ms", () => {
+  with_built_server("--folder most --seek-time 1ms", () => {
     if download.list(connect()).map(entry => entry.name) != names { panic("the list is wrong") }
     _ = tasks.map(names, max_tasks: 300, name => {
       var transfer = Download.new(name)
@@ -193,7 +193,7 @@ fn interrupt_fetch(contents: [u8]) {
   io.save("two/a", "small", durable: false)
   io.save("two/b", contents, durable: false)
 
-  with_server("--folder two --block-size 1024 --disk-rate 4000000", () => {
+  with_built_server("--folder two --block-size 1024 --disk-rate 4000000", () => {
     for signal in [unix.SignalKind.term, :kill] {
       enough = read_stats()["blocks_sent"] + 1000
       :started(process) = exec.start(fetch_command("--into resumed --all"), exec.Start {})
