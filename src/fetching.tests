@@ -2,42 +2,27 @@
 import file_details
 import io
 import server/scenarios {
-  HostProcess, TestHost, host, kill, listen_at, main_host, send_sigterm, start, wait, write_bytes,
+  HostProcess, host, kill, listen_at, main_host, send_sigterm, start, wait, write_bytes,
 }
 import /share/protocol
-import ./fetch/main as fetch
-import ./main as server
+import ./desk { desk, saved_names, start_fetch }
+import ./scene { contents_of, restart_server, send, with_server, with_three_files }
 
 with scenarios
 
 // Fifty different blocks and a short one, which the disk takes five seconds to read.
-const contents: Text = List.filled_by(50, n => n.zero_pad(4)).join("") + "!"
-const flags = "--listen 0.0.0.0:8090 --file dump --block-size 4 --disk-rate 40 --max-buffered 24"
+const contents: Text = contents_of("0", 201)
+const dump_flags = "--file dump --block-size 4 --disk-rate 40 --max-buffered 24"
 
-fn with_server(scenario: fn()) {
-  scenarios.run(
-    server.main,
-    settings: flags.words().list(),
-    files: [("dump", contents)],
-    other_programs: _ => fetch.main(),
-    scenario,
-  )
-}
-
-// The machine that fetch runs on.
-fn desk() -> TestHost { host("desk") }
-
-fn start_fetch(name: Str, port: Int = 8090) -> HostProcess {
-  desk().start_command("--from server:{port} --into . --name {name}", program: "fetch")
-}
+fn with_dump(scenario: fn()) { with_server(dump_flags, [("dump", contents)], scenario) }
 
 test "fetches that start at different times all get the file" {
-  with_server(() => {
+  with_dump(() => {
     desk().write_file("late.part", "x".repeat(999))
-    early = start_fetch("early")
+    early = start_fetch("--name early")
     wait(3s)
-    late = start_fetch("late")
-    expect start_fetch("early").wait_for_exit(1s) == 1  // That name is in use.
+    late = start_fetch("--name late")
+    expect start_fetch("--name early").wait_for_exit(1s) == 1  // That name is in use.
     expect desk().read_file("early") is none
 
     expect early.wait_for_exit(3s) == 0 and desk().read_file("early") == contents
@@ -46,13 +31,13 @@ test "fetches that start at different times all get the file" {
 }
 
 test "a fetch that starts just as another of the same name ends leaves the finished file alone" {
-  with_server(() => {
-    early = start_fetch("copy")
+  with_dump(() => {
+    early = start_fetch("--name copy")
     wait(4s)
 
     // The late one opens the record, and the early one finishes before it gets any further.
     desk().set_disk_fault(:slow(3s))
-    late = start_fetch("copy")
+    late = start_fetch("--name copy")
     wait(100ms)
     desk().set_disk_fault(:ok)
     expect early.wait_for_exit(2s) == 0 and desk().read_file("copy") == contents
@@ -64,11 +49,11 @@ test "a fetch that starts just as another of the same name ends leaves the finis
 }
 
 test "however two fetches of one name overlap, the file is whole from when it first appears" {
-  with_server(() => {
-    early = start_fetch("copy")
+  with_dump(() => {
+    early = start_fetch("--name copy")
     wait(1s * each(0..7))
     desk().set_disk_fault(:slow(each(1ms, 1.5s, 6s)))
-    late = start_fetch("copy")
+    late = start_fetch("--name copy")
     wait(each(100ms, 2s))
     desk().set_disk_fault(:ok)
 
@@ -88,10 +73,10 @@ test "however two fetches of one name overlap, the file is whole from when it fi
 }
 
 test "a fetch doesn't write through a link that has its unfinished file's name" {
-  with_server(() => {
+  with_dump(() => {
     desk().write_file("thesis", "years of work")
     desk().run_function(() => file_details.make_symlink(each("thesis", "missing"), "copy.part"))
-    process = start_fetch("copy")
+    process = start_fetch("--name copy")
     wait(10s)
     expect desk().read_file("thesis") == "years of work" and desk().read_file("missing") is none
     expect process.exit_code() == 1 and process.stderr().contains("link")
@@ -99,8 +84,8 @@ test "a fetch doesn't write through a link that has its unfinished file's name" 
 }
 
 test "a fetch carries on where it was after the server restarts" {
-  with_server(() => {
-    process = start_fetch("copy")
+  with_dump(() => {
+    process = start_fetch("--name copy")
     wait(4s)
     if each(true, false) { kill() } else { send_sigterm() }
     start([])
@@ -109,8 +94,8 @@ test "a fetch carries on where it was after the server restarts" {
 }
 
 test "a fetch doesn't resume into a different file" {
-  with_server(() => {
-    process = start_fetch("copy")
+  with_dump(() => {
+    process = start_fetch("--name copy")
     wait(2s)
     kill()
     main_host().run_function(() => io.open_to_write("dump").write_at(0, "new!"))
@@ -133,8 +118,8 @@ fn restart_on(replacement: [u8]) {
 }
 
 test "a fetch doesn't resume into a different file that has the same size and time" {
-  with_server(() => {
-    process = start_fetch("copy")
+  with_dump(() => {
+    process = start_fetch("--name copy")
     wait(2s)
     restart_on(each("1{contents[1..]}", contents.replace("!", "?")))
     expect process.wait_for_exit(1m) == 1 and process.stderr().contains("file changed")
@@ -143,9 +128,9 @@ test "a fetch doesn't resume into a different file that has the same size and ti
 }
 
 test "a fetch resumes into an exact copy that has the same time" {
-  with_server(() => {
+  with_dump(() => {
     edition = write_bytes("before", "info\n", 1s).bytes()
-    process = start_fetch("copy")
+    process = start_fetch("--name copy")
     wait(2s)
     restart_on(contents)
     expect write_bytes("after", "info\n", 1s).bytes() == edition
@@ -154,52 +139,48 @@ test "a fetch resumes into an exact copy that has the same time" {
 }
 
 test "a fetch doesn't resume if the same file is cut into different blocks" {
-  with_server(() => {
-    process = start_fetch("copy")
+  with_dump(() => {
+    process = start_fetch("--name copy")
     wait(1.5s)
-    kill()
-    start(
-      flags.replace("--block-size 4", each("--block-size 8", "--block-size 2"))
-        .words()
-        .map(word => copy word)
-    )
+    restart_server(dump_flags.replace("--block-size 4", each("--block-size 8", "--block-size 2")))
     expect process.wait_for_exit(1m) == 1 and process.stderr().contains("file changed")
     expect desk().read_file("copy") is none
   })
 }
 
 test "an empty file is served for as long as it stays empty" {
-  with_server(() => {
+  with_dump(() => {
     restart_on("")
     since = scenarios.checkpoint()
     wait(1m)
-    expect start_fetch("copy").wait_for_exit(1s) == 0 and desk().read_file("copy") == ""
+    expect start_fetch("--name copy").wait_for_exit(1s) == 0 and desk().read_file("copy") == ""
 
     main_host().run_function(() => io.open_to_write("dump").write_at(0, contents))
     wait(2s)
     expect since.exit_codes(on: main_host()) == [1] and since.was_logged("the file can't be served")
 
     desk().write_file("copy", "a good dump")
-    expect start_fetch("copy").wait_for_exit(2m) == 1 and desk().read_file("copy") == "a good dump"
+    expect start_fetch("--name copy").wait_for_exit(2m) == 1
+      and desk().read_file("copy") == "a good dump"
   })
 }
 
 test "a fetch that has no room for all of the file doesn't save it" {
-  with_server(() => {
+  with_dump(() => {
     // There's room for every block but the last, or for fewer.
     room = each(contents.size - 1, contents.size - 5, 0)
     desk().edit_disk(disk => { disk.free_bytes = room })
-    process = start_fetch("copy")
+    process = start_fetch("--name copy")
     expect process.wait_for_exit(1h) == 1 and desk().read_file("copy") is none
   })
 }
 
 test "a power cut just after the file appears leaves it whole or missing" {
-  with_server(() => {
+  with_dump(() => {
     // A rename syncs the file too, but not one that the umask keeps it from opening.
     umask = each(0o022, 0o777)
     desk().edit_disk(disk => { disk.default_umask = umask })
-    expect start_fetch("copy").wait_for_exit(1m) == 0
+    expect start_fetch("--name copy").wait_for_exit(1m) == 0
 
     // Each seed keeps different parts of what wasn't synced.
     seed = each(0..6)
@@ -209,16 +190,16 @@ test "a power cut just after the file appears leaves it whole or missing" {
 }
 
 test "a fetch gives up on a server that stays down" {
-  with_server(() => {
-    process = start_fetch("copy", port: 9000)
+  with_dump(() => {
+    process = start_fetch("--name copy", port: 9000)
     expect process.wait_for_exit(30s) is none and process.wait_for_exit(1m) == 1
   })
 }
 
 test "a fetch gives up on a server that takes its calls and never answers" {
-  with_server(() => {
+  with_dump(() => {
     listen_at("mute", 9000)
-    process = start_fetch("copy", port: 9000)
+    process = start_fetch("--name copy", port: 9000)
     expect process.wait_for_exit(90m) is none and process.wait_for_exit(20m) == 1
   })
 }
@@ -227,28 +208,22 @@ test "a fetch waits for blocks that it missed, though the lap takes two hours" {
   // The disk reads a block a minute, and there's no other position to move to.
   dump = "x".repeat(130 * 60)
   limits = "--block-size 60 --disk-rate 1 --max-positions 1 --max-buffered 2"
-  scenarios.run(
-    server.main,
-    settings: "--listen 0.0.0.0:8090 --file dump {limits}".words().list(),
-    files: [("dump", dump)],
-    other_programs: _ => fetch.main(),
-    () => {
-      early = start_fetch("copy")
-      expect early.wait_for_exit(2h) is none
+  with_server("--file dump {limits}", [("dump", dump)], () => {
+    early = start_fetch("--name copy")
+    expect early.wait_for_exit(2h) is none
 
-      // The group goes on without the early one, and then reads the beginning for the late one.
-      late = host("laptop").start_command("--from server:8090 --into .", program: "fetch")
-      desk().pause(5m)
-      expect early.wait_for_exit(3h) == 0 and desk().read_file("copy") == dump
-      expect late.exit_code() == 0
-    },
-  )
+    // The group goes on without the early one, and then reads the beginning for the late one.
+    late = start_fetch(machine: "laptop")
+    desk().pause(5m)
+    expect early.wait_for_exit(3h) == 0 and desk().read_file("copy") == dump
+    expect late.exit_code() == 0
+  })
 }
 
 test "a fetch asks again for a damaged block, and doesn't believe an early done" {
-  with_server(() => {
+  with_dump(() => {
     listen_at("liar", 9000)
-    process = start_fetch("copy", port: 9000)
+    process = start_fetch("--name copy", port: 9000)
     expect write_bytes("liar", "", 1s).bytes() == "info\n"
     expect write_bytes("liar", "file 8 4 2 v1\n", 1s).bytes() == "join\n"
 
@@ -263,9 +238,9 @@ test "a fetch asks again for a damaged block, and doesn't believe an early done"
 }
 
 test "a fetch refuses a block that's repeated, outside the file or the wrong size" {
-  with_server(() => {
+  with_dump(() => {
     listen_at("liar", 9000)
-    process = start_fetch("copy", port: 9000)
+    process = start_fetch("--name copy", port: 9000)
     expect write_bytes("liar", "", 1s).bytes() == "info\n"
     expect write_bytes("liar", "file 8 4 2 v1\n", 1s).bytes() == "join\n"
     expect write_bytes("liar", protocol.block_frame(1, "efgh"), 1s).bytes() == "ok 1\n"
@@ -278,9 +253,9 @@ test "a fetch refuses a block that's repeated, outside the file or the wrong siz
 }
 
 test "a fetch that has every block saves the file, though the server stops before it says done" {
-  with_server(() => {
+  with_dump(() => {
     listen_at("fickle", 9000)
-    process = start_fetch("copy", port: 9000)
+    process = start_fetch("--name copy", port: 9000)
     expect write_bytes("fickle", "", 1s).bytes() == "info\n"
     expect write_bytes("fickle", "file 4 4 1 v1\n", 1s).bytes() == "join\n"
     expect write_bytes("fickle", protocol.block_frame(0, "abcd"), 1s).bytes() == "ok 0\n"
@@ -334,8 +309,8 @@ fn play_session(session: Session, sent: Size) -> Size {
 test "a fetch saves the file exactly if it's sent every block, whatever the waits and breaks" (
   sessions: Sessions,
 ) {
-  with_server(() => {
-    process = start_fetch("copy", port: 9000)
+  with_dump(() => {
+    process = start_fetch("--name copy", port: 9000)
     var sent: Size = 0
     for session in sessions {
       if sent < 3 { sent = play_session(session, sent) }
@@ -349,31 +324,16 @@ test "a fetch saves the file exactly if it's sent every block, whatever the wait
   })
 }
 
-// Each file takes the disk two seconds, and no two have a block in common.
-fn contents_of(name: Str) -> Text { List.filled_by(20, n => "{name}{n.zero_pad(3)}").join("") }
+// Each file takes the disk two seconds.
+const small_size = 80
 
-const folder_flags =
-  "--listen 0.0.0.0:8090 --folder dump --block-size 4 --disk-rate 40 --max-buffered 24"
-
-fn with_folder(more_flags: Str, scenario: fn()) {
-  (a, b, c) = (contents_of("a"), contents_of("b"), contents_of("c"))
-  scenarios.run(
-    server.main,
-    settings: "{folder_flags} {more_flags}".words().list(),
-    files: [("dump/a", a), ("dump/b", b), ("dump/c", c)],
-    other_programs: _ => fetch.main(),
-    scenario,
-  )
+fn with_small_files(more_flags: Str, scenario: fn()) {
+  flags = "--folder dump --block-size 4 --disk-rate 40 --max-buffered 24 {more_flags}"
+  with_three_files(flags, small_size, scenario)
 }
-
-fn start_with(choices: Str, port: Int = 8090) -> HostProcess {
-  desk().start_command("--from server:{port} --into . {choices}", program: "fetch")
-}
-
-fn saved_names() -> List<Text> { desk().run_function(() => io.list_names(".")) }
 
 test "fetch lists a folder, with or without somewhere to save" {
-  with_folder("", () => {
+  with_small_files("", () => {
     outcome =
       desk().run_command("--from server:8090 --list {each("", "--into .")}", program: "fetch")
     expect outcome.exit_code == 0 and outcome.stdout == "a 80\nb 80\nc 80\n"
@@ -381,20 +341,20 @@ test "fetch lists a folder, with or without somewhere to save" {
 }
 
 test "fetch gets a file under its own name or another, and resumes after a restart" {
-  with_folder("", () => {
-    processes = [start_with("--get b"), start_with("--get c --name copy")]
+  with_small_files("", () => {
+    processes = [start_fetch("--get b"), start_fetch("--get c --name copy")]
     wait(2s)
     kill()
     start([])
     for process in processes { expect process.wait_for_exit(1m) == 0 }
     expect saved_names() == ["b", "copy"]
-    expect desk().read_file("b") == contents_of("b")
-      and desk().read_file("copy") == contents_of("c")
+    expect desk().read_file("b") == contents_of("b", small_size)
+      and desk().read_file("copy") == contents_of("c", small_size)
   })
 }
 
 test "fetch says at once why it can't have what it asked a folder for" {
-  with_folder("", () => {
+  with_small_files("", () => {
     (choices, reason) = each(
       ("--get nothing", "doesn't have that file"),
       ("", "has a folder"),
@@ -403,23 +363,23 @@ test "fetch says at once why it can't have what it asked a folder for" {
       ("--get a.part --name a", "naming rule"),
       ("--get a --name .a", "naming rule"),
     )
-    process = start_with(choices)
+    process = start_fetch(choices)
     expect process.wait_for_exit(200ms) == 1 and process.stderr().contains(reason)
     expect saved_names().is_empty()
   })
 }
 
 test "fetch says at once that a server of one file has no folder" {
-  with_server(() => {
-    process = start_with(each("--list", "--get dump", "--all"))
+  with_dump(() => {
+    process = start_fetch(each("--list", "--get dump", "--all"))
     expect process.wait_for_exit(200ms) == 1 and process.stderr().contains("no folder")
     expect saved_names().is_empty()
   })
 }
 
 test "fetch refuses options that don't go together" {
-  with_folder("", () => {
-    expect start_with(each("--list --get a", "--list --all", "--get a --all", "--all --name a"))
+  with_small_files("", () => {
+    expect start_fetch(each("--list --get a", "--list --all", "--get a --all", "--all --name a"))
         .wait_for_exit(1s)
       == 2
     expect desk()
@@ -429,9 +389,9 @@ test "fetch refuses options that don't go together" {
 }
 
 test "fetch believes nothing of a list that has a bad name, or too many" {
-  with_server(() => {
+  with_dump(() => {
     listen_at("liar", 9000)
-    process = start_with(each("--list", "--all"), port: 9000)
+    process = start_fetch(each("--list", "--all"), port: 9000)
     expect write_bytes("liar", "", 1s).bytes() == "list\n"
     lines: List<Text> = ["entry ../x 1 0\n", "entry a.part 1 0\n", "entry b 1 0\n".repeat(1000)]
     expect write_bytes("liar", "entry a 1 0\n{each(lines)}end\n", 1s).bytes() == ""
@@ -443,18 +403,16 @@ test "fetch keeps its file's place in a line that takes far longer than ten minu
   // The disk reads a block in four seconds, so the other files each keep it for their whole hold.
   busy = "x".repeat(20_000)
   limits = "--block-size 4 --disk-rate 1 --max-positions 1 --max-buffered 2 --max-hold 11m"
-  scenarios.run(
-    server.main,
-    settings: "--listen 0.0.0.0:8090 --folder dump {limits}".words().list(),
-    files: [("dump/a", busy), ("dump/b", busy), ("dump/c", busy), ("dump/mine", "abcd")],
-    other_programs: _ => fetch.main(),
+  with_server(
+    "--folder dump {limits}",
+    [("dump/a", busy), ("dump/b", busy), ("dump/c", busy), ("dump/mine", "abcd")],
     () => {
       for name in ["a", "b", "c"] {
-        _ = start_with("--get {name}")
+        _ = start_fetch("--get {name}")
         wait(1s)
       }
 
-      process = start_with("--get mine")
+      process = start_fetch("--get mine")
       expect process.wait_for_exit(32m) is none and process.wait_for_exit(2m) == 0
       expect desk().read_file("mine") == "abcd"
     },
@@ -471,15 +429,18 @@ fn order_saved_by(process: HostProcess) -> List<Text> {
     }
   }
 
-  for name in order { expect desk().read_file(name) == contents_of(name) }
+  for name in order {
+    expect desk().read_file(name) == contents_of(name, small_size)
+  }
+
   order
 }
 
 test "fetch --all next takes the file that has the most callers just then, or the first by name" {
-  with_folder("", () => {
+  with_small_files("", () => {
     joins_late = each(false, true)
     if not joins_late { _ = write_bytes("slow", "open c\njoin\n", 1s) }
-    process = start_with("--all")
+    process = start_fetch("--all")
     wait(500ms)
     if joins_late { _ = write_bytes("slow", "open c\njoin\n", 1s) }
 
@@ -489,9 +450,9 @@ test "fetch --all next takes the file that has the most callers just then, or th
 }
 
 test "fetch --all goes on after a file is withdrawn, and then names it" {
-  with_folder("", () => {
+  with_small_files("", () => {
     (lost, kept) = each(("b", "a"), ("a", "b"))
-    process = start_with("--all")
+    process = start_fetch("--all")
     wait(1s)
     main_host().run_function(() => io.open_to_write("dump/{lost}").write_at(0, "new!"))
 
@@ -499,14 +460,14 @@ test "fetch --all goes on after a file is withdrawn, and then names it" {
     unfinished: List<Text> = if lost == "a" { [".a.got", "a.part"] } else { [] }
     expect saved_names() == (unfinished + [".{kept}.got", ".c.got", kept, "c"]).sorted()
     expect process.exit_code() == 1 and process.stderr().ends_with("not saved: {lost}\n")
-    expect write_bytes("operator", "list\n", 1s).bytes() == "entry {kept} 80 0\nentry c 80 0\nend\n"
-    expect write_bytes("operator", "stats\n", 1s).bytes().utf8_lossy().count("\nname ") == 3
+    expect send("operator", "list\n") == "entry {kept} 80 0\nentry c 80 0\nend\n"
+    expect send("operator", "stats\n").count("\nname ") == 3
   })
 }
 
 test "fetch --all goes on after a file changes, and leaves out one that wasn't first listed" {
-  with_folder("", () => {
-    process = start_with("--all")
+  with_small_files("", () => {
+    process = start_fetch("--all")
     wait(1s)
     kill()
     for name in ["a", "d"] { main_host().write_file("dump/{name}", "new!") }
@@ -518,15 +479,16 @@ test "fetch --all goes on after a file changes, and leaves out one that wasn't f
 }
 
 test "several fetches of a whole folder share one position, however short the hold" {
-  with_folder("--max-positions 1 --max-hold 1ms", () => {
+  with_small_files("--max-positions 1 --max-hold 1ms", () => {
     names: List<Text> = ["a", "b", "c"]
-    processes = names.map(
-      name => host(name).start_command("--from server:8090 --into . --all", program: "fetch")
-    ) + names.map(name => start_with("--get {name}"))
+    processes = names.map(name => start_fetch("--all", machine: name))
+      + names.map(name => start_fetch("--get {name}"))
     for process in processes { expect process.wait_for_exit(1m) == 0 }
     for name in names {
-      expect desk().read_file(name) == contents_of(name)
-      for other in names { expect host(other).read_file(name) == contents_of(name) }
+      expect desk().read_file(name) == contents_of(name, small_size)
+      for other in names {
+        expect host(other).read_file(name) == contents_of(name, small_size)
+      }
     }
   })
 }

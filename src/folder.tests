@@ -7,7 +7,7 @@ import server/scenarios { checkpoint, main_host, start_command, wait, write_byte
 import /share/download { Download, Refusal }
 import /share/protocol
 import ./main as server
-import ./scene { call_server, count_in, listen, narrow, send }
+import ./scene { call_server, contents_of, count_in, listen, narrow, send }
 
 with scenarios
 
@@ -269,11 +269,6 @@ test "a file that can't be read at start-up is left out" {
 
 // The tests from here on have a thousandth of the real sizes and rates, and so the real times.
 const scaled = "--block-size 64"
-
-// No two blocks are alike, in one file or in two whose names differ in their first letter.
-fn contents_of(name: Str, size: Size) -> Text {
-  List.filled_by(size / 8, n => "{name[..1]}{n.zero_pad(7)}").join("")
-}
 
 fn with_files(files: [(Str, Size)], flags: Str, scenario: fn()) {
   with_folder(

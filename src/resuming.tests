@@ -4,43 +4,18 @@ import io
 import sim
 import system { FileTime }
 import unix
-import server/scenarios { HostProcess, TestHost, host, kill, main_host, start, wait, write_bytes }
-import ./fetch/main as fetch
-import ./main as server
+import server/scenarios { kill, main_host, start, wait, write_bytes }
+import ./desk { desk, files_in, holds_only, saved_names, start_fetch }
+import ./scene {
+  contents_of, count_in, restart_server, send, start_second_server, with_three_files,
+}
 
 with scenarios
 
-// Ninety-nine blocks and a short one, which no other file has. The disk reads ten in a second.
-fn contents_of(name: Str) -> Text {
-  List.filled_by(99, n => "{name}{n.zero_pad(3)}").join("") + "!"
-}
-
-const flags = "--block-size 4 --disk-rate 40 --max-buffered 8"
-const file_flags = "--listen 0.0.0.0:8090 --file dump/a {flags}"
-const folder_flags = "--listen 0.0.0.0:8090 --folder dump {flags}"
-
-fn with_server(settings: Str, scenario: fn()) {
-  (a, b, c) = (contents_of("a"), contents_of("b"), contents_of("c"))
-  scenarios.run(
-    server.main,
-    settings: settings.words().list(),
-    files: [("dump/a", a), ("dump/b", b), ("dump/c", c)],
-    other_programs: _ => fetch.main(),
-    scenario,
-  )
-}
-
-fn restart_server(settings: Str) {
-  kill()
-  start(settings.words().map(word => copy word))
-}
-
-// The machine that fetch runs on.
-fn desk() -> TestHost { host("desk") }
-
-fn start_fetch(choices: Str = "", port: Int = 8090) -> HostProcess {
-  desk().start_command("--from server:{port} --into . {choices}", program: "fetch")
-}
+// Each file has a hundred blocks, and the disk reads ten in a second.
+const pace = "--block-size 4 --disk-rate 40 --max-buffered 8"
+const file_flags = "--file dump/a {pace}"
+const folder_flags = "--folder dump {pace}"
 
 // Runs fetch for that long, and returns what it logged.
 fn kill_after(time: Duration, choices: Str = "") -> Text {
@@ -53,7 +28,7 @@ fn kill_after(time: Duration, choices: Str = "") -> Text {
 
 // Runs fetch until it succeeds, and returns what it logged.
 fn finish(choices: Str = "", port: Int = 8090) -> Text {
-  process = start_fetch(choices, port)
+  process = start_fetch(choices, port: port)
   expect process.wait_for_exit(5m) == 0
   process.stderr()
 }
@@ -65,33 +40,25 @@ fn blocks_kept(log: Str, name: Str = "dump") -> Int {
 }
 
 fn stats() -> Text {
-  reply = write_bytes("operator", "stats\n", 1s).bytes().utf8_lossy()
+  reply = send("operator", "stats\n")
   scenarios.close("operator")
   reply
 }
 
-fn blocks_sent() -> Int {
-  stats().cut_text("blocks_sent ").1?.words().first()?.to_int() else panic("there's no such count")
-}
-
-fn saved_names() -> List<Text> { desk().run_function(() => io.list_names(".")) }
-
-fn has_only(name: Str, contents: Str) -> Bool {
-  saved_names() == [name] and desk().read_file(name) == contents
-}
+fn blocks_sent() -> Int { count_in(stats(), "blocks_sent") }
 
 test "a fetch that was killed is only sent the blocks that it lacks" {
-  with_server(file_flags, () => {
+  with_three_files(file_flags, () => {
     expect kill_after(7s) == "" and saved_names() == [".dump.got", "dump.part"]
     sent = blocks_sent()
     kept = blocks_kept(finish())
     expect kept >= 67 and blocks_sent() == sent + 100 - kept
-    expect has_only("dump", contents_of("a"))
+    expect holds_only(".", "dump", contents_of("a"))
   })
 }
 
 test "a fetch gets further with each run, whichever signal ends it" {
-  with_server(folder_flags, () => {
+  with_three_files(folder_flags, () => {
     var logs = List<Text>()
     for signal in [unix.SignalKind.int, :term, :kill] {
       process = start_fetch("--get a --name mine")
@@ -104,13 +71,13 @@ test "a fetch gets further with each run, whichever signal ends it" {
     logs.push(finish("--get a --name mine"))
     kept = logs[1..].map(log => blocks_kept(log, "mine"))
     expect logs[0] == "" and 0 < kept[0] < kept[1] < kept[2]
-    expect has_only("mine", contents_of("a"))
+    expect holds_only(".", "mine", contents_of("a"))
   })
 }
 
 test "a fetch that has both ends of the file is only sent the middle" {
-  with_server(file_flags, () => {
-    _ = host("laptop").start_command("--from server:8090 --into .", program: "fetch")
+  with_three_files(file_flags, () => {
+    _ = start_fetch(machine: "laptop")
     wait(6s)
     _ = kill_after(7s)
     saved = desk().read_file("dump.part") else panic("there's no unfinished file")
@@ -119,36 +86,36 @@ test "a fetch that has both ends of the file is only sent the middle" {
     sent = blocks_sent()
     kept = blocks_kept(finish())
     expect kept >= 67 and blocks_sent() == sent + 100 - kept
-    expect has_only("dump", contents_of("a"))
+    expect holds_only(".", "dump", contents_of("a"))
   })
 }
 
 test "a fetch that gave up carries on from another port" {
-  with_server(file_flags, () => {
+  with_three_files(file_flags, () => {
     process = start_fetch()
     wait(5s)
     kill()
     expect process.wait_for_exit(2m) == 1
-    _ = main_host().start_command(file_flags.replace("8090", "9000"))
+    start_second_server(file_flags)
     wait(1s)
-    expect blocks_kept(finish(port: 9000)) >= 47 and has_only("dump", contents_of("a"))
+    expect blocks_kept(finish(port: 9000)) >= 47 and holds_only(".", "dump", contents_of("a"))
   })
 }
 
 test "a fetch starts from nothing if the server's file or its blocks have changed" {
-  with_server(file_flags, () => {
+  with_three_files(file_flags, () => {
     _ = kill_after(7s)
     replacement: Text? = each(contents_of("x"), contents_of("a") + "?", "a000", "", none)
     if replacement is some(contents) { main_host().write_file("dump/a", contents) }
     restart_server(
       if replacement is none { file_flags.replace("size 4", "size 8") } else { file_flags }
     )
-    expect finish() == "" and has_only("dump", replacement else contents_of("a"))
+    expect finish() == "" and holds_only(".", "dump", replacement else contents_of("a"))
   })
 }
 
 test "a fetch doesn't carry on with another of the folder's files that has the same version" {
-  with_server(folder_flags, () => {
+  with_three_files(folder_flags, () => {
     main_host().run_function(() => {
       modified = io.open("dump/a").stat().modified
       io.save("dump/b", contents_of("a"))
@@ -163,7 +130,7 @@ test "a fetch doesn't carry on with another of the folder's files that has the s
 }
 
 test "a fetch asks again for just the blocks that have been spoiled since" {
-  with_server(file_flags, () => {
+  with_three_files(file_flags, () => {
     _ = kill_after(5s)
     saved = desk().read_file("dump.part") else panic("there's no unfinished file")
     had = saved.size / 4
@@ -174,17 +141,17 @@ test "a fetch asks again for just the blocks that have been spoiled since" {
     )
 
     desk().write_file("dump.part", edited)
-    expect blocks_kept(finish()) == left and has_only("dump", contents_of("a"))
+    expect blocks_kept(finish()) == left and holds_only(".", "dump", contents_of("a"))
   })
 }
 
 test "a fetch starts from nothing if the unfinished file or its record is lost" {
-  with_server(file_flags, () => {
+  with_three_files(file_flags, () => {
     _ = kill_after(5s)
     lost = each("dump.part", ".dump.got")
     desk().run_function(() => io.remove("./{lost}"))
     if each(true, false) { desk().write_file(lost, "x".repeat(999)) }
-    expect finish() == "" and has_only("dump", contents_of("a"))
+    expect finish() == "" and holds_only(".", "dump", contents_of("a"))
   })
 }
 
@@ -193,7 +160,7 @@ test "whatever is written over the record, a fetch saves the right file" (
   junk: List<u8>,
   is_cut: Bool,
 ) {
-  with_server(file_flags.replace("size 4", "size 40").replace("rate 40", "rate 400"), () => {
+  with_three_files(file_flags.replace("size 4", "size 40").replace("rate 40", "rate 400"), () => {
     _ = kill_after(600ms)
     desk().run_function(() => {
       record = io.open_to_write(".dump.got")
@@ -202,12 +169,12 @@ test "whatever is written over the record, a fetch saves the right file" (
     })
 
     _ = finish()
-    expect has_only("dump", contents_of("a"))
+    expect holds_only(".", "dump", contents_of("a"))
   })
 }
 
 test "a fetch doesn't keep another version's blocks because its record has only half changed" {
-  with_server(file_flags, () => {
+  with_three_files(file_flags, () => {
     _ = kill_after(5s)
     main_host().write_file("dump/a", contents_of("x"))
     restart_server(file_flags)
@@ -216,12 +183,12 @@ test "a fetch doesn't keep another version's blocks because its record has only 
     edition = write_bytes("operator", "info\n", 1s).bytes()
     desk().run_function(() => io.open_to_write(".dump.got")
       .write_at(0, concat(["midway fetch 1\n\n", edition])))
-    expect finish() == "" and has_only("dump", contents_of("x"))
+    expect finish() == "" and holds_only(".", "dump", contents_of("x"))
   })
 }
 
 test "a fetch doesn't write through a link that has its record's name" {
-  with_server(file_flags, () => {
+  with_three_files(file_flags, () => {
     desk().write_file("thesis", "years of work")
     desk().run_function(() => file_details.make_symlink(each("thesis", "missing"), ".dump.got"))
     expect finish() == "" and saved_names() == ["dump", "thesis"]
@@ -230,48 +197,50 @@ test "a fetch doesn't write through a link that has its record's name" {
 }
 
 test "a fetch carries on though the server hangs up while it reads back what it has" {
-  with_server(file_flags, () => {
+  with_three_files(file_flags, () => {
     _ = kill_after(5s)
 
     // By its thirtieth file operation, it has been told the version and is reading the blocks.
     (log, _) = sim.pause_at_file_operation(30, 5m, () => finish(), _ => wait(2m))
     (resuming, reason) = log.cut_text("trying again")
     expect reason is not none
-    expect blocks_kept(resuming) >= 47 and has_only("dump", contents_of("a"))
+    expect blocks_kept(resuming) >= 47 and holds_only(".", "dump", contents_of("a"))
   })
 }
 
 test "a fetch that ran out of room carries on once there is some" {
-  with_server(file_flags, () => {
+  with_three_files(file_flags, () => {
     desk().edit_disk(disk => { disk.free_bytes = 700 })
     expect start_fetch().wait_for_exit(1m) == 1
     desk().edit_disk(disk => { disk.free_bytes = 1_000_000 })
-    expect blocks_kept(finish()) >= 45 and has_only("dump", contents_of("a"))
+    expect blocks_kept(finish()) >= 45 and holds_only(".", "dump", contents_of("a"))
   })
 }
 
 test "a fetch carries on under the longest name that it could ever take" {
-  with_server(file_flags, () => {
+  with_three_files(file_flags, () => {
     name = "é".repeat(125)
     _ = kill_after(5s, "--name {name}")
-    expect blocks_kept(finish("--name {name}"), name) >= 47 and has_only(name, contents_of("a"))
+    expect blocks_kept(finish("--name {name}"), name) >= 47
+      and holds_only(".", name, contents_of("a"))
   })
 }
 
 test "a power cut takes at most two seconds of blocks" {
-  with_server(file_flags, () => {
+  with_three_files(file_flags, () => {
     desk().set_disk_fault(:slow(each(1ms, 200ms)))
     _ = start_fetch()
     wait(5s + 300ms * each(0..5))
     saved = desk().read_file("dump.part") else panic("there's no unfinished file")
     desk().power_loss()
     desk().start()
-    expect blocks_kept(finish()) >= saved.count("a") - 20 and has_only("dump", contents_of("a"))
+    expect blocks_kept(finish()) >= saved.count("a") - 20
+      and holds_only(".", "dump", contents_of("a"))
   })
 }
 
 test "blocks are synced even if no more follow them, or the run that stored them was killed" {
-  with_server(file_flags, () => {
+  with_three_files(file_flags, () => {
     process = start_fetch()
     wait(4.5s)
     restart_server(file_flags + " --seek-time 1m")
@@ -290,7 +259,7 @@ test "blocks are synced even if no more follow them, or the run that stored them
 }
 
 test "a fetch doesn't build on blocks that a failed sync has lost" {
-  with_server(file_flags, () => {
+  with_three_files(file_flags, () => {
     process = start_fetch()
     wait(each(500ms, 5s, 9.9s))
     desk().set_disk_fault(:error)
@@ -300,34 +269,35 @@ test "a fetch doesn't build on blocks that a failed sync has lost" {
     expect finish() == ""
     desk().power_loss()
     desk().start()
-    expect has_only("dump", contents_of("a"))
+    expect holds_only(".", "dump", contents_of("a"))
   })
 }
 
 test "a mistaken command doesn't undo a download" {
-  with_server(folder_flags, () => {
+  with_three_files(folder_flags, () => {
     _ = kill_after(5s, "--get a --name mine")
     mistake = each("--name mine", "--get aa --name mine")
     expect start_fetch(mistake).wait_for_exit(1s) == 1
     expect blocks_kept(finish("--get a --name mine"), "mine") >= 47
-    expect has_only("mine", contents_of("a"))
+    expect holds_only(".", "mine", contents_of("a"))
   })
 }
 
 test "a wrong port doesn't undo a download" {
-  with_server(folder_flags, () => {
+  with_three_files(folder_flags, () => {
     main_host().write_file("other/x", contents_of("x"))
-    _ = main_host().start_command(folder_flags.replace("8090", "9000").replace("dump", "other"))
+    start_second_server(folder_flags.replace("dump", "other"))
     _ = kill_after(7s, "--get a")
     before = files_in(".")
     expect start_fetch("--get a", port: 9000).wait_for_exit(1s) == 1 and files_in(".") == before
     expect blocks_kept(finish("--get a"), "a") >= 67
-    expect start_fetch("--get nothing").wait_for_exit(1s) == 1 and has_only("a", contents_of("a"))
+    expect start_fetch("--get nothing").wait_for_exit(1s) == 1
+      and holds_only(".", "a", contents_of("a"))
   })
 }
 
 test "a file that's withdrawn midway can be finished once it's served again" {
-  with_server(folder_flags, () => {
+  with_three_files(folder_flags, () => {
     process = start_fetch("--get a")
     wait(5s)
     modified = main_host().run_function(() => io.open("dump/a").stat().modified)
@@ -336,7 +306,7 @@ test "a file that's withdrawn midway can be finished once it's served again" {
 
     set_time_of_a(modified)
     restart_server(folder_flags)
-    expect blocks_kept(finish("--get a"), "a") >= 47 and has_only("a", contents_of("a"))
+    expect blocks_kept(finish("--get a"), "a") >= 47 and holds_only(".", "a", contents_of("a"))
   })
 }
 
@@ -345,7 +315,7 @@ fn set_time_of_a(time: FileTime) {
 }
 
 test "whatever a server refuses, and whenever, fetch keeps its files just if they hold a block" {
-  with_server(folder_flags, () => {
+  with_three_files(folder_flags, () => {
     // It's left with no block, one block, half of `a`, or all of it saved.
     time = each(50ms, 150ms, 5s, 12s)
     _ = kill_after(time, "--all")
@@ -373,7 +343,7 @@ fn has_whole(names: [Text]) -> Bool {
 }
 
 test "fetch --all passes over what it has saved, until it has once got to its end" {
-  with_server(folder_flags, () => {
+  with_three_files(folder_flags, () => {
     expect kill_after(18s, "--all") == ""
     log = finish("--all")
     expect log.starts_with("already have a\n")
@@ -387,7 +357,7 @@ test "fetch --all passes over what it has saved, until it has once got to its en
 }
 
 test "fetch --all says nothing of an empty file, unless it passes over it" {
-  with_server(folder_flags, () => {
+  with_three_files(folder_flags, () => {
     main_host().write_file("dump/Empty", "")
     restart_server(folder_flags)
     expect finish("--all") == "" and saved_names() == ["Empty", "a", "b", "c"]
@@ -399,7 +369,7 @@ test "fetch --all says nothing of an empty file, unless it passes over it" {
 }
 
 test "fetch --all doesn't pass over a file that has since been changed or removed here" {
-  with_server(folder_flags, () => {
+  with_three_files(folder_flags, () => {
     _ = kill_after(12s, "--all")
     whole = contents_of("a")
     edited: Text? = each(whole.replace("a050", "oops"), whole + "?", copy whole[..396], none)
@@ -417,7 +387,7 @@ test "fetch --all doesn't pass over a file that has since been changed or remove
 }
 
 test "fetch --all doesn't pass over a file that has since changed on the server" {
-  with_server(folder_flags, () => {
+  with_three_files(folder_flags, () => {
     _ = kill_after(12s, "--all")
     main_host().write_file("dump/a", contents_of("x"))
     restart_server(folder_flags)
@@ -427,7 +397,7 @@ test "fetch --all doesn't pass over a file that has since changed on the server"
 }
 
 test "a --get isn't passed over, and nor does it pass over what --all saved" {
-  with_server(folder_flags, () => {
+  with_three_files(folder_flags, () => {
     _ = kill_after(12s, "--all")
     sent = blocks_sent()
     expect finish("--get a") == "" and blocks_sent() == sent + 100
@@ -437,7 +407,7 @@ test "a --get isn't passed over, and nor does it pass over what --all saved" {
 }
 
 test "fetch --all forgets a saved file that's no longer listed, and leaves other files alone" {
-  with_server(folder_flags, () => {
+  with_three_files(folder_flags, () => {
     for name in ["...got", ".mail.got"] { desk().write_file(name, "years of letters") }
     _ = kill_after(5s, "--get c --name mine")
     _ = kill_after(12s, "--all")
@@ -449,7 +419,7 @@ test "fetch --all forgets a saved file that's no longer listed, and leaves other
 }
 
 test "fetch --all that lost a file to a change only fetches that one when it's run again" {
-  with_server(folder_flags, () => {
+  with_three_files(folder_flags, () => {
     process = start_fetch("--all")
     wait(1s)
     kill()
@@ -461,11 +431,11 @@ test "fetch --all that lost a file to a change only fetches that one when it's r
 }
 
 // Each file has four blocks, and takes a second.
-const quick_flags = "--listen 0.0.0.0:8090 --folder dump --block-size 100 --disk-rate 400"
+const quick_flags = "--folder dump --block-size 100 --disk-rate 400"
 
 test "whatever fails, running fetch again gets the files, and they outlast a power cut" {
   set_time_limit(120s)
-  with_server(quick_flags, () => {
+  with_three_files(quick_flags, () => {
     (choices, names) = each<(Str, List<Text>)>(("--get a", ["a"]), ("--all", ["a", "b", "c"]))
 
     simulate(() => {
@@ -483,7 +453,7 @@ test "whatever fails, running fetch again gets the files, and they outlast a pow
 }
 
 test "wherever fetch --all is killed, the next run has all but the block that was being stored" {
-  with_server(quick_flags, () => {
+  with_three_files(quick_flags, () => {
     operation = each(1..=300)
     process = start_fetch("--all")
     _ = sim.pause_at_file_operation(
@@ -523,7 +493,7 @@ type Runs = List<Run> where it.size <= 6
 test "however runs are interrupted, no wrong file appears, and the next gets them all" (
   runs: Runs,
 ) {
-  with_server(quick_flags, () => {
+  with_three_files(quick_flags, () => {
     for run in runs {
       process = start_fetch(if run.choice { "--all" } else { "--get b" })
       wait(100ms * run.time)
@@ -549,10 +519,6 @@ test "however runs are interrupted, no wrong file appears, and the next gets the
 
 // From here on, its files are meddled with while it's running.
 
-fn start_into(folder: Str, choices: Str = "", port: Int = 8090) -> HostProcess {
-  desk().start_command("--from server:{port} --into {folder} {choices}", program: "fetch")
-}
-
 fn make_folder(folder: Str) { desk().run_function(() => io.make_folders("./{folder}")) }
 
 // Moves `in` to `in.old`, and makes a new one.
@@ -561,65 +527,55 @@ fn replace_folder() {
   make_folder("in")
 }
 
-// The name and the contents of each file.
-fn files_in(folder: Path) -> Map<Text, List<u8>> {
-  desk()
-    .run_function(() => Map.of(io.list_names(folder), name => (name, io.read("{folder}/{name}"))))
-}
-
-fn holds_only(folder: Path, name: Str, contents: Str) -> Bool {
-  files_in(folder).keys() == [name] and desk().read_file("{folder}/{name}") == contents
-}
-
 const replaced_message = "is no longer the file that this fetch was writing"
 
 test "a fetch whose folder is moved aside leaves the new one alone, and can carry on in the old" {
-  with_server(file_flags, () => {
+  with_three_files(file_flags, () => {
     make_folder("in")
-    first = start_into("in")
+    first = start_fetch(into: "in")
     wait(4s)
     replace_folder()
-    second = start_into("in")
+    second = start_fetch(into: "in")
     expect first.wait_for_exit(1m) == 1 and first.stderr().contains(replaced_message)
     expect second.wait_for_exit(1m) == 0 and holds_only("in", "dump", contents_of("a"))
 
-    third = start_into("in.old")
+    third = start_fetch(into: "in.old")
     expect third.wait_for_exit(1m) == 0 and blocks_kept(third.stderr()) >= 37
     expect holds_only("in.old", "dump", contents_of("a"))
   })
 }
 
 test "a fetch whose --into is pointed at another folder leaves both alone" {
-  with_server(file_flags, () => {
-    _ = main_host().start_command(file_flags.replace("8090", "9000").replace("dump/a", "dump/b"))
+  with_three_files(file_flags, () => {
+    start_second_server(file_flags.replace("dump/a", "dump/b"))
     for folder in ["jan", "feb"] { make_folder(folder) }
     desk().run_function(() => file_details.make_symlink("jan", "current"))
-    first = start_into("current")
+    first = start_fetch(into: "current")
     wait(3s)
     desk().run_function(() => {
       io.remove("current")
       file_details.make_symlink("feb", "current")
     })
 
-    second = start_into("current", port: 9000)
+    second = start_fetch(into: "current", port: 9000)
     expect first.wait_for_exit(1m) == 1 and files_in("jan").keys() == [".dump.got", "dump.part"]
     expect second.wait_for_exit(1m) == 0 and holds_only("feb", "dump", contents_of("b"))
   })
 }
 
 test "a fetch whose files were deleted doesn't remove those of the next" {
-  with_server(file_flags, () => {
+  with_three_files(file_flags, () => {
     first = start_fetch()
     wait(2.5s)
     desk().run_function(() => for name in io.list_names(".") { io.remove("./{name}") })
     second = start_fetch()
     expect first.wait_for_exit(1m) == 1 and first.stderr().contains(replaced_message)
-    expect second.wait_for_exit(1m) == 0 and has_only("dump", contents_of("a"))
+    expect second.wait_for_exit(1m) == 0 and holds_only(".", "dump", contents_of("a"))
   })
 }
 
 test "a file that's spoiled during a run isn't saved, and the next run mends it" {
-  with_server(file_flags, () => {
+  with_three_files(file_flags, () => {
     process = start_fetch()
     wait(4s)
     is_cut = each(true, false)
@@ -631,7 +587,7 @@ test "a file that's spoiled during a run isn't saved, and the next run mends it"
     expect process.wait_for_exit(1m) == 1 and process.stderr().contains("run fetch again")
     expect saved_names() == [".dump.got", "dump.part"]
     expect blocks_kept(finish()) >= if is_cut { 59 } else { 99 }
-    expect has_only("dump", contents_of("a"))
+    expect holds_only(".", "dump", contents_of("a"))
   })
 }
 
@@ -651,7 +607,7 @@ fn moments_of_harm<T>(
     (exit_code, meddled) = sim.pause_at_file_operation(
       operation,
       1m,
-      () => start_into("in", choices).wait_for_exit(1m),
+      () => start_fetch(choices, into: "in").wait_for_exit(1m),
       _ => meddle(),
     )
 
@@ -660,7 +616,7 @@ fn moments_of_harm<T>(
 }
 
 // Each file has two blocks, and takes no time.
-const instant_flags = "--listen 0.0.0.0:8090 --folder dump --block-size 200"
+const instant_flags = "--folder dump --block-size 200"
 
 const their_names: List<Text> = [".a.got", "a.part"]
 
@@ -686,7 +642,7 @@ fn is_honest(exit_code: Int?, folder: Str) -> Bool {
 }
 
 test "whenever its folder is replaced, fetch leaves the new one's files alone" {
-  with_server(instant_flags, () => {
+  with_three_files(instant_flags, () => {
     harmful = moments_of_harm(
       each("--get a", "--all", "--get nothing --name a"),
       () => {
@@ -701,7 +657,7 @@ test "whenever its folder is replaced, fetch leaves the new one's files alone" {
 }
 
 test "fetch sees that its files were replaced, up to the very call that renames or removes each" {
-  with_server(instant_flags, () => {
+  with_three_files(instant_flags, () => {
     harmful = moments_of_harm(
       each("--get a", "--all", "--get nothing --name a"),
       play_another_fetch,
@@ -733,7 +689,7 @@ fn spoil(damage: Damage) {
 }
 
 test "fetch sees any damage to its file, up to the very call that renames it" {
-  with_server(instant_flags, () => {
+  with_three_files(instant_flags, () => {
     damage = each(Damage.all)
     harmful = moments_of_harm(
       "--get a",
@@ -741,7 +697,7 @@ test "fetch sees any damage to its file, up to the very call that renames it" {
       (exit_code, _) => {
         if exit_code == 0 { return holds_only("in", "a", contents_of("a")) }
         expect exit_code == 1 and desk().read_file("in/a") is none
-        expect start_into("in", "--get a").wait_for_exit(1m) == 0
+        expect start_fetch("--get a", into: "in").wait_for_exit(1m) == 0
         expect holds_only("in", "a", contents_of("a"))
         true
       },

@@ -1,0 +1,26 @@
+// Helpers for the tests that run the real fetch, on a simulated machine that's called the desk.
+import io
+import server/scenarios { HostProcess, TestHost, host }
+
+pub fn desk() -> TestHost { host("desk") }
+
+pub fn start_fetch(
+  choices: Str = "",
+  into: Str = ".",
+  port: Int = 8090,
+  machine: Str = "desk",
+) -> HostProcess {
+  host(machine).start_command("--from server:{port} --into {into} {choices}", program: "fetch")
+}
+
+pub fn saved_names() -> List<Text> { desk().run_function(() => io.list_names(".")) }
+
+// The name and the contents of each file.
+pub fn files_in(folder: Path) -> Map<Text, List<u8>> {
+  desk()
+    .run_function(() => Map.of(io.list_names(folder), name => (name, io.read("{folder}/{name}"))))
+}
+
+pub fn holds_only(folder: Path, name: Str, contents: Str) -> Bool {
+  files_in(folder).keys() == [name] and desk().read_file("{folder}/{name}") == contents
+}
