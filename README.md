@@ -185,6 +185,6 @@ No index, sum or division in the server's own code can fail, unless a counter ov
 - What the version depends on (src/dump.tests).
 - That a turn at the disk takes little work on a huge file, or beside 2,000 callers who are waiting (src/carousel.tests).
 - The rest of `fetch`, including `--all`, two at once, long waits, broken connections, a full disk and a power cut (src/fetching.tests).
-- Running `fetch` again after a kill, a power cut or a failing disk at any step, after a refusal, and after its files or the server's have changed. Replacing its folder or its files, or spoiling NAME.part, at any step of a run (src/resuming.tests). How much is ever unsynced (src/fetch/backlog.tests). One case isn't covered: if a sync fails, and `fetch` is killed or its folder is moved before it can remove NAME.part, the next run may trust blocks that are only in memory.
+- Running `fetch` again after a kill, a power cut or a failing disk at any step, after a refusal, and after its files or the server's have changed (src/resuming.tests). Replacing its folder or its files, or spoiling NAME.part, at any step of a run (src/meddling.tests). How much is ever unsynced (src/fetch/backlog.tests). One case isn't covered: if a sync fails, and `fetch` is killed or its folder is moved before it can remove NAME.part, the next run may trust blocks that are only in memory.
 - 300 callers on real sockets, callers who stall on the largest block, the most blocks, the end of a terabyte file, six files on two positions, 1,000 files, and a `fetch` that's killed and run again (test/run.stet).
 - Rule 15, on real sockets (slow/waiting.stet). That times the machine, so the gate doesn't run it. Build it with `-o tmp/waiting`, and in tmp run `PROGRAM=./main BIN=. PORT=9000 ./waiting`.

@@ -13,6 +13,19 @@ pub fn start_fetch(
   host(machine).start_command("--from server:{port} --into {into} {choices}", program: "fetch")
 }
 
+// Runs fetch until it succeeds, and returns what it logged.
+pub fn finish(choices: Str = "", port: Int = 8090) -> Text {
+  process = start_fetch(choices, port: port)
+  expect process.wait_for_exit(5m) == 0
+  process.stderr()
+}
+
+// The K of a log that only says `resuming NAME with K of 100 blocks`.
+pub fn blocks_kept(log: Str, name: Str = "dump") -> Int {
+  log.strip_prefix("resuming {name} with ")?.strip_suffix(" of 100 blocks\n")?.to_int()
+    else panic("fetch logged: {log}")
+}
+
 pub fn saved_names() -> List<Text> { desk().run_function(() => io.list_names(".")) }
 
 // The name and the contents of each file.

@@ -59,3 +59,8 @@ pub fn with_three_files(flags: Str, size: Size = usual_size, scenario: fn()) {
   (a, b, c) = (contents_of("a", size), contents_of("b", size), contents_of("c", size))
   with_server(flags, [("dump/a", a), ("dump/b", b), ("dump/c", c)], scenario)
 }
+
+// With these, each of the three has a hundred blocks, and the disk reads ten in a second.
+const pace = "--block-size 4 --disk-rate 40 --max-buffered 8"
+pub const file_flags = "--file dump/a {pace}"
+pub const folder_flags = "--folder dump {pace}"
