@@ -107,13 +107,6 @@ pub fn Download.is_complete(self) -> Bool {
 // Doesn't ask for these blocks, which an earlier download of the same edition has stored.
 pub fn Download.skip(edit self, blocks: BitSet) { @had.add_all(blocks) }
 
-// Opens the file and receives the rest of it, calling `store` with each block's offset and bytes.
-pub fn Download.resume<E>(edit self, socket: net.Conn, store: fn(Size, [u8]) fails E) {
-  opened = @open(socket)
-  layout = opened.edition.layout
-  @receive(opened, block => store(layout.offset_of(block.number), block.contents))
-}
-
 pub fn Download.open(edit self, socket: net.Conn) -> Opened {
   // A download never goes on with another version, size or block size.
   claim if old @edition is some(first) { @edition == first and (fails or result.edition == first) }

@@ -6,6 +6,7 @@ import tasks
 import server/scenarios { checkpoint, main_host, start_command, wait, write_bytes }
 import /share/download { Download, Refusal }
 import /share/protocol
+import /test/plain_caller { receive_rest }
 import ./main as server
 import ./scene { call_server, contents_of, count_in, listen, narrow, send }
 
@@ -287,7 +288,7 @@ fn download_file(name: Str, size: Size, block_time: Duration = 0s, stall: Durati
   start = Clock.monotonic()
   var transfer = Download.new(name), saved = List.filled(size, u8(0)), first: Duration? = none
   var longest_wait = 0s, ready_at = start
-  transfer.resume(call_server(), (offset, bytes) => {
+  receive_rest(edit transfer, call_server(), (offset, bytes) => {
     longest_wait = max(longest_wait, Clock.monotonic() - ready_at)
     pause = if first is none { stall } else { block_time }
     if first is none { first = Clock.monotonic() - start }

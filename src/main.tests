@@ -10,6 +10,7 @@ import server/scenarios {
 }
 import /share/download { Download }
 import /share/protocol
+import /test/plain_caller { receive_rest }
 import ./scene { call_server, count_in, listen, narrow, send, with_server }
 
 with scenarios
@@ -353,7 +354,7 @@ test "the simulated disk takes time to seek" {
 // Downloads the file, and stalls for a while on the first block.
 fn download_after_stall(stall: Duration, size: Size) -> List<u8> {
   var download = Download.new(), saved = List.filled(size, u8(0)), pause = stall
-  download.resume(call_server(), (offset, bytes) => {
+  receive_rest(edit download, call_server(), (offset, bytes) => {
     _ = tasks.sleep(replace(edit pause, 20ms))
     for at, byte in bytes { saved[offset + at] = byte }
   })
@@ -430,7 +431,7 @@ test "a busy caller isn't cut off or held up by stalled ones, who can resume" {
     var download = Download.new(), offsets = List<Size>()
     _ = tasks.all(
       () => {
-        download.resume(call_server(), (offset, _) => {
+        receive_rest(edit download, call_server(), (offset, _) => {
           offsets.push(offset)
           if offsets.size == 2 { _ = tasks.sleep(5s) }
         }) catch _ {}
@@ -444,7 +445,7 @@ test "a busy caller isn't cut off or held up by stalled ones, who can resume" {
 
     // A Download fails if it's sent a block that it has.
     expect offsets.size == 2
-    download.resume(call_server(), (offset, _) => offsets.push(offset))
+    receive_rest(edit download, call_server(), (offset, _) => offsets.push(offset))
     expect offsets.sorted() == List.filled_by(12, number => number * large_block)
   })
 }
@@ -452,7 +453,7 @@ test "a busy caller isn't cut off or held up by stalled ones, who can resume" {
 // No block takes longer than the allowed lag, a seek and a read of two.
 fn download_promptly() {
   var download = Download.new(), last_at = Clock.monotonic()
-  download.resume(call_server(), (_, _) => {
+  receive_rest(edit download, call_server(), (_, _) => {
     expect Clock.monotonic() - replace(edit last_at, Clock.monotonic()) <= 100ms + 8ms + 80ms + 10ms
   })
 }

@@ -10,6 +10,7 @@ import tasks
 import unix
 import server/listener
 import /share/download { Download }
+import ./plain_caller { receive_rest }
 import ./programs { connect, fetch_command, read_stats, server_command, with_built_server }
 
 const caller_count = 300
@@ -51,7 +52,7 @@ fn serve_a_crowd(contents: [u8]) {
 fn call(index: Int, contents: [u8]) {
   _ = tasks.sleep(5ms * index)
   var download = Download.new()
-  download.resume(connect(), (offset, bytes) => {
+  receive_rest(edit download, connect(), (offset, bytes) => {
     if bytes != contents[offset..offset + bytes.size] { panic("a block has the wrong bytes") }
     if index % 3 == 0 { _ = tasks.sleep(10ms) }
   })
@@ -88,7 +89,7 @@ fn stall_on_the_largest_blocks() {
     if stats["callers"] != 4 or stats["buffered"] != 4 { panic("the limit wasn't kept exactly") }
 
     var download = Download.new()
-    download.resume(connect(), (_, _) => {})
+    receive_rest(edit download, connect(), (_, _) => {})
   })
 
   io.remove("large")
@@ -149,7 +150,7 @@ fn share_two_positions(contents: [u8]) {
       () => tasks.each_index(24, index => {
         number = index % 6
         var download = Download.new("{number}")
-        download.resume(connect(), (offset, bytes) => {
+        receive_rest(edit download, connect(), (offset, bytes) => {
           if not contents[number + offset..].starts_with(bytes) {
             panic("a block is another file's")
           }
@@ -173,7 +174,7 @@ fn serve_the_most_files() {
     if download.list(connect()).map(entry => entry.name) != names { panic("the list is wrong") }
     _ = tasks.map(names, max_tasks: 300, name => {
       var transfer = Download.new(name)
-      transfer.resume(connect(), (_, bytes) => {
+      receive_rest(edit transfer, connect(), (_, bytes) => {
         if bytes != name.bytes { panic("a block is another file's") }
       })
     })
