@@ -5,8 +5,8 @@ import server/scenarios {
   HostProcess, host, kill, listen_at, main_host, send_sigterm, start, wait, write_bytes,
 }
 import /share/protocol
-import ./desk { desk, saved_names, start_fetch }
-import ./scene { contents_of, restart_server, send, with_server, with_three_files }
+import ./desk { desk, finish, holds_only, saved_names, start_fetch }
+import ./scene { contents_of, count_in, restart_server, send, with_server, with_three_files }
 
 with scenarios
 
@@ -350,6 +350,42 @@ test "fetch gets a file under its own name or another, and resumes after a resta
     expect saved_names() == ["b", "copy"]
     expect desk().read_file("b") == contents_of("b", small_size)
       and desk().read_file("copy") == contents_of("c", small_size)
+  })
+}
+
+// The server has the default options, and a folder with just `b`.
+fn with_one_block(scenario: fn()) {
+  with_server("--folder dump", [("dump/b", contents_of("b", 1000))], scenario)
+}
+
+test "a fetch whose file's name is taken by a folder keeps its download for the next run" {
+  with_one_block(() => {
+    desk().run_function(() => io.make_folders("b"))
+    expect start_fetch("--get b").wait_for_exit(1s) == 1
+    expect saved_names() == [".b.got", "b", "b.part"]
+
+    desk().run_function(() => io.remove("b"))
+    expect finish("--get b") == "resuming b with 1 of 1 blocks\n"
+    expect count_in(send("operator", "stats\n"), "blocks_sent") == 1
+    expect holds_only(".", "b", contents_of("b", 1000))
+  })
+}
+
+test "a fetch replaces a link that has its file's name, and not what that leads to" {
+  with_one_block(() => {
+    desk().write_file("thesis", "years of work")
+    desk().run_function(() => file_details.make_symlink("thesis", "b"))
+    expect start_fetch("--get b").wait_for_exit(1s) == 0
+    expect desk().run_function(() => io.stat_no_follow("b"))?.kind == :file
+    expect desk().read_file("b") == contents_of("b", 1000)
+    expect desk().read_file("thesis") == "years of work"
+  })
+}
+
+test "a fetch into a folder that doesn't exist fails at once, and creates nothing" {
+  with_one_block(() => {
+    expect start_fetch("--get b", into: "missing").wait_for_exit(1s) == 1
+    expect saved_names().is_empty()
   })
 }
 

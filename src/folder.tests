@@ -1,6 +1,7 @@
 // These tests run the real main on a folder, with a simulated network, disk and clock.
 import file_details
 import io
+import net
 import system
 import tasks
 import server/scenarios { checkpoint, main_host, start_command, wait, write_bytes }
@@ -74,6 +75,18 @@ test "a caller has to open a file that's being served" {
     reply = write_bytes("ann", "{line}\n", 1s)
     expect reply.bytes() == "error no_file\n" and reply.is_closed()
   })
+}
+
+test "a file is only opened by its whole name" {
+  with_folder(
+    "",
+    () => save("posts.7z", "abc"),
+    _ => {
+      reply = write_bytes("ann", "open {each("posts", "posts.7z.1", "7z")}\n", 1s)
+      expect reply.bytes() == "error no_file\n" and reply.is_closed()
+      expect send("bob", "open posts.7z\n").starts_with("file 3 65536 1 ")
+    },
+  )
 }
 
 test "opening a file forgets what the caller had, and each file has its own counts" {
@@ -265,6 +278,25 @@ test "a file that can't be read at start-up is left out" {
         expect process.exit_code() == 1
       }
     },
+  )
+}
+
+test "three stalled files ahead in line cost a caller a lag each, and no more" {
+  with_folder(
+    "--max-positions 1 --max-lag 500ms",
+    () => for name in ["a", "b", "c", "d"] { save(name, contents_of(name, 1000)) },
+    _ => main_host().run_function(() => {
+      var stalled = List<net.Conn>()
+      for name in ["a", "b", "c"] {
+        socket = call_server()
+        socket.add("open {name}\njoin\n")
+        stalled.push(socket)
+        wait(10ms)
+      }
+
+      expect download_file("d", 1000).first <= 2s
+      expect count_in(send("operator", "stats\n"), "callers") == stalled.size
+    }),
   )
 }
 

@@ -351,6 +351,13 @@ test "the simulated disk takes time to seek" {
   })
 }
 
+test "the simulated disk takes as long over a short block as over a whole one" {
+  with_file("x", "--block-size 1000000 --disk-rate 1000000", () => {
+    expect write_bytes("ann", "join\n", 990ms).bytes() == ""
+    expect write_bytes("ann", "", 20ms).bytes() == protocol.block_frame(0, "x")
+  })
+}
+
 // Downloads the file, and stalls for a while on the first block.
 fn download_after_stall(stall: Duration, size: Size) -> List<u8> {
   var download = Download.new(), saved = List.filled(size, u8(0)), pause = stall

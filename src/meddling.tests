@@ -2,6 +2,7 @@
 import file_details
 import io
 import sim
+import system { FileTime }
 import server/scenarios { wait }
 import ./desk { blocks_kept, desk, files_in, finish, holds_only, saved_names, start_fetch }
 import ./scene { contents_of, file_flags, start_second_server, with_three_files }
@@ -77,6 +78,22 @@ test "a file that's spoiled during a run isn't saved, and the next run mends it"
     expect saved_names() == [".dump.got", "dump.part"]
     expect blocks_kept(finish()) >= if is_cut { 59 } else { 99 }
     expect holds_only(".", "dump", contents_of("a"))
+  })
+}
+
+test "a fetch doesn't mind if its file is touched, or has its mode changed" {
+  // The file, its blocks and the disk's rate are a thousandth of the real ones.
+  with_three_files("--folder dump --block-size 64 --disk-rate 10000", 30_000, () => {
+    process = start_fetch("--get a")
+    wait(1s)
+    desk().run_function(() => {
+      now = FileTime.from_seconds(Clock.now().seconds())
+      file_details.set_times("a.part", now, now)
+      file_details.chmod("a.part", 0o600)
+    })
+
+    expect process.wait_for_exit(1m) == 0 and process.stderr() == ""
+    expect holds_only(".", "a", contents_of("a", 30_000))
   })
 }
 
