@@ -243,7 +243,8 @@ test "the server exits once no file is left, after telling the last callers" {
       expect process.wait_for_exit(5s) is none
       write_to("a")
       expect write_bytes("ann", "", 2s).bytes() == "error no_file\n"
-      expect process.wait_for_exit(2s) == 1
+      expect process.wait_for_exit(800ms) is none
+      expect process.wait_for_exit(1200ms) == 1 and process.stderr().contains("no file is left")
     },
   )
 }

@@ -217,6 +217,23 @@ test "a read may fail three times, but not four" {
   })
 }
 
+test "the callers of a file that goes bad aren't refused, so they wait for a restart" {
+  with_file(alphabet, narrow, () => {
+    expect send("ann", "join\n") == frames([0])
+    since = checkpoint()
+    is_written_to = each(true, false)
+    if is_written_to {
+      write_to_dump(:overwritten)
+    } else {
+      for _ in 0..4 { system.Disk.read_at.answer_next(:failed(:busy)) }
+    }
+
+    // The next block was already buffered.
+    reply = scenarios.write_bytes_until("ann", "ok 0\n", 2s, so_far => so_far.is_closed())
+    expect reply.bytes() == frames([1]) and reply.is_closed() and since.exit_codes() == [1]
+  })
+}
+
 test "the server goes on with the old file if a new one is renamed over it" {
   with_file(alphabet, narrow, () => {
     wait(1s)

@@ -321,6 +321,34 @@ test "whatever a server refuses, and whenever, fetch keeps its files just if the
   })
 }
 
+test "a refusal keeps the record of a file that --all saved, only while that file is there" {
+  with_three_files(folder_flags, () => {
+    _ = kill_after(12s, "--all")
+    is_removed = each(false, true)
+    if is_removed { desk().run_function(() => io.remove("a")) }
+    expect start_fetch("--get nothing --name a").wait_for_exit(1s) == 1
+    expect saved_names().has(".a.got") == not is_removed and not saved_names().has("a.part")
+  })
+}
+
+test "a refusal only keeps a record that has something after its header" {
+  with_three_files(folder_flags, () => {
+    header = "midway fetch 1\na\nfile 397 4 100 v1\n"
+    (record, is_kept) = each<(Text, Bool)>(
+      ("", false),
+      ("not\na\nrecord\nat all", false),
+      (header.trim_end(), false),
+      (header, false),
+      (header + "\n", true),
+      (header + "slot0001", true),
+    )
+    desk().write_file(".a.got", record)
+    desk().write_file("a.part", "a000")
+    expect start_fetch("--get nothing --name a").wait_for_exit(1s) == 1
+    expect saved_names() == if is_kept { [".a.got", "a.part"] } else { [] }
+  })
+}
+
 fn has_whole(names: [Text]) -> Bool {
   saved_names() == names and names.all(name => desk().read_file(name) == contents_of(name))
 }
