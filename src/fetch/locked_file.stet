@@ -39,7 +39,10 @@ pub fn LockedFile.open(
   locked
 }
 
-pub fn LockedFile.path(self) -> Path { "{@folder}/{@name}" }
+pub fn LockedFile.path(self) -> Path { @path_beside(@name) }
+
+// The path of that name in the same folder.
+pub fn LockedFile.path_beside(self, name: Str) -> Path { "{@folder}/{name}" }
 
 fn LockedFile.is_in_place(self) -> Bool {
   own = @file.stat()
@@ -64,7 +67,7 @@ pub fn LockedFile.remove(self, durable: Bool = true) {
 // Fails unless the file is still in place, and still as it was when `checked` was taken. It has to
 // have been synced.
 pub fn LockedFile.rename(self, new_name: Str, checked: io.Stat) {
-  new_path: Path = "{@folder}/{new_name}"
+  new_path = @path_beside(new_name)
   if io.stat_no_follow(@path()) != checked {
     @check_in_place()
     fail @file.error(:changed)

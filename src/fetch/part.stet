@@ -9,18 +9,22 @@ import ./backlog
 import ./locked_file { LockedFile }
 import ./record { Record, Source }
 
-pub type Part { folder: Path, pub readonly name: Text, blocks: LockedFile, record: Record }
+pub type Part {
+  pub readonly name: Text,  // what it will be called once it's whole
+  locked: LockedFile,       // NAME.part
+  record: Record,
+}
 
 // Fails if another fetch is saving under that name.
 pub fn Part.open(folder: Path, name: Str) -> Part {
   // The record is locked first and removed last, so one fetch can't remove the next one's.
   record = open_record(folder, name)
-  blocks = LockedFile.open(folder, part_name(name), durable: false)  // `sync` saves its name.
-  record.locked.check_in_place()  // Otherwise the two could be in different folders.
-  Part { folder, name, blocks, record }
+  locked = LockedFile.open(folder, part_name(name), durable: false)  // `sync` saves its name.
+  record.check_in_place()  // Otherwise the two could be in different folders.
+  Part { name, locked, record }
 }
 
-fn Part.whole_path(self) -> Path { "{@folder}/{@name}" }
+fn Part.whole_path(self) -> Path { @locked.path_beside(@name) }
 
 fn part_name(name: Str) -> Text { "{name}.part" }
 
@@ -44,16 +48,16 @@ pub fn Part.is_already_saved(self, source: Source) -> Bool {
 // Gets ready to store that source's blocks, and returns those that earlier runs have left.
 pub fn Part.begin(self, source: Source) -> BitSet {
   claim if succeeds {
-    last Record.blocks_in(_, source, @blocks.file) returned found and identical(result, found)
+    last Record.blocks_in(_, source, @locked.file) returned found and identical(result, found)
   }
 
   @record.begin(source)
-  kept = @record.blocks_in(source, @blocks.file)
+  kept = @record.blocks_in(source, @locked.file)
   if kept.is_empty() {
-    @blocks.file.resize(0)
+    @locked.file.resize(0)
   } else {
-    if @blocks.file.size() > source.layout.file_size {
-      @blocks.file.resize(source.layout.file_size)
+    if @locked.file.size() > source.layout.file_size {
+      @locked.file.resize(source.layout.file_size)
     }
 
     @sync()  // The last run may have been killed before it could.
@@ -64,7 +68,7 @@ pub fn Part.begin(self, source: Source) -> BitSet {
 
 pub fn Part.store(self, source: Source, block: CheckedBlock) {
   backlog.add_block()
-  @blocks.file.write_at(source.layout.offset_of(block.number), block.contents)
+  @locked.file.write_at(source.layout.offset_of(block.number), block.contents)
   @record.add(source, block)
 }
 
@@ -72,15 +76,15 @@ pub fn Part.store(self, source: Source, block: CheckedBlock) {
 // next run mustn't find them.
 pub fn Part.sync(self) {
   claim if succeeds {
-    io.File.sync(@blocks.file) returned _ and io.File.sync(@record.locked.file) returned _
+    io.File.sync(@locked.file) returned _ and Record.sync(@record) returned _
   }
 
   claim if fails { Part.discard called }
 
   _ = tasks.all(
-    () => @blocks.file.sync(),
-    () => @record.locked.file.sync(),
-    () => io.sync_parent(@blocks.path()),
+    () => @locked.file.sync(),
+    () => @record.sync(),
+    () => io.sync_parent(@locked.path()),
   ) catch e {
     @discard()
     fail e
@@ -88,7 +92,7 @@ pub fn Part.sync(self) {
 }
 
 // Fails if NAME.part is no longer this file.
-pub fn Part.check_in_place(self) { @blocks.check_in_place() }
+pub fn Part.check_in_place(self) { @locked.check_in_place() }
 
 pub data Spoiled { path: Text }
 
@@ -101,20 +105,20 @@ Spoiled is Shown {
 // Gives the file its name, if it reads back whole. Any program could have written to it.
 pub fn Part.finish(self, source: Source) {
   claim before LockedFile.rename(_, _, _) {
-    io.File.sync(@blocks.file) returned _
-      and last Record.matches(_, source, @blocks.file) returned true
+    io.File.sync(@locked.file) returned _
+      and last Record.matches(_, source, @locked.file) returned true
   }
 
   @check_in_place()
   @sync()
-  before_reading = @blocks.file.stat()
-  if not @record.matches(source, @blocks.file) { fail Spoiled { path: @blocks.file.name } }
-  @blocks.rename(@name, before_reading)
+  before_reading = @locked.file.stat()
+  if not @record.matches(source, @locked.file) { fail Spoiled { path: @locked.file.name } }
+  @locked.rename(@name, before_reading)
 }
 
-pub fn Part.remove_file(self) { @blocks.remove(durable: false) }
+pub fn Part.remove_file(self) { @locked.remove(durable: false) }
 
-pub fn Part.remove_record(self) { @record.locked.remove() }
+pub fn Part.remove_record(self) { @record.remove() }
 
 fn Part.discard(self) {
   @remove_file()
@@ -125,7 +129,7 @@ fn Part.discard(self) {
 // may be of a file that `--all` has saved.
 pub fn Part.remove_if_empty(self) {
   if not @record.has_any_block() { return @discard() }
-  if @blocks.file.size() > 0 { return }
+  if @locked.file.size() > 0 { return }
   @remove_file()
   if not io.exists(@whole_path()) { @remove_record() }
 }
@@ -146,7 +150,7 @@ pub fn forget_saved(folder: Path, names: [Text]) {
     }
 
     record = Record.new(locked)
-    if not record.is_empty() { record.locked.remove(durable: false) }
+    if record.has_signature() { record.remove(durable: false) }
   }
 
   // Unlike `io.sync`, this allows a folder that can't be read or synced.

@@ -31,9 +31,19 @@ pub fn Source.new(wanted: Text?, edition: Edition) -> Source {
 
 fn Source.slot_offset(self, number: Size) -> Int { @header.size + number * slot_size }
 
-pub type Record { pub readonly locked: LockedFile }
+pub type Record { locked: LockedFile }
 
 pub fn Record.new(take locked: LockedFile) -> Record { Record { locked } }
+
+pub fn Record.check_in_place(self) { @locked.check_in_place() }
+
+pub fn Record.sync(self) {
+  claim if succeeds { io.File.sync(@locked.file) returned _ }
+
+  @locked.file.sync()
+}
+
+pub fn Record.remove(self, durable: Bool = true) { @locked.remove(durable) }
 
 // Forgets everything, unless it's already the record of that source.
 pub fn Record.begin(self, source: Source) {
@@ -42,14 +52,22 @@ pub fn Record.begin(self, source: Source) {
   @locked.file.write_at(0, source.header)
 }
 
-pub fn Record.is_empty(self) -> Bool { not @starts_with(signature) }
+// A file that has a record's name may be new, or something of the user's.
+pub fn Record.has_signature(self) -> Bool { @starts_with(signature) }
 
-// Whether a slot follows the three lines of its header, whichever source that names.
+// Whether any slot follows the header, whichever source that names.
 pub fn Record.has_any_block(self) -> Bool {
-  if @is_empty() { return false }
-  before_last_byte = @locked.file.read_exact(0, min(@locked.file.size() - 1, max_header_size))
-    else fail @locked.file.error(:changed)
-  before_last_byte.count(byte => byte == '\n') >= 3
+  if not @has_signature() { return false }
+  size = @locked.file.size()
+  start =
+    @locked.file.read_exact(0, min(size, max_header_size)) else fail @locked.file.error(:changed)
+  header_size_in(start) is some(header_size) and header_size < size
+}
+
+// A header has three lines: the signature, the server's name for the file, and its edition.
+fn header_size_in(start: [u8]) -> Int? {
+  lines = start.split('\n').list()
+  if lines.size > 3 { lines[..3].sum(line => line.size + 1) } else { none }
 }
 
 fn Record.starts_with(self, text: Str) -> Bool {
