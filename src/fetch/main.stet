@@ -28,13 +28,16 @@ data Options is cli.Cli {
     not all or name is none, "--all saves each file under its own name, so it can't take --name"
 
 pub fn main() {
-  claim never uses files except [save, part.forget_saved]
+  claim never uses files except [save, part.clean_up_after_all]
 
   // A LockedFile checks that its name is still its own, and `open_record` removes no regular file.
   claim never uses io.rename except [LockedFile.rename]
   claim never uses io.Folder.rename except [LockedFile.rename]
   claim never uses io.remove except [LockedFile.remove, part.open_record]
   claim never uses io.Folder.remove except [LockedFile.remove]
+
+  // Only ending.stet decides what's removed.
+  claim never uses LockedFile.remove except [Part.clean_up, part.clean_up_after_all]
 
   options = cli.read<Options>("fetch")
   if options.list {
@@ -92,7 +95,7 @@ fn save_all(server: settings.Peer, folder: Path) {
   }
 
   if not unsaved.is_empty() { fail Unsaved { names: unsaved } }
-  part.forget_saved(folder, names)
+  part.clean_up_after_all(folder, names)
 }
 
 // The file that has the most callers to share reads with, and the first by name on a tie. One that
@@ -104,8 +107,7 @@ fn most_popular(names: Set<Text>, listing: [Entry]) -> Text? {
 
 type Outcome = fetched(Source) | already_saved
 
-// Saves the server's file that's called `wanted`, or else its only one. For `--all` it leaves the
-// record, so that the next run can pass over the file if this one doesn't get to its end.
+// Saves the server's file that's called `wanted`, or else its only one.
 fn save(
   server: settings.Peer,
   wanted: Text?,
@@ -135,21 +137,22 @@ fn save(
         unfinished.sync()
       },
     ) catch Refusal(refusal) {
-      unfinished.remove_if_empty()
+      unfinished.clean_up(:refused)
       fail refusal
     }
   }
 
   match outcome {
-    :fetched(source) => unfinished.finish(source)
+    :fetched(source) => {
+      unfinished.finish(source)
+      unfinished.clean_up(if is_one_of_all { :saved_among_all } else { :saved })
+    }
     :already_saved => {
       unfinished.check_in_place()
       Log.line("already have {system.unquoted_line(name)}")
-      unfinished.remove_file()
+      unfinished.clean_up(:passed_over)
     }
   }
-
-  if not is_one_of_all { unfinished.remove_record() }
 }
 
 // Gives up after `max_attempts` connections in a row that fail without bringing anything.

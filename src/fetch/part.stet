@@ -1,5 +1,7 @@
 // An unfinished file, and the record of what it holds. Blocks arrive out of order, so under its own
 // name it could pass for a whole one.
+part ending
+
 import bitset { BitSet }
 import io
 import tasks
@@ -31,8 +33,10 @@ fn part_name(name: Str) -> Text { "{name}.part" }
 // No file that's served has such a name, and it's no longer than the unfinished file's.
 fn record_name(name: Str) -> Text { ".{name}.got" }
 
+fn record_path(folder: Path, name: Str) -> Path { "{folder}/{record_name(name)}" }
+
 fn open_record(folder: Path, name: Str) -> Record {
-  path: Path = "{folder}/{record_name(name)}"
+  path = record_path(folder, name)
   if io.stat_no_follow(path) is some(stat) and stat.kind is not :file { io.remove(path) }
   Record.new(LockedFile.open(folder, record_name(name)))
 }
@@ -72,21 +76,19 @@ pub fn Part.store(self, source: Source, block: CheckedBlock) {
   @record.add(source, block)
 }
 
-// Blocks that a failed sync has lost still read back, and no later sync would save them. So the
-// next run mustn't find them.
 pub fn Part.sync(self) {
   claim if succeeds {
     io.File.sync(@locked.file) returned _ and Record.sync(@record) returned _
   }
 
-  claim if fails { Part.discard called }
+  claim if fails { Part.clean_up(_, :sync_failed) called }
 
   _ = tasks.all(
     () => @locked.file.sync(),
     () => @record.sync(),
     () => io.sync_parent(@locked.path()),
   ) catch e {
-    @discard()
+    @clean_up(:sync_failed)
     fail e
   }
 }
@@ -114,45 +116,4 @@ pub fn Part.finish(self, source: Source) {
   before_reading = @locked.file.stat()
   if not @record.matches(source, @locked.file) { fail Spoiled { path: @locked.file.name } }
   @locked.rename(@name, before_reading)
-}
-
-pub fn Part.remove_file(self) { @locked.remove(durable: false) }
-
-pub fn Part.remove_record(self) { @record.remove() }
-
-fn Part.discard(self) {
-  @remove_file()
-  @remove_record()
-}
-
-// Removes only what holds no block. Whatever one server refuses, another may have, and the record
-// may be of a file that `--all` has saved.
-pub fn Part.remove_if_empty(self) {
-  if not @record.has_any_block() { return @discard() }
-  if @locked.file.size() > 0 { return }
-  @remove_file()
-  if not io.exists(@whole_path()) { @remove_record() }
-}
-
-// Removes the records that have no unfinished file, which are those that `--all` has left.
-pub fn forget_saved(folder: Path, names: [Text]) {
-  // Earlier runs may have saved other names, which a folder that's only writable doesn't show.
-  listed = io.list_names(folder) catch io.Error { reason: :denied, .. } { [] }
-  others = listed.filter_map(name => copy try name.strip_prefix(".")?.strip_suffix(".got"))
-  for name in Set.of(names + others.filter(other => protocol.is_valid_name(other))) {
-    if io.stat_no_follow("{folder}/{record_name(name)}")?.kind != :file { continue }
-    if io.exists("{folder}/{part_name(name)}") { continue }
-
-    // It may be another fetch's, or not a record at all.
-    locked = LockedFile.open(folder, record_name(name), create: false) catch e {
-      if e.reason is :busy | :denied | :missing { continue }
-      fail e
-    }
-
-    record = Record.new(locked)
-    if record.has_signature() { record.remove(durable: false) }
-  }
-
-  // Unlike `io.sync`, this allows a folder that can't be read or synced.
-  io.sync_parent("{folder}/any")
 }
