@@ -7,7 +7,7 @@ import tasks
 import server/listener
 import /share/layout { BlockSize }
 import ./carousel { Carousel, Count, Limits }
-import ./catalog { Catalog, Refusal }
+import ./catalog { BadOptions, Catalog }
 import ./disk { Disk, Rate, watch_files }
 import ./hub { Hub }
 import ./talk
@@ -40,7 +40,7 @@ pub fn main() {
   Options { max_positions, max_buffered, max_unconfirmed, max_lag, max_hold, .. } = options
   limits = Limits { max_positions, max_buffered, max_unconfirmed, max_lag, max_hold }
   disk = Disk { seek_time: options.seek_time, bytes_per_second: options.disk_rate }
-  catalog = open_catalog(options) catch Refusal { reason } { fail cli.invalid("midway", reason) }
+  catalog = open_catalog(options) catch BadOptions { reason } { fail cli.invalid("midway", reason) }
 
   disk_pace = disk.transfer_time(1, options.block_size)
   with Hub = hub.new(Carousel.new(limits, catalog.block_counts(), disk_pace)) {
@@ -64,7 +64,7 @@ fn open_catalog(options: Options) -> Catalog {
   match (options.file, options.folder) {
     (some(file), none) => Catalog.of_file(file.path(), options.block_size)
     (none, some(folder)) => Catalog.of_folder(folder.path(), options.block_size)
-    else => fail Refusal { reason: "give either --file or --folder" }
+    else => fail BadOptions { reason: "give either --file or --folder" }
   }
 }
 

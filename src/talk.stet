@@ -18,7 +18,7 @@ pub fn options(catalog: Catalog, block_size: Size) -> listener.Options {
     memory_per_connection: (128 << 10)
       + min(block_size, max_small_block_size)
       + most_blocks / 4
-      + catalog.names.size * max_line_size,
+      + catalog.names().size * max_line_size,
   }
 }
 
@@ -40,7 +40,7 @@ pub fn handle_connection(edit connection: Connection, catalog: Catalog) {
 
     match (request, opened) {
       (:list, _) => connection.send(listing(catalog))
-      (:stats, _) => connection.send(Hub.stats().lines(catalog.names))
+      (:stats, _) => connection.send(Hub.stats().lines(catalog.names()))
       (_, none) => return connection.send("error no_file\n")
       (_, some(file)) if Hub.is_withdrawn(file) => return connection.send("error no_file\n")
       (:info | :open(_), some(file)) => connection.send(catalog.dump(file).edition.line())
