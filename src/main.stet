@@ -6,14 +6,12 @@ import net
 import tasks
 import server/listener
 import /share/layout { BlockSize }
+import ./bad_files
 import ./carousel { Carousel, Count, Limits }
 import ./catalog { BadOptions, Catalog }
-import ./disk { Disk, Rate, watch_files }
+import ./disk { Disk, Rate }
 import ./hub { Hub }
 import ./talk
-
-// The callers of the last file have this long to hear that it has been withdrawn.
-const farewell_time = 1s
 
 type Positions = Int where 1 <= it <= 256
 type Allowance = Duration where it > 0s, "has to be more than zero"
@@ -68,22 +66,6 @@ fn open_catalog(options: Options) -> Catalog {
   }
 }
 
-// Nobody can finish without the whole file, so the server stops if a --file can't be served.
 fn run_disk(disk: Disk, catalog: Catalog) {
-  _ = tasks.all(
-    () => disk.serve_groups(catalog),
-    () => stop_when_no_file_is_left(catalog),
-  ) catch e {
-    if tasks.is_canceled() { return }
-    Log.line("stopping, because the file can't be served: {e.reason}")
-    tasks.quit(1)
-  }
-}
-
-fn stop_when_no_file_is_left(catalog: Catalog) {
-  watch_files(catalog)
-  if tasks.is_canceled() { return }
-  Log.line("stopping, because no file is left to serve")
-  _ = tasks.sleep(farewell_time)
-  tasks.quit(1)
+  _ = tasks.all(() => disk.serve_groups(catalog), () => bad_files.watch_files(catalog))
 }
