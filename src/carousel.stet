@@ -1,5 +1,7 @@
 // The reading positions that circle the files, and the group of callers at each. Nothing here waits
 // or uses a port.
+//
+// Files wait in *line* for a position, and the groups at the positions take *turns* at the disk.
 part lag, reading, regrouping, room, sharing
 
 import bitset { BitSet }
@@ -124,7 +126,7 @@ pub type Carousel {
     every id in @cut_off { (old @cut_off).has(id) }
   }
 
-  // Nobody loses their place in line for the disk.
+  // No group loses its turn at the disk.
   claim every method except [next_turn, start_read] { @last_reader == old @last_reader }
 
   // The methods that are left out here say what they do to a caller's silence.
@@ -367,13 +369,13 @@ pub data Turn { run: Run?, has_regrouped: Bool, has_cut_off: Bool }
 // Call this whenever the disk is free and a caller has done something, and often while
 // `is_held_up`. If it gives a run, call `finish_read` before the next.
 pub fn Carousel.next_turn(edit self, now: MonotonicTime) -> Turn {
-  // A waiting caller's group gets the disk, or moves up the line for it, unless it has a member
+  // A waiting caller's group gets the disk, or has fewer turns ahead of it, unless it has a member
   // who's still within the allowed lag, it's giving up its position, its own file is resting, or
   // large blocks have taken all the room.
   claim every _, caller in @callers {
     if caller.group is some(group) and @is_waiting(caller) and not @may_wait(group, now) {
       if result.run is some(run) {
-        run.group == group or @place_in_line(group) < (old self).place_in_line(group)
+        run.group == group or @turns_ahead_of(group) < (old self).turns_ahead_of(group)
       } else {
         @may_wait_for_room(now)
       }
@@ -403,7 +405,7 @@ pub fn Carousel.next_turn(edit self, now: MonotonicTime) -> Turn {
   has_changed_hands = @share_positions(now)
   has_regrouped = @rebalance(now) or has_changed_hands
   prove every group in 0..@groups.size {
-    if @has_starved_member(group) and @is_pinned(group) { @may_wait(group, now) }
+    if @has_starved_member(group) and @is_paused(group) { @may_wait(group, now) }
   }
 
   prove every _, caller in @callers {
@@ -417,7 +419,7 @@ pub fn Carousel.next_turn(edit self, now: MonotonicTime) -> Turn {
   prove every _, caller in @callers {
     if caller.group is some(group) and @is_waiting(caller) and not @may_wait(group, now) {
       if run is some(chosen) {
-        chosen.group == group or @place_in_line(group) < (old self).place_in_line(group)
+        chosen.group == group or @turns_ahead_of(group) < (old self).turns_ahead_of(group)
       } else {
         @waits_for_room(group)
       }

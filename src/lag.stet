@@ -65,7 +65,7 @@ pub fn Carousel.is_held_up(self) -> Bool {
   claim every _, caller in @callers {
     if caller.group is some(group)
         and @is_waiting(caller)
-        and (@is_pinned(group) or @has_no_room()) {
+        and (@is_paused(group) or @has_no_room()) {
       result
     }
   }
@@ -73,7 +73,7 @@ pub fn Carousel.is_held_up(self) -> Bool {
   if not @line.is_empty() or not @rests.is_empty() { return true }
   is_full = @free_room() == 0
   for group in 0..@groups.size {
-    if @has_starved_member(group) and (is_full or @is_pinned(group)) { return true }
+    if @has_starved_member(group) and (is_full or @is_paused(group)) { return true }
   }
 
   false
@@ -127,7 +127,7 @@ fn Carousel.limit_wait(edit self, group: Size, now: MonotonicTime) {
   claim @keeps_silences(old self, now)
   claim @has_nobody_to_wake(old self)
 
-  if not @is_pinned(group) or not @has_starved_member(group) {
+  if not @is_paused(group) or not @has_starved_member(group) {
     return @groups[group].patience.release(now)
   }
 

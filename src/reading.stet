@@ -14,7 +14,7 @@ spec fn Carousel.needs(self, group: Size, number: Size) -> Bool {
 }
 
 // How many other positions are offered the disk before this one.
-spec fn Carousel.place_in_line(self, group: Size) -> Int {
+spec fn Carousel.turns_ahead_of(self, group: Size) -> Int {
   group - @last_reader - 1 + if group > @last_reader { 0 } else { @groups.size }
 }
 
@@ -26,12 +26,12 @@ fn Carousel.start_read(edit self) -> Run? {
     result?.group == group or identical(@groups[group], (old @groups)[group])
   }
 
-  // A group that can use the disk gets it, or else moves up the line.
+  // A group that can use the disk gets it, or else has fewer turns ahead of it.
   claim every group in 0..@groups.size {
     every number: Size {
-      if (old self).needs(group, number) and not (old self).is_pinned(group) {
+      if (old self).needs(group, number) and not (old self).is_paused(group) {
         if result is some(run) {
-          run.group == group or @place_in_line(group) < (old self).place_in_line(group)
+          run.group == group or @turns_ahead_of(group) < (old self).turns_ahead_of(group)
         } else {
           @has_no_room() and @is_out_of_room()
         }
@@ -62,14 +62,14 @@ fn Carousel.start_read(edit self) -> Run? {
     invariant identical(self, old self)
     invariant every passed in 0..@groups.size {
       every number: Size {
-        if @needs(passed, number) and not @is_pinned(passed) { @place_in_line(passed) >= step - 1 }
+        if @needs(passed, number) and not @is_paused(passed) { @turns_ahead_of(passed) >= step - 1 }
       }
     }
 
     group = (@last_reader + step) % @groups.size
     wanted = @next_run(group) else continue
 
-    // A group that has no room keeps its place in line.
+    // A group that has no room keeps its turn.
     room = @room_for(group)
     if room <= 0 { return none }
     run = Run { ..wanted, count: min(wanted.count, room) }
@@ -154,10 +154,10 @@ fn Carousel.next_run(self, group: Size) -> Run? {
   }
 
   claim every number: Size {
-    if @needs(group, number) and not @is_pinned(group) { result is not none }
+    if @needs(group, number) and not @is_paused(group) { result is not none }
   }
 
-  if @is_pinned(group) { return none }
+  if @is_paused(group) { return none }
   buffered = @groups[group].buffer.numbers()
   first = try @next_wanted(group, buffered)
   file = @groups[group].file
@@ -169,9 +169,9 @@ fn Carousel.next_run(self, group: Size) -> Run? {
   Run { group, file, first, count, needs_seek: (file, first) != @arm }
 }
 
-// Whether the group may not read, because its file is resting or its members have to take what it
-// has buffered.
-fn Carousel.is_pinned(self, group: Size) -> Bool {
+// Whether the group may not read, because its file is resting or is handing over its position, or
+// because a member who's keeping up has pinned its buffer.
+fn Carousel.is_paused(self, group: Size) -> Bool {
   if group >= @groups.size { no_such_group() }
   file = @groups[group].file
   @rests.has(file) or @handovers.has(file) or @callers.any((_, caller) => @waits_for(group, caller))

@@ -92,11 +92,11 @@ fn Carousel.regroup(edit self) -> Bool {
   var open = @open_groups(), has_moved = false
 
   // Finding this out visits every caller, so it mustn't be done for each of them.
-  pinned = Set.of(open.map(offer => offer.group).filter(group => @is_pinned(group)))
+  paused = Set.of(open.map(offer => offer.group).filter(group => @is_paused(group)))
   for id in @callers.keys() {
     invariant @lists_open_groups(open)
 
-    group = @better_group(@caller(id), open, pinned) else continue
+    group = @better_group(@caller(id), open, paused) else continue
     is_new = open.all(offer => offer.group != group)
     if is_new { @open_at(group, @caller(id).file, @caller(id).last_sent) }
     @move(id, group)
@@ -108,14 +108,14 @@ fn Carousel.regroup(edit self) -> Bool {
   has_moved
 }
 
-fn Carousel.better_group(self, caller: Caller, open: [Offer], pinned: Set<Size>) -> Size? {
+fn Carousel.better_group(self, caller: Caller, open: [Offer], paused: Set<Size>) -> Size? {
   claim if result is some(group) and open.any(offer => offer.group == group) {
     @groups.get(group)?.file == caller.file
   }
 
   pace = try @pace_of(caller)
   group_pace = (try open.first_where(offer => offer.group == caller.group)).pace
-  misfit = try @misfit(caller, pace, group_pace, pinned)
+  misfit = try @misfit(caller, pace, group_pace, paused)
   offers = @groups_of(caller.file, open)
     .filter(offer => offer.group != caller.group and @is_useful(offer.group, caller.progress))
   match misfit {
@@ -133,20 +133,20 @@ fn Carousel.misfit(
   caller: Caller,
   pace: Duration,
   group_pace: Duration,
-  pinned: Set<Size>,
+  paused: Set<Size>,
 ) -> Misfit? {
   if caller.footing is :straggling and placement.is_much_slower(pace, group_pace) {
     return :too_slow
   }
 
-  if @is_stranded(caller, pinned) { return :wants_other_blocks }
+  if @is_stranded(caller, paused) { return :wants_other_blocks }
   if placement.is_much_slower(try caller.pace_at_move, pace) { :sped_up } else { none }
 }
 
 // The caller's group is working through blocks that it already has.
-fn Carousel.is_stranded(self, caller: Caller, pinned: Set<Size>) -> Bool {
+fn Carousel.is_stranded(self, caller: Caller, paused: Set<Size>) -> Bool {
   group = caller.group else return false
-  pinned.has(group) and @group(group).starves(caller) and not @is_useful(group, caller.progress)
+  paused.has(group) and @group(group).starves(caller) and not @is_useful(group, caller.progress)
 }
 
 // Folds each group into any that's just ahead of it, and returns whether there were any. That one's

@@ -105,13 +105,13 @@ fn Carousel.drop_spare_blocks(edit self) {
   }
 }
 
-// The disk can't read, though this group has a member with nothing to do and waits for no other.
+// The disk can't read, though this group has a member with nothing to do and isn't paused.
 spec fn Carousel.waits_for_room(self, group: Size) -> Bool {
   group < @groups.size
     and @has_no_room()
     and @is_out_of_room()
     and @has_starved_member(group)
-    and not @is_pinned(group)
+    and not @is_paused(group)
 }
 
 // The only reason that the disk may have to stay idle for want of room. Whoever has yet to take a
@@ -156,10 +156,10 @@ fn Carousel.limit_waits_for_room(edit self, now: MonotonicTime) {
     }
 
     invariant every done in 0..group {
-      is_anyone_waiting or not @has_starved_member(done) or @is_pinned(done)
+      is_anyone_waiting or not @has_starved_member(done) or @is_paused(done)
     }
 
-    if not @has_starved_member(group) or @is_pinned(group) { continue }
+    if not @has_starved_member(group) or @is_paused(group) { continue }
     is_out_of_patience = now >= @groups[group].patience.hold(now)
     @limit_wait_for_takers(group, is_out_of_patience, now)
     is_anyone_waiting = true
