@@ -56,6 +56,8 @@ pub fn Caller.note_offer(edit self, has_block: Bool, now: MonotonicTime) {
   @offered_since = if has_block and not @owes_answer() { @offered_since else now } else { none }
 }
 
+// Whether the caller no longer counts when the files share out the positions.
+//
 // A caller who owes no answer has only stalled if it doesn't take a block that's there for it. Its
 // silence may be long, after an `again`, but it has nothing to confirm until it's sent more.
 pub fn Caller.is_stalled(self, max_lag: Duration, now: MonotonicTime) -> Bool {

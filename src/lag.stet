@@ -154,12 +154,28 @@ fn Carousel.limit_wait(edit self, group: Size, now: MonotonicTime) {
       continue
     }
 
-    caller.mark_awaited(now)
-    is_stalled = caller.speedometer.silence(now) >= @limits.max_lag
-    if is_stalled or (is_out_of_patience and drags(caller, pace, now)) {
-      caller.footing = :straggling
-      @counts.left_behind += 1
-    }
+    is_too_slow = is_out_of_patience and drags(caller, pace, now)
+    wait_or_leave_behind(edit caller, is_too_slow, @limits.max_lag, now, edit @counts)
+  }
+}
+
+// A group is waiting for the caller. It stops once the caller has been silent for the allowed lag,
+// or is too slow to be waited for any longer.
+//
+// This goes by silence, which only an `ok` ends, and not by `Caller.is_stalled`. That decides if a
+// file keeps its position, and excuses a caller who owes no answer, so one who kept saying `again`
+// could hold up its group for ever.
+fn wait_or_leave_behind(
+  edit caller: Caller,
+  is_too_slow: Bool,
+  max_lag: Lag,
+  now: MonotonicTime,
+  edit counts: Counts,
+) {
+  caller.mark_awaited(now)
+  if is_too_slow or caller.speedometer.silence(now) >= max_lag {
+    caller.footing = :straggling
+    counts.left_behind += 1
   }
 }
 

@@ -201,12 +201,8 @@ fn Carousel.limit_wait_for_takers(
 
     own_group = caller.group else continue
     if not @groups[own_group].keeps_oldest_for(caller) { continue }
-    caller.mark_awaited(now)
-    is_stalled = caller.speedometer.silence(now) >= @limits.max_lag
-    if is_stalled or (is_out_of_patience and (own_group != group or drags(caller, pace, now))) {
-      caller.footing = :straggling
-      @counts.left_behind += 1
-    }
+    is_too_slow = is_out_of_patience and (own_group != group or drags(caller, pace, now))
+    wait_or_leave_behind(edit caller, is_too_slow, @limits.max_lag, now, edit @counts)
   }
 }
 
