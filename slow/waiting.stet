@@ -11,6 +11,13 @@ import /test/programs { connect, fetch_command, read_stats, with_built_server }
 const file_size = 6_000_000_000
 const block_count = file_size.ceil_div(65_536)
 
+// Each caller confirms this many blocks before it waits, so that the server knows its speed.
+const early_count = 15
+
+// The callers would finish early if they had a free position to move to, or if their group left
+// fetch behind and skipped to the end. The one position buffers as much as each does by default.
+const flags = "--file sparse --max-positions 1 --max-buffered 256 --max-lag 1m"
+
 fn main() {
   io.open_to_write("sparse").resize(file_size)
   (alone, crowded) = (blocks_read_beside(0), blocks_read_beside(2000))
@@ -18,35 +25,19 @@ fn main() {
   if 5 * crowded < 4 * alone { panic("the callers who were waiting slowed the disk") }
 }
 
-// How many blocks the disk reads from 12 to 22 seconds in.
+// How many blocks the disk reads in ten seconds, once that many callers are waiting.
 fn blocks_read_beside(waiter_count: Size) -> Int {
   var blocks_read = 0
   io.make_folders("in")
-  with_built_server("--file sparse", () => {
-    waiters = List.filled_by(waiter_count, _ => connect())
-    :started(fetch) =
-      exec.start(fetch_command("--into in"), exec.Start {}) else panic("fetch didn't start")
-    while read_stats()["callers"] == 0 { _ = tasks.sleep(1ms) }
-    for socket in waiters { join(socket) }
+  with_built_server(flags, () => {
+    (fetch, waiters) = start_together(waiter_count)
+    tasks.each_index(waiter_count, index => confirm_early_blocks(waiters[index]))
 
-    blocks_read = tasks.cancel_when(
-      () => {
-        _ = tasks.sleep(12s)
-        before = read_stats()["blocks_read"]
-        _ = tasks.sleep(10s)
-        stats = read_stats()
-        if stats["callers"] != waiter_count + 1 { panic("a caller stopped waiting") }
-        stats["blocks_read"] - before
-      },
-      () => {
-        tasks.each_index(waiter_count, index => confirm_blocks(waiters[index])) catch e {
-          if not tasks.is_canceled() { panic("a caller who was waiting failed: {e}") }
-        }
-
-        _ = tasks.sleep(forever)
-      },
-    )
-
+    before = read_stats()
+    _ = tasks.sleep(10s)
+    after = read_stats()
+    if after["callers"] != waiters.size + 1 { panic("a caller stopped waiting") }
+    blocks_read = after["blocks_read"] - before["blocks_read"]
     _ = exec.stop(fetch, :kill, 10s)
   })
 
@@ -54,17 +45,45 @@ fn blocks_read_beside(waiter_count: Size) -> Int {
   blocks_read
 }
 
-// Joins for blocks 0, 200, 400 … 2,800 and the last.
-fn join(socket: net.Conn) {
-  wanted = List.filled_by(15, n => 200 * n) + [block_count - 1]
-  haves = List.filled_by(15, n => "have {wanted[n] + 1} {wanted[n + 1] - 1}\n")
-  socket.add(haves.join("") + "join\n")
+// A caller who never answers keeps the position at the start of the file, until the rest have all
+// joined. It hangs up when this returns.
+fn start_together(waiter_count: Size) -> (exec.Child, List<net.Conn>) {
+  stalled = connect()
+  stalled.add("join\n")
+  wait_for_callers(1)
+
+  :started(fetch) =
+    exec.start(fetch_command("--into in"), exec.Start {}) else panic("fetch didn't start")
+  waiters = List.filled_by(waiter_count, _ => join_as_waiter())
+  wait_for_callers(waiter_count + 2)
+  (fetch, waiters)
 }
 
-fn confirm_blocks(socket: net.Conn) {
+fn wait_for_callers(count: Int) {
+  deadline = Clock.monotonic() + 30s
+  while read_stats()["callers"] < count {
+    if Clock.monotonic() > deadline { panic("the callers didn't all join") }
+    _ = tasks.sleep(10ms)
+  }
+}
+
+// Joins for blocks 0, 200, 400 … 2,800 and the last.
+fn join_as_waiter() -> net.Conn {
+  wanted = List.filled_by(early_count, n => 200 * n) + [block_count - 1]
+  haves = List.filled_by(early_count, n => "have {wanted[n] + 1} {wanted[n + 1] - 1}\n")
+  socket = connect()
+  socket.add(haves.join("") + "join\n")
+  socket
+}
+
+fn confirm_early_blocks(socket: net.Conn) {
   var connection = listener.wrap_outgoing(socket.id(), 1m)
-  while protocol.parse_reply(connection.read_line(256)) is some(:block(number, size, _)) {
+  for _ in 0..early_count {
+    some(:block(number, size, _)) = protocol.parse_reply(connection.read_line(256))
+      else panic("a caller wasn't sent its early blocks")
     _ = connection.read_exact(size)
     connection.send("ok {number}\n")
   }
+
+  connection.flush()
 }
